@@ -5,7 +5,10 @@
 // nearest position with a lower depth. That's done a byte at a time within a block of 256 bits, and
 // between blocks by a binary tree of each block's lowest depth (a range min tree).
 
-const block_bits = 256
+import ./bits { ones_below }
+
+pub const block_bits = 256
+pub const block_words = block_bits / 64
 
 // Collects parentheses in order. The bits past `size` are 0.
 pub data Bits { words: List<u64> = [], size: Size = 0 }
@@ -36,9 +39,8 @@ fn depths_of(byte: u8) -> ByteDepths {
 }
 
 pub type Parens {
-  pub readonly size: Size,
-  // Padded with 1s to a whole block past `size`, so that the padding lowers no depth.
-  words: List<u64>,
+  // Padded to a whole number of blocks with one or more 1 bits, which lower no depth.
+  pub readonly words: List<u64>,
   // The depth at the start of each block.
   block_depths: List<Int>,
   // Node n has the children 2n and 2n + 1. The second half has each block's lowest depth, where a
@@ -54,7 +56,7 @@ pub fn Parens.of(take bits: Bits) -> Parens? {
   block_count = size / block_bits + 1
   var words = take bits.words
   if size % 64 != 0 { words[size / 64] |= u64.max_value() <<% (size % 64) }
-  words.grow_to(block_count * block_bits / 64, u64.max_value())
+  words.grow_to(block_count * block_words, u64.max_value())
 
   width = 1 << u64(block_count - 1).bit_width()
   var lowest = List.filled(2 * width, Int.max_value()), block_depths = List<Int>(), depth = 0
@@ -74,7 +76,7 @@ pub fn Parens.of(take bits: Bits) -> Parens? {
 
   padding = 64 * words.size - size
   if lowest[1] < 0 or depth != padding { return none }
-  Parens { size, words, block_depths, lowest }
+  Parens { words, block_depths, lowest }
 }
 
 fn depths_at(words: [u64], at: Size) -> ByteDepths {
@@ -84,16 +86,10 @@ fn depths_at(words: [u64], at: Size) -> ByteDepths {
 // Returns 1 for an opening parenthesis, and -1 for a closing one.
 fn Parens.step(self, at: Size) -> Int { 2 * Int((@words[at / 64] >> (at % 64)) & 1) - 1 }
 
-fn bits_below(word: u64, count: Int) -> u64 {
-  require 0 <= count < 64
-
-  word & ((u64(1) << count) - 1)
-}
-
 fn Parens.depth(self, at: Size) -> Int {
   block = at / block_bits
-  var opens = bits_below(@words[at / 64], at % 64).count_ones()
-  for word in @words[block * block_bits / 64..at / 64] { opens += word.count_ones() }
+  var opens = ones_below(@words[at / 64], at % 64)
+  for word in @words[block * block_words..at / 64] { opens += word.count_ones() }
   @block_depths[block] + 2 * opens - at % block_bits
 }
 

@@ -1,0 +1,32 @@
+// Rank and select within one 64-bit word.
+
+// Counts the 1 bits below a position.
+pub fn ones_below(word: u64, position: Int) -> Int {
+  require 0 <= position < 64
+
+  (word & ((u64(1) << position) - 1)).count_ones()
+}
+
+// Returns the position of the 1 bit that has `rank` others below it.
+pub fn select_one(word: u64, rank: Int) -> Int {
+  require 0 <= rank < word.count_ones()
+  tested claim ((word >> result) & 1) == 1 and ones_below(word, result) == rank
+
+  var position = 0
+  for step in [32, 16, 8, 4, 2, 1] {
+    position += step * Int(ones_below(word, position + step) <= rank)
+  }
+
+  position
+}
+
+test "each 1 bit is found by its rank" (word: u64) {
+  var rank = 0
+  for position in 0..64 {
+    expect ones_below(word, position) == rank
+    if ((word >> position) & 1) == 1 {
+      expect select_one(word, rank) == position
+      rank += 1
+    }
+  }
+}
