@@ -15,7 +15,7 @@ const all_paragraphs: u64 = 0x5555_5555_5555_5555
 
 // A section opens at the parenthesis `open`, and has the paragraphs `first..end`, which include
 // those of its subsections.
-pub data Section { open: Size, first: Size, end: Size }
+pub data Section { open: Size, first: Size, end: Size } where first < end
 
 pub type Outline {
   parens: Parens,

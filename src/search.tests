@@ -1,0 +1,52 @@
+import random
+import ./plain_outline { PlainOutline, random_outline }
+
+fn encode(paragraphs: [Int]) -> List<u8> {
+  var builder = word_list.Builder()
+  for paragraph in paragraphs { builder.add(paragraph) }
+  builder.encode()
+}
+
+// The sections that have every word, and no subsection that does.
+fn plain_search(plain: PlainOutline, lists: [List<Int>]) -> List<Section> {
+  has_all = plain.sections.map(section => {
+    lists.all(list => list.any(paragraph => section.first <= paragraph < section.end))
+  })
+
+  var is_wanted = copy has_all, wanted = List<Section>()
+  for number, parent in plain.parents {
+    if has_all[number] and parent is some(outer) { is_wanted[outer] = false }
+  }
+
+  for number, section in plain.sections {
+    if is_wanted[number] { wanted.push(section) }
+  }
+
+  wanted
+}
+
+fn random_list(edit rng: random.Rng, paragraph_count: Size) -> List<Int> {
+  one_in = 1 << rng.below(9)
+  var paragraphs = List<Int>()
+  for paragraph in 0..paragraph_count {
+    if rng.below(one_in) == 0 { paragraphs.push(paragraph) }
+  }
+
+  paragraphs
+}
+
+test "agrees with trying every section, for rare and common words" (seed: u64) {
+  var rng = random.new(seed)
+  plain = random_outline(edit rng)
+  tree = try Outline.of(plain.nesting)
+  var lists = List<List<Int>>()
+  for _ in 0..5 {
+    lists.push(random_list(edit rng, plain.owners.size))
+    expect smallest_sections(tree, lists.map(list => encode(list))) == plain_search(plain, lists)
+  }
+}
+
+test "a list that names a paragraph beyond the outline is refused" {
+  tree = try Outline.of(PlainOutline {}.nesting)
+  expect smallest_sections(tree, [encode([0])]) fails Malformed {}
+}
