@@ -1,0 +1,94 @@
+// Works out one document's share of an index. Documents don't depend on each other here, so they
+// can be digested on all cores.
+
+import ./blocks { Extent }
+import ./layout { SectionEntry }
+import ./markdown { Paragraph }
+import ./parens { Bits }
+import ./word_list
+import ./words
+
+// Paragraphs are numbered from 0 within the document.
+pub data Digest {
+  nesting: Bits = Bits {},
+  sections: List<SectionEntry> = [],
+  paragraph_count: Size = 0,
+  lists: Map<List<u8>, word_list.Builder> = Map(),
+}
+
+// The whole document is a section above every heading.
+const document_level = 0
+
+// Every section needs a first paragraph, so a document gets this empty one in place of a heading.
+const document_heading = Paragraph { start: 0, end: 0, first_line: 1, last_line: 1, heading: none }
+
+pub fn Digest.of(text: Str) -> Digest {
+  var walk = Walk { text }
+  walk.open_section(document_level, "", document_heading)
+  walk.add_paragraph(document_heading)
+
+  for paragraph in markdown.paragraphs(text) {
+    if paragraph.heading is some(heading) {
+      walk.close_sections(heading.level)
+      walk.open_section(heading.level, heading.title, paragraph)
+    }
+
+    walk.add_paragraph(paragraph)
+  }
+
+  walk.close_sections(document_level)
+  take walk.digest
+}
+
+data OpenSection { number: Size, level: Int, start: Size, words_before: Size }
+
+type Walk {
+  text: Str,
+  digest: Digest = Digest {},
+  open: List<OpenSection> = [],  // outermost first
+  word_count: Size = 0,
+  // Where the latest paragraph ended.
+  end: Size = 0,
+  last_line: Size = 0,
+}
+
+fn Walk.open_section(edit self, level: Int, title: Str, heading: Paragraph) {
+  number = @digest.sections.size
+  @open.push(OpenSection { number, level, start: heading.start, words_before: @word_count })
+  @digest.nesting.open()
+
+  // The section is empty until it's closed.
+  @digest.sections.push(SectionEntry {
+    title,
+    first_line: heading.first_line,
+    last_line: heading.first_line,
+    word_count: 0,
+    text: Extent.of("", heading.start),
+  })
+}
+
+// Closes the open sections at this level or deeper.
+fn Walk.close_sections(edit self, level: Int) {
+  while @open.last() is some(innermost) and innermost.level >= level {
+    edit section = @digest.sections[innermost.number]
+    section.last_line = @last_line
+    section.word_count = @word_count - innermost.words_before
+    section.text = Extent.of(@text[innermost.start..@end], innermost.start)
+    @digest.nesting.close()
+    _ = @open.pop()
+  }
+}
+
+fn Walk.add_paragraph(edit self, paragraph: Paragraph) {
+  number = @digest.paragraph_count
+  words.each_word(@text[paragraph.start..paragraph.end], word => {
+    @digest.lists.get_or_insert_by(word, () => word_list.Builder()).add(number)
+    @word_count += 1
+  })
+
+  @digest.nesting.open()
+  @digest.nesting.close()
+  @digest.paragraph_count += 1
+  @end = paragraph.end
+  @last_line = paragraph.last_line
+}

@@ -1,0 +1,41 @@
+// What an index's blocks hold.
+//
+//   the catalog, which is the root
+//   ├ for each document, a table of its sections
+//   │ └ each section's text, which is a part of the document's
+//   └ the dictionary's pages
+//     └ each word's list of paragraphs (word_list.stet)
+
+import bytes { Bytes }
+import ./blocks { Extent }
+import ./parens { Bits }
+
+pub data Catalog {
+  nesting: Bits = Bits {},
+  documents: List<DocumentEntry> = [],
+  pages: List<PageEntry> = [],  // sorted by word
+}
+
+pub data DocumentEntry { name: Text, first_section: Size, text_at: Size, sections: Extent }
+
+// The first section is the whole document.
+pub data SectionTable { sections: List<SectionEntry> }
+
+// All but the title take in the subsections too. `text.at` counts from the document's `text_at`.
+pub data SectionEntry {
+  title: Text,
+  first_line: Size,
+  last_line: Size,
+  word_count: Size,
+  text: Extent,
+}
+
+pub data PageEntry { first_word: List<u8>, page: Extent }
+
+pub data Page { words: List<WordEntry> }
+
+pub data WordEntry { word: List<u8>, list: Extent }
+
+pub Catalog is Bytes { is_saved = true }
+pub SectionTable is Bytes { is_saved = true }
+pub Page is Bytes { is_saved = true }
