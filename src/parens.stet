@@ -17,6 +17,10 @@ pub fn Bits.open(edit self) { @push(1) }
 
 pub fn Bits.close(edit self) { @push(0) }
 
+pub fn Bits.append(edit self, other: Bits) {
+  for at in 0..other.size { @push((other.words[at / 64] >> (at % 64)) & 1) }
+}
+
 fn Bits.push(edit self, bit: u64) {
   if @size % 64 == 0 { @words.push(0) }
   @words[@size / 64] |= bit << (@size % 64)
