@@ -97,3 +97,10 @@ fn finish_word(edit word: Text, visit: fn([u8])) {
   visit(word)
   word.clear()
 }
+
+// Returns each different word of a query once.
+pub fn distinct_words(text: Str) -> List<Text> {
+  var found = Set<Text>()
+  each_word(text, word => { found.add(word.utf8() else panic("words are UTF-8")) })
+  found.keys()
+}

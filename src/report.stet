@@ -1,0 +1,25 @@
+// How results are shown. Documents may come from anyone, so their control characters are replaced.
+
+import printf
+import ./index { Place }
+
+// As in "bid.md:12-30 (84 words) Approach > Security".
+pub fn summary(place: Place, word_count: Size) -> Text {
+  lines = "{place.first_line}-{place.last_line}"
+  length = word_count.with_noun("word", "words")
+  printf.replace_control_chars("{place.document}:{lines} ({length}) {trail_text(place.trail)}")
+}
+
+fn trail_text(trail: [Text]) -> Text {
+  if trail.is_empty() { return "(whole document)" }
+  trail
+    .map(title => if title.is_empty() { "(untitled)" } else { title.replace("\t", " ") })
+    .join(" > ")
+}
+
+expect trail_text(["1\tScope", "", "Price"]) == "1 Scope > (untitled) > Price"
+
+test "a heading can't send commands to the terminal" {
+  place = Place { document: "a\nb", first_line: 1, last_line: 2, trail: ["\u{1b}[2J"] }
+  expect summary(place, 1) == "a\u{fffd}b:1-2 (1 word) \u{fffd}[2J"
+}
