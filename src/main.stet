@@ -1,6 +1,7 @@
 // tightest search SOURCE WORD...
+// tightest index --out INDEX PATH...
 //
-// Exits with 0 if it found a section, 1 if it found none, and 2 if something went wrong.
+// Exits with 1 if a search found nothing, and with 2 if something went wrong.
 
 import cli
 import io
@@ -16,17 +17,25 @@ const went_wrong: u8 = 2
 
 // Finds the smallest sections of Markdown documents that contain all the given words.
 type Command =
-  | search(source: cli.File, words: Terms)  // search a document or a folder of them
+  | search(source: cli.File, words: Terms)  // search a document, a folder or an index
+  | index(paths: Paths, IndexOptions)       // save an index of documents and folders
+
+data IndexOptions {
+  out: cli.File,  // where to save the index
+}
 
 type Terms = List<Text> where it.size > 0
+type Paths = List<cli.File> where it.size > 0
 
 Command is cli.Cli
+IndexOptions is cli.Cli { out as "-o --out INDEX" }
 
 fn main() -> u8 {
   command = cli.read<Command>("tightest") catch e { return cli.report(e) }
   run(command) catch e {
     match e {
       io.Error(failure) => stop(went_wrong, failure.unquoted())
+      sources.NoDocuments(empty) => stop(went_wrong, "{empty.folder}: it has no Markdown files")
       Unreadable(reason) => stop(went_wrong, "{reason.message}, so make it again")
     }
   }
@@ -39,10 +48,13 @@ fn stop(exit_code: u8, message: Str) -> u8 {
 fn run(command: Command) -> u8 {
   match command {
     :search(source, terms) => search(source.path(), words.distinct_words(terms.join(" ")))
+    :index(paths, options) => save_index(paths.map(path => path.path()), options.out.path())
   }
 }
 
 fn search(source: Path, query: [Text]) -> u8 {
+  claim never uses files except [files.read]
+
   if query.is_empty() {
     return stop(went_wrong, "the query has no letters or digits")
   }
@@ -63,9 +75,17 @@ fn search(source: Path, query: [Text]) -> u8 {
 }
 
 fn open_store(source: Path) -> Store {
+  if open_if_index(source) is some(store) { return store }
+
   var bytes = List<u8>()
   sources.write_index(sources.find_documents([source]), piece => bytes.extend(piece))
   :memory(bytes)
+}
+
+fn open_if_index(path: Path) -> Store? {
+  if (try io.stat(path)).kind != :file { return none }
+  store = Store.file(io.open(path))
+  if store.has_signature() { store } else { none }
 }
 
 fn why_nothing_matched(library: Index, query: [Text]) -> Text {
@@ -73,3 +93,19 @@ fn why_nothing_matched(library: Index, query: [Text]) -> Text {
   if unknown.is_empty() { return "no one document has all the words" }
   "not in any document: {unknown.join(", ")}"
 }
+
+fn save_index(paths: [Path], out: Path) -> u8 {
+  claim before io.save_with(path: saved) { may_replace(saved) returned true }
+
+  if not may_replace(out) {
+    return stop(went_wrong, "{out.display()} isn't an index, so it won't be replaced")
+  }
+
+  files = sources.find_documents(paths)
+  io.save_with(out, write => sources.write_index(files, write))
+  Console.print("indexed {files.size.with_noun("document", "documents")}")
+  0
+}
+
+// Without this, a slip such as `index --out *.md` would overwrite a proposal.
+fn may_replace(path: Path) -> Bool { not io.exists(path) or open_if_index(path) is not none }

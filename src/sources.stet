@@ -6,6 +6,8 @@ import ./indexer { Document, Indexer }
 // About this much text is held at a time, which is enough to keep the cores busy.
 const batch_bytes = 16 << 20
 
+pub data NoDocuments { folder: Text }
+
 // A file stands for itself, and a folder for the Markdown files below it, sorted by name. A file
 // that's reached twice is only listed the first time.
 pub fn find_documents(paths: [Path]) -> List<Path> {
@@ -23,12 +25,14 @@ fn expand(path: Path) -> List<Path> {
   stat = io.stat(path) else fail io.error(path, :missing)
   if stat.kind != :folder { return [path] }
 
-  io
-    .walk(path, below => not is_hidden(below))
-    .filter(
-      entry => entry.stat.kind != :folder and is_markdown(entry.name) and not is_hidden(entry.name)
-    )
-    .map(entry => entry.path)
+  entries = io.walk(path, below => not is_hidden(below))
+  files = entries.filter(is_document).map(entry => entry.path)
+  if files.is_empty() { fail NoDocuments { folder: path.display() } }
+  files
+}
+
+fn is_document(entry: io.WalkEntry) -> Bool {
+  entry.stat.kind != :folder and is_markdown(entry.name) and not is_hidden(entry.name)
 }
 
 fn is_hidden(name: Str) -> Bool { name.starts_with(".") or name.contains("/.") }

@@ -24,6 +24,10 @@ echo 'bids/roads.md:2-3 (5 words) Roads > Winter' > expected
 expect_exit 0 "$PROGRAM" search bids salt ice
 diff expected out
 
+expect_exit 0 "$PROGRAM" index --out bids.index bids
+expect_exit 0 "$PROGRAM" search bids.index salt ice
+diff expected out
+
 expect_exit 1 "$PROGRAM" search bids salt grit
 expect_text err 'not in any document: grit'
 
