@@ -1,4 +1,4 @@
-// tightest search SOURCE WORD...
+// tightest search [--limit N] [--text] SOURCE WORD...
 // tightest index --out INDEX PATH...
 //
 // Exits with 1 if a search found nothing, and with 2 if something went wrong.
@@ -17,17 +17,24 @@ const went_wrong: u8 = 2
 
 // Finds the smallest sections of Markdown documents that contain all the given words.
 type Command =
-  | search(source: cli.File, words: Terms)  // search a document, a folder or an index
-  | index(paths: Paths, IndexOptions)       // save an index of documents and folders
+  | search(source: cli.File, words: Terms, SearchOptions)  // search a document, folder or index
+  | index(paths: Paths, IndexOptions)                      // save an index of documents and folders
+
+data SearchOptions {
+  limit: Limit?,  // print only the N shortest sections
+  text: Bool,     // print each section's text too
+}
 
 data IndexOptions {
   out: cli.File,  // where to save the index
 }
 
+type Limit = Int where it >= 1
 type Terms = List<Text> where it.size > 0
 type Paths = List<cli.File> where it.size > 0
 
 Command is cli.Cli
+SearchOptions is cli.Cli { limit as "-n --limit N", text as "-t --text" }
 IndexOptions is cli.Cli { out as "-o --out INDEX" }
 
 fn main() -> u8 {
@@ -47,14 +54,15 @@ fn stop(exit_code: u8, message: Str) -> u8 {
 
 fn run(command: Command) -> u8 {
   match command {
-    :search(source, terms) => search(source.path(), words.distinct_words(terms.join(" ")))
+    :search(source, terms, options) => search(source.path(), terms, options)
     :index(paths, options) => save_index(paths.map(path => path.path()), options.out.path())
   }
 }
 
-fn search(source: Path, query: [Text]) -> u8 {
+fn search(source: Path, terms: [Text], options: SearchOptions) -> u8 {
   claim never uses files except [files.read]
 
+  query = words.distinct_words(terms.join(" "))
   if query.is_empty() {
     return stop(went_wrong, "the query has no letters or digits")
   }
@@ -66,8 +74,9 @@ fn search(source: Path, query: [Text]) -> u8 {
   }
 
   io.with_stdout(print => {
-    for hit in hits {
+    for hit in hits.first_items(options.limit else hits.size) {
       print(report.summary(library.place(hit.section), hit.word_count) + "\n")
+      if options.text { print(report.body(library.text(hit.section)) + "\n") }
     }
   })
 

@@ -38,6 +38,16 @@ test "a section is only returned if none of its subsections would do" with scena
   })
 }
 
+test "--limit keeps the shortest sections, and --text prints them" with scenarios {
+  with_tool(() => {
+    expect run_command("search bid.md salt --limit 1 --text")
+      == printed(["bid.md:9-10 (4 words) Price", "# Price", "Salt is extra.", ""])
+    expect run_command("search -n {Int.max_value()} bid.md salt")
+      == run_command("search bid.md salt")
+    expect run_command("search -n 0 bid.md salt").exit_code == 2
+  })
+}
+
 test "a query is split into words as a document is" with scenarios {
   with_tool(() => {
     expect run_command("search bid.md 'DRY-ice, dry'") == run_command("search bid.md ice dry")

@@ -17,6 +17,18 @@ fn trail_text(trail: [Text]) -> Text {
     .join(" > ")
 }
 
+// A section's text, ready to paste: its tabs are kept, and each line ends with LF.
+pub fn body(text: Str) -> Text {
+  var shown = ""
+  for line in text.lines() {
+    shown.add(line.split('\t').map(part => printf.replace_control_chars(part)).join("\t"))
+    shown.push('\n')
+  }
+
+  shown
+}
+
+expect body("a\tb\r\n\r\n\u{1b}c") == "a\tb\n\n\u{fffd}c\n"
 expect trail_text(["1\tScope", "", "Price"]) == "1 Scope > (untitled) > Price"
 
 test "a heading can't send commands to the terminal" {
