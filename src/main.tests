@@ -1,8 +1,10 @@
 // These tests run the real main on a simulated machine.
+import random
 import server/scenarios {
   CommandResult, check_all_or_nothing, check_concurrent, read_file, read_file_bytes, run_command,
   start_command, write_file,
 }
+import ./model
 
 const bid = """
   Draft
@@ -45,6 +47,31 @@ test "--limit keeps the shortest sections, and --text prints them" with scenario
     expect run_command("search -n {Int.max_value()} bid.md salt")
       == run_command("search bid.md salt")
     expect run_command("search -n 0 bid.md salt").exit_code == 2
+  })
+}
+
+test "prints just what the model does" (seed: u64) with scenarios {
+  with_tool(() => {
+    var rng = random.new(seed), documents = List<(Text, model.Node)>()
+    for number in 0..=rng.below(4) {
+      root = model.random_node(edit rng)
+      write_file("bids/{number}.md", root.lines.join(if number == 1 { "\r\n" } else { "\n" }))
+      documents.push(("bids/{number}.md", root))
+    }
+
+    expect run_command("index -o all bids").exit_code == 0
+
+    var shuffled = copy model.vocabulary
+    rng.shuffle(edit shuffled)
+    for size in 1..=shuffled.size {
+      query = shuffled[..size]
+      expected = model.expected_output(documents, query)
+      for source in ["bids", "all"] {
+        ran = run_command("search --text {source} {query.join(" ")}")
+        expect ran.stdout == expected
+        expect ran.exit_code == if expected.is_empty() { 1 } else { 0 }
+      }
+    }
   })
 }
 

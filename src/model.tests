@@ -1,0 +1,79 @@
+// A slow model of the whole command, written from the spec. It makes up a tree of sections, writes
+// it out as Markdown, and searches the tree itself. It calls none of the program's code.
+
+import random
+
+// The earlier words are the more common.
+pub const vocabulary: List<Text> = ["the", "salt", "ice", "über", "2027"]
+
+pub data Node {
+  title: Text,
+  first_line: Int,
+  lines: List<Text>,  // with those of its subsections
+  children: List<Node>,
+}
+
+fn random_phrase(edit rng: random.Rng) -> Text {
+  var phrase = List<Text>()
+  for _ in 0..=rng.below(2) {
+    word = vocabulary[rng.below(1 + rng.below(vocabulary.size))]
+    phrase.push(if rng.below(4) == 0 { word.upper_ascii() } else { word })
+  }
+
+  phrase.join(" ")
+}
+
+// A node at level 0 is a whole document.
+pub fn random_node(edit rng: random.Rng, level: Int = 0, first_line: Int = 1) -> Node {
+  title = random_phrase(edit rng)
+  var lines = List<Text>(), children = List<Node>()
+  if level > 0 { lines.push("{"#".repeat(level)} {title}") }
+  for _ in 0..rng.below(3) {
+    if not lines.is_empty() and rng.below(2) == 0 { lines.push("") }
+    lines.push(random_phrase(edit rng))
+  }
+
+  child_level = level + 1 + rng.below(2)
+  for _ in 0..if child_level <= 6 { rng.below(4) } else { 0 } {
+    child = random_node(edit rng, child_level, first_line + lines.size)
+    lines.extend(child.lines)
+    children.push(child)
+  }
+
+  Node { title, first_line, lines, children }
+}
+
+fn Node.words(self) -> List<Text> {
+  text = @lines.join(" ").replace("#", "")
+  text.words().map(word => word.lower_ascii())
+}
+
+fn Node.has_all(self, query: [Text]) -> Bool { query.all(word => @words().has(word)) }
+
+data Answer { length: Int, output: Text }
+
+fn Node.answers(self, name: Str, trail: [Text], query: [Text]) -> List<Answer> {
+  if not @has_all(query) { return [] }
+  if @children.any(child => child.has_all(query)) {
+    return @children.flat_map(child => child.answers(name, trail + [child.title], query))
+  }
+
+  length = @words().size
+  place = "{name}:{@first_line}-{@first_line + @lines.size - 1}"
+  unit = if length == 1 { "word" } else { "words" }
+  headings = if trail.is_empty() { "(whole document)" } else { trail.join(" > ") }
+  [Answer { length, output: "{place} ({length} {unit}) {headings}\n{@lines.join("\n")}\n\n" }]
+}
+
+// What `search --text` should print, given each document's name and tree.
+pub fn expected_output(documents: [(Text, Node)], query: [Text]) -> Text {
+  answers = documents.flat_map(((name, root)) => root.answers(name, [], query))
+  var output = ""
+  for length in 0..=(answers.map(answer => answer.length).max() else 0) {
+    for answer in answers {
+      if answer.length == length { output.add(answer.output) }
+    }
+  }
+
+  output
+}
