@@ -1,0 +1,80 @@
+#!/usr/bin/env python3
+"""Runs the built program, $PROGRAM, on a shelf of three-hundred-page bids, in an empty folder.
+
+The expected results come from the trees that the bids were written from.
+"""
+import itertools
+import os
+import random
+import subprocess
+
+BIDS = 24  # That's enough text for the indexer to need more than one batch.
+WORDS_PER_BID = 300 * 500
+VOCABULARY = [f"w{rank}" + "x" * (rank % 7) for rank in range(30_000)]
+ZIPF_WEIGHTS = list(itertools.accumulate(1 / (rank + 1) for rank in range(len(VOCABULARY))))
+QUERIES = [[0], [0, 1, 2], [0, 20_000], [300, 400, 500], [25_000, 26_000], range(100, 140)]
+
+rng = random.Random(1)
+
+
+def phrase(size):
+    return rng.choices(VOCABULARY, cum_weights=ZIPF_WEIGHTS, k=size)
+
+
+class Section:
+    def __init__(self, name, trail, first_line):
+        self.name, self.trail, self.first_line = name, trail, first_line
+        self.words, self.length, self.children = set(), 0, []
+
+    def add_paragraph(self, lines, words, prefix=""):
+        lines += [prefix + " ".join(words), ""]
+        self.words.update(words)
+        self.length += len(words)
+        self.last_line = len(lines) - 1
+
+    def add_subsection(self, lines):
+        title, level = phrase(3), len(self.trail) + 1
+        child = Section(self.name, self.trail + [" ".join(title)], len(lines) + 1)
+        child.add_paragraph(lines, title, "#" * level + " ")
+        for _ in range(rng.randrange(8)):
+            child.add_paragraph(lines, phrase(rng.randrange(10, 100)))
+        for _ in range(rng.randrange(4) if level < 6 else 0):
+            child.add_subsection(lines)
+        self.children.append(child)
+        self.words |= child.words
+        self.length += child.length
+        self.last_line = child.last_line
+
+    def smallest(self, query):
+        if not query <= self.words:
+            return []
+        return [found for child in self.children for found in child.smallest(query)] or [self]
+
+    def summary(self):
+        trail = " > ".join(self.trail) or "(whole document)"
+        return f"{self.name}:{self.first_line}-{self.last_line} ({self.length} words) {trail}"
+
+
+def write_bid(name):
+    bid, lines = Section(name, [], 1), []
+    while bid.length < WORDS_PER_BID:
+        bid.add_subsection(lines)
+    with open(name, "w") as file:
+        file.write("\n".join(lines))
+    return bid
+
+
+def run(*arguments):
+    return subprocess.check_output([os.environ["PROGRAM"], *arguments], text=True).splitlines()
+
+
+os.mkdir("bids")
+bids = [write_bid(f"bids/{number:02}.md") for number in range(BIDS)]
+assert run("index", "--out", "all", "bids") == [f"indexed {BIDS} documents"]
+
+for ranks in QUERIES:
+    query = [VOCABULARY[rank] for rank in ranks]
+    found = [section for bid in bids for section in bid.smallest(set(query))]
+    expected = [section.summary() for section in sorted(found, key=lambda each: each.length)]
+    for source in ["all", "bids"]:
+        assert run("search", source, *query) == expected, f"wrong results for {query} in {source}"
