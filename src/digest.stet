@@ -5,7 +5,7 @@ import ./blocks { Extent }
 import ./layout { SectionEntry }
 import ./markdown { Paragraph }
 import ./parens { Bits }
-import ./word_list
+import ./vocabulary { Vocabulary }
 import ./words
 
 // Paragraphs are numbered from 0 within the document.
@@ -13,7 +13,14 @@ pub data Digest {
   nesting: Bits = Bits {},
   sections: List<SectionEntry> = [],
   paragraph_count: Size = 0,
-  lists: Map<List<u8>, word_list.Builder> = Map(),
+  vocabulary: Vocabulary = Vocabulary(),
+  // All the words' lists of paragraphs, end to end, and the bounds between them.
+  lists: List<Size> = [],
+  list_bounds: List<Size> = [0],
+}
+
+pub fn Digest.paragraphs_with(self, word: Size) -> [Size] {
+  @lists[@list_bounds[word]..@list_bounds[word + 1]]
 }
 
 // The whole document is a section above every heading.
@@ -37,15 +44,20 @@ pub fn Digest.of(text: Str) -> Digest {
   }
 
   walk.close_sections(document_level)
+  walk.group_by_word()
   take walk.digest
 }
 
 data OpenSection { number: Size, level: Int, start: Size, words_before: Size }
+data Mention { word: Size, paragraph: Size }
+data WordUse { paragraph_count: Size = 0, last_paragraph: Int = -1 }
 
 type Walk {
   text: Str,
   digest: Digest = Digest {},
   open: List<OpenSection> = [],  // outermost first
+  mentions: List<Mention> = [],  // one for each different word of each paragraph
+  word_uses: List<WordUse> = [],
   word_count: Size = 0,
   // Where the latest paragraph ended.
   end: Size = 0,
@@ -81,14 +93,39 @@ fn Walk.close_sections(edit self, level: Int) {
 
 fn Walk.add_paragraph(edit self, paragraph: Paragraph) {
   number = @digest.paragraph_count
-  words.each_word(@text[paragraph.start..paragraph.end], word => {
-    @digest.lists.get_or_insert_by(word, () => word_list.Builder()).add(number)
-    @word_count += 1
-  })
+  words.each_word(@text[paragraph.start..paragraph.end], word => @add_word(word, number))
 
   @digest.nesting.open()
   @digest.nesting.close()
   @digest.paragraph_count += 1
   @end = paragraph.end
   @last_line = paragraph.last_line
+}
+
+inline fn Walk.add_word(edit self, spelling: [u8], paragraph: Size) {
+  word = @digest.vocabulary.number(spelling)
+  if word == @word_uses.size { @word_uses.push(WordUse {}) }
+  @word_count += 1
+
+  edit use = @word_uses[word]
+  if use.last_paragraph == paragraph { return }
+  use.last_paragraph = paragraph
+  use.paragraph_count += 1
+  @mentions.push(Mention { word, paragraph })
+}
+
+// This is a counting sort, so each word's paragraphs stay in order.
+fn Walk.group_by_word(edit self) {
+  var total = 0
+  for use in @word_uses {
+    total += use.paragraph_count
+    @digest.list_bounds.push(total)
+  }
+
+  var next = copy @digest.list_bounds
+  @digest.lists.grow_to(total, 0)
+  for mention in @mentions {
+    @digest.lists[next[mention.word]] = mention.paragraph
+    next[mention.word] += 1
+  }
 }

@@ -20,9 +20,8 @@ test "a document with a preamble and a skipped level" {
   expect summaries.join("|") == " 1-8 10|Plan 2-6 7|Staff 3-4 5|Price 6-6 1|Annex 8-8 1"
   expect digest.sections[2].text == Extent.of("### Staff\nOur plan, our staff.", 18)
 
-  var plan = word_list.Builder()
-  for paragraph in [1, 2, 4] { plan.add(paragraph) }
-  expect digest.lists.get("plan".bytes) == plan
+  expect digest.vocabulary.word(1) == "plan".bytes
+  expect digest.paragraphs_with(1) == [1, 2, 4]
 }
 
 expect as_parentheses(Digest.of("").nesting) == "(())"

@@ -21,24 +21,12 @@ pub type Builder { gaps: List<u8> = [], count: Size = 0, last: Int = before_star
 
 pub fn Builder.new() -> Builder { Builder {} }
 
-// Adding the last paragraph again does nothing.
 pub fn Builder.add(edit self, paragraph: Size) {
-  require paragraph >= @last
+  require paragraph > @last
 
-  if paragraph == @last { return }
   leb128.put(edit @gaps, u64(paragraph - @last - 1))
   @last = paragraph
   @count += 1
-}
-
-// Adds all of another list's paragraphs, each raised by `offset`. Only its first gap changes.
-pub fn Builder.append(edit self, other: Builder, offset: Size) {
-  var at = 0
-  first = leb128.read(other.gaps, edit at) else return
-  @add(offset + Int(first))
-  @gaps.extend(other.gaps[at..])
-  @last = offset + other.last
-  @count += other.count - 1
 }
 
 pub fn Builder.encode(self) -> List<u8> {

@@ -48,13 +48,6 @@ test "a seek doesn't read the gaps that it can skip" {
   expect (cursor.previous, cursor.current) == (959, 960)
 }
 
-test "appending is the same as adding one at a time" {
-  var joined = builder_of([0, 3, 3])
-  joined.append(builder_of([]), 4)
-  joined.append(builder_of([200, 201, 900]), 10)
-  expect joined == builder_of([0, 3, 210, 211, 910])
-}
-
 test "a list that's cut inside a gap is refused" {
   encoded: List<u8> = [1, 0x80]
   var cursor = Cursor(encoded)
