@@ -92,7 +92,7 @@ fn open_store(source: Path) -> Store {
 }
 
 fn open_if_index(path: Path) -> Store? {
-  if (try io.stat(path)).kind != :file { return none }
+  if not sources.is_regular_file(path) { return none }
   store = Store.file(io.open(path))
   if store.has_signature() { store } else { none }
 }

@@ -14,12 +14,15 @@ pub fn find_documents(paths: [Path]) -> List<Path> {
   var found = List<Path>(), seen = Set<Text>()
   for path in paths {
     for file in expand(path) {
-      if seen.add(io.real_path(file)) { found.push(file) }
+      // A pipe has no real path.
+      if not is_regular_file(file) or seen.add(io.real_path(file)) { found.push(file) }
     }
   }
 
   found
 }
+
+pub fn is_regular_file(path: Path) -> Bool { io.stat(path)?.kind == :file }
 
 fn expand(path: Path) -> List<Path> {
   stat = io.stat(path) else fail io.error(path, :missing)

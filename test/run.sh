@@ -28,6 +28,9 @@ expect_exit 0 "$PROGRAM" index --out bids.index bids
 expect_exit 0 "$PROGRAM" search bids.index salt ice
 diff expected out
 
+cat bids/roads.md | expect_exit 0 "$PROGRAM" search /dev/stdin salt ice
+expect_text out '/dev/stdin:2-3 (5 words) Roads > Winter'
+
 expect_exit 1 "$PROGRAM" search bids salt grit
 expect_text err 'not in any document: grit'
 
