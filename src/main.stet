@@ -67,6 +67,9 @@ fn search(source: Path, terms: [Text], options: SearchOptions) -> u8 {
     return stop(went_wrong, "the query has no letters or digits")
   }
 
+  // This may be an index that lost all its bytes, so "nothing found" could be a wrong answer.
+  if is_empty_file(source) { return stop(went_wrong, "{source.display()} is empty") }
+
   var library = Index.open(open_store(source))
   hits = library.search(query)
   if hits.is_empty() {
@@ -97,6 +100,10 @@ fn open_if_index(path: Path) -> Store? {
   if store.has_signature() { store } else { none }
 }
 
+fn is_empty_file(path: Path) -> Bool {
+  io.stat(path) is some(stat) and stat.kind == :file and stat.size == 0
+}
+
 fn why_nothing_matched(library: Index, query: [Text]) -> Text {
   unknown = query.filter(word => not library.has_word(word))
   if unknown.is_empty() { return "no one document has all the words" }
@@ -117,4 +124,6 @@ fn save_index(paths: [Path], out: Path) -> u8 {
 }
 
 // Without this, a slip such as `index --out *.md` would overwrite a proposal.
-fn may_replace(path: Path) -> Bool { not io.exists(path) or open_if_index(path) is not none }
+fn may_replace(path: Path) -> Bool {
+  not io.exists(path) or is_empty_file(path) or open_if_index(path) is not none
+}

@@ -162,6 +162,27 @@ test "an index that was cut short is refused, and can be made again" with scenar
   })
 }
 
+test "no damaged byte or cut in an index gives a wrong answer" with scenarios {
+  with_old_index(() => {
+    whole = read_file_bytes("all") else panic("the index was saved")
+    for at in 0..whole.size {
+      var altered = copy whole
+      altered[at] ^= 1 << (at % 8)
+      for damaged in [altered, copy whole[..at]] {
+        write_file("all", damaged)
+
+        // This query reads every byte of so small an index.
+        ran = run_command("search --text all salt")
+        expect ran.exit_code == 2
+        expect "old.md:1-1 (1 word) Salt\n".starts_with(ran.stdout)
+      }
+    }
+
+    write_file("all", "")
+    expect run_command("index -o all old.md") == printed(["indexed 1 document"])
+  })
+}
+
 test "whatever fails, the index is the old one or the new one" with scenarios {
   with_old_index(() => check_all_or_nothing("index -o all bid.md", reads: ["search all salt"]))
 }

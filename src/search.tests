@@ -50,3 +50,16 @@ test "a list that names a paragraph beyond the outline is refused" {
   tree = try Outline.of(PlainOutline {}.nesting)
   expect smallest_sections(tree, [encode([0])]) fails Malformed {}
 }
+
+test "a forged list can't crash or hang a search" (seed: u64, forged: List<u8>) {
+  var rng = random.new(seed)
+  plain = random_outline(edit rng)
+  tree = try Outline.of(plain.nesting)
+  var lists = List.filled_by(2, _ => encode(random_list(edit rng, plain.owners.size)))
+  for byte in forged {
+    edit list = lists[rng.below(2)]
+    list[rng.below(list.size)] = byte
+  }
+
+  _ = smallest_sections(tree, lists) catch Malformed(_) { [] }
+}
