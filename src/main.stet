@@ -117,6 +117,11 @@ fn save_index(paths: [Path], out: Path) -> u8 {
     return stop(went_wrong, "{out.display()} isn't an index, so it won't be replaced")
   }
 
+  // A later run would find it in its folder, and take it for a document.
+  if sources.is_markdown(out.display()) {
+    return stop(went_wrong, "an index can't be named like a Markdown file")
+  }
+
   files = sources.find_documents(paths)
   io.save_with(out, write => sources.write_index(files, write))
   Console.print("indexed {files.size.with_noun("document", "documents")}")

@@ -145,6 +145,13 @@ test "an index only ever replaces an index" with scenarios {
   })
 }
 
+test "an index isn't saved where it would be taken for a document" with scenarios {
+  with_tool(() => {
+    expect run_command("index -o all.md bid.md")
+      == stopped(2, "an index can't be named like a Markdown file")
+  })
+}
+
 fn with_old_index(scene: fn()) {
   with_tool(() => {
     write_file("old.md", "# Salt")

@@ -40,7 +40,7 @@ fn is_document(entry: io.WalkEntry) -> Bool {
 
 fn is_hidden(name: Str) -> Bool { name.starts_with(".") or name.contains("/.") }
 
-fn is_markdown(name: Str) -> Bool {
+pub fn is_markdown(name: Str) -> Bool {
   name.ends_with_no_case_ascii(".md") or name.ends_with_no_case_ascii(".markdown")
 }
 
