@@ -15,3 +15,23 @@
 5. A result's trail, lines and text are those of the section that matched.
 6. A damaged index never gives me a wrong answer.
 7. Making an index never destroys a document, or leaves half an index.
+
+## Other rules that a user would notice
+- A whole document counts as a section, and is shown as "(whole document)". Words in different
+  documents are never combined.
+- Document order across files is the order on the command line, and by name within a folder. A file
+  that's reached twice counts once, under its first name.
+- A folder stands for its `.md` and `.markdown` files at any depth, apart from hidden ones. It's an
+  error if it has none. Links to folders aren't followed, and a document that links out is an error.
+- A document that can't be read, or isn't UTF-8, stops the whole run.
+- Headings are `#` to `######`, or underlined with `=` or `-`. Levels may be skipped. Nothing in
+  code, a quote, an HTML comment that starts a line, or front matter is a heading.
+- A title is shown as it was written, with its markup, or as "(untitled)".
+- All of a document's text is searched and counted, including code, comments and links' addresses.
+- A word is a run of letters and digits. Anything else splits words, in a query too: `ISO-27001`
+  asks for `iso` and `27001` anywhere in the section, and `C++` asks for `c`.
+- Case, ligatures and soft hyphens don't matter, but accents and endings do. Text without spaces,
+  such as Chinese, is only split at punctuation.
+- Control characters and direction marks are printed as U+FFFD, apart from tabs and line endings.
+- `index` only replaces an index or an empty file, and won't give an index a Markdown file's name.
+- Searching an empty file is an error, since it may be an index that lost its bytes.
