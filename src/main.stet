@@ -112,6 +112,7 @@ fn why_nothing_matched(library: Index, query: [Text]) -> Text {
 
 fn save_index(paths: [Path], out: Path) -> u8 {
   claim before io.save_with(path: saved) { may_replace(saved) returned true }
+  claim never uses files except [files.read, io.save_with]
 
   if not may_replace(out) {
     return stop(went_wrong, "{out.display()} isn't an index, so it won't be replaced")
