@@ -93,7 +93,7 @@ fn Walk.close_sections(edit self, level: Int) {
 
 fn Walk.add_paragraph(edit self, paragraph: Paragraph) {
   number = @digest.paragraph_count
-  words.each_word(@text[paragraph.start..paragraph.end], word => @add_word(word, number))
+  words.each_word(@text[paragraph.start..paragraph.end], (_, word) => @add_word(word, number))
 
   @digest.nesting.open()
   @digest.nesting.close()

@@ -1,0 +1,197 @@
+// Finds all of a document's words in one pass, 64 bytes at a time, and checks that it's UTF-8.
+//
+// Nearly every word is *plain*: ASCII letters and digits, with ASCII, a dash or a curly quote on
+// either side. Those are only marked where they stand. The rest are spelled out by words.stet, and
+// so are the last few, which leaves a margin for reading past any plain word.
+
+import masks
+import ./bits { ones_below }
+import ./words
+
+pub const margin = 16
+
+// Setting this bit puts a letter in lower case, and leaves a digit as it is.
+pub const lower_case_bit: u8 = 0x20
+
+// It's at `at` in the text, and its spelling is `start..end` of all the spellings.
+pub data SpelledWord { at: Size, start: Size, end: Size }
+
+pub type WordMap {
+  pub readonly text: [u8],
+  // A bit for each byte, which is set in a plain word. A block of 0s follows the text.
+  pub readonly plain: List<u64>,
+  pub readonly spelled: List<SpelledWord> = [],
+  spellings: List<u8> = [],
+  plain_before_block: List<Size> = [],
+}
+
+// Returns none unless the text is UTF-8.
+pub fn WordMap.of(text: [u8]) -> WordMap? {
+  var map = WordMap { text, plain: List.filled(text.size / 64 + 2, u64(0)) }, done = 0
+  marked_blocks = max(text.size - margin, 0) / 64
+  for (block, unusual) in mark_words(text, edit map.plain[..marked_blocks]) {
+    var rest = unusual
+    while rest != 0 {
+      at = 64 * block + rest.trailing_zeros()
+      if at >= done { done = try map.spell_around(at, at, done) }
+      rest &= rest - 1
+    }
+  }
+
+  _ = try map.spell_around(max(64 * marked_blocks, done), text.size, done)
+  map.plain_before_block = count_words(map.plain)
+  map
+}
+
+pub inline fn is_plain(byte: u8) -> Bool {
+  ((byte | lower_case_bit) -% 'a' < 26) | (byte -% '0' < 10)
+}
+
+pub inline fn block_at(text: [u8], at: Size) -> [u8; 64] {
+  require at + 64 <= text.size
+
+  var row = [u8(0); 64]
+  for k in 0..64 { row[k] = text[at + k] }
+  row
+}
+
+// Marks the ASCII letters and digits. Returns each block that has bytes beyond ASCII, other than
+// the punctuation from U+2010 to U+2027, with a mask of those bytes.
+simd fn mark_words(text: [u8], edit plain: [u64]) -> List<(Size, u64)> {
+  var found = List<(Size, u64)>(), carried: u64 = 0
+  for block in 0..plain.size {
+    window = text[64 * block..64 * block + 66]
+    first = block_at(window, 0)
+    second = block_at(window, 1)
+    third = block_at(window, 2)
+    plain[block] = masks.bitmask_x64(k => is_plain(first[k]))
+
+    punctuation = masks.bitmask_x64(k => {
+      (first[k] == 0xe2) & (second[k] == 0x80) & (third[k] -% 0x90 < 0x18)
+    })
+
+    usual = (punctuation *% 0b111) | carried
+    carried = (punctuation >> 62) | (punctuation >> 63)
+    unusual = masks.bitmask_x64(k => first[k] >= 0x80) & ~usual
+    if unusual != 0 { found.push((block, unusual)) }
+  }
+
+  found
+}
+
+fn may_be_in_word(byte: u8) -> Bool { is_plain(byte) or byte >= 0x80 }
+
+// Spells out the words from `start` to `end` and any that touch them, apart from those before
+// `done`. Returns where they end.
+fn WordMap.spell_around(edit self, start: Size, end: Size, done: Size) -> Size? {
+  var from = start, to = end
+  while from > done and may_be_in_word(@text[from - 1]) { from -= 1 }
+  while to < @text.size and may_be_in_word(@text[to]) { to += 1 }
+  for at in from..to { @plain[at / 64] &= ~(u64(1) << (at % 64)) }
+
+  words.each_word(try @text[from..to].utf8(), (at, word) => {
+    spelling_at = @spellings.size
+    @spellings.extend(word)
+    @spelled.push(SpelledWord { at: from + at, start: spelling_at, end: @spellings.size })
+  })
+
+  to
+}
+
+// Marks the first byte of each plain word in a block.
+pub inline fn word_starts(plain: [u64], block: Size) -> u64 {
+  carried = if block > 0 { plain[block - 1] >> 63 } else { 0 }
+  plain[block] & ~((plain[block] <<% 1) | carried)
+}
+
+simd fn count_words(plain: [u64]) -> List<Size> {
+  var before = List<Size>.filled(plain.size, 0), count = 0
+  for block in 0..plain.size {
+    before[block] = count
+    count += word_starts(plain, block).count_ones()
+  }
+
+  before
+}
+
+pub fn WordMap.spelling(self, word: SpelledWord) -> [u8] { @spellings[word.start..word.end] }
+
+pub inline fn WordMap.plain_before(self, at: Size) -> Size {
+  @plain_before_block[at / 64] + ones_below(word_starts(@plain, at / 64), at % 64)
+}
+
+pub fn WordMap.spelled_before(self, at: Size) -> Size {
+  @spelled.partition_point(word => word.at < at)
+}
+
+// Counts the words that start before a position.
+pub fn WordMap.words_before(self, at: Size) -> Size { @plain_before(at) + @spelled_before(at) }
+
+// Finds one word's places in a document, from first to last.
+pub type Finder {
+  map: read WordMap,
+  word: [u8],
+  // The latest place of each kind that was found, or the text's size if there are no more.
+  plain_at: Int,
+  spelled_at: Int = -1,
+  next_spelled: Size = 0,
+}
+
+// The word has to be one that `words.each_word` gave.
+pub fn Finder.new(map: read WordMap, word: [u8]) -> Finder {
+  may_be_plain = word.all(byte => byte is 'a'..='z' | '0'..='9')
+  Finder { map, word, plain_at: if may_be_plain { -1 } else { map.text.size } }
+}
+
+// Returns the word's first place at or after `from`, which mustn't be less than it was last time.
+pub inline fn Finder.next(edit self, from: Size) -> Size? {
+  if @plain_at < from { @plain_at = find_plain(@map, @word, from) }
+  while @spelled_at < from {
+    candidate = @map.spelled.get(@next_spelled) else {
+      @spelled_at = @map.text.size
+      break
+    }
+
+    @next_spelled += 1
+    if @map.spelling(candidate) == @word { @spelled_at = candidate.at }
+  }
+
+  at = min(@plain_at, @spelled_at)
+  if at < @map.text.size { at } else { none }
+}
+
+// Tests two of the word's bytes at 64 places at once, and the rest only where those match.
+simd fn find_plain(map: WordMap, word: [u8], from: Size) -> Size {
+  (text, plain) = (map.text, map.plain[..])
+  probe = min(word.size, margin) - 1
+  (first_byte, probed_byte) = (word[0], word[probe])
+  var wanted = u64.max_value() <<% (from % 64)
+  for block in from / 64..(text.size - margin) / 64 {
+    window = text[64 * block..64 * block + 64 + margin]
+    first = block_at(window, 0)
+    probed = block_at(window, probe)
+    matches = masks.bitmask_x64(k => {
+      ((first[k] | lower_case_bit) == first_byte) & ((probed[k] | lower_case_bit) == probed_byte)
+    })
+
+    var candidates = matches & word_starts(plain, block) & wanted
+    while candidates != 0 {
+      at = 64 * block + candidates.trailing_zeros()
+      if begins_with_word(text[at..], word) { return at }
+      candidates &= candidates - 1
+    }
+
+    wanted = u64.max_value()
+  }
+
+  text.size
+}
+
+inline fn begins_with_word(text: [u8], word: [u8]) -> Bool {
+  if text.size <= word.size or is_plain(text[word.size]) { return false }
+  for at, byte in word {
+    if text[at].lower_ascii() != byte { return false }
+  }
+
+  true
+}
