@@ -1,14 +1,23 @@
-// Rank and select within one 64-bit word.
+// Helpers for masks of 64 bits.
+
+// Returns 64 bytes as a vector, to make a mask from.
+pub inline fn block_at(text: [u8], at: Size) -> [u8; 64] {
+  require at + 64 <= text.size
+
+  var row = [u8(0); 64]
+  for k in 0..64 { row[k] = text[at + k] }
+  row
+}
 
 // Counts the 1 bits below a position.
-pub fn ones_below(word: u64, position: Int) -> Int {
+pub inline fn ones_below(word: u64, position: Int) -> Int {
   require 0 <= position < 64
 
   (word & ((u64(1) << position) - 1)).count_ones()
 }
 
 // Returns the position of the 1 bit that has `rank` others below it.
-pub fn select_one(word: u64, rank: Int) -> Int {
+pub inline fn select_one(word: u64, rank: Int) -> Int {
   require 0 <= rank < word.count_ones()
   tested claim ((word >> result) & 1) == 1 and ones_below(word, result) == rank
 

@@ -34,14 +34,16 @@ pub fn Digest.of(text: Str) -> Digest {
   walk.open_section(document_level, "", document_heading)
   walk.add_paragraph(document_heading)
 
-  for paragraph in markdown.paragraphs(text) {
+  markdown.each_paragraph(text, paragraph => {
     if paragraph.heading is some(heading) {
       walk.close_sections(heading.level)
-      walk.open_section(heading.level, heading.title, paragraph)
+      var title = List<u8>()
+      heading.add_title(edit title)
+      walk.open_section(heading.level, title.utf8_lossy(), paragraph)
     }
 
     walk.add_paragraph(paragraph)
-  }
+  })
 
   walk.close_sections(document_level)
   walk.group_by_word()

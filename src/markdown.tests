@@ -1,14 +1,21 @@
 fn headings(text: Str) -> Text {
-  paragraphs(text)
-    .filter_map(each => each.heading)
-    .map(each => "{each.level} {each.title}")
-    .join("|")
+  var found = List<Text>()
+  each_paragraph(text, paragraph => if paragraph.heading is some(heading) {
+    var title = List<u8>()
+    heading.add_title(edit title)
+    found.push("{heading.level} {title.utf8_lossy()}")
+  })
+
+  found.join("|")
 }
 
 fn pieces(text: Str) -> Text {
-  paragraphs(text)
-    .map(each => "{each.first_line}-{each.last_line} {text[each.start..each.end]}")
-    .join("|")
+  var found = List<Text>()
+  each_paragraph(text, each => {
+    found.push("{each.first_line}-{each.last_line} {text[each.start..each.end]}")
+  })
+
+  found.join("|")
 }
 
 expect pieces("") == ""
@@ -22,6 +29,7 @@ test "headings with hashes" {
 
 test "underlined headings" {
   expect headings("A\n===\ntext\n\nB\nand C\n--- \n***\nD\n-") == "1 A|2 B and C|2 D"
+  expect headings(" A \r\n\tB\t\r\n=\r\n") == "1 A B"
   expect headings("text\n\n---\n---\nmore\n- - -") == ""
   expect headings(each("- item", "text\n1. item", "> quote", "| a |", "    code") + "\n---") == ""
 }
@@ -47,6 +55,8 @@ expect headings("---\n# Bid: roads\n\ntext\n\n---") == "1 Bid: roads"
 table Sample    | text: Str {
   blank         | ""
   prose         | "é: text"
+  ascii_prose   | "Text"
+  tag           | "#tag"
   heading       | "## é"
   dashes        | "---"
   equals        | "="
@@ -59,13 +69,37 @@ table Sample    | text: Str {
 test "no line is lost or repeated" (samples: List<Sample>, ending: Text) {
   text = samples.map(sample => sample.text).join("\n") + "\n" + ending
   var done = 0
-  for paragraph in paragraphs(text) {
+  each_paragraph(text, paragraph => {
     expect done <= paragraph.start < paragraph.end
     expect text[done..paragraph.start].is_blank()
     expect paragraph.first_line == 1 + text[..paragraph.start].count("\n")
     expect paragraph.last_line == 1 + text[..paragraph.end].count("\n")
     done = paragraph.end
-  }
+  })
 
   expect text[done..].is_blank()
+}
+
+test "the shortcut agrees with the full rules" (samples: List<Sample>, start: Text, is_top: Bool) {
+  text = start + samples.map(sample => sample.text).join("\n")
+  lines = split_lines(text)
+  for at in 0..lines.size {
+    if read_usual_paragraph(lines[at..]) is some(usual) {
+      expect usual == read_paragraph(text, lines[at..], is_top)
+    }
+  }
+}
+
+test "lines of any length are split as the library splits them" (sizes: List<u8>) {
+  text = sizes.map(size => "x".repeat(size / 4) + "\n".repeat(size % 4)).join("")
+  expect split_lines(text).map(line => line.text) == text.bytes.split('\n').list()
+}
+
+expect line_ends("\n".repeat(2000)) == List<Size>.filled_by(2001, at => at)
+
+test "a blank line is one that the library calls blank" {
+  for code in 0..0x3001 {
+    line = "{try Char.of(u32(code))} "
+    expect is_blank(line) == line.is_blank()
+  }
 }

@@ -5,7 +5,7 @@
 // so are the last few, which leaves a margin for reading past any plain word.
 
 import masks
-import ./bits { ones_below }
+import ./bits { block_at, ones_below }
 import ./words
 
 pub const margin = 16
@@ -45,14 +45,6 @@ pub fn WordMap.of(text: [u8]) -> WordMap? {
 
 pub inline fn is_plain(byte: u8) -> Bool {
   ((byte | lower_case_bit) -% 'a' < 26) | (byte -% '0' < 10)
-}
-
-pub inline fn block_at(text: [u8], at: Size) -> [u8; 64] {
-  require at + 64 <= text.size
-
-  var row = [u8(0); 64]
-  for k in 0..64 { row[k] = text[at + k] }
-  row
 }
 
 // Marks the ASCII letters and digits. Returns each block that has bytes beyond ASCII, other than
