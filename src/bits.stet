@@ -1,5 +1,7 @@
 // Helpers for masks of 64 bits.
 
+import masks
+
 // Returns 64 bytes as a vector, to make a mask from.
 pub inline fn block_at(text: [u8], at: Size) -> [u8; 64] {
   require at + 64 <= text.size
@@ -7,6 +9,19 @@ pub inline fn block_at(text: [u8], at: Size) -> [u8; 64] {
   var row = [u8(0); 64]
   for k in 0..64 { row[k] = text[at + k] }
   row
+}
+
+// Marks the bytes of a block that are in a character from U+2010 to U+2027, such as a dash or a
+// curly quote. `carried` has those of a character that began in the block before.
+pub inline fn punctuation_bytes(window: [u8], edit carried: u64) -> u64 {
+  require window.size == 66
+
+  first = block_at(window, 0)
+  second = block_at(window, 1)
+  third = block_at(window, 2)
+  starts =
+    masks.bitmask_x64(k => (first[k] == 0xe2) & (second[k] == 0x80) & (third[k] -% 0x90 < 0x18))
+  (starts *% 0b111) | replace(edit carried, (starts >> 62) | (starts >> 63))
 }
 
 // Counts the 1 bits below a position.

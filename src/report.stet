@@ -1,13 +1,15 @@
-// How results are shown. Documents may come from anyone, so their control characters are replaced.
+// How results are shown.
 
-import printf
+import ./printable
 import ./index { Place }
 
 // As in "bid.md:12-30 (84 words) Approach > Security".
 pub fn summary(place: Place, word_count: Size) -> Text {
   lines = "{place.first_line}-{place.last_line}"
   length = if word_count == 1 { "1 word" } else { "{word_count} words" }
-  printf.replace_control_chars("{place.document}:{lines} ({length}) {trail_text(place.trail)}")
+  var line = concat(["{place.document}:{lines} ({length}) {trail_text(place.trail)}"])
+  printable.clean_line(edit line, 0)
+  line.into_text_lossy()
 }
 
 fn trail_text(trail: [Text]) -> Text {
@@ -19,13 +21,10 @@ fn trail_text(trail: [Text]) -> Text {
 
 // A section's text, ready to paste: its tabs are kept, and each line ends with LF.
 pub fn body(text: Str) -> Text {
-  var shown = ""
-  for line in text.lines() {
-    shown.add(line.split('\t').map(part => printf.replace_control_chars(part)).join("\t"))
-    shown.push('\n')
-  }
-
-  shown
+  var shown = List<u8>()
+  printable.add_lines(edit shown, text.trim_prefix("\u{feff}"))
+  if not shown.ends_with("\n") { shown.push('\n') }
+  shown.into_text_lossy()
 }
 
 expect body("a\tb\r\n\r\n\u{1b}c") == "a\tb\n\n\u{fffd}c\n"

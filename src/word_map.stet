@@ -5,7 +5,7 @@
 // so are the last few, which leaves a margin for reading past any plain word.
 
 import masks
-import ./bits { block_at, ones_below }
+import ./bits { block_at, ones_below, punctuation_bytes }
 import ./words
 
 pub const margin = 16
@@ -53,18 +53,9 @@ simd fn mark_words(text: [u8], edit plain: [u64]) -> List<(Size, u64)> {
   var found = List<(Size, u64)>(), carried: u64 = 0
   for block in 0..plain.size {
     window = text[64 * block..64 * block + 66]
-    first = block_at(window, 0)
-    second = block_at(window, 1)
-    third = block_at(window, 2)
-    plain[block] = masks.bitmask_x64(k => is_plain(first[k]))
-
-    punctuation = masks.bitmask_x64(k => {
-      (first[k] == 0xe2) & (second[k] == 0x80) & (third[k] -% 0x90 < 0x18)
-    })
-
-    usual = (punctuation *% 0b111) | carried
-    carried = (punctuation >> 62) | (punctuation >> 63)
-    unusual = masks.bitmask_x64(k => first[k] >= 0x80) & ~usual
+    bytes = block_at(window, 0)
+    plain[block] = masks.bitmask_x64(k => is_plain(bytes[k]))
+    unusual = masks.bitmask_x64(k => bytes[k] >= 0x80) & ~punctuation_bytes(window, edit carried)
     if unusual != 0 { found.push((block, unusual)) }
   }
 
