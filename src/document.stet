@@ -1,0 +1,105 @@
+// A document's sections and paragraphs, both numbered from 0 in document order.
+
+import ./markdown { Paragraph }
+import ./word_map { WordMap }
+
+// Its lines, words and bytes take in those of its subsections. Its title is a part of the
+// document's `titles`.
+pub data Entry {
+  level: Int,
+  parent: Size,
+  first_paragraph: Size,
+  first_line: Size,
+  last_line: Size,
+  word_count: Size,
+  start: Size,
+  end: Size,
+  title_start: Size,
+  title_end: Size,
+}
+
+// Section 0 is the whole document. Its title is the document's name, and it's its own parent.
+pub data Document { sections: List<Entry>, titles: List<u8>, paragraph_starts: List<Size> }
+
+// The whole document is a section above every heading.
+const document_level = 0
+
+// Every section needs a first paragraph, so a document gets this empty one in place of a heading.
+fn document_heading() -> Paragraph {
+  Paragraph { start: 0, end: 0, first_line: 1, last_line: 1, heading: none }
+}
+
+pub simd fn Document.of(name: Str, words: WordMap) -> Document {
+  var walk = Walk { document: Document { sections: [], titles: name.bytes, paragraph_starts: [] } }
+  walk.open_section(document_level, document_heading(), title_start: 0, words_before: 0)
+  walk.add_paragraph(document_heading())
+
+  markdown.each_paragraph(words.text, paragraph => {
+    if paragraph.heading is some(heading) {
+      words_before = words.words_before(paragraph.start)
+      walk.close_sections(heading.level, words_before)
+
+      title_start = walk.document.titles.size
+      heading.add_title(edit walk.document.titles)
+      walk.open_section(heading.level, paragraph, title_start, words_before)
+    }
+
+    walk.add_paragraph(paragraph)
+  })
+
+  walk.close_sections(document_level, words.words_before(words.text.size))
+  take walk.document
+}
+
+pub fn Document.title(self, section: Entry) -> [u8] {
+  @titles[section.title_start..section.title_end]
+}
+
+type Walk {
+  document: Document,
+  innermost: Size = 0,
+  // Where the latest paragraph ended.
+  end: Size = 0,
+  last_line: Size = 0,
+}
+
+// Until the section is closed, its `word_count` is that of all the text before it.
+inline fn Walk.open_section(
+  edit self,
+  level: Int,
+  heading: Paragraph,
+  title_start: Size,
+  words_before: Size,
+) {
+  parent = replace(edit @innermost, @document.sections.size)
+  @document.sections.push(Entry {
+    level,
+    parent,
+    first_paragraph: @document.paragraph_starts.size,
+    first_line: heading.first_line,
+    last_line: heading.last_line,
+    word_count: words_before,
+    start: heading.start,
+    end: heading.end,
+    title_start,
+    title_end: @document.titles.size,
+  })
+}
+
+// Closes the open sections at this level or deeper.
+inline fn Walk.close_sections(edit self, level: Int, words_before: Size) {
+  while @document.sections[@innermost].level >= level {
+    edit section = @document.sections[@innermost]
+    section.last_line = @last_line
+    section.word_count = words_before - section.word_count
+    section.end = @end
+    if @innermost == 0 { return }
+    @innermost = section.parent
+  }
+}
+
+inline fn Walk.add_paragraph(edit self, paragraph: Paragraph) {
+  @document.paragraph_starts.push(paragraph.start)
+  @end = paragraph.end
+  @last_line = paragraph.last_line
+}
