@@ -15,7 +15,7 @@ import io
 const signature: List<u8> = [0xff, 't', 'i', 'g', 'h', 't', 'e', 's', 't', 0xfe, '\r', '\n']
 
 // Raise this when the layout changes, or the way that text is split into words.
-const version: u32 = 1
+const version: u32 = 2
 
 const header_size = 16
 const footer_size = 20
@@ -87,7 +87,7 @@ pub fn Store.read(self, extent: Extent) -> List<u8> {
 pub fn Store.read_root(self) -> List<u8> {
   header = @read_unverified(0, header_size) else fail Unreadable.damaged
   if not header.starts_with(signature) { fail Unreadable.damaged }
-  if header.load_le32(signature.size) != version { fail Unreadable.other_version }
+  if not (1 <= header.load_le32(signature.size) <= version) { fail Unreadable.other_version }
 
   footer = @read_unverified(@size() - footer_size, footer_size) else fail Unreadable.damaged
   at = Size.of(footer.load_le64(0)) else fail Unreadable.damaged

@@ -3,8 +3,7 @@
 //   the catalog, which is the root
 //   ├ for each document, a table of its sections
 //   │ └ each section's text, which is a part of the document's
-//   └ the dictionary's pages
-//     └ each word's list of paragraphs (word_list.stet)
+//   └ the dictionary's pages, which are no longer read
 
 import bytes { Bytes }
 import ./blocks { Extent }
@@ -32,10 +31,5 @@ pub data SectionEntry {
 
 pub data PageEntry { first_word: List<u8>, page: Extent }
 
-pub data Page { words: List<WordEntry> }
-
-pub data WordEntry { word: List<u8>, list: Extent }
-
 pub Catalog is Bytes { is_saved = true }
 pub SectionTable is Bytes { is_saved = true }
-pub Page is Bytes { is_saved = true }

@@ -7,8 +7,11 @@ import cli
 import io
 import system
 import ./blocks { Store, Unreadable }
-import ./index { Index }
-import ./report
+import ./indexer
+import ./numbers { Malformed }
+import ./old_index
+import ./results { Query, no_limit }
+import ./scan
 import ./sources
 import ./words
 
@@ -44,6 +47,7 @@ fn main() -> u8 {
       io.Error(failure) => stop(went_wrong, failure.unquoted())
       sources.NoDocuments(empty) => stop(went_wrong, "{empty.folder}: it has no Markdown files")
       Unreadable(reason) => stop(went_wrong, "{reason.message}, so make it again")
+      Malformed(_) => stop(went_wrong, "{Unreadable.damaged.message}, so make it again")
     }
   }
 }
@@ -62,36 +66,28 @@ fn run(command: Command) -> u8 {
 fn search(source: Path, terms: [Text], options: SearchOptions) -> u8 {
   claim never uses files except [files.read]
 
-  query = words.distinct_words(terms.join(" "))
-  if query.is_empty() {
+  wanted = words.distinct_words(terms.join(" "))
+  if wanted.is_empty() {
     return stop(went_wrong, "the query has no letters or digits")
   }
 
   // This may be an index that lost all its bytes, so "nothing found" could be a wrong answer.
   if is_empty_file(source) { return stop(went_wrong, "{source.display()} is empty") }
 
-  var library = Index.open(open_store(source))
-  hits = library.search(query)
-  if hits.is_empty() {
-    return stop(found_nothing, why_nothing_matched(library, query))
+  query = Query { words: wanted, limit: options.limit else no_limit, wants_text: options.text }
+  var found = if open_if_index(source) is some(store) {
+    old_index.search(store, store.read_root(), query)
+  } else {
+    files = sources.find_documents([source])
+    scan.search_all(files.size, query, number => sources.read(files[number]))
   }
 
-  io.with_stdout(print => {
-    for hit in hits.first_items(options.limit else hits.size) {
-      print(report.summary(library.place(hit.section), hit.word_count) + "\n")
-      if options.text { print(report.body(library.text(hit.section)) + "\n") }
-    }
-  })
+  if found.is_empty() {
+    return stop(found_nothing, why_nothing_matched(found.unknown_words))
+  }
 
+  io.with_stdout(print => found.each_shortest_first((_, output) => print(output)))
   0
-}
-
-fn open_store(source: Path) -> Store {
-  if open_if_index(source) is some(store) { return store }
-
-  var bytes = List<u8>()
-  sources.write_index(sources.find_documents([source]), piece => bytes.extend(piece))
-  :memory(bytes)
 }
 
 fn open_if_index(path: Path) -> Store? {
@@ -104,8 +100,7 @@ fn is_empty_file(path: Path) -> Bool {
   io.stat(path) is some(stat) and stat.kind == :file and stat.size == 0
 }
 
-fn why_nothing_matched(library: Index, query: [Text]) -> Text {
-  unknown = query.filter(word => not library.has_word(word))
+fn why_nothing_matched(unknown: [Text]) -> Text {
   if unknown.is_empty() { return "no one document has all the words" }
   "not in any document: {unknown.join(", ")}"
 }
@@ -124,7 +119,7 @@ fn save_index(paths: [Path], out: Path) -> u8 {
   }
 
   files = sources.find_documents(paths)
-  io.save_with(out, write => sources.write_index(files, write))
+  io.save_with(out, write => indexer.write_index(files, write))
   Console.print("indexed {files.size.with_noun("document", "documents")}")
   0
 }

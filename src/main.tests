@@ -70,6 +70,10 @@ test "prints just what the model does" (seed: u64) with scenarios {
         ran = run_command("search --text {source} {query.join(" ")}")
         expect ran.stdout == expected
         expect ran.exit_code == if expected.is_empty() { 1 } else { 0 }
+
+        limit = 1 + rng.below(4)
+        expect run_command("search --text -n {limit} {source} {query.join(" ")}").stdout
+          == model.expected_output(documents, query, limit)
       }
     }
   })
@@ -149,6 +153,36 @@ test "an index isn't saved where it would be taken for a document" with scenario
   with_tool(() => {
     expect run_command("index -o all.md bid.md")
       == stopped(2, "an index can't be named like a Markdown file")
+  })
+}
+
+// The first release wrote this, from four small documents with awkward starts and ends.
+const version_1_index: [u8] = embed "../test/data/version-1.index"
+
+test "an index of the first version gives what it always did" with scenarios {
+  with_tool(() => {
+    write_file("all", version_1_index)
+    expect run_command("search all salt --text").stdout
+      == "bids/c.md:1-4 (2 words) Grit\n# Grit\n```\nsalt\u{fffd}\n\n"
+        + "bids/d.md:1-2 (2 words) Sand\n# Sand\nsalt\u{fffd}\n\n"
+        + "bids/a.md:5-6 (4 words) Roads > Price\n## Price\nSalt is extra.\n\n"
+        + "bids/a.md:3-4 (5 words) Roads > Winter\n## Winter\nWe salt the ice.\n\n"
+    expect run_command("search all draft ice")
+      == printed(["bids/a.md:1-6 (11 words) (whole document)"])
+    expect run_command("search all salt snow") == stopped(1, "not in any document: snow")
+    expect run_command("index -o all bid.md") == printed(["indexed 1 document"])
+  })
+}
+
+test "the first document that can't be read is the one that's reported" with scenarios {
+  with_tool(() => {
+    for number in 10..40 {
+      write_file("bids/{number}.md", [u8('s'), if number < 15 { 's' } else { 0xe9 }])
+    }
+
+    for command in ["search bids s", "index -o all bids"] {
+      expect run_command(command) == stopped(2, "bids/15.md: it isn't UTF-8 text")
+    }
   })
 }
 

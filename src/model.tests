@@ -66,14 +66,18 @@ fn Node.answers(self, name: Str, trail: [Text], query: [Text]) -> List<Answer> {
 }
 
 // What `search --text` should print, given each document's name and tree.
-pub fn expected_output(documents: [(Text, Node)], query: [Text]) -> Text {
+pub fn expected_output(
+  documents: [(Text, Node)],
+  query: [Text],
+  limit: Int = Int.max_value(),
+) -> Text {
   answers = documents.flat_map(((name, root)) => root.answers(name, [], query))
-  var output = ""
+  var outputs = List<Text>()
   for length in 0..=(answers.map(answer => answer.length).max() else 0) {
     for answer in answers {
-      if answer.length == length { output.add(answer.output) }
+      if answer.length == length { outputs.push(answer.output) }
     }
   }
 
-  output
+  outputs.first_items(limit).join("")
 }

@@ -22,15 +22,13 @@ fn add_char(edit out: List<u8>, text: [u8], at: Size) -> Size {
 inline fn is_printable_ascii(byte: u8) -> Bool { byte -% ' ' <= '~' - ' ' }
 
 // Makes the line that's at the end of `out`, from `start` on, safe.
-pub inline fn clean_line(edit out: List<u8>, start: Size) {
-  if is_all_printable_ascii(out[start..]) { return }
-
+pub fn clean_line(edit out: List<u8>, start: Size) {
   line = out.split_off(start)
   var at = 0
   while at < line.size { at = add_char(edit out, line, at) }
 }
 
-simd fn is_all_printable_ascii(text: [u8]) -> Bool {
+pub simd fn is_all_printable_ascii(text: [u8]) -> Bool {
   if text.size < 32 { return text.all(is_printable_ascii) }
 
   var others: u32 = 0

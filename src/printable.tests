@@ -14,6 +14,7 @@ fn check_text(text: Str) {
   add_lines(edit lines, text)
   expect lines == plain_lines(text).bytes
 
+  expect is_all_printable_ascii(text) == text.bytes.all(byte => ' ' <= byte <= '~')
   clean_line(edit line, 1)
   expect line == concat(["\t", printf.replace_control_chars(text)])
 }

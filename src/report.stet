@@ -1,41 +1,62 @@
 // How results are shown.
 
+import ./numbers { Malformed }
+import ./page { Page }
 import ./printable
-import ./index { Place }
 
-// As in "bid.md:12-30 (84 words) Approach > Security".
-pub fn summary(place: Place, word_count: Size) -> Text {
-  lines = "{place.first_line}-{place.last_line}"
-  length = if word_count == 1 { "1 word" } else { "{word_count} words" }
-  var line = concat(["{place.document}:{lines} ({length}) {trail_text(place.trail)}"])
-  printable.clean_line(edit line, 0)
-  line.into_text_lossy()
+const byte_order_mark = "\u{feff}"
+
+// Adds a line such as "bid.md:12-30 (84 words) Approach > Security".
+pub simd fn add_summary(edit out: List<u8>, sections: Page, row: Size) {
+  start = out.size
+  out.extend(sections.title(0))
+  out.push(':')
+  out.extend_number(sections.get(row, :first_line), 10)
+  out.push('-')
+  out.extend_number(sections.get(row, :last_line), 10)
+
+  word_count = sections.get(row, :word_count)
+  out.extend(" (")
+  out.extend_number(word_count, 10)
+  if word_count == 1 { out.extend(" word) ") } else { out.extend(" words) ") }
+
+  trail_start = out.size
+  if row == 0 { out.extend("(whole document)") } else { add_trail(edit out, sections, row) }
+  if not printable.is_all_printable_ascii(out[start..]) {
+    for edit byte in out[trail_start..] {
+      if byte == '\t' { byte = ' ' }
+    }
+
+    printable.clean_line(edit out, start)
+  }
+
+  out.push('\n')
 }
 
-fn trail_text(trail: [Text]) -> Text {
-  if trail.is_empty() { return "(whole document)" }
-  trail
-    .map(title => if title.is_empty() { "(untitled)" } else { title.replace("\t", " ") })
-    .join(" > ")
+fn add_trail(edit out: List<u8>, sections: Page, row: Size) {
+  parent = sections.get(row, :parent)
+  if parent >= row { fail Malformed {} }
+  if parent > 0 {
+    add_trail(edit out, sections, parent)
+    out.extend(" > ")
+  }
+
+  title = sections.title(row)
+  out.extend(if title.is_empty() { "(untitled)".bytes } else { title })
 }
 
-// A section's text, ready to paste: its tabs are kept, and each line ends with LF.
-pub fn body(text: Str) -> Text {
-  var shown = List<u8>()
-  printable.add_lines(edit shown, text.trim_prefix("\u{feff}"))
-  if not shown.ends_with("\n") { shown.push('\n') }
-  shown.into_text_lossy()
-}
+// Passes on a section's text, ready to paste, and then an empty line. It may come in pieces, each
+// of whole lines.
+pub fn show_text<E>(piece: [u8], is_first: Bool, is_last: Bool, write: fn([u8]) fails E) {
+  text = if is_first { piece.strip_prefix(byte_order_mark) else piece } else { piece }
+  unchanged = printable.unchanged_until(text, 0)
+  write(text[..unchanged])
 
-expect body("a\tb\r\n\r\n\u{1b}c") == "a\tb\n\n\u{fffd}c\n"
-expect trail_text(["1\tScope", "", "Price"]) == "1 Scope > (untitled) > Price"
+  var rest = List<u8>()
+  printable.add_lines(edit rest, text[unchanged..])
+  if is_last {
+    rest.extend(if text.ends_with("\n") { "\n" } else { "\n\n" })
+  }
 
-test "a heading can't send commands to the terminal" {
-  place = Place { document: "a\nb", first_line: 1, last_line: 2, trail: ["\u{1b}[2J"] }
-  expect summary(place, 1) == "a\u{fffd}b:1-2 (1 word) \u{fffd}[2J"
-}
-
-test "a length has no commas, so that a script can read it" {
-  place = Place { document: "a", first_line: 1, last_line: 2, trail: [] }
-  expect summary(place, 1234) == "a:1-2 (1234 words) (whole document)"
+  write(rest)
 }

@@ -4,8 +4,9 @@
 // anchor, the search climbs the outline until each other word has a neighbor inside the section. It
 // then uses where the other lists stand to jump over anchors that can't lead to a new answer.
 
+import ./numbers { Malformed }
 import ./outline { Outline, Section }
-import ./word_list { Cursor, Malformed, past_end }
+import ./word_list { Cursor, past_end }
 
 // Takes each word's encoded list, and returns the sections in document order.
 pub fn smallest_sections(tree: Outline, lists: [List<u8>]) -> List<Section> {

@@ -1,10 +1,9 @@
 // Finds and reads the documents that the command line names.
 
 import io
-import ./indexer { Document, Indexer }
+import ./word_map { WordMap }
 
-// About this much text is held at a time, which is enough to keep the cores busy.
-const batch_bytes = 16 << 20
+pub data Source { name: Text, text: List<u8> }
 
 pub data NoDocuments { folder: Text }
 
@@ -44,21 +43,9 @@ pub fn is_markdown(name: Str) -> Bool {
   name.ends_with_no_case_ascii(".md") or name.ends_with_no_case_ascii(".markdown")
 }
 
-// Passes the bytes of the documents' index to `write`, a piece at a time.
-pub fn write_index(files: [Path], write: fn([u8]) fails io.Error) {
-  var builder = Indexer(), batch = List<Document>(), held_bytes = 0
-  for file in files {
-    text = io.read_text(file)
-    held_bytes += text.size
-    batch.push(Document { name: file.display(), text })
-    if held_bytes >= batch_bytes {
-      builder.add(batch)
-      builder.flush(write)
-      batch.clear()
-      held_bytes = 0
-    }
-  }
+pub fn read(file: Path) -> Source { Source { name: file.display(), text: io.read(file) } }
 
-  builder.add(batch)
-  write(builder.finish())
+// This is where a document that isn't UTF-8 is refused.
+pub fn Source.words(self) -> WordMap {
+  WordMap.of(@text) else fail io.Error { path: @name, reason: :not_utf8 }
 }

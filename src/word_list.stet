@@ -6,6 +6,7 @@
 //   LEB128 each    the gaps: how many paragraphs without the word come before the next one with it
 
 import leb128
+import ./numbers { Malformed }
 
 const skip_step = 64
 const skip_bytes = 16
@@ -14,8 +15,6 @@ const skip_bytes = 16
 // real paragraphs as you'd expect.
 pub const before_start = -1
 pub const past_end = Int.max_value()
-
-pub data Malformed {}
 
 pub type Builder { gaps: List<u8> = [], count: Size = 0, last: Int = before_start }
 

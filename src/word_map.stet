@@ -103,12 +103,19 @@ pub inline fn WordMap.plain_before(self, at: Size) -> Size {
   @plain_before_block[at / 64] + ones_below(word_starts(@plain, at / 64), at % 64)
 }
 
-pub fn WordMap.spelled_before(self, at: Size) -> Size {
+pub inline fn WordMap.spelled_before(self, at: Size) -> Size {
   @spelled.partition_point(word => word.at < at)
 }
 
 // Counts the words that start before a position.
-pub fn WordMap.words_before(self, at: Size) -> Size { @plain_before(at) + @spelled_before(at) }
+pub inline fn WordMap.words_before(self, at: Size) -> Size {
+  @plain_before(at) + @spelled_before(at)
+}
+
+pub fn WordMap.has(self, word: [u8]) -> Bool {
+  var finder = Finder(self, word)
+  finder.next(0) is not none
+}
 
 // Finds one word's places in a document, from first to last.
 pub type Finder {

@@ -1,0 +1,20 @@
+test "gives what sorting every hit would" (batches: List<List<u8>>) {
+  limit = each(1, 2, 5, no_limit)
+  var results = Results(Query { words: ["a"], limit, wants_text: false }), all = List<(Int, Text)>()
+  for number, lengths in batches {
+    var batch = Batch {}
+    for section, length in lengths {
+      hit = Hit { word_count: length % 8, batch: number, section }
+      all.push((hit.word_count, "{number}.{section}"))
+      if hit.word_count < results.too_long {
+        batch.add(hit, (edit out) => out.extend("{number}.{section}"))
+      }
+    }
+
+    results.add(batch)
+  }
+
+  var shown = List<Text>()
+  results.each_shortest_first((_, output) => shown.push(output.utf8_lossy()))
+  expect shown == all.sorted_by(each => each.0).first_items(limit).map(each => each.1)
+}

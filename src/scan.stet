@@ -1,0 +1,122 @@
+// Searches documents that have no index, on all cores. Each gets an outline, and lists for just the
+// query's words.
+
+import cores
+import ./document { Document }
+import ./outline { Outline }
+import ./page { Page, sections_per_page }
+import ./parens { Bits }
+import ./ranking { Hit }
+import ./report
+import ./results { Batch, Query, Results, keep_shortest, no_limit }
+import ./search
+import ./sources { Source }
+import ./word_list
+import ./word_map { Finder, WordMap }
+
+// Tells every core the results' `too_long`, so that they don't copy text that won't be printed.
+type Cutoff { too_long: Int = no_limit }
+
+fn Cutoff.get(self) -> Int { @too_long }
+
+fn Cutoff.set(edit self, too_long: Int) { @too_long = too_long }
+
+locked port TooLong = Cutoff { get, set }
+
+data Scanned { batch: Batch, missing_words: List<Text> }
+
+// `load` returns the document with a number.
+pub fn search_all<E: Copy>(
+  count: Size,
+  query: Query,
+  load: concurrent fn(Size) -> Source fails E,
+) -> Results {
+  with TooLong = Cutoff {} {
+    cores.fold(
+      List<Size>.filled_by(count, number => number),
+      :in_order,
+      Results(query),
+      number => search_one(number, load(number), query),
+      (edit found, take scanned) => {
+        found.note_missing(scanned.missing_words)
+        found.add(take scanned.batch)
+        TooLong.set(found.too_long)
+      },
+    )
+  }
+}
+
+fn search_one(number: Size, source: Source, query: Query) -> Scanned {
+  words = source.words()
+  missing_words = query.words.filter(word => not words.has(word))
+  if not missing_words.is_empty() { return Scanned { batch: Batch {}, missing_words } }
+
+  outlined = Document.of(source.name, words)
+  lists = query.words.map(word => list_of(Finder(words, word), outlined.paragraph_starts))
+  tree = outline_of(outlined)
+  var hits = search.smallest_sections(tree, lists).map(found => {
+    section = tree.number(found)
+    Hit { word_count: outlined.sections[section].word_count, batch: number, section }
+  })
+
+  too_long = TooLong.get()
+  hits.retain(hit => hit.word_count < too_long)
+  _ = keep_shortest(edit hits, query.limit, hit => hit.word_count)
+  Scanned { batch: show(hits, outlined, source.text, query.wants_text), missing_words }
+}
+
+fn list_of(take finder: Finder, paragraph_starts: [Size]) -> List<u8> {
+  var list = word_list.Builder(), next = 0
+  while next < paragraph_starts.size and finder.next(paragraph_starts[next]) is some(at) {
+    while next < paragraph_starts.size and paragraph_starts[next] <= at { next += 1 }
+    list.add(next - 1)
+  }
+
+  list.encode()
+}
+
+fn outline_of(outlined: Document) -> Outline {
+  var nesting = Bits {}, open = List<Size>()
+  for number, section in outlined.sections {
+    while open.last() is some(innermost) and innermost != section.parent {
+      nesting.close()
+      open.pop()
+    }
+
+    nesting.open()
+    open.push(number)
+    end = outlined.sections.get(number + 1)?.first_paragraph else outlined.paragraph_starts.size
+    for _ in section.first_paragraph..end {
+      nesting.open()
+      nesting.close()
+    }
+  }
+
+  for _ in open { nesting.close() }
+  Outline.of(nesting) else panic("every section was closed")
+}
+
+fn show(hits: [Hit], outlined: Document, text: [u8], wants_text: Bool) -> Batch {
+  var batch = Batch {}, bytes = List<u8>()
+  for neighbors in hits.chunks_by(hit => hit.section / sections_per_page) {
+    bytes.clear()
+    page.put(edit bytes, outlined, neighbors[0].section / sections_per_page)
+    sections = Page.of(bytes)
+    for hit in neighbors {
+      entry = outlined.sections[hit.section]
+      batch.add(hit, (edit out) => {
+        report.add_summary(edit out, sections, sections.row_of(hit.section))
+        if wants_text {
+          report.show_text(
+            text[entry.start..entry.end],
+            is_first: true,
+            is_last: true,
+            piece => out.extend(piece),
+          )
+        }
+      })
+    }
+  }
+
+  batch
+}
