@@ -1,6 +1,21 @@
-// Helpers for masks of 64 bits.
+// Runs of bits, and helpers for masks of 64.
 
 import masks
+
+// Collects bits in order, lowest first. The last word has room for another, and is 0 past `size`.
+pub type Bits { pub readonly words: List<u64> = [0], pub readonly size: Size = 0 }
+
+pub fn Bits.new() -> Bits { Bits {} }
+
+pub inline fn Bits.add_zeros(edit self, count: Size) {
+  @size += count
+  while @words.size <= @size / 64 { @words.push(0) }
+}
+
+pub inline fn Bits.add_one(edit self) {
+  @words[@size / 64] |= u64(1) << (@size % 64)
+  @add_zeros(1)
+}
 
 // Returns 64 bytes as a vector, to make a mask from.
 pub inline fn block_at(text: [u8], at: Size) -> [u8; 64] {

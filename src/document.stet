@@ -7,6 +7,7 @@ import ./word_map { WordMap }
 // document's `titles`.
 pub data Entry {
   level: Int,
+  depth: Size,  // how many sections are around it
   parent: Size,
   first_paragraph: Size,
   first_line: Size,
@@ -74,6 +75,7 @@ inline fn Walk.open_section(
   parent = replace(edit @innermost, @document.sections.size)
   @document.sections.push(Entry {
     level,
+    depth: if level == document_level { 0 } else { @document.sections[parent].depth + 1 },
     parent,
     first_paragraph: @document.paragraph_starts.size,
     first_line: heading.first_line,

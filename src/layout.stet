@@ -7,7 +7,8 @@
 
 import bytes { Bytes }
 import ./blocks { Extent }
-import ./parens { Bits }
+
+pub data Bits { words: List<u64> = [], size: Size = 0 }
 
 pub data Catalog {
   nesting: Bits = Bits {},

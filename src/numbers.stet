@@ -57,6 +57,11 @@ pub fn put_bytes(edit out: List<u8>, bytes: [u8]) {
   out.extend(bytes)
 }
 
+pub fn put_words(edit out: List<u8>, words: [u64]) {
+  put_size(edit out, 8 * words.size)
+  out.put_le64s(words, word => word)
+}
+
 pub inline fn read_bytes(bytes: [u8], edit at: Int) -> [u8] {
   size = read_size(bytes, edit at)
   run = bytes.slice(at, at + size) else fail Malformed {}

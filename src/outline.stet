@@ -1,107 +1,97 @@
-// The nesting of every document's sections and paragraphs, as one run of parentheses.
+// The nesting of some documents' sections as one run of parentheses, and a bit for each paragraph
+// that says whether it starts a section.
 //
-// Each document is a root, and counts as a section. Paragraphs are the leaves. A section always has
-// a first paragraph, its heading, so `((` starts a section and `()` is a paragraph. Both are
-// numbered from 0 in document order, by counting those patterns.
+// Each document is a root, and counts as a section. A section's own paragraphs come before its
+// subsections, and there's always one, its heading. Both are numbered from 0 in document order.
 
-import ./bits { ones_below, select_one }
-import ./parens { Bits, Parens, block_bits, block_words }
+import ./bits { Bits }
+import ./document { Document }
+import ./numbers { Numbers }
+import ./parens { Node, Parens }
 
-// No block holds more paragraphs than this.
-const sample_step = block_bits / 2
+// Section `first`, whose subsections at any depth are the sections up to `end`.
+pub type Section = Node
 
-// 32 paragraphs in a row.
-const all_paragraphs: u64 = 0x5555_5555_5555_5555
+pub type Builder { nesting: Bits = Bits(), headings: Bits = Bits(), open_count: Size = 0 }
 
-// A section opens at the parenthesis `open`, and has the paragraphs `first..end`, which include
-// those of its subsections.
-pub data Section { open: Size, first: Size, end: Size } where first < end
+pub fn Builder.new() -> Builder { Builder {} }
+
+pub fn Builder.paragraph_count(self) -> Size { @headings.size }
+
+// `depth` is how many sections are around it.
+pub inline fn Builder.add_section(edit self, depth: Size, own_paragraphs: Size) {
+  require depth <= @open_count, own_paragraphs > 0
+
+  @nesting.add_zeros(@open_count - depth)
+  @nesting.add_one()
+  @open_count = depth + 1
+  @headings.add_one()
+  @headings.add_zeros(own_paragraphs - 1)
+}
+
+pub fn Builder.add_document(edit self, document: Document) {
+  for number, section in document.sections {
+    end = document.sections.get(number + 1)?.first_paragraph else document.paragraph_starts.size
+    @add_section(section.depth, end - section.first_paragraph)
+  }
+}
+
+pub fn Builder.finish(take self) -> List<u8> {
+  var out = List<u8>(), total = 0
+  @nesting.add_zeros(@open_count)
+  parens.put(edit out, @nesting) catch _ { panic("every section was closed") }
+  numbers.put_size(edit out, @headings.size)
+
+  @headings.add_one()
+  numbers.put_words(edit out, @headings.words)
+  numbers.put(
+    edit out,
+    @headings.words.map(word => Size(replace(edit total, total + word.count_ones()))),
+  )
+  out
+}
 
 pub type Outline {
   parens: Parens,
-  // The number of paragraphs before each block, and then the total.
-  block_paragraphs: List<Size>,
-  // The block of every `sample_step`th paragraph.
-  sampled_blocks: List<Size>,
+  pub readonly paragraph_count: Size,
+  // There's one more 1 bit after the last paragraph's.
+  headings: [u8],
+  // For each 64 bits of those.
+  headings_before: Numbers,
 }
 
-// Returns none unless the parentheses are balanced.
-pub fn Outline.of(take nesting: Bits) -> Outline? {
-  tree = try Parens.of(nesting)
-  var block_paragraphs: List<Size> = [0], sampled_blocks = List<Size>(), total = 0
-  for block in 0..tree.words.size / block_words {
-    for word in block * block_words..(block + 1) * block_words {
-      total += paragraph_starts(tree.words, word).count_ones()
-    }
-
-    block_paragraphs.push(total)
-    if sampled_blocks.size * sample_step < total { sampled_blocks.push(block) }
-  }
-
-  Outline { parens: tree, block_paragraphs, sampled_blocks }
-}
-
-// Returns the 64 parentheses from a position on. The padding of 1s goes on past the last word.
-fn window(words: [u64], at: Size) -> u64 {
-  next = words.get(at / 64 + 1) else u64.max_value()
-  (words[at / 64] >> (at % 64)) | ((next <<% 1) <<% (63 - at % 64))
-}
-
-// Marks each `(` in one word that's followed by `)`.
-fn paragraph_starts(words: [u64], word: Size) -> u64 { words[word] & ~window(words, 64 * word + 1) }
-
-pub fn Outline.paragraph_count(self) -> Size { @block_paragraphs[@block_paragraphs.size - 1] }
-
-fn Outline.paragraphs_before(self, at: Size) -> Size {
-  block = at / block_bits
-  var count = @block_paragraphs[block]
-  for word in block * block_words..at / 64 {
-    count += paragraph_starts(@parens.words, word).count_ones()
-  }
-
-  count + ones_below(paragraph_starts(@parens.words, at / 64), at % 64)
-}
-
-// Returns where a paragraph opens.
-fn Outline.position(self, paragraph: Size) -> Size {
-  require paragraph < @paragraph_count()
-
-  var block = @sampled_blocks[paragraph / sample_step]
-  while @block_paragraphs[block + 1] <= paragraph { block += 1 }
-
-  var word = block * block_words, rank = paragraph - @block_paragraphs[block]
-  loop {
-    starts = paragraph_starts(@parens.words, word)
-    if rank < starts.count_ones() { return 64 * word + select_one(starts, rank) }
-    rank -= starts.count_ones()
-    word += 1
+pub fn Outline.of(bytes: [u8]) -> Outline {
+  var at = 0
+  nesting = Parens.read(bytes, edit at)
+  paragraph_count = numbers.read_size(bytes, edit at)
+  headings = numbers.read_bytes(bytes, edit at)
+  Outline {
+    parens: nesting,
+    paragraph_count,
+    headings,
+    headings_before: Numbers.read(bytes, edit at),
   }
 }
 
-fn Outline.section_around(self, child: Size) -> Section? {
-  open = try @parens.parent(child)
-  Section { open, first: @paragraphs_before(open), end: @paragraphs_before(@parens.end(open)) }
+// Returns the number of the innermost section that has a paragraph.
+pub inline fn Outline.owner(self, paragraph: Size) -> Size {
+  so_far = @headings.load_le64(paragraph / 64 * 8) <<% (63 - paragraph % 64)
+  @headings_before.get(paragraph / 64) + so_far.count_ones() - 1
 }
 
-// Returns the innermost section that has a paragraph.
-pub fn Outline.section_of(self, paragraph: Size) -> Section? {
-  @section_around(@position(paragraph))
+pub inline fn Outline.section_of(self, paragraph: Size) -> Section {
+  @parens.node(@owner(paragraph))
 }
 
 // Returns none for a whole document.
-pub fn Outline.parent(self, section: Section) -> Section? { @section_around(section.open) }
+pub inline fn Outline.parent(self, section: Section) -> Section? { @parens.parent(section) }
 
-pub fn Outline.number(self, section: Section) -> Size {
-  @parens.nodes_before(section.open) - section.first
-}
-
-// Returns the number of the first later paragraph that's beyond a section's start or end.
-pub fn Outline.end_of_run(self, paragraph: Size) -> Size {
-  start = @position(paragraph)
-  var count = 0
+// Returns the number of the first later paragraph that's a heading, or else the number of them all.
+pub inline fn Outline.end_of_run(self, paragraph: Size) -> Size {
+  var at = paragraph + 1
   loop {
-    in_a_row = (window(@parens.words, start + 2 * count) ^ all_paragraphs).trailing_zeros() / 2
-    count += in_a_row
-    if in_a_row < 32 { return paragraph + count }
+    rest = @headings.load_le64(at / 64 * 8) >> (at % 64)
+    if rest != 0 { return at + rest.trailing_zeros() }
+    at += 64 - at % 64
   }
 }

@@ -4,10 +4,10 @@ import ./plain_outline { random_outline }
 test "agrees with plain tables" (seed: u64) {
   var rng = random.new(seed)
   plain = random_outline(edit rng)
-  outline = try Outline.of(plain.nesting)
-  expect outline.paragraph_count() == plain.owners.size
+  bytes = plain.encode()
+  outline = Outline.of(bytes)
+  expect outline.paragraph_count == plain.owners.size
   for number, section in plain.sections {
-    expect outline.number(section) == number
     expect outline.parent(section) == plain.parents[number].map(parent => plain.sections[parent])
   }
 

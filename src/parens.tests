@@ -1,28 +1,33 @@
 import random
 
-fn parse(text: Str) -> Parens? {
-  var bits = Bits {}
+fn encode(text: Str) -> List<u8> {
+  var nesting = Bits(), out = List<u8>()
   for byte in text.bytes {
-    if byte == '(' { bits.open() } else { bits.close() }
+    if byte == '(' { nesting.add_one() } else { nesting.add_zeros(1) }
   }
 
-  Parens.of(bits)
+  put(edit out, nesting)
+  out
 }
 
 // Compares every node with what a stack says of it.
 fn check_against_a_stack(text: Str) {
-  parens = parse(text) else panic("the text is balanced")
-  var stack = List<Size>(), nodes = 0
-  for at, byte in text.bytes {
-    expect parens.nodes_before(at) == nodes
+  var stack = List<Size>(), nodes = List<Node>(), parents = List<Size?>(), at = 0
+  for byte in text.bytes {
     if byte == '(' {
-      expect parens.parent(at) == stack.last()
-      stack.push(at)
-      nodes += 1
+      parents.push(stack.last())
+      nodes.push(Node { first: nodes.size, end: nodes.size + 1, depth: stack.size })
+      stack.push(nodes.size - 1)
     } else {
-      open = stack.pop() else panic("the text is balanced")
-      expect parens.end(open) == at + 1
+      nodes[stack.pop() else panic("the text is balanced")].end = nodes.size
     }
+  }
+
+  bytes = encode(text)
+  parens = Parens.read(bytes, edit at)
+  for number, node in nodes {
+    expect parens.node(number) == node
+    expect parens.parent(node) == parents[number].map(parent => nodes[parent])
   }
 }
 
@@ -46,6 +51,7 @@ test "deep, wide and flat forests that end around the edges of words and blocks"
 }
 
 test "unbalanced parentheses are refused" {
-  expect parse("()".repeat(each(0, 127, 128)) + each("(", ")", ")(", "(()", "())(")) is none
-  expect Parens.of(Bits { words: [1], size: 66 }) is none
+  expect encode(
+    "()".repeat(each(0, 127, 128)) + each("(", ")", ")(", "(()", "())(")
+  ) fails Unbalanced {}
 }

@@ -1,34 +1,36 @@
 import random
 import ./outline { Section }
-import ./parens { Bits }
 
-// An outline as plain tables, which is built alongside its parentheses.
+// An outline as plain tables.
 pub data PlainOutline {
-  nesting: Bits = Bits {},
   sections: List<Section> = [],
   parents: List<Size?> = [],
   owners: List<Size> = [],  // each paragraph's section
   stack: List<Size> = [],
 }
 
-fn PlainOutline.add_paragraph(edit self) {
-  @owners.push(@stack[@stack.size - 1])
-  @nesting.open()
-  @nesting.close()
-}
+fn PlainOutline.add_paragraph(edit self) { @owners.push(@stack[@stack.size - 1]) }
 
 fn PlainOutline.open_section(edit self) {
+  number = @sections.size
   @parents.push(@stack.last())
-  @stack.push(@sections.size)
-  @sections.push(Section { open: @nesting.size, first: @owners.size, end: @owners.size + 1 })
-  @nesting.open()
+  @sections.push(Section { first: number, end: number + 1, depth: @stack.size })
+  @stack.push(number)
   @add_paragraph()
 }
 
 fn PlainOutline.close_section(edit self) {
   number = @stack.pop() else return
-  @sections[number].end = @owners.size
-  @nesting.close()
+  @sections[number].end = @sections.size
+}
+
+pub fn PlainOutline.encode(self) -> List<u8> {
+  var builder = outline.Builder()
+  for run in @owners.chunks_by(owner => owner) {
+    builder.add_section(@sections[run[0]].depth, run.size)
+  }
+
+  builder.finish()
 }
 
 pub fn random_outline(edit rng: random.Rng) -> PlainOutline {

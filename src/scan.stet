@@ -5,7 +5,6 @@ import cores
 import ./document { Document }
 import ./outline { Outline }
 import ./page { Page, sections_per_page }
-import ./parens { Bits }
 import ./ranking { Hit }
 import ./report
 import ./results { Batch, Query, Results, keep_shortest, no_limit }
@@ -53,10 +52,15 @@ fn search_one(number: Size, source: Source, query: Query) -> Scanned {
 
   outlined = Document.of(source.name, words)
   lists = query.words.map(word => list_of(Finder(words, word), outlined.paragraph_starts))
-  tree = outline_of(outlined)
-  var hits = search.smallest_sections(tree, lists).map(found => {
-    section = tree.number(found)
-    Hit { word_count: outlined.sections[section].word_count, batch: number, section }
+  var nesting = outline.Builder()
+  nesting.add_document(outlined)
+  encoded = nesting.finish()
+  var hits = search.smallest_sections(Outline.of(encoded), lists).map(found => {
+    Hit {
+      word_count: outlined.sections[found.first].word_count,
+      batch: number,
+      section: found.first,
+    }
   })
 
   too_long = TooLong.get()
@@ -73,27 +77,6 @@ fn list_of(take finder: Finder, paragraph_starts: [Size]) -> List<u8> {
   }
 
   list.encode()
-}
-
-fn outline_of(outlined: Document) -> Outline {
-  var nesting = Bits {}, open = List<Size>()
-  for number, section in outlined.sections {
-    while open.last() is some(innermost) and innermost != section.parent {
-      nesting.close()
-      open.pop()
-    }
-
-    nesting.open()
-    open.push(number)
-    end = outlined.sections.get(number + 1)?.first_paragraph else outlined.paragraph_starts.size
-    for _ in section.first_paragraph..end {
-      nesting.open()
-      nesting.close()
-    }
-  }
-
-  for _ in open { nesting.close() }
-  Outline.of(nesting) else panic("every section was closed")
 }
 
 fn show(hits: [Hit], outlined: Document, text: [u8], wants_text: Bool) -> Batch {

@@ -6,10 +6,10 @@
 
 import ./numbers { Malformed }
 import ./outline { Outline, Section }
-import ./word_list { Cursor, past_end }
+import ./word_list { Cursor, before_start, past_end }
 
 // Takes each word's encoded list, and returns the sections in document order.
-pub fn smallest_sections(tree: Outline, lists: [List<u8>]) -> List<Section> {
+pub simd fn smallest_sections(tree: Outline, lists: [List<u8>]) -> List<Section> {
   require not lists.is_empty()
   claim if succeeds { are_apart(result) }
 
@@ -20,7 +20,7 @@ pub fn smallest_sections(tree: Outline, lists: [List<u8>]) -> List<Section> {
 
   var anchor = rarest.current
   while anchor != past_end {
-    if anchor >= tree.paragraph_count() { fail Malformed {} }
+    if anchor >= tree.paragraph_count { fail Malformed {} }
 
     var farthest = anchor
     for edit cursor in others {
@@ -31,7 +31,7 @@ pub fn smallest_sections(tree: Outline, lists: [List<u8>]) -> List<Section> {
     if climb(tree, anchor, others) is some(section) { keep_smallest(edit found, section) }
 
     // Any answer that's still to be found lies wholly after this anchor.
-    if farthest >= tree.paragraph_count() { break }
+    if farthest >= tree.paragraph_count { break }
     anchor = next_anchor(edit rarest, tree.end_of_run(anchor), farthest)
   }
 
@@ -40,12 +40,17 @@ pub fn smallest_sections(tree: Outline, lists: [List<u8>]) -> List<Section> {
 
 // Returns the innermost section around the anchor that has every other word, or none if its
 // document lacks one. Each cursor stands at the anchor, between the word's two nearest paragraphs.
-fn climb(tree: Outline, anchor: Size, others: [Cursor]) -> Section? {
-  var section = try tree.section_of(anchor)
+inline fn climb(tree: Outline, anchor: Size, others: [Cursor]) -> Section? {
+  var section = tree.section_of(anchor)
   for cursor in others {
-    while cursor.previous < section.first and cursor.current >= section.end {
-      section = try tree.parent(section)
+    before = if cursor.previous >= 0 { tree.owner(cursor.previous) } else { before_start }
+    after = if cursor.current < tree.paragraph_count {
+      tree.owner(cursor.current)
+    } else {
+      past_end
     }
+
+    while (before < section.first) & (after >= section.end) { section = try tree.parent(section) }
   }
 
   section
@@ -54,7 +59,7 @@ fn climb(tree: Outline, anchor: Size, others: [Cursor]) -> Section? {
 // Anchors before `end_of_run` would climb from the same section as the last one. A later answer has
 // to reach `farthest`, since some word doesn't come up again until there. So if it has any anchor
 // before `farthest`, it has the last of them.
-fn next_anchor(edit rarest: Cursor, end_of_run: Size, farthest: Size) -> Int {
+inline fn next_anchor(edit rarest: Cursor, end_of_run: Size, farthest: Size) -> Int {
   rarest.seek(max(end_of_run, farthest))
   if rarest.previous >= end_of_run { rarest.previous } else { rarest.current }
 }

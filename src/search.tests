@@ -10,7 +10,7 @@ fn encode(paragraphs: [Int]) -> List<u8> {
 // The sections that have every word, and no subsection that does.
 fn plain_search(plain: PlainOutline, lists: [List<Int>]) -> List<Section> {
   has_all = plain.sections.map(section => {
-    lists.all(list => list.any(paragraph => section.first <= paragraph < section.end))
+    lists.all(list => list.any(paragraph => section.first <= plain.owners[paragraph] < section.end))
   })
 
   var is_wanted = copy has_all, wanted = List<Section>()
@@ -38,7 +38,8 @@ fn random_list(edit rng: random.Rng, paragraph_count: Size) -> List<Int> {
 test "agrees with trying every section, for rare and common words" (seed: u64) {
   var rng = random.new(seed)
   plain = random_outline(edit rng)
-  tree = try Outline.of(plain.nesting)
+  bytes = plain.encode()
+  tree = Outline.of(bytes)
   var lists = List<List<Int>>()
   for _ in 0..5 {
     lists.push(random_list(edit rng, plain.owners.size))
@@ -47,14 +48,16 @@ test "agrees with trying every section, for rare and common words" (seed: u64) {
 }
 
 test "a list that names a paragraph beyond the outline is refused" {
-  tree = try Outline.of(PlainOutline {}.nesting)
+  bytes = PlainOutline {}.encode()
+  tree = Outline.of(bytes)
   expect smallest_sections(tree, [encode([0])]) fails Malformed {}
 }
 
 test "a forged list can't crash or hang a search" (seed: u64, forged: List<u8>) {
   var rng = random.new(seed)
   plain = random_outline(edit rng)
-  tree = try Outline.of(plain.nesting)
+  bytes = plain.encode()
+  tree = Outline.of(bytes)
   var lists = List.filled_by(2, _ => encode(random_list(edit rng, plain.owners.size)))
   for byte in forged {
     edit list = lists[rng.below(2)]
