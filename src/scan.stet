@@ -10,7 +10,7 @@ import ./report
 import ./results { Batch, Query, Results, keep_shortest, no_limit }
 import ./search
 import ./sources { Source }
-import ./word_list
+import ./word_list { WordList }
 import ./word_map { Finder, WordMap }
 
 // Tells every core the results' `too_long`, so that they don't copy text that won't be printed.
@@ -69,14 +69,14 @@ fn search_one(number: Size, source: Source, query: Query) -> Scanned {
   Scanned { batch: show(hits, outlined, source.text, query.wants_text), missing_words }
 }
 
-fn list_of(take finder: Finder, paragraph_starts: [Size]) -> List<u8> {
-  var list = word_list.Builder(), next = 0
+fn list_of(take finder: Finder, paragraph_starts: [Size]) -> WordList {
+  var paragraphs = List<Size>(), next = 0
   while next < paragraph_starts.size and finder.next(paragraph_starts[next]) is some(at) {
     while next < paragraph_starts.size and paragraph_starts[next] <= at { next += 1 }
-    list.add(next - 1)
+    paragraphs.push(next - 1)
   }
 
-  list.encode()
+  WordList.of(paragraphs)
 }
 
 fn show(hits: [Hit], outlined: Document, text: [u8], wants_text: Bool) -> Batch {

@@ -6,10 +6,10 @@
 
 import ./numbers { Malformed }
 import ./outline { Outline, Section }
-import ./word_list { Cursor, before_start, past_end }
+import ./word_list { Cursor, WordList, before_start, past_end }
 
-// Takes each word's encoded list, and returns the sections in document order.
-pub simd fn smallest_sections(tree: Outline, lists: [List<u8>]) -> List<Section> {
+// Takes each word's list, and returns the sections in document order.
+pub simd fn smallest_sections(tree: Outline, lists: [WordList]) -> List<Section> {
   require not lists.is_empty()
   claim if succeeds { are_apart(result) }
 

@@ -1,14 +1,8 @@
 import random
 import ./plain_outline { PlainOutline, random_outline }
 
-fn encode(paragraphs: [Int]) -> List<u8> {
-  var builder = word_list.Builder()
-  for paragraph in paragraphs { builder.add(paragraph) }
-  builder.encode()
-}
-
 // The sections that have every word, and no subsection that does.
-fn plain_search(plain: PlainOutline, lists: [List<Int>]) -> List<Section> {
+fn plain_search(plain: PlainOutline, lists: [List<Size>]) -> List<Section> {
   has_all = plain.sections.map(section => {
     lists.all(list => list.any(paragraph => section.first <= plain.owners[paragraph] < section.end))
   })
@@ -25,9 +19,9 @@ fn plain_search(plain: PlainOutline, lists: [List<Int>]) -> List<Section> {
   wanted
 }
 
-fn random_list(edit rng: random.Rng, paragraph_count: Size) -> List<Int> {
+fn random_list(edit rng: random.Rng, paragraph_count: Size) -> List<Size> {
   one_in = 1 << rng.below(9)
-  var paragraphs = List<Int>()
+  var paragraphs = List<Size>()
   for paragraph in 0..paragraph_count {
     if rng.below(one_in) == 0 { paragraphs.push(paragraph) }
   }
@@ -40,17 +34,18 @@ test "agrees with trying every section, for rare and common words" (seed: u64) {
   plain = random_outline(edit rng)
   bytes = plain.encode()
   tree = Outline.of(bytes)
-  var lists = List<List<Int>>()
+  var lists = List<List<Size>>()
   for _ in 0..5 {
     lists.push(random_list(edit rng, plain.owners.size))
-    expect smallest_sections(tree, lists.map(list => encode(list))) == plain_search(plain, lists)
+    expect smallest_sections(tree, lists.map(list => WordList.of(list)))
+      == plain_search(plain, lists)
   }
 }
 
 test "a list that names a paragraph beyond the outline is refused" {
   bytes = PlainOutline {}.encode()
   tree = Outline.of(bytes)
-  expect smallest_sections(tree, [encode([0])]) fails Malformed {}
+  expect smallest_sections(tree, [WordList.of([0])]) fails Malformed {}
 }
 
 test "a forged list can't crash or hang a search" (seed: u64, forged: List<u8>) {
@@ -58,10 +53,21 @@ test "a forged list can't crash or hang a search" (seed: u64, forged: List<u8>) 
   plain = random_outline(edit rng)
   bytes = plain.encode()
   tree = Outline.of(bytes)
-  var lists = List.filled_by(2, _ => encode(random_list(edit rng, plain.owners.size)))
+  var pieces = List.filled_by(2, _ => {
+    var paragraphs = List<u8>(), piece = List<u8>()
+    paragraphs.put_le16s(random_list(edit rng, plain.owners.size), paragraph => u16(paragraph))
+    word_list.put_piece(edit piece, paragraphs)
+    piece
+  })
+
   for byte in forged {
-    edit list = lists[rng.below(2)]
-    list[rng.below(list.size)] = byte
+    edit piece = pieces[rng.below(2)]
+    piece[rng.below(piece.size)] = byte
+  }
+
+  var lists = List.filled(2, WordList())
+  for at, piece in pieces {
+    lists[at].add_piece(0, piece) catch Malformed(_) { return }
   }
 
   _ = smallest_sections(tree, lists) catch Malformed(_) { [] }

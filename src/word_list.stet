@@ -1,116 +1,233 @@
 // One word's paragraph numbers in rising order, with skip points.
 //
-//   LEB128         how many paragraphs there are
-//   16 bytes each  a skip point for every 64th paragraph: its number, and the offset of the gap that
-//                  follows it, both as little-endian u64s
-//   LEB128 each    the gaps: how many paragraphs without the word come before the next one with it
+// A list is saved in *pieces*. A piece's numbers are 16 bits, and count from its `base`.
+//
+//   LEB128        how many blocks of 128 numbers there are
+//   4 bytes each  a skip point for each block: its last number and its size, as little-endian u16s
+//   any size      the blocks
+//   2 bytes each  the numbers that are left over
+//
+// A block has its numbers as little-endian u16s. If it's smaller that way, it has a bit for each
+// paragraph instead, in 64-bit words that start at multiples of 64.
 
-import leb128
 import ./numbers { Malformed }
 
-const skip_step = 64
-const skip_bytes = 16
+const skip_step = 128
+const skip_bytes = 4
+
+// No piece spans more paragraphs than this.
+pub const piece_span = 1 << 16
 
 // What a cursor has in place of a paragraph, before the first and after the last. They compare with
 // real paragraphs as you'd expect.
 pub const before_start = -1
 pub const past_end = Int.max_value()
 
-pub type Builder { gaps: List<u8> = [], count: Size = 0, last: Int = before_start }
+// Takes the numbers as little-endian u16s.
+pub simd fn put_piece(edit out: List<u8>, paragraphs: [u8]) {
+  block_count = paragraphs.size / (2 * skip_step)
+  numbers.put_size(edit out, block_count)
+  skips_at = out.size
+  out.grow_by(block_count * skip_bytes, 0)
 
-pub fn Builder.new() -> Builder { Builder {} }
-
-pub fn Builder.add(edit self, paragraph: Size) {
-  require paragraph > @last
-
-  leb128.put(edit @gaps, u64(paragraph - @last - 1))
-  @last = paragraph
-  @count += 1
-}
-
-pub fn Builder.encode(self) -> List<u8> {
-  var encoded = List<u8>(), at = 0, paragraph = before_start
-  leb128.put(edit encoded, u64(@count))
-  for _ in 0..@count / skip_step {
-    for _ in 0..skip_step {
-      gap = leb128.read(@gaps, edit at) else panic("each paragraph has a gap")
-      paragraph += Int(gap) + 1
+  for number in 0..block_count {
+    block = paragraphs.chunk(number, 2 * skip_step)
+    (first, last) = (block.load_le16(0), block.load_le16(block.size - 2))
+    size = min(8 * (Int(last / 64 - first / 64) + 1), block.size)
+    out.store_le16(skips_at + number * skip_bytes, last)
+    out.store_le16(skips_at + number * skip_bytes + 2, u16(size))
+    if size == block.size {
+      out.extend(block)
+    } else {
+      out.grow_by(size, 0)
+      set_bits(edit out.last_items(size), block)
     }
-
-    encoded.put_le64(u64(paragraph))
-    encoded.put_le64(u64(at))
   }
 
-  encoded.extend(@gaps)
-  encoded
+  out.extend(paragraphs[block_count * 2 * skip_step..])
 }
 
-// A place in an encoded list, between two of its paragraphs. It only moves forward.
+// The latest word is kept in a register, so that no step waits for the last one's store.
+inline fn set_bits(edit words: [u8], block: [u8]) {
+  first_word = block.load_le16(0) / 64
+  var word: u64 = 0, latest = first_word
+  for at in 0..skip_step {
+    paragraph = block.load_le16(2 * at)
+    kept = u64(paragraph / 64 != latest) -% 1
+    word = (word & kept) | (u64(1) << Int(paragraph % 64))
+    latest = paragraph / 64
+    words.store_le64(8 * (Int(latest) - first_word), word)
+  }
+}
+
+// A block is `start..end` of its list's bytes. Its numbers or bits count from `base`.
+data SkipPoint { last: Int, base: Size, start: Size, end: Size, has_bits: Bool }
+
+// A piece may begin with the paragraph that the last one ended with.
+pub type WordList {
+  pub readonly count: Size = 0,
+  skips: List<SkipPoint> = [],
+  bytes: List<u8> = [],
+}
+
+pub fn WordList.new() -> WordList { WordList {} }
+
+pub fn WordList.of(paragraphs: [Size]) -> WordList {
+  var list = WordList(), rest = paragraphs
+  while rest.first() is some(base) {
+    count = rest.partition_point(paragraph => paragraph - base < piece_span)
+    var offsets = List<u8>(), piece = List<u8>()
+    offsets.put_le16s(rest[..count], paragraph => u16(paragraph - base))
+    put_piece(edit piece, offsets)
+    list.add_piece(base, piece) catch _ { panic("the piece was just made") }
+    rest = rest[count..]
+  }
+
+  list
+}
+
+pub fn WordList.clear(edit self) {
+  @count = 0
+  @skips.clear()
+  @bytes.clear()
+}
+
+pub fn WordList.add_piece(edit self, base: Size, piece: [u8]) {
+  var at = 0
+  block_count = numbers.read_size(piece, edit at)
+  skips = piece.slice(at, at + block_count * skip_bytes) else fail Malformed {}
+  var start = @bytes.size
+  @bytes.extend(piece[at + skips.size..])
+
+  for number in 0..block_count {
+    last = Int(skips.load_le16(number * skip_bytes))
+    size = Int(skips.load_le16(number * skip_bytes + 2))
+    if size > @bytes.size - start { fail Malformed {} }
+
+    has_bits = size < 2 * skip_step
+    offset = if has_bits { last / 64 * 64 + 64 - 8 * size } else { 0 }
+    block_base = Size.of(base + offset) else fail Malformed {}
+    @skips.push(SkipPoint {
+      last: base + last,
+      base: block_base,
+      start,
+      end: start + size,
+      has_bits,
+    })
+
+    start += size
+  }
+
+  if start < @bytes.size {
+    last = @bytes.le16(@bytes.size - 2) else fail Malformed {}
+    @skips.push(SkipPoint { last: base + last, base, start, end: @bytes.size, has_bits: false })
+  }
+
+  @count = Size.of(@count + block_count * skip_step + (@bytes.size - start) / 2)
+    else fail Malformed {}
+}
+
+// A place in a list, between two of its paragraphs. It only moves forward.
 pub type Cursor {
   pub readonly count: Size,
   pub readonly previous: Int = before_start,
   pub readonly current: Int = before_start,
-  skips: [u8],
-  gaps: [u8],
-  next_skip: Size = 0,
-  next_gap: Int = 0,
+  skips: [SkipPoint],
+  bytes: [u8],
+  block: Size = 0,
+  // How many bytes of a block of numbers have been passed.
+  passed: Size = 0,
 }
 
 // The cursor has no paragraph until its first `seek`.
-pub fn Cursor.new(encoded: [u8]) -> Cursor {
-  claim never panics
-
-  var at = 0
-  count = leb128.read(encoded, edit at) else fail Malformed {}
-  if count > u64(encoded.size) { fail Malformed {} }
-  skips = encoded.slice(at, at + Int(count) / skip_step * skip_bytes) else fail Malformed {}
-  Cursor { count: Int(count), skips, gaps: encoded[at + skips.size..] }
+pub fn Cursor.new(list: read WordList) -> Cursor {
+  Cursor { count: list.count, skips: list.skips, bytes: list.bytes }
 }
 
 // Moves on to the first paragraph at or after `target`.
-pub fn Cursor.seek(edit self, target: Size) {
+pub inline fn Cursor.seek(edit self, target: Size) {
   claim never panics
-  claim if succeeds { @current >= target }
-  claim if succeeds and old @current < target { @previous < target }
+  tested claim if succeeds { @current >= target }
+  tested claim if succeeds and old @current < target { @previous < target }
 
   if @current >= target { return }
-  @skip_toward(target)
-  while @current < target { @advance() }
-}
-
-fn Cursor.advance(edit self) {
   @previous = @current
-  if @next_gap == @gaps.size {
+  @skip_toward(target)
+
+  skip = @skips.get(@block) else {
     @current = past_end
     return
   }
 
-  coded = leb128.read(@gaps, edit @next_gap) else fail Malformed {}
-  gap = Size.of(coded) else fail Malformed {}
-  @current += gap + 1
+  block = @bytes.slice(skip.start, skip.end) else fail Malformed {}
+  if skip.has_bits {
+    @seek_in_bits(block, skip.base, target)
+  } else {
+    @seek_in_numbers(block, skip.base, target)
+  }
 }
 
-// Jumps to the last skip point that's before `target`, if one lies ahead. The stride doubles and
-// then halves, so a short jump is cheap and a long one is logarithmic.
-fn Cursor.skip_toward(edit self, target: Size) {
-  if not @skip_is_before(@next_skip, target) { return }
+// Jumps over the blocks that end before `target`. The stride doubles and then halves, so a short
+// jump is cheap and a long one is logarithmic.
+inline fn Cursor.skip_toward(edit self, target: Size) {
+  if not @ends_before(@block, target) { return }
 
-  var skip = @next_skip, stride = 1
-  while @skip_is_before(skip + stride, target) {
-    skip += stride
+  var block = @block, stride = 1
+  while @ends_before(block + stride, target) {
+    block += stride
     stride *= 2
   }
 
   while stride > 1 {
     stride /= 2
-    if @skip_is_before(skip + stride, target) { skip += stride }
+    if @ends_before(block + stride, target) { block += stride }
   }
 
-  @current = Int(@skips.load_le64(skip * skip_bytes))
-  @next_gap = Size.of(@skips.load_le64(skip * skip_bytes + 8)) else fail Malformed {}
-  @next_skip = skip + 1
+  @previous = @skips[block].last
+  @block = block + 1
+  @passed = 0
 }
 
-fn Cursor.skip_is_before(self, skip: Size, target: Size) -> Bool {
-  skip < @skips.size / skip_bytes and @skips.load_le64(skip * skip_bytes) < u64(target)
+inline fn Cursor.ends_before(self, block: Int, target: Size) -> Bool {
+  @skips.get(block) is some(skip) and skip.last < target
+}
+
+inline fn Cursor.seek_in_numbers(edit self, block: [u8], base: Size, target: Size) {
+  var passed = @passed
+  for stride in [32, 2] {
+    while block.le16(passed + stride - 2) is some(number) and base + number < target {
+      @previous = base + number
+      passed += stride
+    }
+  }
+
+  @current = base + (block.le16(passed) else fail Malformed {})
+  @passed = passed + 2
+}
+
+inline fn Cursor.seek_in_bits(edit self, block: [u8], base: Size, target: Size) {
+  offset = max(target - base, 0)
+  var end = offset
+  while end > 0 {
+    word = block.le64((end - 1) / 64 * 8) else fail Malformed {}
+    before = word <<% (63 - (end - 1) % 64)
+    if before != 0 {
+      @previous = base + end - 1 - before.leading_zeros()
+      break
+    }
+
+    end = (end - 1) / 64 * 64
+  }
+
+  var start = offset
+  loop {
+    word = block.le64(start / 64 * 8) else fail Malformed {}
+    after = word >> (start % 64)
+    if after != 0 {
+      @current = base + start + after.trailing_zeros()
+      return
+    }
+
+    start += 64 - start % 64
+  }
 }
