@@ -2,23 +2,24 @@
 //
 //   12 bytes  the signature
 //   4 bytes   the format's version
-//   any size  blocks, one after another. The last is the root, which leads to the others
+//   any size  blocks, in any order. The last is the root, which leads to the others
 //   20 bytes  the root's extent: its offset, its size and its checksum
 //
 // Numbers are little-endian. A block's CRC-32C is kept by whatever refers to it, so a block that's
 // misplaced is noticed as well as one that's altered.
 
 import crc
+import file_changes
 import io
 
 // This isn't UTF-8 even with one byte changed, so an index is never mistaken for a document.
 const signature: List<u8> = [0xff, 't', 'i', 'g', 'h', 't', 'e', 's', 't', 0xfe, '\r', '\n']
 
 // Raise this when the layout changes, or the way that text is split into words.
-const version: u32 = 2
+pub const version: u32 = 2
 
 const header_size = 16
-const footer_size = 20
+pub const extent_size = 20
 
 pub table Unreadable | message: Str {
   damaged            | "the index is damaged"
@@ -27,70 +28,112 @@ pub table Unreadable | message: Str {
 
 pub data Extent { at: Size, size: Size, checksum: u32 }
 
-pub fn Extent.of(block: [u8], at: Size) -> Extent {
-  Extent { at, size: block.size, checksum: crc.crc32c(0, block) }
+pub fn Extent.put(self, edit out: List<u8>) {
+  out.put_le64(u64(@at))
+  out.put_le64(u64(@size))
+  out.put_le32(@checksum)
 }
 
-pub type Writer { pending: List<u8>, size: Size }
+pub fn Extent.read(bytes: [u8]) -> Extent {
+  require bytes.size == extent_size
 
-pub fn Writer.new() -> Writer {
-  Writer { pending: concat([signature, version.le_bytes()]), size: header_size }
+  at = Size.of(bytes.load_le64(0)) else fail Unreadable.damaged
+  size = Size.of(bytes.load_le64(8)) else fail Unreadable.damaged
+  Extent { at, size, checksum: bytes.load_le32(16) }
 }
 
-pub fn Writer.add(edit self, block: [u8]) -> Extent {
-  extent = Extent.of(block, @size)
-  @pending.extend(block)
-  @size += block.size
-  extent
+pub type Draft { file: file_changes.Writer }
+
+// Returns where the bytes went.
+fn Draft.append(edit self, bytes: [u8]) -> Size fails io.Error {
+  at = @file.position()
+  @file.add(bytes)
+  at
 }
 
-// Hands over what's been added since the last flush, so that it needn't stay in memory.
-pub fn Writer.flush<E>(edit self, write: fn([u8]) fails E) {
-  write(@pending)
-  @pending.clear()
+fn Draft.give_back(edit self) -> file_changes.Writer { @file.take() }
+
+// The index that's being written, which any core may add to.
+pub locked port Output = Draft { append, give_back }
+
+// Borrows the file until `finish`.
+pub fn start(edit file: file_changes.Writer) -> Draft {
+  file.add(concat([signature, version.le_bytes()]))
+  Draft { file: file.take() }
 }
 
-// Returns all the bytes that haven't been flushed.
-pub fn Writer.finish(take self, root: [u8]) -> List<u8> {
-  extent = @add(root)
-  @pending.put_le64(u64(extent.at))
-  @pending.put_le64(u64(extent.size))
-  @pending.put_le32(extent.checksum)
-  take @pending
+pub fn add(block: [u8]) -> Extent {
+  checksum = crc.crc32c(0, block)
+  Extent { at: Output.append(block), size: block.size, checksum }
 }
 
-pub type Store = file(io.File) | memory(List<u8>)
-
-fn Store.size(self) -> Size {
-  match self {
-    :file(file) => file.size()
-    :memory(bytes) => bytes.size
-  }
+pub fn finish(edit file: file_changes.Writer, root: [u8]) {
+  var footer = List<u8>()
+  add(root).put(edit footer)
+  file = Output.give_back()
+  file.add(footer)
 }
 
-fn Store.read_unverified(self, at: Int, size: Size) -> List<u8>? {
-  if at < 0 or at > @size() - size { return none }
-  match self {
-    :file(file) => file.read_exact(at, size)
-    :memory(bytes) => copy bytes[at..at + size]
-  }
+pub type Store { file: io.File, size: Size, header: List<u8> }
+
+// Returns none unless the file starts as an index does.
+pub fn Store.of(take file: io.File) -> Store? {
+  size = file.size()
+  header = try file.read_exact(0, min(size, header_size))
+  if header.starts_with(signature) { Store { file, size, header } } else { none }
 }
 
-pub fn Store.has_signature(self) -> Bool { @read_unverified(0, signature.size) == signature }
+pub fn Store.version(self) -> u32 { @header.le32(signature.size) else fail Unreadable.damaged }
+
+fn Store.read_unverified(self, at: Int, size: Size) -> List<u8> {
+  if at < 0 or at > @size - size { fail Unreadable.damaged }
+  @file.read_exact(at, size) else fail Unreadable.damaged
+}
 
 pub fn Store.read(self, extent: Extent) -> List<u8> {
-  block = @read_unverified(extent.at, extent.size) else fail Unreadable.damaged
-  if Extent.of(block, extent.at) != extent { fail Unreadable.damaged }
+  block = @read_unverified(extent.at, extent.size)
+  verify(block, extent)
   block
 }
 
-pub fn Store.read_root(self) -> List<u8> {
-  header = @read_unverified(0, header_size) else fail Unreadable.damaged
-  if not header.starts_with(signature) { fail Unreadable.damaged }
-  if not (1 <= header.load_le32(signature.size) <= version) { fail Unreadable.other_version }
+fn verify(block: [u8], extent: Extent) {
+  if crc.crc32c(0, block) != extent.checksum { fail Unreadable.damaged }
+}
 
-  footer = @read_unverified(@size() - footer_size, footer_size) else fail Unreadable.damaged
-  at = Size.of(footer.load_le64(0)) else fail Unreadable.damaged
-  size = Size.of(footer.load_le64(8)) else fail Unreadable.damaged
-  @read(Extent { at, size, checksum: footer.load_le32(16) })
+pub fn Store.read_root(self) -> List<u8> {
+  @read(Extent.read(@read_unverified(@size - extent_size, extent_size)))
+}
+
+// A buffer that's used for one read after another. It has the store's bytes `start..end`.
+pub type Window {
+  buffer: List<u8> = [],
+  start: Size = 0,
+  end: Size = 0,
+  // Where in the buffer the latest block is.
+  block_at: Size = 0,
+  block_size: Size = 0,
+}
+
+pub fn Window.new() -> Window { Window {} }
+
+// Returns the block that was loaded last.
+pub fn Window.block(self) -> [u8] { @buffer[@block_at..@block_at + @block_size] }
+
+// If the block isn't in the window yet, this also reads the `ahead` bytes that follow it.
+pub fn Window.load(edit self, store: Store, extent: Extent, ahead: Size = 0) {
+  @load_unverified(store, extent.at, extent.size, ahead)
+  verify(@block(), extent)
+}
+
+pub fn Window.load_unverified(edit self, store: Store, at: Int, size: Size, ahead: Size) {
+  if at < 0 or at > store.size - size { fail Unreadable.damaged }
+  if at < @start or at + size > @end {
+    wanted = min(size + ahead, store.size - at)
+    (@start, @end) = (at, at)
+    @buffer.grow_to(wanted, 0)
+    @end += store.file.read_at(at, edit @buffer[..wanted])
+    if @end < at + size { fail Unreadable.damaged }
+  }
+
+  (@block_at, @block_size) = (at - @start, size)
 }

@@ -4,6 +4,7 @@
 // Exits with 1 if a search found nothing, and with 2 if something went wrong.
 
 import cli
+import file_changes
 import io
 import system
 import ./blocks { Store, Unreadable }
@@ -76,6 +77,7 @@ fn search(source: Path, terms: [Text], options: SearchOptions) -> u8 {
 
   query = Query { words: wanted, limit: options.limit else no_limit, wants_text: options.text }
   var found = if open_if_index(source) is some(store) {
+    if not (1 <= store.version() <= blocks.version) { fail Unreadable.other_version }
     old_index.search(store, store.read_root(), query)
   } else {
     files = sources.find_documents([source])
@@ -92,8 +94,7 @@ fn search(source: Path, terms: [Text], options: SearchOptions) -> u8 {
 
 fn open_if_index(path: Path) -> Store? {
   if not sources.is_regular_file(path) { return none }
-  store = Store.file(io.open(path))
-  if store.has_signature() { store } else { none }
+  Store.of(io.open(path))
 }
 
 fn is_empty_file(path: Path) -> Bool {
@@ -106,8 +107,8 @@ fn why_nothing_matched(unknown: [Text]) -> Text {
 }
 
 fn save_index(paths: [Path], out: Path) -> u8 {
-  claim before io.save_with(path: saved) { may_replace(saved) returned true }
-  claim never uses files except [files.read, io.save_with]
+  claim before file_changes.save_by_writer(path: saved) { may_replace(saved) returned true }
+  claim never uses files except [files.read, file_changes.save_by_writer, file_changes.Writer.add]
 
   if not may_replace(out) {
     return stop(went_wrong, "{out.display()} isn't an index, so it won't be replaced")
@@ -119,7 +120,7 @@ fn save_index(paths: [Path], out: Path) -> u8 {
   }
 
   files = sources.find_documents(paths)
-  io.save_with(out, write => indexer.write_index(files, write))
+  file_changes.save_by_writer(out, (edit file) => indexer.write_index(files, edit file))
   Console.print("indexed {files.size.with_noun("document", "documents")}")
   0
 }
