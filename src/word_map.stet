@@ -47,6 +47,8 @@ pub inline fn is_plain(byte: u8) -> Bool {
   ((byte | lower_case_bit) -% 'a' < 26) | (byte -% '0' < 10)
 }
 
+pub fn is_plain_spelling(word: [u8]) -> Bool { word.all(byte => byte is 'a'..='z' | '0'..='9') }
+
 // Marks the ASCII letters and digits. Returns each block that has bytes beyond ASCII, other than
 // the punctuation from U+2010 to U+2027, with a mask of those bytes.
 simd fn mark_words(text: [u8], edit plain: [u64]) -> List<(Size, u64)> {
@@ -99,6 +101,16 @@ simd fn count_words(plain: [u64]) -> List<Size> {
 
 pub fn WordMap.spelling(self, word: SpelledWord) -> [u8] { @spellings[word.start..word.end] }
 
+// Returns the size of the plain word that starts at a position.
+pub inline fn WordMap.plain_size(self, start: Size) -> Size {
+  var end = start
+  loop {
+    gaps = ~@plain[end / 64] >> (end % 64)
+    if gaps != 0 { return end + gaps.trailing_zeros() - start }
+    end += 64 - end % 64
+  }
+}
+
 pub inline fn WordMap.plain_before(self, at: Size) -> Size {
   @plain_before_block[at / 64] + ones_below(word_starts(@plain, at / 64), at % 64)
 }
@@ -129,8 +141,7 @@ pub type Finder {
 
 // The word has to be one that `words.each_word` gave.
 pub fn Finder.new(map: read WordMap, word: [u8]) -> Finder {
-  may_be_plain = word.all(byte => byte is 'a'..='z' | '0'..='9')
-  Finder { map, word, plain_at: if may_be_plain { -1 } else { map.text.size } }
+  Finder { map, word, plain_at: if is_plain_spelling(word) { -1 } else { map.text.size } }
 }
 
 // Returns the word's first place at or after `from`, which mustn't be less than it was last time.
