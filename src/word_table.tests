@@ -1,0 +1,70 @@
+import file_changes
+import io
+import random
+import system { FakeDisk }
+import ./blocks { Output }
+import ./document { Document }
+import ./sample_text { random_text }
+import ./word_list { Cursor, past_end }
+import ./words
+
+with Fs, Disk, FileInfo, FileControl = FakeDisk.new()
+
+// Compares every `step`th word's list with one that's made a word at a time. Returns how many
+// tables it took.
+fn check_lists(texts: [Text], step: Size = 1) -> Size {
+  var plain = Map<List<u8>, List<Size>>(), tables = List<WordTable>(), writer = Writer(), offset = 0
+  file_changes.save_by_writer("index", (edit file) => {
+    with Output = blocks.start(edit file) {
+      for text in texts {
+        map = WordMap.of(text) else panic("the text is UTF-8")
+        starts = Document.of("", map).paragraph_starts
+        writer.add(map, starts, offset)
+        words.each_word(text, (at, word) => {
+          paragraph = offset + starts.partition_point(start => start <= at) - 1
+          edit list = plain.get_or_insert(word, [])
+          if list.last() != paragraph { list.push(paragraph) }
+        })
+
+        offset += starts.size
+      }
+
+      tables = writer.finish()
+      blocks.finish(edit file, "")
+    }
+  })
+
+  store = Store.of(io.open("index")) else panic("it has the signature")
+  var reader = series.Reader()
+  for neighbors in (plain.keys() + ["absent".bytes]).chunks(step) {
+    var list = WordList(), target = 0
+    for each in tables { each.look_up(neighbors[0], store, edit reader, edit list) }
+
+    var cursor = Cursor(list)
+    for paragraph in plain.get(neighbors[0]) else [] {
+      cursor.seek(target)
+      expect cursor.current == paragraph
+      target = paragraph + 1
+    }
+
+    cursor.seek(target)
+    expect cursor.current == past_end
+  }
+
+  tables.size
+}
+
+test "each word's list has just the paragraphs that it's in" (seed: u64) {
+  var rng = random.new(seed)
+  expect check_lists(List.filled_by(rng.below(4), _ => random_text(edit rng, 2000))) == 1
+}
+
+test "a table ends when its paragraphs run out, in a document or between two" {
+  expect check_lists(["#\n".repeat(piece_span - 4000) + "# a\n".repeat(5000) + "b"]) == 2
+  expect check_lists(["a\n" + "#\n".repeat(piece_span - 2049), "", "a b"]) == 2
+}
+
+test "a table ends when its words run out, even within a paragraph" {
+  text = List.filled_by(vocabulary.id_count, n => "a w{n}").join(" ")
+  expect check_lists([text + "\n\na w0"], step: 97) == 2
+}
