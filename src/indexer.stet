@@ -1,37 +1,129 @@
-// Writes an index that has just the documents' text, which is all that a scan reads.
+// Writes an index on all cores, each of which takes a shelf at a time.
 
 import bytes
+import cores
+import crc
 import file_changes
+import io
 import ./blocks { Extent, Output }
-import ./layout { Catalog, DocumentEntry, SectionEntry, SectionTable }
-import ./sources
+import ./document { Document }
+import ./numbers
+import ./outline
+import ./page { sections_per_page }
+import ./series
+import ./shelf { Root, Shelf, length_class }
+import ./sources { DocumentFile }
+import ./word_table
 
-pub fn write_index(files: [Path], edit out: file_changes.Writer) {
-  with Output = blocks.start(edit out) { blocks.finish(edit out, bytes.encode(add_texts(files))) }
+// A search pays a little for each shelf, and this much prose about fills one word table.
+const shelf_bytes = 17 << 20
+
+// Less than this isn't worth another core.
+const min_shelf_bytes = 1 << 20
+
+pub fn write_index(files: [DocumentFile], edit out: file_changes.Writer) {
+  total = files.sum(file => file.size)
+  even_count = total.ceil_div(shelf_bytes).round_up(cores.count())
+  write_shelves(divide(files, max(min(even_count, total / min_shelf_bytes), 1)), edit out)
 }
 
-fn add_texts(files: [Path]) -> Catalog {
-  var catalog = Catalog {}
+// Divides the files into at most `count` runs, of about the same size.
+fn divide(files: [DocumentFile], count: Size) -> List<List<Path>> {
+  share = files.sum(file => file.size) / count + 1
+  var runs = List.filled(count, List<Path>()), before = 0
   for file in files {
-    source = sources.read(file)
-    _ = source.words()
-    text = blocks.add(source.text)
-    whole = SectionEntry {
-      title: "",
-      first_line: 1,
-      last_line: 1,
-      word_count: 0,
-      text: Extent { ..text, at: 0 },
-    }
-
-    sections = blocks.add(bytes.encode(SectionTable { sections: [whole] }))
-    catalog.documents.push(DocumentEntry {
-      name: source.name,
-      first_section: 0,
-      text_at: text.at,
-      sections,
-    })
+    runs[(before + file.size / 2) / share].push(file.path)
+    before += file.size
   }
 
-  catalog
+  runs.into_filtered(run => not run.is_empty())
+}
+
+type Outcome = not_started | written(Shelf) | failed(io.Error)
+
+// No shelf is started after a failure, and those under way are finished. So the failure that's
+// reported is the first in document order.
+type Progress { outcomes: List<Outcome>, next: Size = 0 }
+
+fn Progress.start_next(edit self) -> Size? {
+  if @next == @outcomes.size { return none }
+  replace(edit @next, @next + 1)
+}
+
+fn Progress.record(edit self, number: Size, take outcome: Outcome) {
+  if outcome is :failed(_) { @next = @outcomes.size }
+  @outcomes[number] = outcome
+}
+
+fn Progress.shelves(self) -> List<Shelf> fails io.Error {
+  @outcomes.map(outcome => match outcome {
+    :written(written) => written
+    :failed(failure) => fail failure
+    :not_started => panic("a shelf is only left out after a failure")
+  })
+}
+
+locked port Jobs = Progress { start_next, record, shelves }
+
+pub fn write_shelves(runs: [List<Path>], edit out: file_changes.Writer) {
+  outcomes = List.filled(runs.size, Outcome.not_started)
+  with Output = blocks.start(edit out), Jobs = Progress { outcomes } {
+    cores.each(min(min(cores.count(), cores.most_threads), runs.size), _ => {
+      var writer = Writer {}
+      while Jobs.start_next() is some(number) {
+        Jobs.record(number, Outcome.written(writer.write_shelf(runs[number])) catch e {
+          :failed(e)
+        })
+      }
+    })
+
+    blocks.finish(edit out, bytes.encode(Root { shelves: Jobs.shelves() }))
+  }
+}
+
+// One core's buffers, which it uses for shelf after shelf.
+type Writer {
+  words: word_table.Writer = word_table.Writer(),
+  pages: series.Writer = series.Writer(),
+}
+
+fn Writer.write_shelf(edit self, files: [Path]) -> Shelf {
+  var nesting = outline.Builder(), lengths = List<u8>()
+  var first_sections = List<Size>(), first_pages = List<Size>()
+  for file in files {
+    source = sources.read(file)
+    words = source.words()
+    outlined = Document.of(source.name, words)
+
+    first_sections.push(lengths.size)
+    first_pages.push(@pages.count())
+    @add_pages(outlined, source.text)
+    @words.add(words, outlined.paragraph_starts, nesting.paragraph_count())
+    nesting.add_document(outlined)
+    for section in outlined.sections { lengths.push(length_class(section.word_count)) }
+  }
+
+  var contents = List<u8>()
+  numbers.put(edit contents, first_sections)
+  numbers.put(edit contents, first_pages)
+  contents.append(nesting.finish())
+  Shelf {
+    contents: blocks.add(contents),
+    lengths: blocks.add(lengths),
+    tables: @words.finish(),
+    pages: @pages.finish(),
+  }
+}
+
+fn Writer.add_pages(edit self, outlined: Document, text: [u8]) {
+  text_at = Output.append(text)
+  for number in 0..page.count(outlined.sections.size) {
+    start = outlined.sections[number * sections_per_page].start
+    end = outlined.sections.get((number + 1) * sections_per_page)?.start else text.size
+    @pages.add((edit out) => {
+      checksum = crc.crc32c(0, text[start..end])
+      Extent { at: text_at + start, size: end - start, checksum }.put(edit out)
+      page.put(edit out, outlined, number)
+    })
+  }
 }

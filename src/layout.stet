@@ -1,4 +1,4 @@
-// What an index's blocks hold.
+// What the blocks hold in an index of the first version, which is read but no longer written.
 //
 //   the catalog, which is the root
 //   ├ for each document, a table of its sections

@@ -8,10 +8,11 @@ import file_changes
 import io
 import system
 import ./blocks { Store, Unreadable }
+import ./index { Index, TextPrinter }
 import ./indexer
 import ./numbers { Malformed }
 import ./old_index
-import ./results { Query, no_limit }
+import ./results { Query, Results, no_limit }
 import ./scan
 import ./sources
 import ./words
@@ -76,19 +77,30 @@ fn search(source: Path, terms: [Text], options: SearchOptions) -> u8 {
   if is_empty_file(source) { return stop(went_wrong, "{source.display()} is empty") }
 
   query = Query { words: wanted, limit: options.limit else no_limit, wants_text: options.text }
-  var found = if open_if_index(source) is some(store) {
-    if not (1 <= store.version() <= blocks.version) { fail Unreadable.other_version }
-    old_index.search(store, store.read_root(), query)
-  } else {
+  store = open_if_index(source) else {
     files = sources.find_documents([source])
-    scan.search_all(files.size, query, number => sources.read(files[number]))
+    return print(scan.search_all(files.size, query, number => sources.read(files[number].path)))
   }
 
+  if store.version() == old_index.version { return print(old_index.search(store, query)) }
+  if store.version() != blocks.version { fail Unreadable.other_version }
+
+  library = Index.open(store)
+  print(library.search(query), text_from: if query.wants_text { library } else { none })
+}
+
+// A scan's results come with any text that was asked for, while an index's is read as it's printed.
+fn print(take found: Results, text_from: read Index? = none) -> u8 {
   if found.is_empty() {
     return stop(found_nothing, why_nothing_matched(found.unknown_words))
   }
 
-  io.with_stdout(print => found.each_shortest_first((_, output) => print(output)))
+  var printer = TextPrinter()
+  io.with_stdout(write => found.each_shortest_first((hit, output) => {
+    write(output)
+    if text_from is some(library) { printer.print(library, hit, write) }
+  }))
+
   0
 }
 

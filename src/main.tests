@@ -213,7 +213,7 @@ test "no damaged byte or cut in an index gives a wrong answer" with scenarios {
         write_file("all", damaged)
 
         // This query reads every byte of so small an index.
-        ran = run_command("search --text all salt")
+        ran = run_command("search --text --limit 1 all salt")
         expect ran.exit_code == 2
         expect "old.md:1-1 (1 word) Salt\n".starts_with(ran.stdout)
       }

@@ -1,4 +1,4 @@
-// Searches an index that's laid out as in layout.stet, by scanning its copy of the documents.
+// Searches an index of the first version, by scanning its copy of the documents.
 
 import bytes
 import ./blocks { Extent, Store, Unreadable }
@@ -7,8 +7,10 @@ import ./results { Query, Results }
 import ./scan
 import ./sources { Source }
 
-pub fn search(store: Store, root: [u8], query: Query) -> Results {
-  catalog = bytes.try_decode<Catalog>(root) else fail Unreadable.damaged
+pub const version: u32 = 1
+
+pub fn search(store: Store, query: Query) -> Results {
+  catalog = bytes.try_decode<Catalog>(store.read_root()) else fail Unreadable.damaged
   scan.search_all(catalog.documents.size, query, number => load(store, catalog.documents[number]))
 }
 

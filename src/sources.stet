@@ -7,14 +7,26 @@ pub data Source { name: Text, text: List<u8> }
 
 pub data NoDocuments { folder: Text }
 
+// The size is what it was when the file was found, and is only for dividing up the work.
+pub data DocumentFile { path: Path, size: Size }
+
 // A file stands for itself, and a folder for the Markdown files below it, sorted by name. A file
 // that's reached twice is only listed the first time.
-pub fn find_documents(paths: [Path]) -> List<Path> {
-  var found = List<Path>(), seen = Set<Text>()
+pub fn find_documents(paths: [Path]) -> List<DocumentFile> {
+  var found = List<DocumentFile>(), by_identity = Map<(Int, Int), Size>(), real_paths = Set<Text>()
   for path in paths {
-    for file in expand(path) {
-      // A pipe has no real path.
-      if not is_regular_file(file) or seen.add(io.real_path(file)) { found.push(file) }
+    for (file, stat) in expand(path) {
+      // A real path is slow to find, so it's only asked for when two names lead to the same file.
+      // Hard links do, and still count as two. A pipe has no real path.
+      if stat.kind == :file {
+        first = by_identity.get_or_insert((stat.device, stat.inode), found.size)
+        if first < found.size {
+          real_paths.add(io.real_path(found[first].path))
+          if not real_paths.add(io.real_path(file)) { continue }
+        }
+      }
+
+      found.push(DocumentFile { path: file, size: stat.size })
     }
   }
 
@@ -23,14 +35,19 @@ pub fn find_documents(paths: [Path]) -> List<Path> {
 
 pub fn is_regular_file(path: Path) -> Bool { io.stat(path)?.kind == :file }
 
-fn expand(path: Path) -> List<Path> {
+// A link comes with the Stat of what it leads to, if that's there.
+fn expand(path: Path) -> List<(Path, io.Stat)> {
   stat = io.stat(path) else fail io.error(path, :missing)
-  if stat.kind != :folder { return [path] }
+  if stat.kind != :folder { return [(path, stat)] }
 
-  entries = io.walk(path, below => not is_hidden(below))
-  files = entries.filter(is_document).map(entry => entry.path)
-  if files.is_empty() { fail NoDocuments { folder: path.display() } }
-  files
+  entries = io.walk(path, below => not is_hidden(below)).into_filtered(is_document)
+  if entries.is_empty() { fail NoDocuments { folder: path.display() } }
+  entries.map(entry => {
+    (
+      entry.path,
+      if entry.stat.kind == :file { entry.stat } else { io.stat(entry.path) else entry.stat },
+    )
+  })
 }
 
 fn is_document(entry: io.WalkEntry) -> Bool {

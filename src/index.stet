@@ -1,0 +1,200 @@
+// Answers a query from an index, and reads only the blocks that it needs.
+//
+// A hit's batch is its shelf. Its section is numbered as if every page of that shelf were full.
+
+import bytes
+import cores
+import io
+import ./blocks { Extent, Store, Unreadable, Window, extent_size }
+import ./numbers { Numbers }
+import ./outline { Outline }
+import ./page { Page, sections_per_page }
+import ./ranking { Hit }
+import ./report
+import ./results { Batch, Query, Results, no_limit }
+import ./search
+import ./series { Ahead }
+import ./shelf { Root, Shelf }
+import ./word_list { WordList }
+
+// With fewer places for the rarest word than this, a search is over before more cores could start.
+const anchors_for_all_cores = 1500
+
+pub type Index { store: Store, shelves: List<Shelf> }
+
+pub fn Index.open(take store: Store) -> Index {
+  root = bytes.try_decode<Root>(store.read_root()) else fail Unreadable.damaged
+  Index { store, shelves: take root.shelves }
+}
+
+pub fn Index.search(self, query: Query) -> Results {
+  var searcher = Searcher(query)
+  if @shelves.first() is some(first) { searcher.load_lists(@store, first, query.words) }
+  anchors = (searcher.lists.map(list => list.count).min() else 0) * @shelves.size
+
+  parts = if anchors < anchors_for_all_cores or @shelves.size == 1 {
+    List.filled_by(1, _ => searcher.search(self, 0, @shelves.size, query))
+  } else {
+    count = min(cores.count(), @shelves.size)
+    cores.map(List.filled_by(count, part => part), part => {
+      var helper = Searcher(query)
+      helper.search(self, @shelves.size * part / count, @shelves.size * (part + 1) / count, query)
+    })
+  }
+
+  var found = Results(query)
+  for part in take parts {
+    found.note_missing(part.missing_words)
+    for batch in take part.batches { found.add(batch) }
+  }
+
+  found
+}
+
+// What a run of shelves gave.
+data Part { batches: List<Batch>, missing_words: List<Text> }
+
+// One core's buffers, which it uses for shelf after shelf.
+type Searcher {
+  lists: List<WordList>,
+  reader: series.Reader = series.Reader(),
+  contents: Window = Window(),
+  lengths: Window = Window(),
+  shortlist: Shortlist,
+}
+
+fn Searcher.new(query: Query) -> Searcher {
+  Searcher {
+    lists: List.filled(query.words.size, WordList()),
+    shortlist: Shortlist { limit: query.limit },
+  }
+}
+
+fn Searcher.search(edit self, index: Index, first: Size, end: Size, query: Query) -> Part {
+  var found = List<List<Hit>>(), missing_words = copy query.words
+  for number in first..end {
+    @load_lists(index.store, index.shelves[number], query.words)
+    for at, list in @lists {
+      if list.count > 0 { missing_words.retain(word => word != query.words[at]) }
+    }
+
+    if @lists.all(list => list.count > 0) { found.push(@find_hits(index, number)) }
+  }
+
+  var batches = List<Batch>()
+  for edit hits in found {
+    hits.retain(hit => hit.word_count <= @shortlist.last_class)
+    if not hits.is_empty() { batches.push(@show(index, hits.take())) }
+  }
+
+  Part { batches, missing_words }
+}
+
+fn Searcher.load_lists(edit self, store: Store, from: Shelf, words: [Text]) {
+  for at, edit list in @lists {
+    list.clear()
+    for table in from.tables { table.look_up(words[at], store, edit @reader, edit list) }
+  }
+}
+
+// Until a hit is shown, it has its length class in place of its word count, or 0 with no limit.
+fn Searcher.find_hits(edit self, index: Index, number: Size) -> List<Hit> {
+  @contents.load(index.store, index.shelves[number].contents)
+  var at = 0
+  first_sections = Numbers.read(@contents.block(), edit at)
+  first_pages = Numbers.read(@contents.block(), edit at)
+  sections = search.smallest_sections(Outline.of(@contents.block()[at..]), @lists)
+
+  has_limit = @shortlist.limit != no_limit and not sections.is_empty()
+  if has_limit { @lengths.load(index.store, index.shelves[number].lengths) }
+
+  var hits = List<Hit>(), document = 0
+  if not has_limit { hits.reserve(sections.size) }
+  for found in sections {
+    class = if has_limit { @lengths.block()[found.first] } else { 0 }
+    if not @shortlist.admit(class) { continue }
+
+    while document + 1 < first_sections.size and first_sections.get(document + 1) <= found.first {
+      document += 1
+    }
+
+    section =
+      first_pages.get(document) * sections_per_page + found.first - first_sections.get(document)
+    hits.push(Hit { word_count: class, batch: number, section })
+  }
+
+  hits
+}
+
+// Counts hits by their length classes. None past `last_class` can be within the limit.
+type Shortlist { limit: Int, counts: [Size; 256] = [0; 256], last_class: u8 = 255, total: Size = 0 }
+
+inline fn Shortlist.admit(edit self, class: u8) -> Bool {
+  if class > @last_class { return false }
+
+  @counts[class] += 1
+  @total += 1
+  while @total - @counts[@last_class] >= @limit {
+    @total -= @counts[@last_class]
+    @last_class -= 1
+  }
+
+  true
+}
+
+// Takes the hits of one shelf.
+fn Searcher.show(edit self, index: Index, take hits: List<Hit>) -> Batch {
+  pages = index.shelves[hits[0].batch].pages
+
+  // A read costs as much as copying about four pages, or 200 of their extents.
+  ahead = Ahead {
+    entries: if hits.size * 200 >= pages.count { 400 } else { 0 },
+    bytes: if hits.size * 4 >= pages.count { 32 << 10 } else { 0 },
+  }
+
+  var output = List<u8>(), next = 0
+  while next < hits.size {
+    number = hits[next].section / sections_per_page
+    @reader.load(index.store, pages, number, ahead)
+    sections = Page.of(@reader.block()[extent_size..])
+    while next < hits.size and hits[next].section / sections_per_page == number {
+      edit hit = hits[next]
+      row = sections.row_of(hit.section)
+      hit.word_count = sections.get(row, :word_count)
+      hit.start = output.size
+      report.add_summary(edit output, sections, row)
+      hit.end = output.size
+      next += 1
+    }
+  }
+
+  Batch { hits, output }
+}
+
+// Prints hits' text a page at a time, so that a long section needn't be in memory.
+pub type TextPrinter { pages: series.Reader = series.Reader(), text: Window = Window() }
+
+pub fn TextPrinter.new() -> TextPrinter { TextPrinter {} }
+
+pub fn TextPrinter.print(edit self, index: Index, hit: Hit, write: fn([u8]) fails io.Error) {
+  pages = index.shelves[hit.batch].pages
+  var number = hit.section / sections_per_page
+  @pages.load(index.store, pages, number)
+  own = Page.of(@pages.block()[extent_size..])
+  row = own.row_of(hit.section)
+  (start, end) = (own.get(row, :start), own.get(row, :end))
+
+  var at = own.get(own.row_of(0), :start)
+  loop {
+    extent = Extent.read(@pages.block()[..extent_size])
+    left = max(end - at - extent.size, 0)
+    @text.load(index.store, extent, ahead: min(left, 64 << 10))
+    piece = @text.block()[max(start - at, 0)..min(end - at, extent.size)]
+    report.show_text(piece, is_first: at <= start, is_last: left == 0, write)
+    if left == 0 { return }
+
+    at += extent.size
+    number += 1
+    @pages.load(index.store, pages, number, Ahead { entries: 64, bytes: 8 << 10 })
+  }
+}

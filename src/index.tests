@@ -1,0 +1,83 @@
+import file_changes
+import random
+import system { FakeDisk }
+import ./indexer
+import ./model
+
+with Fs, Disk, FileInfo, FileControl = FakeDisk.new()
+
+fn index_of(texts: [Text], per_shelf: Size = 2) -> Index {
+  var paths = List<Path>()
+  for number, text in texts {
+    paths.push("./{number}.md")
+    io.save(paths[number], text)
+  }
+
+  runs = paths.chunks(per_shelf).map(run => run.list())
+  file_changes.save_by_writer("index", (edit out) => indexer.write_shelves(runs, edit out))
+  Index.open(Store.of(io.open("index")) else panic("it has the signature"))
+}
+
+fn Index.printed(self, words: [Text], limit: Int = no_limit) -> Text {
+  var found = @search(Query { words, limit, wants_text: true })
+  var printer = TextPrinter()
+  var out = List<u8>()
+  found.each_shortest_first((hit, summary) => {
+    out.extend(summary)
+    printer.print(self, hit, piece => out.extend(piece))
+  })
+
+  out.into_text_lossy()
+}
+
+test "hits come from every document, with their own trails and text" {
+  index = index_of(["# Bid\n## Roads\nsalt the ice", "", "# B\n## C\nIce, salt.\n## D\nice"])
+  expect index.printed(["ice", "salt"])
+    == "./2.md:2-3 (3 words) B > C\n## C\nIce, salt.\n\n"
+      + "./0.md:2-3 (4 words) Bid > Roads\n## Roads\nsalt the ice\n\n"
+}
+
+test "words in different documents are never combined" {
+  expect index_of(["salt", "ice"], per_shelf: each(1, 2)).printed(["salt", "ice"]) == ""
+}
+
+test "each word is found, and no other, in a table of any number of buckets" {
+  count = each(0, 1, 7, 8, 256, 257, 600)
+  index = index_of([List.filled_by(count, n => "w{2 * n}").join(" ")])
+  words = List.filled_by(2 * count, n => "w{n}") + ["a", "z"]
+  expect index.search(Query { words, limit: no_limit, wants_text: false }).unknown_words
+    == List.filled_by(count, n => "w{2 * n + 1}") + ["a", "z"]
+}
+
+test "several shelves give just what the model does" (seed: u64) {
+  var rng = random.new(seed)
+  documents = List.filled_by(5, number => ("./{number}.md", model.random_node(edit rng)))
+  index = index_of(documents.map(((_, root)) => root.lines.join("\n")), per_shelf: 1 + rng.below(3))
+  for size in 1..=model.vocabulary.size {
+    query = model.vocabulary.last_items(size)
+    for limit in [1 + rng.below(8), no_limit] {
+      expect index.printed(query, limit) == model.expected_output(documents, query, limit)
+    }
+  }
+}
+
+test "a search on all cores ranks lengths that share a class, and ties, as it should" {
+  text = List
+    .filled_by(1500, n => "# a\n" + "b ".repeat(if n % 500 == 7 { 33 - n / 500 } else { 34 }))
+    .join("\n")
+  index = index_of([text, text, text], per_shelf: 1)
+  var expected = List<(Int, Text)>()
+  for name in 0..3 {
+    for n, body in text.split('#').list()[1..] {
+      length = body.words().count()
+      expected.push((length, "./{name}.md:{2 * n + 1}-{2 * n + 2} ({length} words) a\n"))
+    }
+  }
+
+  expected.sort_by(each => each.0)
+  for limit in [2, 5, 12, no_limit] {
+    var found = index.search(Query { words: ["a"], limit, wants_text: false }), out = List<u8>()
+    found.each_shortest_first((_, summary) => out.extend(summary))
+    expect out.into_text_lossy() == expected.first_items(limit).map(each => each.1).join("")
+  }
+}

@@ -1,0 +1,34 @@
+// What an index's blocks hold. Its documents are divided among *shelves*, each of which is a whole
+// index of a run of them, so that one core can write or search it in a little memory.
+//
+//   the root
+//   └ each shelf
+//     ├ its contents: each document's first section and first page (numbers.stet), and the outline
+//     ├ its lengths: a byte for each section, which is its `length_class`
+//     ├ its word tables (word_table.stet)
+//     └ its pages: the extent of some text, and then a page of sections (page.stet)
+//       └ the text from the start of that page's first section to the start of the next page's
+
+import bytes { Bytes }
+import ./blocks { Extent }
+import ./series { Series }
+import ./word_table { WordTable }
+
+pub data Root { shelves: List<Shelf> }
+
+pub data Shelf { contents: Extent, lengths: Extent, tables: List<WordTable>, pages: Series }
+
+pub Root is Bytes { is_saved = true }
+
+// A word count to about one part in 16, like a tiny float. It lets a search with a limit rule out
+// most sections without reading their pages. The largest counts share the last class.
+pub fn length_class(word_count: Size) -> u8 {
+  exponent = max(u64(word_count).bit_width() - 5, 0)
+  u8(min(16 * exponent + (word_count >> exponent), 255))
+}
+
+test "a longer section is never in a lower class" (count: u32) {
+  for each in [Int(count), (1 << Int(count % 56)) - 1] {
+    expect length_class(each) <= length_class(each + 1)
+  }
+}
