@@ -1,66 +1,119 @@
-// Gathers each word's paragraph numbers, in chains of chunks that are the size of a cache line.
+// Turns paragraphs' lists of words into words' lists of paragraphs, by a counting sort.
 //
-// Word n's first chunk is chunk n. The space is fixed, and the caller empties it when it's full.
+// The sort waits until the end, so that it doesn't push the vocabulary out of the cache. A loop
+// here that updates a word's count stores nothing else at a place that depends on it, since the
+// processor would then finish each update before it began the next.
 
 import hint
 import ./vocabulary { Id, id_count, max_stretch_words }
 
-const chunk_bytes = 64
-const chunk_count = id_count + (1 << 17)
+// This only bounds the memory. Prose runs out of paragraph numbers first.
+const max_mentions = 3 << 20
 
-// No paragraph's number is this large.
-const no_paragraph: u32 = 1 << 16
+// No paragraph's number is this large, so no word's count is larger.
+pub const paragraph_limit: u16 = 0xffff
 
-// `next` is where the word's next number goes.
-data Tail { next: u32, last_paragraph: u32 = no_paragraph }
+const batch_size = 256
+
+// A paragraph's mentions, or some of them, go up to `end`.
+data Run { end: u32, paragraph: u16 }
 
 pub type Postings {
-  tails: List<Tail> = List.filled_by(id_count, id => Tail { next: u32(id * chunk_bytes) }),
-  chunks: List<u8> = List.filled(chunk_count * chunk_bytes, u8(0)),
-  next_chunks: List<u32> = List.filled(chunk_count, u32(0)),
-  used_chunks: Size = id_count,
+  // A word's latest paragraph plus 1 is in the high 16 bits, and its count of them in the low.
+  word_uses: List<u32> = List.filled(id_count, u32(0)),
+  // One for each different word of each paragraph.
+  mentions: List<Id> = List.filled(max_mentions, u16(0)),
+  mention_count: Size = 0,
+  runs: List<Run> = [],
+  // After a `sort`, this starts with all the words' lists, as little-endian u16s.
+  pub readonly lists: List<u8> = List.filled(2 * max_mentions, u8(0)),
+  list_ends: List<u32> = List.filled(id_count, u32(0)),
 }
 
 pub fn Postings.new() -> Postings { Postings {} }
 
 pub fn Postings.has_room_for_stretch(self) -> Bool {
-  @used_chunks + max_stretch_words <= chunk_count
+  @mention_count + max_stretch_words <= max_mentions
 }
 
-// Adds the paragraph to each word's list, unless it's already the last there.
+// Takes some or all of a paragraph's words.
 pub inline fn Postings.add(edit self, ids: [Id], paragraph: u16) {
-  edit tails = @tails[..id_count]
-  edit chunks = @chunks[..chunk_count * chunk_bytes]
+  require paragraph < paragraph_limit
+
+  count = copy_new(
+    ids,
+    paragraph,
+    edit @word_uses,
+    edit @mentions[@mention_count..@mention_count + ids.size],
+  )
+  @mention_count += count
+  if count > 0 { @runs.push(Run { end: u32(@mention_count), paragraph }) }
+}
+
+// Copies and counts the words that the paragraph hasn't had yet.
+fn copy_new(ids: [Id], paragraph: u16, edit word_uses: [u32], edit out: [Id]) -> Size {
+  require word_uses.size == id_count, out.size == ids.size
+
+  hint.no_inline()
+
+  stamp = u32(paragraph + 1) << 16
+  var count = 0
   for id in ids {
-    tail = tails[id]
-    chunks.store_le16(tail.next, paragraph)
-    var next = tail.next + 2 * u32(tail.last_paragraph != paragraph)
-    if (next ^ tail.next) >= chunk_bytes {
-      hint.cold_path()
-      @next_chunks[tail.next / chunk_bytes] = u32(@used_chunks)
-      next = u32(@used_chunks * chunk_bytes)
-      @used_chunks += 1
+    use = word_uses[id]
+    word_uses[id] = (use & 0xffff) +% stamp +% u32(use < stamp)
+    out[count] = id
+    count += Int(use < stamp)
+  }
+
+  count
+}
+
+// How many paragraphs the word is in.
+pub fn Postings.count(self, id: Id) -> u32 { @word_uses[id] & 0xffff }
+
+pub fn Postings.prefetch(self, word_count: Size) {
+  for id in 0..word_count by 16 { @word_uses.prefetch(id) }
+}
+
+// `order` has each word that's in any paragraph, in the order that's wanted for their lists.
+pub fn Postings.sort(edit self, order: [Id]) {
+  var total: u32 = 0
+  for id in order {
+    @list_ends[id] = total
+    total += @count(id)
+  }
+
+  scatter(@mentions[..@mention_count], @runs, edit @list_ends, edit @lists)
+}
+
+fn scatter(mentions: [Id], runs: [Run], edit next: [u32], edit lists: [u8]) {
+  require next.size == id_count
+
+  hint.no_inline()
+
+  var places = [u32(0); batch_size], run = 0
+  for start in 0..mentions.size by batch_size {
+    batch = mentions[start..min(start + batch_size, mentions.size)]
+    for ahead in 0..batch_size by 32 { mentions.prefetch(start + 4 * batch_size + ahead) }
+    for at, id in batch {
+      places[at] = next[id]
+      next[id] += 1
+      lists.prefetch(2 * Int(places[at]))
     }
 
-    tails[id] = Tail { next, last_paragraph: paragraph }
+    var done = 0
+    while done < batch.size {
+      Run { end, paragraph } = runs[run]
+      until = min(end - start, batch.size)
+      for place in places[done..until] { lists.store_le16(2 * Int(place), paragraph) }
+      done = until
+      run += Int(end - start == until)
+    }
   }
-}
-
-pub fn Postings.has_any(self, id: Id) -> Bool { @tails[id].last_paragraph != no_paragraph }
-
-// Adds the word's numbers as little-endian u16s.
-pub inline fn Postings.put(self, id: Id, edit out: List<u8>) {
-  end = Int(@tails[id].next)
-  var chunk = Int(id)
-  while chunk != end / chunk_bytes {
-    out.extend(@chunks.chunk(chunk, chunk_bytes))
-    chunk = @next_chunks[chunk]
-  }
-
-  out.extend(@chunks[chunk * chunk_bytes..end])
 }
 
 pub fn Postings.clear(edit self) {
-  for id, edit tail in @tails { tail = Tail { next: u32(id * chunk_bytes) } }
-  @used_chunks = id_count
+  @word_uses.fill(0)
+  @mention_count = 0
+  @runs.clear()
 }

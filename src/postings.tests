@@ -6,12 +6,13 @@ test "every number is kept, up to the last stretch that there's room for" {
     paragraph += 1
   }
 
+  postings.sort(ids.reversed())
   for id in [ids[0], ids[ids.size - 1]] {
-    var bytes = List<u8>()
-    postings.put(id, edit bytes)
-    expect bytes.load_le16s(number => number) == List.filled_by(paragraph, number => u16(number))
+    expect postings.count(id) == paragraph
+    expect postings.lists.chunk(id, 2 * paragraph).load_le16s(number => number)
+      == List.filled_by(paragraph, number => u16(number))
   }
 
   postings.clear()
-  expect postings.has_room_for_stretch() and not postings.has_any(0)
+  expect postings.has_room_for_stretch() and postings.count(0) == 0
 }

@@ -4,55 +4,67 @@
 // Its size is fixed, so that it stays in the cache. The caller starts a new one when it's full.
 
 import hint
-import ./word_map { WordMap, is_plain, margin, word_starts }
+import masks
+import ./bits { block_at }
+import ./word_map { WordMap, lower_case_bit, margin, word_starts }
 
 pub type Id = u16
 
 pub const id_count = 1 << 16
 
 // Text is numbered a stretch at a time. Each word in one needs a separator.
-pub const stretch_bytes = 4096
+pub const stretch_bytes = 2048
 pub const max_stretch_words = stretch_bytes / 2
 
-const slot_bits = 18
+const slot_bits = 17
 const slot_count = 1 << slot_bits
 const vacant: Id = 0
 
-// A word's first 16 bytes without their case bits, and then zeros. Only words of fewer bytes are
-// stored by their keys, so a longer word's key matches none.
-data Key { low: u64 = 0, high: u64 = 0 }
+const short_word_bytes = 12
 
-const key_bytes = 16
+// A short word's key has three digits of base 40 in each 16 bits, so it never has all of these.
+const long_word_mark: u64 = 0xffff
 
-const key_masks: List<Key> = List.filled_by(key_bytes + 1, size => {
-  Key { low: caseless_mask(min(size, 8)), high: caseless_mask(max(size - 8, 0)) }
-})
-
-fn caseless_mask(size: Size) -> u64 {
-  if size == 0 { 0 } else { u64(0x5f5f_5f5f_5f5f_5f5f) >> (64 - 8 * size) }
+// Letters are 1 to 26, digits 27 to 36, and anything else is 0.
+inline fn code_of(byte: u8) -> u8 {
+  letter = (byte | lower_case_bit) -% 'a'
+  digit = byte -% '0'
+  if letter < 26 { letter +% 1 } else if digit < 10 { digit +% 27 } else { 0 }
 }
 
-inline fn key_at(text: [u8], at: Size, size: Size) -> Key {
-  mask = key_masks[size]
-  Key { low: text.load_le64(at) & mask.low, high: text.load_le64(at + 8) & mask.high }
+// Takes the codes of 16 bytes, and returns the key of the word that they start with. If that isn't
+// short, it returns just `long_word_mark`, which is no word's key.
+inline fn short_key(low: u64, high: u64) -> u64 {
+  low_ends = (low -% 0x0101_0101_0101_0101) & 0x8080_8080_8080_8080
+  rest = if low_ends == 0 { high } else { 0 }
+  rest_ends = (rest -% 0x01_0101_0101) & 0x80_8080_8080
+  first_eight = low & (low_ends ^ (low_ends -% 1))
+  last_four = rest & (rest_ends ^ (rest_ends -% 1))
+
+  even_bytes: u64 = 0x00ff_00ff_00ff_00ff
+  digits =
+    times_40((last_four | (last_four <<% 24)) & even_bytes) +% ((first_eight >> 8) & even_bytes)
+  if rest_ends == 0 { long_word_mark } else { times_40(digits) +% (first_eight & even_bytes) }
 }
 
-inline fn Key.home(self) -> Size {
-  Int((@low *% 0x9e37_79b9_7f4a_7c15 +% @high *% 0xc2b2_ae3d_27d4_eb4f) >> (64 - slot_bits))
+// Vectors of 64-bit numbers are slow to multiply.
+inline fn times_40(x: u64) -> u64 { (x <<% 5) +% (x <<% 3) }
+
+inline fn home_of(key: u64) -> u64 {
+  mixed = (key & 0xffff_ffff) *% 0x9e37_79b1 +% (key >> 32) *% 0x85eb_ca6b
+  ((mixed ^ (mixed >> 32)) & 0xffff_ffff) >> (32 - slot_bits)
 }
 
 pub type Vocabulary {
   slots: List<Id> = List.filled(slot_count, vacant),
-  keys: List<Key> = List.filled(id_count, Key {}),
-  keyless: Map<List<u8>, Id> = Map(),
+  keys: List<u64> = List.filled(id_count, u64(0)),
   // Word n is `spellings[ends[n - 1]..ends[n]]`.
   spellings: List<u8> = [],
   ends: List<Size> = [0],
-  misses: List<Miss> = List.filled(max_stretch_words, Miss {}),
+  // The words that aren't short and plain.
+  keyless: Map<List<u8>, Id> = Map(),
+  stretch: Stretch = Stretch {},
 }
-
-// A word that isn't in its home slot, by its place among the stretch's words and among its bytes.
-data Miss { index: u16 = 0, at: u16 = 0 }
 
 pub fn Vocabulary.new() -> Vocabulary { Vocabulary {} }
 
@@ -64,89 +76,146 @@ pub fn Vocabulary.word(self, id: Id) -> [u8] { @spellings[@ends[id - 1]..@ends[i
 
 // Adds the word if it's new. It has to be one that `words.each_word` gave.
 pub fn Vocabulary.number(edit self, word: [u8]) -> Id {
-  if word.size >= key_bytes or not word_map.is_plain_spelling(word) {
+  if word.size > short_word_bytes or not word_map.is_plain_spelling(word) {
     if @keyless.get(word) is some(id) { return id }
-    @spellings.extend(word)
-    id = @end_spelling()
+    id = @add_spelling(word)
     @keyless[word] = id
     return id
   }
 
-  var padded = [u8(0); key_bytes]
-  padded[..word.size].copy_from(word)
-  @number_by_key(key_at(padded, 0, word.size), word)
-}
-
-inline fn Vocabulary.number_by_key(edit self, key: Key, word: [u8]) -> Id {
-  var slot = key.home()
-  while @slots[slot] != vacant {
-    if @keys[@slots[slot]] == key { return @slots[slot] }
-    slot = (slot + 1) % slot_count
+  var codes = [u8(0); 16]
+  for at, byte in word { codes[at] = code_of(byte) }
+  key = short_key(codes.load_le64(0), codes.load_le64(8))
+  slot = @find_slot(key)
+  if @slots[slot] == vacant {
+    id = @add_spelling(word)
+    @slots[slot] = id
+    @keys[id] = key
   }
 
-  for byte in word { @spellings.push(byte.lower_ascii()) }
-  id = @end_spelling()
-  @slots[slot] = id
-  @keys[id] = key
-  id
+  @slots[slot]
 }
 
-fn Vocabulary.end_spelling(edit self) -> Id {
+fn Vocabulary.add_spelling(edit self, word: [u8]) -> Id {
+  @spellings.extend(word)
   @ends.push(@spellings.size)
   u16(@count())
+}
+
+// Returns the slot that has the key, or else the one where it would go.
+inline fn Vocabulary.find_slot(self, key: u64) -> Size {
+  var slot = Int(home_of(key))
+  while @slots[slot] != vacant and @keys[@slots[slot]] != key { slot = (slot + 1) % slot_count }
+  slot
+}
+
+// Brings the table back into the cache in order, which is much faster than missing on each line.
+pub fn Vocabulary.prefetch(self) {
+  for slot in 0..slot_count by 32 { @slots.prefetch(slot) }
+  for id in 0..@count() by 8 { @keys.prefetch(id) }
 }
 
 // Numbers each plain word that starts in the stretch at `start`.
 pub simd fn Vocabulary.number_stretch(edit self, words: WordMap, start: Size, edit ids: [Id]) {
   require start % 64 == 0, ids.size == max_stretch_words
 
-  miss_count = guess_ids(words, start / 64, @slots, @keys, edit ids, edit @misses)
-  for number in 0..miss_count {
-    miss = @misses[number]
-    text = words.text[start + miss.at..]
-    size = words.plain_size(start + miss.at)
-    ids[miss.index] = if size < key_bytes {
-      @number_by_key(key_at(text, 0, size), text[..size])
-    } else {
-      @number(text[..size].lower_ascii())
+  hint.no_inline()
+
+  count = @stretch.read_words(words, start / 64)
+  @stretch.make_keys(count)
+  @stretch.guess_ids(@slots, @keys, edit ids[..count])
+
+  for first in 0..count by 64 {
+    row = ids[first..first + 64]
+    var misses = masks.bitmask_x64(k => row[k] == vacant)
+    while misses != 0 and first + misses.trailing_zeros() < count {
+      index = first + misses.trailing_zeros()
+      ids[index] = @slots[@find_slot(@stretch.lows[index])]
+      if ids[index] == vacant {
+        at = start + @stretch.starts[index]
+        ids[index] = @number(words.text[at..at + words.plain_size(at)].lower_ascii())
+      }
+
+      misses &= misses - 1
     }
   }
 }
 
-// Gives each word the id that's in its home slot, and lists those for which that's wrong. Nothing
-// here branches on a lookup, so the processor can have many under way at once.
-simd fn guess_ids(
-  words: WordMap,
-  first_block: Size,
-  slots: [Id],
-  keys: [Key],
-  edit ids: [Id],
-  edit misses: [Miss],
-) -> Size {
-  require slots.size == slot_count, keys.size == id_count
-  require ids.size == max_stretch_words, misses.size == max_stretch_words
+// Words are read this many at a time, whether or not they're there, to save on branches.
+const words_per_step = 4
 
+const stretch_room = max_stretch_words + 16
+
+// Scratch space for one stretch. `lows` and `highs` have the codes of each word's first 16 bytes,
+// and then its key and its home slot.
+type Stretch {
+  codes: [u8; stretch_bytes + 64] = [0; stretch_bytes + 64],
+  starts: [u16; stretch_room] = [0; stretch_room],
+  lows: [u64; stretch_room] = [0; stretch_room],
+  highs: [u64; stretch_room] = [0; stretch_room],
+}
+
+// Returns how many words there are.
+simd fn Stretch.read_words(edit self, words: WordMap, first_block: Size) -> Size {
   hint.no_inline()
 
-  (text, plain) = (words.text, words.plain[..])
-  var count = 0, miss_count = 0
-  for step in 0..min(stretch_bytes / 64, (text.size - margin) / 64 - first_block) {
-    block = first_block + step
-    window = text[64 * block..64 * block + 64 + key_bytes]
-    (gaps, next_gaps) = (~plain[block], ~plain[block + 1] <<% 1)
-    var starts = word_starts(plain, block)
-    while starts != 0 {
-      at = starts.trailing_zeros()
-      size = ((gaps >> at) | (next_gaps <<% (63 - at)) | (1 << key_bytes)).trailing_zeros()
-      key = key_at(window, at, size)
-      id = slots[key.home()]
-      ids[count] = id
-      misses[miss_count] = Miss { index: u16(count), at: u16(64 * step + at) }
-      miss_count += Int(((keys[id].low ^ key.low) | (keys[id].high ^ key.high)) != 0)
-      count += 1
-      starts &= starts - 1
+  block_count = min(stretch_bytes / 64, (words.text.size - margin) / 64 - first_block)
+  if block_count <= 0 { return 0 }
+
+  text = words.text[64 * first_block..]
+  for block in 0..block_count {
+    text.prefetch(64 * block + stretch_bytes)
+    bytes = block_at(text, 64 * block)
+    for k in 0..64 { @codes[64 * block + k] = code_of(bytes[k]) }
+  }
+
+  after = text[64 * block_count..64 * block_count + margin]
+  for k in 0..margin { @codes[64 * block_count + k] = code_of(after[k]) }
+
+  var count = 0
+  for block in 0..block_count {
+    var starts = word_starts(words.plain, first_block + block), next = count
+    count += starts.count_ones()
+    while next < count {
+      if next > max_stretch_words { panic("each word needs a separator") }
+      for k in 0..words_per_step {
+        at = 64 * block + starts.trailing_zeros()
+        @starts[next + k] = u16(at)
+        @lows[next + k] = @codes.load_le64(at)
+        @highs[next + k] = @codes.load_le64(at + 8)
+        starts &= starts -% 1
+      }
+
+      next += words_per_step
     }
   }
 
-  miss_count
+  count
+}
+
+simd fn Stretch.make_keys(edit self, count: Size) {
+  require count <= max_stretch_words
+
+  hint.no_inline()
+
+  for first in 0..count by 8 {
+    var keys = [u64(0); 8]
+    for k in 0..8 { keys[k] = short_key(@lows[first + k], @highs[first + k]) }
+    for k in 0..8 { @lows[first + k] = keys[k] }
+    for k in 0..8 { @highs[first + k] = home_of(keys[k]) }
+  }
+}
+
+// Gives each word the id in its home slot if that's the right one, and otherwise `vacant`. Nothing
+// here branches on a lookup, so the processor can have many under way at once.
+simd fn Stretch.guess_ids(edit self, slots: [Id], keys: [u64], edit ids: [Id]) {
+  require slots.size == slot_count, keys.size == id_count, ids.size <= max_stretch_words
+
+  hint.no_inline()
+
+  for at in 0..ids.size { ids[at] = slots[Int(@highs[at] % slot_count)] }
+  for at in 0..ids.size { @highs[at] = keys[ids[at]] }
+  for at in 0..ids.size {
+    ids[at] = if @highs[at] == @lows[at] { ids[at] } else { vacant }
+  }
 }

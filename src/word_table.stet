@@ -10,10 +10,13 @@ import ./numbers
 import ./postings { Postings }
 import ./series { Series }
 import ./vocabulary { Id, Vocabulary, max_stretch_words, stretch_bytes }
-import ./word_list { WordList, piece_span }
+import ./word_list { WordList }
 import ./word_map { WordMap }
 
 const words_per_bucket = 8
+
+// Reading and saving a document of this size pushes much of the vocabulary out of the cache.
+const cache_flushing_bytes = 256 << 10
 
 // A paragraph takes two bytes or more, but one more may have begun earlier, and one may be empty.
 const max_stretch_paragraphs = stretch_bytes / 2 + 2
@@ -57,6 +60,11 @@ pub fn Writer.new() -> Writer { Writer {} }
 
 // `offset` is how many paragraphs came before the document.
 pub simd fn Writer.add(edit self, words: WordMap, paragraph_starts: [Size], offset: Size) {
+  if words.text.size > cache_flushing_bytes {
+    @vocabulary.prefetch()
+    @postings.prefetch(@vocabulary.count())
+  }
+
   var paragraph = 0, next_spelled = 0
   for start in 0..words.text.size by stretch_bytes {
     if not @has_room_for_stretch(offset + paragraph) { @write_table(offset + paragraph) }
@@ -84,7 +92,7 @@ pub simd fn Writer.add(edit self, words: WordMap, paragraph_starts: [Size], offs
 }
 
 fn Writer.has_room_for_stretch(self, paragraph: Size) -> Bool {
-  paragraph + max_stretch_paragraphs <= @first_paragraph + piece_span
+  paragraph + max_stretch_paragraphs <= @first_paragraph + postings.paragraph_limit
     and @vocabulary.has_room_for_stretch()
     and @postings.has_room_for_stretch()
 }
@@ -95,28 +103,53 @@ pub fn Writer.finish(edit self) -> List<WordTable> {
   @written.take()
 }
 
-data Placed { bucket: u16, id: Id }
+// Returns each bucket's end among the words, and the words in the order of their buckets.
+fn place_words(used: [Id], words: Vocabulary) -> (List<Size>, List<Id>) {
+  var ends = List<Size>.filled(used.size / words_per_bucket + 1, 0), total = 0
+  buckets = used.map(id => u16(bucket_of(words.word(id), ends.size)))
+  for bucket in buckets { ends[bucket] += 1 }
+  for edit end in ends { total += replace(edit end, total) }
+
+  var order = List.filled(used.size, u16(0))
+  for at, bucket in buckets {
+    order[ends[bucket]] = used[at]
+    ends[bucket] += 1
+  }
+
+  (ends, order)
+}
 
 fn Writer.write_table(edit self, next_paragraph: Size) {
-  used = List.filled_by(@vocabulary.count(), at => u16(at + 1)).filter(id => @postings.has_any(id))
-  bucket_count = used.size / words_per_bucket + 1
-  var placed =
-    used.map(id => Placed { bucket: u16(bucket_of(@vocabulary.word(id), bucket_count)), id })
-  placed.sort_by_int(each => each.bucket)
+  used = List
+    .filled_by(@vocabulary.count(), at => u16(at + 1))
+    .into_filtered(id => @postings.count(id) > 0)
+  (bucket_ends, order) = place_words(used, @vocabulary)
 
-  var next = 0, paragraphs = List<u8>(), piece = List<u8>()
-  for bucket in 0..bucket_count {
-    @buckets.add((edit out) => {
-      while placed.get(next) is some(word) and word.bucket == bucket {
-        paragraphs.clear()
+  // These are gathered while they're in the cache, which writing the lists will empty.
+  counts = order.map(id => @postings.count(id))
+  var spellings = List<u8>()
+  for id in order { numbers.put_bytes(edit spellings, @vocabulary.word(id)) }
+  @postings.sort(order)
+
+  var next = 0, spelling_at = 0, list_at = 0, piece = List<u8>()
+  for end in bucket_ends {
+    @buckets.add(
+      (edit out) => for count in counts[next..end] {
+        spelling = numbers.read_bytes(spellings, edit spelling_at) catch _ {
+          panic("each word has one")
+        }
+
+        numbers.put_bytes(edit out, spelling)
+
+        for ahead in 1024..1280 by 64 { @postings.lists.prefetch(list_at + ahead) }
         piece.clear()
-        @postings.put(word.id, edit paragraphs)
-        word_list.put_piece(edit piece, paragraphs)
-        numbers.put_bytes(edit out, @vocabulary.word(word.id))
+        word_list.put_piece(edit piece, @postings.lists[list_at..list_at + 2 * count])
         numbers.put_bytes(edit out, piece)
-        next += 1
+        list_at += 2 * count
       }
-    })
+    )
+
+    next = end
   }
 
   @written.push(WordTable { first_paragraph: @first_paragraph, buckets: @buckets.finish() })

@@ -5,7 +5,7 @@ import system { FakeDisk }
 import ./blocks { Output }
 import ./document { Document }
 import ./sample_text { random_text }
-import ./word_list { Cursor, past_end }
+import ./word_list { Cursor, past_end, piece_span }
 import ./words
 
 with Fs, Disk, FileInfo, FileControl = FakeDisk.new()
@@ -61,7 +61,7 @@ test "each word's list has just the paragraphs that it's in" (seed: u64) {
 
 test "a table ends when its paragraphs run out, in a document or between two" {
   expect check_lists(["#\n".repeat(piece_span - 4000) + "# a\n".repeat(5000) + "b"]) == 2
-  expect check_lists(["a\n" + "#\n".repeat(piece_span - 2049), "", "a b"]) == 2
+  expect check_lists(["a\n" + "#\n".repeat(piece_span - max_stretch_paragraphs), "", "a b"]) == 2
 }
 
 test "a table ends when its words run out, even within a paragraph" {
