@@ -17,6 +17,10 @@ pub inline fn Bits.add_one(edit self) {
   @add_zeros(1)
 }
 
+// A pass over a long text asks for the bytes this far ahead, since the processor stops at each
+// page.
+pub const prefetch_distance = 2048
+
 // Returns 64 bytes as a vector, to make a mask from.
 pub inline fn block_at(text: [u8], at: Size) -> [u8; 64] {
   require at + 64 <= text.size

@@ -1,7 +1,7 @@
 // Reads as much of Markdown as an outline needs: where the paragraphs are, and which are headings.
 
 import masks
-import ./bits { block_at }
+import ./bits { block_at, prefetch_distance }
 
 const spaces = ascii_set(" \t")
 const digits = ascii_set("0123456789")
@@ -71,6 +71,7 @@ simd fn line_ends(text: [u8]) -> List<Size> {
   var ends = List<Size>(), count = 0
   for block in 0..text.size / 64 {
     if count + 64 > ends.size { ends.grow_by(1024, 0) }
+    text.prefetch(64 * block + prefetch_distance)
     bytes = block_at(text, 64 * block)
     var rest = masks.bitmask_x64(k => bytes[k] == '\n')
 

@@ -4,8 +4,9 @@
 // either side. Those are only marked where they stand. The rest are spelled out by words.stet, and
 // so are the last few, which leaves a margin for reading past any plain word.
 
+import hint
 import masks
-import ./bits { block_at, ones_below, punctuation_bytes }
+import ./bits { block_at, ones_below, prefetch_distance, punctuation_bytes }
 import ./words
 
 pub const margin = 16
@@ -54,11 +55,15 @@ pub fn is_plain_spelling(word: [u8]) -> Bool { word.all(byte => byte is 'a'..='z
 simd fn mark_words(text: [u8], edit plain: [u64]) -> List<(Size, u64)> {
   var found = List<(Size, u64)>(), carried: u64 = 0
   for block in 0..plain.size {
+    text.prefetch(64 * block + prefetch_distance)
     window = text[64 * block..64 * block + 66]
     bytes = block_at(window, 0)
     plain[block] = masks.bitmask_x64(k => is_plain(bytes[k]))
     unusual = masks.bitmask_x64(k => bytes[k] >= 0x80) & ~punctuation_bytes(window, edit carried)
-    if unusual != 0 { found.push((block, unusual)) }
+    if unusual != 0 {
+      hint.cold_path()
+      found.push((block, unusual))
+    }
   }
 
   found
@@ -161,28 +166,30 @@ pub inline fn Finder.next(edit self, from: Size) -> Size? {
   if at < @map.text.size { at } else { none }
 }
 
-// Tests two of the word's bytes at 64 places at once, and the rest only where those match.
+// Tests three of the word's bytes at 64 places at once, and the rest only where those match.
 simd fn find_plain(map: WordMap, word: [u8], from: Size) -> Size {
-  (text, plain) = (map.text, map.plain[..])
-  probe = min(word.size, margin) - 1
-  (first_byte, probed_byte) = (word[0], word[probe])
-  var wanted = u64.max_value() <<% (from % 64)
-  for block in from / 64..(text.size - margin) / 64 {
+  text = map.text
+  plain = map.plain[..max(text.size - margin, 0) / 64]
+  last = min(word.size, margin) - 1
+  (first_byte, middle_byte, last_byte) = (word[0], word[last / 2], word[last])
+  for block in from / 64..plain.size {
+    text.prefetch(64 * block + prefetch_distance)
     window = text[64 * block..64 * block + 64 + margin]
-    first = block_at(window, 0)
-    probed = block_at(window, probe)
+    firsts = block_at(window, 0)
+    middles = block_at(window, last / 2)
+    lasts = block_at(window, last)
     matches = masks.bitmask_x64(k => {
-      ((first[k] | lower_case_bit) == first_byte) & ((probed[k] | lower_case_bit) == probed_byte)
+      differences = (firsts[k] ^ first_byte) | (middles[k] ^ middle_byte) | (lasts[k] ^ last_byte)
+      (differences & ~lower_case_bit) == 0
     })
 
-    var candidates = matches & word_starts(plain, block) & wanted
+    var candidates = matches & ~(plain[block] <<% 1)
     while candidates != 0 {
       at = 64 * block + candidates.trailing_zeros()
-      if begins_with_word(text[at..], word) { return at }
+      is_start = ((word_starts(plain, block) >> (at % 64)) & 1) == 1
+      if at >= from and is_start and begins_with_word(text[at..], word) { return at }
       candidates &= candidates - 1
     }
-
-    wanted = u64.max_value()
   }
 
   text.size
