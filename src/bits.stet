@@ -55,13 +55,28 @@ pub inline fn select_one(word: u64, rank: Int) -> Int {
   require 0 <= rank < word.count_ones()
   tested claim ((word >> result) & 1) == 1 and ones_below(word, result) == rank
 
-  var position = 0
-  for step in [32, 16, 8, 4, 2, 1] {
-    position += step * Int(ones_below(word, position + step) <= rank)
+  pairs = word -% ((word >> 1) & 0x5555_5555_5555_5555)
+  fours = (pairs & 0x3333_3333_3333_3333) +% ((pairs >> 2) & 0x3333_3333_3333_3333)
+  running_counts = ((fours +% (fours >> 4)) & 0x0f0f_0f0f_0f0f_0f0f) *% each_byte
+
+  // A byte keeps its high bit here if the 1 bit is in a later byte.
+  passed = (((u64(rank) *% each_byte) | high_bits) -% running_counts) & high_bits
+  start = 8 * passed.count_ones()
+  start + ones_in_byte[u8.wrap(word >> start)][rank - ones_below(word, start)]
+}
+
+const each_byte: u64 = 0x0101_0101_0101_0101
+const high_bits: u64 = 0x8080_8080_8080_8080
+
+// The positions of each byte's 1 bits.
+const ones_in_byte: List<[u8; 8]> = List.filled_by(256, byte => {
+  var positions = [u8(0); 8]
+  for bit in 0..8 {
+    if ((byte >> bit) & 1) == 1 { positions[ones_below(u64(byte), bit)] = u8(bit) }
   }
 
-  position
-}
+  positions
+})
 
 test "each 1 bit is found by its rank" (word: u64) {
   var rank = 0

@@ -20,6 +20,9 @@ import ./word_list { WordList }
 // With fewer places for the rarest word than this, a search is over before more cores could start.
 const anchors_for_all_cores = 1500
 
+// With fewer hits on a shelf than this, not many have the same length.
+const hits_for_joining = 400
+
 pub type Index { store: Store, shelves: List<Shelf> }
 
 pub fn Index.open(take store: Store) -> Index {
@@ -60,6 +63,7 @@ type Searcher {
   reader: series.Reader = series.Reader(),
   contents: Window = Window(),
   lengths: Window = Window(),
+  output: List<u8> = [],
   shortlist: Shortlist,
 }
 
@@ -71,20 +75,26 @@ fn Searcher.new(query: Query) -> Searcher {
 }
 
 fn Searcher.search(edit self, index: Index, first: Size, end: Size, query: Query) -> Part {
-  var found = List<List<Hit>>(), missing_words = copy query.words
+  var batches = List<Batch>(), waiting = List<List<Hit>>(), missing_words = copy query.words
   for number in first..end {
     @load_lists(index.store, index.shelves[number], query.words)
     for at, list in @lists {
       if list.count > 0 { missing_words.retain(word => word != query.words[at]) }
     }
 
-    if @lists.all(list => list.count > 0) { found.push(@find_hits(index, number)) }
+    if @lists.any(list => list.count == 0) { continue }
+    hits = @find_hits(index, number)
+    if query.limit == no_limit {
+      batches.push(@show(index, hits, query))
+    } else {
+      waiting.push(hits)
+    }
   }
 
-  var batches = List<Batch>()
-  for edit hits in found {
-    hits.retain(hit => hit.word_count <= @shortlist.last_class)
-    if not hits.is_empty() { batches.push(@show(index, hits.take())) }
+  for hits in take waiting {
+    batches.push(
+      @show(index, hits.into_filtered(hit => hit.word_count <= @shortlist.last_class), query)
+    )
   }
 
   Part { batches, missing_words }
@@ -143,7 +153,8 @@ inline fn Shortlist.admit(edit self, class: u8) -> Bool {
 }
 
 // Takes the hits of one shelf.
-fn Searcher.show(edit self, index: Index, take hits: List<Hit>) -> Batch {
+fn Searcher.show(edit self, index: Index, take hits: List<Hit>, query: Query) -> Batch {
+  if hits.is_empty() { return Batch {} }
   pages = index.shelves[hits[0].batch].pages
 
   // A read costs as much as copying about four pages, or 200 of their extents.
@@ -152,7 +163,8 @@ fn Searcher.show(edit self, index: Index, take hits: List<Hit>) -> Batch {
     bytes: if hits.size * 4 >= pages.count { 32 << 10 } else { 0 },
   }
 
-  var output = List<u8>(), next = 0
+  @output.clear()
+  var next = 0
   while next < hits.size {
     number = hits[next].section / sections_per_page
     @reader.load(index.store, pages, number, ahead)
@@ -161,14 +173,16 @@ fn Searcher.show(edit self, index: Index, take hits: List<Hit>) -> Batch {
       edit hit = hits[next]
       row = sections.row_of(hit.section)
       hit.word_count = sections.get(row, :word_count)
-      hit.start = output.size
-      report.add_summary(edit output, sections, row)
-      hit.end = output.size
+      hit.start = @output.size
+      report.add_summary(edit @output, sections, row)
+      hit.end = @output.size
       next += 1
     }
   }
 
-  Batch { hits, output }
+  is_listing = query.limit == no_limit and not query.wants_text
+  if is_listing and hits.size >= hits_for_joining { return Batch.with_ties_joined(hits, @output) }
+  Batch { hits, output: @output }
 }
 
 // Prints hits' text a page at a time, so that a long section needn't be in memory.

@@ -20,6 +20,8 @@ import ./words
 const found_nothing: u8 = 1
 const went_wrong: u8 = 2
 
+const large_write_bytes = 64 << 10
+
 // Finds the smallest sections of Markdown documents that contain all the given words.
 type Command =
   | search(source: cli.File, words: Terms, SearchOptions)  // search a document, folder or index
@@ -96,12 +98,32 @@ fn print(take found: Results, text_from: read Index? = none) -> u8 {
   }
 
   var printer = TextPrinter()
-  io.with_stdout(write => found.each_shortest_first((hit, output) => {
+  with_large_writes(write => found.each_shortest_first((hit, output) => {
     write(output)
     if text_from is some(library) { printer.print(library, hit, write) }
   }))
 
   0
+}
+
+// Standard output's own buffer suits a short result, but a long one is faster with a larger buffer.
+fn with_large_writes<E>(fill: fn(fn([u8]) fails io.Error) fails E | io.Error) {
+  io.with_stdout(write => {
+    var pending = List<u8>(), total = 0
+    fill(piece => {
+      total += piece.size
+      if total < large_write_bytes { return write(piece) }
+
+      if pending.is_empty() { pending.reserve(2 * large_write_bytes) }
+      pending.extend(piece)
+      if pending.size >= large_write_bytes {
+        write(pending)
+        pending.clear()
+      }
+    })
+
+    write(pending)
+  })
 }
 
 fn open_if_index(path: Path) -> Store? {

@@ -1,8 +1,8 @@
 // All that's needed to show any of 16 sections in a row, so that a result takes one small read.
 //
 //   LEB128    how many ancestors the first section has
-//   Numbers   a row for each of those, outermost first, and then for each section
-//   the rest  the rows' titles
+//   any size  the rows' titles, after their size
+//   Numbers   a row for each ancestor, outermost first, and then for each section
 
 import ./document { Document }
 import ./numbers { Malformed, Numbers }
@@ -59,17 +59,20 @@ pub fn put(edit out: List<u8>, document: Document, number: Size) {
   }
 
   numbers.put_size(edit out, ancestor_count)
-  numbers.put(edit out, cells[..sections.size * column_count])
+  numbers.put_size(edit out, title_end)
   for section in sections { out.extend(document.title(document.sections[section])) }
+  numbers.put(edit out, cells[..sections.size * column_count])
 }
 
+// `titles` goes on to the end of the page.
 pub type Page { ancestor_count: Size, cells: Numbers, titles: [u8] }
 
 pub fn Page.of(bytes: [u8]) -> Page {
   var at = 0
   ancestor_count = numbers.read_size(bytes, edit at)
-  cells = Numbers.read(bytes, edit at)
-  Page { ancestor_count, cells, titles: bytes[at..] }
+  title_bytes = numbers.read_bytes(bytes, edit at).size
+  titles = bytes[at - title_bytes..]
+  Page { ancestor_count, cells: Numbers.read(bytes, edit at), titles }
 }
 
 // Takes a section's number in its document.
@@ -83,7 +86,16 @@ pub inline fn Page.get(self, row: Size, column: Column) -> Size {
   @cells.get(row * column_count + Int(column))
 }
 
-pub inline fn Page.title(self, row: Size) -> [u8] {
+pub inline fn Page.add_title(self, row: Size, edit out: List<u8>) {
   start = if row == 0 { 0 } else { @get(row - 1, :title_end) }
-  @titles[start..@get(row, :title_end)]
+  title = @titles[start..@get(row, :title_end)]
+
+  // Copying too much and cutting it back saves branching on the size.
+  if title.size <= 64 and @titles.slice(start, start + 64) is some(padded) {
+    end = out.size + title.size
+    out.extend(padded)
+    out.truncate(end)
+  } else {
+    out.extend(title)
+  }
 }

@@ -5,7 +5,9 @@ test "each section's page has it and all its ancestors" (seed: u64) {
   var rng = random.new(seed), text = "", level = 0
   for number in 0..rng.below(100) {
     level = if level < 6 and rng.below(3) > 0 { level + 1 } else { 1 + rng.below(6) }
-    text.add("{"#".repeat(level)} Part {number}\n{"word ".repeat(rng.below(9))}\n")
+    text.add(
+      "{"#".repeat(level)} {"x".repeat(rng.below(80))}{number}\n{"word ".repeat(rng.below(9))}\n"
+    )
   }
 
   document = Document.of("a.md", try WordMap.of(text))
@@ -16,7 +18,9 @@ test "each section's page has it and all its ancestors" (seed: u64) {
     var row = page.row_of(section), inner = section
     loop {
       entry = document.sections[inner]
-      expect page.title(row) == document.title(entry)
+      var title = List<u8>()
+      page.add_title(row, edit title)
+      expect title == document.title(entry)
       expect page.get(row, :first_line) == entry.first_line
       expect page.get(row, :last_line) == entry.last_line
       expect page.get(row, :word_count) == entry.word_count

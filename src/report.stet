@@ -9,7 +9,7 @@ const byte_order_mark = "\u{feff}"
 // Adds a line such as "bid.md:12-30 (84 words) Approach > Security".
 pub simd fn add_summary(edit out: List<u8>, sections: Page, row: Size) {
   start = out.size
-  out.extend(sections.title(0))
+  sections.add_title(0, edit out)
   out.push(':')
   out.extend_number(sections.get(row, :first_line), 10)
   out.push('-')
@@ -33,16 +33,25 @@ pub simd fn add_summary(edit out: List<u8>, sections: Page, row: Size) {
   out.push('\n')
 }
 
-fn add_trail(edit out: List<u8>, sections: Page, row: Size) {
-  parent = sections.get(row, :parent)
-  if parent >= row { fail Malformed {} }
-  if parent > 0 {
-    add_trail(edit out, sections, parent)
-    out.extend(" > ")
+inline fn add_trail(edit out: List<u8>, sections: Page, row: Size) {
+  // A parent's row is before its child's, so the set of them gives their order.
+  var rows: u64 = 0, inner = row
+  while inner > 0 {
+    rows |= u64(1) << inner
+    parent = sections.get(inner, :parent)
+    if parent >= inner { fail Malformed {} }
+    inner = parent
   }
 
-  title = sections.title(row)
-  out.extend(if title.is_empty() { "(untitled)".bytes } else { title })
+  while rows != 0 {
+    start = out.size
+    sections.add_title(rows.trailing_zeros(), edit out)
+    if out.size == start { out.extend("(untitled)") }
+    out.extend(" > ")
+    rows &= rows - 1
+  }
+
+  out.truncate(out.size - " > ".size)
 }
 
 // Passes on a section's text, ready to paste, and then an empty line. It may come in pieces, each

@@ -16,6 +16,42 @@ pub inline fn Batch.add<E>(edit self, hit: Hit, show: fn(edit List<u8>) fails E)
   @hits.push(Hit { ..hit, start, end: @output.size })
 }
 
+// Few hits are longer than this, so those seldom tie.
+const max_joined_length = 2048
+
+// Makes a batch in which the first hit of each length stands for all of that length, and has their
+// output too. A long listing then has few hits to sort, and is printed in large pieces.
+pub fn Batch.with_ties_joined(hits: [Hit], output: [u8]) -> Batch {
+  var joined = List<Hit>(), by_length = [Int(-1); max_joined_length]
+  groups = hits.map(hit => {
+    var group = by_length.get(hit.word_count) else -1
+    if group < 0 {
+      group = joined.size
+      joined.push(Hit { ..hit, start: 0, end: 0 })
+      if hit.word_count < max_joined_length { by_length[hit.word_count] = group }
+    }
+
+    joined[group].end += hit.end - hit.start
+    group
+  })
+
+  var total = 0
+  for edit group in joined {
+    size = group.end
+    (group.start, group.end) = (total, total)
+    total += size
+  }
+
+  var moved = List.filled(total, u8(0))
+  for at, hit in hits {
+    edit group = joined[groups[at]]
+    start = replace(edit group.end, group.end + hit.end - hit.start)
+    moved[start..group.end].copy_from(output[hit.start..hit.end])
+  }
+
+  Batch { hits: joined, output: moved }
+}
+
 pub type Results {
   limit: Int,
   hits: List<Hit> = [],
