@@ -11,7 +11,6 @@
 import crc
 import file_changes
 import io
-import system
 
 // This isn't UTF-8 even with one byte changed, so an index is never mistaken for a document.
 const signature: List<u8> = [0xff, 't', 'i', 'g', 'h', 't', 'e', 's', 't', 0xfe, '\r', '\n']
@@ -75,33 +74,20 @@ pub fn finish(edit file: file_changes.Writer, root: [u8]) {
   file.add(footer)
 }
 
-// A bare handle's reads go straight to the system, where an `io.File`'s make way for other tasks.
-pub type Store { name: Text, file: system.OpenFile, size: Size, header: List<u8> }
+pub type Store { file: io.File, size: Size, header: List<u8> }
 
 // Returns none unless the file starts as an index does.
 pub fn Store.of(take file: io.File) -> Store? {
-  name = copy file.name
   size = file.size()
   header = try file.read_exact(0, min(size, header_size))
-  if header.starts_with(signature) {
-    Store { name, file: file.into_handle(), size, header }
-  } else {
-    none
-  }
+  if header.starts_with(signature) { Store { file, size, header } } else { none }
 }
 
 pub fn Store.version(self) -> u32 { @header.le32(signature.size) else fail Unreadable.damaged }
 
 fn Store.read_unverified(self, at: Int, size: Size) -> List<u8> {
   if at < 0 or at > @size - size { fail Unreadable.damaged }
-
-  var block = List.filled(size, u8(0))
-  if @read_into(at, edit block) < size { fail Unreadable.damaged }
-  block
-}
-
-fn Store.read_into(self, at: Size, edit buffer: [u8]) -> Int {
-  @file.read(at, edit buffer) catch reason { fail io.Error { path: @name, reason } }
+  @file.read_exact(at, size) else fail Unreadable.damaged
 }
 
 pub fn Store.read(self, extent: Extent) -> List<u8> {
@@ -145,7 +131,7 @@ pub fn Window.load_unverified(edit self, store: Store, at: Int, size: Size, ahea
     wanted = min(size + ahead, store.size - at)
     (@start, @end) = (at, at)
     @buffer.grow_to(wanted, 0)
-    @end += store.read_into(at, edit @buffer[..wanted])
+    @end += store.file.read_at(at, edit @buffer[..wanted])
     if @end < at + size { fail Unreadable.damaged }
   }
 
