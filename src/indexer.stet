@@ -16,7 +16,7 @@ import ./sources { DocumentFile }
 import ./word_table
 
 // A search pays a little for each shelf, and this much prose about fills one word table.
-const shelf_bytes = 17 << 20
+const shelf_bytes = 14 << 20
 
 // Less than this isn't worth another core.
 const min_shelf_bytes = 1 << 20

@@ -7,8 +7,8 @@
 import hint
 import ./vocabulary { Id, id_count, max_stretch_words }
 
-// This only bounds the memory. Prose runs out of paragraph numbers first.
-const max_mentions = 3 << 20
+// Lists of under 4 MB don't get huge pages, so only the parts that are used take memory.
+const max_mentions = 2_000_000
 
 // No paragraph's number is this large, so no word's count is larger.
 pub const paragraph_limit: u16 = 0xffff
