@@ -6,8 +6,8 @@ pub data Hit { word_count: Size, batch: Size, section: Size, start: Size = 0, en
 
 pub fn shortest_first(edit hits: [Hit]) {
   require is_in_document_order(hits)
-  tested claim is_permutation(hits, old hits)
-  tested claim every later in 0..hits.size {
+  claim is_permutation(hits, old hits)
+  claim every later in 0..hits.size {
     every earlier in 0..later { may_precede(hits[earlier], hits[later]) }
   }
 

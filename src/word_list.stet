@@ -93,6 +93,8 @@ pub fn WordList.clear(edit self) {
 }
 
 pub fn WordList.add_piece(edit self, base: Size, piece: [u8]) {
+  claim never panics
+
   var at = 0
   block_count = numbers.read_size(piece, edit at)
   skips = piece.slice(at, at + block_count * skip_bytes) else fail Malformed {}
@@ -147,8 +149,8 @@ pub fn Cursor.new(list: read WordList) -> Cursor {
 // Moves on to the first paragraph at or after `target`.
 pub inline fn Cursor.seek(edit self, target: Size) {
   claim never panics
-  tested claim if succeeds { @current >= target }
-  tested claim if succeeds and old @current < target { @previous < target }
+  claim if succeeds { @current >= target }
+  claim if succeeds and old @current < target { @previous < target }
 
   if @current >= target { return }
   @previous = @current

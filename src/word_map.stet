@@ -45,6 +45,8 @@ pub fn WordMap.of(text: [u8]) -> WordMap? {
 }
 
 pub inline fn is_plain(byte: u8) -> Bool {
+  claim result == (byte is 'a'..='z' | 'A'..='Z' | '0'..='9')
+
   ((byte | lower_case_bit) -% 'a' < 26) | (byte -% '0' < 10)
 }
 
