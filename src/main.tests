@@ -224,6 +224,32 @@ test "no damaged byte or cut in an index gives a wrong answer" with scenarios {
   })
 }
 
+test "no damaged byte in an index of the first version gives a wrong answer" with scenarios {
+  with_tool(() => {
+    write_file("all", version_1_index)
+    right = run_command("search all salt --text")
+    for at in 0..version_1_index.size {
+      var altered = copy version_1_index
+      altered[at] ^= 1 << (at % 8)
+      write_file("all", altered)
+
+      // Its word lists aren't read, so damage to them changes nothing.
+      ran = run_command("search all salt --text")
+      expect ran == right or (ran.exit_code == 2 and ran.stdout == "")
+    }
+  })
+}
+
+test "an index of a later version is refused" with scenarios {
+  with_old_index(() => {
+    var later = read_file_bytes("all") else panic("the index was saved")
+    later[12] += 1
+    write_file("all", later)
+    expect run_command("search all salt")
+      == stopped(2, "the index is from another version of this program, so make it again")
+  })
+}
+
 test "whatever fails, the index is the old one or the new one" with scenarios {
   with_old_index(() => check_all_or_nothing("index -o all bid.md", reads: ["search all salt"]))
 }

@@ -1,8 +1,6 @@
 // Turns paragraphs' lists of words into words' lists of paragraphs, by a counting sort.
 //
-// The sort waits until the end, so that it doesn't push the vocabulary out of the cache. A loop
-// here that updates a word's count stores nothing else at a place that depends on it, since the
-// processor would then finish each update before it began the next.
+// The sort waits until the end, so that it doesn't push the vocabulary out of the cache.
 
 import hint
 import ./vocabulary { Id, id_count, max_stretch_words }
@@ -60,7 +58,7 @@ fn copy_new(ids: [Id], paragraph: u16, edit word_uses: [u32], edit out: [Id]) ->
   var count = 0
   for id in ids {
     use = word_uses[id]
-    word_uses[id] = (use & 0xffff) +% stamp +% u32(use < stamp)
+    word_uses[id] = ((use & 0xffff) + u32(use < stamp)) | stamp
     out[count] = id
     count += Int(use < stamp)
   }
@@ -86,6 +84,7 @@ pub fn Postings.sort(edit self, order: [Id]) {
   scatter(@mentions[..@mention_count], @runs, edit @list_ends, edit @lists)
 }
 
+// A batch's places are all found and prefetched before any is stored to, so their misses overlap.
 fn scatter(mentions: [Id], runs: [Run], edit next: [u32], edit lists: [u8]) {
   require next.size == id_count
 

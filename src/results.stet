@@ -82,7 +82,9 @@ pub fn Results.add(edit self, take batch: Batch) {
 
 // Takes the words that some document or group of documents lacks.
 pub fn Results.note_missing(edit self, missing: [Text]) {
-  @unknown_words.retain(word => missing.has(word))
+  if @unknown_words.is_empty() { return }
+  lacking = Set.of(missing)
+  @unknown_words.retain(word => lacking.has(word))
 }
 
 pub fn Results.is_empty(self) -> Bool { @hits.is_empty() }

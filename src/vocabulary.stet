@@ -47,7 +47,7 @@ inline fn short_key(low: u64, high: u64) -> u64 {
   if rest_ends == 0 { long_word_mark } else { times_40(digits) +% (first_eight & even_bytes) }
 }
 
-// Vectors of 64-bit numbers are slow to multiply.
+// Multiplies each 16 bits, by shifts, since vectors of 64-bit numbers are slow to multiply.
 inline fn times_40(x: u64) -> u64 { (x <<% 5) +% (x <<% 3) }
 
 inline fn home_of(key: u64) -> u64 {
@@ -213,7 +213,7 @@ simd fn Stretch.guess_ids(edit self, slots: [Id], keys: [u64], edit ids: [Id]) {
 
   hint.no_inline()
 
-  for at in 0..ids.size { ids[at] = slots[Int(@highs[at] % slot_count)] }
+  for at in 0..ids.size { ids[at] = slots[Int(@highs[at])] }
   for at in 0..ids.size { @highs[at] = keys[ids[at]] }
   for at in 0..ids.size {
     ids[at] = if @highs[at] == @lows[at] { ids[at] } else { vacant }

@@ -25,6 +25,8 @@ fn check_stretches(text: Str) {
 
   words.each_word(text, (at, word) => {
     if map.plain_size(at) > 0 { expect all[map.plain_before(at)] == vocabulary.number(word) }
+    id = vocabulary.number(word)
+    expect vocabulary.word(id) == word
   })
 }
 
@@ -37,4 +39,18 @@ test "so do the most words that fit, words of every size, and words whose homes 
   check_stretches("a ".repeat(stretch_bytes + 100))
   check_stretches(List.filled_by(150, size => "X".repeat(size)).join(" "))
   check_stretches(List.filled_by(5000, n => "Word{n * n}").join(" "))
+}
+
+test "words that differ in one byte, at any place, have different keys" {
+  filler = each("a", "9")
+  var text = ""
+  for size in 1..=short_word_bytes + 2 {
+    for at in 0..size {
+      for char in "abcdefghijklmnopqrstuvwxyz0123456789".chars {
+        text.add("{filler.repeat(at)}{char}{filler.repeat(size - at - 1)} ")
+      }
+    }
+  }
+
+  check_stretches(text)
 }

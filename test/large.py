@@ -8,13 +8,14 @@ import os
 import random
 import subprocess
 
-BIDS = 24  # That's enough text for the indexer to need more than one batch.
+BIDS = 24  # That's enough text for several cores to write shelves at once.
 WORDS_PER_BID = 300 * 500
 VOCABULARY = [f"w{rank}" + "x" * (rank % 7) for rank in range(30_000)]
 ZIPF_WEIGHTS = list(itertools.accumulate(1 / (rank + 1) for rank in range(len(VOCABULARY))))
 QUERIES = [[0], [0, 1, 2], [0, 20_000], [300, 400, 500], [25_000, 26_000], range(100, 140)]
 
 rng = random.Random(1)
+lines_of = {}
 
 
 def phrase(size):
@@ -54,6 +55,9 @@ class Section:
         trail = " > ".join(self.trail) or "(whole document)"
         return f"{self.name}:{self.first_line}-{self.last_line} ({self.length} words) {trail}"
 
+    def with_text(self):
+        return [self.summary(), *lines_of[self.name][self.first_line - 1 : self.last_line], ""]
+
 
 def write_bid(name):
     bid, lines = Section(name, [], 1), []
@@ -61,6 +65,7 @@ def write_bid(name):
         bid.add_subsection(lines)
     with open(name, "w") as file:
         file.write("\n".join(lines))
+    lines_of[name] = lines
     return bid
 
 
@@ -75,6 +80,18 @@ assert run("index", "--out", "all", "bids") == [f"indexed {BIDS} documents"]
 for ranks in QUERIES:
     query = [VOCABULARY[rank] for rank in ranks]
     found = [section for bid in bids for section in bid.smallest(set(query))]
-    expected = [section.summary() for section in sorted(found, key=lambda each: each.length)]
+    found.sort(key=lambda each: each.length)
+    expected = [section.summary() for section in found]
+    first_ten = [line for section in found[:10] for line in section.with_text()]
     for source in ["all", "bids"]:
         assert run("search", source, *query) == expected, f"wrong results for {query} in {source}"
+        shown = run("search", source, *query, "--limit", "10", "--text")
+        assert shown == first_ten, f"wrong text for {query} in {source}"
+
+# Other cores come to a bad document first, but the earliest is the one that's reported.
+for number in range(5, BIDS):
+    with open(f"bids/{number:02}.md", "ab") as file:
+        file.write(b"\xff")
+for arguments in [["index", "--out", "all", "bids"], ["search", "bids", "w0"]]:
+    ran = subprocess.run([os.environ["PROGRAM"], *arguments], capture_output=True, text=True)
+    assert (ran.returncode, ran.stderr) == (2, "tightest: bids/05.md: it isn't UTF-8 text\n")

@@ -34,6 +34,12 @@ expect_text out '/dev/stdin:2-3 (5 words) Roads > Winter'
 expect_exit 1 "$PROGRAM" search bids salt grit
 expect_text err 'not in any document: grit'
 
+# A symbolic link is the same document again, but a hard link is another.
+ln -s roads.md bids/same.md
+ln bids/roads.md bids/twin.md
+expect_exit 0 "$PROGRAM" index --out bids.index bids
+expect_text out 'indexed 2 documents'
+
 expect_exit 2 "$PROGRAM" search missing salt
 expect_text err 'no such file or folder'
 
