@@ -2,7 +2,6 @@
 //
 // The sort waits until the end, so that it doesn't push the vocabulary out of the cache.
 
-import hint
 import ./vocabulary { Id, id_count, max_stretch_words }
 
 // Lists of under 4 MB don't get huge pages, so only the parts that are used take memory.
@@ -52,8 +51,6 @@ pub inline fn Postings.add(edit self, ids: [Id], paragraph: u16) {
 fn copy_new(ids: [Id], paragraph: u16, edit word_uses: [u32], edit out: [Id]) -> Size {
   require word_uses.size == id_count, out.size == ids.size
 
-  hint.no_inline()
-
   stamp = u32(paragraph + 1) << 16
   var count = 0
   for id in ids {
@@ -87,8 +84,6 @@ pub fn Postings.sort(edit self, order: [Id]) {
 // A batch's places are all found and prefetched before any is stored to, so their misses overlap.
 fn scatter(mentions: [Id], runs: [Run], edit next: [u32], edit lists: [u8]) {
   require next.size == id_count
-
-  hint.no_inline()
 
   var places = [u32(0); batch_size], run = 0
   for start in 0..mentions.size by batch_size {

@@ -3,7 +3,6 @@
 //
 // Its size is fixed, so that it stays in the cache. The caller starts a new one when it's full.
 
-import hint
 import masks
 import ./bits { block_at }
 import ./word_map { WordMap, lower_case_bit, margin, word_starts }
@@ -119,8 +118,6 @@ pub fn Vocabulary.prefetch(self) {
 pub simd fn Vocabulary.number_stretch(edit self, words: WordMap, start: Size, edit ids: [Id]) {
   require start % 64 == 0, ids.size == max_stretch_words
 
-  hint.no_inline()
-
   count = @stretch.read_words(words, start / 64)
   @stretch.make_keys(count)
   @stretch.guess_ids(@slots, @keys, edit ids[..count])
@@ -157,8 +154,6 @@ type Stretch {
 
 // Returns how many words there are.
 simd fn Stretch.read_words(edit self, words: WordMap, first_block: Size) -> Size {
-  hint.no_inline()
-
   block_count = min(stretch_bytes / 64, (words.text.size - margin) / 64 - first_block)
   if block_count <= 0 { return 0 }
 
@@ -196,8 +191,6 @@ simd fn Stretch.read_words(edit self, words: WordMap, first_block: Size) -> Size
 simd fn Stretch.make_keys(edit self, count: Size) {
   require count <= max_stretch_words
 
-  hint.no_inline()
-
   for first in 0..count by 8 {
     var keys = [u64(0); 8]
     for k in 0..8 { keys[k] = short_key(@lows[first + k], @highs[first + k]) }
@@ -210,8 +203,6 @@ simd fn Stretch.make_keys(edit self, count: Size) {
 // here branches on a lookup, so the processor can have many under way at once.
 simd fn Stretch.guess_ids(edit self, slots: [Id], keys: [u64], edit ids: [Id]) {
   require slots.size == slot_count, keys.size == id_count, ids.size <= max_stretch_words
-
-  hint.no_inline()
 
   for at in 0..ids.size { ids[at] = slots[Int(@highs[at])] }
   for at in 0..ids.size { @highs[at] = keys[ids[at]] }

@@ -4,7 +4,6 @@
 // either side. Those are only marked where they stand. The rest are spelled out by words.stet, and
 // so are the last few, which leaves a margin for reading past any plain word.
 
-import hint
 import masks
 import ./bits { block_at, ones_below, prefetch_distance, punctuation_bytes }
 import ./words
@@ -62,10 +61,7 @@ simd fn mark_words(text: [u8], edit plain: [u64]) -> List<(Size, u64)> {
     bytes = block_at(window, 0)
     plain[block] = masks.bitmask_x64(k => is_plain(bytes[k]))
     unusual = masks.bitmask_x64(k => bytes[k] >= 0x80) & ~punctuation_bytes(window, edit carried)
-    if unusual != 0 {
-      hint.cold_path()
-      found.push((block, unusual))
-    }
+    if unusual != 0 { found.push((block, unusual)) }
   }
 
   found
