@@ -15,18 +15,25 @@ fn index_of(texts: [Text], per_shelf: Size = 2) -> Index {
 
   runs = paths.chunks(per_shelf).map(run => run.list())
   file_changes.save_by_writer("index", (edit out) => indexer.write_shelves(runs, edit out))
-  Index.open(Store.of(io.open("index")) else panic("it has the signature"))
+  open_index()
 }
 
-fn Index.printed(self, words: [Text], limit: Int = no_limit) -> Text {
+fn open_index() -> Index {
+  Index.open(Store.of(io.open("index")) else fail Unreadable.damaged)
+}
+
+fn Index.print_to(self, edit out: List<u8>, words: [Text], limit: Int) {
   var found = @search(Query { words, limit, wants_text: true })
   var printer = TextPrinter()
-  var out = List<u8>()
   found.each_shortest_first((hit, summary) => {
     out.extend(summary)
     printer.print(self, hit, piece => out.extend(piece))
   })
+}
 
+fn Index.printed(self, words: [Text], limit: Int = no_limit) -> Text {
+  var out = List<u8>()
+  @print_to(edit out, words, limit)
   out.into_text_lossy()
 }
 
@@ -79,5 +86,27 @@ test "a search on all cores ranks lengths that share a class, and ties, as it sh
     var found = index.search(Query { words: ["a"], limit, wants_text: false }), out = List<u8>()
     found.each_shortest_first((_, summary) => out.extend(summary))
     expect out.into_text_lossy() == expected.first_items(limit).map(each => each.1).join("")
+  }
+}
+
+fn print_saved(edit out: List<u8>, words: [Text], limit: Int) {
+  open_index().print_to(edit out, words, limit)
+}
+
+test "damage to any shelf is noticed before anything wrong is printed" {
+  set_time_limit(120s)
+  texts = List.filled_by(3, n => "# Bid {n}\nsalt ice\n" + "## a\nice\n".repeat(18 - n))
+  query: List<Text> = ["salt", "ice"]
+  right = index_of(texts, per_shelf: 1).printed(query, limit: 3)
+  expect right.count("# Bid") == 3
+
+  // This query reads every byte but the format's version, which is main's to check.
+  whole = io.read("index")
+  for at in 16..whole.size {
+    var altered = copy whole, out = List<u8>()
+    altered[at] ^= 1 << (at % 8)
+    io.save("index", altered, durable: false)
+    expect print_saved(edit out, query, limit: 3) fails Unreadable.damaged
+    expect right.bytes.starts_with(out)
   }
 }

@@ -224,6 +224,34 @@ test "no damaged byte or cut in an index gives a wrong answer" with scenarios {
   })
 }
 
+test "no damaged byte gives a wrong answer when a result's text is on several pages"
+    with scenarios {
+  set_time_limit(120s)
+  with_tool(() => {
+    items = List.filled_by(34, n => "## Item\nprice {n}").join("\n")
+    write_file("bid.md", "# Roads\nsalt\n{items}\n# Annex\nsalt")
+    expect run_command("index -o all bid.md").exit_code == 0
+    whole = read_file_bytes("all") else panic("the index was saved")
+
+    search = "search --text --limit 2 all salt"
+    right = run_command(search)
+    expect right == printed([
+      "bid.md:71-72 (2 words) Annex\n# Annex\nsalt\n",
+      "bid.md:1-70 (104 words) Roads\n# Roads\nsalt\n{items}\n",
+    ])
+
+    for at in 0..whole.size {
+      var altered = copy whole
+      altered[at] ^= 1 << (at % 8)
+      write_file("all", altered)
+
+      // Other words' lists aren't read, so damage to them changes nothing.
+      ran = run_command(search)
+      expect ran == right or (ran.exit_code == 2 and right.stdout.starts_with(ran.stdout))
+    }
+  })
+}
+
 test "no damaged byte in an index of the first version gives a wrong answer" with scenarios {
   with_tool(() => {
     write_file("all", version_1_index)

@@ -88,6 +88,19 @@ for ranks in QUERIES:
         shown = run("search", source, *query, "--limit", "10", "--text")
         assert shown == first_ten, f"wrong text for {query} in {source}"
 
+# A word is changed in the last paragraph of a result that spans many pages, far into the index.
+query = [VOCABULARY[rank] for rank in range(100, 140)]
+arguments = ["search", "all", *query, "--text"]
+right = run(*arguments)
+found = [section for bid in bids[BIDS // 2 :] for section in bid.smallest(set(query))]
+longest = max(found, key=lambda each: each.length)
+with open("all", "r+b") as file:
+    file.seek(file.read().index(longest.with_text()[-2].encode()))
+    file.write(b"v")
+ran = subprocess.run([os.environ["PROGRAM"], *arguments], capture_output=True, text=True)
+assert (ran.returncode, ran.stderr) == (2, "tightest: the index is damaged, so make it again\n")
+assert "\n".join(right).startswith(ran.stdout), "damaged text was printed"
+
 # Other cores come to a bad document first, but the earliest is the one that's reported.
 for number in range(5, BIDS):
     with open(f"bids/{number:02}.md", "ab") as file:
