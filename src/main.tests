@@ -79,6 +79,37 @@ test "prints just what the model does" (seed: u64) with scenarios {
   })
 }
 
+// An index joins ties when a shelf has hundreds of hits, and drops hits by their rough lengths.
+test "a long listing with many ties is right with each mix of options" with scenarios {
+  with_tool(() => {
+    var expected = List<(Int, Text, Text)>()
+    for name in ["bids/a.md", "bids/b.md"] {
+      var text = ""
+      for n in 0..420 {
+        length = if n % 10 == 3 { 70 - n % 7 } else { 3 + n % 2 }
+        section = "# Part {n}\nsalt{" x".repeat(length - 3)}\n"
+        summary = "{name}:{2 * n + 1}-{2 * n + 2} ({length} words) Part {n}\n"
+        expected.push((length, summary, section))
+        text.add(section)
+      }
+
+      write_file(name, text)
+    }
+
+    expected.sort_by(each => each.0)
+    expect run_command("index -o all bids").exit_code == 0
+
+    source = each("bids", "all")
+    for limit in [none, some(1), some(419), some(421), some(790), some(841)] {
+      search = "search {source} salt {limit.map(n => "--limit {n}") else ""}"
+      shown = expected.first_items(limit else expected.size)
+      expect run_command(search).stdout == shown.map(each => each.1).join("")
+      expect run_command("{search} --text").stdout
+        == shown.map(each => "{each.1}{each.2}\n").join("")
+    }
+  })
+}
+
 test "a query is split into words as a document is" with scenarios {
   with_tool(() => {
     expect run_command("search bid.md 'DRY-ice, dry'") == run_command("search bid.md ice dry")

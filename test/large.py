@@ -83,10 +83,15 @@ for ranks in QUERIES:
     found.sort(key=lambda each: each.length)
     expected = [section.summary() for section in found]
     first_ten = [line for section in found[:10] for line in section.with_text()]
+    all_text = [line for section in found for line in section.with_text()]
     for source in ["all", "bids"]:
         assert run("search", source, *query) == expected, f"wrong results for {query} in {source}"
         shown = run("search", source, *query, "--limit", "10", "--text")
         assert shown == first_ten, f"wrong text for {query} in {source}"
+        shown = run("search", source, *query, "--text")
+        assert shown == all_text, f"wrong full text for {query} in {source}"
+        shown = run("search", source, *query, "--limit", "1000")
+        assert shown == expected[:1000], f"wrong shortest results for {query} in {source}"
 
 # A word is changed in the last paragraph of a result that spans many pages, far into the index.
 query = [VOCABULARY[rank] for rank in range(100, 140)]
