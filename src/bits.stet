@@ -2,6 +2,8 @@
 
 import masks
 
+part proofs/bits
+
 // Collects bits in order, lowest first. The last word has room for another, and is 0 past `size`.
 pub type Bits { pub readonly words: List<u64> = [0], pub readonly size: Size = 0 }
 
@@ -43,9 +45,17 @@ pub inline fn punctuation_bytes(window: [u8], edit carried: u64) -> u64 {
   (starts *% 0b111) | replace(edit carried, (starts >> 62) | (starts >> 63))
 }
 
+// How many of a word's lowest `count` bits are 1.
+pub spec fn low_ones(word: u64, count: Int) -> Int {
+  claim 0 <= result <= max(count, 0)
+
+  if count <= 0 { 0 } else { low_ones(word, count - 1) + Int(has_bit(word, count - 1)) }
+}
+
 // Counts the 1 bits below a position.
 pub inline fn ones_below(word: u64, position: Int) -> Int {
   require 0 <= position < 64
+  claim result == low_ones(word, position) by { masked_count_is_low_ones(word, position) }
 
   (word & ((u64(1) << position) - 1)).count_ones()
 }
@@ -53,16 +63,56 @@ pub inline fn ones_below(word: u64, position: Int) -> Int {
 // Returns the position of the 1 bit that has `rank` others below it.
 pub inline fn select_one(word: u64, rank: Int) -> Int {
   require 0 <= rank < word.count_ones()
-  tested claim ((word >> result) & 1) == 1 and ones_below(word, result) == rank
+  claim has_bit(word, result) and low_ones(word, result) == rank
+
+  proof count_is_low_ones(word)
+  start = 8 * first_byte_above(running_counts(word), rank)
+  byte = u8.wrap(word >> start)
+  prove low_ones(word, start) <= rank < low_ones(word, start + 8)
+  proof byte_adds_its_ones(word, start)
+  start + select_in_byte(byte, rank - ones_below(word, start))
+}
+
+// Each byte of the result counts the 1 bits in that byte of the word and those below it.
+inline fn running_counts(word: u64) -> u64 {
+  claim every k in 0..8 { byte_of(result, k) == low_ones(word, 8 * k + 8) }
 
   pairs = word -% ((word >> 1) & 0x5555_5555_5555_5555)
   fours = (pairs & 0x3333_3333_3333_3333) +% ((pairs >> 2) & 0x3333_3333_3333_3333)
-  running_counts = ((fours +% (fours >> 4)) & 0x0f0f_0f0f_0f0f_0f0f) *% each_byte
+  counts = (fours +% (fours >> 4)) & 0x0f0f_0f0f_0f0f_0f0f
+  prove every k in 0..8 { byte_of(counts, k) == byte_of(word, k).count_ones() } by bits
+  prove every k in 0..8 {
+    low_ones(word, 8 * k + 8) == low_ones(word, 8 * k) + byte_of(counts, k)
+  } by {
+    byte_adds_its_ones(word, 8 * k)
+  }
 
-  // A byte keeps its high bit here if the 1 bit is in a later byte.
-  passed = (((u64(rank) *% each_byte) | high_bits) -% running_counts) & high_bits
-  start = 8 * passed.count_ones()
-  start + ones_in_byte[u8.wrap(word >> start)][rank - ones_below(word, start)]
+  proof product_adds_bytes(counts)
+  counts *% each_byte
+}
+
+// Takes bytes that never fall, and returns the number of the first that's above the limit.
+inline fn first_byte_above(counts: u64, limit: Int) -> Int {
+  proved require 0 <= limit < byte_of(counts, 7) <= 64
+  proved require every k in 1..8 { byte_of(counts, k - 1) <= byte_of(counts, k) }
+  claim 0 <= result < 8 and limit < byte_of(counts, result)
+  claim result == 0 or byte_of(counts, result - 1) <= limit
+
+  // A byte keeps its high bit here if it isn't above the limit.
+  passed = (((u64(limit) *% each_byte) | high_bits) -% counts) & high_bits
+  proof {
+    difference_compares_bytes(counts, u8(limit))
+    high_bits_are_counted(passed)
+  }
+
+  passed.count_ones()
+}
+
+inline fn select_in_byte(byte: u8, rank: Int) -> Int {
+  proved require 0 <= rank < byte.count_ones()
+  claim 0 <= result < 8 and has_bit(byte, result) and ones_below(byte, result) == rank
+
+  ones_in_byte[byte][rank]
 }
 
 const each_byte: u64 = 0x0101_0101_0101_0101
