@@ -45,6 +45,16 @@ pub inline fn punctuation_bytes(window: [u8], edit carried: u64) -> u64 {
   (starts *% 0b111) | replace(edit carried, (starts >> 62) | (starts >> 63))
 }
 
+// A saved run of bits is in little-endian words, and has only 0s outside them.
+pub spec fn word_at(run: [u8], number: Int) -> u64 {
+  if 0 <= number < run.size / 8 { run.load_le64(8 * number) } else { 0 }
+}
+
+pub spec fn has_bit_at(run: [u8], position: Int) -> Bool {
+  opaque
+  position >= 0 and has_bit(word_at(run, position / 64), position % 64)
+}
+
 // How many of a word's lowest `count` bits are 1.
 pub spec fn low_ones(word: u64, count: Int) -> Int {
   claim 0 <= result <= max(count, 0)

@@ -10,6 +10,7 @@
 // A block has its numbers as little-endian u16s. If it's smaller that way, it has a bit for each
 // paragraph instead, in 64-bit words that start at multiples of 64.
 
+import ./bits { has_bit_at }
 import ./numbers { Malformed }
 
 const skip_step = 128
@@ -68,6 +69,52 @@ pub type WordList {
   pub readonly count: Size = 0,
   skips: List<SkipPoint> = [],
   bytes: List<u8> = [],
+}
+
+pub spec fn WordList.has(self, paragraph: Int) -> Bool {
+  opaque
+  any block in 0..@skips.size { block_has(@bytes, @skips[block], paragraph) }
+}
+
+spec fn block_has(bytes: [u8], skip: SkipPoint, paragraph: Int) -> Bool {
+  skip.start <= skip.end <= bytes.size
+    and if skip.has_bits {
+      has_bit_at(bytes[skip.start..skip.end], paragraph - skip.base)
+    } else {
+      has_number(bytes[skip.start..skip.end], paragraph - skip.base)
+    }
+}
+
+spec fn has_number(block: [u8], number: Int) -> Bool {
+  any place in 0..block.size / 2 { number_at(block, place) == number }
+}
+
+spec fn number_at(block: [u8], place: Int) -> Int { Int(block.le16(2 * place) else 0) }
+
+// Whether its paragraphs are in order, and each skip point has its block's last one.
+pub spec fn WordList.is_well_formed(self) -> Bool {
+  (every block in 0..@skips.size { is_block(@bytes, @skips[block]) })
+    and every later in 0..@skips.size {
+      every earlier in 0..later {
+        every paragraph: Int {
+          if block_has(@bytes, @skips[later], paragraph) { @skips[earlier].last <= paragraph }
+        }
+      }
+    }
+}
+
+spec fn is_block(bytes: [u8], skip: SkipPoint) -> Bool {
+  block_has(bytes, skip, skip.last)
+    and (every paragraph: Int {
+      if block_has(bytes, skip, paragraph) { paragraph <= skip.last }
+    })
+    and (skip.has_bits or is_rising(bytes[skip.start..skip.end]))
+}
+
+spec fn is_rising(block: [u8]) -> Bool {
+  every later in 0..block.size / 2 {
+    every earlier in 0..later { number_at(block, earlier) <= number_at(block, later) }
+  }
 }
 
 pub fn WordList.new() -> WordList { WordList {} }
@@ -131,6 +178,7 @@ pub fn WordList.add_piece(edit self, base: Size, piece: [u8]) {
 
 // A place in a list, between two of its paragraphs. It only moves forward.
 pub type Cursor {
+  pub readonly list: ProofOnly<WordList>,
   pub readonly count: Size,
   pub readonly previous: Int = before_start,
   pub readonly current: Int = before_start,
@@ -140,17 +188,55 @@ pub type Cursor {
   // How many bytes of a block of numbers have been passed.
   passed: Size = 0,
 }
+  claim @skips == @list.skips and @bytes == @list.bytes
+
+// Whether `previous` and `current` are in the list, or are off its ends, with nothing between them.
+pub spec fn Cursor.is_between_neighbors(self) -> Bool {
+  (@previous == before_start or @list.has(@previous))
+    and (@current == before_start or @current == past_end or @list.has(@current))
+    and every paragraph: Int {
+      if @list.has(paragraph) { paragraph <= @previous or paragraph >= @current }
+    }
+}
+
+// A cursor on a well-formed list starts out sound, and each seek keeps it so.
+pub spec fn Cursor.is_sound(self) -> Bool {
+  opaque
+  @list.is_well_formed()
+    and @is_between_neighbors()
+    and (@current == past_end or @has_only_passed(@current))
+}
+
+// Whether the blocks and numbers that it has passed have nothing later than `paragraph`.
+spec fn Cursor.has_only_passed(self, paragraph: Int) -> Bool {
+  paragraph >= before_start
+    and (every block in 0..min(@block, @skips.size) { @skips[block].last <= paragraph })
+    and @passed % 2 == 0
+    and if @skips.get(@block) is some(skip) {
+      @passed == 0
+        or (not skip.has_bits
+          and skip.start + @passed <= skip.end <= @bytes.size
+          and skip.base + number_at(@bytes[skip.start..skip.end], @passed / 2 - 1) <= paragraph)
+    }
+}
 
 // The cursor has no paragraph until its first `seek`.
 pub fn Cursor.new(list: read WordList) -> Cursor {
-  Cursor { count: list.count, skips: list.skips, bytes: list.bytes }
+  claim result.list == list and result.previous == before_start and result.current == before_start
+  claim if list.is_well_formed() { result.is_sound() }
+
+  Cursor { list: proof_only(list), count: list.count, skips: list.skips, bytes: list.bytes }
 }
 
-// Moves on to the first paragraph at or after `target`.
+// Moves on to the first paragraph at or after `target`, and leaves `previous` at the last before
+// it.
 pub inline fn Cursor.seek(edit self, target: Size) {
   claim never panics
+  claim @list == old @list
   claim if succeeds { @current >= target }
   claim if succeeds and old @current < target { @previous < target }
+  claim if old @current >= target { @previous == old @previous and @current == old @current }
+  claim if (old self).is_sound() { succeeds and @is_sound() and @is_between_neighbors() }
 
   if @current >= target { return }
   @previous = @current
@@ -172,16 +258,38 @@ pub inline fn Cursor.seek(edit self, target: Size) {
 // Jumps over the blocks that end before `target`. The stride doubles and then halves, so a short
 // jump is cheap and a long one is logarithmic.
 inline fn Cursor.skip_toward(edit self, target: Size) {
+  claim @list == old @list and @current == old @current
+  claim not @ends_before(@block, target)
+  claim if (old self).ends_before(old @block, target) {
+    @block > old @block
+      and @ends_before(@block - 1, target)
+      and @previous == @skips[@block - 1].last
+      and @passed == 0
+  } else {
+    @block == old @block and @previous == old @previous and @passed == old @passed
+  }
+
   if not @ends_before(@block, target) { return }
 
   var block = @block, stride = 1
+  spec var doublings = 0
   while @ends_before(block + stride, target) {
+    invariant 0 <= doublings
+      and stride == 1 << doublings
+      and @ends_before(block, target)
+      and block >= @block
+
     block += stride
     stride *= 2
+    spec doublings += 1
   }
 
   while stride > 1 {
+    invariant 0 <= doublings and stride == 1 << doublings and block >= @block
+    invariant @ends_before(block, target) and not @ends_before(block + stride, target)
+
     stride /= 2
+    spec doublings -= 1
     if @ends_before(block + stride, target) { block += stride }
   }
 
@@ -195,6 +303,24 @@ inline fn Cursor.ends_before(self, block: Int, target: Size) -> Bool {
 }
 
 inline fn Cursor.seek_in_numbers(edit self, block: [u8], base: Size, target: Size) {
+  claim @list == old @list and @block == old @block
+  claim if succeeds { @current >= target }
+  claim @previous == old @previous or @previous < target
+  claim if old @passed % 2 == 0 and succeeds {
+    @passed % 2 == 0
+      and old @passed + 2 <= @passed <= block.size
+      and @current == base + number_at(block, @passed / 2 - 1)
+      and if @passed == old @passed + 2 {
+        @previous == old @previous
+      } else {
+        @previous == base + number_at(block, @passed / 2 - 2) and @previous < target
+      }
+  }
+
+  claim if fails and old @passed % 2 == 0 and old @passed < block.size / 2 * 2 {
+    base + number_at(block, block.size / 2 - 1) < target
+  }
+
   var passed = @passed
   for stride in [32, 2] {
     while block.le16(passed + stride - 2) is some(number) and base + number < target {
@@ -208,11 +334,34 @@ inline fn Cursor.seek_in_numbers(edit self, block: [u8], base: Size, target: Siz
 }
 
 inline fn Cursor.seek_in_bits(edit self, block: [u8], base: Size, target: Size) {
+  claim @list == old @list and @block == old @block and @passed == old @passed
+  claim if succeeds { @current >= target and has_bit_at(block, @current - base) }
+  claim if succeeds {
+    every at in target - base..@current - base { not has_bit_at(block, at) }
+  }
+
+  claim if fails {
+    every at: Int {
+      if has_bit_at(block, at) { at < target - base }
+    }
+  }
+
+  claim if succeeds {
+    (@previous == old @previous and every at in 0..target - base { not has_bit_at(block, at) })
+      or (@previous < target
+        and has_bit_at(block, @previous - base)
+        and every at in @previous - base + 1..target - base { not has_bit_at(block, at) })
+  }
+
   offset = max(target - base, 0)
   var end = offset
   while end > 0 {
+    invariant 0 <= end <= offset and @previous == old @previous
+    invariant every at in end..offset { not has_bit_at(block, at) }
+
     word = block.le64((end - 1) / 64 * 8) else fail Malformed {}
     before = word <<% (63 - (end - 1) % 64)
+    proof bits.last_one_up_to(block, end - 1)
     if before != 0 {
       @previous = base + end - 1 - before.leading_zeros()
       break
@@ -223,8 +372,12 @@ inline fn Cursor.seek_in_bits(edit self, block: [u8], base: Size, target: Size) 
 
   var start = offset
   loop {
+    invariant offset <= start
+    invariant every at in offset..start { not has_bit_at(block, at) }
+
     word = block.le64(start / 64 * 8) else fail Malformed {}
     after = word >> (start % 64)
+    proof bits.first_one_from(block, start)
     if after != 0 {
       @current = base + start + after.trailing_zeros()
       return

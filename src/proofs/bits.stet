@@ -59,3 +59,53 @@ proof fn high_bits_are_counted(marks: u64) {
   require every k in 1..8 { has_bit(marks, 8 * k - 1) or not has_bit(marks, 8 * k + 7) }
   claim every k in 0..8 { has_bit(marks, 8 * k + 7) == (k < marks.count_ones()) } by bits
 }
+
+// What a shift and a count of trailing zeros say about the rest of a position's word.
+pub proof fn first_one_from(run: [u8], start: Int) {
+  require start >= 0
+
+  spec rest = word_at(run, start / 64) >> (start % 64)
+  spec end = if rest == 0 { start + 64 - start % 64 } else { start + rest.trailing_zeros() }
+  claim rest == 0 or has_bit_at(run, end)
+  claim every at in start..end { not has_bit_at(run, at) }
+
+  word = word_at(run, start / 64)
+  lowest_one_from(word, start % 64)
+  prove every at in start..end { at / 64 == start / 64 and not has_bit(word, at % 64) }
+}
+
+proof fn lowest_one_from(word: u64, start: Int) {
+  require 0 <= start < 64
+
+  spec rest = word >> start
+  spec end = if rest == 0 { 64 } else { start + rest.trailing_zeros() }
+  claim rest == 0 or has_bit(word, end) by bits
+  claim every k in 0..64 {
+    if start <= k < end { not has_bit(word, k) }
+  } by bits
+}
+
+// The same for leading zeros, and the word up to and including a position.
+pub proof fn last_one_up_to(run: [u8], last: Int) {
+  require last >= 0
+
+  spec rest = word_at(run, last / 64) <<% (63 - last % 64)
+  spec start = if rest == 0 { last / 64 * 64 } else { last + 1 - rest.leading_zeros() }
+  claim rest == 0 or has_bit_at(run, start - 1)
+  claim every at in start..last + 1 { not has_bit_at(run, at) }
+
+  word = word_at(run, last / 64)
+  highest_one_up_to(word, last % 64)
+  prove every at in start..last + 1 { at / 64 == last / 64 and not has_bit(word, at % 64) }
+}
+
+proof fn highest_one_up_to(word: u64, last: Int) {
+  require 0 <= last < 64
+
+  spec rest = word <<% (63 - last)
+  spec start = if rest == 0 { 0 } else { last + 1 - rest.leading_zeros() }
+  claim rest == 0 or has_bit(word, start - 1) by bits
+  claim every k in 0..64 {
+    if start <= k <= last { not has_bit(word, k) }
+  } by bits
+}
