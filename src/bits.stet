@@ -55,6 +55,16 @@ pub spec fn has_bit_at(run: [u8], position: Int) -> Bool {
   position >= 0 and has_bit(word_at(run, position / 64), position % 64)
 }
 
+pub spec fn ones_before(run: [u8], position: Int) -> Int {
+  claim 0 <= result <= max(position, 0)
+
+  if position <= 0 {
+    0
+  } else {
+    ones_before(run, position - 1) + Int(has_bit_at(run, position - 1))
+  }
+}
+
 // How many of a word's lowest `count` bits are 1.
 pub spec fn low_ones(word: u64, count: Int) -> Int {
   claim 0 <= result <= max(count, 0)

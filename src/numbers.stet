@@ -37,8 +37,17 @@ pub fn Numbers.read(bytes: [u8], edit at: Int) -> Numbers {
   Numbers { size, bytes: packed, width, mask: (u64(1) << (8 * width)) - 1 }
 }
 
+pub spec fn Numbers.values(self) -> [Int] {
+  opaque
+
+  claim result.size == @size
+
+  range_list(0, @size).map(index => Int((@bytes.le64(index * @width) else 0) & @mask))
+}
+
 pub inline fn Numbers.get(self, index: Size) -> Size {
   require index < @size
+  claim result == @values()[index]
 
   Int(@bytes.load_le64(index * @width) & @mask)
 }

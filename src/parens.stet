@@ -7,8 +7,22 @@
 //
 // All of that is saved, and read where it lies.
 
-import ./bits { Bits, select_one }
+import ./bits { Bits, low_ones, ones_before, select_one, word_at }
 import ./numbers { Numbers }
+
+part proofs/parens
+
+spec fn depth_at(blocks: [u8], position: Int) -> Int {
+  2 * ones_before(blocks, position) - position
+}
+
+// How much a block's first `steps` parentheses change the depth.
+spec fn change_after(block: u64, steps: Int) -> Int { 2 * low_ones(block, steps) - steps }
+
+// Whether `steps` is the fewest that it takes for the depth to fall by `fall`.
+spec fn first_falls(block: u64, fall: Int, steps: Int) -> Bool {
+  change_after(block, steps) == -fall and every k in 0..steps { change_after(block, k) > -fall }
+}
 
 // What eight parentheses do to the depth: how much it changes, the most that it falls, and how many
 // of them it takes to fall by 1, by 2 and so on.
@@ -16,9 +30,27 @@ data ByteDepths { change: i8, fall: u8, steps_to_fall: [u8; 8] }
 
 const byte_depths: List<ByteDepths> = List.filled_by(256, byte => depths_of(u8(byte)))
 
+spec fn ByteDepths.describes(self, byte: u8) -> Bool {
+  @change == change_after(byte, 8)
+    and @fall <= 8
+    and (every k in 0..9 { change_after(byte, k) >= -@fall })
+    and every at in 0..@fall {
+      1 <= @steps_to_fall[at] <= 8 and first_falls(byte, at + 1, @steps_to_fall[at])
+    }
+}
+
 fn depths_of(byte: u8) -> ByteDepths {
+  claim result.describes(byte)
+  claim never panics
+
   var depth = 0, fall = 0, steps_to_fall = [u8(0); 8]
   for bit in 0..8 {
+    invariant depth == change_after(byte, bit) and 0 <= fall <= bit
+    invariant every k in 0..bit + 1 { change_after(byte, k) >= -fall }
+    invariant every at in 0..fall {
+      1 <= steps_to_fall[at] <= 8 and first_falls(byte, at + 1, steps_to_fall[at])
+    }
+
     depth += if ((byte >> bit) & 1) == 1 { 1 } else { -1 }
     if -depth > fall {
       steps_to_fall[fall] = u8(bit + 1)
@@ -29,11 +61,30 @@ fn depths_of(byte: u8) -> ByteDepths {
   ByteDepths { change: i8(depth), fall: u8(fall), steps_to_fall }
 }
 
+inline fn look_up(byte: u8) -> ByteDepths {
+  claim result.describes(byte)
+
+  byte_depths[byte]
+}
+
 // Returns how many of a block's parentheses it takes for the depth to fall by `fall`.
 inline fn steps_to_fall(block: u64, fall: Int) -> Size? {
+  claim if fall > 0 and result is some(steps) {
+    1 <= steps <= 64 and first_falls(block, fall, steps)
+  }
+
+  claim if fall > 0 and result is none {
+    every k in 0..65 { change_after(block, k) > -fall }
+  }
+
   var left = fall
-  for at in 0..64 by 8 {
-    byte = byte_depths[u8.wrap(block >> at)]
+  for number in 0..8 {
+    invariant left == fall + change_after(block, 8 * number)
+    invariant fall <= 0 or every k in 0..8 * number + 1 { change_after(block, k) > -fall }
+
+    at = 8 * number
+    byte = look_up(u8.wrap(block >> at))
+    proof byte_adds_its_change(block, at)
     if left <= byte.fall { return at + byte.steps_to_fall[left - 1] }
     left += byte.change
   }
@@ -80,6 +131,53 @@ pub type Parens {
   lowest: Numbers,
 }
 
+// How many parentheses there are, without the padding.
+spec fn size_of(blocks: [u8]) -> Int { 8 * blocks.size - depth_at(blocks, 8 * blocks.size) }
+
+pub spec fn Parens.node_count(self) -> Int { size_of(@blocks) / 2 }
+
+// Whether the parentheses are balanced, and the two tables agree with them.
+pub spec fn Parens.is_well_formed(self) -> Bool {
+  opaque
+  is_balanced(@blocks)
+    and are_block_depths(@blocks, @block_depths.values())
+    and are_lowest_depths(@blocks, @lowest.values())
+    and is_min_tree(@lowest.values())
+}
+
+spec fn is_balanced(blocks: [u8]) -> Bool {
+  blocks.size % 8 == 0
+    and max(8 * blocks.size - 64, 0) <= size_of(blocks) < 8 * blocks.size
+    and depth_at(blocks, size_of(blocks)) == 0
+    and every position in 0..8 * blocks.size + 1 { depth_at(blocks, position) >= 0 }
+}
+
+spec fn are_block_depths(blocks: [u8], depths: [Int]) -> Bool {
+  depths.size == blocks.size / 8 + 1
+    and every block in 0..depths.size { depths[block] == depth_at(blocks, 64 * block) }
+}
+
+spec fn are_lowest_depths(blocks: [u8], lowest: [Int]) -> Bool {
+  blocks.size / 8 <= lowest.size / 2 and every block in 0..blocks.size / 8 {
+    is_lowest_depth(blocks, block, lowest[lowest.size / 2 + block])
+  }
+}
+
+spec fn is_lowest_depth(blocks: [u8], block: Int, depth: Int) -> Bool {
+  (every position in 64 * block..64 * block + 65 { depth_at(blocks, position) >= depth })
+    and any position in 64 * block..64 * block + 65 { depth_at(blocks, position) == depth }
+}
+
+spec fn is_min_tree(lowest: [Int]) -> Bool {
+  lowest.size % 2 == 0 and is_power_of_two(lowest.size / 2) and every node in 1..lowest.size / 2 {
+    lowest[node] == min(lowest[2 * node], lowest[2 * node + 1])
+  }
+}
+
+spec fn is_power_of_two(n: Int) -> Bool {
+  n == 1 or (n > 1 and n % 2 == 0 and is_power_of_two(n / 2))
+}
+
 pub fn Parens.read(bytes: [u8], edit at: Int) -> Parens {
   blocks = numbers.read_bytes(bytes, edit at)
   block_depths = Numbers.read(bytes, edit at)
@@ -90,28 +188,63 @@ pub fn Parens.read(bytes: [u8], edit at: Int) -> Parens {
 // to `end`. A root's depth is 0.
 pub data Node { first: Size, end: Size, depth: Size } where first < end
 
+// Whether it's one of the forest's nodes: its first and last parentheses match each other.
+pub spec fn Parens.has_node(self, node: Node) -> Bool {
+  opaque
+  open = 2 * node.first - node.depth
+  past_close = 2 * node.end - node.depth
+  0 <= open < past_close <= size_of(@blocks)
+    and depth_at(@blocks, open) == node.depth
+    and depth_at(@blocks, past_close) == node.depth
+    and every position in open + 1..past_close { depth_at(@blocks, position) > node.depth }
+}
+
 inline fn node_between(open: Size, past_close: Size, depth: Size) -> Node {
   Node { first: (open + depth) / 2, end: (past_close + depth) / 2, depth }
 }
 
 pub inline fn Parens.node(self, number: Size) -> Node {
+  claim if @is_well_formed() and number < @node_count() {
+    @has_node(result) and result.first == number
+  }
+
   // No more nodes can close before it than open.
   var block = 2 * number / 64
   while @nodes_before(block) > number { block -= 1 }
 
   open = 64 * block + select_one(@block(block), number - @nodes_before(block))
   depth = 2 * number - open
+  proof {
+    bits.word_adds_its_ones(@blocks, block)
+    if @is_well_formed() and number < @node_count() {
+      prove ones_before(@blocks, open) == number and ones_before(@blocks, open + 1) == number + 1
+      if open >= size_of(@blocks) { bits.ones_never_fall(@blocks, size_of(@blocks), open) }
+    }
+  }
+
   node_between(open, @next_fall(open + 1, depth), depth)
 }
 
 // Returns none for a root.
 pub inline fn Parens.parent(self, child: Node) -> Node? {
+  claim (result is none) == (child.depth == 0)
+  claim if @is_well_formed() and @has_node(child) and result is some(parent) {
+    @has_node(parent)
+      and parent.depth == child.depth - 1
+      and parent.first < child.first
+      and child.end <= parent.end
+  }
+
   depth = try Size.of(child.depth - 1)
   open = @previous_fall(2 * child.first - child.depth, depth)
   node_between(open, @next_fall(2 * child.end - child.depth, depth), depth)
 }
 
-inline fn Parens.block(self, number: Size) -> u64 { @blocks.load_le64(8 * number) }
+inline fn Parens.block(self, number: Size) -> u64 {
+  claim result == word_at(@blocks, number) and number < @blocks.size / 8
+
+  @blocks.load_le64(8 * number)
+}
 
 inline fn Parens.nodes_before(self, block: Size) -> Size {
   (64 * block + @block_depths.get(block)) / 2
@@ -119,24 +252,79 @@ inline fn Parens.nodes_before(self, block: Size) -> Size {
 
 // Finds the first position after `start` whose depth is `goal`, which is 1 less than at `start`.
 inline fn Parens.next_fall(self, start: Size, goal: Size) -> Size {
+  spec is_valid =
+    @is_well_formed() and start <= size_of(@blocks) and depth_at(@blocks, start) == goal + 1
+  claim if is_valid {
+    start < result <= size_of(@blocks)
+      and depth_at(@blocks, result) == goal
+      and every position in start..result { depth_at(@blocks, position) > goal }
+  }
+
   rest = ~(~@block(start / 64) >> (start % 64))
+  proof rest_goes_forward(@blocks, start)
   if steps_to_fall(rest, 1) is some(steps) { return start + steps }
 
+  spec last = @blocks.size / 8 - 1
+  spec width = @lowest.size / 2
+  prove if is_valid {
+    every position in start..start / 64 * 64 + 65 { depth_at(@blocks, position) > goal }
+  }
+
+  prove if is_valid { start / 64 < last and @lowest.values()[width + last] <= goal }
   block = @nearest_block(start / 64, :after, goal)
+  prove if is_valid { start / 64 < block <= last }
+  prove if is_valid {
+    every position in start..64 * block + 1 { depth_at(@blocks, position) > goal }
+  } by {
+    blocks_stay_above(@blocks, @lowest.values(), start / 64 + 1, block, goal)
+  }
+
+  proof block_goes_forward(@blocks, block)
   fall = @block_depths.get(block) - goal
   64 * block + (steps_to_fall(@block(block), fall) else panic("a block reaches its lowest depth"))
 }
 
 // Finds the last position before `end` whose depth is `goal`, which is 1 less than at `end`.
 inline fn Parens.previous_fall(self, end: Size, goal: Size) -> Size {
+  spec is_valid =
+    @is_well_formed() and end <= size_of(@blocks) and depth_at(@blocks, end) == goal + 1
+  claim if is_valid {
+    result < end
+      and depth_at(@blocks, result) == goal
+      and every position in result + 1..end + 1 { depth_at(@blocks, position) > goal }
+  }
+
   last: Size = end - 1
   rest = mirrored(@block(last / 64) <<% (63 - last % 64))
+  proof rest_goes_backward(@blocks, end, rest)
   if steps_to_fall(rest, 1) is some(steps) { return end - steps }
 
+  spec width = @lowest.size / 2
+  prove if is_valid {
+    every position in last / 64 * 64..end + 1 { depth_at(@blocks, position) > goal }
+  }
+
+  prove if is_valid {
+    last / 64 > 0 and is_lowest_depth(@blocks, 0, @lowest.values()[width])
+  }
+
+  prove if is_valid {
+    depth_at(@blocks, 0) == 0 and @lowest.values()[width] <= goal
+  }
+
   block = @nearest_block(last / 64, :before, goal)
+  prove if is_valid { block < last / 64 }
+  prove if is_valid {
+    every position in 64 * block + 64..end + 1 { depth_at(@blocks, position) > goal }
+  } by {
+    blocks_stay_above(@blocks, @lowest.values(), block + 1, last / 64, goal)
+  }
+
   fall = @block_depths.get(block + 1) - goal
-  steps =
-    steps_to_fall(mirrored(@block(block)), fall) else panic("a block reaches its lowest depth")
+  backward = mirrored(@block(block))
+  steps = steps_to_fall(backward, fall) else panic("a block reaches its lowest depth")
+  prove if is_valid { fall == depth_at(@blocks, 64 * block + 64) - goal }
+  proof if is_valid { block_falls_backward(@blocks, block, backward, steps, goal) }
   64 * (block + 1) - steps
 }
 
@@ -152,14 +340,56 @@ table Side | child: Int {
 // Finds the closest block on one side of `block` whose depth falls to `goal`. Balance ensures that
 // there is one.
 fn Parens.nearest_block(self, block: Size, side: Side, goal: Int) -> Size {
+  spec lowest = @lowest.values()
+  spec start = lowest.size / 2 + block
+  spec is_valid = is_min_tree(lowest)
+    and start < lowest.size
+    and not are_above(lowest, goal, start, far_end(lowest, side), side)
+  claim if is_valid {
+    is_beyond(result, block, side)
+      and result < lowest.size / 2
+      and lowest[lowest.size / 2 + result] <= goal
+      and are_above(lowest, goal, start, lowest.size / 2 + result, side)
+  }
+
   width = @lowest.size / 2
   var node = width + block
-  while node % 2 == side.child or @lowest.get(node ^ 1) > goal { node /= 2 }
+  proof if is_valid { root_has_every_leaf(width) }
+  while node % 2 == side.child or @lowest.get(node ^ 1) > goal {
+    invariant if is_valid {
+      1 <= node < 2 * width
+        and first_leaf(width, node) <= start <= last_leaf(width, node)
+        and are_above(lowest, goal, start, past_leaves(width, node, side), side)
+    }
+
+    proof if is_valid {
+      prove node > 1
+      children_share_leaves(lowest, node / 2)
+    }
+
+    node /= 2
+  }
+
+  proof if is_valid {
+    prove node > 1
+    children_share_leaves(lowest, node / 2)
+  }
 
   node ^= 1
   while node < width {
+    invariant if is_valid {
+      1 <= node < 2 * width
+        and lowest[node] <= goal
+        and is_beyond(near_leaf(width, node, side), start, side)
+        and are_above(lowest, goal, start, near_leaf(width, node, side), side)
+    }
+
+    proof if is_valid { children_share_leaves(lowest, node) }
     farther = 2 * node + side.child
+    spec nearer = 2 * node + 1 - side.child
+    prove (farther ^ 1) == nearer
     node = farther ^ Int(@lowest.get(farther ^ 1) <= goal)
+    prove node == if lowest[nearer] <= goal { nearer } else { farther }
   }
 
   node - width

@@ -109,3 +109,25 @@ proof fn highest_one_up_to(word: u64, last: Int) {
     if start <= k <= last { not has_bit(word, k) }
   } by bits
 }
+
+pub proof fn word_adds_its_ones(run: [u8], number: Int) {
+  require number >= 0
+  claim every k in 0..65 {
+    ones_before(run, 64 * number + k)
+      == ones_before(run, 64 * number) + low_ones(word_at(run, number), k)
+  }
+
+  prove every k in 0..64 {
+    has_bit_at(run, 64 * number + k) == has_bit(word_at(run, number), k)
+  }
+
+  prove every k in 0..65 {
+    ones_before(run, 64 * number + k)
+      == ones_before(run, 64 * number) + low_ones(word_at(run, number), k)
+  }
+}
+
+pub proof fn ones_never_fall(run: [u8], start: Int, end: Int) {
+  require 0 <= start <= end
+  claim 0 <= ones_before(run, end) - ones_before(run, start) <= end - start
+}

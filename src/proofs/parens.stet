@@ -1,0 +1,244 @@
+part of parens
+
+// Two nodes are the same, or one is inside the other, or they don't overlap.
+pub proof fn nodes_nest(parens: Parens, outer: Node, inner: Node) {
+  require parens.has_node(outer), parens.has_node(inner), outer.first <= inner.first < outer.end
+  claim inner.end <= outer.end
+  claim if outer.first == inner.first { outer == inner } else { outer.depth < inner.depth }
+
+  blocks = parens.blocks
+  outer_open = 2 * outer.first - outer.depth
+  inner_open = 2 * inner.first - inner.depth
+  outer_end = 2 * outer.end - outer.depth
+  inner_end = 2 * inner.end - inner.depth
+  prove ones_before(blocks, inner_open + 1) == inner.first + 1
+  prove ones_before(blocks, outer_open + 1) == outer.first + 1
+  if inner_open < outer_open { bits.ones_never_fall(blocks, inner_open + 1, outer_open) }
+  if outer_open < inner_open { bits.ones_never_fall(blocks, outer_open + 1, inner_open) }
+  if outer_end <= inner_open { bits.ones_never_fall(blocks, outer_end, inner_open) }
+  prove outer_open <= inner_open < outer_end
+  prove inner_end <= outer_end
+  bits.ones_never_fall(blocks, inner_end, outer_end)
+}
+
+// Bits and depths
+
+proof fn byte_adds_its_change(block: u64, start: Int) {
+  require 0 <= start <= 56
+  claim every k in start..start + 9 {
+    change_after(block, k)
+      == change_after(block, start) + change_after(u8.wrap(block >> start), k - start)
+  }
+
+  bits.byte_adds_its_ones(block, start)
+}
+
+proof fn block_goes_forward(blocks: [u8], block: Int) {
+  require block >= 0
+  claim every position in 64 * block..64 * block + 65 {
+    depth_at(blocks, position)
+      == depth_at(blocks, 64 * block) + change_after(word_at(blocks, block), position - 64 * block)
+  }
+
+  claim every k in 0..65 {
+    depth_at(blocks, 64 * block + k)
+      == depth_at(blocks, 64 * block) + change_after(word_at(blocks, block), k)
+  }
+
+  bits.word_adds_its_ones(blocks, block)
+}
+
+// Past the end of its block, the rest has only 1 bits, so it falls no further.
+proof fn rest_goes_forward(blocks: [u8], start: Int) {
+  require start >= 0
+
+  spec rest = ~(~word_at(blocks, start / 64) >> (start % 64))
+  spec count = 64 - start % 64
+  claim every position in start..start + count + 1 {
+    depth_at(blocks, position) == depth_at(blocks, start) + change_after(rest, position - start)
+  }
+
+  claim every k in count..65 { change_after(rest, k) >= change_after(rest, count) }
+
+  word = word_at(blocks, start / 64)
+  shifted_bits(word, start % 64)
+  block_goes_forward(blocks, start / 64)
+  prove every k in 0..count + 1 {
+    low_ones(rest, k) == low_ones(word, start % 64 + k) - low_ones(word, start % 64)
+  }
+
+  padding_only_rises(rest, count)
+}
+
+proof fn padding_only_rises(block: u64, start: Int) {
+  require start >= 0, every k in start..64 { has_bit(block, k) }
+  claim every k in start..65 { change_after(block, k) >= change_after(block, start) }
+
+  prove every k in start..65 { low_ones(block, k) == low_ones(block, start) + k - start }
+}
+
+proof fn shifted_bits(word: u64, shift: Int) {
+  require 0 <= shift < 64
+  claim every k in 0..64 {
+    has_bit(~(~word >> shift), k) == (k + shift >= 64 or has_bit(word, k + shift))
+  } by bits
+}
+
+proof fn rest_goes_backward(blocks: [u8], end: Int, rest: u64) {
+  require end >= 1, rest == mirrored(word_at(blocks, (end - 1) / 64) <<% (63 - (end - 1) % 64))
+
+  spec count = (end - 1) % 64 + 1
+  claim every position in end - count..end + 1 {
+    depth_at(blocks, position) == depth_at(blocks, end) + change_after(rest, end - position)
+  }
+
+  claim every k in count..65 { change_after(rest, k) >= change_after(rest, count) }
+
+  word = word_at(blocks, (end - 1) / 64)
+  mirrored_bits(word, count)
+  block_goes_forward(blocks, (end - 1) / 64)
+  prove every k in 0..count + 1 {
+    change_after(rest, k) == change_after(word, count - k) - change_after(word, count)
+  }
+
+  padding_only_rises(rest, count)
+}
+
+proof fn mirrored_bits(word: u64, count: Int) {
+  require 1 <= count <= 64
+  claim every k in 0..64 {
+    has_bit(mirrored(word <<% (64 - count)), k) == not has_bit(word, count - 1 - k)
+  } by bits
+}
+
+proof fn block_falls_backward(blocks: [u8], block: Int, backward: u64, steps: Int, goal: Int) {
+  spec end = 64 * block + 64
+
+  require block >= 0, backward == mirrored(word_at(blocks, block)), 0 <= steps <= 64
+  require first_falls(backward, depth_at(blocks, end) - goal, steps)
+
+  claim depth_at(blocks, end - steps) == goal
+  claim every position in end - steps + 1..end + 1 { depth_at(blocks, position) > goal }
+
+  prove (end - 1) / 64 == block and (end - 1) % 64 == 63
+  rest_goes_backward(blocks, end, backward)
+}
+
+proof fn blocks_stay_above(blocks: [u8], lowest: [Int], first: Int, end: Int, goal: Int) {
+  require are_lowest_depths(blocks, lowest), 0 <= first <= end <= blocks.size / 8
+  require every leaf in lowest.size / 2 + first..lowest.size / 2 + end { lowest[leaf] > goal }
+  claim first == end
+    or every position in 64 * first..64 * end + 1 { depth_at(blocks, position) > goal }
+
+  if first < end {
+    blocks_stay_above(blocks, lowest, first, end - 1, goal)
+    prove is_lowest_depth(blocks, end - 1, lowest[lowest.size / 2 + end - 1])
+  }
+}
+
+// The tree of lowest depths
+
+spec fn first_leaf(width: Int, node: Int) -> Int {
+  decreases max(width - node, 0)
+
+  if 1 <= node < width { first_leaf(width, 2 * node) } else { node }
+}
+
+spec fn last_leaf(width: Int, node: Int) -> Int {
+  decreases max(width - node, 0)
+
+  if 1 <= node < width { last_leaf(width, 2 * node + 1) } else { node }
+}
+
+// The first of a node's leaves that a search toward `side` comes to.
+spec fn near_leaf(width: Int, node: Int, side: Side) -> Int {
+  if side == :after { first_leaf(width, node) } else { last_leaf(width, node) }
+}
+
+// Where that search is once it has passed them all.
+spec fn past_leaves(width: Int, node: Int, side: Side) -> Int {
+  if side == :after { last_leaf(width, node) + 1 } else { first_leaf(width, node) - 1 }
+}
+
+spec fn far_end(lowest: [Int], side: Side) -> Int {
+  if side == :after { lowest.size } else { lowest.size / 2 - 1 }
+}
+
+spec fn is_beyond(place: Int, start: Int, side: Side) -> Bool {
+  if side == :after { place > start } else { place < start }
+}
+
+// Whether each leaf between `start` and `end` is above the goal.
+spec fn are_above(lowest: [Int], goal: Int, start: Int, end: Int, side: Side) -> Bool {
+  every leaf in 0..lowest.size {
+    if is_beyond(leaf, start, side) and is_beyond(end, leaf, side) { lowest[leaf] > goal }
+  }
+}
+
+proof fn children_share_leaves(lowest: [Int], node: Int) {
+  require is_min_tree(lowest), 1 <= node < lowest.size / 2
+
+  spec width = lowest.size / 2
+  spec middle = first_leaf(width, 2 * node + 1)
+  claim first_leaf(width, node) == first_leaf(width, 2 * node)
+  claim last_leaf(width, node) == last_leaf(width, 2 * node + 1)
+  claim last_leaf(width, 2 * node) + 1 == middle
+  claim width <= first_leaf(width, node) < middle <= last_leaf(width, node) < 2 * width
+  claim every leaf in first_leaf(width, node)..middle { lowest[leaf] >= lowest[2 * node] }
+  claim every leaf in middle..last_leaf(width, node) + 1 { lowest[leaf] >= lowest[2 * node + 1] }
+
+  leaves_are_adjacent(width, 2 * node)
+  no_leaf_is_lower(lowest, 2 * node)
+  no_leaf_is_lower(lowest, 2 * node + 1)
+}
+
+proof fn no_leaf_is_lower(lowest: [Int], node: Int) {
+  require is_min_tree(lowest), 1 <= node < lowest.size
+  decreases lowest.size - node
+
+  spec width = lowest.size / 2
+  claim width <= first_leaf(width, node) <= last_leaf(width, node) < 2 * width
+  claim every leaf in first_leaf(width, node)..last_leaf(width, node) + 1 {
+    lowest[leaf] >= lowest[node]
+  }
+
+  if node < width {
+    leaves_are_adjacent(width, 2 * node)
+    no_leaf_is_lower(lowest, 2 * node)
+    no_leaf_is_lower(lowest, 2 * node + 1)
+  }
+}
+
+// A node that isn't the last of its level is followed by its neighbor's leaves.
+proof fn leaves_are_adjacent(width: Int, node: Int) {
+  require is_power_of_two(width), node >= 1, not is_power_of_two(node + 1)
+  decreases max(width - node, 0)
+  claim last_leaf(width, node) + 1 == first_leaf(width, node + 1)
+
+  if node < width { leaves_are_adjacent(width, 2 * node + 1) }
+}
+
+proof fn root_has_every_leaf(width: Int) {
+  require is_power_of_two(width)
+  claim first_leaf(width, 1) == width and last_leaf(width, 1) == 2 * width - 1
+
+  level_has_every_leaf(width, 1)
+}
+
+proof fn level_has_every_leaf(width: Int, first: Int) {
+  require is_power_of_two(width), is_power_of_two(first), first <= width
+  decreases width - first
+  claim first_leaf(width, first) == width and last_leaf(width, 2 * first - 1) == 2 * width - 1
+
+  if first < width {
+    next_power_is_double(first, width)
+    level_has_every_leaf(width, 2 * first)
+  }
+}
+
+proof fn next_power_is_double(small: Int, large: Int) {
+  require is_power_of_two(small), is_power_of_two(large), small < large
+  claim 2 * small <= large
+
+  if small > 1 { next_power_is_double(small / 2, large / 2) }
+}
