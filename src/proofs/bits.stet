@@ -19,6 +19,15 @@ pub proof fn count_is_low_ones(word: u64) {
     == (word & ((u64(1) << 63) - 1)).count_ones() + Int(has_bit(word, 63)) by bits
 }
 
+pub proof fn shifted_count_is_low_ones(word: u64, last: Int) {
+  require 0 <= last < 64
+  claim (word <<% (63 - last)).count_ones() == low_ones(word, last + 1)
+
+  masked_count_is_low_ones(word, last)
+  prove (word <<% (63 - last)).count_ones()
+    == (word & ((u64(1) << last) - 1)).count_ones() + Int(has_bit(word, last)) by bits
+}
+
 pub proof fn byte_adds_its_ones(word: u64, start: Int) {
   require 0 <= start <= 56
 
@@ -130,4 +139,9 @@ pub proof fn word_adds_its_ones(run: [u8], number: Int) {
 pub proof fn ones_never_fall(run: [u8], start: Int, end: Int) {
   require 0 <= start <= end
   claim 0 <= ones_before(run, end) - ones_before(run, start) <= end - start
+}
+
+pub proof fn zeros_add_no_ones(run: [u8], start: Int, end: Int) {
+  require 0 <= start <= end, every at in start..end { not has_bit_at(run, at) }
+  claim ones_before(run, end) == ones_before(run, start)
 }
