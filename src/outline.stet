@@ -100,6 +100,13 @@ pub proof fn owners_never_fall(tree: Outline) {
   }
 }
 
+pub proof fn owner_is_no_later(tree: Outline, earlier: Int, later: Int) {
+  require 0 <= earlier <= later
+  claim tree.owner_of(earlier) <= tree.owner_of(later)
+
+  bits.ones_never_fall(tree.headings, earlier + 1, later + 1)
+}
+
 // Two sections are the same, or one is inside the other, or they don't overlap.
 pub proof fn sections_nest(tree: Outline, a: Section, b: Section) {
   require tree.has_section(a), tree.has_section(b)
