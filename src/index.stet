@@ -9,9 +9,9 @@ import ./blocks { Extent, Store, Unreadable, Window, extent_size }
 import ./numbers { Numbers }
 import ./outline { Outline }
 import ./page { Page, sections_per_page }
-import ./ranking { Hit }
+import ./ranking { Hit, no_limit }
 import ./report
-import ./results { Batch, Query, Results, no_limit }
+import ./results { Batch, Query, Results }
 import ./search
 import ./series { Ahead }
 import ./shelf { Root, Shelf }

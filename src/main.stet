@@ -12,7 +12,8 @@ import ./index { Index, TextPrinter }
 import ./indexer
 import ./numbers { Malformed }
 import ./old_index
-import ./results { Query, Results, no_limit }
+import ./ranking { no_limit }
+import ./results { Query, Results }
 import ./scan
 import ./sources
 import ./words

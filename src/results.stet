@@ -1,8 +1,8 @@
 // Gathers a search's results, and drops those that can no longer be within its limit.
 
-import ./ranking { Hit }
-
-pub const no_limit = Int.max_value()
+import ./ranking {
+  Hit, are_in_order, fill_limit, keep_shortest, no_limit, place_among, starts_alike,
+}
 
 pub data Query { words: List<Text>, limit: Int, wants_text: Bool }
   where words.size > 0 and limit > 0
@@ -53,7 +53,8 @@ pub fn Batch.with_ties_joined(hits: [Hit], output: [u8]) -> Batch {
 }
 
 pub type Results {
-  limit: Int,
+  limit: Int where it > 0,
+  offered: ProofOnly<List<Hit>> = proof_only([]),  // every hit that was added
   hits: List<Hit> = [],
   outputs: Map<Size, List<u8>> = Map(),  // by batch
   // A later section with this many words or more would be past the limit.
@@ -61,20 +62,41 @@ pub type Results {
   // The query's words that no document has had so far.
   pub readonly unknown_words: List<Text>,
 }
+  // Dropping hits never changes what's within the limit.
+  claim if are_in_order(@offered) {
+    are_in_order(@hits) and starts_alike(@hits, @offered, @limit)
+  }
+  claim if are_in_order(@offered) {
+    @too_long == no_limit or fill_limit(@offered, @too_long, @limit)
+  }
+  claim every length: Int {
+    @hits.count(hit => hit.word_count <= length) <= @offered.count(hit => hit.word_count <= length)
+  }
 
 pub fn Results.new(query: Query) -> Results {
+  claim result.limit == query.limit and result.offered.is_empty()
+
   Results { limit: query.limit, unknown_words: query.words }
 }
 
 // Batches have to come in document order.
 pub fn Results.add(edit self, take batch: Batch) {
+  claim @offered == old @offered + batch.hits and @limit == old @limit
+
   number = batch.hits.first()?.batch else return
+  proof if are_in_order(@offered + batch.hits) {
+    ranking.parts_are_in_order(@offered, batch.hits)
+    ranking.more_hits_start_alike(@hits, @offered, batch.hits, @limit)
+    prove are_in_order(@hits + batch.hits)
+  }
+
+  @offered = proof_only(@offered + batch.hits)
   @hits.extend(batch.hits)
   @outputs[number] = take batch.output
 
   // Waiting for a share of extra hits keeps the sorting to a few steps for each.
   if @hits.size - @limit > @limit / 4 {
-    @too_long = keep_shortest(edit @hits, @limit, hit => hit.word_count)
+    @too_long = keep_shortest(edit @hits, @limit)
     needed = Set.of(@hits.map(hit => hit.batch))
     @outputs.retain((each, _) => needed.has(each))
   }
@@ -87,31 +109,36 @@ pub fn Results.note_missing(edit self, missing: [Text]) {
   @unknown_words.retain(word => lacking.has(word))
 }
 
-pub fn Results.is_empty(self) -> Bool { @hits.is_empty() }
+pub fn Results.is_empty(self) -> Bool {
+  claim if are_in_order(@offered) { result == @offered.is_empty() }
+
+  @hits.is_empty()
+}
 
 // Passes on each hit that's within the limit, with its output.
-pub fn Results.each_shortest_first<E>(edit self, visit: fn(Hit, [u8]) fails E) {
-  ranking.shortest_first(edit @hits)
-  for hit in @hits.first_items(@limit) {
-    output = @outputs.get(hit.batch) else panic("a hit's output is kept")
-    visit(hit, output[hit.start..hit.end])
+pub fn Results.each_shortest_first<E>(take self, visit: fn(Hit, [u8]) fails E) {
+  // They're the first of all that were ever added, by length and then in document order.
+  claim before pass_on(hit, _, _) {
+    if are_in_order(@offered) {
+      @offered.has(hit) and place_among(@offered, hit) == pass_on.calls.size
+    }
+  }
+
+  claim if succeeds and are_in_order(@offered) { pass_on.calls.size == min(@offered.size, @limit) }
+
+  spec unsorted = @hits
+  spec offered = @offered
+  Results { limit, hits, outputs, .. } = take self
+  var sorted = hits
+  ranking.shortest_first(edit sorted)
+  proof if are_in_order(offered) { ranking.sorted_hits_are_in_place(sorted, unsorted) }
+  for at, hit in sorted.first_items(limit) {
+    invariant pass_on.calls.size == at
+
+    output = outputs.get(hit.batch) else panic("a hit's output is kept")
+    pass_on(hit, output[hit.start..hit.end], visit)
   }
 }
 
-// Keeps the `limit` shortest items in their order, with the earliest of any that tie. Returns the
-// length of the longest that's kept, or `no_limit` if there were no more than that.
-pub fn keep_shortest<T>(edit items: List<T>, limit: Int, length: fn(T) -> Int) -> Int {
-  if items.size <= limit { return no_limit }
-
-  var lengths = items.map(length)
-  lengths.sort_by_int(each => each)
-  longest = lengths[limit - 1]
-  var ties = limit - lengths.partition_point(each => each < longest)
-  items.retain(item => {
-    if length(item) != longest { return length(item) < longest }
-    ties -= 1
-    ties >= 0
-  })
-
-  longest
-}
+// A claim can't name a parameter's calls, but it can name this function's.
+inline fn pass_on<E>(hit: Hit, output: [u8], visit: fn(Hit, [u8]) fails E) { visit(hit, output) }

@@ -5,9 +5,9 @@ import cores
 import ./document { Document }
 import ./outline { Outline }
 import ./page { Page, sections_per_page }
-import ./ranking { Hit }
+import ./ranking { Hit, no_limit }
 import ./report
-import ./results { Batch, Query, Results, keep_shortest, no_limit }
+import ./results { Batch, Query, Results }
 import ./search
 import ./sources { Source }
 import ./word_list { WordList }
@@ -63,9 +63,7 @@ fn search_one(number: Size, source: Source, query: Query) -> Scanned {
     }
   })
 
-  too_long = TooLong.get()
-  hits.retain(hit => hit.word_count < too_long)
-  _ = keep_shortest(edit hits, query.limit, hit => hit.word_count)
+  ranking.shorten(edit hits, TooLong.get(), query.limit)
   Scanned { batch: show(hits, outlined, source.text, query.wants_text), missing_words }
 }
 

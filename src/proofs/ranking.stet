@@ -1,0 +1,148 @@
+part of ranking
+
+spec fn all_come_before(first: [Hit], rest: [Hit]) -> Bool {
+  every a in first {
+    every b in rest { comes_before(a, b) }
+  }
+}
+
+proof fn first_hits_start_alike(all: [Hit], kept: [Hit], dropped: [Hit]) {
+  require is_permutation(all, kept + dropped), all_come_before(kept, dropped)
+  claim starts_alike(kept, all, kept.size)
+
+  prove every hit: Hit {
+    min(place_among(kept, hit), kept.size) == min(place_among(all, hit), kept.size)
+  } by {
+    prove place_among(all, hit) == place_among(kept, hit) + place_among(dropped, hit)
+    if dropped.first_where(other => comes_before(other, hit)) is some(other) {
+      prove every each in kept { comes_before(each, hit) }
+    }
+  }
+}
+
+proof fn sorted_lengths_are_counted(lengths: [Size], limit: Int, shorter: Int) {
+  require 0 < limit <= lengths.size, 0 <= shorter <= lengths.size
+  require every later in 0..lengths.size {
+    every earlier in 0..later { lengths[earlier] <= lengths[later] }
+  }
+
+  spec longest = lengths[limit - 1]
+
+  require every at in 0..lengths.size { (lengths[at] < longest) == (at < shorter) }
+
+  claim lengths.count(each => each < longest) == shorter
+  claim lengths.count(each => each == longest) >= limit - shorter
+
+  prove every n in 0..lengths.size + 1 {
+    lengths[..n].count(each => each < longest) == min(n, shorter)
+  }
+
+  prove every n in 0..lengths.size + 1 {
+    lengths[..n].count(each => each == longest) >= min(n, limit) - min(n, shorter)
+  }
+}
+
+proof fn lengths_count_as_hits_do(hits: [Hit], lengths: [Size], length: Int) {
+  require is_permutation(lengths, hits.map(hit => hit.word_count))
+  claim hits.count(hit => hit.word_count < length) == lengths.count(each => each < length)
+  claim hits.count(hit => hit.word_count == length) == lengths.count(each => each == length)
+  claim hits.count(hit => hit.word_count <= length)
+    == hits.count(hit => hit.word_count < length) + hits.count(hit => hit.word_count == length)
+}
+
+pub proof fn more_hits_start_alike(kept: [Hit], all: [Hit], more: [Hit], limit: Int) {
+  require starts_alike(kept, all, limit)
+  claim starts_alike(kept + more, all + more, limit)
+    and starts_alike(more + kept, more + all, limit)
+
+  prove every hit: Hit {
+    place_among(kept + more, hit) == place_among(kept, hit) + place_among(more, hit)
+      and place_among(all + more, hit) == place_among(all, hit) + place_among(more, hit)
+      and place_among(more + kept, hit) == place_among(kept, hit) + place_among(more, hit)
+      and place_among(more + all, hit) == place_among(all, hit) + place_among(more, hit)
+  }
+}
+
+proof fn cutoff_is_safe(earlier: [Hit], all: [Hit], kept: [Hit], too_long: Int, limit: Int) {
+  spec short = all.filter(hit => hit.word_count < too_long)
+
+  require are_in_order(earlier + all), too_long == no_limit or fill_limit(earlier, too_long, limit)
+  require if are_in_order(short) { starts_alike(kept, short, limit) }
+
+  claim starts_alike(earlier + kept, earlier + all, limit)
+
+  parts_are_in_order(earlier, all)
+  prove are_in_order(short)
+  more_hits_start_alike(kept, short, earlier, limit)
+  if too_long == no_limit {
+    filter_all(all, hit => hit.word_count < too_long)
+  } else {
+    prove every hit: Hit {
+      min(place_among(earlier + short, hit), limit) == min(place_among(earlier + all, hit), limit)
+    } by {
+      long_hits_change_no_place(earlier, all, too_long, limit, hit)
+    }
+
+    prove starts_alike(earlier + short, earlier + all, limit)
+  }
+}
+
+pub proof fn parts_are_in_order(first: [Hit], rest: [Hit]) {
+  require are_in_order(first + rest)
+  claim are_in_order(first) and are_in_order(rest)
+  claim every a in first {
+    every b in rest { is_earlier(a, b) }
+  }
+
+  prove every at in 0..first.size { first[at] == (first + rest)[at] }
+  prove every at in 0..rest.size { rest[at] == (first + rest)[first.size + at] }
+}
+
+proof fn long_hits_change_no_place(
+  earlier: [Hit],
+  all: [Hit],
+  too_long: Int,
+  limit: Int,
+  hit: Hit,
+) {
+  spec short = all.filter(each => each.word_count < too_long)
+
+  require fill_limit(earlier, too_long, limit),
+    every a in earlier {
+      every b in all { is_earlier(a, b) }
+    }
+
+  claim place_among(earlier, hit) >= limit or place_among(short, hit) == place_among(all, hit)
+
+  if all.first_where(each => each.word_count >= too_long and comes_before(each, hit))
+      is some(long) {
+    prove every each in earlier { each.word_count > too_long or comes_before(each, hit) }
+  }
+}
+
+// In a sorted listing, each hit is at its place.
+pub proof fn sorted_hits_are_in_place(sorted: [Hit], hits: [Hit]) {
+  require are_in_order(hits), is_permutation(sorted, hits)
+  require every later in 0..sorted.size {
+    every earlier in 0..later { may_precede(sorted[earlier], sorted[later]) }
+  }
+
+  claim every at, hit in sorted { place_among(hits, hit) == at } by { hit_is_in_place(sorted, at) }
+
+  prove every later in 0..sorted.size {
+    every earlier in 0..later {
+      is_earlier(sorted[earlier], sorted[later]) or is_earlier(sorted[later], sorted[earlier])
+    }
+  }
+}
+
+proof fn hit_is_in_place(sorted: [Hit], at: Int) {
+  require 0 <= at < sorted.size
+  require every later in 0..sorted.size {
+    every earlier in 0..later { comes_before(sorted[earlier], sorted[later]) }
+  }
+
+  claim place_among(sorted, sorted[at]) == at
+
+  prove every n in 0..sorted.size + 1 { place_among(sorted[..n], sorted[at]) == min(n, at) }
+}
