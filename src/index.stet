@@ -15,6 +15,7 @@ import ./results { Batch, Query, Results }
 import ./search
 import ./series { Ahead }
 import ./shelf { Root, Shelf }
+import ./shortlist { Shortlist }
 import ./word_list { WordList }
 
 // With fewer places for the rarest word than this, a search is over before more cores could start.
@@ -68,10 +69,7 @@ type Searcher {
 }
 
 fn Searcher.new(query: Query) -> Searcher {
-  Searcher {
-    lists: List.filled(query.words.size, WordList()),
-    shortlist: Shortlist { limit: query.limit },
-  }
+  Searcher { lists: List.filled(query.words.size, WordList()), shortlist: Shortlist(query.limit) }
 }
 
 fn Searcher.search(edit self, index: Index, first: Size, end: Size, query: Query) -> Part {
@@ -93,7 +91,7 @@ fn Searcher.search(edit self, index: Index, first: Size, end: Size, query: Query
 
   for hits in take waiting {
     batches.push(
-      @show(index, hits.into_filtered(hit => hit.word_count <= @shortlist.last_class), query)
+      @show(index, hits.into_filtered(hit => @shortlist.keeps(u8(hit.word_count))), query)
     )
   }
 
@@ -134,22 +132,6 @@ fn Searcher.find_hits(edit self, index: Index, number: Size) -> List<Hit> {
   }
 
   hits
-}
-
-// Counts hits by their length classes. None past `last_class` can be within the limit.
-type Shortlist { limit: Int, counts: [Size; 256] = [0; 256], last_class: u8 = 255, total: Size = 0 }
-
-inline fn Shortlist.admit(edit self, class: u8) -> Bool {
-  if class > @last_class { return false }
-
-  @counts[class] += 1
-  @total += 1
-  while @total - @counts[@last_class] >= @limit {
-    @total -= @counts[@last_class]
-    @last_class -= 1
-  }
-
-  true
 }
 
 // Takes the hits of one shelf.

@@ -27,6 +27,10 @@ pub fn length_class(word_count: Size) -> u8 {
   u8(min(16 * exponent + (word_count >> exponent), 255))
 }
 
+pub proof fn lower_class_is_shorter(a: Size, b: Size) {
+  claim if length_class(a) < length_class(b) { a < b } by bits
+}
+
 test "a longer section is never in a lower class" (count: u32) {
   for each in [Int(count), (1 << Int(count % 56)) - 1] {
     expect length_class(each) <= length_class(each + 1)
