@@ -4,6 +4,8 @@ import ./ranking {
   Hit, are_in_order, fill_limit, keep_shortest, no_limit, place_among, starts_alike,
 }
 
+part proofs/results
+
 pub data Query { words: List<Text>, limit: Int, wants_text: Bool }
   where words.size > 0 and limit > 0
 
@@ -19,37 +21,152 @@ pub inline fn Batch.add<E>(edit self, hit: Hit, show: fn(edit List<u8>) fails E)
 // Few hits are longer than this, so those seldom tie.
 const max_joined_length = 2048
 
+// What's printed for the hits of one length, in their order.
+spec fn printed_for(hits: [Hit], output: [u8], length: Int) -> [u8] {
+  last = hits.last() else return []
+  printed_for(hits[..hits.size - 1], output, length)
+    + if last.word_count == length { output_of(last, output) } else { [] }
+}
+
+spec fn output_of(hit: Hit, output: [u8]) -> [u8] {
+  if hit.start <= hit.end <= output.size { output[hit.start..hit.end] } else { [] }
+}
+
 // Makes a batch in which the first hit of each length stands for all of that length, and has their
 // output too. A long listing then has few hits to sort, and is printed in large pieces.
 pub fn Batch.with_ties_joined(hits: [Hit], output: [u8]) -> Batch {
-  var joined = List<Hit>(), by_length = [Int(-1); max_joined_length]
-  groups = hits.map(hit => {
+  spec has_output = every hit in hits { hit.start <= hit.end <= output.size }
+  claim every length: Int {
+    if has_output {
+      printed_for(result.hits, result.output, length) == printed_for(hits, output, length)
+    }
+  }
+
+  claim if are_in_order(hits) { are_in_order(result.hits) }
+  claim every first in result.hits { stands_for_one_of(first, hits) }
+
+  var joined = List<Hit>()
+  groups = group_ties(hits, output, edit joined)
+  moved = gather_output(hits, output, groups, edit joined)
+  prove every length: Int {
+    if has_output {
+      printed_for(joined, moved, length) == printed_for(hits, output, length)
+    }
+  } by {
+    groups_print_the_same(hits, output, groups, joined, moved, length)
+  }
+
+  Batch { hits: joined, output: moved }
+}
+
+// Returns each hit's group. Each group gets its first hit, with the size of all their output in
+// `end`. Only the claims need the output itself.
+inline fn group_ties(hits: [Hit], _output: [u8], edit joined: List<Hit>) -> List<Size> {
+  proved require joined.is_empty()
+  spec has_output = every hit in hits { hit.start <= hit.end <= _output.size }
+  claim result.size == hits.size and are_groups(hits, result, joined)
+  claim if has_output {
+    every group, first in joined {
+      first.end == gathered(hits, _output, result, group, hits.size).size
+    }
+  }
+
+  claim if are_in_order(hits) { are_in_order(joined) }
+  claim every first in joined { stands_for_one_of(first, hits) }
+
+  var groups = List<Size>(), by_length = [Int(-1); max_joined_length]
+  groups.reserve(hits.size)
+  for at, hit in hits {
+    invariant groups.size == at and are_groups(hits, groups, joined)
+    invariant every length in 0..max_joined_length {
+      by_length[length] < 0
+        or (by_length[length] < joined.size and joined[by_length[length]].word_count == length)
+    }
+
+    invariant every group, first in joined {
+      first.word_count >= max_joined_length or by_length[first.word_count] == group
+    }
+
+    invariant if has_output {
+      every group, first in joined { first.end == gathered(hits, _output, groups, group, at).size }
+    }
+
+    invariant every first in joined { stands_for_one_of(first, hits[..at]) }
+    invariant if are_in_order(hits) { are_in_order(joined) }
+
     var group = by_length.get(hit.word_count) else -1
     if group < 0 {
       group = joined.size
+      proof group_is_empty(hits, _output, groups, group, at)
       joined.push(Hit { ..hit, start: 0, end: 0 })
       if hit.word_count < max_joined_length { by_length[hit.word_count] = group }
     }
 
     joined[group].end += hit.end - hit.start
-    group
-  })
+    proof later_groups_change_nothing(hits, _output, groups, group, at)
+    groups.push(group)
+  }
+
+  groups
+}
+
+// Returns the output with each group's together, and points the groups at theirs.
+inline fn gather_output(hits: [Hit], output: [u8], groups: [Size], edit joined: [Hit]) -> List<u8> {
+  spec is_valid = (every hit in hits { hit.start <= hit.end <= output.size })
+    and groups.size == hits.size
+    and every group, first in old joined {
+      first.end == gathered(hits, output, groups, group, hits.size).size
+    }
+
+  claim are_same_hits(joined, old joined)
+  claim if is_valid {
+    every group, first in joined {
+      output_of(first, result) == gathered(hits, output, groups, group, hits.size)
+    }
+  }
 
   var total = 0
-  for edit group in joined {
+  for at, edit group in joined {
+    invariant total >= 0 and are_same_hits(joined, old joined)
+    invariant every later in at..joined.size { joined[later].end == (old joined)[later].end }
+    invariant every each in 0..at {
+      joined[each].end == joined[each].start
+        and joined[each].start + (old joined)[each].end <= total
+    }
+
+    invariant every later in 0..at {
+      every earlier in 0..later {
+        joined[earlier].start + (old joined)[earlier].end <= joined[later].start
+      }
+    }
+
     size = group.end
     (group.start, group.end) = (total, total)
     total += size
   }
 
+  spec placed = joined
   var moved = List.filled(total, u8(0))
   for at, hit in hits {
+    invariant moved.size == total and are_same_hits(joined, old joined)
+    invariant every each, first in joined { first.start == placed[each].start }
+    invariant if is_valid {
+      every each, first in joined {
+        first.start <= first.end <= first.start + (old joined)[each].end
+          and moved[first.start..first.end] == gathered(hits, output, groups, each, at)
+      }
+    }
+
+    proof if is_valid {
+      gathered_only_grows(hits, output, groups, groups[at], at + 1, hits.size)
+    }
+
     edit group = joined[groups[at]]
     start = replace(edit group.end, group.end + hit.end - hit.start)
     moved[start..group.end].copy_from(output[hit.start..hit.end])
   }
 
-  Batch { hits: joined, output: moved }
+  moved
 }
 
 pub type Results {
