@@ -26,22 +26,55 @@ pub const prefetch_distance = 2048
 // Returns 64 bytes as a vector, to make a mask from.
 pub inline fn block_at(text: [u8], at: Size) -> [u8; 64] {
   require at + 64 <= text.size
+  claim every k in 0..64 { result[k] == text[at + k] }
 
   var row = [u8(0); 64]
   for k in 0..64 { row[k] = text[at + k] }
   row
 }
 
+// Whether a whole character from U+2010 to U+2027 starts here.
+pub spec fn starts_punctuation(text: [u8], at: Int) -> Bool {
+  0 <= at <= text.size - 3
+    and text[at] == 0xe2
+    and text[at + 1] == 0x80
+    and 0x90 <= text[at + 2] <= 0xa7
+}
+
+pub spec fn is_in_punctuation(text: [u8], at: Int) -> Bool {
+  starts_punctuation(text, at)
+    or starts_punctuation(text, at - 1)
+    or starts_punctuation(text, at - 2)
+}
+
+// The bytes from `at` on that are in such a character which began before it.
+pub spec fn carried_to(text: [u8], at: Int) -> u64 {
+  if starts_punctuation(text, at - 1) {
+    0b11
+  } else if starts_punctuation(text, at - 2) {
+    0b1
+  } else {
+    0
+  }
+}
+
 // Marks the bytes of a block that are in a character from U+2010 to U+2027, such as a dash or a
 // curly quote. `carried` has those of a character that began in the block before.
 pub inline fn punctuation_bytes(window: [u8], edit carried: u64) -> u64 {
   require window.size == 66
+  claim every k in 0..64 {
+    has_bit(result, k) == (is_in_punctuation(window, k) or has_bit(old carried, k))
+  }
+
+  claim carried == carried_to(window, 64)
 
   first = block_at(window, 0)
   second = block_at(window, 1)
   third = block_at(window, 2)
   starts =
     masks.bitmask_x64(k => (first[k] == 0xe2) & (second[k] == 0x80) & (third[k] -% 0x90 < 0x18))
+  prove every k in 0..64 { has_bit(starts, k) == starts_punctuation(window, k) }
+  proof starts_spread(starts, carried)
   (starts *% 0b111) | replace(edit carried, (starts >> 62) | (starts >> 63))
 }
 

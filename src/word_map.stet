@@ -5,7 +5,7 @@
 // so are the last few, which leaves a margin for reading past any plain word.
 
 import masks
-import ./bits { block_at, ones_below, prefetch_distance, punctuation_bytes }
+import ./bits { block_at, is_in_punctuation, ones_below, prefetch_distance, punctuation_bytes }
 import ./words
 
 pub const margin = 16
@@ -43,28 +43,79 @@ pub fn WordMap.of(text: [u8]) -> WordMap? {
   map
 }
 
+pub spec fn is_letter_or_digit(byte: u8) -> Bool { byte is 'a'..='z' | 'A'..='Z' | '0'..='9' }
+
 pub inline fn is_plain(byte: u8) -> Bool {
-  claim result == (byte is 'a'..='z' | 'A'..='Z' | '0'..='9')
+  claim result == is_letter_or_digit(byte)
 
   ((byte | lower_case_bit) -% 'a' < 26) | (byte -% '0' < 10)
 }
 
 pub fn is_plain_spelling(word: [u8]) -> Bool { word.all(byte => byte is 'a'..='z' | '0'..='9') }
 
+spec fn marks_plain(text: [u8], block: Int, mask: u64) -> Bool {
+  0 <= 64 * block <= text.size - 64
+    and every k in 0..64 { has_bit(mask, k) == is_letter_or_digit(text[64 * block + k]) }
+}
+
+spec fn marks_unusual(text: [u8], block: Int, mask: u64) -> Bool {
+  0 <= 64 * block <= text.size - 64 and every k in 0..64 {
+    has_bit(mask, k)
+      == (text[64 * block + k] >= 0x80 and not is_in_punctuation(text, 64 * block + k))
+  }
+}
+
 // Marks the ASCII letters and digits. Returns each block that has bytes beyond ASCII, other than
 // the punctuation from U+2010 to U+2027, with a mask of those bytes.
 simd fn mark_words(text: [u8], edit plain: [u64]) -> List<(Size, u64)> {
+  claim every block, mask in plain { marks_plain(text, block, mask) }
+  claim every each in result { marks_unusual(text, each.0, each.1) }
+  claim every block in 0..plain.size {
+    marks_unusual(text, block, 0) or any each in result { each.0 == block }
+  }
+
   var found = List<(Size, u64)>(), carried: u64 = 0
   for block in 0..plain.size {
+    invariant carried == bits.carried_to(text, 64 * block)
+    invariant every done in 0..block { marks_plain(text, done, plain[done]) }
+    invariant every each in found { marks_unusual(text, each.0, each.1) }
+    invariant every done in 0..block {
+      marks_unusual(text, done, 0) or any each in found { each.0 == done }
+    }
+
     text.prefetch(64 * block + prefetch_distance)
-    window = text[64 * block..64 * block + 66]
-    bytes = block_at(window, 0)
-    plain[block] = masks.bitmask_x64(k => is_plain(bytes[k]))
-    unusual = masks.bitmask_x64(k => bytes[k] >= 0x80) & ~punctuation_bytes(window, edit carried)
+    (letters, unusual) = mark_block(text, block, edit carried)
+    plain[block] = letters
     if unusual != 0 { found.push((block, unusual)) }
   }
 
   found
+}
+
+inline fn mark_block(text: [u8], block: Size, edit carried: u64) -> (u64, u64) {
+  proved require carried == bits.carried_to(text, 64 * block)
+  claim marks_plain(text, block, result.0) and marks_unusual(text, block, result.1)
+  claim carried == bits.carried_to(text, 64 * block + 64)
+
+  window = text[64 * block..64 * block + 66]
+  bytes = block_at(window, 0)
+  plain = masks.bitmask_x64(k => is_plain(bytes[k]))
+  beyond_ascii = masks.bitmask_x64(k => bytes[k] >= 0x80)
+  punctuation = punctuation_bytes(window, edit carried)
+  prove every k in 0..64 {
+    has_bit(old carried, k) == ((k == 0 and old carried >= 1) or (k == 1 and old carried == 3))
+  }
+
+  prove every k in 0..64 {
+    has_bit(punctuation, k) == is_in_punctuation(text, 64 * block + k)
+  }
+
+  prove every k in 0..64 {
+    has_bit(beyond_ascii & ~punctuation, k)
+      == (has_bit(beyond_ascii, k) and not has_bit(punctuation, k))
+  } by bits
+
+  (plain, beyond_ascii & ~punctuation)
 }
 
 fn may_be_in_word(byte: u8) -> Bool { is_plain(byte) or byte >= 0x80 }
@@ -86,8 +137,21 @@ fn WordMap.spell_around(edit self, start: Size, end: Size, done: Size) -> Size? 
   to
 }
 
+spec fn follows_plain(plain: [u64], block: Int, k: Int) -> Bool {
+  if k > 0 {
+    has_bit(plain.get(block) else 0, k - 1)
+  } else {
+    has_bit(plain.get(block - 1) else 0, 63)
+  }
+}
+
 // Marks the first byte of each plain word in a block.
 pub inline fn word_starts(plain: [u64], block: Size) -> u64 {
+  require block < plain.size
+  claim every k in 0..64 {
+    has_bit(result, k) == (has_bit(plain[block], k) and not follows_plain(plain, block, k))
+  }
+
   carried = if block > 0 { plain[block - 1] >> 63 } else { 0 }
   plain[block] & ~((plain[block] <<% 1) | carried)
 }

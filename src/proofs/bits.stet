@@ -145,3 +145,21 @@ pub proof fn zeros_add_no_ones(run: [u8], start: Int, end: Int) {
   require 0 <= start <= end, every at in start..end { not has_bit_at(run, at) }
   claim ones_before(run, end) == ones_before(run, start)
 }
+
+// The characters don't overlap, so the product has no carries.
+proof fn starts_spread(starts: u64, carried: u64) {
+  require every k in 0..64 {
+    not has_bit(starts, k) or not (has_bit(starts, k + 1) or has_bit(starts, k + 2))
+  }
+
+  claim every k in 0..64 {
+    has_bit((starts *% 0b111) | carried, k)
+      == (has_bit(starts, k)
+        or has_bit(starts, k - 1)
+        or has_bit(starts, k - 2)
+        or has_bit(carried, k))
+  } by bits
+
+  claim ((starts >> 62) | (starts >> 63))
+    == if has_bit(starts, 63) { 0b11 } else if has_bit(starts, 62) { 0b1 } else { 0 } by bits
+}
