@@ -7,6 +7,8 @@ import masks
 import ./bits { block_at }
 import ./word_map { WordMap, lower_case_bit, margin, word_starts }
 
+part proofs/vocabulary
+
 pub type Id = u16
 
 pub const id_count = 1 << 16
@@ -19,6 +21,9 @@ const slot_bits = 17
 const slot_count = 1 << slot_bits
 const vacant: Id = 0
 
+// A hash has 32 bits to choose a slot by, and a probe needs vacant slots to end soon.
+claim 1 <= slot_bits <= 32 and slot_count >= 2 * id_count
+
 const short_word_bytes = 12
 
 // A short word's key has three digits of base 40 in each 16 bits, so it never has all of these.
@@ -26,9 +31,68 @@ const long_word_mark: u64 = 0xffff
 
 // Letters are 1 to 26, digits 27 to 36, and anything else is 0.
 inline fn code_of(byte: u8) -> u8 {
+  claim result == match byte {
+    'a'..='z' => byte - 'a' + 1
+    'A'..='Z' => byte - 'A' + 1
+    '0'..='9' => byte - '0' + 27
+    else => 0
+  }
+
   letter = (byte | lower_case_bit) -% 'a'
   digit = byte -% '0'
   if letter < 26 { letter +% 1 } else if digit < 10 { digit +% 27 } else { 0 }
+}
+
+spec fn are_codes(codes: u64) -> Bool {
+  every k in 0..8 { byte_of(codes, k) <= 36 }
+}
+
+// The codes up to the first 0, followed by 0s.
+spec fn word_code(low: u64, high: u64, at: Int) -> Int {
+  opaque
+
+  require 0 <= at < 16
+
+  if at < 8 {
+    code_before_end(low, at)
+  } else if has_end(low) {
+    0
+  } else {
+    code_before_end(high, at - 8)
+  }
+}
+
+spec fn code_before_end(codes: u64, at: Int) -> Int {
+  require 0 <= at < 8
+
+  if any k in 0..8 { k < at and byte_of(codes, k) == 0 } { 0 } else { byte_of(codes, at) }
+}
+
+spec fn has_end(codes: u64) -> Bool {
+  any k in 0..8 { byte_of(codes, k) == 0 }
+}
+
+spec fn is_short(low: u64, high: u64) -> Bool { word_code(low, high, short_word_bytes) == 0 }
+
+// A short word has the same key wherever it stands, and no other word has that key.
+pub proof fn keys_match_just_if_words_do(low: u64, high: u64, other_low: u64, other_high: u64) {
+  require are_codes(low), are_codes(high), are_codes(other_low), are_codes(other_high)
+  require is_short(low, high)
+  claim (short_key(low, high) == short_key(other_low, other_high))
+    == (is_short(other_low, other_high) and every at in 0..short_word_bytes {
+      word_code(low, high, at) == word_code(other_low, other_high, at)
+    })
+
+  key_has_digits(low, high)
+  key_has_digits(other_low, other_high)
+  if is_short(other_low, other_high) and short_key(low, high) == short_key(other_low, other_high) {
+    digits_decide(low, high, other_low, other_high, 0, 8)
+    digits_decide(low, high, other_low, other_high, 2, 10)
+    digits_decide(low, high, other_low, other_high, 4, 9)
+    digits_decide(low, high, other_low, other_high, 6, 11)
+  }
+
+  lanes_decide(short_key(low, high), short_key(other_low, other_high))
 }
 
 // Takes the codes of 16 bytes, and returns the key of the word that they start with. If that isn't
@@ -50,6 +114,8 @@ inline fn short_key(low: u64, high: u64) -> u64 {
 inline fn times_40(x: u64) -> u64 { (x <<% 5) +% (x <<% 3) }
 
 inline fn home_of(key: u64) -> u64 {
+  claim result < slot_count
+
   mixed = (key & 0xffff_ffff) *% 0x9e37_79b1 +% (key >> 32) *% 0x85eb_ca6b
   ((mixed ^ (mixed >> 32)) & 0xffff_ffff) >> (32 - slot_bits)
 }
@@ -64,6 +130,7 @@ pub type Vocabulary {
   keyless: Map<List<u8>, Id> = Map(),
   stretch: Stretch = Stretch {},
 }
+  claim @slots.size == slot_count and @keys.size == id_count
 
 pub fn Vocabulary.new() -> Vocabulary { Vocabulary {} }
 
@@ -103,6 +170,9 @@ fn Vocabulary.add_spelling(edit self, word: [u8]) -> Id {
 
 // Returns the slot that has the key, or else the one where it would go.
 inline fn Vocabulary.find_slot(self, key: u64) -> Size {
+  claim never panics
+  claim result < slot_count and (@slots[result] == vacant or @keys[@slots[result]] == key)
+
   var slot = Int(home_of(key))
   while @slots[slot] != vacant and @keys[@slots[slot]] != key { slot = (slot + 1) % slot_count }
   slot
