@@ -28,6 +28,10 @@ pub table Unreadable | message: Str {
 
 pub data Extent { at: Size, size: Size, checksum: u32 }
 
+pub spec fn Extent.is_of(self, block: [u8]) -> Bool {
+  block.size == @size and crc.crc32c_of(0, block) == @checksum
+}
+
 pub fn Extent.put(self, edit out: List<u8>) {
   out.put_le64(u64(@at))
   out.put_le64(u64(@size))
@@ -91,6 +95,8 @@ fn Store.read_unverified(self, at: Int, size: Size) -> List<u8> {
 }
 
 pub fn Store.read(self, extent: Extent) -> List<u8> {
+  claim if succeeds { extent.is_of(result) }
+
   block = @read_unverified(extent.at, extent.size)
   verify(block, extent)
   block
@@ -101,6 +107,8 @@ fn verify(block: [u8], extent: Extent) {
 }
 
 pub fn Store.read_root(self) -> List<u8> {
+  claim if succeeds { last Store.read returned block and block == result }
+
   @read(Extent.read(@read_unverified(@size - extent_size, extent_size)))
 }
 
@@ -121,6 +129,8 @@ pub fn Window.block(self) -> [u8] { @buffer[@block_at..@block_at + @block_size] 
 
 // If the block isn't in the window yet, this also reads the `ahead` bytes that follow it.
 pub fn Window.load(edit self, store: Store, extent: Extent, ahead: Size = 0) {
+  claim if succeeds { extent.is_of(@block()) }
+
   @load_unverified(store, extent.at, extent.size, ahead)
   verify(@block(), extent)
 }

@@ -27,11 +27,15 @@ const hits_for_joining = 400
 pub type Index { store: Store, shelves: List<Shelf> }
 
 pub fn Index.open(take store: Store) -> Index {
+  claim never uses files except [Store.read_root]
+
   root = bytes.try_decode<Root>(store.read_root()) else fail Unreadable.damaged
   Index { store, shelves: take root.shelves }
 }
 
 pub fn Index.search(self, query: Query) -> Results {
+  claim never uses files except [Window.load, series.Reader.load]
+
   var searcher = Searcher(query)
   if @shelves.first() is some(first) { searcher.load_lists(@store, first, query.words) }
   anchors = (searcher.lists.map(list => list.count).min() else 0) * @shelves.size
@@ -173,6 +177,8 @@ pub type TextPrinter { pages: series.Reader = series.Reader(), text: Window = Wi
 pub fn TextPrinter.new() -> TextPrinter { TextPrinter {} }
 
 pub fn TextPrinter.print(edit self, index: Index, hit: Hit, write: fn([u8]) fails io.Error) {
+  claim never uses files except [Window.load, series.Reader.load, write]
+
   pages = index.shelves[hit.batch].pages
   var number = hit.section / sections_per_page
   @pages.load(index.store, pages, number)

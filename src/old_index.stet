@@ -10,6 +10,8 @@ import ./sources { Source }
 pub const version: u32 = 1
 
 pub fn search(store: Store, query: Query) -> Results {
+  claim never uses files except [Store.read, Store.read_root]
+
   catalog = bytes.try_decode<Catalog>(store.read_root()) else fail Unreadable.damaged
   scan.search_all(catalog.documents.size, query, number => load(store, catalog.documents[number]))
 }

@@ -71,6 +71,10 @@ pub fn Reader.new() -> Reader { Reader {} }
 pub fn Reader.block(self) -> [u8] { @blocks.block() }
 
 pub fn Reader.load(edit self, store: Store, series: Series, number: Size, ahead: Ahead = Ahead {}) {
+  claim if succeeds {
+    last Window.load(verified, _, _, _) returned _ and verified == @blocks
+  }
+
   if number >= series.count { fail Unreadable.damaged }
 
   at = series.directory_at + number * extent_size
