@@ -83,6 +83,14 @@ pub spec fn word_at(run: [u8], number: Int) -> u64 {
   if 0 <= number < run.size / 8 { run.load_le64(8 * number) } else { 0 }
 }
 
+pub spec fn run_of(words: [u64]) -> [u8] {
+  opaque
+
+  claim result.size == 8 * words.size
+
+  range_list(0, 8 * words.size).map(at => byte_of(words[at / 8], at % 8))
+}
+
 pub spec fn has_bit_at(run: [u8], position: Int) -> Bool {
   opaque
   position >= 0 and has_bit(word_at(run, position / 64), position % 64)

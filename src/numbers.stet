@@ -6,6 +6,9 @@
 //   7 bytes     padding, so that each can be read as a u64
 
 import leb128
+import ./bits { run_of }
+
+part proofs/numbers
 
 const padding = 7
 
@@ -13,23 +16,126 @@ const padding = 7
 pub data Malformed {}
 
 pub type Numbers { pub readonly size: Size, bytes: [u8], width: Width, mask: u64 }
+  claim @mask == mask_of(@width)
 
 type Width = Int where 1 <= it <= 7
 
+// What the readers below find at a position, and where that ends. Each writer claims that they find
+// what it wrote, whatever is added after it.
+
+pub spec fn size_at(bytes: [u8], at: Int) -> Int {
+  opaque
+  if 0 <= at <= bytes.size { leb128.first(bytes[at..]) } else { 0 }
+}
+
+pub spec fn size_end(bytes: [u8], at: Int) -> Int {
+  opaque
+  if 0 <= at <= bytes.size { at + leb128.end(bytes[at..], 0) } else { at }
+}
+
+pub spec fn bytes_at(bytes: [u8], at: Int) -> [u8] {
+  opaque
+  start = size_end(bytes, at)
+  if 0 <= start <= bytes_end(bytes, at) <= bytes.size {
+    bytes[start..bytes_end(bytes, at)]
+  } else {
+    []
+  }
+}
+
+pub spec fn bytes_end(bytes: [u8], at: Int) -> Int { size_end(bytes, at) + size_at(bytes, at) }
+
+pub spec fn numbers_at(bytes: [u8], at: Int) -> [Int] {
+  opaque
+  start = size_end(bytes, at) + 1
+  if not 0 <= start <= numbers_end(bytes, at) <= bytes.size { return [] }
+  unpacked(bytes[start..numbers_end(bytes, at)], size_at(bytes, at), width_at(bytes, at))
+}
+
+pub spec fn numbers_end(bytes: [u8], at: Int) -> Int {
+  opaque
+  size_end(bytes, at) + 1 + size_at(bytes, at) * width_at(bytes, at) + padding
+}
+
+spec fn width_at(bytes: [u8], at: Int) -> Int { Int(bytes.get(size_end(bytes, at)) else 0) }
+
+spec fn unpacked(packed: [u8], size: Int, width: Int) -> [Int] {
+  range_list(0, size).map(index => value_at(packed, index * width, width))
+}
+
+spec fn value_at(packed: [u8], at: Int, width: Int) -> Int {
+  opaque
+  if 1 <= width <= 7 { Int((packed.le64(at) else 0) & mask_of(width)) } else { 0 }
+}
+
+spec fn mask_of(width: Int) -> u64 {
+  require 1 <= width <= 7
+
+  (u64(1) << (8 * width)) - 1
+}
+
 pub simd fn put(edit out: List<u8>, values: [Size]) {
+  claim (old out).is_prefix_of(out)
+  claim every whole: List<u8> {
+    if out.is_prefix_of(whole) {
+      numbers_at(whole, (old out).size) == values and numbers_end(whole, (old out).size) == out.size
+    }
+  }
+
   var all_bits: u64 = 1
-  for value in values { all_bits |= u64(value) }
+  for at, value in values {
+    invariant every done in 0..at { values[done] <= all_bits }
+
+    all_bits |= u64(value)
+  }
+
   width: Width = all_bits.bit_width().ceil_div(8)
+  proof width_is_enough(all_bits, width)
 
   put_size(edit out, values.size)
+  spec header = out
   out.push(u8(width))
   start = out.size
   out.grow_by(values.size * width + padding, 0)
-  edit packed = out[start..]
-  for at, value in values { packed.store_le64(at * width, u64(value)) }
+  pack(edit out[start..], values, width)
+  prove (header + [u8(width)]).is_prefix_of(out)
+  prove every whole: List<u8> {
+    if out.is_prefix_of(whole) {
+      numbers_at(whole, (old out).size) == values and numbers_end(whole, (old out).size) == out.size
+    }
+  } by {
+    prove header.is_prefix_of(whole)
+    prove width_at(whole, (old out).size) == width
+    prove numbers_end(whole, (old out).size) == out.size
+    prove whole[start..out.size] == out[start..]
+  }
+}
+
+// Each store spills over the numbers that come after it, and not those before.
+inline fn pack(edit packed: [u8], values: [Size], width: Width) {
+  proved require every value in values { value <= mask_of(width) }
+  claim unpacked(packed, values.size, width) == values
+
+  for at, value in values {
+    invariant every done in 0..at { value_at(packed, done * width, width) == values[done] }
+
+    spec before = packed
+    packed.store_le64(at * width, u64(value))
+    prove every done in 0..at { value_at(packed, done * width, width) == values[done] } by {
+      prove done * width + width <= at * width
+      later_bytes_change_no_value(before, packed, done * width, width)
+    }
+
+    proof small_value_fits(u64(value), width)
+    prove value_at(packed, at * width, width) == value
+  }
 }
 
 pub fn Numbers.read(bytes: [u8], edit at: Int) -> Numbers {
+  claim if succeeds {
+    result.values() == numbers_at(bytes, old at) and at == numbers_end(bytes, old at)
+  }
+
   size = read_size(bytes, edit at)
   width = Width.of(bytes.get(at) else fail Malformed {}) else fail Malformed {}
   packed = bytes.slice(at + 1, at + 1 + size * width + padding) else fail Malformed {}
@@ -42,7 +148,7 @@ pub spec fn Numbers.values(self) -> [Int] {
 
   claim result.size == @size
 
-  range_list(0, @size).map(index => Int((@bytes.le64(index * @width) else 0) & @mask))
+  unpacked(@bytes, @size, @width)
 }
 
 pub inline fn Numbers.get(self, index: Size) -> Size {
@@ -54,9 +160,24 @@ pub inline fn Numbers.get(self, index: Size) -> Size {
 
 // These write and read a single number, and a run of bytes after its size.
 
-pub fn put_size(edit out: List<u8>, size: Size) { leb128.put(edit out, u64(size)) }
+pub fn put_size(edit out: List<u8>, size: Size) {
+  claim (old out).is_prefix_of(out)
+  claim every whole: List<u8> {
+    if out.is_prefix_of(whole) {
+      size_at(whole, (old out).size) == size and size_end(whole, (old out).size) == out.size
+    }
+  } by {
+    leb128.reads_back(whole[(old out).size..], u64(size))
+  }
+
+  leb128.put(edit out, u64(size))
+}
 
 pub inline fn read_size(bytes: [u8], edit at: Int) -> Size {
+  claim if succeeds {
+    result == size_at(bytes, old at) and at == size_end(bytes, old at)
+  }
+
   coded = leb128.read(bytes, edit at) else fail Malformed {}
   Size.of(coded) else fail Malformed {}
 }
@@ -67,11 +188,30 @@ pub fn put_bytes(edit out: List<u8>, bytes: [u8]) {
 }
 
 pub fn put_words(edit out: List<u8>, words: [u64]) {
+  claim (old out).is_prefix_of(out)
+  claim every whole: List<u8> {
+    if out.is_prefix_of(whole) {
+      bytes_at(whole, (old out).size) == run_of(words)
+        and bytes_end(whole, (old out).size) == out.size
+    }
+  }
+
   put_size(edit out, 8 * words.size)
+  spec header = out
   out.put_le64s(words, word => word)
+  proof bits.stored_words_are_run(out[header.size..], words)
+  prove every whole: List<u8> {
+    if out.is_prefix_of(whole) {
+      header.is_prefix_of(whole) and whole[header.size..out.size] == run_of(words)
+    }
+  }
 }
 
 pub inline fn read_bytes(bytes: [u8], edit at: Int) -> [u8] {
+  claim if succeeds {
+    result == bytes_at(bytes, old at) and at == bytes_end(bytes, old at)
+  }
+
   size = read_size(bytes, edit at)
   run = bytes.slice(at, at + size) else fail Malformed {}
   at += size

@@ -163,3 +163,27 @@ proof fn starts_spread(starts: u64, carried: u64) {
   claim ((starts >> 62) | (starts >> 63))
     == if has_bit(starts, 63) { 0b11 } else if has_bit(starts, 62) { 0b1 } else { 0 } by bits
 }
+
+pub proof fn run_has_words(words: [u64]) {
+  claim every number, word in words { word_at(run_of(words), number) == word } by {
+    loaded_word_has_bytes(run_of(words), 8 * number)
+    prove every k in 0..8 { run_of(words)[8 * number + k] == byte_of(word, k) }
+    bytes_decide(word_at(run_of(words), number), word)
+  }
+}
+
+proof fn bytes_decide(a: u64, b: u64) {
+  require every k in 0..8 { byte_of(a, k) == byte_of(b, k) }
+  claim a == b by bits
+}
+
+pub proof fn stored_words_are_run(run: [u8], words: [u64]) {
+  require run.size == 8 * words.size,
+    every number, word in words { has_le64(run, 8 * number, word) }
+  claim run == run_of(words)
+
+  prove every at in 0..run.size { run[at] == byte_of(words[at / 8], at % 8) } by {
+    prove has_le64(run, 8 * (at / 8), words[at / 8])
+    cases at % 8
+  }
+}
