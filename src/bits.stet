@@ -6,17 +6,58 @@ part proofs/bits
 
 // Collects bits in order, lowest first. The last word has room for another, and is 0 past `size`.
 pub type Bits { pub readonly words: List<u64> = [0], pub readonly size: Size = 0 }
+  claim @words.size == @size / 64 + 1
+  claim every position: Int { position < @size or not has_one(@words, position) }
 
-pub fn Bits.new() -> Bits { Bits {} }
+pub spec fn has_one(words: [u64], position: Int) -> Bool {
+  position >= 0 and has_bit(words.get(position / 64) else 0, position % 64)
+}
+
+pub spec fn Bits.ones_before(self, position: Int) -> Int {
+  opaque
+  ones_before(run_of(@words), position)
+}
+
+pub fn Bits.new() -> Bits {
+  claim result.size == 0 and every position: Int { result.ones_before(position) == 0 }
+
+  proof no_bits_no_ones([0])
+  Bits {}
+}
 
 pub inline fn Bits.add_zeros(edit self, count: Size) {
+  claim @size == old @size + count
+  claim every position: Int { @ones_before(position) == (old self).ones_before(position) } by {
+    same_bits_same_ones(old @words, @words, position)
+  }
+
   @size += count
-  while @words.size <= @size / 64 { @words.push(0) }
+  make_room(edit @words, @size)
 }
 
 pub inline fn Bits.add_one(edit self) {
+  claim @size == old @size + 1
+  claim every position: Int {
+    @ones_before(position) == (old self).ones_before(position) + Int(position > old @size)
+  } by {
+    one_more_bit(old @words, @words, old @size, position)
+  }
+
+  proof set_bit_if(@words[@size / 64], @size % 64, true)
   @words[@size / 64] |= u64(1) << (@size % 64)
-  @add_zeros(1)
+  prove every position: Int {
+    has_one(@words, position) == (has_one(old @words, position) or position == @size)
+  }
+
+  @size += 1
+  make_room(edit @words, @size)
+}
+
+inline fn make_room(edit words: List<u64>, size: Size) {
+  claim words.size == max((old words).size, size / 64 + 1)
+  claim every position: Int { has_one(words, position) == has_one(old words, position) }
+
+  while words.size <= size / 64 { words.push(0) }
 }
 
 // A pass over a long text asks for the bytes this far ahead, since the processor stops at each

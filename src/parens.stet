@@ -7,8 +7,8 @@
 //
 // All of that is saved, and read where it lies.
 
-import ./bits { Bits, low_ones, ones_before, select_one, word_at }
-import ./numbers { Numbers }
+import ./bits { Bits, low_ones, ones_before, run_of, select_one, word_at }
+import ./numbers { Numbers, bytes_at, bytes_end, numbers_at, numbers_end }
 
 part proofs/parens
 
@@ -95,26 +95,110 @@ inline fn steps_to_fall(block: u64, fall: Int) -> Size? {
 pub data Unbalanced {}
 
 pub fn put(edit out: List<u8>, nesting: Bits) {
-  size = nesting.size
-  var blocks = copy nesting.words
-  blocks[size / 64] |= u64.max_value() <<% (size % 64)
+  claim (old out).is_prefix_of(out)
+  claim every whole: List<u8> {
+    if succeeds and out.is_prefix_of(whole) {
+      parts_at(whole, (old out).size).are_of(nesting)
+        and parts_end(whole, (old out).size) == out.size
+    }
+  }
+
+  blocks = padded(nesting)
+  spec run = run_of(blocks)
+  proof bits.run_has_words(blocks)
 
   width = 1 << u64(blocks.size - 1).bit_width()
+  proof width_is_enough(blocks.size)
   var lowest = List<Size>.filled(2 * width, 0), block_depths: List<Size> = [0], depth = 0
   for number, block in blocks {
-    var low = depth
-    for at in 0..64 by 8 {
-      byte = byte_depths[u8.wrap(block >> at)]
-      low = min(low, depth - byte.fall)
-      depth += byte.change
-    }
+    invariant lowest.size == 2 * width
+      and block_depths.size == number + 1
+      and depth == depth_at(run, 64 * number)
+    invariant every done in 0..number + 1 { block_depths[done] == depth_at(run, 64 * done) }
+    invariant every done in 0..number { is_lowest_depth(run, done, lowest[width + done]) }
 
-    lowest[width + number] = Size.of(low) else fail Unbalanced {}
+    (change, least_change) = changes_in(block)
+    proof block_goes_forward(run, number)
+    prove is_lowest_depth(run, number, depth + least_change)
+    lowest[width + number] = Size.of(depth + least_change) else fail Unbalanced {}
+    depth += change
     block_depths.push(depth)
   }
 
-  if depth != 64 * blocks.size - size { fail Unbalanced {} }
-  for node in reverse 1..width { lowest[node] = min(lowest[2 * node], lowest[2 * node + 1]) }
+  if depth != 64 * blocks.size - nesting.size { fail Unbalanced {} }
+  spec leaves = lowest
+  for node in reverse 1..width {
+    invariant lowest.size == 2 * width
+      and every leaf in width..2 * width { lowest[leaf] == leaves[leaf] }
+    invariant every done in max(node, 1)..width {
+      lowest[done] == min(lowest[2 * done], lowest[2 * done + 1])
+    }
+
+    lowest[node] = min(lowest[2 * node], lowest[2 * node + 1])
+  }
+
+  prove are_lowest_depths(run, lowest)
+  proof blocks_stay_above(run, lowest, 0, blocks.size, -1)
+  prove Parts { blocks: run, block_depths, lowest }.are_of(nesting)
+  put_parts(edit out, blocks, block_depths, lowest)
+}
+
+inline fn padded(nesting: Bits) -> List<u64> {
+  spec size = nesting.size
+  claim result.size == size / 64 + 1
+  claim every position in 0..size + 1 {
+    ones_before(run_of(result), position) == nesting.ones_before(position)
+  } by {
+    bits.same_bits_same_ones(result, nesting.words, position)
+  }
+
+  claim ones_before(run_of(result), 64 * result.size)
+      == nesting.ones_before(size) + 64 * result.size - size by {
+    bits.ones_add_up(result, size, 64 * result.size)
+  }
+
+  var blocks = copy nesting.words
+  proof padding_is_ones(blocks[size / 64], size % 64)
+  blocks[nesting.size / 64] |= u64.max_value() <<% (nesting.size % 64)
+  blocks
+}
+
+// Returns how much a block changes the depth by its end, and at its lowest.
+inline fn changes_in(block: u64) -> (Int, Int) {
+  claim result.0 == change_after(block, 64)
+  claim every k in 0..65 { change_after(block, k) >= result.1 }
+  claim any k in 0..65 { change_after(block, k) == result.1 }
+
+  var change = 0, least = 0
+  spec var least_at = 0
+  for number in 0..8 {
+    invariant change == change_after(block, 8 * number)
+    invariant every k in 0..8 * number + 1 { change_after(block, k) >= least }
+    invariant 0 <= least_at <= 64 and change_after(block, least_at) == least
+
+    byte = look_up(u8.wrap(block >> (8 * number)))
+    proof byte_adds_its_change(block, 8 * number)
+    spec least_at = if change - byte.fall < least {
+      8 * number + byte.steps_to_fall[byte.fall - 1]
+    } else {
+      least_at
+    }
+
+    least = min(least, change - byte.fall)
+    change += byte.change
+  }
+
+  (change, least)
+}
+
+inline fn put_parts(edit out: List<u8>, blocks: [u64], block_depths: [Size], lowest: [Size]) {
+  claim (old out).is_prefix_of(out)
+  claim every whole: List<u8> {
+    if out.is_prefix_of(whole) {
+      parts_at(whole, (old out).size) == Parts { blocks: run_of(blocks), block_depths, lowest }
+        and parts_end(whole, (old out).size) == out.size
+    }
+  }
 
   numbers.put_words(edit out, blocks)
   numbers.put(edit out, block_depths)
@@ -139,10 +223,45 @@ pub spec fn Parens.node_count(self) -> Int { size_of(@blocks) / 2 }
 // Whether the parentheses are balanced, and the two tables agree with them.
 pub spec fn Parens.is_well_formed(self) -> Bool {
   opaque
+  @parts().are_well_formed()
+}
+
+pub spec data Parts { blocks: List<u8>, block_depths: List<Int>, lowest: List<Int> }
+
+pub spec fn Parens.parts(self) -> Parts {
+  Parts { blocks: @blocks, block_depths: @block_depths.values(), lowest: @lowest.values() }
+}
+
+pub spec fn parts_at(bytes: [u8], at: Int) -> Parts {
+  opaque
+  depths_at = bytes_end(bytes, at)
+  Parts {
+    blocks: bytes_at(bytes, at),
+    block_depths: numbers_at(bytes, depths_at),
+    lowest: numbers_at(bytes, numbers_end(bytes, depths_at)),
+  }
+}
+
+pub spec fn parts_end(bytes: [u8], at: Int) -> Int {
+  opaque
+  numbers_end(bytes, numbers_end(bytes, bytes_end(bytes, at)))
+}
+
+// Whether they're well formed, and have just these parentheses.
+pub spec fn Parts.are_of(self, nesting: Bits) -> Bool {
+  opaque
+  @are_well_formed()
+    and size_of(@blocks) == nesting.size
+    and every position in 0..nesting.size + 1 {
+      ones_before(@blocks, position) == nesting.ones_before(position)
+    }
+}
+
+spec fn Parts.are_well_formed(self) -> Bool {
   is_balanced(@blocks)
-    and are_block_depths(@blocks, @block_depths.values())
-    and are_lowest_depths(@blocks, @lowest.values())
-    and is_min_tree(@lowest.values())
+    and are_block_depths(@blocks, @block_depths)
+    and are_lowest_depths(@blocks, @lowest)
+    and is_min_tree(@lowest)
 }
 
 spec fn is_balanced(blocks: [u8]) -> Bool {
@@ -179,6 +298,10 @@ spec fn is_power_of_two(n: Int) -> Bool {
 }
 
 pub fn Parens.read(bytes: [u8], edit at: Int) -> Parens {
+  claim if succeeds {
+    result.parts() == parts_at(bytes, old at) and at == parts_end(bytes, old at)
+  }
+
   blocks = numbers.read_bytes(bytes, edit at)
   block_depths = Numbers.read(bytes, edit at)
   Parens { blocks, block_depths, lowest: Numbers.read(bytes, edit at) }

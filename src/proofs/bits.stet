@@ -187,3 +187,57 @@ pub proof fn stored_words_are_run(run: [u8], words: [u64]) {
     cases at % 8
   }
 }
+
+proof fn run_has_bits(words: [u64]) {
+  claim every position: Int {
+    has_bit_at(run_of(words), position) == has_one(words, position)
+  }
+
+  run_has_words(words)
+}
+
+// Both of these runs have the same bits before `position`.
+pub proof fn same_bits_same_ones(a: [u64], b: [u64], position: Int) {
+  require every at: Int { at >= position or has_one(a, at) == has_one(b, at) }
+  claim ones_before(run_of(a), position) == ones_before(run_of(b), position)
+
+  run_has_bits(a)
+  run_has_bits(b)
+  if position > 0 { same_bits_same_ones(a, b, position - 1) }
+}
+
+proof fn one_more_bit(before: [u64], after: [u64], added: Size, position: Int) {
+  require not has_one(before, added)
+  require every at: Int { has_one(after, at) == (has_one(before, at) or at == added) }
+  claim ones_before(run_of(after), position)
+    == ones_before(run_of(before), position) + Int(position > added)
+
+  run_has_bits(before)
+  run_has_bits(after)
+  if position > 0 { one_more_bit(before, after, added, position - 1) }
+}
+
+pub proof fn ones_end_with_bits(bits: Bits) {
+  claim every position: Int {
+    position < bits.size or bits.ones_before(position) == bits.ones_before(bits.size)
+  } by {
+    run_has_bits(bits.words)
+    zeros_add_no_ones(run_of(bits.words), bits.size, position)
+  }
+}
+
+proof fn no_bits_no_ones(words: [u64]) {
+  require every position: Int { not has_one(words, position) }
+  claim every position: Int { ones_before(run_of(words), position) == 0 } by {
+    run_has_bits(words)
+    if position > 0 { zeros_add_no_ones(run_of(words), 0, position) }
+  }
+}
+
+pub proof fn ones_add_up(words: [u64], start: Int, end: Int) {
+  require 0 <= start <= end, every at in start..end { has_one(words, at) }
+  claim ones_before(run_of(words), end) == ones_before(run_of(words), start) + end - start
+
+  run_has_bits(words)
+  if start < end { ones_add_up(words, start, end - 1) }
+}

@@ -21,7 +21,27 @@ pub proof fn nodes_nest(parens: Parens, outer: Node, inner: Node) {
   bits.ones_never_fall(blocks, inner_end, outer_end)
 }
 
+// Each node is opened by one of the bits that were saved.
+pub proof fn nodes_were_saved(parens: Parens, nesting: Bits) {
+  require parens.parts().are_of(nesting)
+  claim parens.is_well_formed() and parens.node_count() == nesting.ones_before(nesting.size)
+  claim every node: Node {
+    if parens.has_node(node) {
+      0 <= 2 * node.first - node.depth < nesting.size
+        and nesting.ones_before(2 * node.first - node.depth) == node.first
+        and nesting.ones_before(2 * node.first - node.depth + 1) == node.first + 1
+    }
+  }
+}
+
 // Bits and depths
+
+proof fn padding_is_ones(word: u64, size: Int) {
+  require 0 <= size < 64
+  claim every k in 0..64 {
+    has_bit(word | (u64.max_value() <<% size), k) == (k >= size or has_bit(word, k))
+  } by bits
+}
 
 proof fn byte_adds_its_change(block: u64, start: Int) {
   require 0 <= start <= 56
@@ -241,4 +261,21 @@ proof fn next_power_is_double(small: Int, large: Int) {
   claim 2 * small <= large
 
   if small > 1 { next_power_is_double(small / 2, large / 2) }
+}
+
+proof fn width_is_enough(count: Size) {
+  require count > 0
+
+  spec exponent = u64(count - 1).bit_width()
+  claim count <= 1 << exponent by bits
+  claim is_power_of_two(1 << exponent)
+
+  shift_is_power_of_two(exponent)
+}
+
+proof fn shift_is_power_of_two(exponent: Int) {
+  require exponent >= 0
+  claim is_power_of_two(1 << exponent)
+
+  if exponent > 0 { shift_is_power_of_two(exponent - 1) }
 }
