@@ -162,6 +162,29 @@ pub inline fn ones_below(word: u64, position: Int) -> Int {
   (word & ((u64(1) << position) - 1)).count_ones()
 }
 
+// Counts the 1 bits that come before each word.
+pub inline fn ones_before_words(words: [u64]) -> List<Size> {
+  claim result.size == words.size
+  claim every number, count in result { count == ones_before(run_of(words), 64 * number) }
+
+  var counts = List<Size>.filled(words.size, 0), total = 0
+  proof run_has_words(words)
+  for number, word in words {
+    invariant counts.size == words.size and total == ones_before(run_of(words), 64 * number)
+    invariant every done in 0..number { counts[done] == ones_before(run_of(words), 64 * done) }
+
+    proof {
+      count_is_low_ones(word)
+      word_adds_its_ones(run_of(words), number)
+    }
+
+    counts[number] = total
+    total += word.count_ones()
+  }
+
+  counts
+}
+
 // Returns the position of the 1 bit that has `rank` others below it.
 pub inline fn select_one(word: u64, rank: Int) -> Int {
   require 0 <= rank < word.count_ones()

@@ -4,29 +4,56 @@
 // Each document is a root, and counts as a section. A section's own paragraphs come before its
 // subsections, and there's always one, its heading. Both are numbered from 0 in document order.
 
-import ./bits { Bits, has_bit_at, ones_before }
+import ./bits { Bits, has_bit_at, ones_before, run_of }
 import ./document { Document }
-import ./numbers { Numbers }
-import ./parens { Node, Parens }
+import ./numbers { Numbers, bytes_at, bytes_end, numbers_at, size_at, size_end }
+import ./parens { Node, Parens, has_depths, is_node_among }
+
+part proofs/outline
 
 // Section `first`, whose subsections at any depth are the sections up to `end`.
 pub type Section = Node
 
-pub type Builder { nesting: Bits = Bits(), headings: Bits = Bits(), open_count: Size = 0 }
+pub type Builder {
+  pub readonly depths: ProofOnly<List<Size>> = proof_only([]),  // each section's
+  pub readonly owners: ProofOnly<List<Size>> = proof_only([]),  // each paragraph's section
+  nesting: Bits = Bits(),
+  headings: Bits = Bits(),
+  open_count: Size = 0,
+}
+  claim has_depths(@nesting, @depths) and has_owners(@headings, @owners)
+  claim @headings.ones_before(@headings.size) == @depths.size
+  claim @open_count == 2 * @depths.size - @nesting.size
 
-pub fn Builder.new() -> Builder { Builder {} }
+pub fn Builder.new() -> Builder {
+  claim result.depths.is_empty() and result.owners.is_empty()
+
+  Builder {}
+}
 
 pub fn Builder.paragraph_count(self) -> Size { @headings.size }
 
 // `depth` is how many sections are around it.
 pub inline fn Builder.add_section(edit self, depth: Size, own_paragraphs: Size) {
   require depth <= @open_count, own_paragraphs > 0
+  claim @depths == old @depths + [depth]
+  claim @owners.size == (old @owners).size + own_paragraphs and (old @owners).is_prefix_of(@owners)
+  claim every paragraph in (old @owners).size..@owners.size {
+    @owners[paragraph] == (old @depths).size
+  }
+
+  proof {
+    bits.ones_end_with_bits(@nesting)
+    bits.ones_end_with_bits(@headings)
+  }
 
   @nesting.add_zeros(@open_count - depth)
   @nesting.add_one()
   @open_count = depth + 1
   @headings.add_one()
   @headings.add_zeros(own_paragraphs - 1)
+  @owners = proof_only(@owners + copies_of(@depths.size, own_paragraphs))
+  @depths = proof_only(@depths + [depth])
 }
 
 pub fn Builder.add_document(edit self, document: Document) {
@@ -37,17 +64,33 @@ pub fn Builder.add_document(edit self, document: Document) {
 }
 
 pub fn Builder.finish(take self) -> List<u8> {
-  var out = List<u8>(), total = 0
-  @nesting.add_zeros(@open_count)
-  parens.put(edit out, @nesting) catch _ { panic("every section was closed") }
-  numbers.put_size(edit out, @headings.size)
+  claim if Outline.of(result) returns tree { tree.is_outline_of(@depths, @owners) }
 
-  @headings.add_one()
-  numbers.put_words(edit out, @headings.words)
-  numbers.put(
-    edit out,
-    @headings.words.map(word => Size(replace(edit total, total + word.count_ones()))),
-  )
+  spec depths = @depths
+  spec owners = @owners
+  open_count = @open_count
+  var out = List<u8>(), nesting = take @nesting, headings = take @headings
+  proof {
+    bits.ones_end_with_bits(nesting)
+    bits.ones_end_with_bits(headings)
+  }
+
+  nesting.add_zeros(open_count)
+  prove has_depths(nesting, depths)
+  parens.put(edit out, nesting) catch _ { panic("every section was closed") }
+  numbers.put_size(edit out, headings.size)
+
+  headings.add_one()
+  prove has_ended_owners(headings, owners, depths.size)
+  numbers.put_words(edit out, headings.words)
+  numbers.put(edit out, bits.ones_before_words(headings.words))
+  prove out.is_prefix_of(out)
+  prove if Outline.of(out) returns tree { tree.is_outline_of(depths, owners) } by {
+    if Outline.of(out) returns tree {
+      saved_outline_is_right(tree, nesting, headings, depths, owners)
+    }
+  }
+
   out
 }
 
@@ -90,37 +133,24 @@ pub spec fn Outline.is_well_formed(self) -> Bool {
     }
 }
 
-pub proof fn owners_never_fall(tree: Outline) {
-  claim every later: Size {
-    every earlier: Size {
-      if earlier <= later { tree.owner_of(earlier) <= tree.owner_of(later) }
-    }
-  } by {
-    bits.ones_never_fall(tree.headings, earlier + 1, later + 1)
-  }
-}
-
-pub proof fn owner_is_no_later(tree: Outline, earlier: Int, later: Int) {
-  require 0 <= earlier <= later
-  claim tree.owner_of(earlier) <= tree.owner_of(later)
-
-  bits.ones_never_fall(tree.headings, earlier + 1, later + 1)
-}
-
-// Two sections are the same, or one is inside the other, or they don't overlap.
-pub proof fn sections_nest(tree: Outline, a: Section, b: Section) {
-  require tree.has_section(a), tree.has_section(b)
-  claim a == b
-    or (is_inside(a, b) and a.depth > b.depth)
-    or (is_inside(b, a) and b.depth > a.depth)
-    or a.end <= b.first
-    or b.end <= a.first
-
-  if a.first <= b.first < a.end { parens.nodes_nest(tree.parens, a, b) }
-  if b.first <= a.first < b.end { parens.nodes_nest(tree.parens, b, a) }
+// Whether it's well formed, with these depths for its sections and these owners for its paragraphs.
+pub spec fn Outline.is_outline_of(self, depths: [Size], owners: [Size]) -> Bool {
+  @is_well_formed()
+    and @paragraph_count == owners.size
+    and (every paragraph, owner in owners { @owner_of(paragraph) == owner })
+    and every section: Section { @has_section(section) == is_node_among(depths, section) }
 }
 
 pub fn Outline.of(bytes: [u8]) -> Outline {
+  spec count_at = parens.parts_end(bytes, 0)
+  spec headings_at = size_end(bytes, count_at)
+  claim if succeeds {
+    result.parens.parts() == parens.parts_at(bytes, 0)
+      and result.paragraph_count == size_at(bytes, count_at)
+      and result.headings == bytes_at(bytes, headings_at)
+      and result.headings_before.values() == numbers_at(bytes, bytes_end(bytes, headings_at))
+  }
+
   var at = 0
   nesting = Parens.read(bytes, edit at)
   paragraph_count = numbers.read_size(bytes, edit at)

@@ -322,6 +322,25 @@ pub spec fn Parens.has_node(self, node: Node) -> Bool {
     and every position in open + 1..past_close { depth_at(@blocks, position) > node.depth }
 }
 
+// Whether a forest whose nodes have these depths has this node: it takes in the deeper ones after
+// it.
+pub spec fn is_node_among(depths: [Int], node: Node) -> Bool {
+  node.end <= depths.size
+    and depths[node.first] == node.depth
+    and (every inner in node.first + 1..node.end { depths[inner] > node.depth })
+    and (node.end == depths.size or depths[node.end] <= node.depth)
+}
+
+// Whether there's a 1 bit for each of these depths, which opens a node at that depth.
+pub spec fn has_depths(nesting: Bits, depths: [Size]) -> Bool {
+  nesting.ones_before(nesting.size) == depths.size and every open in 0..nesting.size {
+    if nesting.ones_before(open + 1) > nesting.ones_before(open) {
+      depths.get(nesting.ones_before(open)) is some(depth)
+        and depth == 2 * nesting.ones_before(open) - open
+    }
+  }
+}
+
 inline fn node_between(open: Size, past_close: Size, depth: Size) -> Node {
   Node { first: (open + depth) / 2, end: (past_close + depth) / 2, depth }
 }

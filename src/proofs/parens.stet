@@ -21,17 +21,104 @@ pub proof fn nodes_nest(parens: Parens, outer: Node, inner: Node) {
   bits.ones_never_fall(blocks, inner_end, outer_end)
 }
 
-// Each node is opened by one of the bits that were saved.
-pub proof fn nodes_were_saved(parens: Parens, nesting: Bits) {
-  require parens.parts().are_of(nesting)
-  claim parens.is_well_formed() and parens.node_count() == nesting.ones_before(nesting.size)
-  claim every node: Node {
-    if parens.has_node(node) {
-      0 <= 2 * node.first - node.depth < nesting.size
-        and nesting.ones_before(2 * node.first - node.depth) == node.first
-        and nesting.ones_before(2 * node.first - node.depth + 1) == node.first + 1
-    }
+// The forest that's read back has just the nodes that its depths describe.
+pub proof fn nodes_were_saved(parens: Parens, nesting: Bits, depths: [Size]) {
+  require parens.parts().are_of(nesting), has_depths(nesting, depths)
+  claim parens.is_well_formed() and parens.node_count() == depths.size
+  claim every node: Node { parens.has_node(node) == is_node_among(depths, node) } by {
+    if parens.has_node(node) { node_follows_depths(parens, depths, node) }
+    if is_node_among(depths, node) { depths_lead_to_node(parens, depths, node) }
   }
+
+  prove opens_at_depths(parens.blocks, depths)
+}
+
+spec fn opens_at_depths(blocks: [u8], depths: [Int]) -> Bool {
+  ones_before(blocks, size_of(blocks)) == depths.size and every number, depth in depths {
+    depth == depth_at(blocks, open_of(blocks, number, size_of(blocks)))
+  }
+}
+
+// Where a node opens, if that's before `end`.
+spec fn open_of(blocks: [u8], number: Int, end: Int) -> Int {
+  claim if 0 <= number < ones_before(blocks, end) {
+    0 <= result < end
+      and ones_before(blocks, result) == number
+      and ones_before(blocks, result + 1) == number + 1
+  }
+
+  if end <= 0 or ones_before(blocks, end - 1) <= number {
+    end - 1
+  } else {
+    open_of(blocks, number, end - 1)
+  }
+}
+
+// The first position from `start` to `end` whose depth has fallen to `goal`.
+spec fn fall_from(blocks: [u8], start: Int, end: Int, goal: Int) -> Int {
+  decreases max(end - start, 0)
+  claim if 0 <= start <= end and depth_at(blocks, end) <= goal <= depth_at(blocks, start) {
+    start <= result <= end
+      and depth_at(blocks, result) == goal
+      and every position in start..result { depth_at(blocks, position) > goal }
+  }
+
+  if start >= end or depth_at(blocks, start) <= goal {
+    start
+  } else {
+    fall_from(blocks, start + 1, end, goal)
+  }
+}
+
+proof fn node_follows_depths(parens: Parens, depths: [Int], node: Node) {
+  require parens.has_node(node), opens_at_depths(parens.blocks, depths)
+  claim is_node_among(depths, node)
+
+  blocks = parens.blocks
+  open = 2 * node.first - node.depth
+  past_close = 2 * node.end - node.depth
+  bits.ones_never_fall(blocks, past_close, size_of(blocks))
+  prove ones_before(blocks, open + 1) == node.first + 1
+  prove every number in 0..depths.size {
+    (open_of(blocks, number, size_of(blocks)) < open) == (number < node.first)
+      and (open_of(blocks, number, size_of(blocks)) <= open) == (number <= node.first)
+      and (open_of(blocks, number, size_of(blocks)) < past_close) == (number < node.end)
+  } by {
+    opens_before(blocks, number, open)
+    opens_before(blocks, number, open + 1)
+    opens_before(blocks, number, past_close)
+  }
+}
+
+proof fn opens_before(blocks: [u8], number: Int, position: Int) {
+  require 0 <= number < ones_before(blocks, size_of(blocks)), position >= 0
+
+  spec open = open_of(blocks, number, size_of(blocks))
+  claim (open < position) == (number < ones_before(blocks, position))
+
+  if open < position {
+    bits.ones_never_fall(blocks, open + 1, position)
+  } else {
+    bits.ones_never_fall(blocks, position, open)
+  }
+}
+
+proof fn depths_lead_to_node(parens: Parens, depths: [Int], node: Node) {
+  require is_balanced(parens.blocks),
+    opens_at_depths(parens.blocks, depths),
+    is_node_among(depths, node)
+  require depths.size <= Size.largest()
+  claim parens.has_node(node)
+
+  blocks = parens.blocks
+  open = open_of(blocks, node.first, size_of(blocks))
+  past_close = fall_from(blocks, open + 1, size_of(blocks), node.depth)
+  bits.ones_never_fall(blocks, open + 1, past_close)
+  bits.ones_never_fall(blocks, past_close, size_of(blocks))
+  found = Node { ..node, end: ones_before(blocks, past_close) }
+  prove parens.has_node(found)
+  node_follows_depths(parens, depths, found)
+  prove found == node
 }
 
 // Bits and depths
