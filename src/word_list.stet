@@ -10,8 +10,10 @@
 // A block has its numbers as little-endian u16s. If it's smaller that way, it has a bit for each
 // paragraph instead, in 64-bit words that start at multiples of 64.
 
-import ./bits { has_bit_at }
-import ./numbers { Malformed }
+import ./bits { has_bit_at, word_at }
+import ./numbers { Malformed, size_at, size_end }
+
+part proofs/word_list
 
 const skip_step = 128
 const skip_bytes = 4
@@ -26,39 +28,141 @@ pub const past_end = Int.max_value()
 
 // Takes the numbers as little-endian u16s.
 pub simd fn put_piece(edit out: List<u8>, paragraphs: [u8]) {
+  spec is_valid = is_rising(paragraphs) and paragraphs.size % 2 == 0
+  claim if is_valid and (old out).is_empty() { is_piece(out, paragraphs) }
+
   block_count = paragraphs.size / (2 * skip_step)
   numbers.put_size(edit out, block_count)
+  spec header = out
   skips_at = out.size
   out.grow_by(block_count * skip_bytes, 0)
+  spec blocks_at = out.size
 
   for number in 0..block_count {
+    invariant out.size >= blocks_at and header.is_prefix_of(out)
+    invariant if is_valid {
+      has_blocks(out[skips_at..blocks_at], out[blocks_at..], paragraphs, number)
+        and out.size == blocks_at + block_start(paragraphs, number)
+    }
+
+    spec before = out
     block = paragraphs.chunk(number, 2 * skip_step)
-    (first, last) = (block.load_le16(0), block.load_le16(block.size - 2))
-    size = min(8 * (Int(last / 64 - first / 64) + 1), block.size)
-    out.store_le16(skips_at + number * skip_bytes, last)
-    out.store_le16(skips_at + number * skip_bytes + 2, u16(size))
-    if size == block.size {
-      out.extend(block)
-    } else {
-      out.grow_by(size, 0)
-      set_bits(edit out.last_items(size), block)
+    prove block == numbers_of(paragraphs, number)
+    proof if is_valid {
+      part_is_rising(paragraphs, number * skip_step, number * skip_step + skip_step)
+    }
+
+    size = put_block(edit out, block)
+    spec saved = out[before.size..]
+    put_skip_point(
+      edit out[skips_at..skips_at + block_count * skip_bytes],
+      number,
+      block.load_le16(block.size - 2),
+      u16(size),
+    )
+    prove out[blocks_at..] == before[blocks_at..] + saved
+    proof if is_valid {
+      one_more_block(
+        before[skips_at..blocks_at],
+        before[blocks_at..],
+        out[skips_at..blocks_at],
+        saved,
+        paragraphs,
+        number,
+      )
     }
   }
 
+  spec before = out
   out.extend(paragraphs[block_count * 2 * skip_step..])
+  prove header.is_prefix_of(out)
+  prove out[skips_at..blocks_at] == before[skips_at..blocks_at]
+  prove out[blocks_at..] == before[blocks_at..] + paragraphs[block_count * 2 * skip_step..]
+  proof if is_valid {
+    later_bytes_change_no_block(
+      out[skips_at..blocks_at],
+      before[blocks_at..],
+      paragraphs[block_count * 2 * skip_step..],
+      paragraphs,
+      block_count,
+    )
+  }
+}
+
+inline fn put_skip_point(edit skips: [u8], number: Size, last: u16, size: u16) {
+  claim number_at(skips, 2 * number) == last and number_at(skips, 2 * number + 1) == size
+  claim every place in 0..2 * number { number_at(skips, place) == number_at(old skips, place) }
+
+  skips.store_le16(number * skip_bytes, last)
+  skips.store_le16(number * skip_bytes + 2, size)
+}
+
+// Returns how many bytes it took.
+inline fn put_block(edit out: List<u8>, block: [u8]) -> Int {
+  proved require block.size == 2 * skip_step
+  claim (old out).is_prefix_of(out)
+  claim if is_rising(block) {
+    result == saved_size(block)
+      and out.size == (old out).size + result
+      and is_saved_block(out[(old out).size..], block)
+  }
+
+  (first, last) = (block.load_le16(0), block.load_le16(block.size - 2))
+  size = min(8 * (Int(last / 64 - first / 64) + 1), block.size)
+  if size == block.size {
+    out.extend(block)
+  } else {
+    out.grow_by(size, 0)
+    set_bits(edit out.last_items(size), block)
+  }
+
+  size
 }
 
 // The latest word is kept in a register, so that no step waits for the last one's store.
 inline fn set_bits(edit words: [u8], block: [u8]) {
+  spec base = number_at(block, 0) / 64 * 64
+  spec is_valid = is_rising(block)
+    and block.size == 2 * skip_step
+    and every byte in old words { byte == 0 }
+  claim if is_valid {
+    every at: Int { has_bit_at(words, at) == has_number(block, base + at) }
+  }
+
   first_word = block.load_le16(0) / 64
   var word: u64 = 0, latest = first_word
-  for at in 0..skip_step {
-    paragraph = block.load_le16(2 * at)
+  proof if is_valid { bits.zero_bytes_have_no_bits(words) }
+  for place in 0..skip_step {
+    invariant latest == number_at(block, max(place - 1, 0)) / 64
+    invariant if is_valid {
+      word == word_at(words, Int(latest) - first_word)
+        and (every later: Int {
+          later <= Int(latest) - first_word or word_at(words, later) == 0
+        })
+        and every at: Int {
+          has_bit_at(words, at) == any done in 0..place { number_at(block, done) == base + at }
+        }
+    }
+
+    spec before = words
+    paragraph = block.load_le16(2 * place)
+    prove paragraph == number_at(block, place)
     kept = u64(paragraph / 64 != latest) -% 1
+    prove (word & kept) == if paragraph / 64 == latest { word } else { 0 }
     word = (word & kept) | (u64(1) << Int(paragraph % 64))
     latest = paragraph / 64
-    words.store_le64(8 * (Int(latest) - first_word), word)
+    store_word(edit words, Int(latest) - first_word, word)
+    proof if is_valid { bits.one_bit_is_set(before, words, paragraph - base) }
   }
+}
+
+inline fn store_word(edit words: [u8], number: Int, word: u64) {
+  claim number >= 0 and word_at(words, number) == word
+  claim every other: Int {
+    other == number or word_at(words, other) == word_at(old words, other)
+  }
+
+  words.store_le64(8 * number, word)
 }
 
 // A block is `start..end` of its list's bytes. Its numbers or bits count from `base`.
