@@ -195,6 +195,24 @@ spec fn has_number(block: [u8], number: Int) -> Bool {
 
 spec fn number_at(block: [u8], place: Int) -> Int { Int(block.le16(2 * place) else 0) }
 
+spec fn WordList.has_just(self, paragraphs: [Size]) -> Bool {
+  every paragraph: Int {
+    @has(paragraph) == any each in paragraphs { each == paragraph }
+  }
+}
+
+spec fn WordList.ends_by(self, last: Int) -> Bool {
+  every paragraph: Int {
+    if @has(paragraph) { paragraph <= last }
+  }
+}
+
+spec fn is_in_order(paragraphs: [Size]) -> Bool {
+  every later in 0..paragraphs.size {
+    every earlier in 0..later { paragraphs[earlier] <= paragraphs[later] }
+  }
+}
+
 // Whether its paragraphs are in order, and each skip point has its block's last one.
 pub spec fn WordList.is_well_formed(self) -> Bool {
   (every block in 0..@skips.size { is_block(@bytes, @skips[block]) })
@@ -221,23 +239,63 @@ spec fn is_rising(block: [u8]) -> Bool {
   }
 }
 
-pub fn WordList.new() -> WordList { WordList {} }
+pub fn WordList.new() -> WordList {
+  claim result.is_well_formed() and every paragraph: Int { not result.has(paragraph) }
+
+  WordList {}
+}
 
 pub fn WordList.of(paragraphs: [Size]) -> WordList {
-  var list = WordList(), rest = paragraphs
-  while rest.first() is some(base) {
-    count = rest.partition_point(paragraph => paragraph - base < piece_span)
-    var offsets = List<u8>(), piece = List<u8>()
-    offsets.put_le16s(rest[..count], paragraph => u16(paragraph - base))
+  spec is_valid = is_in_order(paragraphs)
+  claim if is_valid { result.is_well_formed() and result.has_just(paragraphs) }
+
+  var list = WordList(), done = 0
+  while paragraphs.get(done) is some(base) {
+    invariant 0 <= done <= paragraphs.size
+    invariant if is_valid { list.is_well_formed() and list.has_just(paragraphs[..done]) }
+
+    end = done + paragraphs[done..].partition_point(paragraph => paragraph - base < piece_span)
+    offsets = offsets_from(base, paragraphs[done..end])
+    var piece = List<u8>()
     put_piece(edit piece, offsets)
+    spec before = list
     list.add_piece(base, piece) catch _ { panic("the piece was just made") }
-    rest = rest[count..]
+    proof if is_valid {
+      prove is_in_order(paragraphs[done..end])
+      prove before.ends_by(base)
+      prove is_piece(piece, offsets)
+      prove paragraphs[..end] == paragraphs[..done] + paragraphs[done..end]
+    }
+
+    done = end
   }
 
   list
 }
 
+// Returns little-endian u16s.
+fn offsets_from(base: Size, paragraphs: [Size]) -> List<u8> {
+  claim result.size == 2 * paragraphs.size
+  claim if is_in_order(paragraphs) { is_rising(result) }
+  claim every paragraph: Int {
+    has_number(result, paragraph - base) == any each in paragraphs { each == paragraph }
+  }
+
+  var offsets = List<u8>()
+  offsets.reserve(2 * paragraphs.size)
+  for at, paragraph in paragraphs {
+    invariant offsets.size == 2 * at
+      and every done in 0..at { number_at(offsets, done) == paragraphs[done] - base }
+
+    offsets.put_le16(u16(paragraph - base))
+  }
+
+  offsets
+}
+
 pub fn WordList.clear(edit self) {
+  claim @is_well_formed() and every paragraph: Int { not @has(paragraph) }
+
   @count = 0
   @skips.clear()
   @bytes.clear()
@@ -246,13 +304,35 @@ pub fn WordList.clear(edit self) {
 pub fn WordList.add_piece(edit self, base: Size, piece: [u8]) {
   claim never panics
 
+  // A piece that `put_piece` made adds just the paragraphs that it was made from.
+  claim every offsets: List<u8> {
+    if succeeds
+        and is_piece(piece, offsets)
+        and (old self).is_well_formed()
+        and (old self).ends_by(base) {
+      @is_well_formed() and every paragraph: Int {
+        @has(paragraph) == ((old self).has(paragraph) or has_number(offsets, paragraph - base))
+      }
+    }
+  } by {
+    piece_adds_its_numbers(old self, self, base, piece, offsets)
+  }
+
   var at = 0
   block_count = numbers.read_size(piece, edit at)
   skips = piece.slice(at, at + block_count * skip_bytes) else fail Malformed {}
   var start = @bytes.size
   @bytes.extend(piece[at + skips.size..])
 
+  spec first = (old @skips).size
+  spec origin = (old @bytes).size
   for number in 0..block_count {
+    invariant @skips.size == first + number and (old @skips).is_prefix_of(@skips)
+    invariant start == origin + sizes_before(skips, number) and start <= @bytes.size
+    invariant every done in 0..number {
+      is_skip_point(@skips[first + done], skips, done, base, origin)
+    }
+
     last = Int(skips.load_le16(number * skip_bytes))
     size = Int(skips.load_le16(number * skip_bytes + 2))
     if size > @bytes.size - start { fail Malformed {} }
@@ -278,6 +358,7 @@ pub fn WordList.add_piece(edit self, base: Size, piece: [u8]) {
 
   @count = Size.of(@count + block_count * skip_step + (@bytes.size - start) / 2)
     else fail Malformed {}
+  prove is_added(old self, self, base, piece)
 }
 
 // A place in a list, between two of its paragraphs. It only moves forward.
