@@ -34,7 +34,8 @@
   such as Chinese, is only split at punctuation.
 - Control characters and direction marks are printed as U+FFFD, apart from tabs and line endings.
 - `index` only replaces an index or an empty file, and won't give an index a Markdown file's name.
-- Searching an empty file is an error, since it may be an index that lost its bytes.
+- Searching a file that's empty, or starts with 16 zero bytes, is an error, since it may be an index
+  that lost its bytes. One that starts with zeros has to be removed before `index` can use its name.
 - An index from the first version still works, but a search reads all its text, as for a folder.
   Making it again gives one that's far faster, which the first version can't read.
 - If `--text` comes to a damaged part of an index, the output stops with an error, maybe mid-section.

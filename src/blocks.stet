@@ -18,7 +18,7 @@ const signature: List<u8> = [0xff, 't', 'i', 'g', 'h', 't', 'e', 's', 't', 0xfe,
 // Raise this when the layout changes, or the way that text is split into words.
 pub const version: u32 = 2
 
-const header_size = 16
+pub const header_size = 16
 pub const extent_size = 20
 
 pub table Unreadable | message: Str {

@@ -102,7 +102,7 @@ test "damage to any shelf is noticed before anything wrong is printed" {
 
   // This query reads every byte but the format's version, which is main's to check.
   whole = io.read("index")
-  for at in 16..whole.size {
+  for at in blocks.header_size..whole.size {
     var altered = copy whole, out = List<u8>()
     altered[at] ^= 1 << (at % 8)
     io.save("index", altered, durable: false)

@@ -81,6 +81,10 @@ fn search(source: Path, terms: [Text], options: SearchOptions) -> u8 {
 
   query = Query { words: wanted, limit: options.limit else no_limit, wants_text: options.text }
   store = open_if_index(source) else {
+    if starts_with_zeros(source) {
+      return stop(went_wrong, "{source.display()} starts with zeros, so it may be a damaged index")
+    }
+
     files = sources.find_documents([source])
     return print(scan.search_all(files.size, query, number => sources.read(files[number].path)))
   }
@@ -134,6 +138,13 @@ fn open_if_index(path: Path) -> Store? {
 
 fn is_empty_file(path: Path) -> Bool {
   io.stat(path) is some(stat) and stat.kind == :file and stat.size == 0
+}
+
+// An index that was wiped would pass for a document with no words, since zeros are valid UTF-8.
+fn starts_with_zeros(path: Path) -> Bool {
+  sources.is_regular_file(path)
+    and io.open(path).read_exact(0, blocks.header_size) is some(start)
+    and start.all(byte => byte == 0)
 }
 
 fn why_nothing_matched(unknown: [Text]) -> Text {

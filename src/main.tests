@@ -255,6 +255,36 @@ test "no damaged byte or cut in an index gives a wrong answer" with scenarios {
   })
 }
 
+// A failing disk, or a copy that was never finished, can leave zeros in place of a file's bytes.
+test "no run of zeros in an index gives a wrong answer" with scenarios {
+  with_old_index(() => {
+    whole = read_file_bytes("all") else panic("the index was saved")
+    right = run_command("search --text --limit 1 all salt")
+    for at in 0..whole.size {
+      for (start, end) in [(0, at), (at, whole.size), (at, min(at + 20, whole.size))] {
+        var damaged = copy whole
+        damaged[start..end].fill(0)
+        write_file("all", damaged)
+        ran = run_command("search --text --limit 1 all salt")
+        expect ran == right or (ran.exit_code == 2 and right.stdout.starts_with(ran.stdout))
+      }
+    }
+  })
+}
+
+test "a file that starts with zeros is neither searched nor replaced" with scenarios {
+  with_tool(() => {
+    write_file("all", concat([[u8(0); 16], "salt"]))
+    expect run_command("search all salt")
+      == stopped(2, "all starts with zeros, so it may be a damaged index")
+    expect run_command("index -o all bid.md")
+      == stopped(2, "all isn't an index, so it won't be replaced")
+
+    write_file("all", "\u{0}A document may have a stray zero, and salt.")
+    expect run_command("search all salt").exit_code == 0
+  })
+}
+
 test "no damaged byte gives a wrong answer when a result's text is on several pages"
     with scenarios {
   set_time_limit(120s)
