@@ -89,6 +89,36 @@ test "a search on all cores ranks lengths that share a class, and ties, as it sh
   }
 }
 
+test "every shelf is searched, however they divide among the cores" {
+  count = each(2, 3, 5, 7)
+  texts = List.filled_by(count, n => "# a\n".repeat(anchors_for_all_cores / 2) + "only{n}")
+  index = index_of(texts, per_shelf: 1)
+  var found = index.search(Query { words: ["a"], limit: no_limit, wants_text: true })
+  var shelves = List<Size>()
+  found.each_shortest_first((hit, _) => if hit.word_count == 2 { shelves.push(hit.batch) })
+  expect shelves == List<Size>.filled_by(count, n => n)
+}
+
+test "a shelf with several word tables is searched in all of them" {
+  set_time_limit(120s)
+  long = "# First\nsalt\n" + "x\n\n".repeat(word_list.piece_span) + "ice\n# Last\nsalt ice"
+  index = index_of([long])
+  expect index.shelves[0].tables.size == 2
+
+  var found = index.search(Query { words: ["salt", "ice"], limit: no_limit, wants_text: false })
+  var out = ""
+  found.each_shortest_first((_, summary) => out.add(summary.utf8_lossy()))
+  last_line = 2 * word_list.piece_span + 5
+  expect out
+    == "./0.md:{last_line - 1}-{last_line} (3 words) Last\n"
+      + "./0.md:1-{last_line - 2} ({word_list.piece_span + 3} words) First\n"
+}
+
+test "a byte-order mark is only dropped at the start of a result's text" {
+  text = "top\n" + "# a\n".repeat(sections_per_page - 1) + "\u{feff}last\n===="
+  expect index_of([text]).printed(["top", "last"]).ends_with("# a\n\u{feff}last\n====\n\n")
+}
+
 fn print_saved(edit out: List<u8>, words: [Text], limit: Int) {
   open_index().print_to(edit out, words, limit)
 }

@@ -13,7 +13,12 @@ with Fs, Disk, FileInfo, FileControl = FakeDisk.new()
 // Compares every `step`th word's list with one that's made a word at a time. Returns how many
 // tables it took.
 fn check_lists(texts: [Text], step: Size = 1) -> Size {
-  var plain = Map<List<u8>, List<Size>>(), tables = List<WordTable>(), writer = Writer(), offset = 0
+  var writer = Writer()
+  check_lists_from(edit writer, texts, step)
+}
+
+fn check_lists_from(edit writer: Writer, texts: [Text], step: Size = 1) -> Size {
+  var plain = Map<List<u8>, List<Size>>(), tables = List<WordTable>(), offset = 0
   file_changes.save_by_writer("index", (edit file) => {
     with Output = blocks.start(edit file) {
       for text in texts {
@@ -67,4 +72,10 @@ test "a table ends when its paragraphs run out, in a document or between two" {
 test "a table ends when its words run out, even within a paragraph" {
   text = List.filled_by(vocabulary.id_count, n => "a w{n}").join(" ")
   expect check_lists([text + "\n\na w0"], step: 97) == 2
+}
+
+test "a writer starts afresh after a shelf of several tables" {
+  var writer = Writer()
+  expect check_lists_from(edit writer, ["#\n".repeat(piece_span) + "a b"]) == 2
+  expect check_lists_from(edit writer, ["b\n\nc"]) == 1
 }

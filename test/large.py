@@ -106,6 +106,15 @@ ran = subprocess.run([os.environ["PROGRAM"], *arguments], capture_output=True, t
 assert (ran.returncode, ran.stderr) == (2, "tightest: the index is damaged, so make it again\n")
 assert "\n".join(right).startswith(ran.stdout), "damaged text was printed"
 
+# One document has more words in its paragraphs than a word table has room for.
+paragraph = " ".join(VOCABULARY[:1000])
+with open("dense.md", "w") as file:
+    file.writelines(f"# Part {number}\n{paragraph}\n" for number in range(2100))
+run("index", "--out", "dense", "dense.md")
+assert run("search", "dense", VOCABULARY[0], VOCABULARY[999]) == [
+    f"dense.md:{2 * number + 1}-{2 * number + 2} (1002 words) Part {number}" for number in range(2100)
+]
+
 # Other cores come to a bad document first, but the earliest is the one that's reported.
 for number in range(5, BIDS):
     with open(f"bids/{number:02}.md", "ab") as file:
