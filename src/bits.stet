@@ -43,11 +43,7 @@ pub inline fn Bits.add_one(edit self) {
     one_more_bit(old @words, @words, old @size, position)
   }
 
-  proof set_bit_if(@words[@size / 64], @size % 64, true)
   @words[@size / 64] |= u64(1) << (@size % 64)
-  prove every position: Int {
-    has_one(@words, position) == (has_one(old @words, position) or position == @size)
-  }
 
   @size += 1
   make_room(edit @words, @size)
@@ -171,7 +167,6 @@ pub inline fn ones_before_words(words: [u64]) -> List<Size> {
   proof run_has_words(words)
   for number, word in words {
     invariant counts.size == words.size and total == ones_before(run_of(words), 64 * number)
-    invariant every done in 0..number { counts[done] == ones_before(run_of(words), 64 * done) }
 
     proof {
       count_is_low_ones(word)
@@ -205,14 +200,7 @@ inline fn running_counts(word: u64) -> u64 {
   pairs = word -% ((word >> 1) & 0x5555_5555_5555_5555)
   fours = (pairs & 0x3333_3333_3333_3333) +% ((pairs >> 2) & 0x3333_3333_3333_3333)
   counts = (fours +% (fours >> 4)) & 0x0f0f_0f0f_0f0f_0f0f
-  prove every k in 0..8 { byte_of(counts, k) == byte_of(word, k).count_ones() } by bits
-  prove every k in 0..8 {
-    low_ones(word, 8 * k + 8) == low_ones(word, 8 * k) + byte_of(counts, k)
-  } by {
-    byte_adds_its_ones(word, 8 * k)
-  }
 
-  proof product_adds_bytes(counts)
   counts *% each_byte
 }
 

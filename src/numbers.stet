@@ -106,8 +106,6 @@ pub simd fn put(edit out: List<u8>, values: [Size]) {
   } by {
     prove header.is_prefix_of(whole)
     prove width_at(whole, (old out).size) == width
-    prove numbers_end(whole, (old out).size) == out.size
-    prove whole[start..out.size] == out[start..]
   }
 }
 
@@ -122,12 +120,10 @@ inline fn pack(edit packed: [u8], values: [Size], width: Width) {
     spec before = packed
     packed.store_le64(at * width, u64(value))
     prove every done in 0..at { value_at(packed, done * width, width) == values[done] } by {
-      prove done * width + width <= at * width
       later_bytes_change_no_value(before, packed, done * width, width)
     }
 
     proof small_value_fits(u64(value), width)
-    prove value_at(packed, at * width, width) == value
   }
 }
 
@@ -166,8 +162,6 @@ pub fn put_size(edit out: List<u8>, size: Size) {
     if out.is_prefix_of(whole) {
       size_at(whole, (old out).size) == size and size_end(whole, (old out).size) == out.size
     }
-  } by {
-    leb128.reads_back(whole[(old out).size..], u64(size))
   }
 
   leb128.put(edit out, u64(size))
@@ -197,14 +191,7 @@ pub fn put_words(edit out: List<u8>, words: [u64]) {
   }
 
   put_size(edit out, 8 * words.size)
-  spec header = out
   out.put_le64s(words, word => word)
-  proof bits.stored_words_are_run(out[header.size..], words)
-  prove every whole: List<u8> {
-    if out.is_prefix_of(whole) {
-      header.is_prefix_of(whole) and whole[header.size..out.size] == run_of(words)
-    }
-  }
 }
 
 pub inline fn read_bytes(bytes: [u8], edit at: Int) -> [u8] {

@@ -181,10 +181,6 @@ pub inline fn Outline.section_of(self, paragraph: Size) -> Section {
     @has_section(result) and result.first == @owner_of(paragraph)
   }
 
-  proof if paragraph < @paragraph_count {
-    bits.ones_never_fall(@headings, paragraph + 1, @paragraph_count)
-  }
-
   @parens.node(@owner(paragraph))
 }
 
@@ -202,7 +198,6 @@ pub inline fn Outline.parent(self, section: Section) -> Section? {
     }
   } by {
     sections_nest(self, section, outer)
-    if result is some(parent) { sections_nest(self, parent, outer) }
   }
 
   @parens.parent(section)

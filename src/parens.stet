@@ -47,9 +47,6 @@ fn depths_of(byte: u8) -> ByteDepths {
   for bit in 0..8 {
     invariant depth == change_after(byte, bit) and 0 <= fall <= bit
     invariant every k in 0..bit + 1 { change_after(byte, k) >= -fall }
-    invariant every at in 0..fall {
-      1 <= steps_to_fall[at] <= 8 and first_falls(byte, at + 1, steps_to_fall[at])
-    }
 
     depth += if ((byte >> bit) & 1) == 1 { 1 } else { -1 }
     if -depth > fall {
@@ -119,17 +116,13 @@ pub fn put(edit out: List<u8>, nesting: Bits) {
 
     (change, least_change) = changes_in(block)
     proof block_goes_forward(run, number)
-    prove is_lowest_depth(run, number, depth + least_change)
     lowest[width + number] = Size.of(depth + least_change) else fail Unbalanced {}
     depth += change
     block_depths.push(depth)
   }
 
   if depth != 64 * blocks.size - nesting.size { fail Unbalanced {} }
-  spec leaves = lowest
   for node in reverse 1..width {
-    invariant lowest.size == 2 * width
-      and every leaf in width..2 * width { lowest[leaf] == leaves[leaf] }
     invariant every done in max(node, 1)..width {
       lowest[done] == min(lowest[2 * done], lowest[2 * done + 1])
     }
@@ -137,9 +130,7 @@ pub fn put(edit out: List<u8>, nesting: Bits) {
     lowest[node] = min(lowest[2 * node], lowest[2 * node + 1])
   }
 
-  prove are_lowest_depths(run, lowest)
   proof blocks_stay_above(run, lowest, 0, blocks.size, -1)
-  prove Parts { blocks: run, block_depths, lowest }.are_of(nesting)
   put_parts(edit out, blocks, block_depths, lowest)
 }
 
@@ -360,7 +351,6 @@ pub inline fn Parens.node(self, number: Size) -> Node {
     bits.word_adds_its_ones(@blocks, block)
     if @is_well_formed() and number < @node_count() {
       prove ones_before(@blocks, open) == number and ones_before(@blocks, open + 1) == number + 1
-      if open >= size_of(@blocks) { bits.ones_never_fall(@blocks, size_of(@blocks), open) }
     }
   }
 
@@ -408,13 +398,9 @@ inline fn Parens.next_fall(self, start: Size, goal: Size) -> Size {
 
   spec last = @blocks.size / 8 - 1
   spec width = @lowest.size / 2
-  prove if is_valid {
-    every position in start..start / 64 * 64 + 65 { depth_at(@blocks, position) > goal }
-  }
 
   prove if is_valid { start / 64 < last and @lowest.values()[width + last] <= goal }
   block = @nearest_block(start / 64, :after, goal)
-  prove if is_valid { start / 64 < block <= last }
   prove if is_valid {
     every position in start..64 * block + 1 { depth_at(@blocks, position) > goal }
   } by {
@@ -504,18 +490,12 @@ fn Parens.nearest_block(self, block: Size, side: Side, goal: Int) -> Size {
         and are_above(lowest, goal, start, past_leaves(width, node, side), side)
     }
 
-    proof if is_valid {
-      prove node > 1
-      children_share_leaves(lowest, node / 2)
-    }
+    proof if is_valid { children_share_leaves(lowest, node / 2) }
 
     node /= 2
   }
 
-  proof if is_valid {
-    prove node > 1
-    children_share_leaves(lowest, node / 2)
-  }
+  proof if is_valid { children_share_leaves(lowest, node / 2) }
 
   node ^= 1
   while node < width {

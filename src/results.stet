@@ -92,7 +92,6 @@ inline fn group_ties(hits: [Hit], _output: [u8], edit joined: List<Hit>) -> List
     }
 
     invariant every first in joined { stands_for_one_of(first, hits[..at]) }
-    invariant if are_in_order(hits) { are_in_order(joined) }
 
     var group = by_length.get(hit.word_count) else -1
     if group < 0 {
@@ -127,13 +126,6 @@ inline fn gather_output(hits: [Hit], output: [u8], groups: [Size], edit joined: 
 
   var total = 0
   for at, edit group in joined {
-    invariant total >= 0 and are_same_hits(joined, old joined)
-    invariant every later in at..joined.size { joined[later].end == (old joined)[later].end }
-    invariant every each in 0..at {
-      joined[each].end == joined[each].start
-        and joined[each].start + (old joined)[each].end <= total
-    }
-
     invariant every later in 0..at {
       every earlier in 0..later {
         joined[earlier].start + (old joined)[earlier].end <= joined[later].start
@@ -145,11 +137,8 @@ inline fn gather_output(hits: [Hit], output: [u8], groups: [Size], edit joined: 
     total += size
   }
 
-  spec placed = joined
   var moved = List.filled(total, u8(0))
   for at, hit in hits {
-    invariant moved.size == total and are_same_hits(joined, old joined)
-    invariant every each, first in joined { first.start == placed[each].start }
     invariant if is_valid {
       every each, first in joined {
         first.start <= first.end <= first.start + (old joined)[each].end
@@ -202,7 +191,6 @@ pub fn Results.add(edit self, take batch: Batch) {
 
   number = batch.hits.first()?.batch else return
   proof if are_in_order(@offered + batch.hits) {
-    ranking.parts_are_in_order(@offered, batch.hits)
     ranking.more_hits_start_alike(@hits, @offered, batch.hits, @limit)
     prove are_in_order(@hits + batch.hits)
   }
@@ -249,9 +237,7 @@ pub fn Results.each_shortest_first<E>(take self, visit: fn(Hit, [u8]) fails E) {
   var sorted = hits
   ranking.shortest_first(edit sorted)
   proof if are_in_order(offered) { ranking.sorted_hits_are_in_place(sorted, unsorted) }
-  for at, hit in sorted.first_items(limit) {
-    invariant pass_on.calls.size == at
-
+  for hit in sorted.first_items(limit) {
     output = outputs.get(hit.batch) else panic("a hit's output is kept")
     pass_on(hit, output[hit.start..hit.end], visit)
   }

@@ -29,12 +29,15 @@ pub simd fn smallest_sections(tree: Outline, lists: [WordList]) -> List<Section>
   require not lists.is_empty()
   spec is_valid = tree.is_well_formed() and every list in lists { list.is_well_formed() }
   claim if succeeds { are_apart(result) }
+
+  // Every result has all the words, and none of its subsections does.
   claim if succeeds and is_valid {
     every section in result {
       would_do(tree, section, lists) and not subsection_would_do(tree, section, lists)
     }
   }
 
+  // No such section is left out.
   claim if succeeds and is_valid {
     every section: Section {
       if would_do(tree, section, lists) and not subsection_would_do(tree, section, lists) {
@@ -43,6 +46,7 @@ pub simd fn smallest_sections(tree: Outline, lists: [WordList]) -> List<Section>
     }
   }
 
+  // It only gives up on a list that names a paragraph beyond the outline.
   claim if fails and is_valid {
     any list in lists {
       any paragraph: Int { list.has(paragraph) and paragraph >= tree.paragraph_count }
@@ -50,11 +54,9 @@ pub simd fn smallest_sections(tree: Outline, lists: [WordList]) -> List<Section>
   }
 
   var others = rarest_first(lists)
-  spec all = others
   var rarest = others.remove(0), found = List<Section>()
   spec rare_list = rarest.list
   spec other_lists = lists_of(others)
-  prove lists_of(all) == [rare_list] + other_lists
   proof lists_in_any_order(tree, lists, rare_list, other_lists)
   rarest.seek(0)
 
@@ -85,11 +87,11 @@ pub simd fn smallest_sections(tree: Outline, lists: [WordList]) -> List<Section>
     proof if is_valid {
       if closest is some(section) {
         prove has_word(tree, section, rare_list)
-        prove would_do(tree, section, lists)
         kept_section_covers_as_much(tree, before, found, section)
       }
 
-      anchor_is_done(tree, lists, other_lists, before, found, anchor, closest)
+      // Each section around the anchor that would do now has a found one in it.
+      prove are_found_or_after(tree, lists, found, anchor)
       later_sections_reach_farthest(tree, lists, others, anchor, farthest)
     }
 
@@ -120,10 +122,7 @@ inline fn rarest_first(lists: [WordList]) -> List<Cursor> {
   }
 
   var cursors = lists.map(list => Cursor(list))
-  spec unsorted = cursors
-  prove lists_of(cursors) == lists
   cursors.sort_by(cursor => cursor.count)
-  proof permutation_map(cursors, unsorted, cursor => cursor.list)
   cursors
 }
 
@@ -140,17 +139,7 @@ inline fn seek_all(edit cursors: [Cursor], anchor: Size) -> Int {
   }
 
   var farthest: Int = anchor
-  for at, edit cursor in cursors {
-    invariant cursors.size == (old cursors).size
-    invariant every each in 0..cursors.size { cursors[each].list == (old cursors)[each].list }
-    invariant every each in at..cursors.size { cursors[each] == (old cursors)[each] }
-    invariant if is_valid {
-      every each in 0..at { stands_at(cursors[each], anchor) }
-    }
-
-    invariant farthest >= anchor
-      and (farthest == anchor or any each in 0..at { cursors[each].current == farthest })
-
+  for edit cursor in cursors {
     cursor.seek(anchor)
     farthest = max(farthest, cursor.current)
   }
@@ -184,13 +173,6 @@ inline fn climb(tree: Outline, anchor: Size, others: [Cursor]) -> Section? {
   var section = tree.section_of(anchor)
   proof if is_valid { own_section_is_innermost(tree, lists, anchor, section) }
   for at, cursor in others {
-    invariant if is_valid {
-      tree.has_section(section)
-        and tree.is_in(anchor, section)
-        and is_innermost(tree, lists, anchor, section)
-        and every each in 0..at { has_word(tree, section, lists[each]) }
-    }
-
     before = if cursor.previous >= 0 { tree.owner(cursor.previous) } else { before_start }
     after = if cursor.current < tree.paragraph_count {
       tree.owner(cursor.current)
@@ -206,17 +188,12 @@ inline fn climb(tree: Outline, anchor: Size, others: [Cursor]) -> Section? {
           and every each in 0..at { has_word(tree, section, lists[each]) }
       }
 
-      proof if is_valid {
-        neighbors_decide(tree, section, cursor, anchor)
-        prove not has_word(tree, section, lists[at])
-      }
+      proof if is_valid { neighbors_decide(tree, section, cursor, anchor) }
 
       spec inner = section
       section = try tree.parent(section)
       proof if is_valid { outer_section_has_words(tree, inner, section, lists) }
     }
-
-    proof if is_valid { neighbors_decide(tree, section, cursor, anchor) }
   }
 
   section

@@ -44,10 +44,6 @@ pub inline fn Shortlist.admit(edit self, class: u8) -> Bool {
       @counts[each_class] == @offered.count(each => each == each_class)
     }
 
-    invariant @total == @offered.count(each => each <= @last_class)
-    invariant @last_class == 255 or @total >= @limit
-
-    prove @total == @offered.count(each => each < @last_class) + @counts[@last_class]
     @total -= @counts[@last_class]
     @last_class -= 1
   }

@@ -85,12 +85,6 @@ pub proof fn keys_match_just_if_words_do(low: u64, high: u64, other_low: u64, ot
 
   key_has_digits(low, high)
   key_has_digits(other_low, other_high)
-  if is_short(other_low, other_high) and short_key(low, high) == short_key(other_low, other_high) {
-    digits_decide(low, high, other_low, other_high, 0, 8)
-    digits_decide(low, high, other_low, other_high, 2, 10)
-    digits_decide(low, high, other_low, other_high, 4, 9)
-    digits_decide(low, high, other_low, other_high, 6, 11)
-  }
 
   lanes_decide(short_key(low, high), short_key(other_low, other_high))
 }

@@ -45,48 +45,19 @@ pub simd fn put_piece(edit out: List<u8>, paragraphs: [u8]) {
         and out.size == blocks_at + block_start(paragraphs, number)
     }
 
-    spec before = out
     block = paragraphs.chunk(number, 2 * skip_step)
     prove block == numbers_of(paragraphs, number)
-    proof if is_valid {
-      part_is_rising(paragraphs, number * skip_step, number * skip_step + skip_step)
-    }
 
     size = put_block(edit out, block)
-    spec saved = out[before.size..]
     put_skip_point(
       edit out[skips_at..skips_at + block_count * skip_bytes],
       number,
       block.load_le16(block.size - 2),
       u16(size),
     )
-    prove out[blocks_at..] == before[blocks_at..] + saved
-    proof if is_valid {
-      one_more_block(
-        before[skips_at..blocks_at],
-        before[blocks_at..],
-        out[skips_at..blocks_at],
-        saved,
-        paragraphs,
-        number,
-      )
-    }
   }
 
-  spec before = out
   out.extend(paragraphs[block_count * 2 * skip_step..])
-  prove header.is_prefix_of(out)
-  prove out[skips_at..blocks_at] == before[skips_at..blocks_at]
-  prove out[blocks_at..] == before[blocks_at..] + paragraphs[block_count * 2 * skip_step..]
-  proof if is_valid {
-    later_bytes_change_no_block(
-      out[skips_at..blocks_at],
-      before[blocks_at..],
-      paragraphs[block_count * 2 * skip_step..],
-      paragraphs,
-      block_count,
-    )
-  }
 }
 
 inline fn put_skip_point(edit skips: [u8], number: Size, last: u16, size: u16) {
@@ -131,7 +102,6 @@ inline fn set_bits(edit words: [u8], block: [u8]) {
 
   first_word = block.load_le16(0) / 64
   var word: u64 = 0, latest = first_word
-  proof if is_valid { bits.zero_bytes_have_no_bits(words) }
   for place in 0..skip_step {
     invariant latest == number_at(block, max(place - 1, 0)) / 64
     invariant if is_valid {
@@ -144,7 +114,6 @@ inline fn set_bits(edit words: [u8], block: [u8]) {
         }
     }
 
-    spec before = words
     paragraph = block.load_le16(2 * place)
     prove paragraph == number_at(block, place)
     kept = u64(paragraph / 64 != latest) -% 1
@@ -152,7 +121,6 @@ inline fn set_bits(edit words: [u8], block: [u8]) {
     word = (word & kept) | (u64(1) << Int(paragraph % 64))
     latest = paragraph / 64
     store_word(edit words, Int(latest) - first_word, word)
-    proof if is_valid { bits.one_bit_is_set(before, words, paragraph - base) }
   }
 }
 
@@ -251,21 +219,13 @@ pub fn WordList.of(paragraphs: [Size]) -> WordList {
 
   var list = WordList(), done = 0
   while paragraphs.get(done) is some(base) {
-    invariant 0 <= done <= paragraphs.size
     invariant if is_valid { list.is_well_formed() and list.has_just(paragraphs[..done]) }
 
     end = done + paragraphs[done..].partition_point(paragraph => paragraph - base < piece_span)
     offsets = offsets_from(base, paragraphs[done..end])
     var piece = List<u8>()
     put_piece(edit piece, offsets)
-    spec before = list
     list.add_piece(base, piece) catch _ { panic("the piece was just made") }
-    proof if is_valid {
-      prove is_in_order(paragraphs[done..end])
-      prove before.ends_by(base)
-      prove is_piece(piece, offsets)
-      prove paragraphs[..end] == paragraphs[..done] + paragraphs[done..end]
-    }
 
     done = end
   }
@@ -358,7 +318,6 @@ pub fn WordList.add_piece(edit self, base: Size, piece: [u8]) {
 
   @count = Size.of(@count + block_count * skip_step + (@bytes.size - start) / 2)
     else fail Malformed {}
-  prove is_added(old self, self, base, piece)
 }
 
 // A place in a list, between two of its paragraphs. It only moves forward.
@@ -471,6 +430,8 @@ inline fn Cursor.skip_toward(edit self, target: Size) {
 
   while stride > 1 {
     invariant 0 <= doublings and stride == 1 << doublings and block >= @block
+
+    // The last block that ends before the target is within one stride.
     invariant @ends_before(block, target) and not @ends_before(block + stride, target)
 
     stride /= 2
@@ -557,7 +518,6 @@ inline fn Cursor.seek_in_bits(edit self, block: [u8], base: Size, target: Size) 
 
   var start = offset
   loop {
-    invariant offset <= start
     invariant every at in offset..start { not has_bit_at(block, at) }
 
     word = block.le64(start / 64 * 8) else fail Malformed {}

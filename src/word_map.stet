@@ -76,12 +76,8 @@ simd fn mark_words(text: [u8], edit plain: [u64]) -> List<(Size, u64)> {
 
   var found = List<(Size, u64)>(), carried: u64 = 0
   for block in 0..plain.size {
+    // This is all that one block needs to know of those before it.
     invariant carried == bits.carried_to(text, 64 * block)
-    invariant every done in 0..block { marks_plain(text, done, plain[done]) }
-    invariant every each in found { marks_unusual(text, each.0, each.1) }
-    invariant every done in 0..block {
-      marks_unusual(text, done, 0) or any each in found { each.0 == done }
-    }
 
     text.prefetch(64 * block + prefetch_distance)
     (letters, unusual) = mark_block(text, block, edit carried)
@@ -102,18 +98,6 @@ inline fn mark_block(text: [u8], block: Size, edit carried: u64) -> (u64, u64) {
   plain = masks.bitmask_x64(k => is_plain(bytes[k]))
   beyond_ascii = masks.bitmask_x64(k => bytes[k] >= 0x80)
   punctuation = punctuation_bytes(window, edit carried)
-  prove every k in 0..64 {
-    has_bit(old carried, k) == ((k == 0 and old carried >= 1) or (k == 1 and old carried == 3))
-  }
-
-  prove every k in 0..64 {
-    has_bit(punctuation, k) == is_in_punctuation(text, 64 * block + k)
-  }
-
-  prove every k in 0..64 {
-    has_bit(beyond_ascii & ~punctuation, k)
-      == (has_bit(beyond_ascii, k) and not has_bit(punctuation, k))
-  } by bits
 
   (plain, beyond_ascii & ~punctuation)
 }

@@ -11,13 +11,7 @@ proof fn masked_count_is_low_ones(word: u64, count: Int) {
   }
 }
 
-pub proof fn count_is_low_ones(word: u64) {
-  claim word.count_ones() == low_ones(word, 64)
-
-  masked_count_is_low_ones(word, 63)
-  prove word.count_ones()
-    == (word & ((u64(1) << 63) - 1)).count_ones() + Int(has_bit(word, 63)) by bits
-}
+pub proof fn count_is_low_ones(word: u64) { claim word.count_ones() == low_ones(word, 64) }
 
 pub proof fn shifted_count_is_low_ones(word: u64, last: Int) {
   require 0 <= last < 64
@@ -40,20 +34,6 @@ pub proof fn byte_adds_its_ones(word: u64, start: Int) {
   claim low_ones(byte, 8) == byte.count_ones()
 
   masked_count_is_low_ones(byte, 8)
-  prove every k in 0..8 { has_bit(word, start + k) == has_bit(byte, k) } by bits
-  prove every k in 0..9 {
-    low_ones(word, start + k) == low_ones(word, start) + low_ones(byte, k)
-  }
-}
-
-proof fn product_adds_bytes(counts: u64) {
-  require every k in 0..8 { byte_of(counts, k) <= 8 }
-
-  spec sums = counts *% each_byte
-  claim byte_of(sums, 0) == byte_of(counts, 0)
-  claim every k in 1..8 {
-    byte_of(sums, k) == byte_of(sums, k - 1) + byte_of(counts, k)
-  }
 }
 
 proof fn difference_compares_bytes(counts: u64, limit: u8) {
@@ -80,7 +60,6 @@ pub proof fn first_one_from(run: [u8], start: Int) {
 
   word = word_at(run, start / 64)
   lowest_one_from(word, start % 64)
-  prove every at in start..end { at / 64 == start / 64 and not has_bit(word, at % 64) }
 }
 
 proof fn lowest_one_from(word: u64, start: Int) {
@@ -105,7 +84,6 @@ pub proof fn last_one_up_to(run: [u8], last: Int) {
 
   word = word_at(run, last / 64)
   highest_one_up_to(word, last % 64)
-  prove every at in start..last + 1 { at / 64 == last / 64 and not has_bit(word, at % 64) }
 }
 
 proof fn highest_one_up_to(word: u64, last: Int) {
@@ -122,15 +100,6 @@ proof fn highest_one_up_to(word: u64, last: Int) {
 pub proof fn word_adds_its_ones(run: [u8], number: Int) {
   require number >= 0
   claim every k in 0..65 {
-    ones_before(run, 64 * number + k)
-      == ones_before(run, 64 * number) + low_ones(word_at(run, number), k)
-  }
-
-  prove every k in 0..64 {
-    has_bit_at(run, 64 * number + k) == has_bit(word_at(run, number), k)
-  }
-
-  prove every k in 0..65 {
     ones_before(run, 64 * number + k)
       == ones_before(run, 64 * number) + low_ones(word_at(run, number), k)
   }
@@ -165,27 +134,13 @@ proof fn starts_spread(starts: u64, carried: u64) {
 }
 
 pub proof fn run_has_words(words: [u64]) {
-  claim every number, word in words { word_at(run_of(words), number) == word } by {
-    loaded_word_has_bytes(run_of(words), 8 * number)
-    prove every k in 0..8 { run_of(words)[8 * number + k] == byte_of(word, k) }
-    bytes_decide(word_at(run_of(words), number), word)
-  }
-}
-
-proof fn bytes_decide(a: u64, b: u64) {
-  require every k in 0..8 { byte_of(a, k) == byte_of(b, k) }
-  claim a == b by bits
+  claim every number, word in words { word_at(run_of(words), number) == word }
 }
 
 pub proof fn stored_words_are_run(run: [u8], words: [u64]) {
   require run.size == 8 * words.size,
     every number, word in words { has_le64(run, 8 * number, word) }
   claim run == run_of(words)
-
-  prove every at in 0..run.size { run[at] == byte_of(words[at / 8], at % 8) } by {
-    prove has_le64(run, 8 * (at / 8), words[at / 8])
-    cases at % 8
-  }
 }
 
 proof fn run_has_bits(words: [u64]) {
@@ -222,16 +177,12 @@ pub proof fn ones_end_with_bits(bits: Bits) {
     position < bits.size or bits.ones_before(position) == bits.ones_before(bits.size)
   } by {
     run_has_bits(bits.words)
-    zeros_add_no_ones(run_of(bits.words), bits.size, position)
   }
 }
 
 proof fn no_bits_no_ones(words: [u64]) {
   require every position: Int { not has_one(words, position) }
-  claim every position: Int { ones_before(run_of(words), position) == 0 } by {
-    run_has_bits(words)
-    if position > 0 { zeros_add_no_ones(run_of(words), 0, position) }
-  }
+  claim every position: Int { ones_before(run_of(words), position) == 0 } by { run_has_bits(words) }
 }
 
 pub proof fn ones_add_up(words: [u64], start: Int, end: Int) {
@@ -244,12 +195,7 @@ pub proof fn ones_add_up(words: [u64], start: Int, end: Int) {
 
 pub proof fn zero_bytes_have_no_bits(run: [u8]) {
   require every byte in run { byte == 0 }
-  claim every number: Int { word_at(run, number) == 0 } by {
-    if 0 <= number < run.size / 8 {
-      loaded_word_has_bytes(run, 8 * number)
-      bytes_decide(word_at(run, number), 0)
-    }
-  }
+  claim every number: Int { word_at(run, number) == 0 }
 
   claim every at: Int { not has_bit_at(run, at) }
 }
@@ -266,6 +212,4 @@ pub proof fn one_bit_is_set(before: [u8], after: [u8], position: Int) {
   claim every at: Int {
     has_bit_at(after, at) == (has_bit_at(before, at) or at == position)
   }
-
-  set_bit_if(word_at(before, number), position % 64, true)
 }

@@ -5,16 +5,12 @@ pub proof fn owners_never_fall(tree: Outline) {
     every earlier: Size {
       if earlier <= later { tree.owner_of(earlier) <= tree.owner_of(later) }
     }
-  } by {
-    bits.ones_never_fall(tree.headings, earlier + 1, later + 1)
   }
 }
 
 pub proof fn owner_is_no_later(tree: Outline, earlier: Int, later: Int) {
   require 0 <= earlier <= later
   claim tree.owner_of(earlier) <= tree.owner_of(later)
-
-  bits.ones_never_fall(tree.headings, earlier + 1, later + 1)
 }
 
 // Two sections are the same, or one is inside the other, or they don't overlap.
@@ -66,5 +62,4 @@ proof fn saved_outline_is_right(
   }
 
   prove ones_before(tree.headings, 1) >= 1
-  prove has_bit_at(tree.headings, 0) and has_bit_at(tree.headings, owners.size)
 }

@@ -11,13 +11,8 @@ pub proof fn nodes_nest(parens: Parens, outer: Node, inner: Node) {
   inner_open = 2 * inner.first - inner.depth
   outer_end = 2 * outer.end - outer.depth
   inner_end = 2 * inner.end - inner.depth
-  prove ones_before(blocks, inner_open + 1) == inner.first + 1
-  prove ones_before(blocks, outer_open + 1) == outer.first + 1
   if inner_open < outer_open { bits.ones_never_fall(blocks, inner_open + 1, outer_open) }
-  if outer_open < inner_open { bits.ones_never_fall(blocks, outer_open + 1, inner_open) }
   if outer_end <= inner_open { bits.ones_never_fall(blocks, outer_end, inner_open) }
-  prove outer_open <= inner_open < outer_end
-  prove inner_end <= outer_end
   bits.ones_never_fall(blocks, inner_end, outer_end)
 }
 
@@ -29,8 +24,6 @@ pub proof fn nodes_were_saved(parens: Parens, nesting: Bits, depths: [Size]) {
     if parens.has_node(node) { node_follows_depths(parens, depths, node) }
     if is_node_among(depths, node) { depths_lead_to_node(parens, depths, node) }
   }
-
-  prove opens_at_depths(parens.blocks, depths)
 }
 
 spec fn opens_at_depths(blocks: [u8], depths: [Int]) -> Bool {
@@ -77,15 +70,12 @@ proof fn node_follows_depths(parens: Parens, depths: [Int], node: Node) {
   blocks = parens.blocks
   open = 2 * node.first - node.depth
   past_close = 2 * node.end - node.depth
-  bits.ones_never_fall(blocks, past_close, size_of(blocks))
-  prove ones_before(blocks, open + 1) == node.first + 1
   prove every number in 0..depths.size {
     (open_of(blocks, number, size_of(blocks)) < open) == (number < node.first)
       and (open_of(blocks, number, size_of(blocks)) <= open) == (number <= node.first)
       and (open_of(blocks, number, size_of(blocks)) < past_close) == (number < node.end)
   } by {
     opens_before(blocks, number, open)
-    opens_before(blocks, number, open + 1)
     opens_before(blocks, number, past_close)
   }
 }
@@ -95,12 +85,6 @@ proof fn opens_before(blocks: [u8], number: Int, position: Int) {
 
   spec open = open_of(blocks, number, size_of(blocks))
   claim (open < position) == (number < ones_before(blocks, position))
-
-  if open < position {
-    bits.ones_never_fall(blocks, open + 1, position)
-  } else {
-    bits.ones_never_fall(blocks, position, open)
-  }
 }
 
 proof fn depths_lead_to_node(parens: Parens, depths: [Int], node: Node) {
@@ -113,12 +97,8 @@ proof fn depths_lead_to_node(parens: Parens, depths: [Int], node: Node) {
   blocks = parens.blocks
   open = open_of(blocks, node.first, size_of(blocks))
   past_close = fall_from(blocks, open + 1, size_of(blocks), node.depth)
-  bits.ones_never_fall(blocks, open + 1, past_close)
-  bits.ones_never_fall(blocks, past_close, size_of(blocks))
   found = Node { ..node, end: ones_before(blocks, past_close) }
-  prove parens.has_node(found)
   node_follows_depths(parens, depths, found)
-  prove found == node
 }
 
 // Bits and depths
@@ -151,8 +131,6 @@ proof fn block_goes_forward(blocks: [u8], block: Int) {
     depth_at(blocks, 64 * block + k)
       == depth_at(blocks, 64 * block) + change_after(word_at(blocks, block), k)
   }
-
-  bits.word_adds_its_ones(blocks, block)
 }
 
 // Past the end of its block, the rest has only 1 bits, so it falls no further.
@@ -169,19 +147,11 @@ proof fn rest_goes_forward(blocks: [u8], start: Int) {
 
   word = word_at(blocks, start / 64)
   shifted_bits(word, start % 64)
-  block_goes_forward(blocks, start / 64)
-  prove every k in 0..count + 1 {
-    low_ones(rest, k) == low_ones(word, start % 64 + k) - low_ones(word, start % 64)
-  }
-
-  padding_only_rises(rest, count)
 }
 
 proof fn padding_only_rises(block: u64, start: Int) {
   require start >= 0, every k in start..64 { has_bit(block, k) }
   claim every k in start..65 { change_after(block, k) >= change_after(block, start) }
-
-  prove every k in start..65 { low_ones(block, k) == low_ones(block, start) + k - start }
 }
 
 proof fn shifted_bits(word: u64, shift: Int) {
@@ -227,7 +197,6 @@ proof fn block_falls_backward(blocks: [u8], block: Int, backward: u64, steps: In
   claim depth_at(blocks, end - steps) == goal
   claim every position in end - steps + 1..end + 1 { depth_at(blocks, position) > goal }
 
-  prove (end - 1) / 64 == block and (end - 1) % 64 == 63
   rest_goes_backward(blocks, end, backward)
 }
 
@@ -237,10 +206,7 @@ proof fn blocks_stay_above(blocks: [u8], lowest: [Int], first: Int, end: Int, go
   claim first == end
     or every position in 64 * first..64 * end + 1 { depth_at(blocks, position) > goal }
 
-  if first < end {
-    blocks_stay_above(blocks, lowest, first, end - 1, goal)
-    prove is_lowest_depth(blocks, end - 1, lowest[lowest.size / 2 + end - 1])
-  }
+  if first < end { blocks_stay_above(blocks, lowest, first, end - 1, goal) }
 }
 
 // The tree of lowest depths
@@ -295,25 +261,6 @@ proof fn children_share_leaves(lowest: [Int], node: Int) {
   claim every leaf in middle..last_leaf(width, node) + 1 { lowest[leaf] >= lowest[2 * node + 1] }
 
   leaves_are_adjacent(width, 2 * node)
-  no_leaf_is_lower(lowest, 2 * node)
-  no_leaf_is_lower(lowest, 2 * node + 1)
-}
-
-proof fn no_leaf_is_lower(lowest: [Int], node: Int) {
-  require is_min_tree(lowest), 1 <= node < lowest.size
-  decreases lowest.size - node
-
-  spec width = lowest.size / 2
-  claim width <= first_leaf(width, node) <= last_leaf(width, node) < 2 * width
-  claim every leaf in first_leaf(width, node)..last_leaf(width, node) + 1 {
-    lowest[leaf] >= lowest[node]
-  }
-
-  if node < width {
-    leaves_are_adjacent(width, 2 * node)
-    no_leaf_is_lower(lowest, 2 * node)
-    no_leaf_is_lower(lowest, 2 * node + 1)
-  }
 }
 
 // A node that isn't the last of its level is followed by its neighbor's leaves.

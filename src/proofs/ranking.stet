@@ -13,7 +13,6 @@ proof fn first_hits_start_alike(all: [Hit], kept: [Hit], dropped: [Hit]) {
   prove every hit: Hit {
     min(place_among(kept, hit), kept.size) == min(place_among(all, hit), kept.size)
   } by {
-    prove place_among(all, hit) == place_among(kept, hit) + place_among(dropped, hit)
     if dropped.first_where(other => comes_before(other, hit)) is some(other) {
       prove every each in kept { comes_before(each, hit) }
     }
@@ -54,13 +53,6 @@ pub proof fn more_hits_start_alike(kept: [Hit], all: [Hit], more: [Hit], limit: 
   require starts_alike(kept, all, limit)
   claim starts_alike(kept + more, all + more, limit)
     and starts_alike(more + kept, more + all, limit)
-
-  prove every hit: Hit {
-    place_among(kept + more, hit) == place_among(kept, hit) + place_among(more, hit)
-      and place_among(all + more, hit) == place_among(all, hit) + place_among(more, hit)
-      and place_among(more + kept, hit) == place_among(kept, hit) + place_among(more, hit)
-      and place_among(more + all, hit) == place_among(all, hit) + place_among(more, hit)
-  }
 }
 
 proof fn cutoff_is_safe(earlier: [Hit], all: [Hit], kept: [Hit], too_long: Int, limit: Int) {
@@ -71,19 +63,12 @@ proof fn cutoff_is_safe(earlier: [Hit], all: [Hit], kept: [Hit], too_long: Int, 
 
   claim starts_alike(earlier + kept, earlier + all, limit)
 
-  parts_are_in_order(earlier, all)
-  prove are_in_order(short)
-  more_hits_start_alike(kept, short, earlier, limit)
-  if too_long == no_limit {
-    filter_all(all, hit => hit.word_count < too_long)
-  } else {
+  if too_long == no_limit {} else {
     prove every hit: Hit {
       min(place_among(earlier + short, hit), limit) == min(place_among(earlier + all, hit), limit)
     } by {
       long_hits_change_no_place(earlier, all, too_long, limit, hit)
     }
-
-    prove starts_alike(earlier + short, earlier + all, limit)
   }
 }
 
@@ -93,9 +78,6 @@ pub proof fn parts_are_in_order(first: [Hit], rest: [Hit]) {
   claim every a in first {
     every b in rest { is_earlier(a, b) }
   }
-
-  prove every at in 0..first.size { first[at] == (first + rest)[at] }
-  prove every at in 0..rest.size { rest[at] == (first + rest)[first.size + at] }
 }
 
 proof fn long_hits_change_no_place(
@@ -128,12 +110,6 @@ pub proof fn sorted_hits_are_in_place(sorted: [Hit], hits: [Hit]) {
   }
 
   claim every at, hit in sorted { place_among(hits, hit) == at } by { hit_is_in_place(sorted, at) }
-
-  prove every later in 0..sorted.size {
-    every earlier in 0..later {
-      is_earlier(sorted[earlier], sorted[later]) or is_earlier(sorted[later], sorted[earlier])
-    }
-  }
 }
 
 proof fn hit_is_in_place(sorted: [Hit], at: Int) {

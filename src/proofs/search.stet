@@ -103,10 +103,6 @@ proof fn neighbors_decide(tree: Outline, section: Section, cursor: Cursor, ancho
   spec has_current =
     cursor.current < tree.paragraph_count and tree.owner_of(cursor.current) < section.end
   claim has_word(tree, section, cursor.list) == (has_previous or has_current)
-
-  outline.owners_never_fall(tree)
-  if has_previous { prove tree.is_in(cursor.previous, section) }
-  if has_current { prove tree.is_in(cursor.current, section) }
 }
 
 proof fn outer_section_has_words(tree: Outline, inner: Section, outer: Section, lists: [WordList]) {
@@ -130,42 +126,7 @@ proof fn kept_section_covers_as_much(
     if is_covered(section, before) { is_covered(section, after) }
   }
 
-  if before.last() is some(last) {
-    outline.sections_nest(tree, last, kept)
-    prove every at in 0..before.size { is_within(after[at], before[at]) }
-  }
-
-  prove is_within(after[after.size - 1], kept)
-}
-
-proof fn anchor_is_done(
-  tree: Outline,
-  lists: [WordList],
-  others: [WordList],
-  before: [Section],
-  after: [Section],
-  anchor: Size,
-  closest: Section?,
-) {
-  require anchor < tree.paragraph_count, are_found_or_ahead(tree, lists, before, anchor)
-  require every list in others { lists.has(list) }
-  require every section: Section {
-    if is_covered(section, before) { is_covered(section, after) }
-  }
-
-  require if closest is some(section) {
-    is_covered(section, after) and is_innermost(tree, others, anchor, section)
-  } else {
-    every section: Section {
-      not (tree.is_in(anchor, section) and would_do(tree, section, others))
-    }
-  }
-
-  claim are_found_or_after(tree, lists, after, anchor)
-
-  prove every section: Section {
-    if would_do(tree, section, lists) { would_do(tree, section, others) }
-  }
+  if before.last() is some(last) { outline.sections_nest(tree, last, kept) }
 }
 
 proof fn later_sections_reach_farthest(
@@ -202,7 +163,6 @@ proof fn no_section_is_passed(
   claim tree.owner_of(anchor) <= tree.owner_of(next)
 
   outline.owners_never_fall(tree)
-  outline.owner_is_no_later(tree, anchor, next)
 }
 
 // A found section with a subsection that would do would overlap the one that's found in that.
@@ -217,9 +177,5 @@ proof fn covering_sections_are_smallest(tree: Outline, lists: [WordList], found:
     if would_do(tree, section, lists) and not subsection_would_do(tree, section, lists) {
       found.has(section)
     }
-  }
-
-  prove every outer in found {
-    every inner in found { not is_inside(inner, outer) }
   }
 }

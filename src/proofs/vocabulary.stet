@@ -94,25 +94,6 @@ proof fn lanes_take_a_digit(word: u64, digit: u64) {
   } by bits
 }
 
-proof fn digits_decide(
-  low: u64,
-  high: u64,
-  other_low: u64,
-  other_high: u64,
-  first: Int,
-  last: Int,
-) {
-  require 0 <= first < 8, 8 <= last < 12
-  require every at in 0..short_word_bytes {
-    0 <= word_code(low, high, at) <= 36 and 0 <= word_code(other_low, other_high, at) <= 36
-  }
-
-  require digits(low, high, first, last) == digits(other_low, other_high, first, last)
-  claim word_code(low, high, first) == word_code(other_low, other_high, first)
-  claim word_code(low, high, first + 1) == word_code(other_low, other_high, first + 1)
-  claim word_code(low, high, last) == word_code(other_low, other_high, last)
-}
-
 proof fn lanes_decide(a: u64, b: u64) {
   claim (a == b) == every k in 0..4 { lane(a, k) == lane(b, k) } by bits
 }

@@ -74,56 +74,6 @@ proof fn part_has_numbers(paragraphs: [u8], first: Int, end: Int) {
   }
 }
 
-proof fn part_is_rising(paragraphs: [u8], first: Int, end: Int) {
-  require is_rising(paragraphs), 0 <= first <= end <= paragraphs.size / 2
-  claim is_rising(paragraphs[2 * first..2 * end])
-
-  part_has_numbers(paragraphs, first, end)
-}
-
-proof fn later_bytes_change_no_block(
-  skips: [u8],
-  blocks: [u8],
-  later: [u8],
-  paragraphs: [u8],
-  count: Int,
-) {
-  require has_blocks(skips, blocks, paragraphs, count)
-  claim has_blocks(skips, blocks + later, paragraphs, count)
-
-  prove every number in 0..count { has_block(skips, blocks + later, paragraphs, number) } by {
-    start = block_start(paragraphs, number)
-    end = start + saved_size(numbers_of(paragraphs, number))
-    prove has_block(skips, blocks, paragraphs, number)
-    prove (blocks + later)[start..end] == blocks[start..end]
-  }
-}
-
-proof fn one_more_block(
-  old_skips: [u8],
-  blocks: [u8],
-  skips: [u8],
-  saved: [u8],
-  paragraphs: [u8],
-  number: Int,
-) {
-  spec block = numbers_of(paragraphs, number)
-
-  require number >= 0,
-    has_blocks(old_skips, blocks, paragraphs, number),
-    blocks.size == block_start(paragraphs, number)
-  require every place in 0..2 * number { number_at(skips, place) == number_at(old_skips, place) }
-  require number_at(skips, 2 * number) == number_at(block, skip_step - 1),
-    number_at(skips, 2 * number + 1) == saved.size
-  require saved.size == saved_size(block), is_saved_block(saved, block)
-
-  claim has_blocks(skips, blocks + saved, paragraphs, number + 1)
-
-  prove has_blocks(skips, blocks, paragraphs, number)
-  later_bytes_change_no_block(skips, blocks, saved, paragraphs, number)
-  prove (blocks + saved)[blocks.size..blocks.size + saved.size] == saved
-}
-
 // What `add_piece` does with any piece, and then what that means for one that `put_piece` made.
 
 spec fn sizes_before(skips: [u8], number: Int) -> Int {
@@ -228,10 +178,7 @@ proof fn piece_adds_its_numbers(
   skips = piece[skips_at..skips_at + count * skip_bytes]
   blocks = piece[skips_at + count * skip_bytes..]
   first = before.skips.size
-  prove has_blocks(skips, blocks, offsets, count)
-  sizes_add_up(skips, blocks, offsets, count)
   prove every number in 0..count { has_new_block(after, first, base, offsets, number) } by {
-    sizes_add_up(skips, blocks, offsets, number)
     block_has_its_numbers(
       before.bytes,
       blocks,
@@ -244,7 +191,6 @@ proof fn piece_adds_its_numbers(
   }
 
   rest_at = before.bytes.size + block_start(offsets, count)
-  prove after.bytes[rest_at..] == offsets[256 * count..]
   if rest_at < after.bytes.size {
     rest_has_its_numbers(
       after.bytes,
@@ -254,20 +200,9 @@ proof fn piece_adds_its_numbers(
       offsets,
       128 * count,
     )
-    prove has_new_block(after, first, base, offsets, count)
   }
 
   new_blocks_add_their_numbers(before, after, base, offsets)
-}
-
-proof fn sizes_add_up(skips: [u8], blocks: [u8], offsets: [u8], count: Int) {
-  require has_blocks(skips, blocks, offsets, count)
-  claim sizes_before(skips, count) == block_start(offsets, count)
-
-  if count > 0 {
-    prove has_block(skips, blocks, offsets, count - 1)
-    sizes_add_up(skips, blocks, offsets, count - 1)
-  }
 }
 
 proof fn block_has_its_numbers(
@@ -291,8 +226,6 @@ proof fn block_has_its_numbers(
   saved = blocks[start..start + saved_size(block)]
   prove (earlier + blocks)[skip.start..skip.end] == saved
   part_has_numbers(offsets, 128 * number, 128 * number + 128)
-  part_is_rising(offsets, 128 * number, 128 * number + 128)
-  prove if skip.has_bits { skip.base == base + number_at(block, 0) / 64 * 64 }
   prove every paragraph: Int {
     block_has(earlier + blocks, skip, paragraph) == has_number(block, paragraph - base)
   }
@@ -314,10 +247,6 @@ proof fn rest_has_its_numbers(
   claim has_places(bytes, skip, base, offsets, first, offsets.size / 2)
 
   part_has_numbers(offsets, first, offsets.size / 2)
-  part_is_rising(offsets, first, offsets.size / 2)
-  prove bytes[skip.start..skip.end] == offsets[2 * first..2 * (offsets.size / 2)]
-  prove bytes[bytes.size - 2..] == offsets[offsets.size - 2..]
-  prove skip.last == base + number_at(offsets, offsets.size / 2 - 1)
 }
 
 proof fn new_blocks_add_their_numbers(
@@ -348,15 +277,9 @@ proof fn new_blocks_add_their_numbers(
         block_has(after.bytes, after.skips[block], paragraph)
           == block_has(before.bytes, before.skips[block], paragraph)
       }
-  } by {
-    skip = before.skips[block]
-    prove is_block(before.bytes, skip) and before.has(skip.last)
-    prove after.bytes[skip.start..skip.end] == before.bytes[skip.start..skip.end]
   }
 
-  prove every block in first..after.skips.size { is_block(after.bytes, after.skips[block]) } by {
-    prove has_new_block(after, first, base, offsets, block - first)
-  }
+  prove every block in first..after.skips.size { is_block(after.bytes, after.skips[block]) }
 
   prove every later in first..after.skips.size {
     every earlier in 0..later {
@@ -366,25 +289,9 @@ proof fn new_blocks_add_their_numbers(
         }
       }
     }
-  } by {
-    prove has_new_block(after, first, base, offsets, later - first)
-    if earlier >= first {
-      prove has_new_block(after, first, base, offsets, earlier - first)
-    }
   }
 
   prove every place in 0..offsets.size / 2 { after.has(base + number_at(offsets, place)) } by {
     prove has_new_block(after, first, base, offsets, place / 128)
-    prove block_has(after.bytes, after.skips[first + place / 128], base + number_at(offsets, place))
-  }
-
-  prove every block in first..after.skips.size {
-    every paragraph: Int {
-      if block_has(after.bytes, after.skips[block], paragraph) {
-        has_number(offsets, paragraph - base)
-      }
-    }
-  } by {
-    prove has_new_block(after, first, base, offsets, block - first)
   }
 }
