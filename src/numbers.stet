@@ -57,6 +57,20 @@ pub spec fn numbers_end(bytes: [u8], at: Int) -> Int {
   size_end(bytes, at) + 1 + size_at(bytes, at) * width_at(bytes, at) + padding
 }
 
+pub spec fn has_size(bytes: [u8], at: Int) -> Bool {
+  opaque
+  0 <= at <= bytes.size and at < size_end(bytes, at) and 0 <= size_at(bytes, at) <= Size.largest()
+}
+
+pub spec fn has_bytes(bytes: [u8], at: Int) -> Bool {
+  has_size(bytes, at) and bytes_end(bytes, at) <= bytes.size
+}
+
+pub spec fn has_numbers(bytes: [u8], at: Int) -> Bool {
+  opaque
+  has_size(bytes, at) and 1 <= width_at(bytes, at) <= 7 and numbers_end(bytes, at) <= bytes.size
+}
+
 spec fn width_at(bytes: [u8], at: Int) -> Int { Int(bytes.get(size_end(bytes, at)) else 0) }
 
 spec fn unpacked(packed: [u8], size: Int, width: Int) -> [Int] {
@@ -78,7 +92,9 @@ pub simd fn put(edit out: List<u8>, values: [Size]) {
   claim (old out).is_prefix_of(out)
   claim every whole: List<u8> {
     if out.is_prefix_of(whole) {
-      numbers_at(whole, (old out).size) == values and numbers_end(whole, (old out).size) == out.size
+      has_numbers(whole, (old out).size)
+        and numbers_at(whole, (old out).size) == values
+        and numbers_end(whole, (old out).size) == out.size
     }
   }
 
@@ -101,7 +117,9 @@ pub simd fn put(edit out: List<u8>, values: [Size]) {
   prove (header + [u8(width)]).is_prefix_of(out)
   prove every whole: List<u8> {
     if out.is_prefix_of(whole) {
-      numbers_at(whole, (old out).size) == values and numbers_end(whole, (old out).size) == out.size
+      has_numbers(whole, (old out).size)
+        and numbers_at(whole, (old out).size) == values
+        and numbers_end(whole, (old out).size) == out.size
     }
   } by {
     prove header.is_prefix_of(whole)
@@ -128,6 +146,7 @@ inline fn pack(edit packed: [u8], values: [Size], width: Width) {
 }
 
 pub fn Numbers.read(bytes: [u8], edit at: Int) -> Numbers {
+  claim if has_numbers(bytes, old at) { succeeds }
   claim if succeeds {
     result.values() == numbers_at(bytes, old at) and at == numbers_end(bytes, old at)
   }
@@ -160,7 +179,9 @@ pub fn put_size(edit out: List<u8>, size: Size) {
   claim (old out).is_prefix_of(out)
   claim every whole: List<u8> {
     if out.is_prefix_of(whole) {
-      size_at(whole, (old out).size) == size and size_end(whole, (old out).size) == out.size
+      has_size(whole, (old out).size)
+        and size_at(whole, (old out).size) == size
+        and size_end(whole, (old out).size) == out.size
     }
   }
 
@@ -168,6 +189,7 @@ pub fn put_size(edit out: List<u8>, size: Size) {
 }
 
 pub inline fn read_size(bytes: [u8], edit at: Int) -> Size {
+  claim if has_size(bytes, old at) { succeeds }
   claim if succeeds {
     result == size_at(bytes, old at) and at == size_end(bytes, old at)
   }
@@ -185,7 +207,8 @@ pub fn put_words(edit out: List<u8>, words: [u64]) {
   claim (old out).is_prefix_of(out)
   claim every whole: List<u8> {
     if out.is_prefix_of(whole) {
-      bytes_at(whole, (old out).size) == run_of(words)
+      has_bytes(whole, (old out).size)
+        and bytes_at(whole, (old out).size) == run_of(words)
         and bytes_end(whole, (old out).size) == out.size
     }
   }
@@ -195,6 +218,7 @@ pub fn put_words(edit out: List<u8>, words: [u64]) {
 }
 
 pub inline fn read_bytes(bytes: [u8], edit at: Int) -> [u8] {
+  claim if has_bytes(bytes, old at) { succeeds }
   claim if succeeds {
     result == bytes_at(bytes, old at) and at == bytes_end(bytes, old at)
   }

@@ -64,7 +64,7 @@ pub fn Builder.add_document(edit self, document: Document) {
 }
 
 pub fn Builder.finish(take self) -> List<u8> {
-  claim if Outline.of(result) returns tree { tree.is_outline_of(@depths, @owners) }
+  claim Outline.of(result).is_outline_of(@depths, @owners)
 
   spec depths = @depths
   spec owners = @owners
@@ -144,6 +144,13 @@ pub spec fn Outline.is_outline_of(self, depths: [Size], owners: [Size]) -> Bool 
 pub fn Outline.of(bytes: [u8]) -> Outline {
   spec count_at = parens.parts_end(bytes, 0)
   spec headings_at = size_end(bytes, count_at)
+  claim if parens.has_parts(bytes, 0)
+      and numbers.has_size(bytes, count_at)
+      and numbers.has_bytes(bytes, headings_at)
+      and numbers.has_numbers(bytes, bytes_end(bytes, headings_at)) {
+    succeeds
+  }
+
   claim if succeeds {
     result.parens.parts() == parens.parts_at(bytes, 0)
       and result.paragraph_count == size_at(bytes, count_at)

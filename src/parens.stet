@@ -95,7 +95,8 @@ pub fn put(edit out: List<u8>, nesting: Bits) {
   claim (old out).is_prefix_of(out)
   claim every whole: List<u8> {
     if succeeds and out.is_prefix_of(whole) {
-      parts_at(whole, (old out).size).are_of(nesting)
+      has_parts(whole, (old out).size)
+        and parts_at(whole, (old out).size).are_of(nesting)
         and parts_end(whole, (old out).size) == out.size
     }
   }
@@ -186,7 +187,9 @@ inline fn put_parts(edit out: List<u8>, blocks: [u64], block_depths: [Size], low
   claim (old out).is_prefix_of(out)
   claim every whole: List<u8> {
     if out.is_prefix_of(whole) {
-      parts_at(whole, (old out).size) == Parts { blocks: run_of(blocks), block_depths, lowest }
+      has_parts(whole, (old out).size)
+        and parts_at(whole, (old out).size)
+          == Parts { blocks: run_of(blocks), block_depths, lowest }
         and parts_end(whole, (old out).size) == out.size
     }
   }
@@ -231,6 +234,14 @@ pub spec fn parts_at(bytes: [u8], at: Int) -> Parts {
     block_depths: numbers_at(bytes, depths_at),
     lowest: numbers_at(bytes, numbers_end(bytes, depths_at)),
   }
+}
+
+pub spec fn has_parts(bytes: [u8], at: Int) -> Bool {
+  opaque
+  depths_at = bytes_end(bytes, at)
+  numbers.has_bytes(bytes, at)
+    and numbers.has_numbers(bytes, depths_at)
+    and numbers.has_numbers(bytes, numbers_end(bytes, depths_at))
 }
 
 pub spec fn parts_end(bytes: [u8], at: Int) -> Int {
@@ -289,6 +300,7 @@ spec fn is_power_of_two(n: Int) -> Bool {
 }
 
 pub fn Parens.read(bytes: [u8], edit at: Int) -> Parens {
+  claim if has_parts(bytes, old at) { succeeds }
   claim if succeeds {
     result.parts() == parts_at(bytes, old at) and at == parts_end(bytes, old at)
   }

@@ -66,7 +66,7 @@ pub spec fn fill_limit(hits: [Hit], length: Int, limit: Int) -> Bool {
 // length of the longest that's kept, or `no_limit` if there were no more than that.
 pub fn keep_shortest(edit hits: List<Hit>, limit: Int) -> Int {
   require limit > 0
-  claim hits.size == min((old hits).size, limit)
+  claim hits.size == min((old hits).size, limit) and every hit in hits { (old hits).has(hit) }
   claim every length: Int {
     hits.count(hit => hit.word_count <= length) <= (old hits).count(hit => hit.word_count <= length)
   }
@@ -130,6 +130,7 @@ fn find_cut(hits: [Hit], limit: Int) -> (Size, Int) {
 // limit.
 pub fn shorten(edit hits: List<Hit>, too_long: Int, limit: Int) {
   require limit > 0
+  claim hits.size <= limit and every hit in hits { hit.word_count < too_long }
   claim if are_in_order(old hits) { are_in_order(hits) }
 
   // That's safe after any earlier hits that `too_long` is right for.

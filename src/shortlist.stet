@@ -13,6 +13,7 @@ pub type Shortlist {
   }
   claim @total == @offered.count(each => each <= @last_class)
   claim @last_class == 255 or @total >= @limit
+  claim @total - @counts[@last_class] < @limit
 
 pub fn Shortlist.new(limit: Int) -> Shortlist {
   require limit > 0
@@ -22,8 +23,8 @@ pub fn Shortlist.new(limit: Int) -> Shortlist {
 }
 
 pub inline fn Shortlist.keeps(self, class: u8) -> Bool {
-  // A hit is only ruled out once those of lower classes, which are shorter, fill the limit.
-  claim result or @offered.count(each => each < class) >= @limit
+  // A hit is ruled out just when those of lower classes, which are shorter, fill the limit.
+  claim result == (@offered.count(each => each < class) < @limit)
 
   class <= @last_class
 }

@@ -137,12 +137,6 @@ pub proof fn run_has_words(words: [u64]) {
   claim every number, word in words { word_at(run_of(words), number) == word }
 }
 
-pub proof fn stored_words_are_run(run: [u8], words: [u64]) {
-  require run.size == 8 * words.size,
-    every number, word in words { has_le64(run, 8 * number, word) }
-  claim run == run_of(words)
-}
-
 proof fn run_has_bits(words: [u64]) {
   claim every position: Int {
     has_bit_at(run_of(words), position) == has_one(words, position)
@@ -191,25 +185,4 @@ pub proof fn ones_add_up(words: [u64], start: Int, end: Int) {
 
   run_has_bits(words)
   if start < end { ones_add_up(words, start, end - 1) }
-}
-
-pub proof fn zero_bytes_have_no_bits(run: [u8]) {
-  require every byte in run { byte == 0 }
-  claim every number: Int { word_at(run, number) == 0 }
-
-  claim every at: Int { not has_bit_at(run, at) }
-}
-
-pub proof fn one_bit_is_set(before: [u8], after: [u8], position: Int) {
-  spec number = position / 64
-
-  require position >= 0,
-    word_at(after, number) == (word_at(before, number) | (u64(1) << (position % 64)))
-  require every other: Int {
-    other == number or word_at(after, other) == word_at(before, other)
-  }
-
-  claim every at: Int {
-    has_bit_at(after, at) == (has_bit_at(before, at) or at == position)
-  }
 }

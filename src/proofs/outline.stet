@@ -8,11 +8,6 @@ pub proof fn owners_never_fall(tree: Outline) {
   }
 }
 
-pub proof fn owner_is_no_later(tree: Outline, earlier: Int, later: Int) {
-  require 0 <= earlier <= later
-  claim tree.owner_of(earlier) <= tree.owner_of(later)
-}
-
 // Two sections are the same, or one is inside the other, or they don't overlap.
 pub proof fn sections_nest(tree: Outline, a: Section, b: Section) {
   require tree.has_section(a), tree.has_section(b)

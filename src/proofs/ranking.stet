@@ -72,14 +72,6 @@ proof fn cutoff_is_safe(earlier: [Hit], all: [Hit], kept: [Hit], too_long: Int, 
   }
 }
 
-pub proof fn parts_are_in_order(first: [Hit], rest: [Hit]) {
-  require are_in_order(first + rest)
-  claim are_in_order(first) and are_in_order(rest)
-  claim every a in first {
-    every b in rest { is_earlier(a, b) }
-  }
-}
-
 proof fn long_hits_change_no_place(
   earlier: [Hit],
   all: [Hit],
