@@ -39,8 +39,10 @@ whole, in any case. The exit code is 1 if a search finds nothing, and 2 for an e
 | shelf, page, series, blocks, numbers | The index's checksummed blocks |
 | index | Search an index, by reading just the blocks that are needed |
 | old_index, layout | Search an index of the first version, by scanning its text |
-| results, ranking, report, printable | Keep the shortest results, sort them and show them |
+| results, ranking, shortlist | Keep the shortest results, and sort them |
+| report, printable | Show them |
 | main, sources | The command line and the files |
+| proofs/ | The lemmas for the module of the same name |
 
 These are for 500 different generated bids of 300 pages (150,000 words) each, on four cores, with the
 files in the system's cache. `bench/make_library.py` writes the bids, and `bench/time_load.py` times
@@ -56,27 +58,33 @@ a build on them.
 
 ## What's proved, and what's only tested
 
-Proved:
-- No two sections that a search finds in one outline overlap, so none comes twice, or along with one
-  of its own subsections. Working out which subsections a section spans is only tested.
-- Sorting loses no result, puts the shorter first, and keeps ties in document order. That results
-  come to it in document order is checked on every call. Counting the words, dropping results that
-  can't be within `--limit`, grouping ties in a long listing and printing are only tested.
-- No list of paragraphs, however damaged, can crash reading its skip points or a jump along it. A
-  jump that succeeds never stops short of its target.
-- The word finder's quick test of a byte accepts just the ASCII letters and digits.
-- A search writes to no file. An index is only saved at a path that has just passed the check for
-  being free, empty or an index. That check itself is only tested.
+The proofs are about calls that come to an end. Unless one says so, it doesn't rule out a crash.
+
+| Proved | Where the proof stops |
+|-|-|
+| Given a well-formed outline and word lists, every section that the search finds has all the words, none of its subsections does, no such section is missed, and none comes twice. It only gives up on a list that goes beyond the outline. | That an index gives the search the outline and lists that were saved is only tested. |
+| An outline that's built reads back well formed, with just the sections and paragraphs that were added. It gives each paragraph's section, and the closest section around another. | Finding a document's headings and paragraphs, and adding them, are only tested. |
+| A word list that's made from paragraphs in order is well formed, and has just those. A saved piece that's accepted at the end of one adds just its own paragraphs. | Finding a word's paragraphs is only tested, and so is gathering an index's pieces, looking them up and adding them in order. |
+| A jump along a well-formed list stops at the first paragraph at or past its target, and knows the last one before it. No list, however damaged, can crash a jump or reading its skip points. | |
+| Of the results that are gathered, just the first `--limit` are passed on to be printed, with the shorter first and ties in document order. Dropping some along the way never changes which. | They have to come in document order. That's tested, and checked on every call for those that are kept. Counting the words is only tested. |
+| A folder search's cutoff only drops sections that are past the limit, if it's right for the documents before. | Passing the cutoff between cores is only tested. |
+| An index's length classes only rule a section out once shorter ones fill the limit. | That each section is looked up by its own class is only tested. |
+| Joining ties in a long listing leaves the output for each length as it was. | That they're only joined without `--limit` or `--text` is only tested. |
+| The word finder's masks mark just the ASCII letters and digits, and where each run of them starts. They set aside just the bytes beyond ASCII, apart from the punctuation from U+2010 to U+2027. | Spelling out the other words, and matching a query's word, are only tested. |
+| In indexing, two words of up to 12 ASCII letters and digits have the same key just if they're the same, apart from case. Looking a key up never leaves the table. | Reading each word's letters for its key, and numbering the words, are only tested. |
+| A search reads an index's blocks only through calls that fail unless the block matches its checksum. | That it asks for the right block, and stops at such a failure, is only tested. |
+| A search writes to no file. An index is only saved at a path that has just passed the check for being free, empty or an index. | That check itself is only tested. |
 
 Only tested:
-- Every result has all the words, no subsection of it would do, none is missed, and its trail, lines
-  and text are right. The whole command is compared with a slow model on generated documents, and the
-  built program with a second model on 24 bids of 300 pages.
-- The vector code that finds words and lines, checks UTF-8 and makes text safe to print. Each part is
-  compared with a plain version.
+- The whole command, and each result's trail, lines and text. It's compared with a slow model on
+  generated documents, and the built program with a second model on 24 bids of 300 pages.
+- A damaged index gives the right answer or an error. Each byte is changed in indexes with several
+  pages and shelves, and a small one is also cut and wiped at each byte.
+- The rest of the vector code, which finds words and lines, checks UTF-8 and makes text safe to
+  print. Each part is compared with a plain version.
 - A kill, a power loss or a failing disk leaves the old index or the new one.
 - An index of the first version gives the same answers as it did.
 - The rules of Markdown and Unicode, by examples.
 
-Checked at run time: each part of an index that a search reads has to match its checksum. That
+Checked at run time: each block of an index that a search reads has to match its checksum. That
 catches accidental damage, but not an index that someone forged.
