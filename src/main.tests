@@ -110,6 +110,13 @@ test "a long listing with many ties is right with each mix of options" with scen
   })
 }
 
+test "a section that ends in unclosed code has no line past the file's last" with scenarios {
+  with_tool(() => {
+    write_file("bid.md", "# Grit\n```\nsalt\n")
+    expect run_command("search bid.md salt") == printed(["bid.md:1-3 (2 words) Grit"])
+  })
+}
+
 test "a query is split into words as a document is" with scenarios {
   with_tool(() => {
     expect run_command("search bid.md 'DRY-ice, dry'") == run_command("search bid.md ice dry")
