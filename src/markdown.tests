@@ -80,6 +80,16 @@ test "no line is lost or repeated" (samples: List<Sample>, ending: Text) {
   expect text[done..].is_blank()
 }
 
+test "a paragraph starts and ends on lines that have text" (samples: List<Sample>) {
+  text = samples.map(sample => sample.text + "\n").join("")
+  lines = text.lines()
+  each_paragraph(text, paragraph => {
+    for number in [paragraph.first_line, paragraph.last_line] {
+      expect lines.get(number - 1) is some(line) and not line.is_blank()
+    }
+  })
+}
+
 test "the shortcut agrees with the full rules" (samples: List<Sample>, start: Text, is_top: Bool) {
   text = start + samples.map(sample => sample.text).join("\n")
   lines = split_lines(text)
