@@ -201,7 +201,7 @@ test "an index of the first version gives what it always did" with scenarios {
   with_tool(() => {
     write_file("all", version_1_index)
     expect run_command("search all salt --text").stdout
-      == "bids/c.md:1-4 (2 words) Grit\n# Grit\n```\nsalt\u{fffd}\n\n"
+      == "bids/c.md:1-3 (2 words) Grit\n# Grit\n```\nsalt\u{fffd}\n\n"
         + "bids/d.md:1-2 (2 words) Sand\n# Sand\nsalt\u{fffd}\n\n"
         + "bids/a.md:5-6 (4 words) Roads > Price\n## Price\nSalt is extra.\n\n"
         + "bids/a.md:3-4 (5 words) Roads > Winter\n## Winter\nWe salt the ice.\n\n"

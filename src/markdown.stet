@@ -211,15 +211,21 @@ fn Fence.is_closed_by(self, line: [u8]) -> Bool {
 // Fenced code that's never closed runs to the end of the document, and so does a comment.
 fn code_size(lines: [Line]) -> Size? {
   fence = try opening_fence(lines[0].text)
-  inside = lines[1..].find_where(line => fence.is_closed_by(line.text)) else return lines.size
+  inside =
+    lines[1..].find_where(line => fence.is_closed_by(line.text)) else return trimmed_size(lines)
   inside + 2
+}
+
+// Leaves out the blank lines at the end.
+fn trimmed_size(lines: [Line]) -> Size {
+  1 + (lines.find_last_where(line => not is_blank(line.text)) else panic("the first line has text"))
 }
 
 fn opens_comment(line: [u8]) -> Bool { unindent(line) is some(text) and text.starts_with("<!--") }
 
 fn comment_size(lines: [Line]) -> Size? {
   if not opens_comment(lines[0].text) { return none }
-  last = lines.find_where(line => line.text.contains("-->")) else return lines.size
+  last = lines.find_where(line => line.text.contains("-->")) else return trimmed_size(lines)
   last + 1
 }
 
