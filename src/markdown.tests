@@ -50,6 +50,20 @@ test "nothing in code, a comment or front matter is a heading" {
   expect headings("```\n# no") == ""
 }
 
+test "a rule under a list doesn't make a heading of it" {
+  list = each("- item\n\n  more text", "1.\titem", "-\titem", "1. a\n   - b\n\n   more text")
+  expect headings("{list}\n---") == ""
+}
+
+test "code doesn't hide the headings that come after it" {
+  code = each("- ```\n  x\n", "1. step\n\n    ```\n    x\n   ```", "```\n\t```\n# no\n```", "    x")
+  expect headings("{code}\nYes\n===") == "1 Yes"
+}
+
+test "a heading may be numbered as a list item" {
+  expect headings("1. # Scope\n\n   1. ## Roads\n\n      1. ### Salt") == "1 Scope|2 Roads|3 Salt"
+}
+
 expect headings("---\n# Bid: roads\n\ntext\n\n---") == "1 Bid: roads"
 
 table Sample    | text: Str {
