@@ -1,3 +1,6 @@
+import random
+import ./sample_markdown { random_markdown }
+
 fn headings(text: Str) -> Text {
   var found = List<Text>()
   each_paragraph(text, paragraph => if paragraph.heading is some(heading) {
@@ -65,6 +68,14 @@ test "a heading may be numbered as a list item" {
 }
 
 expect headings("---\n# Bid: roads\n\ntext\n\n---") == "1 Bid: roads"
+
+test "finds just the headings that a document was written with" (seed: u64) {
+  var rng = random.new(seed)
+  for ending in ["\n", "\r\n"] {
+    written = random_markdown(edit rng)
+    expect headings(written.lines.join(ending)) == written.headings.join("|")
+  }
+}
 
 table Sample    | text: Str {
   blank         | ""

@@ -1,0 +1,72 @@
+// Makes up Markdown from blocks of every kind, side by side and in lists, and knows its headings.
+
+import random
+
+// A block that `runs_on` takes in the next line, unless that's blank or a block that `interrupts`.
+table Block | text: Str | heading: Str? | runs_on: Bool | interrupts: Bool {
+  prose | "Text" | none | true | false
+  wrapped_prose | "é\n    # no\n2027. no" | none | true | false
+  hashes | "## A" | "2 A" | false | true
+  equals | "B\n===" | "1 B" | false | false
+  dashes | "Until\n2027. C\n---" | "2 Until 2027. C" | false | false
+  rule | "---" | none | false | true
+  backticks | "```sh\n# no\n\n    ```\nno\n---\n  ```" | none | false | true
+  tildes | "~~~~\n~~~\n- # no\n~~~~" | none | false | true
+  indented_code | "    # no" | none | false | false
+  comment | "<!--\n# no\n\n```\n-->" | none | false | true
+  quote | "> # no\n> no" | none | true | true
+}
+
+const markers: List<Text> = ["- ", "*   ", "+\t", "1. ", "1)\t"]
+
+pub data Written { lines: List<Text> = [], headings: List<Text> = [], runs_on: Bool = false }
+
+pub fn random_markdown(edit rng: random.Rng) -> Written {
+  var written = random_blocks(edit rng, depth: 0)
+  for edit line in written.lines {
+    if line.starts_with("    ") and rng.below(4) == 0 { line = "\t{line[4..]}" }
+  }
+
+  written
+}
+
+fn random_blocks(edit rng: random.Rng, depth: Int) -> Written {
+  var written = Written {}, previous: Block? = none
+  for _ in 0..=rng.below(5) {
+    if depth < 3 and rng.below(4) == 0 {
+      written.add_item(edit rng, depth)
+      previous = none
+      continue
+    }
+
+    // Here the code would be an item's text, and the rule would take in the item's marker.
+    var block = Block.all[rng.below(Block.all.size)]
+    if block == :indented_code and previous is none { block = :prose }
+    if block == :rule and written.lines.is_empty() { block = :prose }
+
+    would_underline = block == :rule and previous is some(:prose | :wrapped_prose)
+    needs_gap = would_underline or (written.runs_on and not block.interrupts)
+    if needs_gap or (not written.lines.is_empty() and rng.below(3) == 0) { written.lines.push("") }
+
+    for line in block.text.lines() { written.lines.push(line) }
+    if block.heading is some(heading) { written.headings.push(heading) }
+    written.runs_on = block.runs_on
+    previous = block
+  }
+
+  written
+}
+
+fn Written.add_item(edit self, edit rng: random.Rng, depth: Int) {
+  var item = random_blocks(edit rng, depth + 1)
+  if rng.below(6) == 0 {
+    item.lines.append(["```", "# never closed"])
+    item.runs_on = false
+  }
+
+  marker = markers[rng.below(markers.size)]
+  indent = " ".repeat(marker.size - 1) + marker.last_bytes(1)
+  for number, line in item.lines { @lines.push((if number == 0 { marker } else { indent }) + line) }
+  @headings.extend(item.headings)
+  @runs_on = item.runs_on
+}
