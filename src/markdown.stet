@@ -7,8 +7,9 @@ const spaces = ascii_set(" \t")
 const digits = ascii_set("0123456789")
 const byte_order_mark = "\u{feff}"
 
-// A line that's indented further than this is code.
+// A line that's indented further than this from its margin is code.
 const max_indent = 3
+const tab_width = 4
 
 pub type Level = Int where 1 <= it <= 6
 
@@ -20,18 +21,24 @@ pub data Paragraph { start: Size, end: Size, first_line: Size, last_line: Size, 
 
 data Line { start: Size, text: [u8] }
 
+// What follows a line's indent, or a list item's marker.
+data Content { text: [u8], column: Size }
+
+// The column at which each open list item has its content, outermost first.
+type Margins { columns: List<Size> = [] }
+
 // Every line that isn't blank is in exactly one paragraph. A heading is a paragraph of its own.
 pub inline fn each_paragraph(text: [u8], visit: fn(Paragraph)) {
   lines = split_lines(text)
-  var at = 0
+  var at = 0, margins = Margins {}
   while at < lines.size {
     if is_blank(lines[at].text) {
       at += 1
       continue
     }
 
-    (size, heading) =
-      read_usual_paragraph(lines[at..]) else read_paragraph(text, lines[at..], is_top: at == 0)
+    (size, heading) = read_usual_paragraph(lines[at..], edit margins)
+      else read_paragraph(text, lines[at..], edit margins, is_top: at == 0)
     last = lines[at + size - 1]
     visit(Paragraph {
       start: lines[at].start,
@@ -102,50 +109,110 @@ inline fn is_blank(line: [u8]) -> Bool {
 }
 
 // A shortcut for a heading with hashes, and for prose that's one line with an empty one after it.
-inline fn read_usual_paragraph(lines: [Line]) -> (Size, Heading?)? {
+inline fn read_usual_paragraph(lines: [Line], edit margins: Margins) -> (Size, Heading?)? {
   first = try lines[0].text.get(0)
+  if first != '#' and not first.is_letter() { return none }
+
+  margins.columns.clear()
   if first == '#' { return (1, try hash_heading(lines[0].text)) }
-  if first.is_letter() and lines.size > 1 and lines[1].text.is_empty() { (1, none) } else { none }
+  if lines.size > 1 and lines[1].text.is_empty() { (1, none) } else { none }
 }
 
 // Returns how many of the lines are in the first paragraph, and its heading if it's one.
-fn read_paragraph(text: [u8], lines: [Line], is_top: Bool) -> (Size, Heading?) {
+fn read_paragraph(
+  text: [u8],
+  lines: [Line],
+  edit margins: Margins,
+  is_top: Bool,
+) -> (Size, Heading?) {
   if is_top and front_matter_size(lines) is some(size) { return (size, none) }
-  if (code_size(lines) else comment_size(lines)) is some(size) { return (size, none) }
-  if hash_heading(lines[0].text) is some(heading) { return (1, heading) }
 
-  var is_prose = unindent(lines[0].text) is not none
-  for at, line in lines {
-    if at > 0 and interrupts_paragraph(line.text) { return (at, none) }
-    if at > 0 and is_prose and underline_level(line.text) is some(level) {
-      return (at + 1, Heading { level, title: text[lines[0].start..line.start].trim() })
+  first = margins.enter(Content.of(lines[0].text))
+  margin = margins.columns.last() else 0
+  if first.text.is_empty() or margins.is_code(first) or is_rule(first.text) { return (1, none) }
+  if literal_size(first.text, lines, margin) is some(size) { return (size, none) }
+  if hash_heading(first.text) is some(heading) { return (1, heading) }
+
+  var is_prose = not is_quote(first.text) and not first.text.starts_with("|")
+  for at in 1..lines.size {
+    if is_blank(lines[at].text) { return (at, none) }
+    line = Content.of(lines[at].text)
+    if margins.is_code(line) { continue }
+
+    // A line that's left of an item's margin can go on with its text, but can't underline it.
+    is_under_prose = is_prose and line.column >= margin
+    if is_under_prose and underline_level(line.text) is some(level) {
+      start = lines[0].start + lines[0].text.size - first.text.size
+      return (at + 1, Heading { level, title: text[start..lines[at].start].trim() })
     }
 
-    if is_rule(line.text) { return (at + 1, none) }
-    if is_list_quote_or_table(line.text) { is_prose = false }
+    if interrupts_paragraph(line.text, is_under_prose) { return (at, none) }
+    if line.text.starts_with("|") { is_prose = false }
   }
 
   (lines.size, none)
 }
 
-fn interrupts_paragraph(line: [u8]) -> Bool {
-  is_blank(line)
-    or hash_heading(line) is not none
-    or opening_fence(line) is not none
-    or opens_comment(line)
+fn interrupts_paragraph(text: [u8], is_under_prose: Bool) -> Bool {
+  // Prose may wrap just before a number that ends a sentence, so only 1 starts a list there.
+  if strip_marker(text) is some(rest) {
+    is_first = not text[0].is_digit() or (text[0] == '1' and not text[1].is_digit())
+    return not is_under_prose or (is_first and not is_blank(rest))
+  }
+
+  is_quote(text)
+    or is_rule(text)
+    or hash_heading(text) is not none
+    or opening_fence(text) is not none
+    or opens_comment(text)
 }
 
-// Returns none if the line is indented as code.
-fn unindent(line: [u8]) -> [u8]? {
-  indent = line.skip(0, " ")
-  if indent > max_indent or line.get(indent) == '\t' { none } else { line[indent..] }
+// `column` is where the text starts in its line.
+fn Content.of(text: [u8], column: Size = 0) -> Content {
+  indent = text.skip(0, spaces)
+  var end = column
+  for byte in text[..indent] {
+    end += if byte == '\t' { tab_width - end % tab_width } else { 1 }
+  }
+
+  Content { text: text[indent..], column: end }
+}
+
+// The margins of the items that a line is indented enough to be in.
+fn Margins.around(self, line: Content) -> [Size] {
+  @columns[..@columns.partition_point(column => column <= line.column)]
+}
+
+fn Margins.is_code(self, line: Content) -> Bool {
+  line.column > (@around(line).last() else 0) + max_indent
+}
+
+// Closes the items that a line is outside, and opens those that it starts. Returns what's after
+// their markers.
+fn Margins.enter(edit self, line: Content) -> Content {
+  from line
+
+  @columns.truncate(@around(line).size)
+
+  var content = line, last_mark: u8 = 0
+  while not @is_code(content) and strip_marker(content.text) is some(rest) {
+    // A rule starts at the first of its marks. Testing each would take quadratic time.
+    if content.text[0] != last_mark and is_rule(content.text) { break }
+    last_mark = content.text[0]
+
+    marker_end = content.column + content.text.size - rest.size
+    content = Content.of(rest, marker_end)
+    has_text = not content.text.is_empty() and content.column <= marker_end + 1 + max_indent
+    @columns.push(if has_text { content.column } else { marker_end + 1 })
+  }
+
+  content
 }
 
 fn run_size(text: [u8], mark: u8) -> Size { text.find_where(byte => byte != mark) else text.size }
 
 // Reads a heading such as `## Title` or `## Title ##`.
-fn hash_heading(line: [u8]) -> Heading? {
-  text = try unindent(line)
+fn hash_heading(text: [u8]) -> Heading? {
   level = try Level.of(run_size(text, '#'))
   rest = text[level..].trim_end()
   if rest.get(0) is some(byte) and not spaces.has(byte) { return none }
@@ -157,7 +224,7 @@ fn hash_heading(line: [u8]) -> Heading? {
 }
 
 fn underline_level(line: [u8]) -> Level? {
-  text = (try unindent(line)).trim_end()
+  text = line.trim_end()
   mark = try text.get(0)
   if run_size(text, mark) < text.size { return none }
   if mark == '=' { 1 } else if mark == '-' { 2 } else { none }
@@ -165,74 +232,73 @@ fn underline_level(line: [u8]) -> Level? {
 
 // Whether the line is a horizontal rule, such as `---` or `* * *`.
 fn is_rule(line: [u8]) -> Bool {
-  mark = line.trim_start().get(0) else return false
+  mark = line.get(0) else return false
   mark is '-' | '*' | '_'
     and line.all(byte => byte == mark or spaces.has(byte))
     and line.count(byte => byte == mark) >= 3
 }
 
-fn is_list_quote_or_table(line: [u8]) -> Bool {
-  text = line.trim_start()
-  text.starts_with(">") or text.starts_with("|") or strip_bullet(text) is not none
+fn is_quote(text: [u8]) -> Bool { text.starts_with(">") }
+
+// Returns what follows a list item's marker, such as `-` or `12.`.
+fn strip_marker(text: [u8]) -> [u8]? {
+  digit_count = text.skip(0, digits)
+  mark = try text.get(digit_count)
+  is_marker = if digit_count == 0 { mark is '-' | '*' | '+' } else { mark is '.' | ')' }
+  rest = text[digit_count + 1..]
+  if is_marker and spaces.has(rest.get(0) else ' ') { rest } else { none }
 }
 
-fn strip_bullet(text: [u8]) -> [u8]? {
-  text.strip_prefix("- ")
-    else text.strip_prefix("* ")
-    else text.strip_prefix("+ ")
-    else strip_item_number(text)
-}
+data Fence { mark: u8, size: Size }
 
-fn strip_item_number(text: [u8]) -> [u8]? {
-  rest = text.trim_start_chars(digits)
-  if rest.size == text.size { none } else { rest.strip_prefix(". ") else rest.strip_prefix(") ") }
-}
-
-data Fence { mark: u8, size: Size, indent: Size }
-
-// A fence may be the first thing in a list item.
-fn opening_fence(line: [u8]) -> Fence? {
-  unindented = try unindent(line)
-  text = (strip_bullet(unindented) else unindented).trim_start()
+fn opening_fence(text: [u8]) -> Fence? {
   mark = try text.get(0)
   size = run_size(text, mark)
   if mark is not '`' | '~' or size < 3 { return none }
   if mark == '`' and text[size..].has('`') { return none }  // This is code within a line.
-  Fence { mark, size, indent: line.size - text.size }
+  Fence { mark, size }
 }
 
-fn Fence.is_closed_by(self, line: [u8]) -> Bool {
-  text = line.trim()
-  text.size >= @size
-    and run_size(text, @mark) == text.size
-    and line.skip(0, " ") <= @indent + max_indent
+fn Fence.is_closed_by(self, line: Content, margin: Size) -> Bool {
+  text = line.text.trim_end()
+  text.size >= @size and run_size(text, @mark) == text.size and line.column <= margin + max_indent
 }
 
-// Fenced code that's never closed runs to the end of the document, and so does a comment.
-fn code_size(lines: [Line]) -> Size? {
-  fence = try opening_fence(lines[0].text)
-  inside =
-    lines[1..].find_where(line => fence.is_closed_by(line.text)) else return trimmed_size(lines)
-  inside + 2
+fn opens_comment(text: [u8]) -> Bool { text.starts_with("<!--") }
+
+// Returns how many lines are in the fenced code or the comment that `first` opens.
+fn literal_size(first: [u8], lines: [Line], margin: Size) -> Size? {
+  if opening_fence(first) is some(fence) {
+    return size_through(lines, margin, line => fence.is_closed_by(line, margin))
+  }
+
+  if not opens_comment(first) { return none }
+  if first.contains("-->") {
+    1
+  } else {
+    size_through(lines, margin, line => line.text.contains("-->"))
+  }
 }
 
-// Leaves out the blank lines at the end.
-fn trimmed_size(lines: [Line]) -> Size {
-  1 + (lines.find_last_where(line => not is_blank(line.text)) else panic("the first line has text"))
-}
+// Counts a block's lines, up to the one that closes it. If none does, it ends with the last text of
+// its list item, or of the document.
+fn size_through(lines: [Line], margin: Size, closes: fn(Content) -> Bool) -> Size {
+  var size = 1
+  for at in 1..lines.size {
+    if is_blank(lines[at].text) { continue }
+    line = Content.of(lines[at].text)
+    if line.column < margin { break }
+    size = at + 1
+    if closes(line) { break }
+  }
 
-fn opens_comment(line: [u8]) -> Bool { unindent(line) is some(text) and text.starts_with("<!--") }
-
-fn comment_size(lines: [Line]) -> Size? {
-  if not opens_comment(lines[0].text) { return none }
-  last = lines.find_where(line => line.text.contains("-->")) else return trimmed_size(lines)
-  last + 1
+  size
 }
 
 // Front matter has to begin with a `key:` line, which tells it from a rule at the top of the page.
 fn front_matter_size(lines: [Line]) -> Size? {
   [first, second, ..] = lines else return none
-  has_key = second.text.has(':') and hash_heading(second.text) is none
+  has_key = second.text.has(':') and hash_heading(second.text.trim_start()) is none
   if first.text.trim_end() != "---" or not has_key { return none }
   2 + try lines[1..].find_where(line => ends_front_matter(line.text.trim_end()))
 }

@@ -67,6 +67,10 @@ test "a heading may be numbered as a list item" {
   expect headings("1. # Scope\n\n   1. ## Roads\n\n      1. ### Salt") == "1 Scope|2 Roads|3 Salt"
 }
 
+test "lists of any depth are read in linear time" {
+  expect headings("- ".repeat(200_000) + "x\n".repeat(200_000) + "# Yes") == "1 Yes"
+}
+
 expect headings("---\n# Bid: roads\n\ntext\n\n---") == "1 Bid: roads"
 
 test "finds just the headings that a document was written with" (seed: u64) {
@@ -119,8 +123,10 @@ test "the shortcut agrees with the full rules" (samples: List<Sample>, start: Te
   text = start + samples.map(sample => sample.text).join("\n")
   lines = split_lines(text)
   for at in 0..lines.size {
-    if read_usual_paragraph(lines[at..]) is some(usual) {
-      expect usual == read_paragraph(text, lines[at..], is_top)
+    var usual_margins = Margins { columns: [2] }, margins = Margins { columns: [2] }
+    if read_usual_paragraph(lines[at..], edit usual_margins) is some(usual) {
+      expect usual == read_paragraph(text, lines[at..], edit margins, is_top)
+      expect usual_margins == margins
     }
   }
 }

@@ -3,18 +3,18 @@
 import random
 
 // A block that `runs_on` takes in the next line, unless that's blank or a block that `interrupts`.
-table Block | text: Str | heading: Str? | runs_on: Bool | interrupts: Bool {
-  prose | "Text" | none | true | false
-  wrapped_prose | "é\n    # no\n2027. no" | none | true | false
-  hashes | "## A" | "2 A" | false | true
-  equals | "B\n===" | "1 B" | false | false
-  dashes | "Until\n2027. C\n---" | "2 Until 2027. C" | false | false
-  rule | "---" | none | false | true
-  backticks | "```sh\n# no\n\n    ```\nno\n---\n  ```" | none | false | true
-  tildes | "~~~~\n~~~\n- # no\n~~~~" | none | false | true
-  indented_code | "    # no" | none | false | false
-  comment | "<!--\n# no\n\n```\n-->" | none | false | true
-  quote | "> # no\n> no" | none | true | true
+table Block     | text: Str                                | heading: Str?     | runs_on: Bool | interrupts: Bool {
+  prose         | "Text"                                   | none              | true          | false
+  wrapped_prose | "é\n    # no\n2027. no"                  | none              | true          | false
+  hashes        | "## A"                                   | "2 A"             | false         | true
+  equals        | "B\n==="                                 | "1 B"             | false         | false
+  dashes        | "Until\n2027. C\n---"                    | "2 Until 2027. C" | false         | false
+  rule          | "---"                                    | none              | false         | true
+  backticks     | "```sh\n# no\n\n    ```\nno\n---\n  ```" | none              | false         | true
+  tildes        | "~~~~\n~~~\n- # no\n~~~~"                | none              | false         | true
+  indented_code | "    # no"                               | none              | false         | false
+  comment       | "<!--\n# no\n\n```\n-->"                 | none              | false         | true
+  quote         | "> # no\n> no"                           | none              | true          | true
 }
 
 const markers: List<Text> = ["- ", "*   ", "+\t", "1. ", "1)\t"]
@@ -66,7 +66,10 @@ fn Written.add_item(edit self, edit rng: random.Rng, depth: Int) {
 
   marker = markers[rng.below(markers.size)]
   indent = " ".repeat(marker.size - 1) + marker.last_bytes(1)
-  for number, line in item.lines { @lines.push((if number == 0 { marker } else { indent }) + line) }
+  for number, line in item.lines {
+    @lines.push((if number == 0 { marker } else { indent }) + line)
+  }
+
   @headings.extend(item.headings)
   @runs_on = item.runs_on
 }
