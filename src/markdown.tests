@@ -67,6 +67,19 @@ test "a heading may be numbered as a list item" {
   expect headings("1. # Scope\n\n   1. ## Roads\n\n      1. ### Salt") == "1 Scope|2 Roads|3 Salt"
 }
 
+test "a rule under a table, HTML or a link's definition doesn't make a heading of it" {
+  block = each(
+    "a | b\n--- | ---\n1 | 2",
+    "<table>\n<tr><td>x</td></tr>\n</table>",
+    "<br>",
+    "[city]: https://example.org",
+  )
+
+  expect headings("{block}\n---") == ""
+}
+
+expect headings("<pre>\n# no\n</pre>\n# Yes") == "1 Yes"
+
 test "lists of any depth are read in linear time" {
   expect headings("- ".repeat(200_000) + "x\n".repeat(200_000) + "# Yes") == "1 Yes"
 }
