@@ -3,18 +3,28 @@
 import random
 
 // A block that `runs_on` takes in the next line, unless that's blank or a block that `interrupts`.
-table Block     | text: Str                                | heading: Str?     | runs_on: Bool | interrupts: Bool {
-  prose         | "Text"                                   | none              | true          | false
-  wrapped_prose | "é\n    # no\n2027. no"                  | none              | true          | false
-  hashes        | "## A"                                   | "2 A"             | false         | true
-  equals        | "B\n==="                                 | "1 B"             | false         | false
-  dashes        | "Until\n2027. C\n---"                    | "2 Until 2027. C" | false         | false
-  rule          | "---"                                    | none              | false         | true
-  backticks     | "```sh\n# no\n\n    ```\nno\n---\n  ```" | none              | false         | true
-  tildes        | "~~~~\n~~~\n- # no\n~~~~"                | none              | false         | true
-  indented_code | "    # no"                               | none              | false         | false
-  comment       | "<!--\n# no\n\n```\n-->"                 | none              | false         | true
-  quote         | "> # no\n> no"                           | none              | true          | true
+table Block     | text: Str                                 | heading: Str?       | runs_on: Bool | interrupts: Bool {
+  prose         | "Text"                                    | none                | true          | false
+  wrapped_prose | "é\n    # no\n2027. no"                   | none                | true          | false
+  hashes        | "## A"                                    | "2 A"               | false         | true
+  equals        | "B\n==="                                  | "1 B"               | false         | false
+  dashes        | "Until\n2027. C\n---"                     | "2 Until 2027. C"   | false         | false
+  rule          | "---"                                     | none                | false         | true
+  backticks     | "```sh\n# no\n\n    ```\nno\n---\n  ```"  | none                | false         | true
+  tildes        | "~~~~\n~~~\n- # no\n~~~~"                 | none                | false         | true
+  indented_code | "    # no"                                | none                | false         | false
+  comment       | "<!--\n# no\n\n```\n-->"                  | none                | false         | true
+  quote         | "> # no\n> no"                            | none                | true          | true
+  pre           | "<PRE class=sh>\n# no\n\nno\n===\n</pre>" | none                | false         | true
+  style         | "<style>a</style>"                        | none                | false         | true
+  html_table    | "<table><tr>\n<td>no</td></tr></table>"   | none                | true          | true
+  lone_tag      | "<img src='a.png'>"                       | none                | true          | false
+  anchored      | "<a id=d></a>D\n==="                      | "1 <a id=d></a>D"   | false         | false
+  piped_table   | "| a |\n|:-:|\n| no |"                    | none                | true          | false
+  bare_table    | "a | b\n--- | --:\nno | no"               | none                | true          | false
+  piped_title   | "E | F\n---"                              | "2 E | F"           | false         | false
+  link          | "[a]: b.md 'no'"                          | none                | true          | false
+  labeled       | "[G]: not a link\n---"                    | "2 [G]: not a link" | false         | false
 }
 
 const markers: List<Text> = ["- ", "*   ", "+\t", "1. ", "1)\t"]
