@@ -2,9 +2,11 @@
 
 import masks
 import ./bits { block_at, prefetch_distance }
+import ./html_blocks
 
 const spaces = ascii_set(" \t")
 const digits = ascii_set("0123456789")
+const divider_marks = ascii_set("|-: \t")
 const byte_order_mark = "\u{feff}"
 
 // A line that's indented further than this from its margin is code.
@@ -132,8 +134,10 @@ fn read_paragraph(
   if first.text.is_empty() or margins.is_code(first) or is_rule(first.text) { return (1, none) }
   if literal_size(first.text, lines, margin) is some(size) { return (size, none) }
   if hash_heading(first.text) is some(heading) { return (1, heading) }
+  if is_link_definition(first.text) { return (1, none) }
 
-  var is_prose = not is_quote(first.text) and not first.text.starts_with("|")
+  is_html = html_blocks.starts_with_block_tag(first.text) or html_blocks.is_lone_tag(first.text)
+  var is_prose = not is_html and not is_quote(first.text) and not first.text.starts_with("|")
   for at in 1..lines.size {
     if is_blank(lines[at].text) { return (at, none) }
     line = Content.of(lines[at].text)
@@ -147,7 +151,7 @@ fn read_paragraph(
     }
 
     if interrupts_paragraph(line.text, is_under_prose) { return (at, none) }
-    if line.text.starts_with("|") { is_prose = false }
+    if line.text.starts_with("|") or is_table_divider(line.text) { is_prose = false }
   }
 
   (lines.size, none)
@@ -164,7 +168,8 @@ fn interrupts_paragraph(text: [u8], is_under_prose: Bool) -> Bool {
     or is_rule(text)
     or hash_heading(text) is not none
     or opening_fence(text) is not none
-    or opens_comment(text)
+    or html_blocks.Literal.opened_by(text) is not none
+    or html_blocks.starts_with_block_tag(text)
 }
 
 // `column` is where the text starts in its line.
@@ -240,6 +245,19 @@ fn is_rule(line: [u8]) -> Bool {
 
 fn is_quote(text: [u8]) -> Bool { text.starts_with(">") }
 
+// Whether it's the row under a table's header, such as `--- | --:`.
+fn is_table_divider(text: [u8]) -> Bool {
+  text.skip(0, divider_marks) == text.size and text.has('|') and text.has('-')
+}
+
+// Whether it's a line such as `[city]: city.md "The City"`.
+fn is_link_definition(text: [u8]) -> Bool {
+  (_, some(rest)) = (text.strip_prefix("[") else return false).cut(']') else return false
+  target = (rest.strip_prefix(":") else return false).trim()
+  address_end = target.find_in(spaces) else return not target.is_empty()
+  target[target.skip(address_end, spaces)] is '"' | '\'' | '('
+}
+
 // Returns what follows a list item's marker, such as `-` or `12.`.
 fn strip_marker(text: [u8]) -> [u8]? {
   digit_count = text.skip(0, digits)
@@ -264,20 +282,15 @@ fn Fence.is_closed_by(self, line: Content, margin: Size) -> Bool {
   text.size >= @size and run_size(text, @mark) == text.size and line.column <= margin + max_indent
 }
 
-fn opens_comment(text: [u8]) -> Bool { text.starts_with("<!--") }
-
-// Returns how many lines are in the fenced code or the comment that `first` opens.
+// Returns how many lines are in the code or the comment that `first` opens.
 fn literal_size(first: [u8], lines: [Line], margin: Size) -> Size? {
   if opening_fence(first) is some(fence) {
     return size_through(lines, margin, line => fence.is_closed_by(line, margin))
   }
 
-  if not opens_comment(first) { return none }
-  if first.contains("-->") {
-    1
-  } else {
-    size_through(lines, margin, line => line.text.contains("-->"))
-  }
+  literal = try html_blocks.Literal.opened_by(first)
+  if literal.ends_in(first) { return 1 }
+  size_through(lines, margin, line => literal.ends_in(line.text))
 }
 
 // Counts a block's lines, up to the one that closes it. If none does, it ends with the last text of
