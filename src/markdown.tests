@@ -85,6 +85,8 @@ test "lists of any depth are read in linear time" {
 }
 
 expect headings("---\n# Bid: roads\n\ntext\n\n---") == "1 Bid: roads"
+expect headings("---\n# no\ntitle: no\n---\n# Yes") == "1 Yes"
+expect headings("---\nDraft: don't send\n\n# Yes\nSome text\n\n---") == "1 Yes"
 
 test "finds just the headings that a document was written with" (seed: u64) {
   var rng = random.new(seed)
