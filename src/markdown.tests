@@ -88,6 +88,29 @@ expect headings("---\n# Bid: roads\n\ntext\n\n---") == "1 Bid: roads"
 expect headings("---\n# no\ntitle: no\n---\n# Yes") == "1 Yes"
 expect headings("---\nDraft: don't send\n\n# Yes\nSome text\n\n---") == "1 Yes"
 
+table YamlLine | text: Str {
+  blank        | ""
+  comment      | "# no: heading"
+  entry        | "due date: 2027-01-08"
+  tight_entry  | "url:https://example.org"
+  list         | "tags:\n- roads"
+  long_text    | "\"é\": >\n  Some text"
+  brackets     | "tags: [\n  roads,\n]"
+}
+
+test "lines between two rules at the top are front matter unless one is prose" (
+  before: List<YamlLine>,
+  after: List<YamlLine>,
+) {
+  start = each("title: no", "# no\n\ntitle: no")
+  top = "---\n{start}\n{before.map(line => line.text).join("\n")}\n\n# Maybe\n"
+  bottom = "{after.map(line => line.text).join("\n")}\n\n---\n# Yes"
+  expect headings(top + bottom) == "1 Yes"
+  for prose in ["Some text", "See https://example.org", "**Client:** City", "> Note: draft"] {
+    expect headings("{top}{prose}\n{bottom}").contains("1 Maybe")
+  }
+}
+
 test "finds just the headings that a document was written with" (seed: u64) {
   var rng = random.new(seed)
   for ending in ["\n", "\r\n"] {
