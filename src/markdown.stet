@@ -308,12 +308,25 @@ fn size_through(lines: [Line], margin: Size, closes: fn(Content) -> Bool) -> Siz
   size
 }
 
-// Front matter has to begin with a `key:` line, which tells it from a rule at the top of the page.
+// Front matter has to look like YAML, which tells it from text after a rule at the top of the page.
 fn front_matter_size(lines: [Line]) -> Size? {
   [first, second, ..] = lines else return none
-  has_key = second.text.has(':') and hash_heading(second.text.trim_start()) is none
-  if first.text.trim_end() != "---" or not has_key { return none }
-  2 + try lines[1..].find_where(line => ends_front_matter(line.text.trim_end()))
+  if first.text.trim_end() != "---" or is_blank(second.text) { return none }
+
+  end = 1 + try lines[1..].find_where(line => ends_front_matter(line.text.trim_end()))
+  inside = lines[1..end]
+  has_key = inside.any(line => starts_with_key(line.text.trim_start()))
+  if has_key and inside.all(line => may_be_yaml(line.text)) { end + 1 } else { none }
+}
+
+fn may_be_yaml(line: [u8]) -> Bool {
+  is_blank(line) or line[0] is ' ' | '\t' | '#' | '-' | ']' | '}' or starts_with_key(line)
+}
+
+fn starts_with_key(line: [u8]) -> Bool {
+  (key, some(value)) = line.cut(':') else return false
+  is_markup = line[0] is '#' | '-' | '*' | '>' | '|' | '[' | '!'
+  not is_markup and (spaces.has(value.get(0) else ' ') or not key.has(' '))
 }
 
 fn ends_front_matter(line: [u8]) -> Bool { line == "---" or line == "..." }
