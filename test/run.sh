@@ -40,6 +40,13 @@ ln bids/roads.md bids/twin.md
 expect_exit 0 "$PROGRAM" index --out bids.index bids
 expect_text out 'indexed 2 documents'
 
+# A document is saved under the index's name while the index is being made.
+mkfifo slow
+timeout 60 sh -c '{ echo "# Draft" > late; echo salt; } > slow' &
+expect_exit 2 "$PROGRAM" index --out late slow
+wait
+expect_text late '# Draft'
+
 expect_exit 2 "$PROGRAM" search missing salt
 expect_text err 'no such file or folder'
 
