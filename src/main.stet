@@ -166,7 +166,15 @@ fn save_index(paths: [Path], out: Path) -> u8 {
   }
 
   files = sources.find_documents(paths)
-  file_changes.save_by_writer(out, (edit file) => indexer.write_index(files, edit file))
+  file_changes.save_by_writer(out, (edit file) => {
+    // The old file is replaced when this returns, so a check from before the work won't do.
+    claim if succeeds {
+      after indexer.write_index returned _ { last may_replace returned true }
+    }
+
+    indexer.write_index(files, edit file)
+  })
+
   Console.print("indexed {files.size.with_noun("document", "documents")}")
   0
 }
