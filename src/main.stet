@@ -45,12 +45,15 @@ Command is cli.Cli
 SearchOptions is cli.Cli { limit as "-n --limit N", text as "-t --text" }
 IndexOptions is cli.Cli { out as "-o --out INDEX" }
 
+data NotAnIndex { name: Text }
+
 fn main() -> u8 {
   command = cli.read<Command>("tightest") catch e { return cli.report(e) }
   run(command) catch e {
     match e {
       io.Error(failure) => stop(went_wrong, failure.unquoted())
       sources.NoDocuments(empty) => stop(went_wrong, "{empty.folder}: it has no Markdown files")
+      NotAnIndex(file) => stop(went_wrong, "{file.name} isn't an index, so it won't be replaced")
       Unreadable(reason) => stop(went_wrong, "{reason.message}, so make it again")
       Malformed(_) => stop(went_wrong, "{Unreadable.damaged.message}, so make it again")
     }
@@ -156,9 +159,7 @@ fn save_index(paths: [Path], out: Path) -> u8 {
   claim before file_changes.save_by_writer(path: saved) { may_replace(saved) returned true }
   claim never uses files except [files.read, file_changes.save_by_writer, file_changes.Writer.add]
 
-  if not may_replace(out) {
-    return stop(went_wrong, "{out.display()} isn't an index, so it won't be replaced")
-  }
+  if not may_replace(out) { fail NotAnIndex { name: out.display() } }
 
   // A later run would find it in its folder, and take it for a document.
   if sources.is_markdown(out.display()) {
@@ -169,10 +170,11 @@ fn save_index(paths: [Path], out: Path) -> u8 {
   file_changes.save_by_writer(out, (edit file) => {
     // The old file is replaced when this returns, so a check from before the work won't do.
     claim if succeeds {
-      after indexer.write_index returned _ { last may_replace returned true }
+      after indexer.write_index returned _ { last may_replace(out) returned true }
     }
 
     indexer.write_index(files, edit file)
+    if not may_replace(out) { fail NotAnIndex { name: out.display() } }
   })
 
   Console.print("indexed {files.size.with_noun("document", "documents")}")
