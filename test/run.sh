@@ -47,6 +47,15 @@ expect_exit 2 "$PROGRAM" index --out late slow
 wait
 expect_text late '# Draft'
 
+# An empty file can be replaced, unless it's a document, under any name.
+touch bids/blank.md blank.txt
+ln -s bids/blank.md link
+expect_exit 2 "$PROGRAM" index --out link bids
+expect_exit 2 "$PROGRAM" index --out link bids/roads.md
+expect_exit 2 "$PROGRAM" index --out blank.txt ./blank.txt
+cat bids/blank.md blank.txt | diff - /dev/null
+expect_exit 0 "$PROGRAM" index --out blank.txt bids
+
 expect_exit 2 "$PROGRAM" search missing salt
 expect_text err 'no such file or folder'
 
