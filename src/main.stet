@@ -162,11 +162,15 @@ fn save_index(paths: [Path], out: Path) -> u8 {
   if not may_replace(out) { fail NotAnIndex { name: out.display() } }
 
   // A later run would find it in its folder, and take it for a document.
-  if sources.is_markdown(out.display()) {
+  if has_markdown_name(out) {
     return stop(went_wrong, "an index can't be named like a Markdown file")
   }
 
   files = sources.find_documents(paths)
+  if is_empty_file(out) and files.any(file => io.is_same_file(file.path, out)) {
+    fail NotAnIndex { name: out.display() }
+  }
+
   file_changes.save_by_writer(out, (edit file) => {
     // The old file is replaced when this returns, so a check from before the work won't do.
     claim if succeeds {
@@ -179,6 +183,12 @@ fn save_index(paths: [Path], out: Path) -> u8 {
 
   Console.print("indexed {files.size.with_noun("document", "documents")}")
   0
+}
+
+// Saving to a link replaces the file that it leads to, so that name counts too.
+fn has_markdown_name(path: Path) -> Bool {
+  sources.is_markdown(path.display())
+    or (io.exists(path) and sources.is_markdown(io.real_path(path)))
 }
 
 // Without this, a slip such as `index --out *.md` would overwrite a proposal.
