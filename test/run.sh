@@ -40,6 +40,11 @@ ln bids/roads.md bids/twin.md
 expect_exit 0 "$PROGRAM" index --out bids.index bids
 expect_text out 'indexed 2 documents'
 
+# A link to a folder is passed over, whatever its name.
+mkdir bids/annexes
+ln -s annexes bids/annexes.md
+expect_exit 0 "$PROGRAM" search bids salt
+
 # A document is saved under the index's name while the index is being made.
 mkfifo slow
 timeout 60 sh -c '{ echo "# Draft" > late; echo salt; } > slow' &
