@@ -40,18 +40,14 @@ fn expand(path: Path) -> List<(Path, io.Stat)> {
   stat = io.stat(path) else fail io.error(path, :missing)
   if stat.kind != :folder { return [(path, stat)] }
 
-  entries = io.walk(path, below => not is_hidden(below)).into_filtered(is_document)
-  if entries.is_empty() { fail NoDocuments { folder: path.display() } }
-  entries.map(entry => {
-    (
-      entry.path,
-      if entry.stat.kind == :file { entry.stat } else { io.stat(entry.path) else entry.stat },
-    )
+  documents = io.walk(path, below => not is_hidden(below)).filter_map(entry => {
+    if not is_markdown(entry.name) or is_hidden(entry.name) { return none }
+    target = if entry.stat.kind == :file { entry.stat } else { io.stat(entry.path) else entry.stat }
+    if target.kind == :folder { none } else { some((entry.path, target)) }
   })
-}
 
-fn is_document(entry: io.WalkEntry) -> Bool {
-  entry.stat.kind != :folder and is_markdown(entry.name) and not is_hidden(entry.name)
+  if documents.is_empty() { fail NoDocuments { folder: path.display() } }
+  documents
 }
 
 fn is_hidden(name: Str) -> Bool { name.starts_with(".") or name.contains("/.") }
