@@ -61,6 +61,11 @@ expect_exit 2 "$PROGRAM" index --out blank.txt ./blank.txt
 cat bids/blank.md blank.txt | diff - /dev/null
 expect_exit 0 "$PROGRAM" index --out blank.txt bids
 
+for command in 'search bids salt' 'index --out bids.index bids'; do
+  expect_exit 2 sh -c '"$PROGRAM" '"$command"' > /dev/full'
+  expect_text err 'standard output: the disk is full'
+done
+
 expect_exit 2 "$PROGRAM" search missing salt
 expect_text err 'no such file or folder'
 
