@@ -181,7 +181,7 @@ fn save_index(paths: [Path], out: Path) -> u8 {
     if not may_replace(out) { fail NotAnIndex { name: out.display() } }
   })
 
-  Console.print("indexed {files.size.with_noun("document", "documents")}")
+  io.with_stdout(write => write("indexed {files.size.with_noun("document", "documents")}\n"))
   0
 }
 
