@@ -113,6 +113,7 @@ spec fn lists_of(cursors: [Cursor]) -> [WordList] { cursors.map(cursor => cursor
 
 inline fn rarest_first(lists: [WordList]) -> List<Cursor> {
   claim result.size == lists.size
+  claim every cursor in result { result[0].count <= cursor.count }
   claim every list in lists { lists_of(result).has(list) }
   claim every cursor in result {
     lists.has(cursor.list)

@@ -332,7 +332,7 @@ pub type Cursor {
   // How many bytes of a block of numbers have been passed.
   passed: Size = 0,
 }
-  claim @skips == @list.skips and @bytes == @list.bytes
+  claim @count == @list.count and @skips == @list.skips and @bytes == @list.bytes
 
 // Whether `previous` and `current` are in the list, or are off its ends, with nothing between them.
 pub spec fn Cursor.is_between_neighbors(self) -> Bool {
