@@ -6,6 +6,16 @@
 - **Does "prints the sections" mean their text?** A result can be a whole bid, so each is one line
   with its place and trail, and `--text` adds the text.
 - **Do the headings above a section count as part of it?** Taken as no. Its own heading does.
+- **Is a term with punctuation or symbols one word?** Taken as no, so a result may lack the term as
+  it was typed: `ISO-27001` finds `iso` and `27001` apart, `C++` finds "C", and `CO₂` finds "Co." but
+  not "CO2". Matching such terms whole would need a new version of the index.
+- **Might a document or an index be made to do harm?** Taken as no, apart from what's printed.
+  - A title is saved again for each 16 sections below it, so 420 KB with one huge title made an index
+    of 880 MB. Cutting titles to some length would stop that.
+  - 3.6 MB of words that were chosen to collide took 10 s to index. A keyed hash would stop that.
+  - An index with forged checksums can give wrong answers, or crash a search.
+- **Are other encodings and line endings needed?** Taken as no. A lone CR doesn't end a line, and
+  UTF-16 with no byte-order mark can pass for UTF-8, in which case its words aren't found.
 
 ## Rules that must always hold
 1. Every result contains all the words that I asked for.
@@ -25,7 +35,13 @@
   error if it has none. Links to folders aren't followed, and a document that links out is an error.
 - A document that can't be read, or isn't UTF-8, stops the whole run.
 - Headings are `#` to `######`, or underlined with `=` or `-`. Levels may be skipped. Nothing in
-  code, a quote, an HTML comment that starts a line, or front matter is a heading.
+  code, a quote, front matter, or an HTML comment, `<pre>`, `<script>`, `<style>` or `<textarea>`
+  that starts a line is a heading.
+- Lists are as in CommonMark. `1. # Scope` is a heading, but `1. Scope` is only one if its underline
+  is indented as far as its text. Code or a comment in an item ends where the item does.
+- A quote, a table or any other block of HTML needs a blank line between it and an underlined
+  heading. A heading with hashes needs none.
+- Front matter is between two `---` lines at the top. It has a `key:`, and no prose or blank first line.
 - A title is shown as it was written, with its markup, or as "(untitled)".
 - All of a document's text is searched and counted, including code, comments and links' addresses.
 - A word is a run of letters and digits. Anything else splits words, in a query too: `ISO-27001`
@@ -33,7 +49,9 @@
 - Case, ligatures and soft hyphens don't matter, but accents and endings do. Text without spaces,
   such as Chinese, is only split at punctuation.
 - Control characters and direction marks are printed as U+FFFD, apart from tabs and line endings.
-- `index` only replaces an index or an empty file, and won't give an index a Markdown file's name.
+- `index` only replaces an index, or an empty file that isn't one of its documents. It won't give an
+  index a Markdown file's name, even through a link.
+- An `index` that's killed leaves a hidden file beside the index, which the next one removes.
 - Searching a file that's empty, or starts with 16 zero bytes, is an error, since it may be an index
   that lost its bytes. One that starts with zeros has to be removed before `index` can use its name.
 - An index from the first version still works, but a search reads all its text, as for a folder.

@@ -22,14 +22,15 @@ and `--text` prints their text.
     ### Staff Training
     Librarians get two days of training on site.
 
-An index holds its own copy of the text, so make it again when the documents change. Words match
-whole, in any case. The exit code is 1 if a search finds nothing, and 2 for an error.
+An index holds its own copy of the text and the outline, so make it again when the documents or this
+program change. Words match whole, in any case. The exit code is 1 if a search finds nothing, and 2
+for an error.
 
 ## How it works
 
 | In src/ | |
 |-|-|
-| markdown, document | Find a document's paragraphs and sections |
+| markdown, html_blocks, document | Find a document's paragraphs and sections |
 | word_map, words | Find its words, 64 bytes at a time, and spell out the few that aren't ASCII |
 | parens, outline, bits | The nesting as balanced parentheses: two bits for a section, and one for a paragraph |
 | word_list | A word's paragraph numbers, with a skip point at every 128th |
@@ -63,6 +64,7 @@ The proofs are about calls that come to an end. Unless one says so, it doesn't r
 | Proved | Where the proof stops |
 |-|-|
 | Given a well-formed outline and word lists, every section that the search finds has all the words, none of its subsections does, no such section is missed, and none comes twice. It only gives up on a list that goes beyond the outline. | That an index gives the search the outline and lists that were saved is only tested. |
+| The word list with the lowest count is put first. | That a count is its list's length is only tested. Nothing checks that the search starts from the first list, which only affects its speed. |
 | An outline that's built reads back well formed, with just the sections and paragraphs that were added. It gives each paragraph's section, and the closest section around another. | Finding a document's headings and paragraphs, and adding them, are only tested. |
 | A word list that's made from paragraphs in order is well formed, and has just those. A saved piece that's accepted at the end of one adds just its own paragraphs. | Finding a word's paragraphs is only tested, and so is gathering an index's pieces, looking them up and adding them in order. |
 | A jump along a well-formed list stops at the first paragraph at or past its target, and knows the last one before it. No list, however damaged, can crash a jump or reading its skip points. | |
@@ -73,7 +75,7 @@ The proofs are about calls that come to an end. Unless one says so, it doesn't r
 | The word finder's masks mark just the ASCII letters and digits, and where each run of them starts. They set aside just the bytes beyond ASCII, apart from the punctuation from U+2010 to U+2027. | Spelling out the other words, and matching a query's word, are only tested. |
 | In indexing, two words of up to 12 ASCII letters and digits have the same key just if they're the same, apart from case. Looking a key up never leaves the table. | Reading each word's letters for its key, and numbering the words, are only tested. |
 | A search reads an index's blocks only through calls that fail unless the block matches its checksum. | That it asks for the right block, and stops at such a failure, is only tested. |
-| A search writes to no file. An index is only saved at a path that has just passed the check for being free, empty or an index. | That check itself is only tested. |
+| A search writes to no file. An index is only saved at a path that passes the check for being free, empty or an index, both before and after the documents are indexed. | That check itself is only tested. It can't see a file that's saved there after it, while the index is being synced to the disk. |
 
 Only tested:
 - The whole command, and each result's trail, lines and text. It's compared with a slow model on
@@ -83,8 +85,9 @@ Only tested:
 - The rest of the vector code, which finds words and lines, checks UTF-8 and makes text safe to
   print. Each part is compared with a plain version.
 - A kill, a power loss or a failing disk leaves the old index or the new one.
-- An index of the first version gives the same answers as it did.
-- The rules of Markdown and Unicode, by examples.
+- Searching an index of the first version, by one that it wrote.
+- The rules of Markdown, on generated documents whose headings are known, and those of Unicode, by
+  examples.
 
 Checked at run time: each block of an index that a search reads has to match its checksum. That
 catches accidental damage, but not an index that someone forged.
