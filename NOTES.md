@@ -6,6 +6,8 @@
 - **Does "prints the sections" mean their text?** A result can be a whole bid, so each is one line
   with its place and trail, and `--text` adds the text.
 - **Do the headings above a section count as part of it?** Taken as no. Its own heading does.
+- **Can a list item be a heading?** Taken as yes, as in CommonMark, so that `1. # Scope` is one. Then
+  so is `- # of staff`, unless it's written `- \# of staff`.
 - **Is a term with punctuation or symbols one word?** Taken as no, so a result may lack the term as
   it was typed: `ISO-27001` finds `iso` and `27001` apart, `C++` finds "C", and `CO₂` finds "Co." but
   not "CO2". Matching such terms whole would need a new version of the index.
