@@ -23,6 +23,15 @@ fn with_tool(scene: fn()) {
   scenarios.run(main, autostart: false, files: [("bid.md", bid)], scene)
 }
 
+// Saves the text as bid.md, and passes `scene` that name and then the name of an index of it.
+fn with_document(text: Str, scene: fn(Str)) {
+  with_tool(() => {
+    write_file("bid.md", text)
+    expect run_command("index -o all bid.md").exit_code == 0
+    for source in ["bid.md", "all"] { scene(source) }
+  })
+}
+
 fn printed(lines: [Str]) -> CommandResult { CommandResult { stdout: lines.join("\n") + "\n" } }
 
 fn stopped(exit_code: u8, message: Str) -> CommandResult {
@@ -114,6 +123,41 @@ test "a section that ends in unclosed code has no line past the file's last" wit
   with_tool(() => {
     write_file("bid.md", "# Grit\n```\nsalt\n")
     expect run_command("search bid.md salt") == printed(["bid.md:1-3 (2 words) Grit"])
+  })
+}
+
+const staffing_bid = """
+  # Bid
+
+  ## Staffing
+
+  Each monthly report gives:
+
+  - # of staff on site
+  - # of incidents
+
+  The site manager signs the report.
+
+  ## Pricing
+
+  The fee is fixed.
+
+  """
+
+test "a bullet that starts with a hash stays in its section, and out of trails" with scenarios {
+  with_document(staffing_bid, source => {
+    expect run_command("search {source} staff manager")
+      == printed(["bid.md:3-10 (17 words) Bid > Staffing"])
+    expect run_command("search {source} fee") == printed(["bid.md:12-14 (5 words) Bid > Pricing"])
+  })
+}
+
+test "a numbered heading keeps the bullets with hashes below it" with scenarios {
+  text = "# Bid\n\n1. ## Scope\n\n   We report:\n\n   * # of visits\n   + ## of calls\n\n"
+    + "2. ## Terms\n\n   We report yearly.\n"
+  with_document(text, source => {
+    expect run_command("search {source} report")
+      == printed(["bid.md:10-12 (5 words) Bid > Terms", "bid.md:3-8 (8 words) Bid > Scope"])
   })
 }
 
