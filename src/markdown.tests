@@ -67,6 +67,21 @@ test "a heading may be numbered as a list item" {
   expect headings("1. # Scope\n\n   1. ## Roads\n\n      1. ### Salt") == "1 Scope|2 Roads|3 Salt"
 }
 
+test "the marker just before hashes decides whether they make a heading" {
+  outer = each("", "   ", "- ", "1. ", "* 2) ", "text\n", "- item\n  ")
+  for hashes in ["#", "# A", "###### A ##"] {
+    for bullet in ["- ", "*\t", "+   "] { expect headings("{outer}{bullet}{hashes}") == "" }
+    for number in ["1. ", "1)\t"] {
+      expect headings("{outer}{number}{hashes}") == headings(hashes)
+    }
+  }
+}
+
+expect headings("- # no\n  ## A\n-\n  ## B\n- # no\n\n  ## C") == "2 A|2 B|2 C"
+
+// Like any other text of an item, they run on to the next line, and can be underlined.
+expect headings("- # no\nno\n---\n- # A\n  ---") == "2 # A"
+
 test "a rule under a table, HTML or a link's definition doesn't make a heading of it" {
   block = each(
     "a | b\n--- | ---\n1 | 2",

@@ -7,6 +7,7 @@ table Block     | text: Str                                 | heading: Str?     
   prose         | "Text"                                    | none                | true          | false
   wrapped_prose | "é\n    # no\n2027. no"                   | none                | true          | false
   hashes        | "## A"                                    | "2 A"               | false         | true
+  bullet_hashes | "# of no"                                 | none                | true          | false
   equals        | "B\n==="                                  | "1 B"               | false         | false
   dashes        | "Until\n2027. C\n---"                     | "2 Until 2027. C"   | false         | false
   rule          | "---"                                     | none                | false         | true
@@ -32,7 +33,7 @@ const markers: List<Text> = ["- ", "*   ", "+\t", "1. ", "1)\t"]
 pub data Written { lines: List<Text> = [], headings: List<Text> = [], runs_on: Bool = false }
 
 pub fn random_markdown(edit rng: random.Rng) -> Written {
-  var written = random_blocks(edit rng, depth: 0)
+  var written = random_blocks(edit rng, depth: 0, follows_bullet: false)
   for edit line in written.lines {
     if line.starts_with("    ") and rng.below(4) == 0 { line = "\t{line[4..]}" }
   }
@@ -40,7 +41,7 @@ pub fn random_markdown(edit rng: random.Rng) -> Written {
   written
 }
 
-fn random_blocks(edit rng: random.Rng, depth: Int) -> Written {
+fn random_blocks(edit rng: random.Rng, depth: Int, follows_bullet: Bool) -> Written {
   var written = Written {}, previous: Block? = none
   for _ in 0..=rng.below(5) {
     if depth < 3 and rng.below(4) == 0 {
@@ -54,7 +55,12 @@ fn random_blocks(edit rng: random.Rng, depth: Int) -> Written {
     if block == :indented_code and previous is none { block = :prose }
     if block == :rule and written.lines.is_empty() { block = :prose }
 
-    would_underline = block == :rule and previous is some(:prose | :wrapped_prose)
+    // Hashes are text if they come straight after a bullet, and a heading anywhere else.
+    if block is :hashes | :bullet_hashes {
+      block = if follows_bullet and written.lines.is_empty() { :bullet_hashes } else { :hashes }
+    }
+
+    would_underline = block == :rule and previous is some(:prose | :wrapped_prose | :bullet_hashes)
     needs_gap = would_underline or (written.runs_on and not block.interrupts)
     if needs_gap or (not written.lines.is_empty() and rng.below(3) == 0) { written.lines.push("") }
 
@@ -68,13 +74,13 @@ fn random_blocks(edit rng: random.Rng, depth: Int) -> Written {
 }
 
 fn Written.add_item(edit self, edit rng: random.Rng, depth: Int) {
-  var item = random_blocks(edit rng, depth + 1)
+  marker = markers[rng.below(markers.size)]
+  var item = random_blocks(edit rng, depth + 1, follows_bullet: not marker[0].is_digit())
   if rng.below(6) == 0 {
     item.lines.append(["```", "# never closed"])
     item.runs_on = false
   }
 
-  marker = markers[rng.below(markers.size)]
   indent = " ".repeat(marker.size - 1) + marker.last_bytes(1)
   for number, line in item.lines {
     @lines.push((if number == 0 { marker } else { indent }) + line)
