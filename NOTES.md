@@ -6,8 +6,6 @@
 - **Does "prints the sections" mean their text?** A result can be a whole bid, so each is one line
   with its place and trail, and `--text` adds the text.
 - **Do the headings above a section count as part of it?** Taken as no. Its own heading does.
-- **Can a list item be a heading?** Taken as yes, as in CommonMark, so that `1. # Scope` is one. Then
-  so is `- # of staff`, unless it's written `- \# of staff`.
 - **Is a term with punctuation or symbols one word?** Taken as no, so a result may lack the term as
   it was typed: `ISO-27001` finds `iso` and `27001` apart, `C++` finds "C", and `CO₂` finds "Co." but
   not "CO2". Matching such terms whole would need a new version of the index.
@@ -39,8 +37,10 @@
 - Headings are `#` to `######`, or underlined with `=` or `-`. Levels may be skipped. Nothing in
   code, a quote, front matter, or an HTML comment, `<pre>`, `<script>`, `<style>` or `<textarea>`
   that starts a line is a heading.
-- Lists are as in CommonMark. `1. # Scope` is a heading, but `1. Scope` is only one if its underline
-  is indented as far as its text. Code or a comment in an item ends where the item does.
+- Hashes straight after a bullet (`-`, `*` or `+`), at any depth, are ordinary text of that item.
+  Straight after a number, or on an item's later line, they make a heading.
+- Otherwise lists are as in CommonMark. An item's text is only a heading if its underline is indented
+  as far as the text. Code or a comment in an item ends where the item does.
 - A quote, a table or any other block of HTML needs a blank line between it and an underlined
   heading. A heading with hashes needs none.
 - Front matter is between two `---` lines at the top. It has a `key:`, and no prose or blank first line.

@@ -26,6 +26,11 @@ An index holds its own copy of the text and the outline, so make it again when t
 program change. Words match whole, in any case. The exit code is 1 if a search finds nothing, and 2
 for an error.
 
+## Limits
+
+- `- # of staff` is text, but `1. # of staff` can't be told from a numbered heading such as
+  `1. # Scope`, so it starts a section. Write it as `1. \# of staff`.
+
 ## How it works
 
 | In src/ | |

@@ -24,7 +24,7 @@ pub data Paragraph { start: Size, end: Size, first_line: Size, last_line: Size, 
 data Line { start: Size, text: [u8] }
 
 // What follows a line's indent, or a list item's marker.
-data Content { text: [u8], column: Size }
+data Content { text: [u8], column: Size, follows_bullet: Bool = false }
 
 // The column at which each open list item has its content, outermost first.
 type Margins { columns: List<Size> = [] }
@@ -133,8 +133,10 @@ fn read_paragraph(
   margin = margins.columns.last() else 0
   if first.text.is_empty() or margins.is_code(first) or is_rule(first.text) { return (1, none) }
   if literal_size(first.text, lines, margin) is some(size) { return (size, none) }
-  if hash_heading(first.text) is some(heading) { return (1, heading) }
   if is_link_definition(first.text) { return (1, none) }
+
+  // Unlike in CommonMark, `- # of staff` is text.
+  if not first.follows_bullet and hash_heading(first.text) is some(heading) { return (1, heading) }
 
   is_html = html_blocks.starts_with_block_tag(first.text) or html_blocks.is_lone_tag(first.text)
   var is_prose = not is_html and not is_quote(first.text) and not first.text.starts_with("|")
@@ -206,7 +208,7 @@ fn Margins.enter(edit self, line: Content) -> Content {
     last_mark = content.text[0]
 
     marker_end = content.column + content.text.size - rest.size
-    content = Content.of(rest, marker_end)
+    content = Content { ..Content.of(rest, marker_end), follows_bullet: not last_mark.is_digit() }
     has_text = not content.text.is_empty() and content.column <= marker_end + 1 + max_indent
     @columns.push(if has_text { content.column } else { marker_end + 1 })
   }
