@@ -161,6 +161,30 @@ test "a numbered heading keeps the bullets with hashes below it" with scenarios 
   })
 }
 
+test "CO₂ and CO2 find each other, and neither is Co." with scenarios {
+  text = "# Bid\n\n## Carbon\n\nWe cut CO₂ emissions and H₂O use.\n\n## Partners\n\n"
+    + "Smith & Co. audit emissions.\n\n## Fleet\n\nOur CO2 emissions are low.\n"
+  with_document(text, source => {
+    for carbon in ["CO₂", "CO2"] {
+      expect run_command("search {source} {carbon} emissions")
+        == printed(["bid.md:11-13 (6 words) Bid > Fleet", "bid.md:3-5 (8 words) Bid > Carbon"])
+    }
+
+    expect run_command("search {source} co") == printed(["bid.md:7-9 (5 words) Bid > Partners"])
+  })
+}
+
+test "a footnote's mark isn't part of its word, and text is printed as written" with scenarios {
+  text = "# Bid\n\n## CO₂ Records\n\nThey are encrypted¹ at rest.\n\n## Partners\n\n"
+    + "Smith & Co. hold encrypted copies.\n"
+  with_document(text, source => {
+    expect run_command("search {source} co2 encrypted --text") == printed([
+      "bid.md:3-5 (7 words) Bid > CO₂ Records",
+      "## CO₂ Records\n\nThey are encrypted¹ at rest.\n",
+    ])
+  })
+}
+
 test "a query is split into words as a document is" with scenarios {
   with_tool(() => {
     expect run_command("search bid.md 'DRY-ice, dry'") == run_command("search bid.md ice dry")
