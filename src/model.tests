@@ -16,7 +16,8 @@ pub data Node {
 fn random_phrase(edit rng: random.Rng) -> Text {
   var phrase = List<Text>()
   for _ in 0..=rng.below(2) {
-    word = vocabulary[rng.below(1 + rng.below(vocabulary.size))]
+    var word = vocabulary[rng.below(1 + rng.below(vocabulary.size))]
+    if rng.below(4) == 0 { word = word.replace("2", "₂") }
     phrase.push(if rng.below(4) == 0 { word.upper_ascii() } else { word })
   }
 
@@ -44,7 +45,7 @@ pub fn random_node(edit rng: random.Rng, level: Int = 0, first_line: Int = 1) ->
 }
 
 fn Node.words(self) -> List<Text> {
-  text = @lines.join(" ").replace("#", "")
+  text = @lines.join(" ").replace("#", "").replace("₂", "2")
   text.words().map(word => word.lower_ascii())
 }
 

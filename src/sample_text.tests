@@ -39,6 +39,9 @@ const other_pieces: List<Text> = [
   "\u{200f}",
   "\u{2028}",
   "\u{a0}",
+  "₀",
+  "z₉",
+  "²",
   "中",
   "😀",
   "\u{212a}",

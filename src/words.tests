@@ -1,3 +1,6 @@
+import random
+import ./sample_text { random_text }
+
 fn split(text: Str) -> Text {
   var found = List<Text>()
   each_word(text, (_, word) => found.push(word.utf8_lossy()))
@@ -10,7 +13,18 @@ expect split("the client’s “Zürich”—office") == "the|client|s|zürich|o
 expect split("CAFÉ cafe\u{301} cafe") == "café|café|cafe"
 expect split("Straße STRASSE") == "strasse|strasse"
 expect split("certi\u{fb01}ed en\u{ad}crypted") == "certified|encrypted"
+expect split("SO₄²⁻ x₊y") == "so4|x|y"
 expect split("a\u{a0}b\u{200b}c¹ Acme™ ✔\u{fe0f}") == "a|b|c|acme"
+
+test "in any text, a subscript is its digit, and a superscript splits words" (seed: u64) {
+  var rng = random.new(seed)
+  superscripts = "⁰¹²³⁴⁵⁶⁷⁸⁹".char_list()
+  for digit, subscript in "₀₁₂₃₄₅₆₇₈₉".char_list() {
+    parts = List.filled_by(4, _ => random_text(edit rng, 3))
+    expect split(parts.join("{subscript}")) == split(parts.join("{digit}"))
+    expect split(parts.join("{superscripts[digit]}")) == split(parts.join(" "))
+  }
+}
 
 test "ASCII's shortcut agrees with Unicode's tables" {
   for byte in 0..0x80 {
