@@ -7,8 +7,8 @@
   with its place and trail, and `--text` adds the text.
 - **Do the headings above a section count as part of it?** Taken as no. Its own heading does.
 - **Is a term with punctuation or symbols one word?** Taken as no, so a result may lack the term as
-  it was typed: `ISO-27001` finds `iso` and `27001` apart, `C++` finds "C", and `CO₂` finds "Co." but
-  not "CO2". Matching such terms whole would need a new version of the index.
+  it was typed: `ISO-27001` finds `iso` and `27001` apart, and `C++` finds "C".
+  Matching such terms whole would need a new version of the index.
 - **Might a document or an index be made to do harm?** Taken as no, apart from what's printed.
   - A title is saved again for each 16 sections below it, so 420 KB with one huge title made an index
     of 880 MB. Cutting titles to some length would stop that.
@@ -48,6 +48,8 @@
 - All of a document's text is searched and counted, including code, comments and links' addresses.
 - A word is a run of letters and digits. Anything else splits words, in a query too: `ISO-27001`
   asks for `iso` and `27001` anywhere in the section, and `C++` asks for `c`.
+- The subscripts ₀ to ₉ are the digits 0 to 9, in documents and queries, so "H₂O" is the one word
+  `h2o`. Superscript digits split words, so `encrypted` finds "encrypted¹".
 - Case, ligatures and soft hyphens don't matter, but accents and endings do. Text without spaces,
   such as Chinese, is only split at punctuation.
 - Control characters and direction marks are printed as U+FFFD, apart from tabs and line endings.

@@ -37,8 +37,10 @@ fn role_of(char: Char) -> Role {
   if is_word_char(char) { :letter } else { :separator }
 }
 
+// NFKC turns a subscript into its digit. A superscript splits words, since it may mark a footnote.
 fn is_word_char(char: Char) -> Bool {
   unicode.is_letter(char)
+    or char is '₀'..='₉'
     or unicode.category(char) is :decimal_number | :letter_number | :nonspacing_mark | :spacing_mark
 }
 
