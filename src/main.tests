@@ -347,6 +347,26 @@ test "no run of zeros in an index gives a wrong answer" with scenarios {
   })
 }
 
+fn stopped_at_zero(name: Str) -> CommandResult {
+  note = "it has a zero at its start, so it may be UTF-16 or a damaged index"
+  stopped(2, "{name} ({note}): it isn't UTF-8 text")
+}
+
+test "a short index that was wiped isn't searched" with scenarios {
+  with_tool(() => {
+    write_file("wiped.index", [u8(0); 10])
+    expect run_command("search wiped.index staff") == stopped_at_zero("wiped.index")
+  })
+}
+
+test "UTF-16 with no byte-order mark stops the search of its folder" with scenarios {
+  with_tool(() => {
+    write_file("bids/a.md", "# A\nstaff\n")
+    write_file("bids/wide.md", "# B\nstaff\n".bytes.flat_map(byte => [byte, 0]))
+    expect run_command("search bids staff") == stopped_at_zero("bids/wide.md")
+  })
+}
+
 test "a file that starts with zeros is neither searched nor replaced" with scenarios {
   with_tool(() => {
     write_file("all", concat([[u8(0); 16], "salt"]))

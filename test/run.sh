@@ -31,6 +31,12 @@ diff expected out
 cat bids/roads.md | expect_exit 0 "$PROGRAM" search /dev/stdin salt ice
 expect_text out '/dev/stdin:2-3 (5 words) Roads > Winter'
 
+# An index is piped in after it was wiped, or after it lost all its bytes.
+head -c 4096 /dev/zero | expect_exit 2 "$PROGRAM" search /dev/stdin salt
+expect_text err '/dev/stdin (it has a zero at its start'
+true | expect_exit 2 "$PROGRAM" search /dev/stdin salt
+expect_text err '/dev/stdin is empty'
+
 expect_exit 1 "$PROGRAM" search bids salt grit
 expect_text err 'not in any document: grit'
 
