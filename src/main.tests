@@ -367,6 +367,35 @@ test "UTF-16 with no byte-order mark stops the search of its folder" with scenar
   })
 }
 
+test "a document is refused just if its first or second byte is zero" with scenarios {
+  with_old_index(() => {
+    saved = read_file_bytes("all")
+    start = [each(u8(0), 'a'), each(u8(0), 'a'), each(u8(0), 'a')]
+    text = concat([start, " salt".repeat(each(1, 40))])
+    write_file("bids/a.md", "salt")
+    write_file("bids/b.md", text)
+    for source in ["bids/b.md", "bids"] {
+      for command in ["search -n 1 {source} salt", "index -o all {source}"] {
+        if start[0] == 0 or start[1] == 0 {
+          expect run_command(command) == stopped_at_zero("bids/b.md")
+          expect read_file_bytes("all") == saved
+        } else {
+          expect run_command(command).exit_code == 0
+        }
+      }
+    }
+  })
+}
+
+test "an index that was wiped is never searched, whatever is left of its size" with scenarios {
+  with_tool(() => {
+    for size in 1..=20 {
+      write_file("all", List.filled(size, u8(0)))
+      expect run_command("search all salt") == stopped_at_zero("all")
+    }
+  })
+}
+
 test "a file that starts with zeros is neither searched nor replaced" with scenarios {
   with_tool(() => {
     write_file("all", concat([[u8(0); 16], "salt"]))

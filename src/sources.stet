@@ -60,5 +60,7 @@ pub fn read(file: Path) -> Source { Source { name: file.display(), text: io.read
 
 // This is where a document that isn't UTF-8 is refused.
 pub fn Source.words(self) -> WordMap {
+  claim if succeeds { @text.get(0) != 0 and @text.get(1) != 0 }
+
   WordMap.of(@text) else fail io.Error { path: @name, reason: :not_utf8 }
 }

@@ -37,6 +37,17 @@ expect_text err '/dev/stdin (it has a zero at its start'
 true | expect_exit 2 "$PROGRAM" search /dev/stdin salt
 expect_text err '/dev/stdin is empty'
 
+# Each command refuses a pipe that gives one zero, or UTF-16 in either byte order.
+cp bids.index saved.index
+for text in '\000' 'a\000' '\000a'; do
+  for command in 'search /dev/stdin a' 'index --out bids.index bids /dev/stdin'; do
+    printf "$text" | expect_exit 2 "$PROGRAM" $command
+    expect_text err '/dev/stdin (it has a zero at its start'
+    diff out /dev/null
+    cmp bids.index saved.index
+  done
+done
+
 expect_exit 1 "$PROGRAM" search bids salt grit
 expect_text err 'not in any document: grit'
 
