@@ -14,8 +14,7 @@
     of 880 MB. Cutting titles to some length would stop that.
   - 3.6 MB of words that were chosen to collide took 10 s to index. A keyed hash would stop that.
   - An index with forged checksums can give wrong answers, or crash a search.
-- **Are other encodings and line endings needed?** Taken as no. A lone CR doesn't end a line, and
-  UTF-16 with no byte-order mark can pass for UTF-8, in which case its words aren't found.
+- **Are other encodings and line endings needed?** Taken as no. A lone CR doesn't end a line.
 
 ## Rules that must always hold
 1. Every result contains all the words that I asked for.
@@ -33,7 +32,8 @@
   that's reached twice counts once, under its first name.
 - A folder stands for its `.md` and `.markdown` files at any depth, apart from hidden ones. It's an
   error if it has none. Links to folders aren't followed, and a document that links out is an error.
-- A document that can't be read, or isn't UTF-8, stops the whole run.
+- A document that can't be read, isn't UTF-8, or has a zero as its first or second byte stops the
+  whole run, whether it's named, piped or found in a folder. A later zero just splits words.
 - Headings are `#` to `######`, or underlined with `=` or `-`. Levels may be skipped. Nothing in
   code, a quote, front matter, or an HTML comment, `<pre>`, `<script>`, `<style>` or `<textarea>`
   that starts a line is a heading.
@@ -56,8 +56,9 @@
 - `index` only replaces an index, or an empty file that isn't one of its documents. It won't give an
   index a Markdown file's name, even through a link.
 - An `index` that's killed leaves a hidden file beside the index, which the next one removes.
-- Searching a file that's empty, or starts with 16 zero bytes, is an error, since it may be an index
-  that lost its bytes. One that starts with zeros has to be removed before `index` can use its name.
+- Searching an empty file, or a pipe that gives no bytes, is an error, since it may be an index that
+  lost its bytes. An empty document is allowed in a folder, and in `index`.
+- An index whose start was wiped has to be removed before `index` can use its name.
 - An index from the first version still works, but a search reads all its text, as for a folder.
   Making it again gives one that's far faster, which the first version can't read.
 - If `--text` comes to a damaged part of an index, the output stops with an error, maybe mid-section.

@@ -46,6 +46,7 @@ SearchOptions is cli.Cli { limit as "-n --limit N", text as "-t --text" }
 IndexOptions is cli.Cli { out as "-o --out INDEX" }
 
 data NotAnIndex { name: Text }
+data EmptySource { name: Text }
 
 fn main() -> u8 {
   command = cli.read<Command>("tightest") catch e { return cli.report(e) }
@@ -53,6 +54,7 @@ fn main() -> u8 {
     match e {
       io.Error(failure) => stop(went_wrong, failure.unquoted())
       sources.NoDocuments(empty) => stop(went_wrong, "{empty.folder}: it has no Markdown files")
+      EmptySource(source) => stop(went_wrong, "{source.name} is empty")
       NotAnIndex(file) => stop(went_wrong, "{file.name} isn't an index, so it won't be replaced")
       Unreadable(reason) => stop(went_wrong, "{reason.message}, so make it again")
       Malformed(_) => stop(went_wrong, "{Unreadable.damaged.message}, so make it again")
@@ -79,24 +81,30 @@ fn search(source: Path, terms: [Text], options: SearchOptions) -> u8 {
     return stop(went_wrong, "the query has no letters or digits")
   }
 
-  // This may be an index that lost all its bytes, so "nothing found" could be a wrong answer.
-  if is_empty_file(source) { return stop(went_wrong, "{source.display()} is empty") }
-
   query = Query { words: wanted, limit: options.limit else no_limit, wants_text: options.text }
-  store = open_if_index(source) else {
-    if starts_with_zeros(source) {
-      return stop(went_wrong, "{source.display()} starts with zeros, so it may be a damaged index")
-    }
-
-    files = sources.find_documents([source])
-    return print(scan.search_all(files.size, query, number => sources.read(files[number].path)))
-  }
-
+  store = open_if_index(source) else return print(search_documents(source, query))
   if store.version() == old_index.version { return print(old_index.search(store, query)) }
   if store.version() != blocks.version { fail Unreadable.other_version }
 
   library = Index.open(store)
   print(library.search(query), text_from: if query.wants_text { library } else { none })
+}
+
+fn search_documents(source: Path, query: Query) -> Results {
+  // A wiped index may be too large to read whole, so it's refused here first.
+  if sources.is_regular_file(source) {
+    sources.check_start(source.display(), io.open(source).read_exact(0, sources.start_size) else [])
+  }
+
+  is_folder = io.stat(source)?.kind == :folder
+  files = sources.find_documents([source])
+  scan.search_all(files.size, query, number => {
+    document = sources.read(files[number].path)
+
+    // This may be an index that lost all its bytes, so "nothing found" could be a wrong answer.
+    if document.text.is_empty() and not is_folder { fail EmptySource { name: document.name } }
+    document
+  })
 }
 
 // A scan's results come with any text that was asked for, while an index's is read as it's printed.
@@ -141,13 +149,6 @@ fn open_if_index(path: Path) -> Store? {
 
 fn is_empty_file(path: Path) -> Bool {
   io.stat(path) is some(stat) and stat.kind == :file and stat.size == 0
-}
-
-// An index that was wiped would pass for a document with no words, since zeros are valid UTF-8.
-fn starts_with_zeros(path: Path) -> Bool {
-  sources.is_regular_file(path)
-    and io.open(path).read_exact(0, blocks.header_size) is some(start)
-    and start.all(byte => byte == 0)
 }
 
 fn why_nothing_matched(unknown: [Text]) -> Text {

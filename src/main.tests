@@ -396,15 +396,22 @@ test "an index that was wiped is never searched, whatever is left of its size" w
   })
 }
 
+test "an empty file can't be searched alone, but may be in a folder" with scenarios {
+  with_tool(() => {
+    write_file("bids/a.md", "")
+    expect run_command("search bids/a.md salt") == stopped(2, "bids/a.md is empty")
+    expect run_command("search bids salt") == stopped(1, "not in any document: salt")
+  })
+}
+
 test "a file that starts with zeros is neither searched nor replaced" with scenarios {
   with_tool(() => {
     write_file("all", concat([[u8(0); 16], "salt"]))
-    expect run_command("search all salt")
-      == stopped(2, "all starts with zeros, so it may be a damaged index")
+    expect run_command("search all salt") == stopped_at_zero("all")
     expect run_command("index -o all bid.md")
       == stopped(2, "all isn't an index, so it won't be replaced")
 
-    write_file("all", "\u{0}A document may have a stray zero, and salt.")
+    write_file("all", "A \u{0}document may have a stray zero, and salt.")
     expect run_command("search all salt").exit_code == 0
   })
 }

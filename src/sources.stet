@@ -58,9 +58,20 @@ pub fn is_markdown(name: Str) -> Bool {
 
 pub fn read(file: Path) -> Source { Source { name: file.display(), text: io.read(file) } }
 
-// This is where a document that isn't UTF-8 is refused.
+// This is where a document that isn't UTF-8 text is refused.
 pub fn Source.words(self) -> WordMap {
   claim if succeeds { @text.get(0) != 0 and @text.get(1) != 0 }
 
+  check_start(@name, @text)
   WordMap.of(@text) else fail io.Error { path: @name, reason: :not_utf8 }
+}
+
+pub const start_size = 2
+
+// Zeros are valid UTF-8, so a wiped index or UTF-16 would pass for a document that lacks the words.
+pub fn check_start(name: Str, text: [u8]) {
+  if text.first_items(start_size).has(0) {
+    note = "it has a zero at its start, so it may be UTF-16 or a damaged index"
+    fail io.Error { path: "{name} ({note})", reason: :not_utf8 }
+  }
 }
