@@ -60,5 +60,7 @@
   lost its bytes. An empty document is allowed in a folder, and in `index`.
 - An index whose start was wiped has to be removed before `index` can use its name.
 - An index from the first version still works, but a search reads all its text, as for a folder.
-  Making it again gives one that's far faster, which the first version can't read.
+  Making it again gives one that's far faster, which earlier versions can't read.
+- An index from the second version is refused with "make it again", since its words and headings
+  follow other rules. `index` can replace it.
 - If `--text` comes to a damaged part of an index, the output stops with an error, maybe mid-section.

@@ -15,8 +15,8 @@ import io
 // This isn't UTF-8 even with one byte changed, so an index is never mistaken for a document.
 const signature: List<u8> = [0xff, 't', 'i', 'g', 'h', 't', 'e', 's', 't', 0xfe, '\r', '\n']
 
-// Raise this when the layout changes, or the way that text is split into words.
-pub const version: u32 = 2
+// Raise this when the layout changes, or the rules for words, headings or which documents are read.
+pub const version: u32 = 3
 
 pub const header_size = 16
 pub const extent_size = 20

@@ -280,6 +280,38 @@ test "an index of the first version gives what it always did" with scenarios {
   })
 }
 
+// The first and second versions wrote these indexes of this bid.md, when "CO₂" was the word `co`.
+const fleet_bid = "# Bid\n## Fleet\n- # of vans\n\nWe cut CO₂.\n## Partners\nSmith & Co.\n"
+const version_1_fleet: [u8] = embed "../test/data/version-1-fleet.index"
+const version_2_fleet: [u8] = embed "../test/data/version-2-fleet.index"
+
+// This one also has wide.md, which is "CO2" in UTF-16.
+const version_1_wide: [u8] = embed "../test/data/version-1-wide.index"
+
+test "an index of the first version gives what its documents give today" with scenarios {
+  with_tool(() => {
+    write_file("bid.md", fleet_bid)
+    write_file("all", version_1_fleet)
+    for query in ["co2", "co", "fleet vans"] {
+      expect run_command("search all {query}") == run_command("search bid.md {query}")
+    }
+
+    write_file("all", version_1_wide)
+    expect run_command("search all co2") == stopped_at_zero("wide.md")
+  })
+}
+
+test "an index of the second version is refused, and can be made again" with scenarios {
+  with_tool(() => {
+    write_file("bid.md", fleet_bid)
+    write_file("all", version_2_fleet)
+    expect run_command("search all co2")
+      == stopped(2, "the index is from another version of this program, so make it again")
+    expect run_command("index -o all bid.md") == printed(["indexed 1 document"])
+    expect run_command("search all co2") == printed(["bid.md:2-5 (6 words) Bid > Fleet"])
+  })
+}
+
 test "the first document that can't be read is the one that's reported" with scenarios {
   with_tool(() => {
     for number in 10..40 {
