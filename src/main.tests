@@ -492,6 +492,22 @@ test "no damaged byte in an index of the first version gives a wrong answer" wit
   })
 }
 
+test "damage can't pass an index off as one of another version" with scenarios {
+  with_old_index(() => {
+    current = read_file_bytes("all") else panic("the index was saved")
+    for whole in [version_1_fleet, version_2_fleet, current[..]] {
+      for version in 0..=u8(blocks.version) + 1 {
+        if version == whole[12] { continue }
+        var altered = copy whole
+        altered[12] = version
+        write_file("all", altered)
+        ran = run_command("search all co2")
+        expect ran.exit_code == 2 and ran.stderr.ends_with("so make it again\n")
+      }
+    }
+  })
+}
+
 test "an index of a later version is refused" with scenarios {
   with_old_index(() => {
     var later = read_file_bytes("all") else panic("the index was saved")
