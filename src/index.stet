@@ -30,6 +30,7 @@ pub fn Index.open(take store: Store) -> Index {
   claim never uses files except [Store.read_root]
 
   root = bytes.try_decode<Root>(store.read_root()) else fail Unreadable.damaged
+  if root.version != blocks.version { fail Unreadable.damaged }
   Index { store, shelves: take root.shelves }
 }
 

@@ -77,7 +77,7 @@ pub fn write_shelves(runs: [List<Path>], edit out: file_changes.Writer) {
       }
     })
 
-    blocks.finish(edit out, bytes.encode(Root { shelves: Jobs.shelves() }))
+    blocks.finish(edit out, bytes.encode(Root { shelves: Jobs.shelves(), version: blocks.version }))
   }
 }
 

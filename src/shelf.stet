@@ -14,7 +14,8 @@ import ./blocks { Extent }
 import ./series { Series }
 import ./word_table { WordTable }
 
-pub data Root { shelves: List<Shelf> }
+// No checksum covers the header's version, so the root repeats it. The second version's didn't.
+pub data Root { shelves: List<Shelf>, version: u32 = 2 }
 
 pub data Shelf { contents: Extent, lengths: Extent, tables: List<WordTable>, pages: Series }
 
