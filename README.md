@@ -69,7 +69,7 @@ The proofs are about calls that come to an end. Unless one says so, it doesn't r
 | Proved | Where the proof stops |
 |-|-|
 | Given a well-formed outline and word lists, every section that the search finds has all the words, none of its subsections does, no such section is missed, and none comes twice. It only gives up on a list that goes beyond the outline. | That an index gives the search the outline and lists that were saved is only tested. |
-| The word list with the lowest count is put first. | That a count is its list's length is only tested. Nothing checks that the search starts from the first list, which only affects its speed. |
+| The search steps from place to place along the word list with the lowest count, which is the rarest word's. | That a count is its list's length is only tested. |
 | An outline that's built reads back well formed, with just the sections and paragraphs that were added. It gives each paragraph's section, and the closest section around another. | Finding a document's headings and paragraphs, and adding them, are only tested. |
 | A word list that's made from paragraphs in order is well formed, and has just those. A saved piece that's accepted at the end of one adds just its own paragraphs. | Finding a word's paragraphs is only tested, and so is gathering an index's pieces, looking them up and adding them in order. |
 | A jump along a well-formed list stops at the first paragraph at or past its target, and knows the last one before it. No list, however damaged, can crash a jump or reading its skip points. | |

@@ -49,6 +49,14 @@ test "a section is only returned if none of its subsections would do" with scena
   })
 }
 
+test "a rare word may come after a common one" with scenarios {
+  text = "# Bid\n\n## One\n\nThe plan.\n\nThe team.\n\n## Two\n\nThe escrow.\n\nThe fee.\n\n"
+    + "## Three\n\nThe end.\n"
+  with_document(text, source => {
+    expect run_command("search {source} the escrow") == printed(["bid.md:9-13 (5 words) Bid > Two"])
+  })
+}
+
 test "--limit keeps the shortest sections, and --text prints them" with scenarios {
   with_tool(() => {
     expect run_command("search bid.md salt --limit 1 --text")

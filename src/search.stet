@@ -53,6 +53,11 @@ pub simd fn smallest_sections(tree: Outline, lists: [WordList]) -> List<Section>
     }
   }
 
+  // The anchors come from the list with the lowest count.
+  claim before next_anchor(rarest: anchors) {
+    every list in lists { anchors.count <= list.count }
+  }
+
   var others = rarest_first(lists)
   var rarest = others.remove(0), found = List<Section>()
   spec rare_list = rarest.list

@@ -48,6 +48,16 @@ test "a list that names a paragraph beyond the outline is refused" {
   expect smallest_sections(tree, [WordList.of([0])]) fails Malformed {}
 }
 
+// A paragraph beyond the outline is only refused as an anchor, which shows whose the anchors are.
+test "the search starts from the rarest word, wherever it is in the query" {
+  section = Section { first: 0, end: 1, depth: 0 }
+  bytes = PlainOutline { sections: [section], owners: [0] }.encode()
+  tree = Outline.of(bytes)
+  var lists: List<WordList> = [WordList.of([0, 8, 9]), WordList.of([0, 9])]
+  lists.insert(each(0..=2), WordList.of([0]))
+  expect smallest_sections(tree, lists) == [section]
+}
+
 test "a forged list can't crash or hang a search" (seed: u64, forged: List<u8>) {
   var rng = random.new(seed)
   plain = random_outline(edit rng)
