@@ -1,31 +1,24 @@
 # Notes
 
 ## Open questions about the spec
-- **What is an "outlined document"?** Taken to be Markdown in UTF-8, whose headings give the outline.
-- **What is a section's length?** Taken to be its number of words, with its heading and subsections.
-- **Does "prints the sections" mean their text?** A result can be a whole bid, so each is one line
-  with its place and trail, and `--text` adds the text.
-- **Do the headings above a section count as part of it?** Taken as no. Its own heading does.
-- **Is a term with punctuation or symbols one word?** Taken as no, so a result may lack the term as
-  it was typed: `ISO-27001` finds `iso` and `27001` apart, and `C++` finds "C".
-  Matching such terms whole would need a new version of the index.
-- **Might a document or an index be made to do harm?** Taken as no, apart from what's printed.
-  - A title is saved again for each 16 sections below it, so 420 KB with one huge title made an index
-    of 880 MB. Cutting titles to some length would stop that.
-  - 3.6 MB of words that were chosen to collide took 10 s to index. A keyed hash would stop that.
-  - An index with forged checksums can give wrong answers, or crash a search.
-- **Are other encodings and line endings needed?** Taken as no. A lone CR doesn't end a line.
+None.
 
 ## Rules that must always hold
 1. Every result contains all the words that I asked for.
 2. I never get a section when one of its own subsections would do.
 3. No section that meets those two rules is left out, and none is listed twice.
 4. Shorter results come first, and results of equal length are in document order.
-5. A result's trail, lines and text are those of the section that matched.
-6. A damaged index never gives me a wrong answer.
+5. A result's trail, lines and text are those of the section that matched, and its trail has only
+   headings of my document.
+6. A damaged index never gives me a wrong answer, and never tells me that a word isn't there.
 7. Making an index never destroys a document, or leaves half an index.
+8. An index gives the same answers as the documents that it was made from, or an error.
 
 ## Other rules that a user would notice
+- Documents are Markdown in UTF-8. A line ends with LF or CR LF, and not with a lone CR.
+- A section's length is its number of words, with its own heading and its subsections. The headings
+  above it aren't part of it, for its length or for a match.
+- Each result is one line, with its place and trail. Its text is only printed with `--text`.
 - A whole document counts as a section, and is shown as "(whole document)". Words in different
   documents are never combined.
 - Document order across files is the order on the command line, and by name within a folder. A file

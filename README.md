@@ -23,13 +23,21 @@ and `--text` prints their text.
     Librarians get two days of training on site.
 
 An index holds its own copy of the text and the outline, so make it again when the documents or this
-program change. Words match whole, in any case. The exit code is 1 if a search finds nothing, and 2
-for an error.
+program change. Words match whole, in any case, and `CO₂` is the same word as `CO2`. The exit code is 1
+if a search finds nothing, and 2 for an error.
 
 ## Limits
 
 - `- # of staff` is text, but `1. # of staff` can't be told from a numbered heading such as
   `1. # Scope`, so it starts a section. Write it as `1. \# of staff`.
+- Punctuation and symbols split words, in a query too. So `ISO-27001` finds a section that has `iso`
+  and `27001` anywhere in it, and `C++` finds "C".
+- Documents have to be in UTF-8. One whose first or second byte is zero is refused, which catches a
+  wiped index and most UTF-16. UTF-16 with no byte-order mark can still pass for UTF-8 if it starts
+  with a character such as `“`, and then its words aren't found.
+- Documents and indexes aren't taken to be hostile, though what's printed is made safe for a terminal.
+  A document that's made to do harm can make indexing slow or the index huge, and an index with forged
+  checksums can give wrong answers or crash a search.
 
 ## How it works
 
@@ -79,6 +87,7 @@ The proofs are about calls that come to an end. Unless one says so, it doesn't r
 | Joining ties in a long listing leaves the output for each length as it was. | That they're only joined without `--limit` or `--text` is only tested. |
 | The word finder's masks mark just the ASCII letters and digits, and where each run of them starts. They set aside just the bytes beyond ASCII, apart from the punctuation from U+2010 to U+2027. | Spelling out the other words, and matching a query's word, are only tested. |
 | In indexing, two words of up to 12 ASCII letters and digits have the same key just if they're the same, apart from case. Looking a key up never leaves the table. | Reading each word's letters for its key, and numbering the words, are only tested. |
+| No words are read from a document whose first or second byte is zero. | That the run then stops with an error, and that other documents are accepted, is only tested. So is refusing an empty file or pipe. |
 | A search reads an index's blocks only through calls that fail unless the block matches its checksum. | That it asks for the right block, and stops at such a failure, is only tested. |
 | A search writes to no file. An index is only saved at a path that passes the check for being free, empty or an index, both before and after the documents are indexed. | That check itself is only tested. It can't see a file that's saved there after it, while the index is being synced to the disk. |
 
@@ -90,7 +99,7 @@ Only tested:
 - The rest of the vector code, which finds words and lines, checks UTF-8 and makes text safe to
   print. Each part is compared with a plain version.
 - A kill, a power loss or a failing disk leaves the old index or the new one.
-- Searching an index of the first version, by one that it wrote.
+- Searching an index of the first version, and refusing one of the second, by indexes that they wrote.
 - The rules of Markdown, on generated documents whose headings are known, and those of Unicode, by
   examples.
 
