@@ -4,21 +4,25 @@
 None.
 
 ## Rules that must always hold
-1. Every result contains all the words that I asked for.
+1. Every result has every term that I asked for.
 2. I never get a section when one of its own subsections would do.
 3. No section that meets those two rules is left out, and none is listed twice.
 4. Shorter results come first, and results of equal length are in document order.
 5. A result's trail, lines and text are those of the section that matched, and its trail has only
    headings of my document.
-6. A damaged index never gives me a wrong answer, and never tells me that a word isn't there.
+6. A damaged index never gives me a wrong answer, and never tells me that a term isn't there.
 7. Making an index never destroys a document, or leaves half an index.
 8. An index gives the same answers as the documents that it was made from, or an error.
+9. Each `--where` line points to a true match inside its result, and `--where` never changes the
+   results.
 
 ## Other rules that a user would notice
 - Documents are Markdown in UTF-8. A line ends with LF or CR LF, and not with a lone CR.
 - A section's length is its number of words, with its own heading and its subsections. The headings
   above it aren't part of it, for its length or for a match.
-- Each result is one line, with its place and trail. Its text is only printed with `--text`.
+- Each result is one line, with its place and trail. `--where` adds a line for each term, with its
+  first match in the section, and then `--text` adds the text. Of two alternatives that match from
+  the same word, the one that I wrote first is shown.
 - A whole document counts as a section, and is shown as "(whole document)". Words in different
   documents are never combined.
 - Document order across files is the order on the command line, and by name within a folder. A file
@@ -39,8 +43,20 @@ None.
 - Front matter is between two `---` lines at the top. It has a `key:`, and no prose or blank first line.
 - A title is shown as it was written, with its markup, or as "(untitled)".
 - All of a document's text is searched and counted, including code, comments and links' addresses.
-- A word is a run of letters and digits. Anything else splits words, in a query too: `ISO-27001`
-  asks for `iso` and `27001` anywhere in the section, and `C++` asks for `c`.
+- A word is a run of letters and digits. Anything else splits words, in a term too: `ISO-27001` is
+  the phrase `iso 27001`, and `C++` asks for `c`.
+- Each argument is one term. `|` divides it into alternatives, each of which is a word or a phrase,
+  and a word with `*` straight after it is a beginning. One word of a document may serve several terms.
+- A `*` that isn't straight after a word, or is straight before one, is an error, and so is an
+  alternative with no words. So `*`, `a**`, `C++*` and `|` are errors. Any other argument with no
+  words is ignored. A soft hyphen beside a `*` counts for nothing.
+- Terms that are spelled out alike count once, so `a|b` and `b|a` are two.
+- A phrase can run on to the next line, even into or out of a quote, code or HTML. It can't run past
+  a line that has no words, into or out of a heading, or into a new list item.
+- A list item in a quote stops a phrase too. A line that only looks like an item doesn't: one in
+  code, a comment or front matter, or prose that wraps just before `2027.`. An item's number is a word.
+- A beginning can't end between a letter and its accent, even where Unicode has no one character for
+  the two. So `x*` misses "x̄", as `cafe*` misses "café".
 - The subscripts ₀ to ₉ are the digits 0 to 9, in documents and queries, so "H₂O" is the one word
   `h2o`. Superscript digits split words, so `encrypted` finds "encrypted¹".
 - Case, ligatures and soft hyphens don't matter, but accents and endings do. Text without spaces,
@@ -54,6 +70,6 @@ None.
 - An index whose start was wiped has to be removed before `index` can use its name.
 - An index from the first version still works, but a search reads all its text, as for a folder.
   Making it again gives one that's far faster, which earlier versions can't read.
-- An index from the second version is refused with "make it again", since its words and headings
-  follow other rules. `index` can replace it.
+- An index from the second or third version is refused with "make it again", since it lacks what
+  phrases and beginnings need. `index` can replace it.
 - If `--text` comes to a damaged part of an index, the output stops with an error, maybe mid-section.
