@@ -26,6 +26,14 @@ pub fn each_word(text: Str, visit: fn(Size, [u8])) {
   finish_word(edit word, start, visit)
 }
 
+pub fn starts_with_word(text: Str) -> Bool { visible_roles(text).first() == :letter }
+
+pub fn ends_with_word(text: Str) -> Bool { visible_roles(text).last() == :letter }
+
+fn visible_roles(text: Str) -> List<Role> {
+  text.char_list().map(role_of).into_filtered(role => role != :invisible)
+}
+
 // A digit counts as a letter. An invisible character, such as a soft hyphen, doesn't change the
 // word that it's in.
 type Role = letter | invisible | separator
