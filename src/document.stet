@@ -1,4 +1,7 @@
 // A document's sections and paragraphs, both numbered from 0 in document order.
+//
+// A paragraph here ends only at a blank line, a heading or a list item, so no phrase is in two. It
+// may be several of Markdown's, such as some prose and the quote that's straight under it.
 
 import ./markdown { Paragraph }
 import ./word_map { WordMap }
@@ -20,7 +23,12 @@ pub data Entry {
 }
 
 // Section 0 is the whole document. Its title is the document's name, and it's its own parent.
-pub data Document { sections: List<Entry>, titles: List<u8>, paragraph_starts: List<Size> }
+pub data Document {
+  sections: List<Entry>,
+  titles: List<u8>,
+  paragraph_starts: List<Size>,
+  paragraph_lines: List<Size>,
+}
 
 // The whole document is a section above every heading.
 const document_level = 0
@@ -31,9 +39,17 @@ fn document_heading() -> Paragraph {
 }
 
 pub simd fn Document.of(name: Str, words: WordMap) -> Document {
-  var walk = Walk { document: Document { sections: [], titles: name.bytes, paragraph_starts: [] } }
+  var walk = Walk {
+    document: Document {
+      sections: [],
+      titles: name.bytes,
+      paragraph_starts: [],
+      paragraph_lines: [],
+    },
+  }
+
   walk.open_section(document_level, document_heading(), title_start: 0, words_before: 0)
-  walk.add_paragraph(document_heading())
+  walk.add_paragraph(document_heading(), is_heading: true)
 
   markdown.each_paragraph(words.text, paragraph => {
     if paragraph.heading is some(heading) {
@@ -45,7 +61,7 @@ pub simd fn Document.of(name: Str, words: WordMap) -> Document {
       walk.open_section(heading.level, paragraph, title_start, words_before)
     }
 
-    walk.add_paragraph(paragraph)
+    walk.add_paragraph(paragraph, is_heading: paragraph.heading is not none)
   })
 
   walk.close_sections(document_level, words.words_before(words.text.size))
@@ -62,6 +78,7 @@ type Walk {
   // Where the latest paragraph ended.
   end: Size = 0,
   last_line: Size = 0,
+  may_run_on: Bool = false,
 }
 
 // Until the section is closed, its `word_count` is that of all the text before it.
@@ -100,8 +117,14 @@ inline fn Walk.close_sections(edit self, level: Int, words_before: Size) {
   }
 }
 
-inline fn Walk.add_paragraph(edit self, paragraph: Paragraph) {
-  @document.paragraph_starts.push(paragraph.start)
+inline fn Walk.add_paragraph(edit self, paragraph: Paragraph, is_heading: Bool) {
+  runs_on = @may_run_on and paragraph.first_line == @last_line + 1
+  if not runs_on or is_heading or paragraph.starts_item {
+    @document.paragraph_starts.push(paragraph.start)
+    @document.paragraph_lines.push(paragraph.first_line)
+  }
+
+  @may_run_on = not is_heading
   @end = paragraph.end
   @last_line = paragraph.last_line
 }

@@ -2,6 +2,7 @@ test "a document with a preamble and a skipped level" {
   text = "Draft plan\n# Plan\n### Staff\nOur plan, our staff.\n\n## Price\n\n# Annex\n\n"
   document = Document.of("a.md", try WordMap.of(text))
   expect document.paragraph_starts == [0, 0, 11, 18, 28, 50, 60]
+  expect document.paragraph_lines == [1, 1, 2, 3, 4, 6, 8]
   expect document.sections.map(section => section.parent) == [0, 0, 1, 1, 0]
   expect document.sections.map(section => section.first_paragraph) == [0, 2, 3, 5, 6]
 
@@ -19,4 +20,19 @@ test "a document with a preamble and a skipped level" {
 test "an empty document has one section and one paragraph" {
   document = Document.of("a.md", try WordMap.of(""))
   expect (document.sections.size, document.paragraph_starts.size) == (1, 1)
+}
+
+// The first line of each paragraph but the empty one that stands for the document's heading.
+fn first_lines(text: Str) -> List<Size> {
+  copy Document.of("a.md", WordMap.of(text) else panic("the text is UTF-8")).paragraph_lines[1..]
+}
+
+test "a paragraph ends at a blank line, a heading or a list item" {
+  expect first_lines("a\n\nb\n# c\nd\n- e\n  f\n  - g\n1. h\n2. i") == [1, 3, 4, 5, 6, 8, 9, 10]
+  expect first_lines("a\nb\n===\nc") == [1, 4]
+}
+
+test "a paragraph runs on through quotes, code and HTML" {
+  text = each("a\n> b\n> c\nd", "    a\n    b\nc", "a\n```sh\nb\n```\nc", "a\n<p>b\n<!-- c -->\nd")
+  expect first_lines(text) == [1]
 }

@@ -1,4 +1,5 @@
-// Reads as much of Markdown as an outline needs: where the paragraphs are, and which are headings.
+// Reads as much of Markdown as an outline needs: where the paragraphs are, and which are headings
+// or start list items.
 
 import masks
 import ./bits { block_at, prefetch_distance }
@@ -19,7 +20,14 @@ pub type Level = Int where 1 <= it <= 6
 pub data Heading { level: Level, title: [u8] }
 
 // A paragraph has the bytes `start..end`, without its last line ending. Lines count from 1.
-pub data Paragraph { start: Size, end: Size, first_line: Size, last_line: Size, heading: Heading? }
+pub data Paragraph {
+  start: Size,
+  end: Size,
+  first_line: Size,
+  last_line: Size,
+  heading: Heading?,
+  starts_item: Bool = false,
+}
 
 data Line { start: Size, text: [u8] }
 
@@ -32,13 +40,17 @@ type Margins { columns: List<Size> = [] }
 // Every line that isn't blank is in exactly one paragraph. A heading is a paragraph of its own.
 pub inline fn each_paragraph(text: [u8], visit: fn(Paragraph)) {
   lines = split_lines(text)
-  var at = 0, margins = Margins {}
+  var at = 0, margins = Margins {}, quote = Quote {}
   while at < lines.size {
     if is_blank(lines[at].text) {
       at += 1
       continue
     }
 
+    first = Content.of(lines[at].text)
+    starts_item = not first.text[0].is_letter()
+      and not margins.is_code(first)
+      and (has_marker(first.text) or quote.has_item_at(text, lines, at))
     (size, heading) = read_usual_paragraph(lines[at..], edit margins)
       else read_paragraph(text, lines[at..], edit margins, is_top: at == 0)
     last = lines[at + size - 1]
@@ -48,6 +60,7 @@ pub inline fn each_paragraph(text: [u8], visit: fn(Paragraph)) {
       first_line: at + 1,
       last_line: at + size,
       heading,
+      starts_item,
     })
 
     at += size
@@ -247,6 +260,46 @@ fn is_rule(line: [u8]) -> Bool {
 
 fn is_quote(text: [u8]) -> Bool { text.starts_with(">") }
 
+// The latest run of quoted lines, which starts at line `first`, and which of them start list items.
+type Quote { first: Size = 0, starts_item: List<Bool> = [] }
+
+// Lines have to be asked about in order.
+fn Quote.has_item_at(edit self, text: [u8], lines: [Line], at: Size) -> Bool {
+  if not is_quote(lines[at].text.trim_start()) { return false }
+  if at >= @first + @starts_item.size {
+    size = lines[at..].find_where(line => not is_quote(line.text.trim_start())) else lines.size - at
+    self = Quote { first: at, starts_item: find_items(text, lines[at..at + size].map(unquoted)) }
+  }
+
+  @starts_item[at - @first]
+}
+
+// Strips the marks of a quote, and of any quotes inside it.
+fn unquoted(line: Line) -> Line {
+  var text = line.text
+  while text.trim_start().strip_prefix(">") is some(rest) {
+    text = rest.strip_prefix(" ") else rest
+  }
+
+  Line { start: line.start + line.text.size - text.size, text }
+}
+
+fn find_items(text: [u8], lines: [Line]) -> List<Bool> {
+  var starts_item = List.filled(lines.size, false), at = 0, margins = Margins {}
+  while at < lines.size {
+    if is_blank(lines[at].text) {
+      at += 1
+      continue
+    }
+
+    line = Content.of(lines[at].text)
+    starts_item[at] = not margins.is_code(line) and has_marker(line.text)
+    at += read_paragraph(text, lines[at..], edit margins, is_top: false).0
+  }
+
+  starts_item
+}
+
 // Whether it's the row under a table's header, such as `--- | --:`.
 fn is_table_divider(text: [u8]) -> Bool {
   text.skip(0, divider_marks) == text.size and text.has('|') and text.has('-')
@@ -268,6 +321,8 @@ fn strip_marker(text: [u8]) -> [u8]? {
   rest = text[digit_count + 1..]
   if is_marker and spaces.has(rest.get(0) else ' ') { rest } else { none }
 }
+
+fn has_marker(text: [u8]) -> Bool { strip_marker(text) is not none and not is_rule(text) }
 
 data Fence { mark: u8, size: Size }
 

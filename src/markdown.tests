@@ -134,6 +134,31 @@ test "finds just the headings that a document was written with" (seed: u64) {
   }
 }
 
+fn item_lines(text: Str) -> List<Size> {
+  var found = List<Size>()
+  each_paragraph(text, each => if each.starts_item { found.push(each.first_line) })
+  found
+}
+
+test "finds just the list items that a document was written with" (seed: u64) {
+  var rng = random.new(seed)
+  written = random_markdown(edit rng)
+  expect item_lines(written.lines.join(each("\n", "\r\n"))) == written.item_lines
+}
+
+test "a quote has lists as a document does" {
+  lines = "a\n2027. b\n- c\n  - d\n2. e\n```\n- f\n```\n\n    - g\n* * *\n3) h".lines()
+  marks = each("", "> ", " > > ", ">> ")
+  expect item_lines(lines.map(line => marks + line).join("\n")) == [3, 4, 5, 12]
+}
+
+expect item_lines("> ```\n\n> - a\n- b\n  > c\n  >- d") == [3, 4, 6]
+expect item_lines("---\ntags:\n- a\n---\n<!--\n- b\n-->\n-c\n\n    > - d") == []
+
+test "quotes of any depth or length are read in linear time" {
+  expect item_lines("> ".repeat(200_000) + "- a\n" + "> x\n".repeat(200_000)) == [1]
+}
+
 table Sample    | text: Str {
   blank         | ""
   prose         | "é: text"

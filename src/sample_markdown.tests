@@ -1,4 +1,5 @@
-// Makes up Markdown from blocks of every kind, side by side and in lists, and knows its headings.
+// Makes up Markdown from blocks of every kind, side by side and in lists, and knows its headings
+// and its items.
 
 import random
 
@@ -30,7 +31,12 @@ table Block     | text: Str                                 | heading: Str?     
 
 const markers: List<Text> = ["- ", "*   ", "+\t", "1. ", "1)\t"]
 
-pub data Written { lines: List<Text> = [], headings: List<Text> = [], runs_on: Bool = false }
+pub data Written {
+  lines: List<Text> = [],
+  headings: List<Text> = [],
+  item_lines: List<Size> = [],
+  runs_on: Bool = false,
+}
 
 pub fn random_markdown(edit rng: random.Rng) -> Written {
   var written = random_blocks(edit rng, depth: 0, follows_bullet: false)
@@ -80,6 +86,9 @@ fn Written.add_item(edit self, edit rng: random.Rng, depth: Int) {
     item.lines.append(["```", "# never closed"])
     item.runs_on = false
   }
+
+  @item_lines.push(@lines.size + 1)
+  for line in item.item_lines { @item_lines.push_unique(@lines.size + line) }
 
   indent = " ".repeat(marker.size - 1) + marker.last_bytes(1)
   for number, line in item.lines {
