@@ -16,7 +16,9 @@ import ./search
 import ./series { Ahead }
 import ./shelf { Root, Shelf }
 import ./shortlist { Shortlist }
+import ./terms { Pattern }
 import ./word_list { WordList }
+import ./word_table
 
 // With fewer places for the rarest word than this, a search is over before more cores could start.
 const anchors_for_all_cores = 1500
@@ -66,6 +68,7 @@ data Part { batches: List<Batch>, missing_words: List<Text> }
 // One core's buffers, which it uses for shelf after shelf.
 type Searcher {
   lists: List<WordList>,
+  words: word_table.Reader = word_table.Reader(),
   reader: series.Reader = series.Reader(),
   contents: Window = Window(),
   lengths: Window = Window(),
@@ -106,7 +109,11 @@ fn Searcher.search(edit self, index: Index, first: Size, end: Size, query: Query
 fn Searcher.load_lists(edit self, store: Store, from: Shelf, words: [Text]) {
   for at, edit list in @lists {
     list.clear()
-    for table in from.tables { table.look_up(words[at], store, edit @reader, edit list) }
+    for table in from.tables {
+      table.each_piece(Pattern { spelling: words[at] }, store, edit @words, piece => {
+        list.add_piece(table.first_paragraph, piece)
+      })
+    }
   }
 }
 

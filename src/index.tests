@@ -49,7 +49,7 @@ test "words in different documents are never combined" {
 }
 
 test "each word is found, and no other, in a table of any number of buckets" {
-  count = each(0, 1, 7, 8, 256, 257, 600)
+  count = each(0, 1, 7, 8, 256, 257, 600, 1500)
   index = index_of([List.filled_by(count, n => "w{2 * n}").join(" ")])
   words = List.filled_by(2 * count, n => "w{n}") + ["a", "z"]
   expect index.search(Query { words, limit: no_limit, wants_text: false }).unknown_words

@@ -1,19 +1,24 @@
 // Saves and finds words' lists of paragraphs.
 //
 // A table covers a range of paragraphs, and has a piece of the list of each word that's in them.
-// It's a hash table whose buckets are a series of blocks. A bucket has each of its words and then
-// that word's piece, both after their sizes.
+// The words are sorted by their bytes, so that those with one beginning are together, and divided
+// among *buckets*, which are a series of blocks. A bucket has each of its words and then that
+// word's piece, both after their sizes.
+//
+// The table's *guide* has a *divider* between each two buckets, which is as much of the later one's
+// first word as it takes to sort after the earlier one's last.
 
-import crc
-import ./blocks { Store }
-import ./numbers
+import ./blocks { Extent, Store, Window }
+import ./numbers { Numbers }
 import ./postings { Postings }
-import ./series { Series }
+import ./series { Ahead, Series }
+import ./terms { Pattern }
 import ./vocabulary { Id, Vocabulary, max_stretch_words, stretch_bytes }
-import ./word_list { WordList }
+import ./word_list
 import ./word_map { WordMap }
 
-const words_per_bucket = 8
+// Looking a word up reads one bucket and the whole guide, so this keeps both small.
+const bucket_bytes = 4096
 
 // Reading and saving a document of this size pushes much of the vocabulary out of the cache.
 const cache_flushing_bytes = 256 << 10
@@ -21,29 +26,69 @@ const cache_flushing_bytes = 256 << 10
 // A paragraph takes two bytes or more, but one more may have begun earlier, and one may be empty.
 const max_stretch_paragraphs = stretch_bytes / 2 + 2
 
-pub data WordTable { first_paragraph: Size, buckets: Series }
+pub data WordTable { first_paragraph: Size, buckets: Series, guide: Extent }
 
-// The product spreads out a CRC's bits, which are alike for words that are alike.
-inline fn bucket_of(word: [u8], bucket_count: Size) -> Size {
-  Int((u64(crc.crc32c(0, word)) *% 0x9e37_79b9_7f4a_7c15).mul_high(u64(bucket_count)))
+// One core's buffers for reading tables.
+pub type Reader { guide: Window = Window(), buckets: series.Reader = series.Reader() }
+
+pub fn Reader.new() -> Reader { Reader {} }
+
+// Passes `visit` the piece of each of the table's words that the pattern matches.
+pub fn WordTable.each_piece<E>(
+  self,
+  pattern: Pattern,
+  store: Store,
+  edit reader: Reader,
+  visit: fn([u8]) fails E,
+) {
+  reader.guide.load(store, @guide)
+  guide = Guide.of(reader.guide.block())
+  wanted = pattern.spelling.bytes
+  first = guide.count_while(divider => divider <= wanted)
+  last = if pattern.is_beginning {
+    guide.count_while(divider => divider.first_items(wanted.size) <= wanted)
+  } else {
+    first
+  }
+
+  for number in first..=last {
+    ahead = Ahead { entries: last - number, bytes: min(last - number, 16) * bucket_bytes }
+    reader.buckets.load(store, @buckets, number, ahead)
+    bucket = reader.buckets.block()
+    var at = 0
+    while at < bucket.size {
+      spelling = numbers.read_bytes(bucket, edit at)
+      piece = numbers.read_bytes(bucket, edit at)
+      if pattern.matches(spelling) {
+        visit(piece)
+        if not pattern.is_beginning { return }
+      }
+    }
+  }
 }
 
-// Adds the word's piece to its list, if the table has one.
-pub fn WordTable.look_up(
-  self,
-  word: [u8],
-  store: Store,
-  edit reader: series.Reader,
-  edit list: WordList,
-) {
-  reader.load(store, @buckets, bucket_of(word, @buckets.count))
-  bucket = reader.block()
+// Divider n is `dividers[bounds[n]..bounds[n + 1]]`.
+type Guide { bounds: Numbers, dividers: [u8] }
+
+fn Guide.of(block: [u8]) -> Guide {
   var at = 0
-  while at < bucket.size {
-    spelling = numbers.read_bytes(bucket, edit at)
-    piece = numbers.read_bytes(bucket, edit at)
-    if spelling == word { return list.add_piece(@first_paragraph, piece) }
+  bounds = Numbers.read(block, edit at)
+  Guide { bounds, dividers: block[at..] }
+}
+
+// Counts the first dividers, which are those that pass the test, by a binary search.
+inline fn Guide.count_while(self, passes: fn([u8]) -> Bool) -> Size {
+  var low = 0, high = @bounds.size - 1
+  while low < high {
+    middle = (low + high) / 2
+    if passes(@dividers[@bounds.get(middle)..@bounds.get(middle + 1)]) {
+      low = middle + 1
+    } else {
+      high = middle
+    }
   }
+
+  low
 }
 
 // Takes documents in order, and writes a table whenever it runs out of room.
@@ -103,32 +148,61 @@ pub fn Writer.finish(edit self) -> List<WordTable> {
   @written.take()
 }
 
-// Returns each bucket's end among the words, and the words in the order of their buckets.
-fn place_words(used: [Id], words: Vocabulary) -> (List<Size>, List<Id>) {
-  var ends = List<Size>.filled(used.size / words_per_bucket + 1, 0), total = 0
-  buckets = used.map(id => u16(bucket_of(words.word(id), ends.size)))
-  for bucket in buckets { ends[bucket] += 1 }
-  for edit end in ends { total += replace(edit end, total) }
-
-  var order = List.filled(used.size, u16(0))
-  for at, bucket in buckets {
-    order[ends[bucket]] = used[at]
-    ends[bucket] += 1
+// Sorts by the first few bytes, which is quick, and then sorts the words that share those.
+fn sort_words(used: [Id], words: Vocabulary) -> List<Id> {
+  var keyed = used.map(id => (leading_bytes(words.word(id)), id)), order = List<Id>()
+  keyed.sort_by_int(each => each.0)
+  for ties in keyed.chunks_by(each => each.0) {
+    for (_, id) in ties { order.push(id) }
+    if ties.size > 1 { order.last_items(ties.size).sort_by(id => words.word(id)) }
   }
 
-  (ends, order)
+  order
+}
+
+fn leading_bytes(word: [u8]) -> Int {
+  var key = 0
+  for at in 0..7 { key = key * 256 + (word.get(at) else 0) }
+  key
+}
+
+// Takes the words in order, and their counts. Returns each bucket's end among them, and the guide.
+fn divide_words(order: [Id], counts: [u32], words: Vocabulary) -> (List<Size>, List<u8>) {
+  var ends = List<Size>(), bounds: List<Size> = [0], dividers = List<u8>(), filled = 0
+  for at, id in order {
+    word = words.word(id)
+    size = word.size + 2 + 2 * Int(counts[at])
+    if at > 0 and filled + size > bucket_bytes {
+      before = words.word(order[at - 1])
+      var shared = 0
+      while before.get(shared) == word[shared] { shared += 1 }
+      dividers.extend(word[..shared + 1])
+      bounds.push(dividers.size)
+      ends.push(at)
+      filled = 0
+    }
+
+    filled += size
+  }
+
+  ends.push(order.size)
+  var guide = List<u8>()
+  numbers.put(edit guide, bounds)
+  guide.extend(dividers)
+  (ends, guide)
 }
 
 fn Writer.write_table(edit self, next_paragraph: Size) {
   used = List
     .filled_by(@vocabulary.count(), at => u16(at + 1))
     .into_filtered(id => @postings.count(id) > 0)
-  (bucket_ends, order) = place_words(used, @vocabulary)
+  order = sort_words(used, @vocabulary)
 
   // These are gathered while they're in the cache, which writing the lists will empty.
   counts = order.map(id => @postings.count(id))
   var spellings = List<u8>()
   for id in order { numbers.put_bytes(edit spellings, @vocabulary.word(id)) }
+  (bucket_ends, guide) = divide_words(order, counts, @vocabulary)
   @postings.sort(order)
 
   var next = 0, spelling_at = 0, list_at = 0, piece = List<u8>()
@@ -152,7 +226,12 @@ fn Writer.write_table(edit self, next_paragraph: Size) {
     next = end
   }
 
-  @written.push(WordTable { first_paragraph: @first_paragraph, buckets: @buckets.finish() })
+  @written.push(WordTable {
+    first_paragraph: @first_paragraph,
+    buckets: @buckets.finish(),
+    guide: blocks.add(guide),
+  })
+
   @first_paragraph = next_paragraph
   @postings.clear()
 

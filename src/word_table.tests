@@ -5,7 +5,7 @@ import system { FakeDisk }
 import ./blocks { Output }
 import ./document { Document }
 import ./sample_text { random_text }
-import ./word_list { Cursor, past_end, piece_span }
+import ./word_list { Cursor, WordList, past_end, piece_span }
 import ./words
 
 with Fs, Disk, FileInfo, FileControl = FakeDisk.new()
@@ -40,10 +40,18 @@ fn check_lists_from(edit writer: Writer, texts: [Text], step: Size = 1) -> Size 
   })
 
   store = Store.of(io.open("index")) else panic("it has the signature")
-  var reader = series.Reader()
+  var reader = Reader()
   for neighbors in (plain.keys() + ["absent".bytes]).chunks(step) {
     var list = WordList(), target = 0
-    for each in tables { each.look_up(neighbors[0], store, edit reader, edit list) }
+    pattern = Pattern { spelling: neighbors[0].utf8_lossy() }
+    for each in tables {
+      each.each_piece(
+        pattern,
+        store,
+        edit reader,
+        piece => list.add_piece(each.first_paragraph, piece),
+      )
+    }
 
     var cursor = Cursor(list)
     for paragraph in plain.get(neighbors[0]) else [] {
@@ -78,4 +86,32 @@ test "a writer starts afresh after a shelf of several tables" {
   var writer = Writer()
   expect check_lists_from(edit writer, ["#\n".repeat(piece_span) + "a b"]) == 2
   expect check_lists_from(edit writer, ["b\n\nc"]) == 1
+}
+
+// Word n is alone in paragraph n + 1, so a piece shows whose it is.
+test "a beginning finds just its words, across any buckets" {
+  stem = each("", "é", "longstem")
+  spellings = List.filled_by(2000, n => "{stem}{n * 7 % 2000}")
+  text = spellings.join("\n\n")
+  var writer = Writer(), tables = List<WordTable>()
+  file_changes.save_by_writer("index", (edit file) => {
+    with Output = blocks.start(edit file) {
+      map = WordMap.of(text) else panic("the text is UTF-8")
+      writer.add(map, Document.of("", map).paragraph_starts, 0)
+      tables = writer.finish()
+      blocks.finish(edit file, "")
+    }
+  })
+
+  expect tables.size == 1 and tables[0].buckets.count > 3
+  store = Store.of(io.open("index")) else panic("it has the signature")
+  var reader = Reader()
+  for spelling in List.filled_by(210, n => "{stem}{n}") + ["l", "longstem", "longstems", "é", "ü"] {
+    var found = List<Text>()
+    tables[0].each_piece(Pattern { spelling, is_beginning: true }, store, edit reader, piece => {
+      found.push(spellings[piece.load_le16(1) - 1])
+    })
+
+    expect found == spellings.filter(word => word.starts_with(spelling)).sorted()
+  }
 }
