@@ -6,8 +6,9 @@ import bytes
 import cores
 import io
 import ./blocks { Extent, Store, Unreadable, Window, extent_size }
+import ./leads { Leads }
 import ./numbers { Numbers }
-import ./outline { Outline }
+import ./outline { Outline, Section }
 import ./page { Page, sections_per_page }
 import ./ranking { Hit, no_limit }
 import ./report
@@ -16,7 +17,7 @@ import ./search
 import ./series { Ahead }
 import ./shelf { Root, Shelf }
 import ./shortlist { Shortlist }
-import ./terms { Pattern }
+import ./terms { Term }
 import ./word_list { WordList }
 import ./word_table
 
@@ -40,10 +41,7 @@ pub fn Index.search(self, query: Query) -> Results {
   claim never uses files except [Window.load, series.Reader.load]
 
   var searcher = Searcher(query)
-  if @shelves.first() is some(first) { searcher.load_lists(@store, first, query.words) }
-  anchors = (searcher.lists.map(list => list.count).min() else 0) * @shelves.size
-
-  parts = if anchors < anchors_for_all_cores or @shelves.size == 1 {
+  parts = if @shelves.size <= 1 or searcher.is_quick(self, query) {
     List.filled_by(1, _ => searcher.search(self, 0, @shelves.size, query))
   } else {
     count = min(cores.count(), @shelves.size)
@@ -55,7 +53,7 @@ pub fn Index.search(self, query: Query) -> Results {
 
   var found = Results(query)
   for part in take parts {
-    found.note_missing(part.missing_words)
+    found.note_missing(part.missing_terms)
     for batch in take part.batches { found.add(batch) }
   }
 
@@ -63,7 +61,7 @@ pub fn Index.search(self, query: Query) -> Results {
 }
 
 // What a run of shelves gave.
-data Part { batches: List<Batch>, missing_words: List<Text> }
+data Part { batches: List<Batch>, missing_terms: List<Term> }
 
 // One core's buffers, which it uses for shelf after shelf.
 type Searcher {
@@ -77,19 +75,27 @@ type Searcher {
 }
 
 fn Searcher.new(query: Query) -> Searcher {
-  Searcher { lists: List.filled(query.words.size, WordList()), shortlist: Shortlist(query.limit) }
+  Searcher { lists: List.filled(query.terms.size, WordList()), shortlist: Shortlist(query.limit) }
+}
+
+// Judges by the first shelf.
+fn Searcher.is_quick(edit self, index: Index, query: Query) -> Bool {
+  if not query.is_plain() { return false }
+  @load_lists(index.store, index.shelves[0], query.terms)
+  @lists.any(list => list.count * index.shelves.size < anchors_for_all_cores)
 }
 
 fn Searcher.search(edit self, index: Index, first: Size, end: Size, query: Query) -> Part {
-  var batches = List<Batch>(), waiting = List<List<Hit>>(), missing_words = copy query.words
+  var batches = List<Batch>(), waiting = List<List<Hit>>(), missing_terms = copy query.terms
   for number in first..end {
-    @load_lists(index.store, index.shelves[number], query.words)
-    for at, list in @lists {
-      if list.count > 0 { missing_words.retain(word => word != query.words[at]) }
+    sections = if query.is_plain() {
+      @find_words(index.store, index.shelves[number], query.terms, edit missing_terms)
+    } else {
+      @find_terms(index.store, index.shelves[number], query.terms, edit missing_terms)
     }
 
-    if @lists.any(list => list.count == 0) { continue }
-    hits = @find_hits(index, number)
+    if sections.is_empty() { continue }
+    hits = @admit(index, number, sections)
     if query.limit == no_limit {
       batches.push(@show(index, hits, query))
     } else {
@@ -103,29 +109,90 @@ fn Searcher.search(edit self, index: Index, first: Size, end: Size, query: Query
     )
   }
 
-  Part { batches, missing_words }
+  Part { batches, missing_terms }
 }
 
-fn Searcher.load_lists(edit self, store: Store, from: Shelf, words: [Text]) {
+// Takes terms that are lone words.
+fn Searcher.find_words(
+  edit self,
+  store: Store,
+  from: Shelf,
+  words: [Term],
+  edit missing: List<Term>,
+) -> List<Section> {
+  @load_lists(store, from, words)
+  for at, list in @lists {
+    if list.count > 0 { missing.retain(term => term != words[at]) }
+  }
+
+  if @lists.any(list => list.count == 0) { return [] }
+  @contents.load(store, from.contents)
+  search.smallest_sections(Contents.of(@contents.block()).tree, @lists)
+}
+
+fn Searcher.load_lists(edit self, store: Store, from: Shelf, words: [Term]) {
   for at, edit list in @lists {
     list.clear()
     for table in from.tables {
-      table.each_piece(Pattern { spelling: words[at] }, store, edit @words, piece => {
+      table.each_piece(words[at].first_word(), store, edit @words, piece => {
         list.add_piece(table.first_paragraph, piece)
       })
     }
   }
 }
 
-// Until a hit is shown, it has its length class in place of its word count, or 0 with no limit.
-fn Searcher.find_hits(edit self, index: Index, number: Size) -> List<Hit> {
-  @contents.load(index.store, index.shelves[number].contents)
-  var at = 0
-  first_sections = Numbers.read(@contents.block(), edit at)
-  first_pages = Numbers.read(@contents.block(), edit at)
-  sections = search.smallest_sections(Outline.of(@contents.block()[at..]), @lists)
+fn Searcher.find_terms(
+  edit self,
+  store: Store,
+  from: Shelf,
+  terms: [Term],
+  edit missing: List<Term>,
+) -> List<Section> {
+  @contents.load(store, from.contents)
+  tree = Contents.of(@contents.block()).tree
+  found = terms.map(term => load_leads(store, from, term, tree.paragraph_count, edit @words))
+  for at, each in found {
+    if not leads.is_nowhere(each) { missing.retain(term => term != terms[at]) }
+  }
 
-  has_limit = @shortlist.limit != no_limit and not sections.is_empty()
+  leads.smallest_sections(tree, found)
+}
+
+fn load_leads(
+  store: Store,
+  from: Shelf,
+  term: Term,
+  paragraph_count: Size,
+  edit words: word_table.Reader,
+) -> Leads {
+  var list = WordList()
+  leads.of_term(
+    term,
+    paragraph_count,
+    (pattern, edit has_word) => for table in from.tables {
+      table.each_piece(pattern, store, edit words, piece => {
+        list.clear()
+        list.add_piece(table.first_paragraph, piece)
+        list.mark(edit has_word)
+      })
+    },
+  )
+}
+
+data Contents { first_sections: Numbers, first_pages: Numbers, tree: Outline }
+
+fn Contents.of(block: [u8]) -> Contents {
+  var at = 0
+  first_sections = Numbers.read(block, edit at)
+  first_pages = Numbers.read(block, edit at)
+  Contents { first_sections, first_pages, tree: Outline.of(block[at..]) }
+}
+
+// Takes the sections that were found in the shelf whose contents are loaded.
+// Until a hit is shown, it has its length class in place of its word count, or 0 with no limit.
+fn Searcher.admit(edit self, index: Index, number: Size, sections: [Section]) -> List<Hit> {
+  Contents { first_sections, first_pages, .. } = Contents.of(@contents.block())
+  has_limit = @shortlist.limit != no_limit
   if has_limit { @lengths.load(index.store, index.shelves[number].lengths) }
 
   var hits = List<Hit>(), document = 0

@@ -23,7 +23,7 @@ fn open_index() -> Index {
 }
 
 fn Index.print_to(self, edit out: List<u8>, words: [Text], limit: Int) {
-  var found = @search(Query { words, limit, wants_text: true })
+  var found = @search(Query { terms: terms.parse_all(words), limit, wants_text: true })
   var printer = TextPrinter()
   found.each_shortest_first((hit, summary) => {
     out.extend(summary)
@@ -52,7 +52,11 @@ test "each word is found, and no other, in a table of any number of buckets" {
   count = each(0, 1, 7, 8, 256, 257, 600, 1500)
   index = index_of([List.filled_by(count, n => "w{2 * n}").join(" ")])
   words = List.filled_by(2 * count, n => "w{n}") + ["a", "z"]
-  expect index.search(Query { words, limit: no_limit, wants_text: false }).unknown_words
+  expect index.search(Query {
+    terms: terms.parse_all(words),
+    limit: no_limit,
+    wants_text: false,
+  }).unknown_terms.map(term => term.spelled_out())
     == List.filled_by(count, n => "w{2 * n + 1}") + ["a", "z"]
 }
 
@@ -83,7 +87,8 @@ test "a search on all cores ranks lengths that share a class, and ties, as it sh
 
   expected.sort_by(each => each.0)
   for limit in [2, 5, 12, no_limit] {
-    var found = index.search(Query { words: ["a"], limit, wants_text: false }), out = List<u8>()
+    var found = index.search(Query { terms: terms.parse_all(["a"]), limit, wants_text: false })
+    var out = List<u8>()
     found.each_shortest_first((_, summary) => out.extend(summary))
     expect out.into_text_lossy() == expected.first_items(limit).map(each => each.1).join("")
   }
@@ -93,7 +98,8 @@ test "every shelf is searched, however they divide among the cores" {
   count = each(2, 3, 5, 7)
   texts = List.filled_by(count, n => "# a\n".repeat(anchors_for_all_cores / 2) + "only{n}")
   index = index_of(texts, per_shelf: 1)
-  var found = index.search(Query { words: ["a"], limit: no_limit, wants_text: true })
+  var found =
+    index.search(Query { terms: terms.parse_all(["a"]), limit: no_limit, wants_text: true })
   var shelves = List<Size>()
   found.each_shortest_first((hit, _) => if hit.word_count == 2 { shelves.push(hit.batch) })
   expect shelves == List<Size>.filled_by(count, n => n)
@@ -105,7 +111,12 @@ test "a shelf with several word tables is searched in all of them" {
   index = index_of([long])
   expect index.shelves[0].tables.size == 2
 
-  var found = index.search(Query { words: ["salt", "ice"], limit: no_limit, wants_text: false })
+  var found = index.search(Query {
+    terms: terms.parse_all(["salt", "ice"]),
+    limit: no_limit,
+    wants_text: false,
+  })
+
   var out = ""
   found.each_shortest_first((_, summary) => out.add(summary.utf8_lossy()))
   last_line = 2 * word_list.piece_span + 5

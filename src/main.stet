@@ -1,4 +1,4 @@
-// tightest search [--limit N] [--text] SOURCE WORD...
+// tightest search [--limit N] [--text] SOURCE TERM...
 // tightest index --out INDEX PATH...
 //
 // Exits with 1 if a search found nothing, and with 2 if something went wrong.
@@ -16,16 +16,16 @@ import ./ranking { no_limit }
 import ./results { Query, Results }
 import ./scan
 import ./sources
-import ./words
+import ./terms { BadTerm, Term }
 
 const found_nothing: u8 = 1
 const went_wrong: u8 = 2
 
 const large_write_bytes = 64 << 10
 
-// Finds the smallest sections of Markdown documents that contain all the given words.
+// Finds the smallest sections of Markdown documents that contain all the given terms.
 type Command =
-  | search(source: cli.File, words: Terms, SearchOptions)  // search a document, folder or index
+  | search(source: cli.File, terms: Terms, SearchOptions)  // search a document, folder or index
   | index(paths: Paths, IndexOptions)                      // save an index of documents and folders
 
 data SearchOptions {
@@ -54,6 +54,7 @@ fn main() -> u8 {
     match e {
       io.Error(failure) => stop(went_wrong, failure.unquoted())
       sources.NoDocuments(empty) => stop(went_wrong, "{empty.folder}: it has no Markdown files")
+      BadTerm(bad) => stop(went_wrong, "{bad.typed}: {bad.mistake.message}")
       EmptySource(source) => stop(went_wrong, "{source.name} is empty")
       NotAnIndex(file) => stop(went_wrong, "{file.name} isn't an index, so it won't be replaced")
       Unreadable(reason) => stop(went_wrong, "{reason.message}, so make it again")
@@ -68,20 +69,20 @@ fn stop(exit_code: u8, message: Str) -> u8 {
 
 fn run(command: Command) -> u8 {
   match command {
-    :search(source, terms, options) => search(source.path(), terms, options)
+    :search(source, typed, options) => search(source.path(), typed, options)
     :index(paths, options) => save_index(paths.map(path => path.path()), options.out.path())
   }
 }
 
-fn search(source: Path, terms: [Text], options: SearchOptions) -> u8 {
+fn search(source: Path, typed: [Text], options: SearchOptions) -> u8 {
   claim never uses files except [files.read]
 
-  wanted = words.distinct_words(terms.join(" "))
+  wanted = terms.parse_all(typed)
   if wanted.is_empty() {
     return stop(went_wrong, "the query has no letters or digits")
   }
 
-  query = Query { words: wanted, limit: options.limit else no_limit, wants_text: options.text }
+  query = Query { terms: wanted, limit: options.limit else no_limit, wants_text: options.text }
   store = open_if_index(source) else return print(search_documents(source, query))
   if store.version() == old_index.version { return print(old_index.search(store, query)) }
   if store.version() != blocks.version { fail Unreadable.other_version }
@@ -110,7 +111,7 @@ fn search_documents(source: Path, query: Query) -> Results {
 // A scan's results come with any text that was asked for, while an index's is read as it's printed.
 fn print(take found: Results, text_from: read Index? = none) -> u8 {
   if found.is_empty() {
-    return stop(found_nothing, why_nothing_matched(found.unknown_words))
+    return stop(found_nothing, why_nothing_matched(found.unknown_terms))
   }
 
   var printer = TextPrinter()
@@ -151,9 +152,9 @@ fn is_empty_file(path: Path) -> Bool {
   io.stat(path) is some(stat) and stat.kind == :file and stat.size == 0
 }
 
-fn why_nothing_matched(unknown: [Text]) -> Text {
+fn why_nothing_matched(unknown: [Term]) -> Text {
   if unknown.is_empty() { return "no one document has all the words" }
-  "not in any document: {unknown.join(", ")}"
+  "not in any document: {unknown.map(term => term.spelled_out()).join(", ")}"
 }
 
 fn save_index(paths: [Path], out: Path) -> u8 {

@@ -67,16 +67,23 @@ test "--limit keeps the shortest sections, and --text prints them" with scenario
   })
 }
 
+// Fills the folder bids, and saves an index of it as all.
+fn write_random_bids(edit rng: random.Rng) -> List<(Text, model.Node)> {
+  var documents = List<(Text, model.Node)>()
+  for number in 0..=rng.below(4) {
+    root = model.random_node(edit rng)
+    write_file("bids/{number}.md", root.lines.join(if number == 1 { "\r\n" } else { "\n" }))
+    documents.push(("bids/{number}.md", root))
+  }
+
+  expect run_command("index -o all bids").exit_code == 0
+  documents
+}
+
 test "prints just what the model does" (seed: u64) with scenarios {
   with_tool(() => {
-    var rng = random.new(seed), documents = List<(Text, model.Node)>()
-    for number in 0..=rng.below(4) {
-      root = model.random_node(edit rng)
-      write_file("bids/{number}.md", root.lines.join(if number == 1 { "\r\n" } else { "\n" }))
-      documents.push(("bids/{number}.md", root))
-    }
-
-    expect run_command("index -o all bids").exit_code == 0
+    var rng = random.new(seed)
+    documents = write_random_bids(edit rng)
 
     var shuffled = copy model.vocabulary
     rng.shuffle(edit shuffled)
@@ -91,6 +98,27 @@ test "prints just what the model does" (seed: u64) with scenarios {
         limit = 1 + rng.below(4)
         expect run_command("search --text -n {limit} {source} {query.join(" ")}").stdout
           == model.expected_output(documents, query, limit)
+      }
+    }
+  })
+}
+
+test "prints just what the model does for any terms" (seed: u64) with scenarios {
+  with_tool(() => {
+    var rng = random.new(seed)
+    documents = write_random_bids(edit rng)
+    for size in [1, 1, 2, 2, 3] {
+      query = List.filled_by(size, _ => model.random_term(edit rng))
+      limit = if rng.below(2) == 0 { no_limit } else { 1 + rng.below(4) }
+      stdout = model.expected_output(documents, query, limit)
+      expected = if stdout.is_empty() {
+        stopped(1, model.expected_reason(documents, query))
+      } else {
+        CommandResult { stdout }
+      }
+
+      for source in ["bids", "all"] {
+        expect run_command("search --text -n {limit} {source} '{query.join("' '")}'") == expected
       }
     }
   })
@@ -193,9 +221,33 @@ test "a footnote's mark isn't part of its word, and text is printed as written" 
   })
 }
 
-test "a query is split into words as a document is" with scenarios {
+test "a term is split into words as a document is" with scenarios {
   with_tool(() => {
-    expect run_command("search bid.md 'DRY-ice, dry'") == run_command("search bid.md ice dry")
+    expect run_command("search bid.md 'DRY!' '(ice),' '&' dry")
+      == run_command("search bid.md ice dry")
+  })
+}
+
+const sites =
+  "# Sites\n## Bonn\nThe Straße has a café.\n## Bern\nOur cafeteria is on Strassburg Road.\n"
+    + "## Basel\nStras Cafe\n## Linz\nThe Hauptstraße cafe.\n## Graz\nA STRAẞE cafe.\n"
+
+test "a beginning ignores case and ligatures, but not accents" with scenarios {
+  with_document(sites, source => {
+    expect run_command("search {source} 'STRAS*' 'cafe*'") == printed([
+      "bid.md:6-7 (3 words) Sites > Basel",
+      "bid.md:10-11 (4 words) Sites > Graz",
+      "bid.md:4-5 (7 words) Sites > Bern",
+    ])
+  })
+}
+
+test "a term with a mistake is given back as it was typed" with scenarios {
+  with_document(bid, source => {
+    expect run_command("search {source} salt '*crypted'")
+      == stopped(2, "*crypted: a * can only come at the end of a word")
+    expect run_command("search {source} 'Salt | ' ice")
+      == stopped(2, "Salt | : each side of a | needs a word")
   })
 }
 

@@ -6,6 +6,9 @@ import random
 // The earlier words are the more common.
 pub const vocabulary: List<Text> = ["the", "salt", "ice", "über", "2027"]
 
+// Longer words, so that a beginning finds more than its word does.
+const endings: List<Text> = ["y", "é"]
+
 pub data Node {
   title: Text,
   first_line: Int,
@@ -17,6 +20,7 @@ fn random_phrase(edit rng: random.Rng) -> Text {
   var phrase = List<Text>()
   for _ in 0..=rng.below(2) {
     var word = vocabulary[rng.below(1 + rng.below(vocabulary.size))]
+    if rng.below(8) == 0 { word.add(endings[rng.below(endings.size)]) }
     if rng.below(4) == 0 { word = word.replace("2", "₂") }
     phrase.push(if rng.below(4) == 0 { word.upper_ascii() } else { word })
   }
@@ -49,7 +53,30 @@ fn Node.words(self) -> List<Text> {
   text.words().map(word => word.lower_ascii())
 }
 
-fn Node.has_all(self, query: [Text]) -> Bool { query.all(word => @words().has(word)) }
+// Returns a term that's spelled out.
+pub fn random_term(edit rng: random.Rng) -> Text {
+  List.filled_by(1 + rng.below(3) / 2, _ => random_pattern(edit rng)).join("|")
+}
+
+fn random_pattern(edit rng: random.Rng) -> Text {
+  word = vocabulary[rng.below(vocabulary.size)]
+  if rng.below(2) == 0 { return word }
+  "{word.first_bytes(2 + rng.below(4))}*"
+}
+
+fn is_match(pattern: Str, word: Str) -> Bool {
+  if pattern.strip_suffix("*") is some(beginning) {
+    word.starts_with(beginning)
+  } else {
+    word == pattern
+  }
+}
+
+fn Node.has(self, term: Str) -> Bool {
+  term.split('|').any(pattern => @words().any(word => is_match(pattern, word)))
+}
+
+fn Node.has_all(self, query: [Text]) -> Bool { query.all(term => @has(term)) }
 
 data Answer { length: Int, output: Text }
 
@@ -81,4 +108,11 @@ pub fn expected_output(
   }
 
   outputs.first_items(limit).join("")
+}
+
+// What a search that finds nothing should say.
+pub fn expected_reason(documents: [(Text, Node)], query: [Text]) -> Text {
+  missing = Set.of(query).keys().filter(term => not documents.any(((_, root)) => root.has(term)))
+  if missing.is_empty() { return "no one document has all the words" }
+  "not in any document: {missing.join(", ")}"
 }

@@ -3,11 +3,15 @@
 import ./ranking {
   Hit, are_in_order, fill_limit, keep_shortest, no_limit, place_among, starts_alike,
 }
+import ./terms { Term }
 
 part proofs/results
 
-pub data Query { words: List<Text>, limit: Int, wants_text: Bool }
-  where words.size > 0 and limit > 0
+pub data Query { terms: List<Term>, limit: Int, wants_text: Bool }
+  where terms.size > 0 and limit > 0
+
+// Whether a word list for each term is all that it takes to answer.
+pub fn Query.is_plain(self) -> Bool { @terms.all(term => term.is_lone_word()) }
 
 pub data Batch { hits: List<Hit> = [], output: List<u8> = [] }
 
@@ -165,8 +169,8 @@ pub type Results {
   outputs: Map<Size, List<u8>> = Map(),  // by batch
   // A later section with this many words or more would be past the limit.
   pub readonly too_long: Int = no_limit,
-  // The query's words that no document has had so far.
-  pub readonly unknown_words: List<Text>,
+  // The query's terms that no document has had so far.
+  pub readonly unknown_terms: List<Term>,
 }
   // Dropping hits never changes what's within the limit.
   claim if are_in_order(@offered) {
@@ -182,7 +186,7 @@ pub type Results {
 pub fn Results.new(query: Query) -> Results {
   claim result.limit == query.limit and result.offered.is_empty()
 
-  Results { limit: query.limit, unknown_words: query.words }
+  Results { limit: query.limit, unknown_terms: query.terms }
 }
 
 // Batches have to come in document order.
@@ -207,11 +211,11 @@ pub fn Results.add(edit self, take batch: Batch) {
   }
 }
 
-// Takes the words that some document or group of documents lacks.
-pub fn Results.note_missing(edit self, missing: [Text]) {
-  if @unknown_words.is_empty() { return }
+// Takes the terms that some document or group of documents lacks.
+pub fn Results.note_missing(edit self, missing: [Term]) {
+  if @unknown_terms.is_empty() { return }
   lacking = Set.of(missing)
-  @unknown_words.retain(word => lacking.has(word))
+  @unknown_terms.retain(term => lacking.has(term))
 }
 
 pub fn Results.is_empty(self) -> Bool {

@@ -1,6 +1,7 @@
 test "gives what sorting every hit would" (batches: List<List<u8>>) {
   limit = each(1, 2, 5, no_limit)
-  var results = Results(Query { words: ["a"], limit, wants_text: false }), all = List<(Int, Text)>()
+  var results = Results(Query { terms: terms.parse_all(["a"]), limit, wants_text: false })
+  var all = List<(Int, Text)>()
   for number, lengths in batches {
     var batch = Batch {}
     for section, length in lengths {
@@ -20,7 +21,7 @@ test "gives what sorting every hit would" (batches: List<List<u8>>) {
 }
 
 test "joining ties doesn't change what's printed" (batches: List<List<u8>>) {
-  query = Query { words: ["a"], limit: no_limit, wants_text: false }
+  query = Query { terms: terms.parse_all(["a"]), limit: no_limit, wants_text: false }
   var plain = Results(query), joined = Results(query)
   for number, lengths in batches {
     var batch = Batch {}

@@ -1,8 +1,9 @@
 // Searches documents that have no index, on all cores. Each gets an outline, and lists for just the
-// query's words.
+// query's terms.
 
 import cores
 import ./document { Document }
+import ./leads
 import ./outline { Outline }
 import ./page { Page, sections_per_page }
 import ./ranking { Hit, no_limit }
@@ -10,6 +11,7 @@ import ./report
 import ./results { Batch, Query, Results }
 import ./search
 import ./sources { Source }
+import ./terms { Term }
 import ./word_list { WordList }
 import ./word_map { Finder, WordMap }
 
@@ -22,7 +24,7 @@ fn Cutoff.set(edit self, too_long: Int) { @too_long = too_long }
 
 locked port TooLong = Cutoff { get, set }
 
-data Scanned { batch: Batch, missing_words: List<Text> }
+data Scanned { batch: Batch, missing_terms: List<Term> }
 
 // `load` returns the document with a number.
 pub fn search_all<E: Copy>(
@@ -37,7 +39,7 @@ pub fn search_all<E: Copy>(
       Results(query),
       number => search_one(number, load(number), query),
       (edit found, take scanned) => {
-        found.note_missing(scanned.missing_words)
+        found.note_missing(scanned.missing_terms)
         found.add(take scanned.batch)
         TooLong.set(found.too_long)
       },
@@ -47,15 +49,24 @@ pub fn search_all<E: Copy>(
 
 fn search_one(number: Size, source: Source, query: Query) -> Scanned {
   words = source.words()
-  missing_words = query.words.filter(word => not words.has(word))
-  if not missing_words.is_empty() { return Scanned { batch: Batch {}, missing_words } }
+  missing_terms = query.terms.filter(term => not has_words_for(term, words))
+  if not missing_terms.is_empty() { return Scanned { batch: Batch {}, missing_terms } }
 
   outlined = Document.of(source.name, words)
-  lists = query.words.map(word => list_of(Finder(words, word), outlined.paragraph_starts))
+  starts = outlined.paragraph_starts
   var nesting = outline.Builder()
   nesting.add_document(outlined)
   encoded = nesting.finish()
-  var hits = search.smallest_sections(Outline.of(encoded), lists).map(found => {
+  tree = Outline.of(encoded)
+  sections = if query.is_plain() {
+    search.smallest_sections(tree, query.terms.map(term => {
+      WordList.of(paragraphs_of(Finder(words, term.first_word()), starts))
+    }))
+  } else {
+    leads.smallest_sections(tree, query.terms.map(term => leads_of(term, words, starts)))
+  }
+
+  var hits = sections.map(found => {
     Hit {
       word_count: outlined.sections[found.first].word_count,
       batch: number,
@@ -64,17 +75,29 @@ fn search_one(number: Size, source: Source, query: Query) -> Scanned {
   })
 
   ranking.shorten(edit hits, TooLong.get(), query.limit)
-  Scanned { batch: show(hits, outlined, source.text, query.wants_text), missing_words }
+  Scanned { batch: show(hits, outlined, source.text, query.wants_text), missing_terms }
 }
 
-fn list_of(take finder: Finder, paragraph_starts: [Size]) -> WordList {
+fn has_words_for(term: Term, words: WordMap) -> Bool {
+  term.alternatives.any(phrase => phrase.all(pattern => words.has(pattern)))
+}
+
+fn leads_of(term: Term, words: WordMap, paragraph_starts: [Size]) -> leads.Leads {
+  leads.of_term(term, paragraph_starts.size, (pattern, edit has_word) => {
+    for paragraph in paragraphs_of(Finder(words, pattern), paragraph_starts) {
+      has_word[paragraph] = true
+    }
+  })
+}
+
+fn paragraphs_of(take finder: Finder, paragraph_starts: [Size]) -> List<Size> {
   var paragraphs = List<Size>(), next = 0
   while next < paragraph_starts.size and finder.next(paragraph_starts[next]) is some(at) {
     while next < paragraph_starts.size and paragraph_starts[next] <= at { next += 1 }
     paragraphs.push(next - 1)
   }
 
-  WordList.of(paragraphs)
+  paragraphs
 }
 
 fn show(hits: [Hit], outlined: Document, text: [u8], wants_text: Bool) -> Batch {

@@ -5,7 +5,7 @@ test "the cutoff that cores share drops no result, whatever order they run in" {
   expected = List.filled_by(lengths.size, number => number).sorted_by(number => lengths[number])
 
   simulate(only: [], () => {
-    query = Query { words: ["a"], limit, wants_text: false }
+    query = Query { terms: terms.parse_all(["a"]), limit, wants_text: false }
     found = search_all(lengths.size, query, number => {
       Source { name: "{number}.md", text: copy "a ".repeat(lengths[number]).bytes }
     })

@@ -52,6 +52,10 @@ fn patterns_in(alternative: Str) -> List<Pattern> {
   patterns
 }
 
+pub fn Term.is_lone_word(self) -> Bool { @alternatives is [[only]] and not only.is_beginning }
+
+pub fn Term.first_word(self) -> read Pattern { @alternatives[0][0] }
+
 pub fn Term.spelled_out(self) -> Text {
   @alternatives.map(phrase => phrase.map(pattern => pattern.spelled_out()).join(" ")).join("|")
 }

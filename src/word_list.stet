@@ -320,6 +320,17 @@ pub fn WordList.add_piece(edit self, base: Size, piece: [u8]) {
     else fail Malformed {}
 }
 
+// Sets the flag of each of the list's paragraphs.
+pub fn WordList.mark(self, edit flags: [Bool]) {
+  var cursor = Cursor(self)
+  cursor.seek(0)
+  while cursor.current != past_end {
+    if cursor.current >= flags.size { fail Malformed {} }
+    flags[cursor.current] = true
+    cursor.seek(cursor.current + 1)
+  }
+}
+
 // A place in a list, between two of its paragraphs. It only moves forward.
 pub type Cursor {
   pub readonly list: ProofOnly<WordList>,

@@ -6,6 +6,7 @@
 
 import masks
 import ./bits { block_at, is_in_punctuation, ones_below, prefetch_distance, punctuation_bytes }
+import ./terms { Pattern }
 import ./words
 
 pub const margin = 16
@@ -175,29 +176,32 @@ pub inline fn WordMap.words_before(self, at: Size) -> Size {
   @plain_before(at) + @spelled_before(at)
 }
 
-pub fn WordMap.has(self, word: [u8]) -> Bool {
-  var finder = Finder(self, word)
+pub fn WordMap.has(self, pattern: Pattern) -> Bool {
+  var finder = Finder(self, pattern)
   finder.next(0) is not none
 }
 
-// Finds one word's places in a document, from first to last.
+// Finds the words in a document that one pattern matches, from first to last.
 pub type Finder {
   map: read WordMap,
-  word: [u8],
+  pattern: read Pattern,
   // The latest place of each kind that was found, or the text's size if there are no more.
   plain_at: Int,
   spelled_at: Int = -1,
   next_spelled: Size = 0,
 }
 
-// The word has to be one that `words.each_word` gave.
-pub fn Finder.new(map: read WordMap, word: [u8]) -> Finder {
-  Finder { map, word, plain_at: if is_plain_spelling(word) { -1 } else { map.text.size } }
+pub fn Finder.new(map: read WordMap, pattern: read Pattern) -> Finder {
+  Finder {
+    map,
+    pattern,
+    plain_at: if is_plain_spelling(pattern.spelling) { -1 } else { map.text.size },
+  }
 }
 
-// Returns the word's first place at or after `from`, which mustn't be less than it was last time.
+// Returns the first place at or after `from`, which mustn't be less than it was last time.
 pub inline fn Finder.next(edit self, from: Size) -> Size? {
-  if @plain_at < from { @plain_at = find_plain(@map, @word, from) }
+  if @plain_at < from { @plain_at = find_plain(@map, @pattern, from) }
   while @spelled_at < from {
     candidate = @map.spelled.get(@next_spelled) else {
       @spelled_at = @map.text.size
@@ -205,7 +209,7 @@ pub inline fn Finder.next(edit self, from: Size) -> Size? {
     }
 
     @next_spelled += 1
-    if @map.spelling(candidate) == @word { @spelled_at = candidate.at }
+    if @pattern.matches(@map.spelling(candidate)) { @spelled_at = candidate.at }
   }
 
   at = min(@plain_at, @spelled_at)
@@ -213,7 +217,8 @@ pub inline fn Finder.next(edit self, from: Size) -> Size? {
 }
 
 // Tests three of the word's bytes at 64 places at once, and the rest only where those match.
-simd fn find_plain(map: WordMap, word: [u8], from: Size) -> Size {
+simd fn find_plain(map: WordMap, pattern: Pattern, from: Size) -> Size {
+  word = pattern.spelling.bytes
   text = map.text
   plain = map.plain[..max(text.size - margin, 0) / 64]
   last = min(word.size, margin) - 1
@@ -233,7 +238,7 @@ simd fn find_plain(map: WordMap, word: [u8], from: Size) -> Size {
     while candidates != 0 {
       at = 64 * block + candidates.trailing_zeros()
       is_start = ((word_starts(plain, block) >> (at % 64)) & 1) == 1
-      if at >= from and is_start and begins_with_word(text[at..], word) { return at }
+      if at >= from and is_start and begins_with_match(text[at..], pattern) { return at }
       candidates &= candidates - 1
     }
   }
@@ -241,8 +246,10 @@ simd fn find_plain(map: WordMap, word: [u8], from: Size) -> Size {
   text.size
 }
 
-inline fn begins_with_word(text: [u8], word: [u8]) -> Bool {
-  if text.size <= word.size or is_plain(text[word.size]) { return false }
+inline fn begins_with_match(text: [u8], pattern: Pattern) -> Bool {
+  word = pattern.spelling.bytes
+  if text.size <= word.size { return false }
+  if is_plain(text[word.size]) and not pattern.is_beginning { return false }
   for at, byte in word {
     if text[at].lower_ascii() != byte { return false }
   }

@@ -13,13 +13,28 @@ fn check_words(text: Str) {
 
   expect map.words_before(text.size) == count
   for word, expected in places {
-    var finder = Finder(map, word), from = 0
-    for at in expected {
-      expect finder.next(from) == at
-      from = at + 1
-    }
+    check_finder(map, Pattern { spelling: word.utf8_lossy() }, expected)
+  }
+}
 
-    expect finder.next(from) is none
+fn check_finder(map: WordMap, pattern: Pattern, expected: [Size]) {
+  var finder = Finder(map, pattern), from = 0
+  for at in expected {
+    expect finder.next(from) == at
+    from = at + 1
+  }
+
+  expect finder.next(from) is none
+}
+
+test "a beginning is found in plain words and spelled ones" (seed: u64) {
+  var rng = random.new(seed)
+  text = random_text(edit rng, 400)
+  map = WordMap.of(text) else panic("the text is UTF-8")
+  for spelling in ["a", "th", "0", "é", "f", "s", "sixteenlettersss", "sixteenlettersssa"] {
+    var expected = List<Size>()
+    words.each_word(text, (at, word) => if word.starts_with(spelling) { expected.push(at) })
+    check_finder(map, Pattern { spelling, is_beginning: true }, expected)
   }
 }
 

@@ -58,10 +58,3 @@ fn finish_word(edit word: Text, start: Size, visit: fn(Size, [u8])) {
   visit(start, word)
   word.clear()
 }
-
-// Returns each different word of a query once.
-pub fn distinct_words(text: Str) -> List<Text> {
-  var found = Set<Text>()
-  each_word(text, (_, word) => { found.add(word.utf8() else panic("words are UTF-8")) })
-  found.keys()
-}
