@@ -1,0 +1,33 @@
+fn first(typed: Text, text: Str) -> Text? {
+  var passage = Passage()
+  passage.load("a b\nc", first_line: 7)
+  passage.load(text, first_line: 1)
+  found = try passage.first_match(terms.parse_all([typed])[0])
+  "{found.line}: {found.words.utf8_lossy()}"
+}
+
+test "a phrase's words come in order, with only punctuation and markup between" {
+  expect first("ISO-27001", "ISO 9001, supplier 27001\n27001 ISO") is none
+  expect first("ISO-27001", "iso\nto\n" + each("**ISO** 27001", "| ISO | 27001 |", "ISO. 27001"))
+    == "3: iso 27001"
+}
+
+test "a phrase runs on to the next line, but not past one that has no words" {
+  ending = each("\n", "\r\n")
+  expect first("a b c", ["x a", "> b", "c"].join(ending)) == "1: a b c"
+  expect first("a b", ["a", each(">", "|---|", "```", "\u{ad}"), "b"].join(ending)) is none
+}
+
+test "a match that fails partway doesn't hide one that overlaps it" {
+  expect first("a a b", "a\na a b") == "2: a a b"
+}
+
+test "the earliest match is shown, and then the alternative that was written first" {
+  text = "Backing\nup the backups"
+  expect first("backups|back* up", text) == "1: backing up"
+  expect first("back*|back* up", text) == "1: backing"
+  expect first("back* up|back*", text) == "1: backing up"
+  expect first("backups up|the", text) == "2: the"
+}
+
+expect first("a", "") is none
