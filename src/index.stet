@@ -150,12 +150,12 @@ fn Searcher.find_terms(
 ) -> List<Section> {
   @contents.load(store, from.contents)
   tree = Contents.of(@contents.block()).tree
-  found = terms.map(term => load_leads(store, from, term, tree.paragraph_count, edit @words))
+  var found = terms.map(term => load_leads(store, from, term, tree.paragraph_count, edit @words))
   for at, each in found {
     if not leads.is_nowhere(each) { missing.retain(term => term != terms[at]) }
   }
 
-  leads.smallest_sections(tree, found)
+  leads.smallest_sections(tree, edit found, (_, _) => true)
 }
 
 fn load_leads(

@@ -1,7 +1,11 @@
-// What the word lists can tell of where a term is. They have no words' positions, so they only say
-// which paragraphs may have a phrase.
+// Finds the smallest sections that have every term, and reads as little text as it can.
+//
+// Word lists only say which paragraphs may have a phrase. So the search first takes every such lead
+// to be true, and then reads the text of those in its results. If a result turns out to lack a
+// term, it searches again without those leads. Each round's new results are around ones that
+// failed, so there are no more rounds than levels of headings, plus two.
 
-import ./outline { Outline, Section }
+import ./outline { Outline, Section, Span }
 import ./search
 import ./terms { Pattern, Term }
 import ./word_list { WordList }
@@ -48,7 +52,47 @@ fn list_of(leads: [Lead]) -> WordList {
   WordList.of(paragraphs)
 }
 
-// Takes each term's leads, and returns the sections in document order.
-pub fn smallest_sections(tree: Outline, leads: [Leads]) -> List<Section> {
-  search.smallest_sections(tree, leads.map(each => list_of(each)))
+// Takes each term's leads, and returns the sections in document order. `has_term` takes a term's
+// number and a paragraph's.
+pub fn smallest_sections<E>(
+  tree: Outline,
+  edit leads: [Leads],
+  has_term: fn(Size, Size) -> Bool fails E,
+) -> List<Section> {
+  var lists = leads.map(each => list_of(each))
+  loop {
+    sections = search.smallest_sections(tree, lists)
+    spans = sections.map(section => tree.paragraphs_in(section))
+    var is_settled = true
+    for term in 0..leads.size {
+      if not confirm_each(edit leads[term], spans, paragraph => has_term(term, paragraph)) {
+        lists[term] = list_of(leads[term])
+        is_settled = false
+      }
+    }
+
+    if is_settled { return sections }
+  }
+}
+
+// It goes on past a span that lacks the term, so that one round rules out all such spans.
+fn confirm_each<E>(edit leads: [Lead], spans: [Span], has_term: fn(Size) -> Bool fails E) -> Bool {
+  var are_confirmed = true
+  for span in spans {
+    if not confirm(edit leads, span, has_term) { are_confirmed = false }
+  }
+
+  are_confirmed
+}
+
+// Returns whether the term is in the span. It only follows leads until one is certain.
+pub fn confirm<E>(edit leads: [Lead], span: Span, has_term: fn(Size) -> Bool fails E) -> Bool {
+  if leads[span.start..span.end].has(:certain) { return true }
+  for paragraph in span.start..span.end {
+    if leads[paragraph] == :absent { continue }
+    leads[paragraph] = if has_term(paragraph) { :certain } else { :absent }
+    if leads[paragraph] == :certain { return true }
+  }
+
+  false
 }

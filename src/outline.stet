@@ -191,6 +191,24 @@ pub inline fn Outline.section_of(self, paragraph: Size) -> Section {
   @parens.node(@owner(paragraph))
 }
 
+// The paragraphs `start..end`.
+pub data Span { start: Size, end: Size }
+
+pub fn Outline.paragraphs_in(self, section: Section) -> Span {
+  Span { start: @paragraphs_before(section.first), end: @paragraphs_before(section.end) }
+}
+
+// Counts the paragraphs before a section's heading, by a binary search.
+fn Outline.paragraphs_before(self, section: Size) -> Size {
+  var low = 0, high = @paragraph_count
+  while low < high {
+    middle = (low + high) / 2
+    if @owner(middle) < section { low = middle + 1 } else { high = middle }
+  }
+
+  low
+}
+
 // Returns none for a whole document.
 pub inline fn Outline.parent(self, section: Section) -> Section? {
   spec is_valid = @is_well_formed() and @has_section(section)

@@ -9,6 +9,10 @@ test "agrees with plain tables" (seed: u64) {
   expect outline.paragraph_count == plain.owners.size
   for number, section in plain.sections {
     expect outline.parent(section) == plain.parents[number].map(parent => plain.sections[parent])
+    expect outline.paragraphs_in(section) == Span {
+      start: plain.owners.partition_point(owner => owner < section.first),
+      end: plain.owners.partition_point(owner => owner < section.end),
+    }
   }
 
   var end_of_run = 0

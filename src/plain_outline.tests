@@ -45,3 +45,31 @@ pub fn random_outline(edit rng: random.Rng) -> PlainOutline {
   while not plain.stack.is_empty() { plain.close_section() }
   plain
 }
+
+// The sections that have every word, and no subsection that does.
+pub fn plain_search(plain: PlainOutline, lists: [List<Size>]) -> List<Section> {
+  has_all = plain.sections.map(section => {
+    lists.all(list => list.any(paragraph => section.first <= plain.owners[paragraph] < section.end))
+  })
+
+  var is_wanted = copy has_all, wanted = List<Section>()
+  for number, parent in plain.parents {
+    if has_all[number] and parent is some(outer) { is_wanted[outer] = false }
+  }
+
+  for number, section in plain.sections {
+    if is_wanted[number] { wanted.push(section) }
+  }
+
+  wanted
+}
+
+pub fn random_list(edit rng: random.Rng, paragraph_count: Size) -> List<Size> {
+  one_in = 1 << rng.below(9)
+  var paragraphs = List<Size>()
+  for paragraph in 0..paragraph_count {
+    if rng.below(one_in) == 0 { paragraphs.push(paragraph) }
+  }
+
+  paragraphs
+}

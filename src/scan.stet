@@ -63,7 +63,8 @@ fn search_one(number: Size, source: Source, query: Query) -> Scanned {
       WordList.of(paragraphs_of(Finder(words, term.first_word()), starts))
     }))
   } else {
-    leads.smallest_sections(tree, query.terms.map(term => leads_of(term, words, starts)))
+    var found = query.terms.map(term => leads_of(term, words, starts))
+    leads.smallest_sections(tree, edit found, (_, _) => true)
   }
 
   var hits = sections.map(found => {

@@ -1,33 +1,5 @@
 import random
-import ./plain_outline { PlainOutline, random_outline }
-
-// The sections that have every word, and no subsection that does.
-fn plain_search(plain: PlainOutline, lists: [List<Size>]) -> List<Section> {
-  has_all = plain.sections.map(section => {
-    lists.all(list => list.any(paragraph => section.first <= plain.owners[paragraph] < section.end))
-  })
-
-  var is_wanted = copy has_all, wanted = List<Section>()
-  for number, parent in plain.parents {
-    if has_all[number] and parent is some(outer) { is_wanted[outer] = false }
-  }
-
-  for number, section in plain.sections {
-    if is_wanted[number] { wanted.push(section) }
-  }
-
-  wanted
-}
-
-fn random_list(edit rng: random.Rng, paragraph_count: Size) -> List<Size> {
-  one_in = 1 << rng.below(9)
-  var paragraphs = List<Size>()
-  for paragraph in 0..paragraph_count {
-    if rng.below(one_in) == 0 { paragraphs.push(paragraph) }
-  }
-
-  paragraphs
-}
+import ./plain_outline { PlainOutline, plain_search, random_list, random_outline }
 
 test "agrees with trying every section, for rare and common words" (seed: u64) {
   var rng = random.new(seed)
