@@ -6,7 +6,6 @@ import bytes
 import cores
 import io
 import ./blocks { Extent, Store, Unreadable, Window, extent_size }
-import ./leads { Leads }
 import ./numbers { Numbers }
 import ./outline { Outline, Section }
 import ./page { Page, sections_per_page }
@@ -17,6 +16,7 @@ import ./search
 import ./series { Ahead }
 import ./shelf { Root, Shelf }
 import ./shortlist { Shortlist }
+import ./term_finder { TermFinder }
 import ./terms { Term }
 import ./word_list { WordList }
 import ./word_table
@@ -44,10 +44,9 @@ pub fn Index.search(self, query: Query) -> Results {
   parts = if @shelves.size <= 1 or searcher.is_quick(self, query) {
     List.filled_by(1, _ => searcher.search(self, 0, @shelves.size, query))
   } else {
-    count = min(cores.count(), @shelves.size)
-    cores.map(List.filled_by(count, part => part), part => {
+    cores.map(@shares(), ((first, end)) => {
       var helper = Searcher(query)
-      helper.search(self, @shelves.size * part / count, @shelves.size * (part + 1) / count, query)
+      helper.search(self, first, end, query)
     })
   }
 
@@ -57,16 +56,40 @@ pub fn Index.search(self, query: Query) -> Results {
     for batch in take part.batches { found.add(batch) }
   }
 
+  // Ruling a phrase out can take much reading, so it's left until the answer is needed.
+  if found.is_empty() and not query.is_plain() {
+    lacking = cores.map(@shares(), ((first, end)) => @missing_from(first, end, query.terms))
+    for terms in lacking { found.note_missing(terms) }
+  }
+
   found
 }
 
-// What a run of shelves gave.
+// Divides the shelves among the cores. Returns each share's first and end.
+fn Index.shares(self) -> List<(Size, Size)> {
+  count = min(cores.count(), @shelves.size)
+  List.filled_by(count, part => (@shelves.size * part / count, @shelves.size * (part + 1) / count))
+}
+
+fn Index.missing_from(self, first: Size, end: Size, terms: [Term]) -> List<Term> {
+  var finder = TermFinder(), contents = Window(), missing = copy terms
+  for from in @shelves[first..end] {
+    contents.load(@store, from.contents)
+    tree = Contents.of(contents.block()).tree
+    missing = missing.filter(term => not finder.has(@store, from, tree, term))
+  }
+
+  missing
+}
+
+// What a run of shelves gave. Only a plain query's terms are crossed off as they're found.
 data Part { batches: List<Batch>, missing_terms: List<Term> }
 
 // One core's buffers, which it uses for shelf after shelf.
 type Searcher {
   lists: List<WordList>,
   words: word_table.Reader = word_table.Reader(),
+  finder: TermFinder = TermFinder(),
   reader: series.Reader = series.Reader(),
   contents: Window = Window(),
   lengths: Window = Window(),
@@ -91,7 +114,7 @@ fn Searcher.search(edit self, index: Index, first: Size, end: Size, query: Query
     sections = if query.is_plain() {
       @find_words(index.store, index.shelves[number], query.terms, edit missing_terms)
     } else {
-      @find_terms(index.store, index.shelves[number], query.terms, edit missing_terms)
+      @find_terms(index.store, index.shelves[number], query.terms)
     }
 
     if sections.is_empty() { continue }
@@ -141,42 +164,9 @@ fn Searcher.load_lists(edit self, store: Store, from: Shelf, words: [Term]) {
   }
 }
 
-fn Searcher.find_terms(
-  edit self,
-  store: Store,
-  from: Shelf,
-  terms: [Term],
-  edit missing: List<Term>,
-) -> List<Section> {
+fn Searcher.find_terms(edit self, store: Store, from: Shelf, terms: [Term]) -> List<Section> {
   @contents.load(store, from.contents)
-  tree = Contents.of(@contents.block()).tree
-  var found = terms.map(term => load_leads(store, from, term, tree.paragraph_count, edit @words))
-  for at, each in found {
-    if not leads.is_nowhere(each) { missing.retain(term => term != terms[at]) }
-  }
-
-  leads.smallest_sections(tree, edit found, (_, _) => true)
-}
-
-fn load_leads(
-  store: Store,
-  from: Shelf,
-  term: Term,
-  paragraph_count: Size,
-  edit words: word_table.Reader,
-) -> Leads {
-  var list = WordList()
-  leads.of_term(
-    term,
-    paragraph_count,
-    (pattern, edit has_word) => for table in from.tables {
-      table.each_piece(pattern, store, edit words, piece => {
-        list.clear()
-        list.add_piece(table.first_paragraph, piece)
-        list.mark(edit has_word)
-      })
-    },
-  )
+  @finder.smallest_sections(store, from, Contents.of(@contents.block()).tree, terms)
 }
 
 data Contents { first_sections: Numbers, first_pages: Numbers, tree: Outline }

@@ -70,6 +70,20 @@ test "several shelves give just what the model does" (seed: u64) {
       expect index.printed(query, limit) == model.expected_output(documents, query, limit)
     }
   }
+
+  for size in 1..=3 {
+    query = List.filled_by(size, _ => model.random_term(edit rng))
+    for limit in [1 + rng.below(8), no_limit] {
+      expect index.printed(query, limit) == model.expected_output(documents, query, limit)
+    }
+  }
+}
+
+test "a term is only unknown if no shelf has it" {
+  index = index_of(["a b", "b c\n\nd", "", "c. D", "e a"], per_shelf: each(1, 2, 5))
+  wanted = terms.parse_all(["b a", "e*", "c d", "b c d", "f*|a b", "f*"])
+  expect index.search(Query { terms: wanted, limit: no_limit, wants_text: false }).unknown_terms
+    == terms.parse_all(["b a", "b c d", "f*"])
 }
 
 test "a search on all cores ranks lengths that share a class, and ties, as it should" {
@@ -112,7 +126,7 @@ test "a shelf with several word tables is searched in all of them" {
   expect index.shelves[0].tables.size == 2
 
   var found = index.search(Query {
-    terms: terms.parse_all(["salt", "ice"]),
+    terms: terms.parse_all(each(["salt", "ice"], ["ic*", "salt x|salt ice"])),
     limit: no_limit,
     wants_text: false,
   })
@@ -136,10 +150,11 @@ fn print_saved(edit out: List<u8>, words: [Text], limit: Int) {
 
 test "damage to any shelf is noticed before anything wrong is printed" {
   set_time_limit(120s)
-  texts = List.filled_by(3, n => "# Bid {n}\nsalt ice\n" + "## a\nice\n".repeat(18 - n))
-  query: List<Text> = ["salt", "ice"]
+  texts = List.filled_by(3, n => "# Bid {n}\nsalt ice\n" + "## a\nice\n".repeat(18 - n) + "melts")
+  query: List<Text> = ["salt ice", "ice melts"]
   right = index_of(texts, per_shelf: 1).printed(query, limit: 3)
   expect right.count("# Bid") == 3
+  plain: List<Text> = ["salt", "melts"]
 
   // This query reads every byte but the format's version, which is main's to check.
   whole = io.read("index")
@@ -149,5 +164,14 @@ test "damage to any shelf is noticed before anything wrong is printed" {
     io.save("index", altered, durable: false)
     expect print_saved(edit out, query, limit: 3) fails Unreadable.damaged
     expect right.bytes.starts_with(out)
+
+    // Plain words don't need the excerpts.
+    out.clear()
+    print_saved(edit out, plain, limit: 3) catch Unreadable(_) {
+      expect right.bytes.starts_with(out)
+      continue
+    }
+
+    expect out == right.bytes
   }
 }

@@ -7,6 +7,7 @@ import file_changes
 import io
 import ./blocks { Extent, Output }
 import ./document { Document }
+import ./excerpts
 import ./numbers
 import ./outline
 import ./page { sections_per_page }
@@ -84,6 +85,7 @@ pub fn write_shelves(runs: [List<Path>], edit out: file_changes.Writer) {
 // One core's buffers, which it uses for shelf after shelf.
 type Writer {
   words: word_table.Writer = word_table.Writer(),
+  excerpts: excerpts.Writer = excerpts.Writer(),
   pages: series.Writer = series.Writer(),
 }
 
@@ -97,7 +99,9 @@ fn Writer.write_shelf(edit self, files: [Path]) -> Shelf {
 
     first_sections.push(lengths.size)
     first_pages.push(@pages.count())
-    @add_pages(outlined, source.text)
+    text_at = Output.append(source.text)
+    @add_pages(outlined, source.text, text_at)
+    @excerpts.add(outlined, source.text, text_at)
     @words.add(words, outlined.paragraph_starts, nesting.paragraph_count())
     nesting.add_document(outlined)
     for section in outlined.sections { lengths.push(length_class(section.word_count)) }
@@ -111,12 +115,12 @@ fn Writer.write_shelf(edit self, files: [Path]) -> Shelf {
     contents: blocks.add(contents),
     lengths: blocks.add(lengths),
     tables: @words.finish(),
+    excerpts: @excerpts.finish(),
     pages: @pages.finish(),
   }
 }
 
-fn Writer.add_pages(edit self, outlined: Document, text: [u8]) {
-  text_at = Output.append(text)
+fn Writer.add_pages(edit self, outlined: Document, text: [u8], text_at: Size) {
   for number in 0..page.count(outlined.sections.size) {
     start = outlined.sections[number * sections_per_page].start
     end = outlined.sections.get((number + 1) * sections_per_page)?.start else text.size

@@ -228,6 +228,21 @@ test "a term is split into words as a document is" with scenarios {
   })
 }
 
+const recovery_bid =
+  "# Bid\n## Wrapped\n- We test disaster\n  recovery yearly.\n## Gap\nA disaster\n\n"
+    + "Recovery follows.\n## Disaster\nRecovery is quick.\n## Last\nOne disaster\n### Recovery\n## List\n"
+    + "- flood disaster\n- recovery of costs\n## Order\nRecovery, disaster and recovery.\n"
+    + "## Disaster Recovery\n"
+
+test "a phrase runs on to the next line, but not past a gap, a heading or an item" with scenarios {
+  with_document(recovery_bid, source => {
+    expect run_command("search {source} 'disaster recovery'") == printed([
+      "bid.md:19-19 (2 words) Bid > Disaster Recovery",
+      "bid.md:2-4 (6 words) Bid > Wrapped",
+    ])
+  })
+}
+
 const sites =
   "# Sites\n## Bonn\nThe Straße has a café.\n## Bern\nOur cafeteria is on Strassburg Road.\n"
     + "## Basel\nStras Cafe\n## Linz\nThe Hauptstraße cafe.\n## Graz\nA STRAẞE cafe.\n"
@@ -405,7 +420,10 @@ test "an index that was cut short is refused, and can be made again" with scenar
 }
 
 test "no damaged byte or cut in an index gives a wrong answer" with scenarios {
-  with_old_index(() => {
+  with_tool(() => {
+    write_file("old.md", "# Rock Salt")
+    expect run_command("index -o all old.md").exit_code == 0
+    right = printed(["old.md:1-1 (2 words) Rock Salt", "# Rock Salt", ""])
     whole = read_file_bytes("all") else panic("the index was saved")
     for at in 0..whole.size {
       var altered = copy whole
@@ -414,9 +432,13 @@ test "no damaged byte or cut in an index gives a wrong answer" with scenarios {
         write_file("all", damaged)
 
         // This query reads every byte of so small an index.
-        ran = run_command("search --text --limit 1 all salt")
+        ran = run_command("search --text --limit 1 all 'rock salt'")
         expect ran.exit_code == 2
-        expect "old.md:1-1 (1 word) Salt\n".starts_with(ran.stdout)
+        expect "old.md:1-1 (2 words) Rock Salt\n".starts_with(ran.stdout)
+
+        // This one doesn't read the excerpts.
+        plain = run_command("search --text --limit 1 all salt")
+        expect plain == right or (plain.exit_code == 2 and right.stdout.starts_with(plain.stdout))
       }
     }
 

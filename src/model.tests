@@ -13,7 +13,30 @@ pub data Node {
   title: Text,
   first_line: Int,
   lines: List<Text>,  // with those of its subsections
+  runs: List<Run>,    // likewise
   children: List<Node>,
+}
+
+// Words that a phrase can run through, each with its line.
+pub type Run = List<(Int, Text)>
+
+// What comes before a line's words. A gap is a line with no words before that.
+table Opening | marks: Str | gap: Str? | runs_on: Bool {
+  next_line   | ""         | none      | true
+  bold        | "**"       | none      | true
+  quote       | "> "       | none      | true
+  table_row   | "| "       | none      | true
+  indented    | "        " | none      | true
+  paragraph   | ""         | ""        | false
+  after_quote | "> "       | ">"       | false
+  after_rule  | ""         | "***"     | false
+  after_dots  | ""         | "..."     | false
+  item        | "- "       | none      | false
+  quoted_item | "> * "     | none      | false
+}
+
+fn words_of(line: Int, phrase: Str) -> Run {
+  phrase.replace("₂", "2").words().map(word => (line, word.lower_ascii()))
 }
 
 fn random_phrase(edit rng: random.Rng) -> Text {
@@ -31,35 +54,43 @@ fn random_phrase(edit rng: random.Rng) -> Text {
 // A node at level 0 is a whole document.
 pub fn random_node(edit rng: random.Rng, level: Int = 0, first_line: Int = 1) -> Node {
   title = random_phrase(edit rng)
-  var lines = List<Text>(), children = List<Node>()
-  if level > 0 { lines.push("{"#".repeat(level)} {title}") }
-  for _ in 0..rng.below(3) {
-    if not lines.is_empty() and rng.below(2) == 0 { lines.push("") }
-    lines.push(random_phrase(edit rng))
+  var lines = List<Text>(), runs = List<Run>(), children = List<Node>()
+  if level > 0 {
+    lines.push("{"#".repeat(level)} {title}")
+    runs.push(words_of(first_line, title))
+  }
+
+  for number in 0..rng.below(4) {
+    opening = Opening.all[rng.below(Opening.all.size)]
+    if opening.gap is some(gap) and not lines.is_empty() { lines.push(gap) }
+    if number == 0 or not opening.runs_on { runs.push([]) }
+    phrase = random_phrase(edit rng)
+    runs[runs.size - 1].extend(words_of(first_line + lines.size, phrase))
+    lines.push(opening.marks + phrase.replace(" ", [" ", ". ", "—"][rng.below(3)]))
   }
 
   child_level = level + 1 + rng.below(2)
   for _ in 0..if child_level <= 6 { rng.below(4) } else { 0 } {
     child = random_node(edit rng, child_level, first_line + lines.size)
     lines.extend(child.lines)
+    runs.extend(child.runs)
     children.push(child)
   }
 
-  Node { title, first_line, lines, children }
-}
-
-fn Node.words(self) -> List<Text> {
-  text = @lines.join(" ").replace("#", "").replace("₂", "2")
-  text.words().map(word => word.lower_ascii())
+  Node { title, first_line, lines, runs, children }
 }
 
 // Returns a term that's spelled out.
 pub fn random_term(edit rng: random.Rng) -> Text {
-  List.filled_by(1 + rng.below(3) / 2, _ => random_pattern(edit rng)).join("|")
+  List
+    .filled_by(1 + rng.below(3) / 2, _ => {
+      List.filled_by(1 + rng.below(5) / 2, _ => random_pattern(edit rng)).join(" ")
+    })
+    .join("|")
 }
 
 fn random_pattern(edit rng: random.Rng) -> Text {
-  word = vocabulary[rng.below(vocabulary.size)]
+  word = vocabulary[rng.below(1 + rng.below(vocabulary.size))]
   if rng.below(2) == 0 { return word }
   "{word.first_bytes(2 + rng.below(4))}*"
 }
@@ -72,9 +103,24 @@ fn is_match(pattern: Str, word: Str) -> Bool {
   }
 }
 
-fn Node.has(self, term: Str) -> Bool {
-  term.split('|').any(pattern => @words().any(word => is_match(pattern, word)))
+// Returns the line and the words of the term's first match.
+fn Node.first_match(self, term: Str) -> Text? {
+  for run in @runs {
+    for at, (line, _) in run {
+      for alternative in term.split('|') {
+        patterns = alternative.words().list()
+        found = run[at..].first_items(patterns.size).map(each => each.1)
+        is_whole = found.size == patterns.size
+          and List.filled_by(found.size, n => n).all(n => is_match(patterns[n], found[n]))
+        if is_whole { return "{line}: {found.join(" ")}" }
+      }
+    }
+  }
+
+  none
 }
+
+fn Node.has(self, term: Str) -> Bool { @first_match(term) is not none }
 
 fn Node.has_all(self, query: [Text]) -> Bool { query.all(term => @has(term)) }
 
@@ -86,7 +132,7 @@ fn Node.answers(self, name: Str, trail: [Text], query: [Text]) -> List<Answer> {
     return @children.flat_map(child => child.answers(name, trail + [child.title], query))
   }
 
-  length = @words().size
+  length = @runs.sum(run => run.size)
   place = "{name}:{@first_line}-{@first_line + @lines.size - 1}"
   unit = if length == 1 { "word" } else { "words" }
   headings = if trail.is_empty() { "(whole document)" } else { trail.join(" > ") }

@@ -10,13 +10,16 @@ pub data Match { line: Size, words: List<u8> }
 data Word { line: Size, start: Size, end: Size }
 
 // A paragraph's words. Their spellings have a space after each.
-pub type Passage { words: List<Word> = [], spellings: List<u8> = [] }
+type Passage { words: List<Word> = [], spellings: List<u8> = [] }
 
-pub fn Passage.new() -> Passage { Passage {} }
+pub fn first_match(term: Term, text: Str, first_line: Size) -> Match? {
+  Passage.of(text, first_line).first_match(term)
+}
 
-pub fn Passage.load(edit self, text: Str, first_line: Size) {
-  @words.clear()
-  @spellings.clear()
+fn Passage.of(text: Str, first_line: Size) -> Passage {
+  var passage = Passage {}
+  passage.words.reserve(text.size / 4)
+  passage.spellings.reserve(text.size + 1)
 
   var line = first_line, line_end = text.bytes.find_or_end('\n')
   words.each_word(text, (at, word) => {
@@ -25,14 +28,16 @@ pub fn Passage.load(edit self, text: Str, first_line: Size) {
       line_end += 1 + text.bytes[line_end + 1..].find_or_end('\n')
     }
 
-    start = @spellings.size
-    @spellings.extend(word)
-    @words.push(Word { line, start, end: @spellings.size })
-    @spellings.push(' ')
+    start = passage.spellings.size
+    passage.spellings.extend(word)
+    passage.words.push(Word { line, start, end: passage.spellings.size })
+    passage.spellings.push(' ')
   })
+
+  passage
 }
 
-pub fn Passage.first_match(self, term: Term) -> Match? {
+fn Passage.first_match(self, term: Term) -> Match? {
   (at, alternative) = try @find(term)
   (first, last) = (@words[at], @words[at + term.alternatives[alternative].size - 1])
   Match { line: first.line, words: @spellings[first.start..last.end] }

@@ -1,8 +1,5 @@
 fn first(typed: Text, text: Str) -> Text? {
-  var passage = Passage()
-  passage.load("a b\nc", first_line: 7)
-  passage.load(text, first_line: 1)
-  found = try passage.first_match(terms.parse_all([typed])[0])
+  found = try first_match(terms.parse_all([typed])[0], text, first_line: 1)
   "{found.line}: {found.words.utf8_lossy()}"
 }
 

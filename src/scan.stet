@@ -3,15 +3,16 @@
 
 import cores
 import ./document { Document }
-import ./leads
-import ./outline { Outline }
+import ./leads { Leads }
+import ./outline { Outline, Section, Span }
 import ./page { Page, sections_per_page }
+import ./passage { Match }
 import ./ranking { Hit, no_limit }
 import ./report
 import ./results { Batch, Query, Results }
 import ./search
 import ./sources { Source }
-import ./terms { Term }
+import ./terms { Pattern, Term }
 import ./word_list { WordList }
 import ./word_map { Finder, WordMap }
 
@@ -49,25 +50,24 @@ pub fn search_all<E: Copy>(
 
 fn search_one(number: Size, source: Source, query: Query) -> Scanned {
   words = source.words()
-  missing_terms = query.terms.filter(term => not has_words_for(term, words))
-  if not missing_terms.is_empty() { return Scanned { batch: Batch {}, missing_terms } }
+  lacks_words = query.terms.filter(term => not has_words_for(term, words))
+
+  // A phrase may be missing though its words are there, and it takes the paragraphs to show that.
+  if not lacks_words.is_empty() and not query.terms.any(term => term.has_phrase()) {
+    return Scanned { batch: Batch {}, missing_terms: lacks_words }
+  }
 
   outlined = Document.of(source.name, words)
-  starts = outlined.paragraph_starts
+  finder = TermFinder { words, outlined }
+  missing_terms = query.terms.filter(
+    term => lacks_words.has(term) or (term.has_phrase() and not finder.has(term))
+  )
+  if not missing_terms.is_empty() { return Scanned { batch: Batch {}, missing_terms } }
+
   var nesting = outline.Builder()
   nesting.add_document(outlined)
   encoded = nesting.finish()
-  tree = Outline.of(encoded)
-  sections = if query.is_plain() {
-    search.smallest_sections(tree, query.terms.map(term => {
-      WordList.of(paragraphs_of(Finder(words, term.first_word()), starts))
-    }))
-  } else {
-    var found = query.terms.map(term => leads_of(term, words, starts))
-    leads.smallest_sections(tree, edit found, (_, _) => true)
-  }
-
-  var hits = sections.map(found => {
+  var hits = finder.smallest_sections(Outline.of(encoded), query).map(found => {
     Hit {
       word_count: outlined.sections[found.first].word_count,
       batch: number,
@@ -83,16 +83,47 @@ fn has_words_for(term: Term, words: WordMap) -> Bool {
   term.alternatives.any(phrase => phrase.all(pattern => words.has(pattern)))
 }
 
-fn leads_of(term: Term, words: WordMap, paragraph_starts: [Size]) -> leads.Leads {
-  leads.of_term(term, paragraph_starts.size, (pattern, edit has_word) => {
-    for paragraph in paragraphs_of(Finder(words, pattern), paragraph_starts) {
-      has_word[paragraph] = true
-    }
+// Finds terms in one document.
+type TermFinder { words: read WordMap, outlined: read Document }
+
+fn TermFinder.has(self, term: Term) -> Bool {
+  var found = @leads_of(term)
+  leads.confirm(edit found, Span { start: 0, end: found.size }, paragraph => {
+    @first_match(term, paragraph) is not none
   })
 }
 
-fn paragraphs_of(take finder: Finder, paragraph_starts: [Size]) -> List<Size> {
-  var paragraphs = List<Size>(), next = 0
+fn TermFinder.smallest_sections(self, tree: Outline, query: Query) -> List<Section> {
+  if query.is_plain() {
+    lists = query.terms.map(term => WordList.of(@paragraphs_with(term.first_word())))
+    return search.smallest_sections(tree, lists)
+  }
+
+  var found = query.terms.map(term => @leads_of(term))
+  leads.smallest_sections(tree, edit found, (number, paragraph) => {
+    @first_match(query.terms[number], paragraph) is not none
+  })
+}
+
+fn TermFinder.first_match(self, term: Term, paragraph: Size) -> Match? {
+  starts = @outlined.paragraph_starts
+  text = @words.text[starts[paragraph]..starts.get(paragraph + 1) else @words.text.size]
+  passage.first_match(
+    term,
+    text.utf8() else panic("a paragraph is whole lines of UTF-8"),
+    @outlined.paragraph_lines[paragraph],
+  )
+}
+
+fn TermFinder.leads_of(self, term: Term) -> Leads {
+  leads.of_term(term, @outlined.paragraph_starts.size, (pattern, edit has_word) => {
+    for paragraph in @paragraphs_with(pattern) { has_word[paragraph] = true }
+  })
+}
+
+fn TermFinder.paragraphs_with(self, pattern: Pattern) -> List<Size> {
+  paragraph_starts = @outlined.paragraph_starts
+  var finder = Finder(@words, pattern), paragraphs = List<Size>(), next = 0
   while next < paragraph_starts.size and finder.next(paragraph_starts[next]) is some(at) {
     while next < paragraph_starts.size and paragraph_starts[next] <= at { next += 1 }
     paragraphs.push(next - 1)

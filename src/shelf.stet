@@ -6,6 +6,7 @@
 //     ├ its contents: each document's first section and first page (numbers.stet), and the outline
 //     ├ its lengths: a byte for each section, which is its `length_class`
 //     ├ its word tables (word_table.stet)
+//     ├ its excerpts: where each paragraph is in the pages' text (excerpts.stet)
 //     └ its pages: the extent of some text, and then a page of sections (page.stet)
 //       └ the text from the start of that page's first section to the start of the next page's
 
@@ -17,7 +18,13 @@ import ./word_table { WordTable }
 // No checksum covers the header's version, so the root repeats it. The second version's didn't.
 pub data Root { shelves: List<Shelf>, version: u32 = 2 }
 
-pub data Shelf { contents: Extent, lengths: Extent, tables: List<WordTable>, pages: Series }
+pub data Shelf {
+  contents: Extent,
+  lengths: Extent,
+  tables: List<WordTable>,
+  excerpts: Series,
+  pages: Series,
+}
 
 pub Root is Bytes { is_saved = true }
 

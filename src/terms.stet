@@ -54,6 +54,8 @@ fn patterns_in(alternative: Str) -> List<Pattern> {
 
 pub fn Term.is_lone_word(self) -> Bool { @alternatives is [[only]] and not only.is_beginning }
 
+pub fn Term.has_phrase(self) -> Bool { @alternatives.any(phrase => phrase.size > 1) }
+
 pub fn Term.first_word(self) -> read Pattern { @alternatives[0][0] }
 
 pub fn Term.spelled_out(self) -> Text {
