@@ -56,8 +56,9 @@ pub fn Index.search(self, query: Query) -> Results {
     for batch in take part.batches { found.add(batch) }
   }
 
-  // Ruling a phrase out can take much reading, so it's left until the answer is needed.
-  if found.is_empty() and not query.is_plain() {
+  // Ruling a phrase out can take much reading, so it's left until the answer is needed. A
+  // lone term that gave no result is in no document.
+  if found.is_empty() and not query.is_plain() and query.terms.size > 1 {
     lacking = cores.map(@shares(), ((first, end)) => @missing_from(first, end, query.terms))
     for terms in lacking { found.note_missing(terms) }
   }
@@ -109,7 +110,7 @@ fn Searcher.is_quick(edit self, index: Index, query: Query) -> Bool {
 }
 
 fn Searcher.search(edit self, index: Index, first: Size, end: Size, query: Query) -> Part {
-  var batches = List<Batch>(), waiting = List<List<Hit>>(), missing_terms = copy query.terms
+  var batches = List<Batch>(), waiting = List<Batch>(), missing_terms = copy query.terms
   for number in first..end {
     sections = if query.is_plain() {
       @find_words(index.store, index.shelves[number], query.terms, edit missing_terms)
@@ -118,18 +119,17 @@ fn Searcher.search(edit self, index: Index, first: Size, end: Size, query: Query
     }
 
     if sections.is_empty() { continue }
-    hits = @admit(index, number, sections)
+    admitted = @admit(index, number, sections, query)
     if query.limit == no_limit {
-      batches.push(@show(index, hits, query))
+      batches.push(@show(index, admitted, query))
     } else {
-      waiting.push(hits)
+      waiting.push(admitted)
     }
   }
 
-  for hits in take waiting {
-    batches.push(
-      @show(index, hits.into_filtered(hit => @shortlist.keeps(u8(hit.word_count))), query)
-    )
+  for edit admitted in waiting {
+    admitted.hits.retain(hit => @shortlist.keeps(u8(hit.word_count)))
+    batches.push(@show(index, admitted, query))
   }
 
   Part { batches, missing_terms }
@@ -178,15 +178,22 @@ fn Contents.of(block: [u8]) -> Contents {
   Contents { first_sections, first_pages, tree: Outline.of(block[at..]) }
 }
 
-// Takes the sections that were found in the shelf whose contents are loaded.
-// Until a hit is shown, it has its length class in place of its word count, or 0 with no limit.
-fn Searcher.admit(edit self, index: Index, number: Size, sections: [Section]) -> List<Hit> {
-  Contents { first_sections, first_pages, .. } = Contents.of(@contents.block())
+// Takes the sections that were just found in a shelf. Until a hit is shown, its only output is that
+// of `--where`, and it has its length class in place of its word count, or 0 with no limit.
+fn Searcher.admit(
+  edit self,
+  index: Index,
+  number: Size,
+  sections: [Section],
+  query: Query,
+) -> Batch {
+  from = index.shelves[number]
+  Contents { first_sections, first_pages, tree } = Contents.of(@contents.block())
   has_limit = @shortlist.limit != no_limit
-  if has_limit { @lengths.load(index.store, index.shelves[number].lengths) }
+  if has_limit { @lengths.load(index.store, from.lengths) }
 
-  var hits = List<Hit>(), document = 0
-  if not has_limit { hits.reserve(sections.size) }
+  var admitted = Batch {}, document = 0
+  if not has_limit { admitted.hits.reserve(sections.size) }
   for found in sections {
     class = if has_limit { @lengths.block()[found.first] } else { 0 }
     if not @shortlist.admit(class) { continue }
@@ -197,14 +204,19 @@ fn Searcher.admit(edit self, index: Index, number: Size, sections: [Section]) ->
 
     section =
       first_pages.get(document) * sections_per_page + found.first - first_sections.get(document)
-    hits.push(Hit { word_count: class, batch: number, section })
+    admitted.add(Hit { word_count: class, batch: number, section }, (edit out) => {
+      if query.wants_where {
+        @finder.add_matches(edit out, index.store, from, tree, query.terms, found)
+      }
+    })
   }
 
-  hits
+  admitted
 }
 
 // Takes the hits of one shelf.
-fn Searcher.show(edit self, index: Index, take hits: List<Hit>, query: Query) -> Batch {
+fn Searcher.show(edit self, index: Index, take admitted: Batch, query: Query) -> Batch {
+  var hits = take admitted.hits
   if hits.is_empty() { return Batch {} }
   pages = index.shelves[hits[0].batch].pages
 
@@ -224,9 +236,10 @@ fn Searcher.show(edit self, index: Index, take hits: List<Hit>, query: Query) ->
       edit hit = hits[next]
       row = sections.row_of(hit.section)
       hit.word_count = sections.get(row, :word_count)
-      hit.start = @output.size
+      start = @output.size
       report.add_summary(edit @output, sections, row)
-      hit.end = @output.size
+      if query.wants_where { @output.extend(admitted.output[hit.start..hit.end]) }
+      (hit.start, hit.end) = (start, @output.size)
       next += 1
     }
   }

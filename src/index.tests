@@ -22,8 +22,8 @@ fn open_index() -> Index {
   Index.open(Store.of(io.open("index")) else fail Unreadable.damaged)
 }
 
-fn Index.print_to(self, edit out: List<u8>, words: [Text], limit: Int) {
-  var found = @search(Query { terms: terms.parse_all(words), limit, wants_text: true })
+fn Index.print_to(self, edit out: List<u8>, words: [Text], limit: Int, wants_where: Bool = false) {
+  var found = @search(Query { terms: terms.parse_all(words), limit, wants_text: true, wants_where })
   var printer = TextPrinter()
   found.each_shortest_first((hit, summary) => {
     out.extend(summary)
@@ -31,9 +31,9 @@ fn Index.print_to(self, edit out: List<u8>, words: [Text], limit: Int) {
   })
 }
 
-fn Index.printed(self, words: [Text], limit: Int = no_limit) -> Text {
+fn Index.printed(self, words: [Text], limit: Int = no_limit, wants_where: Bool = false) -> Text {
   var out = List<u8>()
-  @print_to(edit out, words, limit)
+  @print_to(edit out, words, limit, wants_where)
   out.into_text_lossy()
 }
 
@@ -74,7 +74,10 @@ test "several shelves give just what the model does" (seed: u64) {
   for size in 1..=3 {
     query = List.filled_by(size, _ => model.random_term(edit rng))
     for limit in [1 + rng.below(8), no_limit] {
-      expect index.printed(query, limit) == model.expected_output(documents, query, limit)
+      for shows_where in [false, true] {
+        expect index.printed(query, limit, shows_where)
+          == model.expected_output(documents, query, limit, shows_where)
+      }
     }
   }
 }

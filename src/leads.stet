@@ -6,6 +6,7 @@
 // failed, so there are no more rounds than levels of headings, plus two.
 
 import ./outline { Outline, Section, Span }
+import ./passage { Match }
 import ./search
 import ./terms { Pattern, Term }
 import ./word_list { WordList }
@@ -95,4 +96,19 @@ pub fn confirm<E>(edit leads: [Lead], span: Span, has_term: fn(Size) -> Bool fai
   }
 
   false
+}
+
+// Returns what `find` gives for the first of a section's paragraphs that has the term.
+pub fn first_match<E>(
+  tree: Outline,
+  section: Section,
+  leads: [Lead],
+  find: fn(Size) -> Match? fails E,
+) -> Match? {
+  span = tree.paragraphs_in(section)
+  for paragraph in span.start..span.end {
+    if leads[paragraph] != :absent and find(paragraph) is some(found) { return found }
+  }
+
+  none
 }

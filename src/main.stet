@@ -1,4 +1,4 @@
-// tightest search [--limit N] [--text] SOURCE TERM...
+// tightest search [--limit N] [--text] [--where] SOURCE TERM...
 // tightest index --out INDEX PATH...
 //
 // Exits with 1 if a search found nothing, and with 2 if something went wrong.
@@ -29,8 +29,9 @@ type Command =
   | index(paths: Paths, IndexOptions)                      // save an index of documents and folders
 
 data SearchOptions {
-  limit: Limit?,  // print only the N shortest sections
-  text: Bool,     // print each section's text too
+  limit: Limit?,      // print only the N shortest sections
+  text: Bool,         // print each section's text too
+  shows_where: Bool,  // print where each term first matches in each section
 }
 
 data IndexOptions {
@@ -42,7 +43,11 @@ type Terms = List<Text> where it.size > 0
 type Paths = List<cli.File> where it.size > 0
 
 Command is cli.Cli
-SearchOptions is cli.Cli { limit as "-n --limit N", text as "-t --text" }
+
+SearchOptions is cli.Cli {
+  limit as "-n --limit N", text as "-t --text", shows_where as "-w --where"
+}
+
 IndexOptions is cli.Cli { out as "-o --out INDEX" }
 
 data NotAnIndex { name: Text }
@@ -82,7 +87,13 @@ fn search(source: Path, typed: [Text], options: SearchOptions) -> u8 {
     return stop(went_wrong, "the query has no letters or digits")
   }
 
-  query = Query { terms: wanted, limit: options.limit else no_limit, wants_text: options.text }
+  query = Query {
+    terms: wanted,
+    limit: options.limit else no_limit,
+    wants_text: options.text,
+    wants_where: options.shows_where,
+  }
+
   store = open_if_index(source) else return print(search_documents(source, query))
   if store.version() == old_index.version { return print(old_index.search(store, query)) }
   if store.version() != blocks.version { fail Unreadable.other_version }

@@ -110,15 +110,18 @@ test "prints just what the model does for any terms" (seed: u64) with scenarios 
     for size in [1, 1, 2, 2, 3] {
       query = List.filled_by(size, _ => model.random_term(edit rng))
       limit = if rng.below(2) == 0 { no_limit } else { 1 + rng.below(4) }
-      stdout = model.expected_output(documents, query, limit)
-      expected = if stdout.is_empty() {
-        stopped(1, model.expected_reason(documents, query))
-      } else {
-        CommandResult { stdout }
-      }
+      for shows_where in [false, true] {
+        stdout = model.expected_output(documents, query, limit, shows_where)
+        expected = if stdout.is_empty() {
+          stopped(1, model.expected_reason(documents, query))
+        } else {
+          CommandResult { stdout }
+        }
 
-      for source in ["bids", "all"] {
-        expect run_command("search --text -n {limit} {source} '{query.join("' '")}'") == expected
+        options = "--text -n {limit} {if shows_where { "-w" } else { "" }}"
+        for source in ["bids", "all"] {
+          expect run_command("search {options} {source} '{query.join("' '")}'") == expected
+        }
       }
     }
   })
@@ -127,14 +130,14 @@ test "prints just what the model does for any terms" (seed: u64) with scenarios 
 // An index joins ties when a shelf has hundreds of hits, and drops hits by their rough lengths.
 test "a long listing with many ties is right with each mix of options" with scenarios {
   with_tool(() => {
-    var expected = List<(Int, Text, Text)>()
+    var expected = List<(Int, Text, Text, Text)>()
     for name in ["bids/a.md", "bids/b.md"] {
       var text = ""
       for n in 0..420 {
         length = if n % 10 == 3 { 70 - n % 7 } else { 3 + n % 2 }
         section = "# Part {n}\nsalt{" x".repeat(length - 3)}\n"
         summary = "{name}:{2 * n + 1}-{2 * n + 2} ({length} words) Part {n}\n"
-        expected.push((length, summary, section))
+        expected.push((length, summary, section, "  {2 * n + 2}: salt\n"))
         text.add(section)
       }
 
@@ -151,6 +154,7 @@ test "a long listing with many ties is right with each mix of options" with scen
       expect run_command(search).stdout == shown.map(each => each.1).join("")
       expect run_command("{search} --text").stdout
         == shown.map(each => "{each.1}{each.2}\n").join("")
+      expect run_command("{search} --where").stdout == shown.map(each => each.1 + each.3).join("")
     }
   })
 }
@@ -236,9 +240,11 @@ const recovery_bid =
 
 test "a phrase runs on to the next line, but not past a gap, a heading or an item" with scenarios {
   with_document(recovery_bid, source => {
-    expect run_command("search {source} 'disaster recovery'") == printed([
+    expect run_command("search {source} 'disaster recovery' -w") == printed([
       "bid.md:19-19 (2 words) Bid > Disaster Recovery",
+      "  19: disaster recovery",
       "bid.md:2-4 (6 words) Bid > Wrapped",
+      "  3: disaster recovery",
     ])
   })
 }
@@ -249,11 +255,74 @@ const sites =
 
 test "a beginning ignores case and ligatures, but not accents" with scenarios {
   with_document(sites, source => {
-    expect run_command("search {source} 'STRAS*' 'cafe*'") == printed([
-      "bid.md:6-7 (3 words) Sites > Basel",
-      "bid.md:10-11 (4 words) Sites > Graz",
-      "bid.md:4-5 (7 words) Sites > Bern",
+    expect run_command("search {source} 'STRAS*' 'cafe*' --where") == printed([
+      "bid.md:6-7 (3 words) Sites > Basel\n  7: stras\n  7: cafe",
+      "bid.md:10-11 (4 words) Sites > Graz\n  11: strasse\n  11: cafe",
+      "bid.md:4-5 (7 words) Sites > Bern\n  5: strassburg\n  5: cafeteria",
     ])
+  })
+}
+
+test "--where shows each term's first match, as the document has it" with scenarios {
+  text = "# Bid\n\n## Hosting\n\nOur disaster recovery plan is tested yearly.\n"
+    + "All backups are encrypted before they are stored.\n\n## Floods\n\n"
+    + "After a disaster, encrypted copies speed economic recovery.\n"
+  with_document(text, source => {
+    expect run_command("search {source} 'disaster recovery' 'backup*|copies' 'encrypt*' --where")
+      == printed([
+        "bid.md:3-6 (16 words) Bid > Hosting",
+        "  5: disaster recovery",
+        "  6: backups",
+        "  6: encrypted",
+      ])
+  })
+}
+
+test "--where has one line for terms that are alike, and comes before the text" with scenarios {
+  security = "## Security\n\nWe are certified to\n**ISO** 27001 & audited.\n"
+  with_document(
+    "# Bid\n\n## Quality\n\nWe hold ISO 9001, supplier 27001.\n\n{security}",
+    source => {
+      query = "ISO-27001 '&' 'iso 27001' 'cert*|certified to' 27001"
+      expect run_command("search {source} {query} --where --text") == printed([
+        "bid.md:7-10 (8 words) Bid > Security",
+        "  10: iso 27001\n  9: certified\n  10: 27001",
+        security,
+      ])
+    },
+  )
+}
+
+test "any alternative will do, and a term that's nowhere is spelled out" with scenarios {
+  with_tool(() => {
+    write_file(
+      "bids/a.md",
+      "# Alpha\n\n## Support\n\n### Targets\n\nService levels are set in the SLA.\n\n"
+        + "### Reports\n\nWe report monthly.\n\n## Fees\n\nThe level of service is fixed.\n",
+    )
+    write_file(
+      "bids/b.md",
+      "# Beta\n\n## Desk\n\nSLA reporting is weekly.\n\n## Field\n\nEach service level is "
+        + "reported to the board in writing at the end of every calendar quarter.\n",
+    )
+    expect run_command("index --out all.index bids") == printed(["indexed 2 documents"])
+
+    source = each("bids", "all.index")
+    expect run_command("search {source} 'sla|service level*' 'report*' --limit 2 --where")
+      == printed([
+        "bids/b.md:3-5 (5 words) Beta > Desk\n  5: sla\n  5: reporting",
+        "bids/a.md:3-11 (13 words) Alpha > Support\n  7: service levels\n  9: reports",
+      ])
+
+    expect run_command("search {source} 'Level-Service | Zinc*' sla 'monthly report'")
+      == stopped(1, "not in any document: level service|zinc*, monthly report")
+  })
+}
+
+test "a document's first line, a zero and a quoted list don't mislead a phrase" with scenarios {
+  with_document("\u{feff}rock\r\n> salt\r\n> - ice\r\n\r\n\u{0}dry\u{0}grit", source => {
+    expect run_command("search {source} 'rock salt' 'salt ice|dry grit' -w")
+      == printed(["bid.md:1-5 (5 words) (whole document)", "  1: rock salt", "  5: dry grit"])
   })
 }
 
@@ -370,7 +439,7 @@ test "an index of the first version gives what its documents give today" with sc
   with_tool(() => {
     write_file("bid.md", fleet_bid)
     write_file("all", version_1_fleet)
-    for query in ["co2", "co", "fleet vans"] {
+    for query in ["co2", "co", "fleet vans", "'cut co*' -w", "'vans we'", "'smith|vans' -w"] {
       expect run_command("search all {query}") == run_command("search bid.md {query}")
     }
 
@@ -557,6 +626,26 @@ test "no damaged byte gives a wrong answer when a result's text is on several pa
       // Other words' lists aren't read, so damage to them changes nothing.
       ran = run_command(search)
       expect ran == right or (ran.exit_code == 2 and right.stdout.starts_with(ran.stdout))
+    }
+  })
+}
+
+test "no damaged byte gives a wrong answer for terms, or a wrong line for --where" with scenarios {
+  set_time_limit(120s)
+  with_tool(() => {
+    write_file("bid.md", recovery_bid)
+    expect run_command("index -o all bid.md").exit_code == 0
+    whole = read_file_bytes("all") else panic("the index was saved")
+
+    query = each("'disaster rec*|costs' recovery --where", "'flood disaster' 'disaster costs' 'z*'")
+    right = run_command("search bid.md {query}")
+    expect run_command("search all {query}") == right
+    for at in 0..whole.size {
+      var altered = copy whole
+      altered[at] ^= 1 << (at % 8)
+      write_file("all", altered)
+      ran = run_command("search all {query}")
+      expect ran == right or (ran.exit_code == 2 and ran.stdout == "")
     }
   })
 }

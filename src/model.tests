@@ -126,17 +126,26 @@ fn Node.has_all(self, query: [Text]) -> Bool { query.all(term => @has(term)) }
 
 data Answer { length: Int, output: Text }
 
-fn Node.answers(self, name: Str, trail: [Text], query: [Text]) -> List<Answer> {
+fn Node.answers(self, name: Str, trail: [Text], query: [Text], shows_where: Bool) -> List<Answer> {
   if not @has_all(query) { return [] }
   if @children.any(child => child.has_all(query)) {
-    return @children.flat_map(child => child.answers(name, trail + [child.title], query))
+    return @children.flat_map(
+      child => child.answers(name, trail + [child.title], query, shows_where)
+    )
   }
 
   length = @runs.sum(run => run.size)
   place = "{name}:{@first_line}-{@first_line + @lines.size - 1}"
   unit = if length == 1 { "word" } else { "words" }
   headings = if trail.is_empty() { "(whole document)" } else { trail.join(" > ") }
-  [Answer { length, output: "{place} ({length} {unit}) {headings}\n{@lines.join("\n")}\n\n" }]
+  shown = if shows_where { Set.of(query).keys() } else { [] }
+  matches = shown.filter_map(term => @first_match(term)).map(found => "  {found}\n").join("")
+  [
+    Answer {
+      length,
+      output: "{place} ({length} {unit}) {headings}\n{matches}{@lines.join("\n")}\n\n",
+    },
+  ]
 }
 
 // What `search --text` should print, given each document's name and tree.
@@ -144,8 +153,9 @@ pub fn expected_output(
   documents: [(Text, Node)],
   query: [Text],
   limit: Int = Int.max_value(),
+  shows_where: Bool = false,
 ) -> Text {
-  answers = documents.flat_map(((name, root)) => root.answers(name, [], query))
+  answers = documents.flat_map(((name, root)) => root.answers(name, [], query, shows_where))
   var outputs = List<Text>()
   for length in 0..=(answers.map(answer => answer.length).max() else 0) {
     for answer in answers {

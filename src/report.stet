@@ -2,6 +2,7 @@
 
 import ./numbers { Malformed }
 import ./page { Page }
+import ./passage { Match }
 import ./printable
 
 const byte_order_mark = "\u{feff}"
@@ -52,6 +53,15 @@ inline fn add_trail(edit out: List<u8>, sections: Page, row: Size) {
   }
 
   out.truncate(out.size - " > ".size)
+}
+
+// Adds a line such as "  14: disaster recovery". Words have nothing that's unsafe to print.
+pub fn add_match(edit out: List<u8>, found: Match) {
+  out.extend("  ")
+  out.extend_number(found.line, 10)
+  out.extend(": ")
+  out.extend(found.words)
+  out.push('\n')
 }
 
 // Passes on a section's text, ready to paste, and then an empty line. It may come in pieces, each

@@ -7,11 +7,11 @@ import ./terms { Term }
 
 part proofs/results
 
-pub data Query { terms: List<Term>, limit: Int, wants_text: Bool }
+pub data Query { terms: List<Term>, limit: Int, wants_text: Bool, wants_where: Bool = false }
   where terms.size > 0 and limit > 0
 
 // Whether a word list for each term is all that it takes to answer.
-pub fn Query.is_plain(self) -> Bool { @terms.all(term => term.is_lone_word()) }
+pub fn Query.is_plain(self) -> Bool { not @wants_where and @terms.all(term => term.is_lone_word()) }
 
 pub data Batch { hits: List<Hit> = [], output: List<u8> = [] }
 

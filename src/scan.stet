@@ -58,7 +58,7 @@ fn search_one(number: Size, source: Source, query: Query) -> Scanned {
   }
 
   outlined = Document.of(source.name, words)
-  finder = TermFinder { words, outlined }
+  var finder = TermFinder { words, outlined }
   missing_terms = query.terms.filter(
     term => lacks_words.has(term) or (term.has_phrase() and not finder.has(term))
   )
@@ -67,7 +67,9 @@ fn search_one(number: Size, source: Source, query: Query) -> Scanned {
   var nesting = outline.Builder()
   nesting.add_document(outlined)
   encoded = nesting.finish()
-  var hits = finder.smallest_sections(Outline.of(encoded), query).map(found => {
+  tree = Outline.of(encoded)
+  sections = finder.smallest_sections(tree, query)
+  var hits = sections.map(found => {
     Hit {
       word_count: outlined.sections[found.first].word_count,
       batch: number,
@@ -76,7 +78,13 @@ fn search_one(number: Size, source: Source, query: Query) -> Scanned {
   })
 
   ranking.shorten(edit hits, TooLong.get(), query.limit)
-  Scanned { batch: show(hits, outlined, source.text, query.wants_text), missing_terms }
+  batch = show(hits, outlined, source.text, query.wants_text, (hit, edit out) => {
+    if not query.wants_where { return }
+    section = sections[sections.partition_point(each => each.first < hit.section)]
+    finder.add_matches(edit out, tree, query.terms, section)
+  })
+
+  Scanned { batch, missing_terms }
 }
 
 fn has_words_for(term: Term, words: WordMap) -> Bool {
@@ -84,25 +92,48 @@ fn has_words_for(term: Term, words: WordMap) -> Bool {
 }
 
 // Finds terms in one document.
-type TermFinder { words: read WordMap, outlined: read Document }
+type TermFinder {
+  words: read WordMap,
+  outlined: read Document,
+  // Each term's, unless the query is plain.
+  found: List<Leads> = [],
+}
 
 fn TermFinder.has(self, term: Term) -> Bool {
-  var found = @leads_of(term)
-  leads.confirm(edit found, Span { start: 0, end: found.size }, paragraph => {
+  var each = @leads_of(term)
+  leads.confirm(edit each, Span { start: 0, end: each.size }, paragraph => {
     @first_match(term, paragraph) is not none
   })
 }
 
-fn TermFinder.smallest_sections(self, tree: Outline, query: Query) -> List<Section> {
+fn TermFinder.smallest_sections(edit self, tree: Outline, query: Query) -> List<Section> {
   if query.is_plain() {
     lists = query.terms.map(term => WordList.of(@paragraphs_with(term.first_word())))
     return search.smallest_sections(tree, lists)
   }
 
   var found = query.terms.map(term => @leads_of(term))
-  leads.smallest_sections(tree, edit found, (number, paragraph) => {
+  sections = leads.smallest_sections(tree, edit found, (number, paragraph) => {
     @first_match(query.terms[number], paragraph) is not none
   })
+
+  @found = found
+  sections
+}
+
+// Adds the lines of `--where` for one of the sections that were found.
+fn TermFinder.add_matches(
+  self,
+  edit out: List<u8>,
+  tree: Outline,
+  terms: [Term],
+  section: Section,
+) {
+  for number, term in terms {
+    first =
+      leads.first_match(tree, section, @found[number], paragraph => @first_match(term, paragraph))
+    report.add_match(edit out, first else panic("a result has every term"))
+  }
 }
 
 fn TermFinder.first_match(self, term: Term, paragraph: Size) -> Match? {
@@ -132,7 +163,13 @@ fn TermFinder.paragraphs_with(self, pattern: Pattern) -> List<Size> {
   paragraphs
 }
 
-fn show(hits: [Hit], outlined: Document, text: [u8], wants_text: Bool) -> Batch {
+fn show(
+  hits: [Hit],
+  outlined: Document,
+  text: [u8],
+  wants_text: Bool,
+  add_matches: fn(Hit, edit List<u8>),
+) -> Batch {
   var batch = Batch {}, bytes = List<u8>()
   for neighbors in hits.chunks_by(hit => hit.section / sections_per_page) {
     bytes.clear()
@@ -142,6 +179,7 @@ fn show(hits: [Hit], outlined: Document, text: [u8], wants_text: Bool) -> Batch 
       entry = outlined.sections[hit.section]
       batch.add(hit, (edit out) => {
         report.add_summary(edit out, sections, sections.row_of(hit.section))
+        add_matches(hit, edit out)
         if wants_text {
           report.show_text(
             text[entry.start..entry.end],

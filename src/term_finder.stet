@@ -3,7 +3,9 @@
 import ./blocks { Store }
 import ./excerpts
 import ./leads { Leads }
+import ./numbers { Malformed }
 import ./outline { Outline, Section, Span }
+import ./report
 import ./shelf { Shelf }
 import ./terms { Term }
 import ./word_list { WordList }
@@ -36,6 +38,25 @@ pub fn TermFinder.smallest_sections(
   leads.smallest_sections(tree, edit @found, (number, paragraph) => {
     @text.first_match(store, from.excerpts, terms[number], paragraph) is not none
   })
+}
+
+// Adds the lines of `--where` for one of the latest search's sections.
+pub fn TermFinder.add_matches(
+  edit self,
+  edit out: List<u8>,
+  store: Store,
+  from: Shelf,
+  tree: Outline,
+  terms: [Term],
+  section: Section,
+) {
+  for number, term in terms {
+    first = leads.first_match(tree, section, @found[number], paragraph => {
+      @text.first_match(store, from.excerpts, term, paragraph)
+    })
+
+    report.add_match(edit out, first else fail Malformed {})
+  }
 }
 
 pub fn TermFinder.has(edit self, store: Store, from: Shelf, tree: Outline, term: Term) -> Bool {

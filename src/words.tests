@@ -33,3 +33,11 @@ test "ASCII's shortcut agrees with Unicode's tables" {
     expect role_of(char) == if is_word_char(char) { :letter } else { :separator }
   }
 }
+
+// `--where` prints words as they're spelled.
+test "no word has a character that's unsafe to print" {
+  for code in 0..0x11_0000 {
+    char = Char.of(u32(code)) else continue
+    if char.is_unsafe_to_print() { expect role_of(char) != :letter }
+  }
+}
