@@ -45,12 +45,14 @@ pub fn is_nowhere(leads: [Lead]) -> Bool { leads.all(lead => lead == :absent) }
 
 // The paragraphs that may have the term.
 fn list_of(leads: [Lead]) -> WordList {
-  var paragraphs = List<Size>()
+  // Each is stored whether or not it's kept, since a branch on that can't be predicted.
+  var paragraphs = List<Size>.filled(leads.size, 0), count = 0
   for paragraph, lead in leads {
-    if lead != :absent { paragraphs.push(paragraph) }
+    paragraphs[count] = paragraph
+    count += Int(lead != :absent)
   }
 
-  WordList.of(paragraphs)
+  WordList.of(paragraphs[..count])
 }
 
 // Takes each term's leads, and returns the sections in document order. `has_term` takes a term's

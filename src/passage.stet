@@ -1,6 +1,7 @@
 // Finds a term in one paragraph's text, a word at a time.
 
 import ./terms { Phrase, Term }
+import ./word_map { may_be_in_word }
 import ./words
 
 // The document's words that matched, spelled out, and the line that they start on.
@@ -9,38 +10,51 @@ pub data Match { line: Size, words: List<u8> }
 // Its spelling is `start..end` of all the spellings.
 data Word { line: Size, start: Size, end: Size }
 
-// A paragraph's words. Their spellings have a space after each.
-type Passage { words: List<Word> = [], spellings: List<u8> = [] }
+// `spellings` starts with the text in lower case, which spells its ASCII words.
+type Passage { words: List<Word> = [], spellings: List<u8> }
 
 pub fn first_match(term: Term, text: Str, first_line: Size) -> Match? {
   Passage.of(text, first_line).first_match(term)
 }
 
 fn Passage.of(text: Str, first_line: Size) -> Passage {
-  var passage = Passage {}
+  var passage = Passage { spellings: text.bytes.lower_ascii() }, line = first_line, at = 0
   passage.words.reserve(text.size / 4)
-  passage.spellings.reserve(text.size + 1)
-
-  var line = first_line, line_end = text.bytes.find_or_end('\n')
-  words.each_word(text, (at, word) => {
-    while line_end < at {
-      line += 1
-      line_end += 1 + text.bytes[line_end + 1..].find_or_end('\n')
+  while at < text.size {
+    start = at
+    var all_bits: u8 = 0
+    while at < text.size and may_be_in_word(text[at]) {
+      all_bits |= text[at]
+      at += 1
     }
 
-    start = passage.spellings.size
-    passage.spellings.extend(word)
-    passage.words.push(Word { line, start, end: passage.spellings.size })
-    passage.spellings.push(' ')
-  })
+    if all_bits >= 0x80 {
+      passage.spell_out(text[start..at], line)
+    } else if at > start {
+      passage.words.push(Word { line, start, end: at })
+    }
+
+    line += Int(text.get(at) == '\n')
+    at += 1
+  }
 
   passage
 }
 
+fn Passage.spell_out(edit self, text: Str, line: Size) {
+  words.each_word(text, (_, word) => {
+    start = @spellings.size
+    @spellings.extend(word)
+    @words.push(Word { line, start, end: @spellings.size })
+  })
+}
+
+inline fn Passage.spelling(self, word: Word) -> [u8] { @spellings[word.start..word.end] }
+
 fn Passage.first_match(self, term: Term) -> Match? {
   (at, alternative) = try @find(term)
-  (first, last) = (@words[at], @words[at + term.alternatives[alternative].size - 1])
-  Match { line: first.line, words: @spellings[first.start..last.end] }
+  matched = @words[at..at + term.alternatives[alternative].size]
+  Match { line: @words[at].line, words: matched.map(word => @spelling(word)).join(" ") }
 }
 
 // Returns the first word that starts a match, and the first alternative that matches from there.
@@ -58,7 +72,7 @@ inline fn Passage.has_at(self, phrase: Phrase, at: Size) -> Bool {
   if at + phrase.size > @words.size { return false }
   for offset, pattern in phrase {
     word = @words[at + offset]
-    if not pattern.matches(@spellings[word.start..word.end]) { return false }
+    if not pattern.matches(@spelling(word)) { return false }
     if offset > 0 and word.line > @words[at + offset - 1].line + 1 { return false }
   }
 

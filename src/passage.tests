@@ -1,3 +1,6 @@
+import random
+import ./sample_text { random_text }
+
 fn first(typed: Text, text: Str) -> Text? {
   found = try first_match(terms.parse_all([typed])[0], text, first_line: 1)
   "{found.line}: {found.words.utf8_lossy()}"
@@ -28,3 +31,11 @@ test "the earliest match is shown, and then the alternative that was written fir
 }
 
 expect first("a", "") is none
+
+test "agrees with splitting one character at a time" (seed: u64, ending: Text) {
+  var rng = random.new(seed), expected = List<(Size, List<u8>)>()
+  text = random_text(edit rng, 200) + ending
+  words.each_word(text, (at, word) => expected.push((5 + text[..at].count("\n"), word)))
+  passage = Passage.of(text, first_line: 5)
+  expect passage.words.map(word => (word.line, copy passage.spelling(word))) == expected
+}

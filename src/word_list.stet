@@ -321,14 +321,28 @@ pub fn WordList.add_piece(edit self, base: Size, piece: [u8]) {
 }
 
 // Sets the flag of each of the list's paragraphs.
-pub fn WordList.mark(self, edit flags: [Bool]) {
-  var cursor = Cursor(self)
-  cursor.seek(0)
-  while cursor.current != past_end {
-    if cursor.current >= flags.size { fail Malformed {} }
-    flags[cursor.current] = true
-    cursor.seek(cursor.current + 1)
+pub simd fn WordList.mark(self, edit flags: [Bool]) {
+  for skip in @skips {
+    block = @bytes[skip.start..skip.end]
+    if skip.has_bits {
+      for number in 0..block.size / 8 {
+        var rest = block.load_le64(8 * number)
+        while rest != 0 {
+          set_flag(edit flags, skip.base + 64 * number + rest.trailing_zeros())
+          rest &= rest - 1
+        }
+      }
+    } else {
+      for place in 0..block.size / 2 {
+        set_flag(edit flags, skip.base + block.load_le16(2 * place))
+      }
+    }
   }
+}
+
+inline fn set_flag(edit flags: [Bool], paragraph: Size) {
+  if paragraph >= flags.size { fail Malformed {} }
+  flags[paragraph] = true
 }
 
 // A place in a list, between two of its paragraphs. It only moves forward.

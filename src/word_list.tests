@@ -56,3 +56,14 @@ test "a paragraph may be at the end of one piece and the start of the next" {
   var cursor = Cursor(list)
   for target in 0..10 { check_seek(edit cursor, [2, 5, 8], target) }
 }
+
+test "marks just its paragraphs, and refuses one that has no flag" (seed: u64) {
+  var rng = random.new(seed)
+  one_in = 1 << rng.below(6)
+  expected = List.filled_by(rng.below(3000), _ => rng.below(one_in) == 0) + [true]
+  list = WordList.of(List<Size>.filled_by(expected.size, at => at).filter(at => expected[at]))
+  var flags = List.filled(expected.size, false)
+  list.mark(edit flags)
+  expect flags == expected
+  expect list.mark(edit flags[1..]) fails Malformed {}
+}

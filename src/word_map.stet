@@ -103,7 +103,7 @@ inline fn mark_block(text: [u8], block: Size, edit carried: u64) -> (u64, u64) {
   (plain, beyond_ascii & ~punctuation)
 }
 
-fn may_be_in_word(byte: u8) -> Bool { is_plain(byte) or byte >= 0x80 }
+pub inline fn may_be_in_word(byte: u8) -> Bool { is_plain(byte) or byte >= 0x80 }
 
 // Spells out the words from `start` to `end` and any that touch them, apart from those before
 // `done`. Returns where they end.
