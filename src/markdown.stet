@@ -47,10 +47,9 @@ pub inline fn each_paragraph(text: [u8], visit: fn(Paragraph)) {
       continue
     }
 
-    first = Content.of(lines[at].text)
-    starts_item = not first.text[0].is_letter()
-      and not margins.is_code(first)
-      and (has_marker(first.text) or quote.has_item_at(text, lines, at))
+    starts_item = not has_usual_start(lines[at].text)
+      and margins.unless_code(lines[at]) is some(first)
+      and (has_marker(first) or quote.has_item_at(text, lines, at))
     (size, heading) = read_usual_paragraph(lines[at..], edit margins)
       else read_paragraph(text, lines[at..], edit margins, is_top: at == 0)
     last = lines[at + size - 1]
@@ -123,13 +122,16 @@ inline fn is_blank(line: [u8]) -> Bool {
   first is not '!'..='~' and line.utf8() is some(text) and text.is_blank()
 }
 
+inline fn has_usual_start(line: [u8]) -> Bool {
+  line.get(0) is some(first) and (first == '#' or first.is_letter())
+}
+
 // A shortcut for a heading with hashes, and for prose that's one line with an empty one after it.
 inline fn read_usual_paragraph(lines: [Line], edit margins: Margins) -> (Size, Heading?)? {
-  first = try lines[0].text.get(0)
-  if first != '#' and not first.is_letter() { return none }
+  if not has_usual_start(lines[0].text) { return none }
 
   margins.columns.clear()
-  if first == '#' { return (1, try hash_heading(lines[0].text)) }
+  if lines[0].text[0] == '#' { return (1, try hash_heading(lines[0].text)) }
   if lines.size > 1 and lines[1].text.is_empty() { (1, none) } else { none }
 }
 
@@ -205,6 +207,14 @@ fn Margins.around(self, line: Content) -> [Size] {
 
 fn Margins.is_code(self, line: Content) -> Bool {
   line.column > (@around(line).last() else 0) + max_indent
+}
+
+// Returns what follows a line's indent.
+fn Margins.unless_code(self, line: Line) -> [u8]? {
+  from line
+
+  content = Content.of(line.text)
+  if @is_code(content) { none } else { content.text }
 }
 
 // Closes the items that a line is outside, and opens those that it starts. Returns what's after
@@ -292,8 +302,7 @@ fn find_items(text: [u8], lines: [Line]) -> List<Bool> {
       continue
     }
 
-    line = Content.of(lines[at].text)
-    starts_item[at] = not margins.is_code(line) and has_marker(line.text)
+    starts_item[at] = margins.unless_code(lines[at]) is some(first) and has_marker(first)
     at += read_paragraph(text, lines[at..], edit margins, is_top: false).0
   }
 
