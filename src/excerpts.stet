@@ -63,6 +63,8 @@ pub fn Reader.first_match(
   term: Term,
   paragraph: Size,
 ) -> Match? {
+  claim never uses files except [Window.load, series.Reader.load]
+
   @rows.load(store, excerpts, paragraph / rows_per_block)
   var at = 0
   cells = Numbers.read(@rows.block(), edit at)

@@ -195,13 +195,33 @@ pub inline fn Outline.section_of(self, paragraph: Size) -> Section {
 pub data Span { start: Size, end: Size }
 
 pub fn Outline.paragraphs_in(self, section: Section) -> Span {
+  claim if @is_well_formed() {
+    result.end <= @paragraph_count and every paragraph: Int {
+      @is_in(paragraph, section) == (result.start <= paragraph < result.end)
+    }
+  }
+
   Span { start: @paragraphs_before(section.first), end: @paragraphs_before(section.end) }
 }
 
 // Counts the paragraphs before a section's heading, by a binary search.
 fn Outline.paragraphs_before(self, section: Size) -> Size {
+  claim result <= @paragraph_count
+  claim if @is_well_formed() {
+    every paragraph in 0..@paragraph_count {
+      (paragraph < result) == (@owner_of(paragraph) < section)
+    }
+  }
+
+  proof owners_never_fall(self)
   var low = 0, high = @paragraph_count
   while low < high {
+    invariant 0 <= low <= high <= @paragraph_count
+    invariant if @is_well_formed() {
+      (every paragraph in 0..low { @owner_of(paragraph) < section })
+        and every paragraph in high..@paragraph_count { @owner_of(paragraph) >= section }
+    }
+
     middle = (low + high) / 2
     if @owner(middle) < section { low = middle + 1 } else { high = middle }
   }

@@ -1,6 +1,6 @@
 // Finds a term in one paragraph's text, a word at a time.
 
-import ./terms { Phrase, Term }
+import ./terms { Pattern, Phrase, Term, fits }
 import ./word_map { may_be_in_word }
 import ./words
 
@@ -59,6 +59,19 @@ fn Passage.first_match(self, term: Term) -> Match? {
 
 // Returns the first word that starts a match, and the first alternative that matches from there.
 fn Passage.find(self, term: Term) -> (Size, Size)? {
+  claim if result is some((at, number)) {
+    number < term.alternatives.size and @is_match(term.alternatives[number], at)
+  }
+
+  // Any other match starts later, or is of an alternative that was written later.
+  claim every start: Size {
+    every other, phrase in term.alternatives {
+      if @is_match(phrase, start) {
+        result is some((at, number)) and (at < start or (at == start and number <= other))
+      }
+    }
+  }
+
   for at in 0..@words.size {
     for number, phrase in term.alternatives {
       if @has_at(phrase, at) { return (at, number) }
@@ -68,7 +81,21 @@ fn Passage.find(self, term: Term) -> (Size, Size)? {
   none
 }
 
+// Whether the phrase's words come one after another from word `at`, with no line skipped.
+spec fn Passage.is_match(self, phrase: [Pattern], at: Size) -> Bool {
+  at + phrase.size <= @words.size
+    and (every offset, pattern in phrase { fits(pattern, @spelling_of(at + offset)) })
+    and every next in at + 1..at + phrase.size { @words[next].line - @words[next - 1].line <= 1 }
+}
+
+spec fn Passage.spelling_of(self, at: Int) -> [u8] {
+  word = @words.get(at) else return []
+  if word.start <= word.end <= @spellings.size { @spellings[word.start..word.end] } else { [] }
+}
+
 inline fn Passage.has_at(self, phrase: Phrase, at: Size) -> Bool {
+  claim result == @is_match(phrase, at)
+
   if at + phrase.size > @words.size { return false }
   for offset, pattern in phrase {
     word = @words[at + offset]

@@ -10,17 +10,17 @@ import ./word_list { Cursor, WordList, before_start, past_end }
 
 part proofs/search
 
-spec fn has_word(tree: Outline, section: Section, list: WordList) -> Bool {
+pub spec fn has_word(tree: Outline, section: Section, list: WordList) -> Bool {
   opaque
   any paragraph: Size { list.has(paragraph) and tree.is_in(paragraph, section) }
 }
 
 // Whether it's one of the outline's sections, and has a paragraph from every list.
-spec fn would_do(tree: Outline, section: Section, lists: [WordList]) -> Bool {
+pub spec fn would_do(tree: Outline, section: Section, lists: [WordList]) -> Bool {
   tree.has_section(section) and every list in lists { has_word(tree, section, list) }
 }
 
-spec fn subsection_would_do(tree: Outline, section: Section, lists: [WordList]) -> Bool {
+pub spec fn subsection_would_do(tree: Outline, section: Section, lists: [WordList]) -> Bool {
   any inner: Section { is_inside(inner, section) and would_do(tree, inner, lists) }
 }
 
@@ -43,6 +43,13 @@ pub simd fn smallest_sections(tree: Outline, lists: [WordList]) -> List<Section>
       if would_do(tree, section, lists) and not subsection_would_do(tree, section, lists) {
         result.has(section)
       }
+    }
+  }
+
+  // Each section that has all the words is a result, or has one inside it.
+  claim if succeeds and is_valid {
+    every section: Section {
+      if would_do(tree, section, lists) { is_covered(section, result) }
     }
   }
 
@@ -238,7 +245,7 @@ fn keep_smallest(edit found: List<Section>, section: Section) {
 }
 
 // Whether each section ends before every later one starts, so that none repeats or holds another.
-spec fn are_apart(sections: [Section]) -> Bool {
+pub spec fn are_apart(sections: [Section]) -> Bool {
   every later in 0..sections.size {
     every earlier in 0..later { sections[earlier].end <= sections[later].first }
   }

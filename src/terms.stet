@@ -66,7 +66,25 @@ fn Pattern.spelled_out(self) -> Text {
   if @is_beginning { "{@spelling}*" } else { @spelling }
 }
 
+// Whether the word is the pattern's, or goes on from a beginning with anything but an accent.
+pub spec fn fits(pattern: Pattern, word: [u8]) -> Bool {
+  opaque
+  spelling = pattern.spelling.bytes
+  word == spelling
+    or (pattern.is_beginning
+      and spelling.is_prefix_of(word)
+      and not is_accent_at(word, spelling.size))
+}
+
+// In UTF-8, U+0300 to U+036F are CC 80 to CD AF.
+spec fn is_accent_at(word: [u8], at: Int) -> Bool {
+  (word.get(at) == 0xcc and word.get(at + 1) is some(0x80..=0xbf))
+    or (word.get(at) == 0xcd and word.get(at + 1) is some(0x80..=0xaf))
+}
+
 pub inline fn Pattern.matches(self, word: [u8]) -> Bool {
+  claim result == fits(self, word)
+
   if not @is_beginning { return word == @spelling.bytes }
   word.strip_prefix(@spelling) is some(rest) and not starts_with_accent(rest)
 }

@@ -5,7 +5,7 @@ spec fn is_within(inner: Section, outer: Section) -> Bool {
 }
 
 // Whether one of the found sections is this one, or is inside it.
-spec fn is_covered(section: Section, found: [Section]) -> Bool {
+pub spec fn is_covered(section: Section, found: [Section]) -> Bool {
   any each in found { is_within(each, section) }
 }
 
