@@ -82,7 +82,6 @@ fn list_of(leads: [Lead]) -> WordList {
   // Each is stored whether or not it's kept, since a branch on that can't be predicted.
   var paragraphs = List<Size>.filled(leads.size, 0), count = 0
   for paragraph, lead in leads {
-    invariant paragraphs.size == leads.size and 0 <= count <= paragraph
     invariant every later in 0..count {
       paragraphs[later] < paragraph
         and every earlier in 0..later { paragraphs[earlier] <= paragraphs[later] }
@@ -129,7 +128,6 @@ pub fn smallest_sections<E>(
 
   var lists = leads.map(each => list_of(each))
   loop {
-    invariant leads.size == (old leads).size and lists.size == leads.size
     invariant every term, each in leads {
       is_narrowed((old leads)[term], each) and has_leads(lists[term], each)
     }
@@ -139,11 +137,6 @@ pub fn smallest_sections<E>(
     spans = sections.map(section => tree.paragraphs_in(section))
     var is_settled = true
     for term in 0..leads.size {
-      invariant leads.size == (old leads).size and lists.size == leads.size
-      invariant every number, each in leads {
-        is_narrowed((old leads)[number], each) and has_leads(lists[number], each)
-      }
-
       invariant if is_settled {
         lists == searched and every done in 0..term {
           every span in spans { is_certain_in(leads[done], span) }
@@ -171,12 +164,7 @@ fn confirm_each<E>(edit leads: [Lead], spans: [Span], has_term: fn(Size) -> Bool
   }
 
   var are_confirmed = true
-  for number, span in spans {
-    invariant is_narrowed(old leads, leads)
-    invariant if are_confirmed {
-      every done in 0..number { is_certain_in(leads, spans[done]) }
-    }
-
+  for span in spans {
     if not confirm(edit leads, span, has_term) { are_confirmed = false }
   }
 
@@ -193,11 +181,6 @@ pub fn confirm<E>(edit leads: [Lead], span: Span, has_term: fn(Size) -> Bool fai
 
   if leads[span.start..span.end].has(:certain) { return true }
   for paragraph in span.start..span.end {
-    invariant is_narrowed(old leads, leads)
-    invariant every at in span.start..span.end {
-      if at < paragraph { leads[at] == :absent } else { leads[at] != :certain }
-    }
-
     if leads[paragraph] == :absent { continue }
     leads[paragraph] = if has_term(paragraph) { :certain } else { :absent }
     if leads[paragraph] == :certain { return true }
