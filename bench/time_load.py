@@ -7,6 +7,8 @@ import sys
 import time
 import zlib
 
+from make_library import VOCABULARY
+
 FOLDER_SEARCHES = 4
 
 program = os.path.abspath(sys.argv[2])
@@ -30,7 +32,7 @@ def report(job, commands):
     for seconds, printed in map(run, commands):
         times.append(seconds)
         size, checksum = size + len(printed), zlib.crc32(printed, checksum)
-    print(f"{job:22} {len(times):3} runs {sum(times):7.3f} s, slowest {max(times):.4f} s,",
+    print(f"{job:24} {len(times):3} runs {sum(times):7.3f} s, slowest {max(times):.4f} s,",
           f"{size} bytes with the sum {checksum:08x}")
 
 
@@ -43,3 +45,8 @@ report("index", [["index", "--out", index, "bids"]])
 report("search the folder", [["search", "bids", *query] for query in queries[:FOLDER_SEARCHES]])
 report("search, ten with text", [["search", index, *query] for query in queries[1::2]])
 report("search, every result", [["search", index, *query] for query in queries[0::2]])
+
+rare = VOCABULARY[20_000]
+for terms in [[rare[:-1] + "*"], [f"the {rare}"], [rare[:-1] + "*", "of the"], ["a*", "of the", "-w"]]:
+    for name, source in [("index", index), ("folder", "bids")]:
+        report(f"{name}: {', '.join(terms)}", [["search", source, *terms]])

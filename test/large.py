@@ -3,9 +3,11 @@
 
 The expected results come from the trees that the bids were written from.
 """
+import bisect
 import itertools
 import os
 import random
+import re
 import subprocess
 
 BIDS = 24  # That's enough text for several cores to write shelves at once.
@@ -13,6 +15,12 @@ WORDS_PER_BID = 300 * 500
 VOCABULARY = [f"w{rank}" + "x" * (rank % 7) for rank in range(30_000)]
 ZIPF_WEIGHTS = list(itertools.accumulate(1 / (rank + 1) for rank in range(len(VOCABULARY))))
 QUERIES = [[0], [0, 1, 2], [0, 20_000], [300, 400, 500], [25_000, 26_000], range(100, 140)]
+TERM_QUERIES = [
+    ["w*", "w0 w1x"],
+    ["w2000*", "w0 w1x"],
+    [f"w0 {VOCABULARY[900]}|{VOCABULARY[25_000]}", "w1*"],
+    ["w29* w0 w1*", "w2xx|w3xxx w0", "w7"],
+]
 
 rng = random.Random(1)
 lines_of = {}
@@ -51,6 +59,18 @@ class Section:
             return []
         return [found for child in self.children for found in child.smallest(query)] or [self]
 
+    def first_match(self, matches):
+        at = bisect.bisect_left(matches, (self.first_line, ""))
+        return matches[at] if at < len(matches) and matches[at][0] <= self.last_line else None
+
+    def smallest_with(self, all_matches):
+        """Returns each result with its lines for --where."""
+        firsts = [self.first_match(matches) for matches in all_matches]
+        if None in firsts:
+            return []
+        inner = [found for child in self.children for found in child.smallest_with(all_matches)]
+        return inner or [(self, [f"  {line}: {words}" for line, words in firsts])]
+
     def summary(self):
         trail = " > ".join(self.trail) or "(whole document)"
         return f"{self.name}:{self.first_line}-{self.last_line} ({self.length} words) {trail}"
@@ -67,6 +87,13 @@ def write_bid(name):
         file.write("\n".join(lines))
     lines_of[name] = lines
     return bid
+
+
+def find_matches(name, term):
+    """Returns each line's first match. No phrase is on two, as there's a blank one between."""
+    pattern = re.compile(" (" + term.replace("*", r"\w*") + r")\b")
+    matches = enumerate((pattern.search(" " + line) for line in lines_of[name]), 1)
+    return [(number, match[1]) for number, match in matches if match]
 
 
 def run(*arguments):
@@ -92,6 +119,20 @@ for ranks in QUERIES:
         assert shown == all_text, f"wrong full text for {query} in {source}"
         shown = run("search", source, *query, "--limit", "1000")
         assert shown == expected[:1000], f"wrong shortest results for {query} in {source}"
+
+for query in TERM_QUERIES:
+    found = []
+    for bid in bids:
+        found += bid.smallest_with([find_matches(bid.name, term) for term in query])
+    found.sort(key=lambda each: each[0].length)
+    expected = [line for section, where in found for line in [section.summary(), *where]]
+    for source in ["all", "bids"]:
+        shown = run("search", source, *query)
+        assert shown == expected[:: len(query) + 1], f"wrong results for {query} in {source}"
+        shown = run("search", source, *query, "--where")
+        assert shown == expected, f"wrong places for {query} in {source}"
+        shown = run("search", source, *query, "--where", "--limit", "10")
+        assert shown == expected[: 10 * (len(query) + 1)], f"wrong first ten for {query} in {source}"
 
 # A word is changed in the last paragraph of a result that spans many pages, far into the index.
 query = [VOCABULARY[rank] for rank in range(100, 140)]
