@@ -59,7 +59,7 @@ fn main() -> u8 {
     match e {
       io.Error(failure) => stop(went_wrong, failure.unquoted())
       sources.NoDocuments(empty) => stop(went_wrong, "{empty.folder}: it has no Markdown files")
-      BadTerm(bad) => stop(went_wrong, "{bad.typed}: {bad.mistake.message}")
+      BadTerm(bad) => stop(went_wrong, "{bad.mistake.message}: {bad.typed}")
       EmptySource(source) => stop(went_wrong, "{source.name} is empty")
       NotAnIndex(file) => stop(went_wrong, "{file.name} isn't an index, so it won't be replaced")
       Unreadable(reason) => stop(went_wrong, "{reason.message}, so make it again")

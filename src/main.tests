@@ -329,9 +329,11 @@ test "a document's first line, a zero and a quoted list don't mislead a phrase" 
 test "a term with a mistake is given back as it was typed" with scenarios {
   with_document(bid, source => {
     expect run_command("search {source} salt '*crypted'")
-      == stopped(2, "*crypted: a * can only come at the end of a word")
+      == stopped(2, "a * can only come at the end of a word: *crypted")
     expect run_command("search {source} 'Salt | ' ice")
-      == stopped(2, "Salt | : each side of a | needs a word")
+      == stopped(2, "each side of a | needs a word: Salt | ")
+    expect run_command("search {source} '\{\"a|'")
+      == stopped(2, "each side of a | needs a word: \{\"a|")
   })
 }
 
