@@ -10,7 +10,7 @@ import ./word_list { Cursor, WordList, before_start, past_end }
 
 part proofs/search
 
-pub spec fn has_word(tree: Outline, section: Section, list: WordList) -> Bool {
+spec fn has_word(tree: Outline, section: Section, list: WordList) -> Bool {
   opaque
   any paragraph: Size { list.has(paragraph) and tree.is_in(paragraph, section) }
 }
@@ -20,7 +20,7 @@ pub spec fn would_do(tree: Outline, section: Section, lists: [WordList]) -> Bool
   tree.has_section(section) and every list in lists { has_word(tree, section, list) }
 }
 
-pub spec fn subsection_would_do(tree: Outline, section: Section, lists: [WordList]) -> Bool {
+spec fn subsection_would_do(tree: Outline, section: Section, lists: [WordList]) -> Bool {
   any inner: Section { is_inside(inner, section) and would_do(tree, inner, lists) }
 }
 

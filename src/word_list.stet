@@ -163,7 +163,7 @@ spec fn has_number(block: [u8], number: Int) -> Bool {
 
 spec fn number_at(block: [u8], place: Int) -> Int { Int(block.le16(2 * place) else 0) }
 
-pub spec fn WordList.has_just(self, paragraphs: [Size]) -> Bool {
+spec fn WordList.has_just(self, paragraphs: [Size]) -> Bool {
   every paragraph: Int {
     @has(paragraph) == any each in paragraphs { each == paragraph }
   }
