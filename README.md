@@ -1,6 +1,6 @@
 # tightest
 
-Finds the smallest sections of Markdown proposals that contain all the words you ask for. A section
+Finds the smallest sections of Markdown proposals that have all the terms you ask for. A section
 is never listed when one of its own subsections would do. The shortest results come first, and those
 of equal length are in document order.
 
@@ -26,12 +26,40 @@ An index holds its own copy of the text and the outline, so make it again when t
 program change. Words match whole, in any case, and `CO₂` is the same word as `CO2`. The exit code is 1
 if a search finds nothing, and 2 for an error.
 
+## Terms
+
+Each argument after the source is one term. Quote any that has a space, a `*` or a `|`, or the shell
+will act on it.
+
+| Form | As you'd type it | It finds |
+|-|-|-|
+| A word | `backup` | "Backup", but not "backups" |
+| A phrase | `"disaster recovery"`, `ISO-27001` | Those words in that order, with only punctuation or markup between, as in "**ISO** 27001" |
+| A beginning | `'encrypt*'`, `'back* up'` | "encrypt" and "encrypted"; "backed up". Accents matter, so `'cafe*'` misses "café" |
+
+Alternatives are divided by `|`, as in `'sla|service level*'`, and any one of them will do. `'*crypt'`,
+`'en*ed'` and `'a|'` are errors.
+
+`--where`, or `-w`, gives the line and the words of each term's first match in each result.
+
+    $ tmp/main search examples "disaster recovery" 'backup*|copies' 'encrypt*' --where
+    examples/city-library.md:5-6 (12 words) City Library Catalog Bid > Hosting > Disaster Recovery
+      5: disaster recovery
+      6: backup
+      6: encrypted
+
+A phrase can run on to the next line, but not past a line that has no words, into or out of a heading,
+or into a new list item.
+
 ## Limits
 
 - `- # of staff` is text, but `1. # of staff` can't be told from a numbered heading such as
   `1. # Scope`, so it starts a section. Write it as `1. \# of staff`.
-- Punctuation and symbols split words, in a query too. So `ISO-27001` finds a section that has `iso`
-  and `27001` anywhere in it, and `C++` finds "C".
+- Punctuation and symbols split words, in a term too, so `C++` is still `c`.
+- A phrase can run across a full stop or a table's cells. So `"disaster recovery"` finds "after a
+  disaster. Recovery is quick".
+- An index has no words' positions, so phrases and `--where` read its text. If every term is common,
+  that's no faster than searching the folder.
 - Documents have to be in UTF-8. One whose first or second byte is zero is refused, which catches a
   wiped index and most UTF-16. UTF-16 with no byte-order mark can still pass for UTF-8 if it starts
   with a character such as `“`, and then its words aren't found.
@@ -43,15 +71,17 @@ if a search finds nothing, and 2 for an error.
 
 | In src/ | |
 |-|-|
+| terms | Read the query's terms, and spell them out |
 | markdown, html_blocks, document | Find a document's paragraphs and sections |
 | word_map, words | Find its words, 64 bytes at a time, and spell out the few that aren't ASCII |
 | parens, outline, bits | The nesting as balanced parentheses: two bits for a section, and one for a paragraph |
 | word_list | A word's paragraph numbers, with a skip point at every 128th |
 | search | Start from the rarest word, jump along the other lists, and climb to the common ancestor |
+| leads, passage | Search as if each paragraph with a phrase's words had the phrase, read those in the results, and repeat if one was wrong |
 | scan | Search documents with no index, by making lists for just the query's words |
-| indexer, vocabulary, postings, word_table | Build an index on all cores, in shelves of about 14 MB of text |
-| shelf, page, series, blocks, numbers | The index's checksummed blocks |
-| index | Search an index, by reading just the blocks that are needed |
+| indexer, vocabulary, postings, word_table | Build an index on all cores, in shelves of about 14 MB of text, with their words sorted |
+| shelf, page, excerpts, series, blocks, numbers | The index's checksummed blocks |
+| index, term_finder | Search an index, by reading just the blocks that are needed |
 | old_index, layout | Search an index of the first version, by scanning its text |
 | results, ranking, shortlist | Keep the shortest results, and sort them |
 | report, printable | Show them |
@@ -64,11 +94,14 @@ a build on them.
 
 | Job | Time | Memory |
 |-|-|-|
-| Search one bid, with no saved index | 2 ms | 4 MB |
-| Search all 500, with no saved index | 55 ms | 10 to 20 MB |
-| Index them (464 MB of text, a 605 MB index) | 0.5 s | 59 MB |
-| Search that index for words that include a rare one | 2 ms | 3 MB |
-| List all 183,000 results for the two commonest words | 30 ms | 38 MB |
+| Search one bid, with no saved index | 3 ms | 3 MB |
+| Search all 500, with no saved index | 90 ms | 10 to 20 MB |
+| Index them (464 MB of text, a 629 MB index) | 1.2 s | 62 MB |
+| Search that index for words that include a rare one | 4 ms | 3 MB |
+| List all 183,000 results for the two commonest words | 50 ms | 36 MB |
+| Search that index for a rare beginning, or a phrase with a rare word | 6 to 8 ms | 6 MB |
+| Search it for a rare beginning and `"of the"` | 14 ms | 6 MB |
+| List all 113,000 results for `'a*' "of the" --where` | 1.1 s | 31 MB |
 
 ## What's proved, and what's only tested
 
@@ -77,6 +110,9 @@ The proofs are about calls that come to an end. Unless one says so, it doesn't r
 | Proved | Where the proof stops |
 |-|-|
 | Given a well-formed outline and word lists, every section that the search finds has all the words, none of its subsections does, no such section is missed, and none comes twice. It only gives up on a list that goes beyond the outline. | That an index gives the search the outline and lists that were saved is only tested. |
+| With phrases, beginnings, alternatives or `--where`, every result has a paragraph that's known to have each term, and each of its subsections is known to lack one. Any other section is known to lack a term, or has a result inside it. | What's known of a paragraph comes from the word lists and its text. Finding a beginning's words, combining their lists and reading the right text are only tested. So is that `--where` never changes the results. |
+| Among a paragraph's words, a term is found just if one of its alternatives is there, with its words in order and no line skipped. The match is the earliest, and then of the alternative that was written first. A beginning matches just the words that start with it and don't go on with an accent. | Reading a term, splitting the paragraph into words and lines, and ending paragraphs at headings and list items are only tested. So is matching a word to make its list in a search with no index. |
+| A `--where` line only comes from looking in a paragraph of its result. | That it's the first such paragraph, and the line and words that are printed, are only tested. |
 | The search steps from place to place along the word list with the lowest count, which is the rarest word's. | That a count is its list's length is only tested. |
 | An outline that's built reads back well formed, with just the sections and paragraphs that were added. It gives each paragraph's section, and the closest section around another. | Finding a document's headings and paragraphs, and adding them, are only tested. |
 | A word list that's made from paragraphs in order is well formed, and has just those. A saved piece that's accepted at the end of one adds just its own paragraphs. | Finding a word's paragraphs is only tested, and so is gathering an index's pieces, looking them up and adding them in order. |
@@ -92,16 +128,18 @@ The proofs are about calls that come to an end. Unless one says so, it doesn't r
 | A search writes to no file. An index is only saved at a path that passes the check for being free, empty or an index, both before and after the documents are indexed. | That check itself is only tested. It can't see a file that's saved there after it, while the index is being synced to the disk. |
 
 Only tested:
-- The whole command, and each result's trail, lines and text. It's compared with a slow model on
-  generated documents, and the built program with a second model on 24 bids of 300 pages.
+- The whole command, and each result's trail, lines, text and `--where` lines. It's compared with a
+  slow model on generated documents and terms, and the built program with a second model on 24 bids
+  of 300 pages.
 - A damaged index gives the right answer or an error. Each byte is changed in indexes with several
   pages and shelves, and a small one is also cut and wiped at each byte.
 - The rest of the vector code, which finds words and lines, checks UTF-8 and makes text safe to
   print. Each part is compared with a plain version.
 - A kill, a power loss or a failing disk leaves the old index or the new one.
-- Searching an index of the first version, and refusing one of the second, by indexes that they wrote.
-- The rules of Markdown, on generated documents whose headings are known, and those of Unicode, by
-  examples.
+- Searching an index of the first version, and refusing one of the second or third, by indexes that
+  they wrote.
+- The rules of Markdown, on generated documents whose headings and list items are known, and those of
+  Unicode, by examples.
 
 Checked at run time: each block of an index that a search reads has to match its checksum. That
 catches accidental damage, but not an index that someone forged.
