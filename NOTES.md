@@ -1,12 +1,15 @@
 # Notes
 
 ## Open questions about the spec
-None.
+- With `--min-words`, the section around a short match may also hold a subsection that has every term
+  and is long enough. The ticket says to try the wider section, and rule 2 forbids listing it. Rule 2
+  is kept, so only the subsection is listed, and that short match isn't shown. Is that what you want?
 
 ## Rules that must always hold
 1. Every result has every term that I asked for.
-2. I never get a section when one of its own subsections would do.
-3. No section that meets those two rules is left out, and none is listed twice.
+2. I never get a section when one of its own subsections would do. A section would do if it has
+   every term, and as many words as any `--min-words` asks for.
+3. No section that would do and meets rule 2 is left out, and none is listed twice.
 4. Shorter results come first, and results of equal length are in document order.
 5. A result's trail, lines and text are those of the section that matched, and its trail has only
    headings of my document.
@@ -15,6 +18,7 @@ None.
 8. An index gives the same answers as the documents that it was made from, or an error.
 9. Each `--where` line points to a true match inside its result, and `--where` never changes the
    results.
+10. With `--min-words N`, no result has fewer than N words.
 
 ## Other rules that a user would notice
 - Documents are Markdown in UTF-8. A line ends with LF or CR LF, and not with a lone CR.
@@ -23,6 +27,11 @@ None.
 - Each result is one line, with its place and trail. `--where` adds a line for each term, with its
   first match in the section, and then `--text` adds the text. Of two alternatives that match from
   the same word, the one that I wrote first is shown.
+- With `--min-words`, short matches that widen to the same section give one result. Its place in the
+  list, and what `--where` and `--text` show, are those of the wider section.
+- A search that finds nothing says "no section with all the words is long enough" just if some one
+  document has every term.
+- `--min-words` takes the same numbers as `--limit`, so one of 2^63 or more is an error.
 - A whole document counts as a section, and is shown as "(whole document)". Words in different
   documents are never combined.
 - Document order across files is the order on the command line, and by name within a folder. A file
