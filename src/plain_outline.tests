@@ -46,15 +46,22 @@ pub fn random_outline(edit rng: random.Rng) -> PlainOutline {
   plain
 }
 
-// The sections that have every word, and no subsection that does.
-pub fn plain_search(plain: PlainOutline, lists: [List<Size>]) -> List<Section> {
-  has_all = plain.sections.map(section => {
-    lists.all(list => list.any(paragraph => section.first <= plain.owners[paragraph] < section.end))
+// The sections that have every word and aren't too short, and have no such subsection.
+pub fn plain_search(
+  plain: PlainOutline,
+  lists: [List<Size>],
+  too_short: [Bool] = [],
+) -> List<Section> {
+  would_do = plain.sections.map(section => {
+    too_short.get(section.first) != true
+      and lists.all(
+        list => list.any(paragraph => section.first <= plain.owners[paragraph] < section.end)
+      )
   })
 
-  var is_wanted = copy has_all, wanted = List<Section>()
+  var is_wanted = copy would_do, wanted = List<Section>()
   for number, parent in plain.parents {
-    if has_all[number] and parent is some(outer) { is_wanted[outer] = false }
+    if would_do[number] and parent is some(outer) { is_wanted[outer] = false }
   }
 
   for number, section in plain.sections {

@@ -230,9 +230,10 @@ inline fn next_anchor(edit rarest: Cursor, end_of_run: Size, farthest: Size) -> 
   if rarest.previous >= end_of_run { rarest.previous } else { rarest.current }
 }
 
-// Anchors come in order, so a new section follows the last one found, lies inside it or contains
-// it. If it's inside, it takes the last one's place, and if it contains it, it's not the smallest.
-fn keep_smallest(edit found: List<Section>, section: Section) {
+// Climbs start in document order, so a new section follows the last one found, lies inside it or
+// contains it. If it's inside, it takes the last one's place, and if it contains it, it's not the
+// smallest.
+pub fn keep_smallest(edit found: List<Section>, section: Section) {
   proved require are_apart(found)
   claim are_apart(found)
   claim is_kept(old found, found, section)
