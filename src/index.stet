@@ -18,6 +18,7 @@ import ./shelf { Root, Shelf }
 import ./shortlist { Shortlist }
 import ./term_finder { TermFinder }
 import ./terms { Term }
+import ./widening
 import ./word_list { WordList }
 import ./word_table
 
@@ -53,12 +54,13 @@ pub fn Index.search(self, query: Query) -> Results {
   var found = Results(query)
   for part in take parts {
     found.note_missing(part.missing_terms)
+    if part.terms_have_met { found.terms_have_met = true }
     for batch in take part.batches { found.add(batch) }
   }
 
   // Ruling a phrase out can take much reading, so it's left until the answer is needed. A
-  // lone term that gave no result is in no document.
-  if found.is_empty() and not query.is_plain() and query.terms.size > 1 {
+  // lone term that no section had is in no document.
+  if not found.terms_have_met and not query.is_plain() and query.terms.size > 1 {
     lacking = cores.map(@shares(), ((first, end)) => @missing_from(first, end, query.terms))
     for terms in lacking { found.note_missing(terms) }
   }
@@ -84,7 +86,7 @@ fn Index.missing_from(self, first: Size, end: Size, terms: [Term]) -> List<Term>
 }
 
 // What a run of shelves gave. Only a plain query's terms are crossed off as they're found.
-data Part { batches: List<Batch>, missing_terms: List<Term> }
+data Part { batches: List<Batch>, missing_terms: List<Term>, terms_have_met: Bool }
 
 // One core's buffers, which it uses for shelf after shelf.
 type Searcher {
@@ -111,14 +113,20 @@ fn Searcher.is_quick(edit self, index: Index, query: Query) -> Bool {
 
 fn Searcher.search(edit self, index: Index, first: Size, end: Size, query: Query) -> Part {
   var batches = List<Batch>(), waiting = List<Batch>(), missing_terms = copy query.terms
+  var terms_have_met = false
   for number in first..end {
-    sections = if query.is_plain() {
+    var sections = if query.is_plain() {
       @find_words(index.store, index.shelves[number], query.terms, edit missing_terms)
     } else {
       @find_terms(index.store, index.shelves[number], query.terms)
     }
 
     if sections.is_empty() { continue }
+    terms_have_met = true
+    if query.min_words > 0 {
+      sections = @widen(index.store, index.shelves[number], sections, query.min_words)
+    }
+
     admitted = @admit(index, number, sections, query)
     if query.limit == no_limit {
       batches.push(@show(index, admitted, query))
@@ -132,7 +140,7 @@ fn Searcher.search(edit self, index: Index, first: Size, end: Size, query: Query
     batches.push(@show(index, admitted, query))
   }
 
-  Part { batches, missing_terms }
+  Part { batches, missing_terms, terms_have_met }
 }
 
 // Takes terms that are lone words.
@@ -178,6 +186,36 @@ fn Contents.of(block: [u8]) -> Contents {
   Contents { first_sections, first_pages, tree: Outline.of(block[at..]) }
 }
 
+// Takes a section's number in the outline, and returns the one that a hit has. `document` is moved
+// on to the section's, which mustn't be an earlier one.
+inline fn Contents.paged_number(self, section: Size, edit document: Int) -> Size {
+  while document + 1 < @first_sections.size and @first_sections.get(document + 1) <= section {
+    document += 1
+  }
+
+  @first_pages.get(document) * sections_per_page + section - @first_sections.get(document)
+}
+
+// Takes the sections that were just found in a shelf. It only reads a section's page if its length
+// class leaves a doubt.
+fn Searcher.widen(
+  edit self,
+  store: Store,
+  from: Shelf,
+  sections: [Section],
+  min_words: Int,
+) -> List<Section> {
+  contents = Contents.of(@contents.block())
+  @lengths.load(store, from.lengths)
+  var lengths = @lengths.block().map(class => shelf.judge_class(class, min_words)), document = 0
+  widening.widen(contents.tree, sections, edit lengths, number => {
+    section = contents.paged_number(number, edit document)
+    @reader.load(store, from.pages, section / sections_per_page)
+    rows = Page.of(@reader.block()[extent_size..])
+    rows.get(rows.row_of(section), :word_count) >= min_words
+  })
+}
+
 // Takes the sections that were just found in a shelf. Until a hit is shown, its only output is that
 // of `--where`, and it has its length class in place of its word count, or 0 with no limit.
 fn Searcher.admit(
@@ -188,7 +226,7 @@ fn Searcher.admit(
   query: Query,
 ) -> Batch {
   from = index.shelves[number]
-  Contents { first_sections, first_pages, tree } = Contents.of(@contents.block())
+  contents = Contents.of(@contents.block())
   has_limit = @shortlist.limit != no_limit
   if has_limit { @lengths.load(index.store, from.lengths) }
 
@@ -198,15 +236,10 @@ fn Searcher.admit(
     class = if has_limit { @lengths.block()[found.first] } else { 0 }
     if not @shortlist.admit(class) { continue }
 
-    while document + 1 < first_sections.size and first_sections.get(document + 1) <= found.first {
-      document += 1
-    }
-
-    section =
-      first_pages.get(document) * sections_per_page + found.first - first_sections.get(document)
+    section = contents.paged_number(found.first, edit document)
     admitted.add(Hit { word_count: class, batch: number, section }, (edit out) => {
       if query.wants_where {
-        @finder.add_matches(edit out, index.store, from, tree, query.terms, found)
+        @finder.add_matches(edit out, index.store, from, contents.tree, query.terms, found)
       }
     })
   }

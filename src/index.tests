@@ -22,8 +22,22 @@ fn open_index() -> Index {
   Index.open(Store.of(io.open("index")) else fail Unreadable.damaged)
 }
 
-fn Index.print_to(self, edit out: List<u8>, words: [Text], limit: Int, wants_where: Bool = false) {
-  var found = @search(Query { terms: terms.parse_all(words), limit, wants_text: true, wants_where })
+fn Index.print_to(
+  self,
+  edit out: List<u8>,
+  words: [Text],
+  limit: Int,
+  wants_where: Bool = false,
+  min_words: Int = 0,
+) {
+  var found = @search(Query {
+    terms: terms.parse_all(words),
+    limit,
+    wants_text: true,
+    wants_where,
+    min_words,
+  })
+
   var printer = TextPrinter()
   found.each_shortest_first((hit, summary) => {
     out.extend(summary)
@@ -31,9 +45,15 @@ fn Index.print_to(self, edit out: List<u8>, words: [Text], limit: Int, wants_whe
   })
 }
 
-fn Index.printed(self, words: [Text], limit: Int = no_limit, wants_where: Bool = false) -> Text {
+fn Index.printed(
+  self,
+  words: [Text],
+  limit: Int = no_limit,
+  wants_where: Bool = false,
+  min_words: Int = 0,
+) -> Text {
   var out = List<u8>()
-  @print_to(edit out, words, limit, wants_where)
+  @print_to(edit out, words, limit, wants_where, min_words)
   out.into_text_lossy()
 }
 
@@ -79,6 +99,36 @@ test "several shelves give just what the model does" (seed: u64) {
           == model.expected_output(documents, query, limit, shows_where)
       }
     }
+  }
+}
+
+test "several shelves widen their results just as the model does" (seed: u64) {
+  var rng = random.new(seed)
+  documents = List.filled_by(5, number => ("./{number}.md", model.random_node(edit rng)))
+  index = index_of(documents.map(((_, root)) => root.lines.join("\n")), per_shelf: 1 + rng.below(3))
+  for size in 1..=3 {
+    for query in [
+      copy model.vocabulary.last_items(size),
+      List.filled_by(size, _ => model.random_term(edit rng)),
+    ] {
+      min_words = documents[rng.below(documents.size)].1.random_minimum(edit rng)
+      limit = if rng.below(2) == 0 { no_limit } else { 1 + rng.below(8) }
+      shows_where = rng.below(2) == 0
+      expect index.printed(query, limit, shows_where, min_words)
+        == model.expected_output(documents, query, limit, shows_where, min_words)
+    }
+  }
+}
+
+test "a minimum tells apart lengths that share a class, on any page of any document" {
+  sections = List.filled_by(20, n => "# a\n" + "b ".repeat(60 + n * 7 % 20))
+  index = index_of([sections.join("\n"), "", sections.reversed().join("\n")], per_shelf: 3)
+  for min_words in 61..=80 {
+    var found =
+      index.search(Query { terms: terms.parse_all(["a"]), limit: 3, wants_text: false, min_words })
+    var lengths = List<Int>()
+    found.each_shortest_first((hit, _) => lengths.push(hit.word_count))
+    expect lengths == if min_words < 80 { [min_words, min_words, min_words + 1] } else { [80, 80] }
   }
 }
 

@@ -95,6 +95,12 @@ fn random_pattern(edit rng: random.Rng) -> Text {
   "{word.first_bytes(2 + rng.below(4))}*"
 }
 
+// Returns the length of one of the node's sections, or one more.
+pub fn Node.random_minimum(self, edit rng: random.Rng) -> Int {
+  if @children.is_empty() or rng.below(4) == 0 { return max(@length() + rng.below(2), 1) }
+  @children[rng.below(@children.size)].random_minimum(edit rng)
+}
+
 fn is_match(pattern: Str, word: Str) -> Bool {
   if pattern.strip_suffix("*") is some(beginning) {
     word.starts_with(beginning)
@@ -124,17 +130,30 @@ fn Node.has(self, term: Str) -> Bool { @first_match(term) is not none }
 
 fn Node.has_all(self, query: [Text]) -> Bool { query.all(term => @has(term)) }
 
+fn Node.length(self) -> Int { @runs.sum(run => run.size) }
+
+fn Node.would_do(self, query: [Text], min_words: Int) -> Bool {
+  @has_all(query) and @length() >= min_words
+}
+
 data Answer { length: Int, output: Text }
 
-fn Node.answers(self, name: Str, trail: [Text], query: [Text], shows_where: Bool) -> List<Answer> {
-  if not @has_all(query) { return [] }
-  if @children.any(child => child.has_all(query)) {
+fn Node.answers(
+  self,
+  name: Str,
+  trail: [Text],
+  query: [Text],
+  shows_where: Bool,
+  min_words: Int,
+) -> List<Answer> {
+  if not @would_do(query, min_words) { return [] }
+  if @children.any(child => child.would_do(query, min_words)) {
     return @children.flat_map(
-      child => child.answers(name, trail + [child.title], query, shows_where)
+      child => child.answers(name, trail + [child.title], query, shows_where, min_words)
     )
   }
 
-  length = @runs.sum(run => run.size)
+  length = @length()
   place = "{name}:{@first_line}-{@first_line + @lines.size - 1}"
   unit = if length == 1 { "word" } else { "words" }
   headings = if trail.is_empty() { "(whole document)" } else { trail.join(" > ") }
@@ -154,8 +173,10 @@ pub fn expected_output(
   query: [Text],
   limit: Int = Int.max_value(),
   shows_where: Bool = false,
+  min_words: Int = 0,
 ) -> Text {
-  answers = documents.flat_map(((name, root)) => root.answers(name, [], query, shows_where))
+  answers =
+    documents.flat_map(((name, root)) => root.answers(name, [], query, shows_where, min_words))
   var outputs = List<Text>()
   for length in 0..=(answers.map(answer => answer.length).max() else 0) {
     for answer in answers {

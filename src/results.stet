@@ -7,8 +7,13 @@ import ./terms { Term }
 
 part proofs/results
 
-pub data Query { terms: List<Term>, limit: Int, wants_text: Bool, wants_where: Bool = false }
-  where terms.size > 0 and limit > 0
+pub data Query {
+  terms: List<Term>,
+  limit: Int,
+  wants_text: Bool,
+  wants_where: Bool = false,
+  min_words: Int = 0,
+} where terms.size > 0 and limit > 0
 
 // Whether a word list for each term is all that it takes to answer.
 pub fn Query.is_plain(self) -> Bool { not @wants_where and @terms.all(term => term.is_lone_word()) }
@@ -171,6 +176,8 @@ pub type Results {
   pub readonly too_long: Int = no_limit,
   // The query's terms that no document has had so far.
   pub readonly unknown_terms: List<Term>,
+  // Whether one document has had every term, even if it was too short to give a result.
+  pub terms_have_met: Bool = false,
 }
   // Dropping hits never changes what's within the limit.
   claim if are_in_order(@offered) {

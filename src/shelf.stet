@@ -13,6 +13,7 @@
 import bytes { Bytes }
 import ./blocks { Extent }
 import ./series { Series }
+import ./widening { Length }
 import ./word_table { WordTable }
 
 // No checksum covers the header's version, so the root repeats it. The second version's didn't.
@@ -30,9 +31,19 @@ pub Root is Bytes { is_saved = true }
 
 // A word count to about one part in 16, like a tiny float. It lets a search with a limit rule out
 // most sections without reading their pages. The largest counts share the last class.
-pub fn length_class(word_count: Size) -> u8 {
+pub fn length_class(word_count: Int) -> u8 {
+  require word_count >= 0
+
   exponent = max(u64(word_count).bit_width() - 5, 0)
   u8(min(16 * exponent + (word_count >> exponent), 255))
+}
+
+// What a section's class shows of whether it has this many words.
+pub inline fn judge_class(class: u8, min_words: Int) -> Length {
+  require min_words > 0
+
+  if class < length_class(min_words) { return :too_short }
+  if class > length_class(min_words - 1) { :enough } else { :unknown }
 }
 
 pub proof fn lower_class_is_shorter(a: Size, b: Size) {
