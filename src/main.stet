@@ -1,4 +1,4 @@
-// tightest search [--limit N] [--text] [--where] SOURCE TERM...
+// tightest search [--limit N] [--min-words N] [--text] [--where] SOURCE TERM...
 // tightest index --out INDEX PATH...
 //
 // Exits with 1 if a search found nothing, and with 2 if something went wrong.
@@ -16,7 +16,7 @@ import ./ranking { no_limit }
 import ./results { Query, Results }
 import ./scan
 import ./sources
-import ./terms { BadTerm, Term }
+import ./terms { BadTerm }
 
 const found_nothing: u8 = 1
 const went_wrong: u8 = 2
@@ -29,7 +29,8 @@ type Command =
   | index(paths: Paths, IndexOptions)                      // save an index of documents and folders
 
 data SearchOptions {
-  limit: Limit?,      // print only the N shortest sections
+  limit: Count?,      // print only the N shortest sections
+  min_words: Count?,  // widen each section until it has N words
   text: Bool,         // print each section's text too
   shows_where: Bool,  // print where each term first matches in each section
 }
@@ -38,14 +39,17 @@ data IndexOptions {
   out: cli.File,  // where to save the index
 }
 
-type Limit = Int where it >= 1
+type Count = Int where it >= 1
 type Terms = List<Text> where it.size > 0
 type Paths = List<cli.File> where it.size > 0
 
 Command is cli.Cli
 
 SearchOptions is cli.Cli {
-  limit as "-n --limit N", text as "-t --text", shows_where as "-w --where"
+  limit as "-n --limit N",
+  min_words as "-m --min-words N",
+  text as "-t --text",
+  shows_where as "-w --where"
 }
 
 IndexOptions is cli.Cli { out as "-o --out INDEX" }
@@ -92,6 +96,7 @@ fn search(source: Path, typed: [Text], options: SearchOptions) -> u8 {
     limit: options.limit else no_limit,
     wants_text: options.text,
     wants_where: options.shows_where,
+    min_words: options.min_words else 0,
   }
 
   store = open_if_index(source) else return print(search_documents(source, query))
@@ -121,9 +126,7 @@ fn search_documents(source: Path, query: Query) -> Results {
 
 // A scan's results come with any text that was asked for, while an index's is read as it's printed.
 fn print(take found: Results, text_from: read Index? = none) -> u8 {
-  if found.is_empty() {
-    return stop(found_nothing, why_nothing_matched(found.unknown_terms))
-  }
+  if found.is_empty() { return stop(found_nothing, why_nothing_matched(found)) }
 
   var printer = TextPrinter()
   with_large_writes(write => found.each_shortest_first((hit, output) => {
@@ -163,7 +166,10 @@ fn is_empty_file(path: Path) -> Bool {
   io.stat(path) is some(stat) and stat.kind == :file and stat.size == 0
 }
 
-fn why_nothing_matched(unknown: [Term]) -> Text {
+fn why_nothing_matched(found: Results) -> Text {
+  if found.terms_have_met { return "no section with all the words is long enough" }
+
+  unknown = found.unknown_terms
   if unknown.is_empty() { return "no one document has all the words" }
   "not in any document: {unknown.map(term => term.spelled_out()).join(", ")}"
 }

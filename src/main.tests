@@ -127,6 +127,30 @@ test "prints just what the model does for any terms" (seed: u64) with scenarios 
   })
 }
 
+test "prints just what the model does for any minimum" (seed: u64) with scenarios {
+  with_tool(() => {
+    var rng = random.new(seed)
+    documents = write_random_bids(edit rng)
+    for size in [1, 1, 2, 2, 3] {
+      query = List.filled_by(size, _ => model.random_term(edit rng))
+      limit = if rng.below(2) == 0 { no_limit } else { 1 + rng.below(4) }
+      shows_where = rng.below(2) == 0
+      min_words = documents[rng.below(documents.size)].1.random_minimum(edit rng)
+      stdout = model.expected_output(documents, query, limit, shows_where, min_words)
+      expected = if stdout.is_empty() {
+        stopped(1, model.expected_reason(documents, query))
+      } else {
+        CommandResult { stdout }
+      }
+
+      options = "--text -n {limit} -m {min_words} {if shows_where { "-w" } else { "" }}"
+      for source in ["bids", "all"] {
+        expect run_command("search {options} {source} '{query.join("' '")}'") == expected
+      }
+    }
+  })
+}
+
 // An index joins ties when a shelf has hundreds of hits, and drops hits by their rough lengths.
 test "a long listing with many ties is right with each mix of options" with scenarios {
   with_tool(() => {
@@ -326,6 +350,112 @@ test "a document's first line, a zero and a quoted list don't mislead a phrase" 
   })
 }
 
+const hosting_bid = """
+  # Bid
+  ## Hosting
+  We run two sites and test recovery each spring.
+  ### Disaster Recovery
+  ## Support
+  The help desk is open all week.
+  ### Escalation
+  #### Night Calls
+  Ring the duty manager.
+  ## Pricing
+  Disaster recovery is included in the yearly fee.
+
+  """
+
+test "a section that's too short gives way to the nearest that's long enough" with scenarios {
+  with_document(hosting_bid, source => {
+    expect run_command("search {source} 'disaster recovery' --min-words 9")
+      == printed(["bid.md:10-11 (9 words) Bid > Pricing", "bid.md:2-4 (12 words) Bid > Hosting"])
+    expect run_command("search {source} duty manager -m 8 --text") == printed([
+      "bid.md:5-9 (15 words) Bid > Support",
+      "## Support\nThe help desk is open all week.\n### Escalation\n#### Night Calls",
+      "Ring the duty manager.\n",
+    ])
+  })
+}
+
+test "--where gives each term's first match in the wider section" with scenarios {
+  with_document(hosting_bid, source => {
+    expect run_command("search {source} disaster 'recover*' -m 3 --where") == printed([
+      "bid.md:10-11 (9 words) Bid > Pricing\n  11: disaster\n  11: recovery",
+      "bid.md:2-4 (12 words) Bid > Hosting\n  4: disaster\n  3: recovery",
+    ])
+  })
+}
+
+test "a wider section is listed once, and not if one of its subsections would do" with scenarios {
+  with_document(hosting_bid, source => {
+    expect run_command("search {source} 'disaster recovery' -m 10")
+      == printed(["bid.md:2-4 (12 words) Bid > Hosting"])
+    expect run_command("search {source} the -m 9")
+      == printed(["bid.md:10-11 (9 words) Bid > Pricing", "bid.md:5-9 (15 words) Bid > Support"])
+    expect run_command("search {source} 'disaster recovery' -m 13")
+      == printed(["bid.md:1-11 (37 words) Bid"])
+  })
+
+  with_document("# Bid\n## A\nsalt\n## B\nsalt the ice\n## C\nsalt\n", source => {
+    expect run_command("search {source} salt -m 3") == printed(["bid.md:4-5 (4 words) Bid > B"])
+  })
+}
+
+test "widening goes as far as the whole document, and then says why it stopped" with scenarios {
+  with_document("Draft for review\n# Backups\nKept offsite.\n# Staff\nTwo engineers.\n", source => {
+    for enough in [4, 9] {
+      expect run_command("search {source} offsite --min-words {enough}")
+        == printed(["bid.md:1-5 (9 words) (whole document)"])
+    }
+
+    for query in ["offsite", "'kept offsite'", "'kept off*' staff -w"] {
+      for too_many in [10, Int.max_value()] {
+        expect run_command("search {source} {query} --min-words {too_many}")
+          == stopped(1, "no section with all the words is long enough")
+      }
+    }
+
+    expect run_command("search {source} staff 'offsite kept' -m 10")
+      == stopped(1, "not in any document: offsite kept")
+  })
+}
+
+test "--limit counts the results that are left after widening" with scenarios {
+  with_tool(() => {
+    write_file(
+      "bids/harbor.md",
+      "# Harbor\n## Security\nGuards patrol the gate at night.\n### Backups\nAll encrypted.\n"
+        + "## Fees\nFixed.\n",
+    )
+    write_file(
+      "bids/library.md",
+      "# Library\n## Data\nEach backup is encrypted and kept for a year.\n## Rooms\nThree.\n",
+    )
+    write_file("bids/tiny.md", "# Backup encrypted\n")
+    expect run_command("index --out bids.index bids") == printed(["indexed 3 documents"])
+
+    source = each("bids", "bids.index")
+    expect run_command("search {source} 'backup*' encrypted -m 5 --limit 2") == printed([
+      "bids/harbor.md:2-5 (10 words) Harbor > Security",
+      "bids/library.md:2-3 (10 words) Library > Data",
+    ])
+
+    expect run_command("search {source} guards rooms -m 99")
+      == stopped(1, "no one document has all the words")
+  })
+}
+
+test "a minimum has to be a whole number of at least 1" with scenarios {
+  with_document(hosting_bid, source => {
+    for typed in ["0", "-1", "2.5", "ten", "''", ""] {
+      ran = run_command("search {source} recovery --min-words {typed}")
+      expect ran.exit_code == 2 and ran.stdout == "" and ran.stderr.contains("--min-words")
+    }
+
+    expect run_command("search {source} recovery -m 1") == run_command("search {source} recovery")
+  })
+}
+
 test "a term with a mistake is given back as it was typed" with scenarios {
   with_document(bid, source => {
     expect run_command("search {source} salt '*crypted'")
@@ -441,7 +571,10 @@ test "an index of the first version gives what its documents give today" with sc
   with_tool(() => {
     write_file("bid.md", fleet_bid)
     write_file("all", version_1_fleet)
-    for query in ["co2", "co", "fleet vans", "'cut co*' -w", "'vans we'", "'smith|vans' -w"] {
+    for query in [
+      "co2", "co", "fleet vans", "'cut co*' -w", "'vans we'", "'smith|vans' -w", "vans -m 7",
+      "vans -m 99",
+    ] {
       expect run_command("search all {query}") == run_command("search bid.md {query}")
     }
 
@@ -647,6 +780,26 @@ test "no damaged byte gives a wrong answer for terms, or a wrong line for --wher
       altered[at] ^= 1 << (at % 8)
       write_file("all", altered)
       ran = run_command("search all {query}")
+      expect ran == right or (ran.exit_code == 2 and ran.stdout == "")
+    }
+  })
+}
+
+test "no damaged byte makes a section seem longer or shorter than it is" with scenarios {
+  set_time_limit(120s)
+  with_tool(() => {
+    // These two lengths share a class, so it takes their page to tell them apart.
+    write_file("bid.md", "# A\n{"a ".repeat(31)}\n# B\n{"a ".repeat(32)}")
+    expect run_command("index -o all bid.md").exit_code == 0
+    whole = read_file_bytes("all") else panic("the index was saved")
+
+    right = printed(["bid.md:3-4 (33 words) B"])
+    expect run_command("search all a -m 33") == right
+    for at in 0..whole.size {
+      var altered = copy whole
+      altered[at] ^= 1 << (at % 8)
+      write_file("all", altered)
+      ran = run_command("search all a -m 33")
       expect ran == right or (ran.exit_code == 2 and ran.stdout == "")
     }
   })

@@ -189,6 +189,10 @@ pub fn expected_output(
 
 // What a search that finds nothing should say.
 pub fn expected_reason(documents: [(Text, Node)], query: [Text]) -> Text {
+  if documents.any(((_, root)) => root.has_all(query)) {
+    return "no section with all the words is long enough"
+  }
+
   missing = Set.of(query).keys().filter(term => not documents.any(((_, root)) => root.has(term)))
   if missing.is_empty() { return "no one document has all the words" }
   "not in any document: {missing.join(", ")}"

@@ -13,6 +13,7 @@ import ./results { Batch, Query, Results }
 import ./search
 import ./sources { Source }
 import ./terms { Pattern, Term }
+import ./widening { Length }
 import ./word_list { WordList }
 import ./word_map { Finder, WordMap }
 
@@ -41,6 +42,7 @@ pub fn search_all<E: Copy>(
       number => search_one(number, load(number), query),
       (edit found, take scanned) => {
         found.note_missing(scanned.missing_terms)
+        if scanned.missing_terms.is_empty() { found.terms_have_met = true }
         found.add(take scanned.batch)
         TooLong.set(found.too_long)
       },
@@ -68,7 +70,14 @@ fn search_one(number: Size, source: Source, query: Query) -> Scanned {
   nesting.add_document(outlined)
   encoded = nesting.finish()
   tree = Outline.of(encoded)
-  sections = finder.smallest_sections(tree, query)
+  var sections = finder.smallest_sections(tree, query)
+  if query.min_words > 0 {
+    var lengths = List.filled(outlined.sections.size, Length.unknown)
+    sections = widening.widen(tree, sections, edit lengths, section => {
+      outlined.sections[section].word_count >= query.min_words
+    })
+  }
+
   var hits = sections.map(found => {
     Hit {
       word_count: outlined.sections[found.first].word_count,
