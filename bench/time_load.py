@@ -45,6 +45,7 @@ report("index", [["index", "--out", index, "bids"]])
 report("search the folder", [["search", "bids", *query] for query in queries[:FOLDER_SEARCHES]])
 report("search, ten with text", [["search", index, *query] for query in queries[1::2]])
 report("search, every result", [["search", index, *query] for query in queries[0::2]])
+report("search, 201 words or more", [["search", index, *query, "-m", "201"] for query in queries[0::2]])
 
 rare = VOCABULARY[20_000]
 for terms in [[rare[:-1] + "*"], [f"the {rare}"], [rare[:-1] + "*", "of the"], ["a*", "of the", "-w"]]:

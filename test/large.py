@@ -21,6 +21,7 @@ TERM_QUERIES = [
     [f"w0 {VOCABULARY[900]}|{VOCABULARY[25_000]}", "w1*"],
     ["w29* w0 w1*", "w2xx|w3xxx w0", "w7"],
 ]
+MINIMUMS = [4, 51, 1001, 20_000, WORDS_PER_BID]
 
 rng = random.Random(1)
 lines_of = {}
@@ -63,12 +64,12 @@ class Section:
         at = bisect.bisect_left(matches, (self.first_line, ""))
         return matches[at] if at < len(matches) and matches[at][0] <= self.last_line else None
 
-    def smallest_with(self, all_matches):
+    def smallest_with(self, all_matches, minimum=0):
         """Returns each result with its lines for --where."""
         firsts = [self.first_match(matches) for matches in all_matches]
-        if None in firsts:
+        if None in firsts or self.length < minimum:
             return []
-        inner = [found for child in self.children for found in child.smallest_with(all_matches)]
+        inner = [each for child in self.children for each in child.smallest_with(all_matches, minimum)]
         return inner or [(self, [f"  {line}: {words}" for line, words in firsts])]
 
     def summary(self):
@@ -134,6 +135,18 @@ for query in TERM_QUERIES:
         shown = run("search", source, *query, "--where", "--limit", "10")
         assert shown == expected[: 10 * (len(query) + 1)], f"wrong first ten for {query} in {source}"
 
+for query in [["w0"], [VOCABULARY[300], VOCABULARY[400]], TERM_QUERIES[1]]:
+    matches = [[find_matches(bid.name, term) for term in query] for bid in bids]
+    for minimum in MINIMUMS:
+        found = [each for bid, own in zip(bids, matches) for each in bid.smallest_with(own, minimum)]
+        found.sort(key=lambda each: each[0].length)
+        expected = [section.summary() for section, _ in found]
+        first_ten = [line for section, where in found[:10] for line in [section.summary(), *where]]
+        for source in ["all", "bids"]:
+            arguments = ["search", source, *query, "--min-words", str(minimum)]
+            assert run(*arguments) == expected, f"wrong results for {arguments}"
+            assert run(*arguments, "-w", "-n", "10") == first_ten, f"wrong first ten for {arguments}"
+
 # A word is changed in the last paragraph of a result that spans many pages, far into the index.
 query = [VOCABULARY[rank] for rank in range(100, 140)]
 arguments = ["search", "all", *query, "--text"]
@@ -155,6 +168,14 @@ run("index", "--out", "dense", "dense.md")
 assert run("search", "dense", VOCABULARY[0], VOCABULARY[999]) == [
     f"dense.md:{2 * number + 1}-{2 * number + 2} (1002 words) Part {number}" for number in range(2100)
 ]
+
+# Its length is past those that an index's length classes tell apart.
+for source in ["dense", "dense.md"]:
+    arguments = ["search", source, "w0", "--min-words"]
+    assert run(*arguments, "2104200") == ["dense.md:1-4200 (2104200 words) (whole document)"]
+    ran = subprocess.run([os.environ["PROGRAM"], *arguments, "2104201"], capture_output=True, text=True)
+    assert (ran.returncode, ran.stdout) == (1, "")
+    assert ran.stderr == "tightest: no section with all the words is long enough\n"
 
 # Other cores come to a bad document first, but the earliest is the one that's reported.
 for number in range(5, BIDS):
