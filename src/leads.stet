@@ -124,6 +124,15 @@ pub fn smallest_sections<E>(
     }
   }
 
+  // Each section around a result is known to have every term too.
+  claim if succeeds and tree.is_well_formed() {
+    every section: Section {
+      if tree.has_section(section) and is_covered(section, result) {
+        surely_does(tree, section, leads)
+      }
+    }
+  }
+
   claim if succeeds { search.are_apart(result) }
 
   var lists = leads.map(each => list_of(each))

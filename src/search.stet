@@ -53,6 +53,15 @@ pub simd fn smallest_sections(tree: Outline, lists: [WordList]) -> List<Section>
     }
   }
 
+  // And each section around a result has all the words.
+  claim if succeeds and is_valid {
+    every section: Section {
+      if tree.has_section(section) and is_covered(section, result) {
+        would_do(tree, section, lists)
+      }
+    }
+  }
+
   // It only gives up on a list that names a paragraph beyond the outline.
   claim if fails and is_valid {
     any list in lists {

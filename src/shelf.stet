@@ -41,12 +41,21 @@ pub fn length_class(word_count: Int) -> u8 {
 // What a section's class shows of whether it has this many words.
 pub inline fn judge_class(class: u8, min_words: Int) -> Length {
   require min_words > 0
+  claim every word_count: Size {
+    if length_class(word_count) == class and result != :unknown {
+      (result == :enough) == (word_count >= min_words)
+    }
+  } by {
+    lower_class_is_shorter(word_count, min_words)
+    lower_class_is_shorter(min_words - 1, word_count)
+  }
 
   if class < length_class(min_words) { return :too_short }
   if class > length_class(min_words - 1) { :enough } else { :unknown }
 }
 
-pub proof fn lower_class_is_shorter(a: Size, b: Size) {
+pub proof fn lower_class_is_shorter(a: Int, b: Int) {
+  require 0 <= a <= Int.max_value(), 0 <= b <= Int.max_value()
   claim if length_class(a) < length_class(b) { a < b } by bits
 }
 

@@ -1,6 +1,6 @@
 part of search
 
-spec fn is_within(inner: Section, outer: Section) -> Bool {
+pub spec fn is_within(inner: Section, outer: Section) -> Bool {
   inner == outer or is_inside(inner, outer)
 }
 
@@ -60,7 +60,7 @@ spec fn has_none_in(list: WordList, start: Int, end: Int) -> Bool {
   }
 }
 
-spec fn is_kept(before: [Section], after: [Section], section: Section) -> Bool {
+pub spec fn is_kept(before: [Section], after: [Section], section: Section) -> Bool {
   if before.last() is some(last) and section.first < last.end {
     after == if section.first > last.first { before[..before.size - 1] + [section] } else { before }
   } else {
@@ -112,7 +112,7 @@ proof fn outer_section_has_words(tree: Outline, inner: Section, outer: Section, 
   }
 }
 
-proof fn kept_section_covers_as_much(
+pub proof fn kept_section_covers_as_much(
   tree: Outline,
   before: [Section],
   after: [Section],
