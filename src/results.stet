@@ -169,6 +169,7 @@ inline fn gather_output(hits: [Hit], output: [u8], groups: [Size], edit joined: 
 
 pub type Results {
   limit: Int where it > 0,
+  min_words: Int,
   offered: ProofOnly<List<Hit>> = proof_only([]),  // every hit that was added
   hits: List<Hit> = [],
   outputs: Map<Size, List<u8>> = Map(),  // by batch
@@ -179,6 +180,7 @@ pub type Results {
   // Whether one document has had every term, even if it was too short to give a result.
   pub terms_have_met: Bool = false,
 }
+  claim every hit in @offered { hit.word_count >= @min_words }
   // Dropping hits never changes what's within the limit.
   claim if are_in_order(@offered) {
     are_in_order(@hits) and starts_alike(@hits, @offered, @limit)
@@ -192,13 +194,16 @@ pub type Results {
 
 pub fn Results.new(query: Query) -> Results {
   claim result.limit == query.limit and result.offered.is_empty()
+  claim result.min_words == query.min_words
 
-  Results { limit: query.limit, unknown_terms: query.terms }
+  Results { limit: query.limit, min_words: query.min_words, unknown_terms: query.terms }
 }
 
 // Batches have to come in document order.
 pub fn Results.add(edit self, take batch: Batch) {
+  require every hit in batch.hits { hit.word_count >= @min_words }
   claim @offered == old @offered + batch.hits and @limit == old @limit
+  claim @min_words == old @min_words
 
   number = batch.hits.first()?.batch else return
   proof if are_in_order(@offered + batch.hits) {
@@ -238,6 +243,10 @@ pub fn Results.each_shortest_first<E>(take self, visit: fn(Hit, [u8]) fails E) {
     if are_in_order(@offered) {
       @offered.has(hit) and place_among(@offered, hit) == pass_on.calls.size
     }
+  }
+
+  claim before pass_on(hit, _, _) {
+    if are_in_order(@offered) { hit.word_count >= @min_words }
   }
 
   claim if succeeds and are_in_order(@offered) { pass_on.calls.size == min(@offered.size, @limit) }
