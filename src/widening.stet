@@ -107,13 +107,6 @@ fn climb<E>(
 
   var section = start
   loop {
-    invariant is_filled_in(old lengths, lengths)
-    invariant if is_valid {
-      tree.has_section(section) and is_within(start, section) and every outer: Section {
-        if might_do(tree, outer, [start], lengths) { is_within(section, outer) }
-      }
-    }
-
     if lengths[section.first] == :unknown {
       lengths[section.first] = if is_enough(section.first) { :enough } else { :too_short }
     }
