@@ -200,6 +200,7 @@ pub fn Results.new(query: Query) -> Results {
 }
 
 // Batches have to come in document order.
+// allow(slow-guard): it goes through the hits anyway, to copy them.
 pub fn Results.add(edit self, take batch: Batch) {
   require every hit in batch.hits { hit.word_count >= @min_words }
   claim @offered == old @offered + batch.hits and @limit == old @limit
