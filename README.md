@@ -26,6 +26,16 @@ An index holds its own copy of the text and the outline, so make it again when t
 program change. Words match whole, in any case, and `CO₂` is the same word as `CO2`. The exit code is 1
 if a search finds nothing, and 2 for an error.
 
+The shortest results are often a bare heading or one line. With `--min-words N`, or `-m N`, a section
+with fewer than N words gives way to the one around it, and so on out to the whole document.
+
+    $ tmp/main search examples "disaster recovery" --min-words 20
+    examples/city-library.md:3-9 (21 words) City Library Catalog Bid > Hosting
+
+A wider section is ranked and shown like any other. It isn't listed if one of its subsections has all
+the terms and is long enough. If only documents that are too short have the terms, the search says "no
+section with all the words is long enough". N is a whole number of at least 1.
+
 ## Terms
 
 Each argument after the source is one term. Quote any that has a space, a `*` or a `|`, or the shell
@@ -78,6 +88,7 @@ or into a new list item.
 | word_list | A word's paragraph numbers, with a skip point at every 128th |
 | search | Start from the rarest word, jump along the other lists, and climb to the common ancestor |
 | leads, passage | Search as if each paragraph with a phrase's words had the phrase, read those in the results, and repeat if one was wrong |
+| widening | Climb from each result to the first section that's long enough for `--min-words` |
 | scan | Search documents with no index, by making lists for just the query's words |
 | indexer, vocabulary, postings, word_table | Build an index on all cores, in shelves of about 14 MB of text, with their words sorted |
 | shelf, page, excerpts, series, blocks, numbers | The index's checksummed blocks |
@@ -110,8 +121,10 @@ The proofs are about calls that come to an end. Unless one says so, it doesn't r
 | Proved | Where the proof stops |
 |-|-|
 | Given a well-formed outline and word lists, every section that the search finds has all the words, none of its subsections does, no such section is missed, and none comes twice. It only gives up on a list that goes beyond the outline. | That an index gives the search the outline and lists that were saved is only tested. |
-| With phrases, beginnings, alternatives or `--where`, every result has a paragraph that's known to have each term, and each of its subsections is known to lack one. Any other section is known to lack a term, or has a result inside it. | What's known of a paragraph comes from the word lists and its text. Finding a beginning's words, combining their lists and reading the right text are only tested. So is that `--where` never changes the results. |
+| With phrases, beginnings, alternatives or `--where`, and before any widening, every result has a paragraph that's known to have each term, and each of its subsections is known to lack one. Any other section is known to lack a term, or has a result inside it. | What's known of a paragraph comes from the word lists and its text. Finding a beginning's words, combining their lists and reading the right text are only tested. So is that `--where` never changes the results. |
 | Among a paragraph's words, a term is found just if one of its alternatives is there, with its words in order and no line skipped. The match is the earliest, and then of the alternative that was written first. A beginning matches just the words that start with it and don't go on with an accent. | Reading a term, splitting the paragraph into words and lines, and ending paragraphs at headings and list items are only tested. So is matching a word to make its list in a search with no index. |
+| With `--min-words`, every result is known to be long enough and has all the terms, and each of its subsections that has them is known to be too short. Any other section that has them is known to be too short, or has a result inside it. None comes twice. | Looking up a section's length and comparing it with N are only tested. So are handing the search's results on to be widened, and the message when nothing is long enough. |
+| When an index's length class says that a section is long enough or too short, that's true of every length in the class. | That the right class was saved for each section is only tested. |
 | A `--where` line only comes from looking in a paragraph of its result. | That it's the first such paragraph, and the line and words that are printed, are only tested. |
 | The search steps from place to place along the word list with the lowest count, which is the rarest word's. | That a count is its list's length is only tested. |
 | An outline that's built reads back well formed, with just the sections and paragraphs that were added. It gives each paragraph's section, and the closest section around another. | Finding a document's headings and paragraphs, and adding them, are only tested. |
@@ -129,8 +142,8 @@ The proofs are about calls that come to an end. Unless one says so, it doesn't r
 
 Only tested:
 - The whole command, and each result's trail, lines, text and `--where` lines. It's compared with a
-  slow model on generated documents and terms, and the built program with a second model on 24 bids
-  of 300 pages.
+  slow model on generated documents, terms and minimums, and the built program with a second model
+  on 24 bids of 300 pages.
 - A damaged index gives the right answer or an error. Each byte is changed in indexes with several
   pages and shelves, and a small one is also cut and wiped at each byte.
 - The rest of the vector code, which finds words and lines, checks UTF-8 and makes text safe to
@@ -142,4 +155,5 @@ Only tested:
   Unicode, by examples.
 
 Checked at run time: each block of an index that a search reads has to match its checksum. That
-catches accidental damage, but not an index that someone forged.
+catches accidental damage, but not an index that someone forged. Each result's word count is also
+checked against `--min-words` before anything is printed.
