@@ -116,34 +116,54 @@ a build on them.
 
 ## What's proved, and what's only tested
 
-The proofs are about calls that come to an end. Unless one says so, it doesn't rule out a crash.
+Each proof is about one part of the program. That a part is given the right input, and that its answer
+is used and printed as it should be, is only tested. Unless it says so, a proof doesn't rule out a
+crash or a hang.
 
-| Proved | Where the proof stops |
+### Which sections you get
+
+These go by the search's own record of the outline, of which paragraphs have each term, and of which
+sections are long enough. **That this record is true of your documents is only tested.**
+
+- Every result has all your terms, and none of its subsections does. No such section is missed or
+  found twice. That holds for words, phrases, beginnings and alternatives, with or without `--where`.
+- With `--min-words`, every result has all your terms and is long enough, and none of its
+  subsections meets both tests. No such section is missed or found twice.
+- A search for plain words only gives up if the record has a paragraph that's outside the outline.
+
+### Order, matches and files
+
+| Proved | Only tested |
 |-|-|
-| Given a well-formed outline and word lists, every section that the search finds has all the words, none of its subsections does, no such section is missed, and none comes twice. It only gives up on a list that goes beyond the outline. | That an index gives the search the outline and lists that were saved is only tested. |
-| With phrases, beginnings, alternatives or `--where`, and before any widening, every result has a paragraph that's known to have each term, and each of its subsections is known to lack one. Any other section is known to lack a term, or has a result inside it. | What's known of a paragraph comes from the word lists and its text. Finding a beginning's words, combining their lists and reading the right text are only tested. So is that `--where` never changes the results. |
-| Among a paragraph's words, a term is found just if one of its alternatives is there, with its words in order and no line skipped. The match is the earliest, and then of the alternative that was written first. A beginning matches just the words that start with it and don't go on with an accent. | Reading a term, splitting the paragraph into words and lines, and ending paragraphs at headings and list items are only tested. So is matching a word to make its list in a search with no index. |
-| With `--min-words`, every result is known to be long enough and has all the terms, and each of its subsections that has them is known to be too short. Any other section that has them is known to be too short, or has a result inside it. None comes twice. | Looking up a section's length and comparing it with N are only tested. So are handing the search's results on to be widened, and the message when nothing is long enough. |
-| When an index's length class says that a section is long enough or too short, that's true of every length in the class. | That the right class was saved for each section is only tested. |
-| A `--where` line only comes from looking in a paragraph of its result. | That it's the first such paragraph, and the line and words that are printed, are only tested. |
-| The search steps from place to place along the word list with the lowest count, which is the rarest word's. | That a count is its list's length is only tested. |
-| An outline that's built reads back well formed, with just the sections and paragraphs that were added. It gives each paragraph's section, and the closest section around another. | Finding a document's headings and paragraphs, and adding them, are only tested. |
-| A word list that's made from paragraphs in order is well formed, and has just those. A saved piece that's accepted at the end of one adds just its own paragraphs. | Finding a word's paragraphs is only tested, and so is gathering an index's pieces, looking them up and adding them in order. |
-| A jump along a well-formed list stops at the first paragraph at or past its target, and knows the last one before it. No list, however damaged, can crash a jump or reading its skip points. | |
-| Of the results that are gathered, just the first `--limit` are passed on to be printed, with the shorter first and ties in document order. Dropping some along the way never changes which. | They have to come in document order. That's tested, and checked on every call for those that are kept. Counting the words is only tested. |
-| A folder search's cutoff only drops sections that are past the limit, if it's right for the documents before. | Passing the cutoff between cores is only tested. |
-| An index's length classes only rule a section out once shorter ones fill the limit. | That each section is looked up by its own class is only tested. |
-| Joining ties in a long listing leaves the output for each length as it was. | That they're only joined without `--limit` or `--text` is only tested. |
-| The word finder's masks mark just the ASCII letters and digits, and where each run of them starts. They set aside just the bytes beyond ASCII, apart from the punctuation from U+2010 to U+2027. | Spelling out the other words, and matching a query's word, are only tested. |
-| In indexing, two words of up to 12 ASCII letters and digits have the same key just if they're the same, apart from case. Looking a key up never leaves the table. | Reading each word's letters for its key, and numbering the words, are only tested. |
-| No words are read from a document whose first or second byte is zero. | That the run then stops with an error, and that other documents are accepted, is only tested. So is refusing an empty file or pipe. |
-| A search reads an index's blocks only through calls that fail unless the block matches its checksum. | That it asks for the right block, and stops at such a failure, is only tested. |
-| A search writes to no file. An index is only saved at a path that passes the check for being free, empty or an index, both before and after the documents are indexed. | That check itself is only tested. It can't see a file that's saved there after it, while the index is being synced to the disk. |
+| Shorter results come first, ties are in document order, and `--limit N` keeps just the first N. | Counting a section's words. That results are gathered in document order, which is also checked at run time for those that are kept. |
+| When a paragraph is read for a phrase or for `--where`, a term is found just if one of its alternatives is there, in order and with no line skipped. The earliest match wins, and then the alternative that you wrote first. | Making sense of the term that you typed, splitting the text into words and lines, and stopping a phrase at a heading or a list item. |
+| A beginning matches just the words that start with it, unless a combining accent (U+0300 to U+036F) comes next. | How case, ligatures and accented letters are spelled for comparing. Finding all of a beginning's words in a document or an index. |
+| A `--where` line comes from a paragraph inside its result. | That it's the first paragraph with the term, and that `--where` never changes the results. |
+| No words are read from a document whose first or second byte is zero. | That the run then stops with an error, and that other documents are accepted. Refusing an empty file or pipe. |
+| A search only gets a block of an index if it matches its checksum. | That it asks for the right block, and stops at a damaged one. |
+| A search writes to no file. | |
+| An index is only saved at a path that was checked to be free, empty or an index, both before and after indexing. | The check itself. It can't see a file that's saved there in the last moment, while the index is being synced to the disk. |
+
+### The data structures and shortcuts
+
+| Proved | Only tested |
+|-|-|
+| An outline reads back with just the sections and paragraphs that were put in it. It gives each paragraph's section, and the closest section around another. | |
+| A word's list has just the paragraphs that it was made from, even when it's put together from saved pieces. | That an index has the right pieces, and that they're added in order. |
+| A jump along a list stops at the first paragraph at or past its target, and knows the one before. No list, however damaged, can crash a jump or the reading of its skip points. | |
+| A search starts from the word with the lowest count. | That a word's count is how many paragraphs have it. |
+| An index saves each section's rough length. Going by that never drops a result that's within `--limit`, and never misjudges a section for `--min-words`. | Saving and looking up the right rough length. |
+| A folder search drops a section early only if it's past `--limit`, given the right cutoff from the documents before. | Passing that cutoff between cores. |
+| Printing results of equal length in one piece doesn't change what's printed for that length. | That this is only done without `--limit` or `--text`. |
+| The fast word finder marks just the ASCII letters and digits, and where each run of them starts. It leaves the rest of Unicode to slower code, apart from the punctuation from U+2010 to U+2027. | The slower code, and matching your word against those that were found. |
+| In indexing, two words of up to 12 ASCII letters and digits share a key just if they're the same word, in any case. Looking a key up never leaves the table. | Reading a word's letters for its key, and numbering the words. |
+
+### The rest
 
 Only tested:
-- The whole command, and each result's trail, lines, text and `--where` lines. It's compared with a
-  slow model on generated documents, terms and minimums, and the built program with a second model
-  on 24 bids of 300 pages.
+- The whole command: each result's trail, lines, text and `--where` lines, the messages when nothing
+  is found, and that an index answers as its documents do. It's compared with a slow model on
+  generated documents, terms and minimums, and with a second model on 24 bids of 300 pages.
 - A damaged index gives the right answer or an error. Each byte is changed in indexes with several
   pages and shelves, and a small one is also cut and wiped at each byte.
 - The rest of the vector code, which finds words and lines, checks UTF-8 and makes text safe to
