@@ -273,6 +273,36 @@ test "a phrase runs on to the next line, but not past a gap, a heading or an ite
   })
 }
 
+test "a phrase is found across markup, and --where leaves the markup out" with scenarios {
+  text = "# Bid\n## Link\nWe hold [ISO](https://iso.org/a_(b)/c) 27001.\n"
+    + "## Tag\n<span class=\"x\">ISO</span>\n27001\n## Space\nISO&nbsp;27001\n"
+    + "## Note\nISO[^a] 27001 too\n## Label\nOur [ISO][std] 27001 badge\n"
+    + "## Line\nOur own [ISO]\{.underline} 27001 badge\n"
+  with_document(text, source => {
+    expect run_command("search {source} ISO-27001 --where") == printed([
+      "bid.md:7-8 (4 words) Bid > Space\n  8: iso 27001",
+      "bid.md:9-10 (5 words) Bid > Note\n  10: iso 27001",
+      "bid.md:11-12 (6 words) Bid > Label\n  12: iso 27001",
+      "bid.md:4-6 (7 words) Bid > Tag\n  5: iso 27001",
+      "bid.md:13-14 (7 words) Bid > Line\n  14: iso 27001",
+      "bid.md:2-3 (11 words) Bid > Link\n  3: iso 27001",
+    ])
+  })
+}
+
+test "markup's own words are searched, and not all that's in brackets is markup" with scenarios {
+  text = "# Bid\n## Hosting\nWe test <u>disaster</u> recovery each spring.\n"
+    + "## List\n<ul><li>flood disaster</li><li>recovery of costs</li></ul>\n"
+    + "## Gap\nA disaster\n<br>\nRecovery follows.\n"
+    + "## Aside\nOur disaster (and flood) recovery plan.\n"
+    + "## Sizes\nA disaster < 3 days, or > recovery time.\n"
+    + "## Site\nSee [us](https://example.org).\n"
+  with_document(text, source => {
+    expect run_command("search {source} 'disaster recovery|example.org'")
+      == printed(["bid.md:14-15 (6 words) Bid > Site", "bid.md:2-3 (9 words) Bid > Hosting"])
+  })
+}
+
 const sites =
   "# Sites\n## Bonn\nThe Straße has a café.\n## Bern\nOur cafeteria is on Strassburg Road.\n"
     + "## Basel\nStras Cafe\n## Linz\nThe Hauptstraße cafe.\n## Graz\nA STRAẞE cafe.\n"
