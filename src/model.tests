@@ -17,8 +17,10 @@ pub data Node {
   children: List<Node>,
 }
 
-// Words that a phrase can run through, each with its line.
-pub type Run = List<(Int, Text)>
+pub data Word { line: Int, spelling: Text, is_markup: Bool }
+
+// Words that a phrase can run through.
+pub type Run = List<Word>
 
 // What comes before a line's words. A gap is a line with no words before that.
 table Opening | marks: Str | gap: Str? | runs_on: Bool {
@@ -35,38 +37,76 @@ table Opening | marks: Str | gap: Str? | runs_on: Bool {
   quoted_item | "> * "     | none      | false
 }
 
-fn words_of(line: Int, phrase: Str) -> Run {
-  phrase.replace("₂", "2").words().map(word => (line, word.lower_ascii()))
+// What goes around a word. The last two only look like markup.
+table Wrapping | before: Str         | after: Str                  | is_markup: Bool {
+  tag          | "<b>"               | "</b>"                      | true
+  attributes   | "<a id='the salt'>" | "</a>"                      | true
+  comment      | ""                  | "<!-- the ice -->"          | true
+  link         | "["                 | "](https://the.org/(salt))" | true
+  reference    | "["                 | "][the]"                    | true
+  span         | "["                 | "]\{.ice}"                  | true
+  footnote     | ""                  | "[^2027]"                   | true
+  entity       | "&#160;"            | "&amp;"                     | true
+  list_tag     | "<li>"              | "</li>"                     | false
+  aside        | "["                 | "] (the)"                   | false
 }
 
-fn random_phrase(edit rng: random.Rng) -> Text {
-  var phrase = List<Text>()
-  for _ in 0..=rng.below(2) {
-    var word = vocabulary[rng.below(1 + rng.below(vocabulary.size))]
-    if rng.below(8) == 0 { word.add(endings[rng.below(endings.size)]) }
-    if rng.below(4) == 0 { word = word.replace("2", "₂") }
-    phrase.push(if rng.below(4) == 0 { word.upper_ascii() } else { word })
+const punctuation = ascii_set_where(byte => byte is not 'a'..='z' | 'A'..='Z' | '0'..='9')
+
+// A line's text, after any opening.
+data Phrase { text: Text = "", words: Run = [] }
+
+fn Phrase.add(edit self, line: Int, text: Str, is_markup: Bool = false) {
+  @text.add(text)
+  for word in text.replace("₂", "2").replace("—", " ").split_in(punctuation) {
+    if not word.is_empty() {
+      @words.push(Word { line, spelling: word.lower_ascii(), is_markup })
+    }
+  }
+}
+
+fn random_word(edit rng: random.Rng) -> Text {
+  var word = vocabulary[rng.below(1 + rng.below(vocabulary.size))]
+  if rng.below(8) == 0 { word.add(endings[rng.below(endings.size)]) }
+  if rng.below(4) == 0 { word = word.replace("2", "₂") }
+  if rng.below(4) == 0 { word.upper_ascii() } else { word }
+}
+
+fn random_phrase(edit rng: random.Rng, line: Int) -> Phrase {
+  var phrase = Phrase {}
+  for number in 0..=rng.below(2) {
+    if number > 0 { phrase.add(line, [" ", ". ", "—"][rng.below(3)]) }
+    if rng.below(12) == 0 {
+      phrase.add(line, "<br>", is_markup: true)
+    } else if rng.below(4) == 0 {
+      wrapping = Wrapping.all[rng.below(Wrapping.all.size)]
+      phrase.add(line, wrapping.before, wrapping.is_markup)
+      phrase.add(line, random_word(edit rng))
+      phrase.add(line, wrapping.after, wrapping.is_markup)
+    } else {
+      phrase.add(line, random_word(edit rng))
+    }
   }
 
-  phrase.join(" ")
+  phrase
 }
 
 // A node at level 0 is a whole document.
 pub fn random_node(edit rng: random.Rng, level: Int = 0, first_line: Int = 1) -> Node {
-  title = random_phrase(edit rng)
+  title = random_phrase(edit rng, first_line)
   var lines = List<Text>(), runs = List<Run>(), children = List<Node>()
   if level > 0 {
-    lines.push("{"#".repeat(level)} {title}")
-    runs.push(words_of(first_line, title))
+    lines.push("{"#".repeat(level)} {title.text}")
+    runs.push(title.words)
   }
 
   for number in 0..rng.below(4) {
     opening = Opening.all[rng.below(Opening.all.size)]
     if opening.gap is some(gap) and not lines.is_empty() { lines.push(gap) }
     if number == 0 or not opening.runs_on { runs.push([]) }
-    phrase = random_phrase(edit rng)
-    runs[runs.size - 1].extend(words_of(first_line + lines.size, phrase))
-    lines.push(opening.marks + phrase.replace(" ", [" ", ". ", "—"][rng.below(3)]))
+    phrase = random_phrase(edit rng, first_line + lines.size)
+    runs[runs.size - 1].extend(phrase.words)
+    lines.push(opening.marks + phrase.text)
   }
 
   child_level = level + 1 + rng.below(2)
@@ -77,7 +117,7 @@ pub fn random_node(edit rng: random.Rng, level: Int = 0, first_line: Int = 1) ->
     children.push(child)
   }
 
-  Node { title, first_line, lines, runs, children }
+  Node { title: title.text, first_line, lines, runs, children }
 }
 
 // Returns a term that's spelled out.
@@ -112,18 +152,34 @@ fn is_match(pattern: Str, word: Str) -> Bool {
 // Returns the line and the words of the term's first match.
 fn Node.first_match(self, term: Str) -> Text? {
   for run in @runs {
-    for at, (line, _) in run {
+    for at, first in run {
+      as_written = copy run[at..]
+      without_markup = if first.is_markup {
+        []
+      } else {
+        run[at..].filter(word => not word.is_markup)
+      }
+
       for alternative in term.split('|') {
-        patterns = alternative.words().list()
-        found = run[at..].first_items(patterns.size).map(each => each.1)
-        is_whole = found.size == patterns.size
-          and List.filled_by(found.size, n => n).all(n => is_match(patterns[n], found[n]))
-        if is_whole { return "{line}: {found.join(" ")}" }
+        found =
+          match_at_start(alternative, as_written) else match_at_start(alternative, without_markup)
+        if found is some(words) { return "{first.line}: {words}" }
       }
     }
   }
 
   none
+}
+
+fn match_at_start(alternative: Str, words: [Word]) -> Text? {
+  patterns = alternative.words().list()
+  found = try words.slice(0, patterns.size)
+  for at, word in found {
+    skips_line = at > 0 and word.line > found[at - 1].line + 1
+    if skips_line or not is_match(patterns[at], word.spelling) { return none }
+  }
+
+  found.map(word => word.spelling).join(" ")
 }
 
 fn Node.has(self, term: Str) -> Bool { @first_match(term) is not none }

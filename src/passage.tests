@@ -32,6 +32,36 @@ test "the earliest match is shown, and then the alternative that was written fir
 
 expect first("a", "") is none
 
+table Wrapping | before: Str                | after: Str {
+  bold         | "<b>"                      | "</b>"
+  attributes   | "<A href=x title='a > b'>" | "</A >"
+  link         | "["                        | "](https://x.org/a_(b)?c=[d&e;)"
+  escaped      | "["                        | "](x\\)y)"
+  angled       | "["                        | "](<x) y> 'z :)')"
+  titled       | "["                        | "](x \"it's a) \\\" (b\" )"
+  reference    | "["                        | "][x \\] y]"
+  span         | "["                        | "]\{.underline}"
+}
+
+test "no links or tags around any of a phrase's words hide it" (seed: u64) {
+  var rng = random.new(seed), text = ""
+  spellings = List.filled_by(2 + rng.below(5), _ => ["r", "d", "é", "sons", "27001"][rng.below(5)])
+  var open = List<Wrapping>()
+  for word in spellings {
+    for _ in 0..rng.below(3) {
+      open.push(Wrapping.all[rng.below(Wrapping.all.size)])
+      text.add(open[open.size - 1].before)
+    }
+
+    text.add(word)
+    while rng.below(3) > 0 and open.pop() is some(wrapping) { text.add(wrapping.after) }
+    text.add([" ", "\n", "\r\n", "&", "; ", " (", ") ", " < ", " > ", "'", " \""][rng.below(11)])
+  }
+
+  while open.pop() is some(wrapping) { text.add(wrapping.after) }
+  expect first(spellings.join(" "), text) == "1: {spellings.join(" ")}"
+}
+
 test "agrees with splitting one character at a time" (seed: u64, ending: Text) {
   var rng = random.new(seed), expected = List<(Size, List<u8>)>()
   text = random_text(edit rng, 200) + ending
