@@ -1,9 +1,10 @@
 # Notes
 
 ## Open questions about the spec
-- With `--min-words`, the section around a short match may also hold a subsection that has every term
-  and is long enough. The ticket says to try the wider section, and rule 2 forbids listing it. Rule 2
-  is kept, so only the subsection is listed, and that short match isn't shown. Is that what you want?
+- A phrase is looked for as written, and with *all* the markup read as spaces. So a link or a tag can
+  still hide one that has a word inside markup: "org 27001" is in `[ISO](iso.org) 27001`, but not in
+  `[ISO](iso.org) <b>27001</b>`. The same goes for a link or a bracket that touches the `]` before it,
+  as "recovery" does in `[^1][recovery](a.md) plan`. Rule 11 leaves those out. Is that what you want?
 
 ## Rules that must always hold
 1. Every result has every term that I asked for.
@@ -19,6 +20,8 @@
 9. Each `--where` line points to a true match inside its result, and `--where` never changes the
    results.
 10. With `--min-words N`, no result has fewer than N words.
+11. Putting a link, or a tag such as `<b>`, around any of a phrase's words never hides the phrase,
+    unless one of its words is then inside markup.
 
 ## Other rules that a user would notice
 - Documents are Markdown in UTF-8. A line ends with LF or CR LF, and not with a lone CR.
@@ -62,6 +65,11 @@
 - Terms that are spelled out alike count once, so `a|b` and `b|a` are two.
 - A phrase can run on to the next line, even into or out of a quote, code or HTML. It can't run past
   a line that has no words, into or out of a heading, or into a new list item.
+- Markup is known by its form alone, so it counts in code too, and after a backslash. One-line comments,
+  `<?…?>`, `<!…>` and CDATA are tags, as in CommonMark. A named entity has to be one of HTML's, so
+  "R&D;" has none. A footnote's mark has no spaces.
+- A bracket doesn't close markup if it's escaped, or in a link's quoted title or `<address>`.
+- If a phrase matches from the same word both as written and across markup, `--where` shows it as written.
 - A list item in a quote stops a phrase too. A line that only looks like an item doesn't: one in
   code, a comment or front matter, or prose that wraps just before `2027.`. An item's number is a word.
 - A beginning can't end between a letter and its accent, even where Unicode has no one character for

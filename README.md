@@ -61,6 +61,16 @@ Alternatives are divided by `|`, as in `'sla|service level*'`, and any one of th
 A phrase can run on to the next line, but not past a line that has no words, into or out of a heading,
 or into a new list item.
 
+A phrase is found if it's there as written, or with all of this markup read as spaces:
+- an HTML tag or comment, apart from the tags of `p`, `li` and `h1` to `h6`;
+- an entity, such as `&nbsp;` or `&#160;`;
+- a footnote's mark, such as `[^1]`;
+- a `(`, `[` or `{` straight after a `]`, as far as the bracket that closes it, such as a link's address.
+
+So `ISO-27001` finds `[ISO](https://iso.org) 27001`, and `R&D` finds `R&amp;D`. A line with only such
+markup still stops a phrase. The markup's own words are searched and counted too, but `--where` shows
+only the words that matched.
+
 ## Limits
 
 - `- # of staff` is text, but `1. # of staff` can't be told from a numbered heading such as
@@ -68,6 +78,8 @@ or into a new list item.
 - Punctuation and symbols split words, in a term too, so `C++` is still `c`.
 - A phrase can run across a full stop or a table's cells. So `"disaster recovery"` finds "after a
   disaster. Recovery is quick".
+- Each piece of markup has to be on one line. A phrase can't run across a tag or a link's address that
+  wraps on to the next.
 - An index has no words' positions, so phrases and `--where` read its text. If every term is common,
   that's no faster than searching the folder.
 - Documents have to be in UTF-8. One whose first or second byte is zero is refused, which catches a
@@ -88,6 +100,7 @@ or into a new list item.
 | word_list | A word's paragraph numbers, with a skip point at every 128th |
 | search | Start from the rarest word, jump along the other lists, and climb to the common ancestor |
 | leads, passage | Search as if each paragraph with a phrase's words had the phrase, read those in the results, and repeat if one was wrong |
+| markup | Find the tags, entities and links' addresses that a phrase can run across |
 | widening | Climb from each result to the first section that's long enough for `--min-words` |
 | scan | Search documents with no index, by making lists for just the query's words |
 | indexer, vocabulary, postings, word_table | Build an index on all cores, in shelves of about 14 MB of text, with their words sorted |
@@ -136,7 +149,7 @@ sections are long enough. **That this record is true of your documents is only t
 | Proved | Only tested |
 |-|-|
 | Shorter results come first, ties are in document order, and `--limit N` keeps just the first N. | Counting a section's words. That results are gathered in document order, which is also checked at run time for those that are kept. |
-| When a paragraph is read for a phrase or for `--where`, a term is found just if one of its alternatives is there, in order and with no line skipped. The earliest match wins, and then the alternative that you wrote first. | Making sense of the term that you typed, splitting the text into words and lines, and stopping a phrase at a heading or a list item. |
+| In each reading of a paragraph's words, with or without its markup, a term is found just if one of its alternatives is there, in order and with no line skipped. The earliest match wins, and then the alternative that you wrote first. | Making sense of the term that you typed, splitting the text into words and lines, finding and leaving out its markup, choosing between the two readings' matches, and stopping a phrase at a heading or a list item. |
 | A beginning matches just the words that start with it, unless a combining accent (U+0300 to U+036F) comes next. | How case, ligatures and accented letters are spelled for comparing. Finding all of a beginning's words in a document or an index. |
 | A `--where` line comes from a paragraph inside its result. | That it's the first paragraph with the term, and that `--where` never changes the results. |
 | No words are read from a document whose first or second byte is zero. | That the run then stops with an error, and that other documents are accepted. Refusing an empty file or pipe. |

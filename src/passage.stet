@@ -1,20 +1,31 @@
-// Finds a term in one paragraph's text, a word at a time.
+// Finds a term in one paragraph's text, a word at a time. The text is read as it's written, and
+// then without its markup.
 
+import ./markup
+import ./outline { Span }
 import ./terms { Pattern, Phrase, Term, fits }
 import ./word_map { may_be_in_word }
 import ./words
 
-// The document's words that matched, spelled out, and the line that they start on.
-pub data Match { line: Size, words: List<u8> }
+// The document's words that matched, spelled out, and the line that they start on. The rank is
+// where they start in the text, and then the number of the alternative that they match.
+pub data Match { line: Size, words: List<u8>, rank: (Size, Size) }
 
-// Its spelling is `start..end` of all the spellings.
-data Word { line: Size, start: Size, end: Size }
+// It's at `at` in the text, and its spelling is `start..end` of all the spellings.
+data Word { at: Size, line: Size, start: Size, end: Size }
 
 // `spellings` starts with the text in lower case, which spells its ASCII words.
 type Passage { words: List<Word> = [], spellings: List<u8> }
 
 pub fn first_match(term: Term, text: Str, first_line: Size) -> Match? {
-  Passage.of(text, first_line).first_match(term)
+  var passage = Passage.of(text, first_line)
+  as_written = passage.first_match(term)
+  pieces = if term.has_phrase() { markup.find(text) } else { [] }
+  if pieces.is_empty() { return as_written }
+
+  passage.leave_out(pieces)
+  across = passage.first_match(term) else return as_written
+  if as_written is some(found) and found.rank <= across.rank { found } else { across }
 }
 
 fn Passage.of(text: Str, first_line: Size) -> Passage {
@@ -29,9 +40,9 @@ fn Passage.of(text: Str, first_line: Size) -> Passage {
     }
 
     if all_bits >= 0x80 {
-      passage.spell_out(text[start..at], line)
+      passage.spell_out(text[start..at], start, line)
     } else if at > start {
-      passage.words.push(Word { line, start, end: at })
+      passage.words.push(Word { at: start, line, start, end: at })
     }
 
     line += Int(text.get(at) == '\n')
@@ -41,11 +52,20 @@ fn Passage.of(text: Str, first_line: Size) -> Passage {
   passage
 }
 
-fn Passage.spell_out(edit self, text: Str, line: Size) {
-  words.each_word(text, (_, word) => {
+fn Passage.spell_out(edit self, text: Str, text_at: Size, line: Size) {
+  words.each_word(text, (at, word) => {
     start = @spellings.size
     @spellings.extend(word)
-    @words.push(Word { line, start, end: @spellings.size })
+    @words.push(Word { at: text_at + at, line, start, end: @spellings.size })
+  })
+}
+
+// Drops the words that are in any of the spans, which are in order.
+fn Passage.leave_out(edit self, spans: [Span]) {
+  var next = 0
+  @words.retain(word => {
+    while next < spans.size and spans[next].end <= word.at { next += 1 }
+    next == spans.size or word.at < spans[next].start
   })
 }
 
@@ -54,7 +74,11 @@ inline fn Passage.spelling(self, word: Word) -> [u8] { @spellings[word.start..wo
 fn Passage.first_match(self, term: Term) -> Match? {
   (at, alternative) = try @find(term)
   matched = @words[at..at + term.alternatives[alternative].size]
-  Match { line: @words[at].line, words: matched.map(word => @spelling(word)).join(" ") }
+  Match {
+    line: @words[at].line,
+    words: matched.map(word => @spelling(word)).join(" "),
+    rank: (@words[at].at, alternative),
+  }
 }
 
 // Returns the first word that starts a match, and the first alternative that matches from there.

@@ -30,6 +30,21 @@ test "the earliest match is shown, and then the alternative that was written fir
   expect first("backups up|the", text) == "2: the"
 }
 
+test "the first match is shown, whether or not it's across markup" {
+  expect first("a b", "é <i>a</i> b\na b") == "1: a b"
+  expect first("a b", "a b\n<i>a</i> b") == "1: a b"
+  expect first("a b|a", "<i>a</i> b") == "1: a b"
+  expect first("a|a b", "<i>a</i> b") == "1: a"
+  expect first("iso s*", "[ISO][std] standard") == "1: iso std"
+}
+
+test "a phrase takes in all the markup that it crosses, or none" {
+  text = "[a](b) <i>c</i>"
+  for typed in ["a b i c", "a c"] { expect first(typed, text) == "1: {typed}" }
+  for typed in ["a b c", "a i c"] { expect first(typed, text) is none }
+}
+
+expect first("r d staff", "<b>R</b>&D; staff") == "1: r d staff"
 expect first("a", "") is none
 
 table Wrapping | before: Str                | after: Str {
