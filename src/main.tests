@@ -303,6 +303,15 @@ test "markup's own words are searched, and not all that's in brackets is markup"
   })
 }
 
+test "an embedded picture is neither searched nor counted, but is printed" with scenarios {
+  contact = "## Contact\nCall Bob.\n\n[image1]: <data:image/png;base64,iVBOR/sla+w0K/Gg==>\n"
+  with_document("# Bid\n## Support\nOur SLA is strict.\n{contact}", source => {
+    expect run_command("search {source} sla") == printed(["bid.md:2-3 (5 words) Bid > Support"])
+    expect run_command("search {source} bob --text")
+      == printed(["bid.md:4-7 (8 words) Bid > Contact", contact])
+  })
+}
+
 const sites =
   "# Sites\n## Bonn\nThe Straße has a café.\n## Bern\nOur cafeteria is on Strassburg Road.\n"
     + "## Basel\nStras Cafe\n## Linz\nThe Hauptstraße cafe.\n## Graz\nA STRAẞE cafe.\n"
