@@ -5,6 +5,7 @@ import server/scenarios {
   start_command, write_file,
 }
 import ./model
+import ./sample_text { random_text }
 
 const bid = """
   Draft
@@ -310,6 +311,40 @@ test "an embedded picture is neither searched nor counted, but is printed" with 
     expect run_command("search {source} bob --text")
       == printed(["bid.md:4-7 (8 words) Bid > Contact", contact])
   })
+}
+
+test "what's inside a picture changes no answer, whatever is around it" (seed: u64) with scenarios {
+  var rng = random.new(seed)
+  parts = List.filled_by(4, _ => {
+    // This is the first character after a picture, and can't be part of one.
+    ["é", "\u{ad}", "—", ">", ")", "\n", " ", ";", "-"][rng.below(9)]
+      + random_text(edit rng, 30)
+      + ["", "<img src=a", "![a](", "[^a"][rng.below(4)]
+  })
+
+  var answers = Set<Text>()
+  for max_size in [0, 3, 100] {
+    var text = ""
+    for part in parts {
+      text.add("{part};base64,")
+      for _ in 0..rng.below(max_size + 1) {
+        text.add(["a", "The", "z9", "base64", "/", "+", "="][rng.below(7)])
+      }
+    }
+
+    with_document(text, source => {
+      searches = ["a", "'th*' z9", "é -m 9", "'base64 é|base64 a|the a|a the' -w"]
+      found = searches.map(each => run_command("search {source} {each}"))
+
+      // A title is shown as it's written, so the trails are left out.
+      lines = found.flat_map(
+        each => (each.stdout + each.stderr).lines().map(line => copy line.cut(')').0)
+      )
+      answers.add(lines.join("\n"))
+    })
+  }
+
+  expect answers.size == 1
 }
 
 const sites =

@@ -72,12 +72,26 @@ fn random_word(edit rng: random.Rng) -> Text {
   if rng.below(4) == 0 { word.upper_ascii() } else { word }
 }
 
+// What's inside it looks like words, but isn't any.
+fn Phrase.add_picture(edit self, edit rng: random.Rng, line: Int) {
+  (before, after) =
+    [("![](data:png;base64,", ")"), ("<img src=data:png;base64,", ">")][rng.below(2)]
+  @add(line, before, is_markup: true)
+  for _ in 0..rng.below(20) {
+    @text.add(["the", "SALT", "2027", "/", "+", "="][rng.below(6)])
+  }
+
+  @add(line, after)
+}
+
 fn random_phrase(edit rng: random.Rng, line: Int) -> Phrase {
   var phrase = Phrase {}
   for number in 0..=rng.below(2) {
     if number > 0 { phrase.add(line, [" ", ". ", "—"][rng.below(3)]) }
     if rng.below(12) == 0 {
       phrase.add(line, "<br>", is_markup: true)
+    } else if rng.below(12) == 0 {
+      phrase.add_picture(edit rng, line)
     } else if rng.below(4) == 0 {
       wrapping = Wrapping.all[rng.below(Wrapping.all.size)]
       phrase.add(line, wrapping.before, wrapping.is_markup)
