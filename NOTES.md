@@ -22,6 +22,7 @@
 10. With `--min-words N`, no result has fewer than N words.
 11. Putting a link, or a tag such as `<b>`, around any of a phrase's words never hides the phrase,
     unless one of its words is then inside markup.
+12. What's inside an embedded picture never changes which sections I get, their lengths or their order.
 
 ## Other rules that a user would notice
 - Documents are Markdown in UTF-8. A line ends with LF or CR LF, and not with a lone CR.
@@ -54,7 +55,8 @@
   heading. A heading with hashes needs none.
 - Front matter is between two `---` lines at the top. It has a `key:`, and no prose or blank first line.
 - A title is shown as it was written, with its markup, or as "(untitled)".
-- All of a document's text is searched and counted, including code, comments and links' addresses.
+- All of a document's text is searched and counted, including code, comments and links' addresses,
+  apart from a picture's data. `;base64,` starts that wherever it is, but only in lower case.
 - A word is a run of letters and digits. Anything else splits words, in a term too: `ISO-27001` is
   the phrase `iso 27001`, and `C++` asks for `c`.
 - Each argument is one term. `|` divides it into alternatives, each of which is a word or a phrase,
@@ -87,6 +89,6 @@
 - An index whose start was wiped has to be removed before `index` can use its name.
 - An index from the first version still works, but a search reads all its text, as for a folder.
   Making it again gives one that's far faster, which earlier versions can't read.
-- An index from the second or third version is refused with "make it again", since it lacks what
-  phrases and beginnings need. `index` can replace it.
+- An index from the second, third or fourth version is refused with "make it again", since it was
+  made by other rules. `index` can replace it.
 - If `--text` comes to a damaged part of an index, the output stops with an error, maybe mid-section.

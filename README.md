@@ -26,6 +26,10 @@ An index holds its own copy of the text and the outline, so make it again when t
 program change. Words match whole, in any case, and `CO₂` is the same word as `CO2`. The exit code is 1
 if a search finds nothing, and 2 for an error.
 
+An embedded picture's data has no words, so it's neither searched nor counted, though `--text` prints
+it. That's what follows `;base64,`, as far as the first character that isn't an ASCII letter, a digit,
+`+`, `/` or `=`. A line's end is such a character.
+
 The shortest results are often a bare heading or one line. With `--min-words N`, or `-m N`, a section
 with fewer than N words gives way to the one around it, and so on out to the whole document.
 
@@ -96,6 +100,7 @@ only the words that matched.
 | terms | Read the query's terms, and spell them out |
 | markdown, html_blocks, document | Find a document's paragraphs and sections |
 | word_map, words | Find its words, 64 bytes at a time, and spell out the few that aren't ASCII |
+| pictures | Find its embedded pictures, which have no words |
 | parens, outline, bits | The nesting as balanced parentheses: two bits for a section, and one for a paragraph |
 | word_list | A word's paragraph numbers, with a skip point at every 128th |
 | search | Start from the rarest word, jump along the other lists, and climb to the common ancestor |
@@ -168,7 +173,7 @@ sections are long enough. **That this record is true of your documents is only t
 | An index saves each section's rough length. Going by that never drops a result that's within `--limit`, and never misjudges a section for `--min-words`. | Saving and looking up the right rough length. |
 | A folder search drops a section early only if it's past `--limit`, given the right cutoff from the documents before. | Passing that cutoff between cores. |
 | Printing results of equal length in one piece doesn't change what's printed for that length. | That this is only done without `--limit` or `--text`. |
-| The fast word finder marks just the ASCII letters and digits, and where each run of them starts. It leaves the rest of Unicode to slower code, apart from the punctuation from U+2010 to U+2027. | The slower code, and matching your word against those that were found. |
+| The fast word finder marks just the ASCII letters and digits, and where each run of them starts. It leaves the rest of Unicode to slower code, apart from the punctuation from U+2010 to U+2027. | The slower code, finding pictures and taking their marks off, and matching your word against those that were found. |
 | In indexing, two words of up to 12 ASCII letters and digits share a key just if they're the same word, in any case. Looking a key up never leaves the table. | Reading a word's letters for its key, and numbering the words. |
 
 ### The rest
@@ -182,7 +187,7 @@ Only tested:
 - The rest of the vector code, which finds words and lines, checks UTF-8 and makes text safe to
   print. Each part is compared with a plain version.
 - A kill, a power loss or a failing disk leaves the old index or the new one.
-- Searching an index of the first version, and refusing one of the second or third, by indexes that
+- Searching an index of the first version, and refusing one of the second to fourth, by indexes that
   they wrote.
 - The rules of Markdown, on generated documents whose headings and list items are known, and those of
   Unicode, by examples.

@@ -16,7 +16,7 @@ import io
 const signature: List<u8> = [0xff, 't', 'i', 'g', 'h', 't', 'e', 's', 't', 0xfe, '\r', '\n']
 
 // Raise this when the layout changes, or the rules for words, headings or which documents are read.
-pub const version: u32 = 4
+pub const version: u32 = 5
 
 pub const header_size = 16
 pub const extent_size = 20

@@ -638,6 +638,9 @@ const version_2_fleet: [u8] = embed "../test/data/version-2-fleet.index"
 // The third wrote this one, before there were phrases or beginnings.
 const version_3_fleet: [u8] = embed "../test/data/version-3-fleet.index"
 
+// The fourth wrote this one, when pictures had words.
+const version_4_fleet: [u8] = embed "../test/data/version-4-fleet.index"
+
 // This one also has wide.md, which is "CO2" in UTF-16.
 const version_1_wide: [u8] = embed "../test/data/version-1-wide.index"
 
@@ -657,10 +660,10 @@ test "an index of the first version gives what its documents give today" with sc
   })
 }
 
-test "an index of the second or third version is refused, and can be made again" with scenarios {
+test "an index of the second to fourth versions is refused, and can be made again" with scenarios {
   with_tool(() => {
     write_file("bid.md", fleet_bid)
-    write_file("all", each(version_2_fleet, version_3_fleet))
+    write_file("all", each(version_2_fleet, version_3_fleet, version_4_fleet))
     expect run_command("search all co2")
       == stopped(2, "the index is from another version of this program, so make it again")
     expect run_command("index -o all bid.md") == printed(["indexed 1 document"])
@@ -898,7 +901,7 @@ test "no damaged byte in an index of the first version gives a wrong answer" wit
 test "damage can't pass an index off as one of another version" with scenarios {
   with_old_index(() => {
     current = read_file_bytes("all") else panic("the index was saved")
-    for whole in [version_1_fleet, version_2_fleet, version_3_fleet, current[..]] {
+    for whole in [version_1_fleet, version_2_fleet, version_3_fleet, version_4_fleet, current[..]] {
       for version in 0..=u8(blocks.version) + 1 {
         if version == whole[12] { continue }
         var altered = copy whole

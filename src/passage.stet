@@ -3,6 +3,7 @@
 
 import ./markup
 import ./outline { Span }
+import ./pictures
 import ./terms { Pattern, Phrase, Term, fits }
 import ./word_map { may_be_in_word }
 import ./words
@@ -18,6 +19,12 @@ data Word { at: Size, line: Size, start: Size, end: Size }
 type Passage { words: List<Word> = [], spellings: List<u8> }
 
 pub fn first_match(term: Term, text: Str, first_line: Size) -> Match? {
+  // Pictures go first, since a `=` in one could decide whether the tag around it is markup.
+  if pictures.removed_from(text) is some(rest) { return match_either_way(term, rest, first_line) }
+  match_either_way(term, text, first_line)
+}
+
+fn match_either_way(term: Term, text: Str, first_line: Size) -> Match? {
   var passage = Passage.of(text, first_line)
   as_written = passage.first_match(term)
   pieces = if term.has_phrase() { markup.find(text) } else { [] }

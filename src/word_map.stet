@@ -2,10 +2,13 @@
 //
 // Nearly every word is *plain*: ASCII letters and digits, with ASCII, a dash or a curly quote on
 // either side. Those are only marked where they stand. The rest are spelled out by words.stet, and
-// so are the last few, which leaves a margin for reading past any plain word.
+// so are the last few, which leaves a margin for reading past any plain word. An embedded
+// picture has no words of either kind.
 
 import masks
 import ./bits { block_at, is_in_punctuation, ones_below, prefetch_distance, punctuation_bytes }
+import ./outline { Span }
+import ./pictures
 import ./terms { Pattern }
 import ./words
 
@@ -23,12 +26,14 @@ pub type WordMap {
   pub readonly plain: List<u64>,
   pub readonly spelled: List<SpelledWord> = [],
   spellings: List<u8> = [],
+  pictures: List<Span>,
   plain_before_block: List<Size> = [],
 }
 
 // Returns none unless the text is UTF-8.
 pub fn WordMap.of(text: [u8]) -> WordMap? {
-  var map = WordMap { text, plain: List.filled(text.size / 64 + 2, u64(0)) }, done = 0
+  plain = List.filled(text.size / 64 + 2, u64(0))
+  var map = WordMap { text, plain, pictures: pictures.find(text) }, done = 0
   marked_blocks = max(text.size - margin, 0) / 64
   for (block, unusual) in mark_words(text, edit map.plain[..marked_blocks]) {
     var rest = unusual
@@ -40,6 +45,7 @@ pub fn WordMap.of(text: [u8]) -> WordMap? {
   }
 
   _ = try map.spell_around(max(64 * marked_blocks, done), text.size, done)
+  for picture in map.pictures { unmark(edit map.plain, picture.start, picture.end) }
   map.plain_before_block = count_words(map.plain)
   map
 }
@@ -111,15 +117,35 @@ fn WordMap.spell_around(edit self, start: Size, end: Size, done: Size) -> Size? 
   var from = start, to = end
   while from > done and may_be_in_word(@text[from - 1]) { from -= 1 }
   while to < @text.size and may_be_in_word(@text[to]) { to += 1 }
-  for at in from..to { @plain[at / 64] &= ~(u64(1) << (at % 64)) }
+  unmark(edit @plain, from, to)
 
-  words.each_word(try @text[from..to].utf8(), (at, word) => {
+  var next = @pictures.partition_point(picture => picture.end <= from)
+  while next < @pictures.size and @pictures[next].start < to {
+    picture = @pictures[next]
+    if from < picture.start and not @spell(from, picture.start) { return none }
+    from = picture.end
+    next += 1
+  }
+
+  if from < to and not @spell(from, to) { none } else { to }
+}
+
+// Returns whether that part of the text is UTF-8.
+fn WordMap.spell(edit self, from: Size, to: Size) -> Bool {
+  words.each_word(@text[from..to].utf8() else return false, (at, word) => {
     spelling_at = @spellings.size
     @spellings.extend(word)
     @spelled.push(SpelledWord { at: from + at, start: spelling_at, end: @spellings.size })
   })
 
-  to
+  true
+}
+
+fn unmark(edit plain: [u64], from: Size, to: Size) {
+  for block in from / 64..to.ceil_div(64) {
+    (low, high) = (max(from - 64 * block, 0), min(to - 64 * block, 64))
+    plain[block] &= ~((u64.max_value() >> (64 - high)) & (u64.max_value() <<% low))
+  }
 }
 
 spec fn follows_plain(plain: [u64], block: Int, k: Int) -> Bool {

@@ -1,11 +1,23 @@
 import random
 import ./sample_text { random_text }
 
+// Puts a space for each character of a picture's data.
+fn blank_pictures(text: Str) -> Text {
+  var blanked = "", is_data = false
+  for char in text.chars {
+    is_data = (is_data or text.bytes[..blanked.size].ends_with(";base64,"))
+      and char is 'a'..='z' | 'A'..='Z' | '0'..='9' | '+' | '/' | '='
+    blanked.push_char(if is_data { ' ' } else { char })
+  }
+
+  blanked
+}
+
 // Compares the map with splitting one character at a time.
 fn check_words(text: Str) {
   map = WordMap.of(text) else panic("the text is UTF-8")
   var places = Map<List<u8>, List<Size>>(), count = 0
-  words.each_word(text, (at, word) => {
+  words.each_word(blank_pictures(text), (at, word) => {
     expect map.words_before(at) == count
     places.get_or_insert(word, []).push(at)
     count += 1
@@ -53,6 +65,17 @@ test "words are whole wherever they fall in a block" {
       start = " ".repeat(indent) + "x".repeat(size)
       for end in ["", ".Y z", "—y" + " ".repeat(80), "éy" + " ".repeat(80)] {
         check_words(start + end)
+      }
+    }
+  }
+}
+
+test "a picture has no words, wherever it falls in a block" {
+  for indent in 0..70 {
+    for size in [0, 1, 17, 64, 200] {
+      start = "{" ".repeat(indent)}é;base64,{"x/y+z=".repeat(size).first_bytes(size)}"
+      for end in ["", "éx", "\u{ad}x", "—x", ";base64,x y", ";BASE64,x"] {
+        for padding in [0, 80] { check_words(start + end + " ".repeat(padding)) }
       }
     }
   }
