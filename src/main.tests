@@ -226,6 +226,40 @@ test "a numbered heading keeps the bullets with hashes below it" with scenarios 
   })
 }
 
+const pandoc_table = "  ----------\n  Name  Role\n  ----- ----\n  Bob   Lead\n  ----------\n"
+
+test "the last row of an indented table isn't a heading" with scenarios {
+  text = "# Bid\n## Team\n\n{pandoc_table}\n### Training\n\nFees\n----\nTraining is free.\n\n"
+    + "1. Terms\n   -----\n   Training is held on site.\n"
+  with_document(text, source => {
+    expect run_command("search {source} training") == printed([
+      "bid.md:10-10 (1 word) Bid > Team > Training",
+      "bid.md:12-14 (4 words) Bid > Fees",
+      "bid.md:16-18 (7 words) Bid > Terms",
+    ])
+  })
+}
+
+test "an index of converted bids reads their markup, pictures and tables" with scenarios {
+  with_tool(() => {
+    write_file(
+      "bids/a.md",
+      "# Alpha\n## Labs\n![Map](data:image/png;base64,AA/bb+cc/dd+ee/ff==) R&amp;D staff\n"
+        + "## Fees\nFixed.\n",
+    )
+    write_file(
+      "bids/b.md",
+      "# Beta\n## Team\n\n{pandoc_table}\n### Research\n"
+        + "Our <b>R&D</b> staff work in two labs by the harbor.\n",
+    )
+    expect run_command("index --out bids.index bids") == printed(["indexed 2 documents"])
+    expect run_command("search {each("bids", "bids.index")} 'R&D staff' --where") == printed([
+      "bids/a.md:2-3 (10 words) Alpha > Labs\n  3: r d staff",
+      "bids/b.md:10-11 (14 words) Beta > Team > Research\n  11: r d staff",
+    ])
+  })
+}
+
 test "CO₂ and CO2 find each other, and neither is Co." with scenarios {
   text = "# Bid\n\n## Carbon\n\nWe cut CO₂ emissions and H₂O use.\n\n## Partners\n\n"
     + "Smith & Co. audit emissions.\n\n## Fleet\n\nOur CO2 emissions are low.\n"
