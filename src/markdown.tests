@@ -37,6 +37,19 @@ test "underlined headings" {
   expect headings(each("- item", "text\n1. item", "> quote", "| a |", "    code") + "\n---") == ""
 }
 
+test "dashes only underline a title from its margin, but equals signs may be indented" {
+  (before, margin) =
+    each(("", 0), ("- ", 2), ("10.  ", 5), ("-\t", 4), ("1. a\n\n   * b\n\n     ", 5))
+  indent = each(0..=3)
+  start = "{before}A\n{" ".repeat(margin + indent)}"
+  for size in 1..=4 {
+    expect headings(start + "-".repeat(size)) == if indent == 0 { "2 A" } else { "" }
+    expect headings(start + "=".repeat(size)) == "1 A"
+  }
+}
+
+expect headings("  A\n---\n\n  B\n  ---") == "2 A"
+
 test "nothing in code, a comment or front matter is a heading" {
   hidden = each(
     "```sh\n# no\n\n~~~\n# no\n```",

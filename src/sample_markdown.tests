@@ -24,6 +24,7 @@ table Block     | text: Str                                 | heading: Str?     
   anchored      | "<a id=d></a>D\n==="                      | "1 <a id=d></a>D"   | false         | false
   piped_table   | "| a |\n|:-:|\n| no |"                    | none                | true          | false
   bare_table    | "a | b\n--- | --:\nno | no"               | none                | true          | false
+  pandoc_table | "  ---\n  a b\n  - --\n  no no\n  ---" | none | false | true
   piped_title   | "E | F\n---"                              | "2 E | F"           | false         | false
   link          | "[a]: b.md 'no'"                          | none                | true          | false
   labeled       | "[G]: not a link\n---"                    | "2 [G]: not a link" | false         | false
@@ -56,9 +57,9 @@ fn random_blocks(edit rng: random.Rng, depth: Int, follows_bullet: Bool) -> Writ
       continue
     }
 
-    // Here the code would be an item's text, and the rule would take in the item's marker.
+    // Here the code or the table would be an item's text, and the rule would take in its marker.
     var block = Block.all[rng.below(Block.all.size)]
-    if block == :indented_code and previous is none { block = :prose }
+    if block is :indented_code | :pandoc_table and previous is none { block = :prose }
     if block == :rule and written.lines.is_empty() { block = :prose }
 
     // Hashes are text if they come straight after a bullet, and a heading anywhere else.
