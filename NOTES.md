@@ -50,7 +50,7 @@
 - Hashes straight after a bullet (`-`, `*` or `+`), at any depth, are ordinary text of that item.
   Straight after a number, or on an item's later line, they make a heading.
 - Otherwise lists are as in CommonMark. An item's text is only a heading if its underline is indented
-  as far as the text. Code or a comment in an item ends where the item does.
+  as far as the text, and for dashes no further. Code or a comment in an item ends where the item does.
 - A quote, a table or any other block of HTML needs a blank line between it and an underlined
   heading. A heading with hashes needs none.
 - Front matter is between two `---` lines at the top. It has a `key:`, and no prose or blank first line.

@@ -79,6 +79,10 @@ only the words that matched.
 
 - `- # of staff` is text, but `1. # of staff` can't be told from a numbered heading such as
   `1. # Scope`, so it starts a section. Write it as `1. \# of staff`.
+- Dashes only underline a heading if they start at the left margin or, in a list item, exactly level
+  with the item's text. That keeps the last row of Pandoc's indented tables from being a heading, but a
+  title with indented dashes is plain text, and a table whose closing dashes are at the margin still
+  ends in a heading. An underline of `=` may be indented by up to three spaces.
 - Punctuation and symbols split words, in a term too, so `C++` is still `c`.
 - A phrase can run across a full stop or a table's cells. So `"disaster recovery"` finds "after a
   disaster. Recovery is quick".

@@ -162,7 +162,7 @@ fn read_paragraph(
 
     // A line that's left of an item's margin can go on with its text, but can't underline it.
     is_under_prose = is_prose and line.column >= margin
-    if is_under_prose and underline_level(line.text) is some(level) {
+    if is_under_prose and underline_level(line, margin) is some(level) {
       start = lines[0].start + lines[0].text.size - first.text.size
       return (at + 1, Heading { level, title: text[start..lines[at].start].trim() })
     }
@@ -253,11 +253,12 @@ fn hash_heading(text: [u8]) -> Heading? {
   Heading { level, title: (if is_closed { unclosed } else { rest }).trim() }
 }
 
-fn underline_level(line: [u8]) -> Level? {
-  text = line.trim_end()
+// Unlike in CommonMark, dashes can't be indented, since Pandoc closes its tables with such a line.
+fn underline_level(line: Content, margin: Size) -> Level? {
+  text = line.text.trim_end()
   mark = try text.get(0)
   if run_size(text, mark) < text.size { return none }
-  if mark == '=' { 1 } else if mark == '-' { 2 } else { none }
+  if mark == '=' { 1 } else if mark == '-' and line.column == margin { 2 } else { none }
 }
 
 // Whether the line is a horizontal rule, such as `---` or `* * *`.

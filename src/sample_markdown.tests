@@ -24,7 +24,7 @@ table Block     | text: Str                                 | heading: Str?     
   anchored      | "<a id=d></a>D\n==="                      | "1 <a id=d></a>D"   | false         | false
   piped_table   | "| a |\n|:-:|\n| no |"                    | none                | true          | false
   bare_table    | "a | b\n--- | --:\nno | no"               | none                | true          | false
-  pandoc_table | "  ---\n  a b\n  - --\n  no no\n  ---" | none | false | true
+  pandoc_table  | "  ---\n  a b\n  - --\n  no no\n  ---"    | none                | false         | true
   piped_title   | "E | F\n---"                              | "2 E | F"           | false         | false
   link          | "[a]: b.md 'no'"                          | none                | true          | false
   labeled       | "[G]: not a link\n---"                    | "2 [G]: not a link" | false         | false
