@@ -381,6 +381,20 @@ test "what's inside a picture changes no answer, whatever is around it" (seed: u
   expect answers.size == 1
 }
 
+test "prose in HTML or a quote may wrap before a year, but an item stops a phrase" with scenarios {
+  text = "# Bid\n## Plan\n<p>We finish in March\n2027. Then we hand over.</p>\n\n"
+    + "## Praise\n- > They finished in March\n  > 2027. We were pleased.\n\n"
+    + "## Promise\n> We finish\nin March\n> 2027. Then we leave.\n\n"
+    + "## Years\n> 2026. Start in March\n> 2027. Finish\n"
+  with_document(text, source => {
+    expect run_command("search {source} 'March 2027'") == printed([
+      "bid.md:6-8 (9 words) Bid > Praise",
+      "bid.md:10-13 (9 words) Bid > Promise",
+      "bid.md:2-4 (12 words) Bid > Plan",
+    ])
+  })
+}
+
 const sites =
   "# Sites\n## Bonn\nThe Straße has a café.\n## Bern\nOur cafeteria is on Strassburg Road.\n"
     + "## Basel\nStras Cafe\n## Linz\nThe Hauptstraße cafe.\n## Graz\nA STRAẞE cafe.\n"
