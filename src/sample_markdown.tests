@@ -1,5 +1,5 @@
-// Makes up Markdown from blocks of every kind, side by side and in lists, and knows its headings
-// and its items.
+// Makes up Markdown from blocks of every kind, side by side, in lists and in quotes, and knows its
+// headings and its items.
 
 import random
 
@@ -7,6 +7,9 @@ import random
 table Block     | text: Str                                 | heading: Str?       | runs_on: Bool | interrupts: Bool {
   prose         | "Text"                                    | none                | true          | false
   wrapped_prose | "é\n    # no\n2027. no"                   | none                | true          | false
+  lazy_prose | "Until\nlazy\n2027. no" | none | true | false
+  html_prose | "<p>Until <b>no</b>\n2027. no" | none | true | true
+  under_tag | "<img src=a>\nUntil\n2027. no" | none | true | false
   hashes        | "## A"                                    | "2 A"               | false         | true
   bullet_hashes | "# of no"                                 | none                | true          | false
   equals        | "B\n==="                                  | "1 B"               | false         | false
@@ -30,7 +33,15 @@ table Block     | text: Str                                 | heading: Str?     
   labeled       | "[G]: not a link\n---"                    | "2 [G]: not a link" | false         | false
 }
 
-const markers: List<Text> = ["- ", "*   ", "+\t", "1. ", "1)\t"]
+const markers: List<Text> = ["- ", "*   ", "+\t", "1. ", "1)\t", "2027. "]
+
+// Only a list that starts at 1 can interrupt these.
+fn is_prose(block: Block?) -> Bool {
+  block is some(:prose | :wrapped_prose | :lazy_prose | :bullet_hashes | :html_prose | :under_tag)
+}
+
+// What a line is straight inside.
+type Container = document | bullet | number | quote
 
 pub data Written {
   lines: List<Text> = [],
@@ -40,7 +51,7 @@ pub data Written {
 }
 
 pub fn random_markdown(edit rng: random.Rng) -> Written {
-  var written = random_blocks(edit rng, depth: 0, follows_bullet: false)
+  var written = random_blocks(edit rng, 0, :document)
   for edit line in written.lines {
     if line.starts_with("    ") and rng.below(4) == 0 { line = "\t{line[4..]}" }
   }
@@ -48,12 +59,21 @@ pub fn random_markdown(edit rng: random.Rng) -> Written {
   written
 }
 
-fn random_blocks(edit rng: random.Rng, depth: Int, follows_bullet: Bool) -> Written {
+fn random_blocks(edit rng: random.Rng, depth: Int, container: Container) -> Written {
   var written = Written {}, previous: Block? = none
   for _ in 0..=rng.below(5) {
     if depth < 3 and rng.below(4) == 0 {
-      written.add_item(edit rng, depth)
+      // A quote that's straight inside another is read as part of it.
+      is_under_prose = is_prose(previous) or (previous == :quote and container == :quote)
+      written.add_item(edit rng, depth, is_under_prose)
       previous = none
+      continue
+    }
+
+    if depth < 3 and container != :quote and rng.below(6) == 0 {
+      if previous == :quote { written.lines.push("") }
+      written.add_quote(edit rng, depth)
+      previous = :quote
       continue
     }
 
@@ -64,10 +84,10 @@ fn random_blocks(edit rng: random.Rng, depth: Int, follows_bullet: Bool) -> Writ
 
     // Hashes are text if they come straight after a bullet, and a heading anywhere else.
     if block is :hashes | :bullet_hashes {
-      block = if follows_bullet and written.lines.is_empty() { :bullet_hashes } else { :hashes }
+      block = if container == :bullet and written.lines.is_empty() { :bullet_hashes } else { :hashes }
     }
 
-    would_underline = block == :rule and previous is some(:prose | :wrapped_prose | :bullet_hashes)
+    would_underline = block == :rule and is_prose(previous)
     needs_gap = would_underline or (written.runs_on and not block.interrupts)
     if needs_gap or (not written.lines.is_empty() and rng.below(3) == 0) { written.lines.push("") }
 
@@ -80,22 +100,32 @@ fn random_blocks(edit rng: random.Rng, depth: Int, follows_bullet: Bool) -> Writ
   written
 }
 
-fn Written.add_item(edit self, edit rng: random.Rng, depth: Int) {
+fn Written.add_item(edit self, edit rng: random.Rng, depth: Int, is_under_prose: Bool) {
   marker = markers[rng.below(markers.size)]
-  var item = random_blocks(edit rng, depth + 1, follows_bullet: not marker[0].is_digit())
+  if is_under_prose and marker == "2027. " { @lines.push("") }
+  var item = random_blocks(edit rng, depth + 1, if marker[0].is_digit() { :number } else { :bullet })
   if rng.below(6) == 0 {
     item.lines.append(["```", "# never closed"])
     item.runs_on = false
   }
 
   @item_lines.push(@lines.size + 1)
-  for line in item.item_lines { @item_lines.push_unique(@lines.size + line) }
-
-  indent = " ".repeat(marker.size - 1) + marker.last_bytes(1)
-  for number, line in item.lines {
-    @lines.push((if number == 0 { marker } else { indent }) + line)
-  }
-
+  @add_inside(edit rng, item, marker, " ".repeat(marker.size - 1) + marker.last_bytes(1))
   @headings.extend(item.headings)
   @runs_on = item.runs_on
+}
+
+fn Written.add_quote(edit self, edit rng: random.Rng, depth: Int) {
+  quote = random_blocks(edit rng, depth + 1, :quote)
+  @add_inside(edit rng, quote, "> ", "> ")
+  @runs_on = true
+}
+
+// A paragraph's later line may leave out the marks and indents of what it's in.
+fn Written.add_inside(edit self, edit rng: random.Rng, inner: Written, first: Str, later: Str) {
+  for line in inner.item_lines { @item_lines.push_unique(@lines.size + line) }
+  for number, line in inner.lines {
+    is_lazy = line == "lazy" and rng.below(4) > 0
+    @lines.push((if number == 0 { first } else if is_lazy { "" } else { later }) + line)
+  }
 }
