@@ -74,6 +74,10 @@
 - If a phrase matches from the same word both as written and across markup, `--where` shows it as written.
 - A list item in a quote stops a phrase too. A line that only looks like an item doesn't: one in
   code, a comment or front matter, or prose that wraps just before `2027.`. An item's number is a word.
+- That prose may be in a quote or in HTML. But `2027.` does start an item straight under a table's row, a
+  line of only tags or one that ends with a block's tag, such as `</p>`. As in CommonMark, so it does if
+  its own line lacks the indent of the item above, or the `>` of the quote. A quote that's straight
+  inside another is read as part of it.
 - A beginning can't end between a letter and its accent, even where Unicode has no one character for
   the two. So `x*` misses "x̄", as `cafe*` misses "café".
 - The subscripts ₀ to ₉ are the digits 0 to 9, in documents and queries, so "H₂O" is the one word

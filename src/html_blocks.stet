@@ -1,5 +1,7 @@
 // Recognizes the lines that start a block of HTML in Markdown. Each comes without its indent.
 
+import ./word_map { may_be_in_word }
+
 const name_bytes = ascii_set_where(byte => byte is 'a'..='z' | 'A'..='Z' | '0'..='9' | '-')
 
 // These are CommonMark's.
@@ -36,6 +38,17 @@ pub fn starts_with_block_tag(line: [u8]) -> Bool {
 // Whether the line has one tag and nothing else, such as `<br>`.
 pub fn is_lone_tag(line: [u8]) -> Bool {
   first_tag(line) is not none and line.find('>') == line.trim_end().size - 1
+}
+
+// Whether a sentence may run on from the line: it has some words, and no block's tag after them.
+pub fn ends_in_prose(line: [u8]) -> Bool {
+  var text = line
+  while text.find_last('<') is some(start) and is_lone_tag(text[start..]) {
+    if starts_with_block_tag(text[start..]) { return false }
+    text = text[..start]
+  }
+
+  text.any(may_be_in_word)
 }
 
 // Returns the name of the opening or closing tag that starts the line.

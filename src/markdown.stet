@@ -29,7 +29,11 @@ pub data Paragraph {
   starts_item: Bool = false,
 }
 
-data Line { start: Size, text: [u8] }
+// In a quote, `follows_unmarked` says that the line above had no `>`.
+data Line { start: Size, text: [u8], follows_unmarked: Bool = false }
+
+// Some lines that are read together. If they're a quote, `quote` is the first from its `>` on.
+data Block { size: Size, heading: Heading? = none, quote: [u8]? = none }
 
 // What follows a line's indent, or a list item's marker.
 data Content { text: [u8], column: Size, follows_bullet: Bool = false }
@@ -40,29 +44,45 @@ type Margins { columns: List<Size> = [] }
 // Every line that isn't blank is in exactly one paragraph. A heading is a paragraph of its own.
 pub inline fn each_paragraph(text: [u8], visit: fn(Paragraph)) {
   lines = split_lines(text)
-  var at = 0, margins = Margins {}, quote = Quote {}
+  var at = 0, margins = Margins {}
   while at < lines.size {
     if is_blank(lines[at].text) {
       at += 1
       continue
     }
 
-    starts_item = not has_usual_start(lines[at].text)
-      and margins.unless_code(lines[at]) is some(first)
-      and (has_marker(first) or quote.has_item_at(text, lines, at))
-    (size, heading) = read_usual_paragraph(lines[at..], edit margins)
+    var starts_item = not has_usual_start(lines[at].text) and margins.has_item(lines[at])
+    block = read_usual_paragraph(lines[at..], edit margins)
       else read_paragraph(text, lines[at..], edit margins, is_top: at == 0)
-    last = lines[at + size - 1]
-    visit(Paragraph {
-      start: lines[at].start,
-      end: last.start + last.text.size,
-      first_line: at + 1,
-      last_line: at + size,
-      heading,
-      starts_item,
-    })
+    end = at + block.size
+    if block.quote is some(opening) {
+      for start in quoted_items(text, unquote(opening, lines[at..end], margins)) {
+        item = lines.partition_point(line => line.start <= start) - 1
+        if item > at { visit(Paragraph.of(lines, at, item, none, starts_item)) }
+        (at, starts_item) = (item, true)
+      }
+    }
 
-    at += size
+    visit(Paragraph.of(lines, at, end, block.heading, starts_item))
+    at = end
+  }
+}
+
+// It has the lines `first..end`.
+inline fn Paragraph.of(
+  lines: [Line],
+  first: Size,
+  end: Size,
+  heading: Heading?,
+  starts_item: Bool,
+) -> Paragraph {
+  Paragraph {
+    start: lines[first].start,
+    end: lines[end - 1].start + lines[end - 1].text.size,
+    first_line: first + 1,
+    last_line: end,
+    heading,
+    starts_item,
   }
 }
 
@@ -127,51 +147,62 @@ inline fn has_usual_start(line: [u8]) -> Bool {
 }
 
 // A shortcut for a heading with hashes, and for prose that's one line with an empty one after it.
-inline fn read_usual_paragraph(lines: [Line], edit margins: Margins) -> (Size, Heading?)? {
+inline fn read_usual_paragraph(lines: [Line], edit margins: Margins) -> Block? {
   if not has_usual_start(lines[0].text) { return none }
 
   margins.columns.clear()
-  if lines[0].text[0] == '#' { return (1, try hash_heading(lines[0].text)) }
-  if lines.size > 1 and lines[1].text.is_empty() { (1, none) } else { none }
+  if lines[0].text[0] == '#' {
+    return Block { size: 1, heading: try hash_heading(lines[0].text) }
+  }
+
+  if lines.size > 1 and lines[1].text.is_empty() { Block { size: 1 } } else { none }
 }
 
-// Returns how many of the lines are in the first paragraph, and its heading if it's one.
-fn read_paragraph(
-  text: [u8],
-  lines: [Line],
-  edit margins: Margins,
-  is_top: Bool,
-) -> (Size, Heading?) {
-  if is_top and front_matter_size(lines) is some(size) { return (size, none) }
+// Reads the first paragraph of the lines, or the whole of a quote.
+fn read_paragraph(text: [u8], lines: [Line], edit margins: Margins, is_top: Bool) -> Block {
+  if is_top and front_matter_size(lines) is some(size) { return Block { size } }
 
   first = margins.enter(Content.of(lines[0].text))
   margin = margins.columns.last() else 0
-  if first.text.is_empty() or margins.is_code(first) or is_rule(first.text) { return (1, none) }
-  if literal_size(first.text, lines, margin) is some(size) { return (size, none) }
-  if is_link_definition(first.text) { return (1, none) }
+  if first.text.is_empty() or margins.is_code(first) or is_rule(first.text) {
+    return Block { size: 1 }
+  }
+
+  if literal_size(first.text, lines, margin) is some(size) { return Block { size } }
+  if is_link_definition(first.text) { return Block { size: 1 } }
 
   // Unlike in CommonMark, `- # of staff` is text.
-  if not first.follows_bullet and hash_heading(first.text) is some(heading) { return (1, heading) }
+  if not first.follows_bullet and hash_heading(first.text) is some(heading) {
+    return Block { size: 1, heading }
+  }
+
+  if is_quote(first.text) {
+    return Block { size: quote_size(lines, margins), quote: first.text }
+  }
 
   is_html = html_blocks.starts_with_block_tag(first.text) or html_blocks.is_lone_tag(first.text)
-  var is_prose = not is_html and not is_quote(first.text) and not first.text.starts_with("|")
+  var is_table = first.text.starts_with("|")
   for at in 1..lines.size {
-    if is_blank(lines[at].text) { return (at, none) }
+    if is_blank(lines[at].text) { return Block { size: at } }
     line = Content.of(lines[at].text)
     if margins.is_code(line) { continue }
 
     // A line that's left of an item's margin can go on with its text, but can't underline it.
-    is_under_prose = is_prose and line.column >= margin
-    if is_under_prose and underline_level(line, margin) is some(level) {
+    is_under_text = not is_table and line.column >= margin
+    if is_under_text and not is_html and underline_level(line, margin) is some(level) {
       start = lines[0].start + lines[0].text.size - first.text.size
-      return (at + 1, Heading { level, title: text[start..lines[at].start].trim() })
+      title = text[start..lines[at].start].trim()
+      return Block { size: at + 1, heading: Heading { level, title } }
     }
 
-    if interrupts_paragraph(line.text, is_under_prose) { return (at, none) }
-    if line.text.starts_with("|") or is_table_divider(line.text) { is_prose = false }
+    // HTML may have prose in it, which can wrap before a number as any other can.
+    above = if at == 1 { first.text } else { lines[at - 1].text }
+    may_wrap = not is_html or (line.text[0].is_digit() and html_blocks.ends_in_prose(above))
+    if interrupts_paragraph(line.text, is_under_text and may_wrap) { return Block { size: at } }
+    if line.text.starts_with("|") or is_table_divider(line.text) { is_table = true }
   }
 
-  (lines.size, none)
+  Block { size: lines.size }
 }
 
 fn interrupts_paragraph(text: [u8], is_under_prose: Bool) -> Bool {
@@ -215,6 +246,10 @@ fn Margins.unless_code(self, line: Line) -> [u8]? {
 
   content = Content.of(line.text)
   if @is_code(content) { none } else { content.text }
+}
+
+fn Margins.has_item(self, line: Line) -> Bool {
+  @unless_code(line) is some(text) and strip_marker(text) is not none and not is_rule(text)
 }
 
 // Closes the items that a line is outside, and opens those that it starts. Returns what's after
@@ -271,43 +306,69 @@ fn is_rule(line: [u8]) -> Bool {
 
 fn is_quote(text: [u8]) -> Bool { text.starts_with(">") }
 
-// The latest run of quoted lines, which starts at line `first`, and which of them start list items.
-type Quote { first: Size = 0, starts_item: List<Bool> = [] }
-
-// Lines have to be asked about in order.
-fn Quote.has_item_at(edit self, text: [u8], lines: [Line], at: Size) -> Bool {
-  if not is_quote(lines[at].text.trim_start()) { return false }
-  if at >= @first + @starts_item.size {
-    size = lines[at..].find_where(line => not is_quote(line.text.trim_start())) else lines.size - at
-    self = Quote { first: at, starts_item: find_items(text, lines[at..at + size].map(unquoted)) }
+// Counts a quote's lines. As in any paragraph, those of its prose may leave out their marks.
+fn quote_size(lines: [Line], margins: Margins) -> Size {
+  for at in 1..lines.size {
+    if is_blank(lines[at].text) { return at }
+    line = Content.of(lines[at].text)
+    is_marked = is_quote(line.text) and line.column >= (margins.columns.last() else 0)
+    if is_marked or margins.is_code(line) { continue }
+    if interrupts_paragraph(line.text, is_under_prose: false) { return at }
   }
 
-  @starts_item[at - @first]
+  lines.size
 }
 
-// Strips the marks of a quote, and of any quotes inside it.
-fn unquoted(line: Line) -> Line {
-  var text = line.text
-  while text.trim_start().strip_prefix(">") is some(rest) {
-    text = rest.strip_prefix(" ") else rest
-  }
+// Returns a quote's lines without its marks, or those of any quote that's straight inside it. A
+// line that has no mark can't start anything, and is left out.
+fn unquote(opening: [u8], lines: [Line], margins: Margins) -> List<Line> {
+  from opening, lines
 
-  Line { start: line.start + line.text.size - text.size, text }
-}
-
-fn find_items(text: [u8], lines: [Line]) -> List<Bool> {
-  var starts_item = List.filled(lines.size, false), at = 0, margins = Margins {}
-  while at < lines.size {
-    if is_blank(lines[at].text) {
-      at += 1
+  var inner = List<Line>(), skipped = false
+  for at, line in lines {
+    var text = if at == 0 { opening } else { margins.unless_code(line) else [] }
+    if not is_quote(text) {
+      skipped = true
       continue
     }
 
-    starts_item[at] = margins.unless_code(lines[at]) is some(first) and has_marker(first)
-    at += read_paragraph(text, lines[at..], edit margins, is_top: false).0
+    while (text.strip_prefix(">") else text.strip_prefix(" >")) is some(rest) {
+      text = rest.strip_prefix(" ") else rest
+    }
+
+    start = line.start + line.text.size - text.size
+    inner.push(Line { start, text, follows_unmarked: skipped or line.follows_unmarked })
+    skipped = false
   }
 
-  starts_item
+  inner
+}
+
+// Takes a quote's lines without their marks. Returns a place in each that starts a list item, in
+// order.
+fn quoted_items(text: [u8], take quote: List<Line>) -> List<Size> {
+  // Its items may have quotes of their own, to any depth.
+  var starts = List<Size>(), waiting: List<List<Line>> = [quote]
+  while waiting.pop() is some(lines) {
+    var at = 0, margins = Margins {}
+    while at < lines.size {
+      if is_blank(lines[at].text) {
+        at += 1
+        continue
+      }
+
+      if margins.has_item(lines[at]) { starts.push(lines[at].start) }
+      block = read_paragraph(text, lines[at..], edit margins, is_top: false)
+      if block.quote is some(opening) {
+        waiting.push(unquote(opening, lines[at..at + block.size], margins))
+      }
+
+      at += block.size
+    }
+  }
+
+  starts.sort()
+  starts
 }
 
 // Whether it's the row under a table's header, such as `--- | --:`.
@@ -331,8 +392,6 @@ fn strip_marker(text: [u8]) -> [u8]? {
   rest = text[digit_count + 1..]
   if is_marker and spaces.has(rest.get(0) else ' ') { rest } else { none }
 }
-
-fn has_marker(text: [u8]) -> Bool { strip_marker(text) is not none and not is_rule(text) }
 
 data Fence { mark: u8, size: Size }
 
@@ -361,10 +420,11 @@ fn literal_size(first: [u8], lines: [Line], margin: Size) -> Size? {
 }
 
 // Counts a block's lines, up to the one that closes it. If none does, it ends with the last text of
-// its list item, or of the document.
+// its list item or of the document, or where its quote's marks stop.
 fn size_through(lines: [Line], margin: Size, closes: fn(Content) -> Bool) -> Size {
   var size = 1
   for at in 1..lines.size {
+    if lines[at].follows_unmarked { break }
     if is_blank(lines[at].text) { continue }
     line = Content.of(lines[at].text)
     if line.column < margin { break }

@@ -168,8 +168,29 @@ test "a quote has lists as a document does" {
 expect item_lines("> ```\n\n> - a\n- b\n  > c\n  >- d") == [3, 4, 6]
 expect item_lines("---\ntags:\n- a\n---\n<!--\n- b\n-->\n-c\n\n    > - d") == []
 
+test "in HTML, any number starts an item unless it's under prose" {
+  above =
+    each("<div>", "<p>a</p>", "<div><img src=a> <br>", "<div>\n<b>", "<p>a\n| b |", "<p>a\n===")
+  count = above.lines().size
+  expect item_lines("{above}\n2. c\n3. d") == [count + 1, count + 2]
+  expect item_lines("{above}\nb\n1. c\n2. d") == [count + 2, count + 3]
+}
+
+expect item_lines("<div>\n<i>a</i><br>\n2027. b\n- c") == [4]
+expect item_lines("1. <img src=a>\n   2. b") == [1, 2]
+
+test "a line without a quote's mark only goes on with its prose" {
+  expect item_lines("> a\nb\n> 2027. c\n2. d") == [4]
+  expect item_lines("> {each("```", "<!--", "# a", "", "- a")}\nb\n> 2027. c").has(3)
+  expect item_lines("- > a\n> 2027. b") == [1, 2]
+}
+
+expect item_lines("> > a\n> 2027. b\n> > 2028. c") == []
+
 test "quotes of any depth or length are read in linear time" {
   expect item_lines("> ".repeat(200_000) + "- a\n" + "> x\n".repeat(200_000)) == [1]
+  expect item_lines("> - ".repeat(100_000) + "a\n" + "x\n> x\n".repeat(100_000)) == [1]
+  expect item_lines("> <!--\nx\n".repeat(100_000)) == []
 }
 
 table Sample    | text: Str {

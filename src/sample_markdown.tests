@@ -7,9 +7,9 @@ import random
 table Block     | text: Str                                 | heading: Str?       | runs_on: Bool | interrupts: Bool {
   prose         | "Text"                                    | none                | true          | false
   wrapped_prose | "é\n    # no\n2027. no"                   | none                | true          | false
-  lazy_prose | "Until\nlazy\n2027. no" | none | true | false
-  html_prose | "<p>Until <b>no</b>\n2027. no" | none | true | true
-  under_tag | "<img src=a>\nUntil\n2027. no" | none | true | false
+  lazy_prose    | "Until\nlazy\n2027. no"                   | none                | true          | false
+  html_prose    | "<p>Until <b>no</b>\n2027. no"            | none                | true          | true
+  under_tag     | "<img src=a>\nUntil\n2027. no"            | none                | true          | false
   hashes        | "## A"                                    | "2 A"               | false         | true
   bullet_hashes | "# of no"                                 | none                | true          | false
   equals        | "B\n==="                                  | "1 B"               | false         | false
@@ -84,7 +84,11 @@ fn random_blocks(edit rng: random.Rng, depth: Int, container: Container) -> Writ
 
     // Hashes are text if they come straight after a bullet, and a heading anywhere else.
     if block is :hashes | :bullet_hashes {
-      block = if container == :bullet and written.lines.is_empty() { :bullet_hashes } else { :hashes }
+      block = if container == :bullet and written.lines.is_empty() {
+        :bullet_hashes
+      } else {
+        :hashes
+      }
     }
 
     would_underline = block == :rule and is_prose(previous)
@@ -103,7 +107,8 @@ fn random_blocks(edit rng: random.Rng, depth: Int, container: Container) -> Writ
 fn Written.add_item(edit self, edit rng: random.Rng, depth: Int, is_under_prose: Bool) {
   marker = markers[rng.below(markers.size)]
   if is_under_prose and marker == "2027. " { @lines.push("") }
-  var item = random_blocks(edit rng, depth + 1, if marker[0].is_digit() { :number } else { :bullet })
+  var item =
+    random_blocks(edit rng, depth + 1, if marker[0].is_digit() { :number } else { :bullet })
   if rng.below(6) == 0 {
     item.lines.append(["```", "# never closed"])
     item.runs_on = false
