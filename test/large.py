@@ -3,6 +3,7 @@
 
 The expected results come from the trees that the bids were written from.
 """
+import base64
 import bisect
 import itertools
 import os
@@ -176,6 +177,15 @@ for source in ["dense", "dense.md"]:
     ran = subprocess.run([os.environ["PROGRAM"], *arguments, "2104201"], capture_output=True, text=True)
     assert (ran.returncode, ran.stdout) == (1, "")
     assert ran.stderr == "tightest: no section with all the words is long enough\n"
+
+# A picture of 3 MB has most short words by chance, and a phrase runs across it.
+picture = base64.b64encode(rng.randbytes(3 << 20)).decode()
+with open("picture.md", "w") as file:
+    file.write(f"# Support\nISO and SLA\n# Contact\nCall ![](data:image/png;base64,{picture}) Bob.\n")
+run("index", "--out", "picture", "picture.md")
+for source in ["picture", "picture.md"]:
+    assert run("search", source, "iso*|sla") == ["picture.md:1-2 (4 words) Support"]
+    assert run("search", source, "call bob", "-w") == ["picture.md:3-4 (7 words) Contact", "  4: call bob"]
 
 # Other cores come to a bad document first, but the earliest is the one that's reported.
 for number in range(5, BIDS):
