@@ -37,8 +37,9 @@ with fewer than N words gives way to the one around it, and so on out to the who
     examples/city-library.md:3-9 (21 words) City Library Catalog Bid > Hosting
 
 A wider section is ranked and shown like any other. It isn't listed if one of its subsections has all
-the terms and is long enough. If only documents that are too short have the terms, the search says "no
-section with all the words is long enough". N is a whole number of at least 1.
+the terms and is long enough. **The short match then goes unlisted:** you get that subsection, and no
+result has the short match in it. If only documents that are too short have the terms, the search says
+"no section with all the words is long enough". N is a whole number of at least 1.
 
 ## Terms
 
@@ -87,7 +88,7 @@ only the words that matched.
 - A phrase can run across a full stop or a table's cells. So `"disaster recovery"` finds "after a
   disaster. Recovery is quick".
 - Each piece of markup has to be on one line. A phrase can't run across a tag or a link's address that
-  wraps on to the next.
+  wraps on to the next. Nor can it skip one piece while it takes a word from another.
 - An index has no words' positions, so phrases and `--where` read its text. If every term is common,
   that's no faster than searching the folder.
 - Documents have to be in UTF-8. One whose first or second byte is zero is refused, which catches a
@@ -186,6 +187,8 @@ Only tested:
 - The whole command: each result's trail, lines, text and `--where` lines, the messages when nothing
   is found, and that an index answers as its documents do. It's compared with a slow model on
   generated documents, terms and minimums, and with a second model on 24 bids of 300 pages.
+- That links and tags around a phrase's words don't hide it, and that what's inside a picture changes
+  no result or length, both on generated text.
 - A damaged index gives the right answer or an error. Each byte is changed in indexes with several
   pages and shelves, and a small one is also cut and wiped at each byte.
 - The rest of the vector code, which finds words and lines, checks UTF-8 and makes text safe to
