@@ -1,11 +1,5 @@
 # Notes
 
-## Open questions about the spec
-- A phrase is looked for as written, and with *all* the markup read as spaces. So a link or a tag can
-  still hide one that has a word inside markup: "org 27001" is in `[ISO](iso.org) 27001`, but not in
-  `[ISO](iso.org) <b>27001</b>`. The same goes for a link or a bracket that touches the `]` before it,
-  as "recovery" does in `[^1][recovery](a.md) plan`. Rule 11 leaves those out. Is that what you want?
-
 ## Rules that must always hold
 1. Every result has every term that I asked for.
 2. I never get a section when one of its own subsections would do. A section would do if it has

@@ -88,7 +88,10 @@ only the words that matched.
 - A phrase can run across a full stop or a table's cells. So `"disaster recovery"` finds "after a
   disaster. Recovery is quick".
 - Each piece of markup has to be on one line. A phrase can't run across a tag or a link's address that
-  wraps on to the next. Nor can it skip one piece while it takes a word from another.
+  wraps on to the next.
+- A phrase can't skip one piece of markup while it takes a word from another. So `"org 27001"` finds
+  `[ISO](iso.org) 27001`, but misses `[ISO](iso.org) <b>27001</b>`. A bracket that touches the `]`
+  before it is markup too, so `"recovery plan"` misses `[^1][recovery](a.md) plan`.
 - An index has no words' positions, so phrases and `--where` read its text. If every term is common,
   that's no faster than searching the folder.
 - Documents have to be in UTF-8. One whose first or second byte is zero is refused, which catches a
