@@ -226,6 +226,17 @@ test "a numbered heading keeps the bullets with hashes below it" with scenarios 
   })
 }
 
+test "front matter, code and comments have no headings, and a title may be empty" with scenarios {
+  text = "---\ntitle: Draft\n# salt\n---\n# Bid\n###\n```sh\n# salt grit\n```\n##### Depot\n"
+    + "<!--\n# no\n-->\nSalt and grit.\n\nFees\n----\nGrit is extra, and so is salt.\n"
+  with_document(text, source => {
+    expect run_command("search {source} salt grit") == printed([
+      "bid.md:10-14 (5 words) Bid > (untitled) > Depot",
+      "bid.md:16-18 (8 words) Bid > Fees",
+    ])
+  })
+}
+
 const pandoc_table = "  ----------\n  Name  Role\n  ----- ----\n  Bob   Lead\n  ----------\n"
 
 test "the last row of an indented table isn't a heading" with scenarios {
@@ -395,6 +406,21 @@ test "prose in HTML or a quote may wrap before a year, but an item stops a phras
   })
 }
 
+test "a year under a closed tag or outside a quote, or a touching link, stops a phrase"
+    with scenarios {
+  text = "# Bid\n## Closed\n<p>We start in March</p>\n2027. Then we hand over.\n\n"
+    + "## Lazy\n> We finish in March\n2027. Then we leave.\n\n"
+    + "## Nested\n> - > We paid in March\n>   > 2027. Thank you.\n\n"
+    + "## Touching\nSee[^1][recovery](a.md) plan.\n\n"
+    + "## Spaced\nSee[^1] [recovery](a.md) <!-- check --> plan.\n"
+  with_document(text, source => {
+    expect run_command("search {source} 'march 2027|recovery plan' --where") == printed([
+      "bid.md:10-12 (8 words) Bid > Nested\n  11: march 2027",
+      "bid.md:17-18 (8 words) Bid > Spaced\n  18: recovery plan",
+    ])
+  })
+}
+
 const sites =
   "# Sites\n## Bonn\nThe Straße has a café.\n## Bern\nOur cafeteria is on Strassburg Road.\n"
     + "## Basel\nStras Cafe\n## Linz\nThe Hauptstraße cafe.\n## Graz\nA STRAẞE cafe.\n"
@@ -523,6 +549,40 @@ test "a wider section is listed once, and not if one of its subsections would do
   })
 }
 
+test "a short match goes unlisted if a section beside it would do" with scenarios {
+  text = "# Bid\n## Hosting\n### Disaster Recovery\n### Tests\n"
+    + "We test disaster recovery at both sites each spring.\n"
+  with_document(text, source => {
+    expect run_command("search {source} 'disaster recovery' -m 5")
+      == printed(["bid.md:4-5 (10 words) Bid > Hosting > Tests"])
+  })
+}
+
+test "a minimum, a limit and --where agree on lengths that are a word apart" with scenarios {
+  routine = "we test each site in spring and log the fault found then"
+  long = "{routine} fix it within one week {routine}"
+  with_tool(() => {
+    write_file(
+      "bids/a.md",
+      "# Alpha\n## Long\nDisaster recovery {long} fix it within.\n"
+        + "## Short\nDisaster recovery {long}.\n",
+    )
+    write_file(
+      "bids/b.md",
+      "# Beta\n## Mid\nOur disaster recoveries {long} fix.\n"
+        + "## Exact\nFor disaster recovery {long}.\n",
+    )
+    expect run_command("index --out bids.index bids") == printed(["indexed 2 documents"])
+
+    source = each("bids", "bids.index")
+    expect run_command("search {source} 'disaster recover*' --min-words 33 --limit 2 --where")
+      == printed([
+        "bids/b.md:4-5 (33 words) Beta > Exact\n  5: disaster recovery",
+        "bids/b.md:2-3 (34 words) Beta > Mid\n  3: disaster recoveries",
+      ])
+  })
+}
+
 test "widening goes as far as the whole document, and then says why it stopped" with scenarios {
   with_document("Draft for review\n# Backups\nKept offsite.\n# Staff\nTwo engineers.\n", source => {
     for enough in [4, 9] {
@@ -600,6 +660,22 @@ test "a folder's Markdown files are searched in the order of their names" with s
 
     write_file("bids/f.md", "ice")
     expect run_command("search bids salt ice") == stopped(1, "no one document has all the words")
+  })
+}
+
+test "a folder's other files are neither searched nor replaced" with scenarios {
+  with_tool(() => {
+    write_file("bids/b.md", "# Beta\nSalt spread.\n")
+    write_file("bids/a/z.markdown", "# Zeta\r\nSalt stored.\r\n")
+    write_file("bids/c.txt", "# Text\nSalt.\n")
+    write_file("bids/.d.md", "# Hidden\nSalt.\n")
+    write_file("bids/empty.md", "")
+    expect run_command("search bids salt")
+      == printed(["bids/a/z.markdown:1-2 (3 words) Zeta", "bids/b.md:1-2 (3 words) Beta"])
+    expect run_command("search bids 'salt spread' 'stor*'")
+      == stopped(1, "no one document has all the words")
+    expect run_command("index --out bids/c.txt bids")
+      == stopped(2, "bids/c.txt isn't an index, so it won't be replaced")
   })
 }
 
@@ -716,6 +792,22 @@ test "an index of the second to fourth versions is refused, and can be made agai
       == stopped(2, "the index is from another version of this program, so make it again")
     expect run_command("index -o all bid.md") == printed(["indexed 1 document"])
     expect run_command("search all co2") == printed(["bid.md:2-5 (6 words) Bid > Fleet"])
+  })
+}
+
+// An earlier build wrote this, so a change to the format fails here even if it reads itself back.
+const version_5_index: [u8] = embed "../test/data/version-5.index"
+
+test "an index of the fifth version gives what its documents give" with scenarios {
+  with_tool(() => {
+    depots =
+      List.filled_by(18, n => "## Depot {n}\nWe keep <b>rock</b> salt{" dry".repeat(n % 5)}.\n")
+    write_file("bids/a.md", "# Roads\n{depots.join("")}")
+    write_file("bids/b.md", "# Fleet\n- We cut CO₂\n- Salt is extra\n")
+    write_file("all", version_5_index)
+    for query in ["salt", "0 17 -t", "'rock salt|co2' -w", "'dr*' -m 11 -n 3 -t", "'co2 salt' we"] {
+      expect run_command("search all {query}") == run_command("search bids {query}")
+    }
   })
 }
 
