@@ -4,14 +4,14 @@
 
 import bytes
 import cores
-import io
-import ./blocks { Extent, Store, Unreadable, Window, extent_size }
-import ./numbers { Numbers }
-import ./outline { Outline, Section }
-import ./page { Page, sections_per_page }
+import ./blocks { Store, Unreadable, Window }
+import ./contents { Contents }
+import ./outline { Section }
+import ./page { sections_per_page }
 import ./ranking { Hit, no_limit }
 import ./report
 import ./results { Batch, Query, Results }
+import ./saved_pages { SavedPage }
 import ./search
 import ./series { Ahead }
 import ./shelf { Root, Shelf }
@@ -28,7 +28,7 @@ const anchors_for_all_cores = 1500
 // With fewer hits on a shelf than this, not many have the same length.
 const hits_for_joining = 400
 
-pub type Index { store: Store, shelves: List<Shelf> }
+pub type Index { pub readonly store: Store, pub readonly shelves: List<Shelf> }
 
 pub fn Index.open(take store: Store) -> Index {
   claim never uses files except [Store.read_root]
@@ -75,10 +75,10 @@ fn Index.shares(self) -> List<(Size, Size)> {
 }
 
 fn Index.missing_from(self, first: Size, end: Size, terms: [Term]) -> List<Term> {
-  var finder = TermFinder(), contents = Window(), missing = copy terms
+  var finder = TermFinder(), window = Window(), missing = copy terms
   for from in @shelves[first..end] {
-    contents.load(@store, from.contents)
-    tree = Contents.of(contents.block()).tree
+    window.load(@store, from.contents)
+    tree = Contents.of(window.block()).tree
     missing = missing.filter(term => not finder.has(@store, from, tree, term))
   }
 
@@ -93,7 +93,7 @@ type Searcher {
   lists: List<WordList>,
   words: word_table.Reader = word_table.Reader(),
   finder: TermFinder = TermFinder(),
-  reader: series.Reader = series.Reader(),
+  pages: series.Reader = series.Reader(),
   contents: Window = Window(),
   lengths: Window = Window(),
   output: List<u8> = [],
@@ -177,25 +177,6 @@ fn Searcher.find_terms(edit self, store: Store, from: Shelf, terms: [Term]) -> L
   @finder.smallest_sections(store, from, Contents.of(@contents.block()).tree, terms)
 }
 
-data Contents { first_sections: Numbers, first_pages: Numbers, tree: Outline }
-
-fn Contents.of(block: [u8]) -> Contents {
-  var at = 0
-  first_sections = Numbers.read(block, edit at)
-  first_pages = Numbers.read(block, edit at)
-  Contents { first_sections, first_pages, tree: Outline.of(block[at..]) }
-}
-
-// Takes a section's number in the outline, and returns the one that a hit has. `document` is moved
-// on to the section's, which mustn't be an earlier one.
-inline fn Contents.paged_number(self, section: Size, edit document: Int) -> Size {
-  while document + 1 < @first_sections.size and @first_sections.get(document + 1) <= section {
-    document += 1
-  }
-
-  @first_pages.get(document) * sections_per_page + section - @first_sections.get(document)
-}
-
 // Takes the sections that were just found in a shelf. It only reads a section's page if its length
 // class leaves a doubt.
 fn Searcher.widen(
@@ -210,8 +191,8 @@ fn Searcher.widen(
   var lengths = @lengths.block().map(class => shelf.judge_class(class, min_words)), document = 0
   widening.widen(contents.tree, sections, edit lengths, number => {
     section = contents.paged_number(number, edit document)
-    @reader.load(store, from.pages, section / sections_per_page)
-    rows = Page.of(@reader.block()[extent_size..])
+    @pages.load(store, from.pages, section / sections_per_page)
+    rows = SavedPage.of(@pages.block()).sections
     rows.get(rows.row_of(section), :word_count) >= min_words
   })
 }
@@ -263,8 +244,8 @@ fn Searcher.show(edit self, index: Index, take admitted: Batch, query: Query) ->
   var next = 0
   while next < hits.size {
     number = hits[next].section / sections_per_page
-    @reader.load(index.store, pages, number, ahead)
-    sections = Page.of(@reader.block()[extent_size..])
+    @pages.load(index.store, pages, number, ahead)
+    sections = SavedPage.of(@pages.block()).sections
     while next < hits.size and hits[next].section / sections_per_page == number {
       edit hit = hits[next]
       row = sections.row_of(hit.section)
@@ -280,34 +261,4 @@ fn Searcher.show(edit self, index: Index, take admitted: Batch, query: Query) ->
   is_listing = query.limit == no_limit and not query.wants_text
   if is_listing and hits.size >= hits_for_joining { return Batch.with_ties_joined(hits, @output) }
   Batch { hits, output: @output }
-}
-
-// Prints hits' text a page at a time, so that a long section needn't be in memory.
-pub type TextPrinter { pages: series.Reader = series.Reader(), text: Window = Window() }
-
-pub fn TextPrinter.new() -> TextPrinter { TextPrinter {} }
-
-pub fn TextPrinter.print(edit self, index: Index, hit: Hit, write: fn([u8]) fails io.Error) {
-  claim never uses files except [Window.load, series.Reader.load, write]
-
-  pages = index.shelves[hit.batch].pages
-  var number = hit.section / sections_per_page
-  @pages.load(index.store, pages, number)
-  own = Page.of(@pages.block()[extent_size..])
-  row = own.row_of(hit.section)
-  (start, end) = (own.get(row, :start), own.get(row, :end))
-
-  var at = own.get(own.row_of(0), :start)
-  loop {
-    extent = Extent.read(@pages.block()[..extent_size])
-    left = max(end - at - extent.size, 0)
-    @text.load(index.store, extent, ahead: min(left, 64 << 10))
-    piece = @text.block()[max(start - at, 0)..min(end - at, extent.size)]
-    report.show_text(piece, is_first: at <= start, is_last: left == 0, write)
-    if left == 0 { return }
-
-    at += extent.size
-    number += 1
-    @pages.load(index.store, pages, number, Ahead { entries: 64, bytes: 8 << 10 })
-  }
 }

@@ -1,8 +1,10 @@
 import file_changes
+import io
 import random
 import system { FakeDisk }
 import ./indexer
 import ./model
+import ./text_printer { TextPrinter }
 
 with Fs, Disk, FileInfo, FileControl = FakeDisk.new()
 

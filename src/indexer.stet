@@ -2,15 +2,13 @@
 
 import bytes
 import cores
-import crc
 import file_changes
 import io
-import ./blocks { Extent, Output }
+import ./blocks { Output }
+import ./contents
 import ./document { Document }
 import ./excerpts
-import ./numbers
-import ./outline
-import ./page { sections_per_page }
+import ./saved_pages
 import ./series
 import ./shelf { Root, Shelf, length_class }
 import ./sources { DocumentFile }
@@ -90,44 +88,26 @@ type Writer {
 }
 
 fn Writer.write_shelf(edit self, files: [Path]) -> Shelf {
-  var nesting = outline.Builder(), lengths = List<u8>()
-  var first_sections = List<Size>(), first_pages = List<Size>()
+  var listed = contents.Builder(), lengths = List<u8>()
   for file in files {
     source = sources.read(file)
     words = source.words()
     outlined = Document.of(source.name, words)
 
-    first_sections.push(lengths.size)
-    first_pages.push(@pages.count())
+    (first_page, first_paragraph) = (@pages.count(), listed.paragraph_count())
     text_at = Output.append(source.text)
-    @add_pages(outlined, source.text, text_at)
+    saved_pages.add_document(edit @pages, outlined, source.text, text_at)
     @excerpts.add(outlined, source.text, text_at)
-    @words.add(words, outlined.paragraph_starts, nesting.paragraph_count())
-    nesting.add_document(outlined)
+    @words.add(words, outlined.paragraph_starts, first_paragraph)
+    listed.add_document(outlined, first_page)
     for section in outlined.sections { lengths.push(length_class(section.word_count)) }
   }
 
-  var contents = List<u8>()
-  numbers.put(edit contents, first_sections)
-  numbers.put(edit contents, first_pages)
-  contents.append(nesting.finish())
   Shelf {
-    contents: blocks.add(contents),
+    contents: blocks.add(listed.finish()),
     lengths: blocks.add(lengths),
     tables: @words.finish(),
     excerpts: @excerpts.finish(),
     pages: @pages.finish(),
-  }
-}
-
-fn Writer.add_pages(edit self, outlined: Document, text: [u8], text_at: Size) {
-  for number in 0..page.count(outlined.sections.size) {
-    start = outlined.sections[number * sections_per_page].start
-    end = outlined.sections.get((number + 1) * sections_per_page)?.start else text.size
-    @pages.add((edit out) => {
-      checksum = crc.crc32c(0, text[start..end])
-      Extent { at: text_at + start, size: end - start, checksum }.put(edit out)
-      page.put(edit out, outlined, number)
-    })
   }
 }

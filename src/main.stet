@@ -8,7 +8,7 @@ import file_changes
 import io
 import system
 import ./blocks { Store, Unreadable }
-import ./index { Index, TextPrinter }
+import ./index { Index }
 import ./indexer
 import ./numbers { Malformed }
 import ./old_index
@@ -17,6 +17,7 @@ import ./results { Query, Results }
 import ./scan
 import ./sources
 import ./terms { BadTerm }
+import ./text_printer { TextPrinter }
 
 const found_nothing: u8 = 1
 const went_wrong: u8 = 2

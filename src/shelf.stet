@@ -3,11 +3,11 @@
 //
 //   the root
 //   └ each shelf
-//     ├ its contents: each document's first section and first page (numbers.stet), and the outline
+//     ├ its contents: each document's first section and first page, and the outline (contents.stet)
 //     ├ its lengths: a byte for each section, which is its `length_class`
 //     ├ its word tables (word_table.stet)
 //     ├ its excerpts: where each paragraph is in the pages' text (excerpts.stet)
-//     └ its pages: the extent of some text, and then a page of sections (page.stet)
+//     └ its pages: the extent of some text, and then a page of sections (saved_pages.stet)
 //       └ the text from the start of that page's first section to the start of the next page's
 
 import bytes { Bytes }
