@@ -8,6 +8,7 @@ import ./blocks { Store, Unreadable, Window }
 import ./contents { Contents }
 import ./outline { Section }
 import ./page { sections_per_page }
+import ./presence { Presence }
 import ./ranking { Hit, no_limit }
 import ./report
 import ./results { Batch, Query, Results }
@@ -53,16 +54,15 @@ pub fn Index.search(self, query: Query) -> Results {
 
   var found = Results(query)
   for part in take parts {
-    found.note_missing(part.missing_terms)
-    if part.terms_have_met { found.terms_have_met = true }
+    found.presence.merge(part.presence)
     for batch in take part.batches { found.add(batch) }
   }
 
   // Ruling a phrase out can take much reading, so it's left until the answer is needed. A
   // lone term that no section had is in no document.
-  if not found.terms_have_met and not query.is_plain() and query.terms.size > 1 {
+  if found.presence is :apart(_) and not query.is_plain() and query.terms.size > 1 {
     lacking = cores.map(@shares(), ((first, end)) => @missing_from(first, end, query.terms))
-    for terms in lacking { found.note_missing(terms) }
+    for terms in lacking { found.presence.merge(:apart(terms)) }
   }
 
   found
@@ -86,7 +86,7 @@ fn Index.missing_from(self, first: Size, end: Size, terms: [Term]) -> List<Term>
 }
 
 // What a run of shelves gave. Only a plain query's terms are crossed off as they're found.
-data Part { batches: List<Batch>, missing_terms: List<Term>, terms_have_met: Bool }
+data Part { batches: List<Batch>, presence: Presence }
 
 // One core's buffers, which it uses for shelf after shelf.
 type Searcher {
@@ -112,17 +112,16 @@ fn Searcher.is_quick(edit self, index: Index, query: Query) -> Bool {
 }
 
 fn Searcher.search(edit self, index: Index, first: Size, end: Size, query: Query) -> Part {
-  var batches = List<Batch>(), waiting = List<Batch>(), missing_terms = copy query.terms
-  var terms_have_met = false
+  var batches = List<Batch>(), waiting = List<Batch>(), presence = Presence.apart(query.terms)
   for number in first..end {
     var sections = if query.is_plain() {
-      @find_words(index.store, index.shelves[number], query.terms, edit missing_terms)
+      @find_words(index.store, index.shelves[number], query.terms, edit presence)
     } else {
       @find_terms(index.store, index.shelves[number], query.terms)
     }
 
     if sections.is_empty() { continue }
-    terms_have_met = true
+    presence.merge(:together)
     if query.min_words > 0 {
       sections = @widen(index.store, index.shelves[number], sections, query.min_words)
     }
@@ -140,7 +139,7 @@ fn Searcher.search(edit self, index: Index, first: Size, end: Size, query: Query
     batches.push(@show(index, admitted, query))
   }
 
-  Part { batches, missing_terms, terms_have_met }
+  Part { batches, presence }
 }
 
 // Takes terms that are lone words.
@@ -149,14 +148,16 @@ fn Searcher.find_words(
   store: Store,
   from: Shelf,
   words: [Term],
-  edit missing: List<Term>,
+  edit presence: Presence,
 ) -> List<Section> {
   @load_lists(store, from, words)
+  var missing = List<Term>()
   for at, list in @lists {
-    if list.count > 0 { missing.retain(term => term != words[at]) }
+    if list.count == 0 { missing.push(words[at]) }
   }
 
-  if @lists.any(list => list.count == 0) { return [] }
+  presence.merge(:apart(missing))
+  if not missing.is_empty() { return [] }
   @contents.load(store, from.contents)
   search.smallest_sections(Contents.of(@contents.block()).tree, @lists)
 }

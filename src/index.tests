@@ -59,6 +59,18 @@ fn Index.printed(
   out.into_text_lossy()
 }
 
+fn Index.presence_of(self, words: [Text], min_words: Int = 0) -> Presence {
+  query = Query { terms: terms.parse_all(words), limit: no_limit, wants_text: false, min_words }
+  @search(query).presence
+}
+
+// Returns five of the model's documents, and an index of them on two to five shelves.
+fn random_library(edit rng: random.Rng) -> (List<(Text, model.Node)>, Index) {
+  documents = List.filled_by(5, number => ("./{number}.md", model.random_node(edit rng)))
+  index = index_of(documents.map(((_, root)) => root.lines.join("\n")), per_shelf: 1 + rng.below(3))
+  (documents, index)
+}
+
 test "hits come from every document, with their own trails and text" {
   index = index_of(["# Bid\n## Roads\nsalt the ice", "", "# B\n## C\nIce, salt.\n## D\nice"])
   expect index.printed(["ice", "salt"])
@@ -74,18 +86,13 @@ test "each word is found, and no other, in a table of any number of buckets" {
   count = each(0, 1, 7, 8, 256, 257, 600, 1500)
   index = index_of([List.filled_by(count, n => "w{2 * n}").join(" ")])
   words = List.filled_by(2 * count, n => "w{n}") + ["a", "z"]
-  expect index.search(Query {
-    terms: terms.parse_all(words),
-    limit: no_limit,
-    wants_text: false,
-  }).unknown_terms.map(term => term.spelled_out())
-    == List.filled_by(count, n => "w{2 * n + 1}") + ["a", "z"]
+  expect index.presence_of(words)
+    == :apart(terms.parse_all(List.filled_by(count, n => "w{2 * n + 1}") + ["a", "z"]))
 }
 
 test "several shelves give just what the model does" (seed: u64) {
   var rng = random.new(seed)
-  documents = List.filled_by(5, number => ("./{number}.md", model.random_node(edit rng)))
-  index = index_of(documents.map(((_, root)) => root.lines.join("\n")), per_shelf: 1 + rng.below(3))
+  (documents, index) = random_library(edit rng)
   for size in 1..=model.vocabulary.size {
     query = model.vocabulary.last_items(size)
     for limit in [1 + rng.below(8), no_limit] {
@@ -106,8 +113,7 @@ test "several shelves give just what the model does" (seed: u64) {
 
 test "several shelves widen their results just as the model does" (seed: u64) {
   var rng = random.new(seed)
-  documents = List.filled_by(5, number => ("./{number}.md", model.random_node(edit rng)))
-  index = index_of(documents.map(((_, root)) => root.lines.join("\n")), per_shelf: 1 + rng.below(3))
+  (documents, index) = random_library(edit rng)
   for size in 1..=3 {
     for query in [
       copy model.vocabulary.last_items(size),
@@ -136,9 +142,33 @@ test "a minimum tells apart lengths that share a class, on any page of any docum
 
 test "a term is only unknown if no shelf has it" {
   index = index_of(["a b", "b c\n\nd", "", "c. D", "e a"], per_shelf: each(1, 2, 5))
-  wanted = terms.parse_all(["b a", "e*", "c d", "b c d", "f*|a b", "f*"])
-  expect index.search(Query { terms: wanted, limit: no_limit, wants_text: false }).unknown_terms
-    == terms.parse_all(["b a", "b c d", "f*"])
+  expect index.presence_of(["b a", "e*", "c d", "b c d", "f*|a b", "f*"])
+    == :apart(terms.parse_all(["b a", "b c d", "f*"]))
+}
+
+test "the one shelf that has the terms counts, whichever core searches it" {
+  common = "# a\n".repeat(anchors_for_all_cores)
+  only = each(0..5)
+  texts = List.filled_by(5, n => if n == only { common + "zebra crossing" } else { common })
+  index = index_of(texts, per_shelf: 1)
+  for query in ["zebra-crossing", "a zebra-crossing", "a zebra crossing"] {
+    expect index.presence_of(query.words().map(term => copy term), min_words: Int.max_value())
+      == :together
+  }
+}
+
+test "several shelves give the model's reason for finding nothing" (seed: u64) {
+  var rng = random.new(seed)
+  (documents, index) = random_library(edit rng)
+  for size in 1..=3 {
+    for query in [
+      copy model.vocabulary.last_items(size),
+      List.filled_by(size, _ => model.random_term(edit rng)),
+    ] {
+      expect index.presence_of(query, min_words: Int.max_value()).why_nothing_matched()
+        == model.expected_reason(documents, query)
+    }
+  }
 }
 
 test "a search on all cores ranks lengths that share a class, and ties, as it should" {

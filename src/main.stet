@@ -127,7 +127,9 @@ fn search_documents(source: Path, query: Query) -> Results {
 
 // A scan's results come with any text that was asked for, while an index's is read as it's printed.
 fn print(take found: Results, text_from: read Index? = none) -> u8 {
-  if found.is_empty() { return stop(found_nothing, why_nothing_matched(found)) }
+  if found.is_empty() {
+    return stop(found_nothing, found.presence.why_nothing_matched())
+  }
 
   var printer = TextPrinter()
   with_large_writes(write => found.each_shortest_first((hit, output) => {
@@ -165,14 +167,6 @@ fn open_if_index(path: Path) -> Store? {
 
 fn is_empty_file(path: Path) -> Bool {
   io.stat(path) is some(stat) and stat.kind == :file and stat.size == 0
-}
-
-fn why_nothing_matched(found: Results) -> Text {
-  if found.terms_have_met { return "no section with all the words is long enough" }
-
-  unknown = found.unknown_terms
-  if unknown.is_empty() { return "no one document has all the words" }
-  "not in any document: {unknown.map(term => term.spelled_out()).join(", ")}"
 }
 
 fn save_index(paths: [Path], out: Path) -> u8 {

@@ -1,5 +1,6 @@
 // Gathers a search's results, and drops those that can no longer be within its limit.
 
+import ./presence { Presence }
 import ./ranking {
   Hit, are_in_order, fill_limit, keep_shortest, no_limit, place_among, starts_alike,
 }
@@ -175,10 +176,7 @@ pub type Results {
   outputs: Map<Size, List<u8>> = Map(),  // by batch
   // A later section with this many words or more would be past the limit.
   pub readonly too_long: Int = no_limit,
-  // The query's terms that no document has had so far.
-  pub readonly unknown_terms: List<Term>,
-  // Whether one document has had every term, even if it was too short to give a result.
-  pub terms_have_met: Bool = false,
+  pub presence: Presence,
 }
   claim every hit in @offered { hit.word_count >= @min_words }
   // Dropping hits never changes what's within the limit.
@@ -196,7 +194,7 @@ pub fn Results.new(query: Query) -> Results {
   claim result.limit == query.limit and result.offered.is_empty()
   claim result.min_words == query.min_words
 
-  Results { limit: query.limit, min_words: query.min_words, unknown_terms: query.terms }
+  Results { limit: query.limit, min_words: query.min_words, presence: :apart(query.terms) }
 }
 
 // Batches have to come in document order.
@@ -222,13 +220,6 @@ pub fn Results.add(edit self, take batch: Batch) {
     needed = Set.of(@hits.map(hit => hit.batch))
     @outputs.retain((each, _) => needed.has(each))
   }
-}
-
-// Takes the terms that some document or group of documents lacks.
-pub fn Results.note_missing(edit self, missing: [Term]) {
-  if @unknown_terms.is_empty() { return }
-  lacking = Set.of(missing)
-  @unknown_terms.retain(term => lacking.has(term))
 }
 
 pub fn Results.is_empty(self) -> Bool {

@@ -7,6 +7,7 @@ import ./leads { Leads }
 import ./outline { Outline, Section, Span }
 import ./page { Page, sections_per_page }
 import ./passage { Match }
+import ./presence { Presence }
 import ./ranking { Hit, no_limit }
 import ./report
 import ./results { Batch, Query, Results }
@@ -26,7 +27,7 @@ fn Cutoff.set(edit self, too_long: Int) { @too_long = too_long }
 
 locked port TooLong = Cutoff { get, set }
 
-data Scanned { batch: Batch, missing_terms: List<Term> }
+data Scanned { batch: Batch, presence: Presence }
 
 // `load` returns the document with a number.
 pub fn search_all<E: Copy>(
@@ -41,8 +42,7 @@ pub fn search_all<E: Copy>(
       Results(query),
       number => search_one(number, load(number), query),
       (edit found, take scanned) => {
-        found.note_missing(scanned.missing_terms)
-        if scanned.missing_terms.is_empty() { found.terms_have_met = true }
+        found.presence.merge(scanned.presence)
         found.add(take scanned.batch)
         TooLong.set(found.too_long)
       },
@@ -56,15 +56,17 @@ fn search_one(number: Size, source: Source, query: Query) -> Scanned {
 
   // A phrase may be missing though its words are there, and it takes the paragraphs to show that.
   if not lacks_words.is_empty() and not query.terms.any(term => term.has_phrase()) {
-    return Scanned { batch: Batch {}, missing_terms: lacks_words }
+    return Scanned { batch: Batch {}, presence: :apart(lacks_words) }
   }
 
   outlined = Document.of(source.name, words)
   var finder = TermFinder { words, outlined }
-  missing_terms = query.terms.filter(
+  missing = query.terms.filter(
     term => lacks_words.has(term) or (term.has_phrase() and not finder.has(term))
   )
-  if not missing_terms.is_empty() { return Scanned { batch: Batch {}, missing_terms } }
+  if not missing.is_empty() {
+    return Scanned { batch: Batch {}, presence: :apart(missing) }
+  }
 
   var nesting = outline.Builder()
   nesting.add_document(outlined)
@@ -93,7 +95,7 @@ fn search_one(number: Size, source: Source, query: Query) -> Scanned {
     finder.add_matches(edit out, tree, query.terms, section)
   })
 
-  Scanned { batch, missing_terms }
+  Scanned { batch, presence: :together }
 }
 
 fn has_words_for(term: Term, words: WordMap) -> Bool {

@@ -148,6 +148,14 @@ for query in [["w0"], [VOCABULARY[300], VOCABULARY[400]], TERM_QUERIES[1]]:
             assert run(*arguments) == expected, f"wrong results for {arguments}"
             assert run(*arguments, "-w", "-n", "10") == first_ten, f"wrong first ten for {arguments}"
 
+# Only the first core's share of the shelves has the phrase, in a document that's too short.
+with open("short.md", "w") as file:
+    file.write("# Roads\nzebra crossing\n")
+run("index", "--out", "short", "short.md", "bids")
+arguments = ["search", "short", "zebra crossing", "-m", "50"]
+ran = subprocess.run([os.environ["PROGRAM"], *arguments], capture_output=True, text=True)
+assert (ran.returncode, ran.stderr) == (1, "tightest: no section with all the words is long enough\n")
+
 # A word is changed in the last paragraph of a result that spans many pages, far into the index.
 query = [VOCABULARY[rank] for rank in range(100, 140)]
 arguments = ["search", "all", *query, "--text"]
