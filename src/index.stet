@@ -13,15 +13,13 @@ import ./ranking { Hit, no_limit }
 import ./report
 import ./results { Batch, Query, Results }
 import ./saved_pages { SavedPage }
-import ./search
 import ./series { Ahead }
 import ./shelf { Root, Shelf }
+import ./shelf_corpus { ShelfCorpus }
 import ./shortlist { Shortlist }
-import ./term_finder { TermFinder }
+import ./term_finder { Found, TermFinder }
 import ./terms { Term }
 import ./widening
-import ./word_list { WordList }
-import ./word_table
 
 // With fewer places for the rarest word than this, a search is over before more cores could start.
 const anchors_for_all_cores = 1500
@@ -42,12 +40,12 @@ pub fn Index.open(take store: Store) -> Index {
 pub fn Index.search(self, query: Query) -> Results {
   claim never uses files except [Window.load, series.Reader.load]
 
-  var searcher = Searcher(query)
+  var searcher = Searcher(self, query)
   parts = if @shelves.size <= 1 or searcher.is_quick(self, query) {
     List.filled_by(1, _ => searcher.search(self, 0, @shelves.size, query))
   } else {
     cores.map(@shares(), ((first, end)) => {
-      var helper = Searcher(query)
+      var helper = Searcher(self, query)
       helper.search(self, first, end, query)
     })
   }
@@ -75,11 +73,12 @@ fn Index.shares(self) -> List<(Size, Size)> {
 }
 
 fn Index.missing_from(self, first: Size, end: Size, terms: [Term]) -> List<Term> {
-  var finder = TermFinder(), window = Window(), missing = copy terms
+  var corpus = ShelfCorpus(@store, @shelves[first]), window = Window(), missing = copy terms
   for from in @shelves[first..end] {
     window.load(@store, from.contents)
-    tree = Contents.of(window.block()).tree
-    missing = missing.filter(term => not finder.has(@store, from, tree, term))
+    count = Contents.of(window.block()).tree.paragraph_count
+    corpus.shelf = from
+    missing = missing.filter(term => not term_finder.has(edit corpus, term, count))
   }
 
   missing
@@ -90,9 +89,7 @@ data Part { batches: List<Batch>, presence: Presence }
 
 // One core's buffers, which it uses for shelf after shelf.
 type Searcher {
-  lists: List<WordList>,
-  words: word_table.Reader = word_table.Reader(),
-  finder: TermFinder = TermFinder(),
+  corpus: ShelfCorpus,
   pages: series.Reader = series.Reader(),
   contents: Window = Window(),
   lengths: Window = Window(),
@@ -100,33 +97,39 @@ type Searcher {
   shortlist: Shortlist,
 }
 
-fn Searcher.new(query: Query) -> Searcher {
-  Searcher { lists: List.filled(query.terms.size, WordList()), shortlist: Shortlist(query.limit) }
+fn Searcher.new(index: read Index, query: Query) -> Searcher {
+  from index
+
+  Searcher { corpus: ShelfCorpus(index.store, index.shelves[0]), shortlist: Shortlist(query.limit) }
 }
 
 // Judges by the first shelf.
 fn Searcher.is_quick(edit self, index: Index, query: Query) -> Bool {
-  if not query.is_plain() { return false }
-  @load_lists(index.store, index.shelves[0], query.terms)
-  @lists.any(list => list.count * index.shelves.size < anchors_for_all_cores)
+  query.is_plain() and query.terms.any(term => {
+    @corpus.list_of(term.first_word()).count * index.shelves.size < anchors_for_all_cores
+  })
 }
 
 fn Searcher.search(edit self, index: Index, first: Size, end: Size, query: Query) -> Part {
+  from index
+
   var batches = List<Batch>(), waiting = List<Batch>(), presence = Presence.apart(query.terms)
   for number in first..end {
-    var sections = if query.is_plain() {
-      @find_words(index.store, index.shelves[number], query.terms, edit presence)
-    } else {
-      @find_terms(index.store, index.shelves[number], query.terms)
-    }
+    from = index.shelves[number]
+    @corpus.shelf = from
+    finder = TermFinder(edit @corpus, query)
+    if presence is :apart(_) { presence.merge(:apart(finder.unseen_terms())) }
+    if finder.lacks_a_word() { continue }
 
-    if sections.is_empty() { continue }
+    @contents.load(index.store, from.contents)
+    var found = finder.smallest_sections(edit @corpus, Contents.of(@contents.block()).tree)
+    if found.sections.is_empty() { continue }
     presence.merge(:together)
     if query.min_words > 0 {
-      sections = @widen(index.store, index.shelves[number], sections, query.min_words)
+      found.sections = @widen(index.store, from, found.sections, query.min_words)
     }
 
-    admitted = @admit(index, number, sections, query)
+    admitted = @admit(index, number, found, query)
     if query.limit == no_limit {
       batches.push(@show(index, admitted, query))
     } else {
@@ -140,42 +143,6 @@ fn Searcher.search(edit self, index: Index, first: Size, end: Size, query: Query
   }
 
   Part { batches, presence }
-}
-
-// Takes terms that are lone words.
-fn Searcher.find_words(
-  edit self,
-  store: Store,
-  from: Shelf,
-  words: [Term],
-  edit presence: Presence,
-) -> List<Section> {
-  @load_lists(store, from, words)
-  var missing = List<Term>()
-  for at, list in @lists {
-    if list.count == 0 { missing.push(words[at]) }
-  }
-
-  presence.merge(:apart(missing))
-  if not missing.is_empty() { return [] }
-  @contents.load(store, from.contents)
-  search.smallest_sections(Contents.of(@contents.block()).tree, @lists)
-}
-
-fn Searcher.load_lists(edit self, store: Store, from: Shelf, words: [Term]) {
-  for at, edit list in @lists {
-    list.clear()
-    for table in from.tables {
-      table.each_piece(words[at].first_word(), store, edit @words, piece => {
-        list.add_piece(table.first_paragraph, piece)
-      })
-    }
-  }
-}
-
-fn Searcher.find_terms(edit self, store: Store, from: Shelf, terms: [Term]) -> List<Section> {
-  @contents.load(store, from.contents)
-  @finder.smallest_sections(store, from, Contents.of(@contents.block()).tree, terms)
 }
 
 // Takes the sections that were just found in a shelf. It only reads a section's page if its length
@@ -200,28 +167,22 @@ fn Searcher.widen(
 
 // Takes the sections that were just found in a shelf. Until a hit is shown, its only output is that
 // of `--where`, and it has its length class in place of its word count, or 0 with no limit.
-fn Searcher.admit(
-  edit self,
-  index: Index,
-  number: Size,
-  sections: [Section],
-  query: Query,
-) -> Batch {
+fn Searcher.admit(edit self, index: Index, number: Size, found: Found, query: Query) -> Batch {
   from = index.shelves[number]
   contents = Contents.of(@contents.block())
   has_limit = @shortlist.limit != no_limit
   if has_limit { @lengths.load(index.store, from.lengths) }
 
   var admitted = Batch {}, document = 0
-  if not has_limit { admitted.hits.reserve(sections.size) }
-  for found in sections {
-    class = if has_limit { @lengths.block()[found.first] } else { 0 }
+  if not has_limit { admitted.hits.reserve(found.sections.size) }
+  for each in found.sections {
+    class = if has_limit { @lengths.block()[each.first] } else { 0 }
     if not @shortlist.admit(class) { continue }
 
-    section = contents.paged_number(found.first, edit document)
+    section = contents.paged_number(each.first, edit document)
     admitted.add(Hit { word_count: class, batch: number, section }, (edit out) => {
       if query.wants_where {
-        @finder.add_matches(edit out, index.store, from, contents.tree, query.terms, found)
+        found.add_matches(edit out, edit @corpus, contents.tree, query.terms, each)
       }
     })
   }

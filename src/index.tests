@@ -5,6 +5,7 @@ import system { FakeDisk }
 import ./indexer
 import ./model
 import ./text_printer { TextPrinter }
+import ./word_list
 
 with Fs, Disk, FileInfo, FileControl = FakeDisk.new()
 

@@ -3,16 +3,16 @@
 
 import cores
 import ./document { Document }
-import ./leads { Leads }
-import ./outline { Outline, Section, Span }
+import ./numbers { Malformed }
+import ./outline { Outline }
 import ./page { Page, sections_per_page }
 import ./passage { Match }
 import ./presence { Presence }
 import ./ranking { Hit, no_limit }
 import ./report
 import ./results { Batch, Query, Results }
-import ./search
 import ./sources { Source }
+import ./term_finder { Corpus, TermFinder }
 import ./terms { Pattern, Term }
 import ./widening { Length }
 import ./word_list { WordList }
@@ -60,10 +60,13 @@ fn search_one(number: Size, source: Source, query: Query) -> Scanned {
   }
 
   outlined = Document.of(source.name, words)
-  var finder = TermFinder { words, outlined }
-  missing = query.terms.filter(
-    term => lacks_words.has(term) or (term.has_phrase() and not finder.has(term))
-  )
+  var corpus = DocumentCorpus { words, outlined }
+  missing = query.terms.filter(term => {
+    lacks_words.has(term)
+      or (term.has_phrase()
+        and not term_finder.has(edit corpus, term, outlined.paragraph_starts.size))
+  })
+
   if not missing.is_empty() {
     return Scanned { batch: Batch {}, presence: :apart(missing) }
   }
@@ -72,27 +75,25 @@ fn search_one(number: Size, source: Source, query: Query) -> Scanned {
   nesting.add_document(outlined)
   encoded = nesting.finish()
   tree = Outline.of(encoded)
-  var sections = finder.smallest_sections(tree, query)
+  var found = TermFinder(edit corpus, query).smallest_sections(edit corpus, tree)
   if query.min_words > 0 {
     var lengths = List.filled(outlined.sections.size, Length.unknown)
-    sections = widening.widen(tree, sections, edit lengths, section => {
+    found.sections = widening.widen(tree, found.sections, edit lengths, section => {
       outlined.sections[section].word_count >= query.min_words
     })
   }
 
-  var hits = sections.map(found => {
-    Hit {
-      word_count: outlined.sections[found.first].word_count,
-      batch: number,
-      section: found.first,
-    }
+  var hits = found.sections.map(each => {
+    Hit { word_count: outlined.sections[each.first].word_count, batch: number, section: each.first }
   })
 
   ranking.shorten(edit hits, TooLong.get(), query.limit)
   batch = show(hits, outlined, source.text, query.wants_text, (hit, edit out) => {
     if not query.wants_where { return }
-    section = sections[sections.partition_point(each => each.first < hit.section)]
-    finder.add_matches(edit out, tree, query.terms, section)
+    section = found.sections[found.sections.partition_point(each => each.first < hit.section)]
+    found.add_matches(edit out, edit corpus, tree, query.terms, section) catch Malformed(_) {
+      panic("a result has every term")
+    }
   })
 
   Scanned { batch, presence: :together }
@@ -102,68 +103,28 @@ fn has_words_for(term: Term, words: WordMap) -> Bool {
   term.alternatives.any(phrase => phrase.all(pattern => words.has(pattern)))
 }
 
-// Finds terms in one document.
-type TermFinder {
-  words: read WordMap,
-  outlined: read Document,
-  // Each term's, unless the query is plain.
-  found: List<Leads> = [],
-}
+// Lets term_finder.stet search one document.
+type DocumentCorpus { words: read WordMap, outlined: read Document }
 
-fn TermFinder.has(self, term: Term) -> Bool {
-  var each = @leads_of(term)
-  leads.confirm(edit each, Span { start: 0, end: each.size }, paragraph => {
-    @first_match(term, paragraph) is not none
-  })
-}
+DocumentCorpus is Corpus {
+  fn list_of(edit self, word: Pattern) -> WordList { WordList.of(@paragraphs_with(word)) }
 
-fn TermFinder.smallest_sections(edit self, tree: Outline, query: Query) -> List<Section> {
-  if query.is_plain() {
-    lists = query.terms.map(term => WordList.of(@paragraphs_with(term.first_word())))
-    return search.smallest_sections(tree, lists)
-  }
-
-  var found = query.terms.map(term => @leads_of(term))
-  sections = leads.smallest_sections(tree, edit found, (number, paragraph) => {
-    @first_match(query.terms[number], paragraph) is not none
-  })
-
-  @found = found
-  sections
-}
-
-// Adds the lines of `--where` for one of the sections that were found.
-fn TermFinder.add_matches(
-  self,
-  edit out: List<u8>,
-  tree: Outline,
-  terms: [Term],
-  section: Section,
-) {
-  for number, term in terms {
-    first =
-      leads.first_match(tree, section, @found[number], paragraph => @first_match(term, paragraph))
-    report.add_match(edit out, first else panic("a result has every term"))
-  }
-}
-
-fn TermFinder.first_match(self, term: Term, paragraph: Size) -> Match? {
-  starts = @outlined.paragraph_starts
-  text = @words.text[starts[paragraph]..starts.get(paragraph + 1) else @words.text.size]
-  passage.first_match(
-    term,
-    text.utf8() else panic("a paragraph is whole lines of UTF-8"),
-    @outlined.paragraph_lines[paragraph],
-  )
-}
-
-fn TermFinder.leads_of(self, term: Term) -> Leads {
-  leads.of_term(term, @outlined.paragraph_starts.size, (pattern, edit has_word) => {
+  fn mark(edit self, pattern: Pattern, edit has_word: [Bool]) {
     for paragraph in @paragraphs_with(pattern) { has_word[paragraph] = true }
-  })
+  }
+
+  fn first_match(edit self, term: Term, paragraph: Size) -> Match? {
+    starts = @outlined.paragraph_starts
+    text = @words.text[starts[paragraph]..starts.get(paragraph + 1) else @words.text.size]
+    passage.first_match(
+      term,
+      text.utf8() else panic("a paragraph is whole lines of UTF-8"),
+      @outlined.paragraph_lines[paragraph],
+    )
+  }
 }
 
-fn TermFinder.paragraphs_with(self, pattern: Pattern) -> List<Size> {
+fn DocumentCorpus.paragraphs_with(self, pattern: Pattern) -> List<Size> {
   paragraph_starts = @outlined.paragraph_starts
   var finder = Finder(@words, pattern), paragraphs = List<Size>(), next = 0
   while next < paragraph_starts.size and finder.next(paragraph_starts[next]) is some(at) {
