@@ -4,6 +4,10 @@ import random
 import system { FakeDisk }
 import ./indexer
 import ./model
+import ./page { sections_per_page }
+import ./presence { Presence }
+import ./ranking { no_limit }
+import ./terms
 import ./text_printer { TextPrinter }
 import ./word_list
 

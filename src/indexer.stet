@@ -88,23 +88,23 @@ type Writer {
 }
 
 fn Writer.write_shelf(edit self, files: [Path]) -> Shelf {
-  var listed = contents.Builder(), lengths = List<u8>()
+  var new_contents = contents.Builder(), lengths = List<u8>()
   for file in files {
     source = sources.read(file)
     words = source.words()
     outlined = Document.of(source.name, words)
 
-    (first_page, first_paragraph) = (@pages.count(), listed.paragraph_count())
+    (first_page, first_paragraph) = (@pages.count(), new_contents.paragraph_count())
     text_at = Output.append(source.text)
     saved_pages.add_document(edit @pages, outlined, source.text, text_at)
     @excerpts.add(outlined, source.text, text_at)
     @words.add(words, outlined.paragraph_starts, first_paragraph)
-    listed.add_document(outlined, first_page)
+    new_contents.add_document(outlined, first_page)
     for section in outlined.sections { lengths.push(length_class(section.word_count)) }
   }
 
   Shelf {
-    contents: blocks.add(listed.finish()),
+    contents: blocks.add(new_contents.finish()),
     lengths: blocks.add(lengths),
     tables: @words.finish(),
     excerpts: @excerpts.finish(),

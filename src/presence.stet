@@ -24,6 +24,11 @@ pub fn Presence.merge(edit self, other: Presence) {
   }
 }
 
+// Takes a term that some document has.
+pub fn Presence.cross_off(edit self, found: Term) {
+  if edit self is :apart(missing) { missing.retain(term => term != found) }
+}
+
 spec fn Presence.lacks(self, term: Term) -> Bool { self is :apart(missing) and missing.has(term) }
 
 pub fn Presence.why_nothing_matched(self) -> Text {

@@ -12,7 +12,7 @@ import ./ranking { Hit, no_limit }
 import ./report
 import ./results { Batch, Query, Results }
 import ./sources { Source }
-import ./term_finder { Corpus, TermFinder }
+import ./term_finder { Corpus }
 import ./terms { Pattern, Term }
 import ./widening { Length }
 import ./word_list { WordList }
@@ -75,7 +75,9 @@ fn search_one(number: Size, source: Source, query: Query) -> Scanned {
   nesting.add_document(outlined)
   encoded = nesting.finish()
   tree = Outline.of(encoded)
-  var found = TermFinder(edit corpus, query).smallest_sections(edit corpus, tree)
+  var lists = List<WordList>()
+  term_finder.load_lists(edit corpus, query, edit lists)
+  var found = term_finder.smallest_sections(edit corpus, tree, query, lists)
   if query.min_words > 0 {
     var lengths = List.filled(outlined.sections.size, Length.unknown)
     found.sections = widening.widen(tree, found.sections, edit lengths, section => {
@@ -107,7 +109,9 @@ fn has_words_for(term: Term, words: WordMap) -> Bool {
 type DocumentCorpus { words: read WordMap, outlined: read Document }
 
 DocumentCorpus is Corpus {
-  fn list_of(edit self, word: Pattern) -> WordList { WordList.of(@paragraphs_with(word)) }
+  fn load_list(edit self, word: Pattern, edit list: WordList) {
+    list = WordList.of(@paragraphs_with(word))
+  }
 
   fn mark(edit self, pattern: Pattern, edit has_word: [Bool]) {
     for paragraph in @paragraphs_with(pattern) { has_word[paragraph] = true }

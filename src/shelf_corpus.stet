@@ -24,15 +24,14 @@ pub fn ShelfCorpus.new(store: read Store, shelf: read Shelf) -> ShelfCorpus {
 }
 
 pub ShelfCorpus is Corpus {
-  fn list_of(edit self, word: Pattern) -> WordList fails io.Error | Malformed | Unreadable {
-    var list = WordList()
+  fn load_list(edit self, word: Pattern, edit list: WordList)
+      fails io.Error | Malformed | Unreadable {
+    list.clear()
     for table in @shelf.tables {
       table.each_piece(word, @store, edit @words, piece => {
         list.add_piece(table.first_paragraph, piece)
       })
     }
-
-    list
   }
 
   fn mark(edit self, pattern: Pattern, edit has_word: [Bool])

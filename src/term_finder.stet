@@ -1,7 +1,7 @@
 // Finds the smallest sections that have a query's terms, in a document or in an index's shelf.
 //
-// It takes two steps, so that a shelf which lacks a word can be passed over before its outline is
-// read: make a `TermFinder`, and then give it the outline.
+// Loading the word lists is a step of its own, so that a shelf which lacks a word can be passed
+// over before its outline is read.
 
 import ./leads { Leads }
 import ./numbers { Malformed }
@@ -17,56 +17,48 @@ import ./word_list { WordList }
 pub trait Corpus {
   type Failure
 
-  // Returns the paragraphs that have a whole word.
-  list_of(edit self, word: Pattern) -> WordList fails Self.Failure
+  // Replaces the list with that of the paragraphs which have a whole word.
+  load_list(edit self, word: Pattern, edit list: WordList) fails Self.Failure
 
   // Sets the flag of each paragraph that has a word which the pattern matches.
   mark(edit self, pattern: Pattern, edit has_word: [Bool]) fails Self.Failure
   first_match(edit self, term: Term, paragraph: Size) -> Match? fails Self.Failure
 }
 
-// It has each term's list if the query needs no more than those.
-pub type TermFinder { query: read Query, lists: List<WordList>? }
-
-pub fn TermFinder.new<C: Corpus>(edit corpus: C, query: read Query) -> TermFinder {
-  from query
-
-  if not query.is_plain() { return TermFinder { query, lists: none } }
-  TermFinder { query, lists: query.terms.map(term => corpus.list_of(term.first_word())) }
-}
-
-pub fn TermFinder.lacks_a_word(self) -> Bool {
-  @lists is some(lists) and lists.any(list => list.count == 0)
-}
-
-// Returns the terms that the lists don't show to be there. With no lists, that's all of them.
-pub fn TermFinder.unseen_terms(self) -> List<Term> {
-  lists = @lists else return @query.terms
-  var unseen = List<Term>()
-  for number, list in lists {
-    if list.count == 0 { unseen.push(@query.terms[number]) }
+// Leaves a list for each term if that's all it takes to answer the query, and otherwise none. It
+// reuses the memory of the lists that it's given.
+pub fn load_lists<C: Corpus>(edit corpus: C, query: Query, edit lists: List<WordList>) {
+  count = if query.is_plain() { query.terms.size } else { 0 }
+  lists.truncate(count)
+  lists.grow_to(count, WordList())
+  for number, edit list in lists {
+    corpus.load_list(query.terms[number].first_word(), edit list)
   }
-
-  unseen
 }
 
 // The sections are in document order. `leads` has each term's, unless lists were enough.
 pub type Found { pub sections: List<Section>, leads: List<Leads> = [] }
 
-pub fn TermFinder.smallest_sections<C: Corpus>(self, edit corpus: C, tree: Outline) -> Found {
-  if @lists is some(lists) {
+// Takes the lists that `load_lists` gave.
+pub fn smallest_sections<C: Corpus>(
+  edit corpus: C,
+  tree: Outline,
+  query: Query,
+  lists: [WordList],
+) -> Found {
+  if not lists.is_empty() {
     return Found { sections: search.smallest_sections(tree, lists) }
   }
 
   var all = List<Leads>()
-  for term in @query.terms {
+  for term in query.terms {
     each = leads_of(edit corpus, term, tree.paragraph_count)
     if leads.is_nowhere(each) { return Found { sections: [] } }
     all.push(each)
   }
 
   sections = leads.smallest_sections(tree, edit all, (number, paragraph) => {
-    corpus.first_match(@query.terms[number], paragraph) is not none
+    corpus.first_match(query.terms[number], paragraph) is not none
   })
 
   Found { sections, leads: all }
