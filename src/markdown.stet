@@ -29,11 +29,16 @@ pub data Paragraph {
   starts_item: Bool = false,
 }
 
-// In a quote, `follows_unmarked` says that the line above had no `>`.
-data Line { start: Size, text: [u8], follows_unmarked: Bool = false }
+// `number` counts from 1, and is the same for a line with or without its quote's marks.
+data Line { number: Size, start: Size, text: [u8] }
 
 // Some lines that are read together. If they're a quote, `quote` is the first from its `>` on.
-data Block { size: Size, heading: Heading? = none, quote: [u8]? = none }
+data Block {
+  lines: [Line],
+  heading: Heading? = none,
+  quote: [u8]? = none,
+  starts_item: Bool = false,
+}
 
 // What follows a line's indent, or a list item's marker.
 data Content { text: [u8], column: Size, follows_bullet: Bool = false }
@@ -44,46 +49,45 @@ type Margins { columns: List<Size> = [] }
 // Every line that isn't blank is in exactly one paragraph. A heading is a paragraph of its own.
 pub inline fn each_paragraph(text: [u8], visit: fn(Paragraph)) {
   lines = split_lines(text)
-  var at = 0, margins = Margins {}
-  while at < lines.size {
-    if is_blank(lines[at].text) {
-      at += 1
-      continue
-    }
+  top = front_matter_size(lines) else 0
+  if top > 0 { visit(Paragraph.of(lines[..top], none, starts_item: false)) }
 
-    var starts_item = not has_usual_start(lines[at].text) and margins.has_item(lines[at])
-    block = read_usual_paragraph(lines[at..], edit margins)
-      else read_paragraph(text, lines[at..], edit margins, is_top: at == 0)
-    end = at + block.size
+  var reader = Reader { text, rest: lines[top..] }
+  while reader.next() is some(block) {
+    var rest = block.lines, starts_item = block.starts_item
     if block.quote is some(opening) {
-      for start in quoted_items(text, unquote(opening, lines[at..end], margins)) {
-        item = lines.partition_point(line => line.start <= start) - 1
-        if item > at { visit(Paragraph.of(lines, at, item, none, starts_item)) }
-        (at, starts_item) = (item, true)
+      for number in quoted_items(text, unquote(opening, block.lines, reader.margins)) {
+        above = number - rest[0].number
+        if above > 0 { visit(Paragraph.of(rest[..above], none, starts_item)) }
+        (rest, starts_item) = (rest[above..], true)
       }
     }
 
-    visit(Paragraph.of(lines, at, end, block.heading, starts_item))
-    at = end
+    visit(Paragraph.of(rest, block.heading, starts_item))
   }
 }
 
-// It has the lines `first..end`.
-inline fn Paragraph.of(
-  lines: [Line],
-  first: Size,
-  end: Size,
-  heading: Heading?,
-  starts_item: Bool,
-) -> Paragraph {
+inline fn Paragraph.of(lines: [Line], heading: Heading?, starts_item: Bool) -> Paragraph {
+  last = lines[lines.size - 1]
   Paragraph {
-    start: lines[first].start,
-    end: lines[end - 1].start + lines[end - 1].text.size,
-    first_line: first + 1,
-    last_line: end,
+    start: lines[0].start,
+    end: last.start + last.text.size,
+    first_line: lines[0].number,
+    last_line: last.number,
     heading,
     starts_item,
   }
+}
+
+// Reads the blocks of a document, or of a quote whose marks have been taken off.
+type Reader { text: [u8], rest: [Line], margins: Margins = Margins {} }
+
+inline fn Reader.next(edit self) -> Block? {
+  lines = @rest[try @rest.find_where(line => not is_blank(line.text))..]
+  starts_item = not has_usual_start(lines[0].text) and @margins.has_item(lines[0])
+  block = read_usual_block(lines, edit @margins) else read_block(@text, lines, edit @margins)
+  @rest = lines[block.lines.size..]
+  Block { ..block, starts_item }
 }
 
 pub fn Heading.add_title(self, edit out: List<u8>) {
@@ -99,9 +103,11 @@ pub fn Heading.add_title(self, edit out: List<u8>) {
 
 fn split_lines(text: [u8]) -> List<Line> {
   var start = if text.starts_with(byte_order_mark) { byte_order_mark.size } else { 0 }
+  var number = 0
   line_ends(text).map(end => {
+    number += 1
     has_return = end > start and text[end - 1] == '\r'
-    line = Line { start, text: text[start..end - Int(has_return)] }
+    line = Line { number, start, text: text[start..end - Int(has_return)] }
     start = end + 1
     line
   })
@@ -147,43 +153,41 @@ inline fn has_usual_start(line: [u8]) -> Bool {
 }
 
 // A shortcut for a heading with hashes, and for prose that's one line with an empty one after it.
-inline fn read_usual_paragraph(lines: [Line], edit margins: Margins) -> Block? {
+inline fn read_usual_block(lines: [Line], edit margins: Margins) -> Block? {
   if not has_usual_start(lines[0].text) { return none }
 
   margins.columns.clear()
   if lines[0].text[0] == '#' {
-    return Block { size: 1, heading: try hash_heading(lines[0].text) }
+    return Block { lines: lines[..1], heading: try hash_heading(lines[0].text) }
   }
 
-  if lines.size > 1 and lines[1].text.is_empty() { Block { size: 1 } } else { none }
+  if lines.size > 1 and lines[1].text.is_empty() { Block { lines: lines[..1] } } else { none }
 }
 
-// Reads the first paragraph of the lines, or the whole of a quote.
-fn read_paragraph(text: [u8], lines: [Line], edit margins: Margins, is_top: Bool) -> Block {
-  if is_top and front_matter_size(lines) is some(size) { return Block { size } }
-
+// Reads the first block of the lines.
+fn read_block(text: [u8], lines: [Line], edit margins: Margins) -> Block {
   first = margins.enter(Content.of(lines[0].text))
   margin = margins.columns.last() else 0
   if first.text.is_empty() or margins.is_code(first) or is_rule(first.text) {
-    return Block { size: 1 }
+    return Block { lines: lines[..1] }
   }
 
-  if literal_size(first.text, lines, margin) is some(size) { return Block { size } }
-  if is_link_definition(first.text) { return Block { size: 1 } }
+  if literal_size(first.text, lines, margin) is some(size) { return Block { lines: lines[..size] } }
+  if is_link_definition(first.text) { return Block { lines: lines[..1] } }
 
   // Unlike in CommonMark, `- # of staff` is text.
   if not first.follows_bullet and hash_heading(first.text) is some(heading) {
-    return Block { size: 1, heading }
+    return Block { lines: lines[..1], heading }
   }
 
   if is_quote(first.text) {
-    return Block { size: quote_size(lines, margins), quote: first.text }
+    return Block { lines: lines[..quote_size(lines, margins)], quote: first.text }
   }
 
   is_html = html_blocks.starts_with_block_tag(first.text) or html_blocks.is_lone_tag(first.text)
   var is_table = first.text.starts_with("|")
   for at in 1..lines.size {
-    if is_blank(lines[at].text) { return Block { size: at } }
+    if is_blank(lines[at].text) { return Block { lines: lines[..at] } }
     line = Content.of(lines[at].text)
     if margins.is_code(line) { continue }
 
@@ -192,17 +196,20 @@ fn read_paragraph(text: [u8], lines: [Line], edit margins: Margins, is_top: Bool
     if is_under_text and not is_html and underline_level(line, margin) is some(level) {
       start = lines[0].start + lines[0].text.size - first.text.size
       title = text[start..lines[at].start].trim()
-      return Block { size: at + 1, heading: Heading { level, title } }
+      return Block { lines: lines[..at + 1], heading: Heading { level, title } }
     }
 
     // HTML may have prose in it, which can wrap before a number as any other can.
     above = if at == 1 { first.text } else { lines[at - 1].text }
     may_wrap = not is_html or (line.text[0].is_digit() and html_blocks.ends_in_prose(above))
-    if interrupts_paragraph(line.text, is_under_text and may_wrap) { return Block { size: at } }
+    if interrupts_paragraph(line.text, is_under_text and may_wrap) {
+      return Block { lines: lines[..at] }
+    }
+
     if line.text.starts_with("|") or is_table_divider(line.text) { is_table = true }
   }
 
-  Block { size: lines.size }
+  Block { lines }
 }
 
 fn interrupts_paragraph(text: [u8], is_under_prose: Bool) -> Bool {
@@ -324,51 +331,38 @@ fn quote_size(lines: [Line], margins: Margins) -> Size {
 fn unquote(opening: [u8], lines: [Line], margins: Margins) -> List<Line> {
   from opening, lines
 
-  var inner = List<Line>(), skipped = false
+  var inner = List<Line>()
   for at, line in lines {
     var text = if at == 0 { opening } else { margins.unless_code(line) else [] }
-    if not is_quote(text) {
-      skipped = true
-      continue
-    }
+    if not is_quote(text) { continue }
 
     while (text.strip_prefix(">") else text.strip_prefix(" >")) is some(rest) {
       text = rest.strip_prefix(" ") else rest
     }
 
-    start = line.start + line.text.size - text.size
-    inner.push(Line { start, text, follows_unmarked: skipped or line.follows_unmarked })
-    skipped = false
+    inner.push(Line { ..line, start: line.start + line.text.size - text.size, text })
   }
 
   inner
 }
 
-// Takes a quote's lines without their marks. Returns a place in each that starts a list item, in
+// Takes a quote's lines without their marks. Returns the number of each that starts a list item, in
 // order.
 fn quoted_items(text: [u8], take quote: List<Line>) -> List<Size> {
   // Its items may have quotes of their own, to any depth.
-  var starts = List<Size>(), waiting: List<List<Line>> = [quote]
+  var numbers = List<Size>(), waiting: List<List<Line>> = [quote]
   while waiting.pop() is some(lines) {
-    var at = 0, margins = Margins {}
-    while at < lines.size {
-      if is_blank(lines[at].text) {
-        at += 1
-        continue
-      }
-
-      if margins.has_item(lines[at]) { starts.push(lines[at].start) }
-      block = read_paragraph(text, lines[at..], edit margins, is_top: false)
+    var reader = Reader { text, rest: lines }
+    while reader.next() is some(block) {
+      if block.starts_item { numbers.push(block.lines[0].number) }
       if block.quote is some(opening) {
-        waiting.push(unquote(opening, lines[at..at + block.size], margins))
+        waiting.push(unquote(opening, block.lines, reader.margins))
       }
-
-      at += block.size
     }
   }
 
-  starts.sort()
-  starts
+  numbers.sort()
+  numbers
 }
 
 // Whether it's the row under a table's header, such as `--- | --:`.
@@ -420,11 +414,11 @@ fn literal_size(first: [u8], lines: [Line], margin: Size) -> Size? {
 }
 
 // Counts a block's lines, up to the one that closes it. If none does, it ends with the last text of
-// its list item or of the document, or where its quote's marks stop.
+// its list item or of the document, or at a line that `unquote` left out.
 fn size_through(lines: [Line], margin: Size, closes: fn(Content) -> Bool) -> Size {
   var size = 1
   for at in 1..lines.size {
-    if lines[at].follows_unmarked { break }
+    if lines[at].number != lines[0].number + at { break }
     if is_blank(lines[at].text) { continue }
     line = Content.of(lines[at].text)
     if line.column < margin { break }

@@ -231,13 +231,13 @@ test "a paragraph starts and ends on lines that have text" (samples: List<Sample
   })
 }
 
-test "the shortcut agrees with the full rules" (samples: List<Sample>, start: Text, is_top: Bool) {
+test "the shortcut agrees with the full rules" (samples: List<Sample>, start: Text) {
   text = start + samples.map(sample => sample.text).join("\n")
   lines = split_lines(text)
   for at in 0..lines.size {
     var usual_margins = Margins { columns: [2] }, margins = Margins { columns: [2] }
-    if read_usual_paragraph(lines[at..], edit usual_margins) is some(usual) {
-      expect usual == read_paragraph(text, lines[at..], edit margins, is_top)
+    if read_usual_block(lines[at..], edit usual_margins) is some(usual) {
+      expect usual == read_block(text, lines[at..], edit margins)
       expect usual_margins == margins
     }
   }
