@@ -32,6 +32,9 @@ pub data Paragraph {
 // `number` counts from 1, and is the same for a line with or without its quote's marks.
 data Line { number: Size, start: Size, text: [u8] }
 
+// Returns where the last part of the line starts in the document.
+fn Line.start_of(self, last_part: [u8]) -> Size { @start + @text.size - last_part.size }
+
 // Some lines that are read together. If they're a quote, `quote` is the first from its `>` on.
 data Block {
   lines: [Line],
@@ -164,7 +167,7 @@ inline fn read_usual_block(lines: [Line], edit margins: Margins) -> Block? {
   if lines.size > 1 and lines[1].text.is_empty() { Block { lines: lines[..1] } } else { none }
 }
 
-// Reads the first block of the lines.
+// Reads the first block of the lines, whose first line decides its kind.
 fn read_block(text: [u8], lines: [Line], edit margins: Margins) -> Block {
   first = margins.enter(Content.of(lines[0].text))
   margin = margins.columns.last() else 0
@@ -184,29 +187,52 @@ fn read_block(text: [u8], lines: [Line], edit margins: Margins) -> Block {
     return Block { lines: lines[..quote_size(lines, margins)], quote: first.text }
   }
 
-  is_html = html_blocks.starts_with_block_tag(first.text) or html_blocks.is_lone_tag(first.text)
-  var is_table = first.text.starts_with("|")
+  read_running_text(text, lines, first, margins)
+}
+
+// Text that goes on until a blank line, or until another block interrupts it.
+type Running = prose | html | table
+
+fn Running.opened_by(first: [u8]) -> Running {
+  if html_blocks.starts_with_block_tag(first) or html_blocks.is_lone_tag(first) { return :html }
+  if first.starts_with("|") { :table } else { :prose }
+}
+
+// Whether a sentence may run on to the line from the one above. That only matters to a line that
+// starts like a list item, and in HTML only to a number.
+inline fn Running.may_wrap(self, above: [u8], line: [u8]) -> Bool {
+  match self {
+    :prose => true
+    :html => line[0].is_digit() and html_blocks.ends_in_prose(above)
+    :table => false
+  }
+}
+
+// `first` is what follows the first line's indent and markers. Prose that's underlined is a
+// heading.
+inline fn read_running_text(text: [u8], lines: [Line], first: Content, margins: Margins) -> Block {
+  from text, lines
+
+  margin = margins.columns.last() else 0
+  var kind = Running.opened_by(first.text)
   for at in 1..lines.size {
     if is_blank(lines[at].text) { return Block { lines: lines[..at] } }
     line = Content.of(lines[at].text)
     if margins.is_code(line) { continue }
 
     // A line that's left of an item's margin can go on with its text, but can't underline it.
-    is_under_text = not is_table and line.column >= margin
-    if is_under_text and not is_html and underline_level(line, margin) is some(level) {
-      start = lines[0].start + lines[0].text.size - first.text.size
-      title = text[start..lines[at].start].trim()
+    is_inside = line.column >= margin
+    if is_inside and kind == :prose and underline_level(line, margin) is some(level) {
+      title = text[lines[0].start_of(first.text)..lines[at].start].trim()
       return Block { lines: lines[..at + 1], heading: Heading { level, title } }
     }
 
-    // HTML may have prose in it, which can wrap before a number as any other can.
     above = if at == 1 { first.text } else { lines[at - 1].text }
-    may_wrap = not is_html or (line.text[0].is_digit() and html_blocks.ends_in_prose(above))
-    if interrupts_paragraph(line.text, is_under_text and may_wrap) {
+    if interrupts_paragraph(line.text, is_inside and kind.may_wrap(above, line.text)) {
       return Block { lines: lines[..at] }
     }
 
-    if line.text.starts_with("|") or is_table_divider(line.text) { is_table = true }
+    if line.text.starts_with("|") or is_table_divider(line.text) { kind = :table }
   }
 
   Block { lines }
@@ -340,7 +366,7 @@ fn unquote(opening: [u8], lines: [Line], margins: Margins) -> List<Line> {
       text = rest.strip_prefix(" ") else rest
     }
 
-    inner.push(Line { ..line, start: line.start + line.text.size - text.size, text })
+    inner.push(Line { ..line, start: line.start_of(text), text })
   }
 
   inner
