@@ -87,10 +87,9 @@ type Reader { text: [u8], rest: [Line], margins: Margins = Margins {} }
 
 inline fn Reader.next(edit self) -> Block? {
   lines = @rest[try @rest.find_where(line => not is_blank(line.text))..]
-  starts_item = not has_usual_start(lines[0].text) and @margins.has_item(lines[0])
   block = read_usual_block(lines, edit @margins) else read_block(@text, lines, edit @margins)
   @rest = lines[block.lines.size..]
-  Block { ..block, starts_item }
+  block
 }
 
 pub fn Heading.add_title(self, edit out: List<u8>) {
@@ -167,9 +166,17 @@ inline fn read_usual_block(lines: [Line], edit margins: Margins) -> Block? {
   if lines.size > 1 and lines[1].text.is_empty() { Block { lines: lines[..1] } } else { none }
 }
 
-// Reads the first block of the lines, whose first line decides its kind.
+// Reads the first block of the lines, and opens any list items that it starts.
 fn read_block(text: [u8], lines: [Line], edit margins: Margins) -> Block {
-  first = margins.enter(Content.of(lines[0].text))
+  line = Content.of(lines[0].text)
+  first = margins.enter(line)
+  Block { ..read_by_kind(text, lines, first, margins), starts_item: first.column > line.column }
+}
+
+// `first` is what follows the first line's indent and markers, and decides the block's kind.
+inline fn read_by_kind(text: [u8], lines: [Line], first: Content, margins: Margins) -> Block {
+  from text, lines, first
+
   margin = margins.columns.last() else 0
   if first.text.is_empty() or margins.is_code(first) or is_rule(first.text) {
     return Block { lines: lines[..1] }
@@ -208,8 +215,7 @@ inline fn Running.may_wrap(self, above: [u8], line: [u8]) -> Bool {
   }
 }
 
-// `first` is what follows the first line's indent and markers. Prose that's underlined is a
-// heading.
+// Prose that's underlined is a heading.
 inline fn read_running_text(text: [u8], lines: [Line], first: Content, margins: Margins) -> Block {
   from text, lines
 
@@ -279,10 +285,6 @@ fn Margins.unless_code(self, line: Line) -> [u8]? {
 
   content = Content.of(line.text)
   if @is_code(content) { none } else { content.text }
-}
-
-fn Margins.has_item(self, line: Line) -> Bool {
-  @unless_code(line) is some(text) and strip_marker(text) is not none and not is_rule(text)
 }
 
 // Closes the items that a line is outside, and opens those that it starts. Returns what's after
