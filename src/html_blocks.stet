@@ -1,8 +1,7 @@
 // Recognizes the lines that start a block of HTML in Markdown. Each comes without its indent.
 
+import ./html_tags { TagStart }
 import ./word_map { may_be_in_word }
-
-const name_bytes = ascii_set_where(byte => byte is 'a'..='z' | 'A'..='Z' | '0'..='9' | '-')
 
 // These are CommonMark's.
 const block_names = """
@@ -25,19 +24,20 @@ pub table Literal | ending: Str {
 
 pub fn Literal.opened_by(line: [u8]) -> Literal? {
   if line.starts_with("<!--") { return :comment }
-  name = try tag_name(try line.strip_prefix("<"))
-  Literal.all.first_where(each => each != :comment and name.equals_no_case_ascii(each.name))
+  tag = try TagStart.of(line)
+  if tag.is_closing { return none }
+  Literal.all.first_where(each => each != :comment and tag.name.equals_no_case_ascii(each.name))
 }
 
 pub fn Literal.ends_in(self, line: [u8]) -> Bool { line.lower_ascii().contains(@ending) }
 
 pub fn starts_with_block_tag(line: [u8]) -> Bool {
-  first_tag(line) is some(name) and block_tags.has(name.lower_ascii())
+  TagStart.of(line) is some(tag) and block_tags.has(tag.name.lower_ascii())
 }
 
 // Whether the line has one tag and nothing else, such as `<br>`.
 pub fn is_lone_tag(line: [u8]) -> Bool {
-  first_tag(line) is not none and line.find('>') == line.trim_end().size - 1
+  TagStart.of(line) is not none and line.find('>') == line.trim_end().size - 1
 }
 
 // Whether a sentence may run on from the line: it has some words, and no block's tag after them.
@@ -49,15 +49,4 @@ pub fn ends_in_prose(line: [u8]) -> Bool {
   }
 
   text.any(may_be_in_word)
-}
-
-// Returns the name of the opening or closing tag that starts the line.
-fn first_tag(line: [u8]) -> [u8]? {
-  tag_name(try (line.strip_prefix("</") else line.strip_prefix("<")))
-}
-
-fn tag_name(text: [u8]) -> [u8]? {
-  size = text.skip(0, name_bytes)
-  is_whole = (text.get(size) else ' ') is ' ' | '\t' | '/' | '>'
-  if size > 0 and text[0].is_letter() and is_whole { text[..size] } else { none }
 }

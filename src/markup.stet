@@ -3,6 +3,7 @@
 // ends with punctuation, so no word is partly in one.
 
 import html
+import ./html_tags { TagStart }
 import ./outline { Span }
 
 const first_bytes = ascii_set("<&[(\{")
@@ -10,8 +11,10 @@ const spaces = ascii_set(" \t")
 const digits = ascii_set("0123456789")
 const hex_digits = ascii_set("0123456789abcdefABCDEF")
 const letters_and_digits = ascii_set_where(byte => byte.is_letter() or byte.is_digit())
-const tag_name_bytes = ascii_set_where(byte => letters_and_digits.has(byte) or byte == '-')
-const attribute_bytes = ascii_set_where(byte => tag_name_bytes.has(byte) or byte is '_' | '.' | ':')
+
+const attribute_bytes =
+  ascii_set_where(byte => letters_and_digits.has(byte) or byte is '-' | '_' | '.' | ':')
+
 const ends_bare_value = ascii_set(" \t\"'=<>`")
 const ends_footnote = ascii_set(" \t[]")
 
@@ -61,18 +64,16 @@ fn Line.piece_size(edit self, at: Size) -> Size? {
   if @text[..at].ends_with("]") { @brackets_size(at) } else { footnote_size(rest) }
 }
 
-// Reads an opening or closing tag, by CommonMark's grammar.
+// Reads a whole opening or closing tag, by CommonMark's grammar.
 fn tag_size(text: [u8]) -> Size? {
-  is_closing = text.starts_with("</")
-  name_at = 1 + Int(is_closing)
-  if not (try text.get(name_at)).is_letter() { return none }
+  tag = try TagStart.of(text)
+  if dividing_tags.any(name => tag.name.equals_no_case_ascii(name)) { return none }
 
-  var at = text.skip(name_at, tag_name_bytes)
-  if dividing_tags.any(name => text[name_at..at].equals_no_case_ascii(name)) { return none }
-  while not is_closing and attribute_end(text, at) is some(end) { at = end }
+  var at = tag.end
+  while not tag.is_closing and attribute_end(text, at) is some(end) { at = end }
 
   at = text.skip(at, spaces)
-  if not is_closing and text.get(at) == '/' { at += 1 }
+  if not tag.is_closing and text.get(at) == '/' { at += 1 }
   if text.get(at) == '>' { at + 1 } else { none }
 }
 
