@@ -1,9 +1,9 @@
 // A document's sections and paragraphs, both numbered from 0 in document order.
 //
-// A paragraph here ends only at a blank line, a heading or a list item, so no phrase is in two. It
-// may be several of Markdown's, such as some prose and the quote that's straight under it.
+// A paragraph is what a word list counts. It ends only at a blank line, a heading or a list item,
+// so no phrase is in two. It may be several elements, such as some prose and the quote under it.
 
-import ./markdown { Paragraph }
+import ./markdown { Element }
 import ./word_map { WordMap }
 
 // Its lines, words and bytes take in those of its subsections. Its title is a part of the
@@ -34,8 +34,8 @@ pub data Document {
 const document_level = 0
 
 // Every section needs a first paragraph, so a document gets this empty one in place of a heading.
-fn document_heading() -> Paragraph {
-  Paragraph { start: 0, end: 0, first_line: 1, last_line: 1, heading: none }
+fn document_heading() -> Element {
+  Element { start: 0, end: 0, first_line: 1, last_line: 1, heading: none }
 }
 
 pub simd fn Document.of(name: Str, words: WordMap) -> Document {
@@ -49,19 +49,19 @@ pub simd fn Document.of(name: Str, words: WordMap) -> Document {
   }
 
   walk.open_section(document_level, document_heading(), title_start: 0, words_before: 0)
-  walk.add_paragraph(document_heading(), is_heading: true)
+  walk.add_element(document_heading(), is_heading: true)
 
-  markdown.each_paragraph(words.text, paragraph => {
-    if paragraph.heading is some(heading) {
-      words_before = words.words_before(paragraph.start)
+  markdown.each_element(words.text, element => {
+    if element.heading is some(heading) {
+      words_before = words.words_before(element.start)
       walk.close_sections(heading.level, words_before)
 
       title_start = walk.document.titles.size
       heading.add_title(edit walk.document.titles)
-      walk.open_section(heading.level, paragraph, title_start, words_before)
+      walk.open_section(heading.level, element, title_start, words_before)
     }
 
-    walk.add_paragraph(paragraph, is_heading: paragraph.heading is not none)
+    walk.add_element(element, is_heading: element.heading is not none)
   })
 
   walk.close_sections(document_level, words.words_before(words.text.size))
@@ -75,7 +75,7 @@ pub fn Document.title(self, section: Entry) -> [u8] {
 type Walk {
   document: Document,
   innermost: Size = 0,
-  // Where the latest paragraph ended.
+  // Where the latest element ended.
   end: Size = 0,
   last_line: Size = 0,
   may_run_on: Bool = false,
@@ -85,7 +85,7 @@ type Walk {
 inline fn Walk.open_section(
   edit self,
   level: Int,
-  heading: Paragraph,
+  heading: Element,
   title_start: Size,
   words_before: Size,
 ) {
@@ -117,14 +117,14 @@ inline fn Walk.close_sections(edit self, level: Int, words_before: Size) {
   }
 }
 
-inline fn Walk.add_paragraph(edit self, paragraph: Paragraph, is_heading: Bool) {
-  runs_on = @may_run_on and paragraph.first_line == @last_line + 1
-  if not runs_on or is_heading or paragraph.starts_item {
-    @document.paragraph_starts.push(paragraph.start)
-    @document.paragraph_lines.push(paragraph.first_line)
+inline fn Walk.add_element(edit self, element: Element, is_heading: Bool) {
+  runs_on = @may_run_on and element.first_line == @last_line + 1
+  if not runs_on or is_heading or element.starts_item {
+    @document.paragraph_starts.push(element.start)
+    @document.paragraph_lines.push(element.first_line)
   }
 
   @may_run_on = not is_heading
-  @end = paragraph.end
-  @last_line = paragraph.last_line
+  @end = element.end
+  @last_line = element.last_line
 }

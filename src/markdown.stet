@@ -1,5 +1,5 @@
-// Reads as much of Markdown as an outline needs: where the paragraphs are, and which are headings
-// or start list items.
+// Reads as much of Markdown as an outline needs: where its blocks are, and which are headings or
+// start list items.
 
 import masks
 import ./bits { block_at, prefetch_distance }
@@ -19,8 +19,9 @@ pub type Level = Int where 1 <= it <= 6
 // An underlined title may be several lines, which `add_title` joins.
 pub data Heading { level: Level, title: [u8] }
 
-// A paragraph has the bytes `start..end`, without its last line ending. Lines count from 1.
-pub data Paragraph {
+// A block, such as a heading, some prose or some code, or the part of a quote from one list item to
+// the next. It has the bytes `start..end`, without its last line ending. Lines count from 1.
+pub data Element {
   start: Size,
   end: Size,
   first_line: Size,
@@ -49,11 +50,11 @@ data Content { text: [u8], column: Size, follows_bullet: Bool = false }
 // The column at which each open list item has its content, outermost first.
 type Margins { columns: List<Size> = [] }
 
-// Every line that isn't blank is in exactly one paragraph. A heading is a paragraph of its own.
-pub inline fn each_paragraph(text: [u8], visit: fn(Paragraph)) {
+// Every line that isn't blank is in exactly one element.
+pub inline fn each_element(text: [u8], visit: fn(Element)) {
   lines = split_lines(text)
   top = front_matter_size(lines) else 0
-  if top > 0 { visit(Paragraph.of(lines[..top], none, starts_item: false)) }
+  if top > 0 { visit(Element.of(lines[..top], none, starts_item: false)) }
 
   var reader = Reader { text, rest: lines[top..] }
   while reader.next() is some(block) {
@@ -61,18 +62,18 @@ pub inline fn each_paragraph(text: [u8], visit: fn(Paragraph)) {
     if block.quote is some(opening) {
       for number in quoted_items(text, unquote(opening, block.lines, reader.margins)) {
         above = number - rest[0].number
-        if above > 0 { visit(Paragraph.of(rest[..above], none, starts_item)) }
+        if above > 0 { visit(Element.of(rest[..above], none, starts_item)) }
         (rest, starts_item) = (rest[above..], true)
       }
     }
 
-    visit(Paragraph.of(rest, block.heading, starts_item))
+    visit(Element.of(rest, block.heading, starts_item))
   }
 }
 
-inline fn Paragraph.of(lines: [Line], heading: Heading?, starts_item: Bool) -> Paragraph {
+inline fn Element.of(lines: [Line], heading: Heading?, starts_item: Bool) -> Element {
   last = lines[lines.size - 1]
-  Paragraph {
+  Element {
     start: lines[0].start,
     end: last.start + last.text.size,
     first_line: lines[0].number,
@@ -234,7 +235,7 @@ inline fn read_running_text(text: [u8], lines: [Line], first: Content, margins: 
     }
 
     above = if at == 1 { first.text } else { lines[at - 1].text }
-    if interrupts_paragraph(line.text, is_inside and kind.may_wrap(above, line.text)) {
+    if interrupts_text(line.text, is_inside and kind.may_wrap(above, line.text)) {
       return Block { lines: lines[..at] }
     }
 
@@ -244,7 +245,7 @@ inline fn read_running_text(text: [u8], lines: [Line], first: Content, margins: 
   Block { lines }
 }
 
-fn interrupts_paragraph(text: [u8], is_under_prose: Bool) -> Bool {
+fn interrupts_text(text: [u8], is_under_prose: Bool) -> Bool {
   // Prose may wrap just before a number that ends a sentence, so only 1 starts a list there.
   if strip_marker(text) is some(rest) {
     is_first = not text[0].is_digit() or (text[0] == '1' and not text[1].is_digit())
@@ -341,14 +342,14 @@ fn is_rule(line: [u8]) -> Bool {
 
 fn is_quote(text: [u8]) -> Bool { text.starts_with(">") }
 
-// Counts a quote's lines. As in any paragraph, those of its prose may leave out their marks.
+// Counts a quote's lines. Those that only go on with its prose may leave out their marks.
 fn quote_size(lines: [Line], margins: Margins) -> Size {
   for at in 1..lines.size {
     if is_blank(lines[at].text) { return at }
     line = Content.of(lines[at].text)
     is_marked = is_quote(line.text) and line.column >= (margins.columns.last() else 0)
     if is_marked or margins.is_code(line) { continue }
-    if interrupts_paragraph(line.text, is_under_prose: false) { return at }
+    if interrupts_text(line.text, is_under_prose: false) { return at }
   }
 
   lines.size

@@ -3,7 +3,7 @@ import ./sample_markdown { random_markdown }
 
 fn headings(text: Str) -> Text {
   var found = List<Text>()
-  each_paragraph(text, paragraph => if paragraph.heading is some(heading) {
+  each_element(text, element => if element.heading is some(heading) {
     var title = List<u8>()
     heading.add_title(edit title)
     found.push("{heading.level} {title.utf8_lossy()}")
@@ -14,7 +14,7 @@ fn headings(text: Str) -> Text {
 
 fn pieces(text: Str) -> Text {
   var found = List<Text>()
-  each_paragraph(text, each => {
+  each_element(text, each => {
     found.push("{each.first_line}-{each.last_line} {text[each.start..each.end]}")
   })
 
@@ -149,7 +149,7 @@ test "finds just the headings that a document was written with" (seed: u64) {
 
 fn item_lines(text: Str) -> List<Size> {
   var found = List<Size>()
-  each_paragraph(text, each => if each.starts_item { found.push(each.first_line) })
+  each_element(text, each => if each.starts_item { found.push(each.first_line) })
   found
 }
 
@@ -210,22 +210,22 @@ table Sample    | text: Str {
 test "no line is lost or repeated" (samples: List<Sample>, ending: Text) {
   text = samples.map(sample => sample.text).join("\n") + "\n" + ending
   var done = 0
-  each_paragraph(text, paragraph => {
-    expect done <= paragraph.start < paragraph.end
-    expect text[done..paragraph.start].is_blank()
-    expect paragraph.first_line == 1 + text[..paragraph.start].count("\n")
-    expect paragraph.last_line == 1 + text[..paragraph.end].count("\n")
-    done = paragraph.end
+  each_element(text, element => {
+    expect done <= element.start < element.end
+    expect text[done..element.start].is_blank()
+    expect element.first_line == 1 + text[..element.start].count("\n")
+    expect element.last_line == 1 + text[..element.end].count("\n")
+    done = element.end
   })
 
   expect text[done..].is_blank()
 }
 
-test "a paragraph starts and ends on lines that have text" (samples: List<Sample>) {
+test "an element starts and ends on lines that have text" (samples: List<Sample>) {
   text = samples.map(sample => sample.text + "\n").join("")
   lines = text.lines()
-  each_paragraph(text, paragraph => {
-    for number in [paragraph.first_line, paragraph.last_line] {
+  each_element(text, element => {
+    for number in [element.first_line, element.last_line] {
       expect lines.get(number - 1) is some(line) and not line.is_blank()
     }
   })
