@@ -40,7 +40,7 @@ pub fn Index.search(self, query: Query) -> Results {
 
   // Ruling a phrase out can take much reading, so it's left until the answer is needed. A
   // lone term that no section had is in no document.
-  if found.presence is :apart(_) and not query.is_plain() and query.terms.size > 1 {
+  if found.presence is :apart(_) and not query.needs_only_lists() and query.terms.size > 1 {
     lacking = cores.map(@shares(), ((first, end)) => {
       shelf_search.missing_terms(@store, @shelves[first..end], query.terms)
     })
@@ -54,7 +54,7 @@ pub fn Index.search(self, query: Query) -> Results {
 // Judges by the first shelf.
 fn Index.is_quick(self, query: Query) -> Bool {
   var corpus = ShelfCorpus(@store, @shelves[0]), list = WordList()
-  query.is_plain() and query.terms.any(term => {
+  query.needs_only_lists() and query.terms.any(term => {
     corpus.load_list(term.first_word(), edit list)
     list.count * @shelves.size < anchors_for_all_cores
   })

@@ -244,7 +244,7 @@ test "damage to any shelf is noticed before anything wrong is printed" {
   query: List<Text> = ["salt ice", "ice melts"]
   right = index_of(texts, per_shelf: 1).printed(query, limit: 3)
   expect right.count("# Bid") == 3
-  plain: List<Text> = ["salt", "melts"]
+  lone_words: List<Text> = ["salt", "melts"]
 
   // This query reads every byte but the format's version, which is main's to check.
   whole = io.read("index")
@@ -255,9 +255,9 @@ test "damage to any shelf is noticed before anything wrong is printed" {
     expect print_saved(edit out, query, limit: 3) fails Unreadable.damaged
     expect right.bytes.starts_with(out)
 
-    // Plain words don't need the excerpts.
+    // Lone words don't need the excerpts.
     out.clear()
-    print_saved(edit out, plain, limit: 3) catch Unreadable(_) {
+    print_saved(edit out, lone_words, limit: 3) catch Unreadable(_) {
       expect right.bytes.starts_with(out)
       continue
     }

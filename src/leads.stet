@@ -5,11 +5,12 @@
 // term, it searches again without those leads. Each round's new results are around ones that
 // failed, so there are no more rounds than levels of headings, plus two.
 
-import ./outline { Outline, Section, Span, is_inside }
+import ./outline { Outline, Section, is_inside }
 import ./passage { Match }
 import ./search { is_covered, would_do }
 import ./terms { Pattern, Term }
 import ./word_list { WordList }
+import ./span { Span }
 
 part proofs/leads
 

@@ -823,7 +823,8 @@ test "the first document that can't be read is the one that's reported" with sce
   })
 }
 
-fn with_old_index(scene: fn()) {
+// Saves an index of old.md as all.
+fn with_saved_index(scene: fn()) {
   with_tool(() => {
     write_file("old.md", "# Salt")
     expect run_command("index -o all old.md").exit_code == 0
@@ -832,7 +833,7 @@ fn with_old_index(scene: fn()) {
 }
 
 test "an index that was cut short is refused, and can be made again" with scenarios {
-  with_old_index(() => {
+  with_saved_index(() => {
     whole = read_file_bytes("all") else panic("the index was saved")
     write_file("all", whole[..whole.size - 1])
     expect run_command("search all salt") == stopped(2, "the index is damaged, so make it again")
@@ -870,7 +871,7 @@ test "no damaged byte or cut in an index gives a wrong answer" with scenarios {
 
 // A failing disk, or a copy that was never finished, can leave zeros in place of a file's bytes.
 test "no run of zeros in an index gives a wrong answer" with scenarios {
-  with_old_index(() => {
+  with_saved_index(() => {
     whole = read_file_bytes("all") else panic("the index was saved")
     right = run_command("search --text --limit 1 all salt")
     for at in 0..whole.size {
@@ -906,7 +907,7 @@ test "UTF-16 with no byte-order mark stops the search of its folder" with scenar
 }
 
 test "a document is refused just if its first or second byte is zero" with scenarios {
-  with_old_index(() => {
+  with_saved_index(() => {
     saved = read_file_bytes("all")
     start = [each(u8(0), 'a'), each(u8(0), 'a'), each(u8(0), 'a')]
     text = concat([start, " salt".repeat(each(1, 40))])
@@ -1039,7 +1040,7 @@ test "no damaged byte in an index of the first version gives a wrong answer" wit
 }
 
 test "damage can't pass an index off as one of another version" with scenarios {
-  with_old_index(() => {
+  with_saved_index(() => {
     current = read_file_bytes("all") else panic("the index was saved")
     for whole in [version_1_fleet, version_2_fleet, version_3_fleet, version_4_fleet, current[..]] {
       for version in 0..=u8(blocks.version) + 1 {
@@ -1055,7 +1056,7 @@ test "damage can't pass an index off as one of another version" with scenarios {
 }
 
 test "an index of a later version is refused" with scenarios {
-  with_old_index(() => {
+  with_saved_index(() => {
     var later = read_file_bytes("all") else panic("the index was saved")
     later[12] += 1
     write_file("all", later)
@@ -1065,7 +1066,7 @@ test "an index of a later version is refused" with scenarios {
 }
 
 test "whatever fails, the index is the old one or the new one" with scenarios {
-  with_old_index(() => check_all_or_nothing("index -o all bid.md", reads: ["search all salt"]))
+  with_saved_index(() => check_all_or_nothing("index -o all bid.md", reads: ["search all salt"]))
 }
 
 table Concurrent | arguments: Str {
@@ -1078,5 +1079,5 @@ test "two commands at once act as if one ran after the other" (
   first: Concurrent,
   second: Concurrent,
 ) with scenarios {
-  with_old_index(() => check_concurrent(first.arguments, second.arguments))
+  with_saved_index(() => check_concurrent(first.arguments, second.arguments))
 }

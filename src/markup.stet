@@ -4,7 +4,7 @@
 
 import html
 import ./html_tags { TagStart }
-import ./outline { Span }
+import ./span { Span }
 
 const first_bytes = ascii_set("<&[(\{")
 const spaces = ascii_set(" \t")

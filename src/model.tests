@@ -54,9 +54,9 @@ table Wrapping | before: Str         | after: Str                  | is_markup: 
 const punctuation = ascii_set_where(byte => byte is not 'a'..='z' | 'A'..='Z' | '0'..='9')
 
 // A line's text, after any opening.
-data Phrase { text: Text = "", words: Run = [] }
+data LineText { text: Text = "", words: Run = [] }
 
-fn Phrase.add(edit self, line: Int, text: Str, is_markup: Bool = false) {
+fn LineText.add(edit self, line: Int, text: Str, is_markup: Bool = false) {
   @text.add(text)
   for word in text.replace("₂", "2").replace("—", " ").split_in(punctuation) {
     if not word.is_empty() {
@@ -73,7 +73,7 @@ fn random_word(edit rng: random.Rng) -> Text {
 }
 
 // What's inside it looks like words, but isn't any.
-fn Phrase.add_picture(edit self, edit rng: random.Rng, line: Int) {
+fn LineText.add_picture(edit self, edit rng: random.Rng, line: Int) {
   (before, after) =
     [("![](data:png;base64,", ")"), ("<img src=data:png;base64,", ">")][rng.below(2)]
   @add(line, before, is_markup: true)
@@ -84,30 +84,30 @@ fn Phrase.add_picture(edit self, edit rng: random.Rng, line: Int) {
   @add(line, after)
 }
 
-fn random_phrase(edit rng: random.Rng, line: Int) -> Phrase {
-  var phrase = Phrase {}
+fn random_line_text(edit rng: random.Rng, line: Int) -> LineText {
+  var written = LineText {}
   for number in 0..=rng.below(2) {
-    if number > 0 { phrase.add(line, [" ", ". ", "—"][rng.below(3)]) }
+    if number > 0 { written.add(line, [" ", ". ", "—"][rng.below(3)]) }
     if rng.below(12) == 0 {
-      phrase.add(line, "<br>", is_markup: true)
+      written.add(line, "<br>", is_markup: true)
     } else if rng.below(12) == 0 {
-      phrase.add_picture(edit rng, line)
+      written.add_picture(edit rng, line)
     } else if rng.below(4) == 0 {
       wrapping = Wrapping.all[rng.below(Wrapping.all.size)]
-      phrase.add(line, wrapping.before, wrapping.is_markup)
-      phrase.add(line, random_word(edit rng))
-      phrase.add(line, wrapping.after, wrapping.is_markup)
+      written.add(line, wrapping.before, wrapping.is_markup)
+      written.add(line, random_word(edit rng))
+      written.add(line, wrapping.after, wrapping.is_markup)
     } else {
-      phrase.add(line, random_word(edit rng))
+      written.add(line, random_word(edit rng))
     }
   }
 
-  phrase
+  written
 }
 
 // A node at level 0 is a whole document.
 pub fn random_node(edit rng: random.Rng, level: Int = 0, first_line: Int = 1) -> Node {
-  title = random_phrase(edit rng, first_line)
+  title = random_line_text(edit rng, first_line)
   var lines = List<Text>(), runs = List<Run>(), children = List<Node>()
   if level > 0 {
     lines.push("{"#".repeat(level)} {title.text}")
@@ -118,9 +118,9 @@ pub fn random_node(edit rng: random.Rng, level: Int = 0, first_line: Int = 1) ->
     opening = Opening.all[rng.below(Opening.all.size)]
     if opening.gap is some(gap) and not lines.is_empty() { lines.push(gap) }
     if number == 0 or not opening.runs_on { runs.push([]) }
-    phrase = random_phrase(edit rng, first_line + lines.size)
-    runs[runs.size - 1].extend(phrase.words)
-    lines.push(opening.marks + phrase.text)
+    written = random_line_text(edit rng, first_line + lines.size)
+    runs[runs.size - 1].extend(written.words)
+    lines.push(opening.marks + written.text)
   }
 
   child_level = level + 1 + rng.below(2)

@@ -2,7 +2,7 @@
 
 import bytes
 import ./blocks { Extent, Store, Unreadable }
-import ./layout { Catalog, DocumentEntry, SectionTable }
+import ./old_index_layout { Catalog, DocumentEntry, SectionTable }
 import ./results { Query, Results }
 import ./scan
 import ./sources { Source }

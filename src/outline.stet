@@ -8,6 +8,7 @@ import ./bits { Bits, has_bit_at, ones_before, run_of }
 import ./document { Document }
 import ./numbers { Numbers, bytes_at, bytes_end, numbers_at, size_at, size_end }
 import ./parens { Node, Parens, has_depths, is_node_among }
+import ./span { Span }
 
 part proofs/outline
 
@@ -191,9 +192,7 @@ pub inline fn Outline.section_of(self, paragraph: Size) -> Section {
   @parens.node(@owner(paragraph))
 }
 
-// The paragraphs `start..end`.
-pub data Span { start: Size, end: Size }
-
+// Returns the numbers of a section's paragraphs, with those of its subsections.
 pub fn Outline.paragraphs_in(self, section: Section) -> Span {
   claim if @is_well_formed() {
     result.end <= @paragraph_count and every paragraph: Int {

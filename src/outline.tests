@@ -1,5 +1,6 @@
 import random
 import ./plain_outline { random_outline }
+import ./span { Span }
 
 test "agrees with plain tables" (seed: u64) {
   var rng = random.new(seed)

@@ -1,6 +1,6 @@
 // Finds embedded pictures, whose data has no words. The data is what follows `;base64,`.
 
-import ./outline { Span }
+import ./span { Span }
 
 const marker = ";base64,"
 

@@ -17,7 +17,9 @@ pub data Query {
 } where terms.size > 0 and limit > 0
 
 // Whether a word list for each term is all that it takes to answer.
-pub fn Query.is_plain(self) -> Bool { not @wants_where and @terms.all(term => term.is_lone_word()) }
+pub fn Query.needs_only_lists(self) -> Bool {
+  not @wants_where and @terms.all(term => term.is_lone_word())
+}
 
 pub data Batch { hits: List<Hit> = [], output: List<u8> = [] }
 

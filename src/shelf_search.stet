@@ -4,7 +4,7 @@
 
 import ./blocks { Store, Window }
 import ./contents { Contents }
-import ./outline { Section, Span }
+import ./outline { Section }
 import ./page { sections_per_page }
 import ./presence { Presence }
 import ./ranking { Hit, no_limit }
@@ -19,6 +19,7 @@ import ./term_finder { Found }
 import ./terms { Term }
 import ./widening
 import ./word_list { WordList }
+import ./span { Span }
 
 // With fewer hits on a shelf than this, not many have the same length.
 const hits_for_joining = 400

@@ -5,13 +5,14 @@
 
 import ./leads { Leads }
 import ./numbers { Malformed }
-import ./outline { Outline, Section, Span }
+import ./outline { Outline, Section }
 import ./passage { Match }
 import ./report
 import ./results { Query }
 import ./search
 import ./terms { Pattern, Term }
 import ./word_list { WordList }
+import ./span { Span }
 
 // The paragraphs that are searched, numbered as in their outline.
 pub trait Corpus {
@@ -28,7 +29,7 @@ pub trait Corpus {
 // Leaves a list for each term if that's all it takes to answer the query, and otherwise none. It
 // reuses the memory of the lists that it's given.
 pub fn load_lists<C: Corpus>(edit corpus: C, query: Query, edit lists: List<WordList>) {
-  count = if query.is_plain() { query.terms.size } else { 0 }
+  count = if query.needs_only_lists() { query.terms.size } else { 0 }
   lists.truncate(count)
   lists.grow_to(count, WordList())
   for number, edit list in lists {

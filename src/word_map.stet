@@ -7,10 +7,10 @@
 
 import masks
 import ./bits { block_at, is_in_punctuation, ones_below, prefetch_distance, punctuation_bytes }
-import ./outline { Span }
 import ./pictures
 import ./terms { Pattern }
 import ./words
+import ./span { Span }
 
 pub const margin = 16
 

@@ -8,10 +8,11 @@
 import bytes { Bytes }
 import ./blocks { Extent }
 
-pub data Bits { words: List<u64> = [], size: Size = 0 }
+// The outline's parentheses, which are no longer read.
+pub data Nesting { words: List<u64> = [], size: Size = 0 }
 
 pub data Catalog {
-  nesting: Bits = Bits {},
+  nesting: Nesting = Nesting {},
   documents: List<DocumentEntry> = [],
   pages: List<PageEntry> = [],  // sorted by word
 }
