@@ -1,28 +1,16 @@
 import system { FakeDisk }
+import ./sample_store { open_store, save_store }
 
 with Fs, Disk, FileInfo, FileControl = FakeDisk.new()
 
-fn open_store(bytes: [u8]) -> Store? {
+fn store_of(bytes: [u8]) -> Store? {
   io.save("index", bytes)
   Store.of(io.open("index"))
 }
 
-// Returns a container's bytes, and where its blocks went.
-fn write(contents: [List<u8>]) -> (List<u8>, List<Extent>) {
-  var extents = List<Extent>()
-  file_changes.save_by_writer("index", (edit file) => {
-    with Output = start(edit file) {
-      for block in contents { extents.push(add(block)) }
-      finish(edit file, "root")
-    }
-  })
-
-  (io.read("index"), extents)
-}
-
 test "blocks read back, however far a window reads ahead" (contents: List<List<u8>>, ahead: u8) {
-  (whole, extents) = write(contents)
-  store = try open_store(whole)
+  extents = save_store(contents)
+  store = open_store()
   expect store.version() == version
   expect store.read_root() == "root".bytes
 
@@ -35,18 +23,19 @@ test "blocks read back, however far a window reads ahead" (contents: List<List<u
 }
 
 test "a change to any byte is noticed, and so is a cut at any byte" {
-  (whole, [extent]) = write(["block".bytes]) else panic("there's one block")
+  extent = save_store(["block".bytes])[0]
+  whole = io.read("index")
   for at in 0..whole.size {
     var altered = copy whole, window = Window()
     altered[at] ^= 0x80
     if at < signature.size {
-      expect open_store(whole[..at]) is none and open_store(altered) is none
+      expect store_of(whole[..at]) is none and store_of(altered) is none
       continue
     }
 
-    expect (try open_store(whole[..at])).read_root() fails Unreadable.damaged
+    expect (try store_of(whole[..at])).read_root() fails Unreadable.damaged
 
-    store = try open_store(altered)
+    store = try store_of(altered)
     if extent.at <= at < extent.at + extent.size {
       expect store.read(extent) fails Unreadable.damaged
       expect window.load(store, extent) fails Unreadable.damaged

@@ -1,28 +1,19 @@
-import file_changes
 import io
 import system { FakeDisk }
+import ./sample_store { Unsaved, open_store, save_store }
 
-with Fs, Disk, FileInfo, FileControl = FakeDisk.new()
+with Fs, Disk, FileInfo, FileControl = FakeDisk.new(), Output = Unsaved {}
 
 // Saves a series for each list of blocks.
 fn save(all: [List<List<u8>>]) -> List<Series> {
   var writer = Writer(), saved = List<Series>()
-  file_changes.save_by_writer("index", (edit file) => {
-    with Output = blocks.start(edit file) {
-      for contents in all {
-        for block in contents { writer.add((edit out) => out.extend(block)) }
-        saved.push(writer.finish())
-      }
+  for contents in all {
+    for block in contents { writer.add((edit out) => out.extend(block)) }
+    saved.push(writer.finish())
+  }
 
-      blocks.finish(edit file, "")
-    }
-  })
-
+  _ = save_store([Output.bytes])
   saved
-}
-
-fn open_store() -> Store {
-  Store.of(io.open("index")) else panic("it has the signature")
 }
 
 fn check_reads(all: [List<List<u8>>], ahead: Ahead) {

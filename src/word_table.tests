@@ -1,14 +1,13 @@
-import file_changes
-import io
 import random
 import system { FakeDisk }
 import ./blocks { Output }
 import ./document { Document }
+import ./sample_store { Unsaved, open_store, save_store }
 import ./sample_text { random_text }
 import ./word_list { Cursor, WordList, past_end, piece_span }
 import ./words
 
-with Fs, Disk, FileInfo, FileControl = FakeDisk.new()
+with Fs, Disk, FileInfo, FileControl = FakeDisk.new(), Output = Unsaved {}
 
 // Compares every `step`th word's list with one that's made a word at a time. Returns how many
 // tables it took.
@@ -18,28 +17,24 @@ fn check_lists(texts: [Text], step: Size = 1) -> Size {
 }
 
 fn check_lists_from(edit writer: Writer, texts: [Text], step: Size = 1) -> Size {
-  var plain = Map<List<u8>, List<Size>>(), tables = List<WordTable>(), offset = 0
-  file_changes.save_by_writer("index", (edit file) => {
-    with Output = blocks.start(edit file) {
-      for text in texts {
-        map = WordMap.of(text) else panic("the text is UTF-8")
-        starts = Document.of("", map).paragraph_starts
-        writer.add(map, starts, offset)
-        words.each_word(text, (at, word) => {
-          paragraph = offset + starts.partition_point(start => start <= at) - 1
-          edit list = plain.get_or_insert(word, [])
-          if list.last() != paragraph { list.push(paragraph) }
-        })
+  var plain = Map<List<u8>, List<Size>>(), offset = 0
+  for text in texts {
+    map = WordMap.of(text) else panic("the text is UTF-8")
+    starts = Document.of("", map).paragraph_starts
+    writer.add(map, starts, offset)
+    words.each_word(text, (at, word) => {
+      paragraph = offset + starts.partition_point(start => start <= at) - 1
+      edit list = plain.get_or_insert(word, [])
+      if list.last() != paragraph { list.push(paragraph) }
+    })
 
-        offset += starts.size
-      }
+    offset += starts.size
+  }
 
-      tables = writer.finish()
-      blocks.finish(edit file, "")
-    }
-  })
+  tables = writer.finish()
+  _ = save_store([Output.bytes])
 
-  store = Store.of(io.open("index")) else panic("it has the signature")
+  store = open_store()
   var reader = Reader()
   for neighbors in (plain.keys() + ["absent".bytes]).chunks(step) {
     var list = WordList(), target = 0
@@ -93,18 +88,14 @@ test "a beginning finds just its words, across any buckets" {
   stem = each("", "é", "longstem")
   spellings = List.filled_by(2000, n => "{stem}{n * 7 % 2000}")
   text = spellings.join("\n\n")
-  var writer = Writer(), tables = List<WordTable>()
-  file_changes.save_by_writer("index", (edit file) => {
-    with Output = blocks.start(edit file) {
-      map = WordMap.of(text) else panic("the text is UTF-8")
-      writer.add(map, Document.of("", map).paragraph_starts, 0)
-      tables = writer.finish()
-      blocks.finish(edit file, "")
-    }
-  })
+  var writer = Writer()
+  map = WordMap.of(text) else panic("the text is UTF-8")
+  writer.add(map, Document.of("", map).paragraph_starts, 0)
+  tables = writer.finish()
+  _ = save_store([Output.bytes])
 
   expect tables.size == 1 and tables[0].buckets.count > 3
-  store = Store.of(io.open("index")) else panic("it has the signature")
+  store = open_store()
   var reader = Reader()
   for spelling in List.filled_by(210, n => "{stem}{n}") + ["l", "longstem", "longstems", "é", "ü"] {
     var found = List<Text>()
