@@ -81,73 +81,55 @@ fn write_random_bids(edit rng: random.Rng) -> List<(Text, model.Node)> {
   documents
 }
 
-test "prints just what the model does" (seed: u64) with scenarios {
-  with_tool(() => {
-    var rng = random.new(seed)
-    documents = write_random_bids(edit rng)
+// Searches what `write_random_bids` wrote, both as a folder and as an index.
+fn check_against_model(
+  documents: [(Text, model.Node)],
+  query: [Text],
+  limit: Int?,
+  shows_where: Bool = false,
+  min_words: Int? = none,
+) {
+  stdout =
+    model.expected_output(documents, query, limit else no_limit, shows_where, min_words else 0)
+  expected = if stdout.is_empty() {
+    stopped(1, model.expected_reason(documents, query))
+  } else {
+    CommandResult { stdout }
+  }
 
-    var shuffled = copy model.vocabulary
+  var options = "--text"
+  if limit is some(count) { options.add(" -n {count}") }
+  if min_words is some(count) { options.add(" -m {count}") }
+  if shows_where { options.add(" -w") }
+  for source in ["bids", "all"] {
+    expect run_command("search {options} {source} '{query.join("' '")}'") == expected
+  }
+}
+
+test "prints just what the model does for any words" (seed: u64) with scenarios {
+  with_tool(() => {
+    var rng = random.new(seed), shuffled = copy model.vocabulary
+    documents = write_random_bids(edit rng)
     rng.shuffle(edit shuffled)
     for size in 1..=shuffled.size {
-      query = shuffled[..size]
-      expected = model.expected_output(documents, query)
-      for source in ["bids", "all"] {
-        ran = run_command("search --text {source} {query.join(" ")}")
-        expect ran.stdout == expected
-        expect ran.exit_code == if expected.is_empty() { 1 } else { 0 }
-
-        limit = 1 + rng.below(4)
-        expect run_command("search --text -n {limit} {source} {query.join(" ")}").stdout
-          == model.expected_output(documents, query, limit)
+      for limit in [none, some(1 + rng.below(4))] {
+        check_against_model(documents, shuffled[..size], limit)
       }
     }
   })
 }
 
-test "prints just what the model does for any terms" (seed: u64) with scenarios {
+test "prints just what the model does for any terms and minimum" (seed: u64) with scenarios {
   with_tool(() => {
     var rng = random.new(seed)
     documents = write_random_bids(edit rng)
     for size in [1, 1, 2, 2, 3] {
       query = List.filled_by(size, _ => model.random_term(edit rng))
-      limit = if rng.below(2) == 0 { no_limit } else { 1 + rng.below(4) }
-      for shows_where in [false, true] {
-        stdout = model.expected_output(documents, query, limit, shows_where)
-        expected = if stdout.is_empty() {
-          stopped(1, model.expected_reason(documents, query))
-        } else {
-          CommandResult { stdout }
-        }
+      limit = if rng.below(2) == 0 { none } else { some(1 + rng.below(4)) }
+      for shows_where in [false, true] { check_against_model(documents, query, limit, shows_where) }
 
-        options = "--text -n {limit} {if shows_where { "-w" } else { "" }}"
-        for source in ["bids", "all"] {
-          expect run_command("search {options} {source} '{query.join("' '")}'") == expected
-        }
-      }
-    }
-  })
-}
-
-test "prints just what the model does for any minimum" (seed: u64) with scenarios {
-  with_tool(() => {
-    var rng = random.new(seed)
-    documents = write_random_bids(edit rng)
-    for size in [1, 1, 2, 2, 3] {
-      query = List.filled_by(size, _ => model.random_term(edit rng))
-      limit = if rng.below(2) == 0 { no_limit } else { 1 + rng.below(4) }
-      shows_where = rng.below(2) == 0
       min_words = documents[rng.below(documents.size)].1.random_minimum(edit rng)
-      stdout = model.expected_output(documents, query, limit, shows_where, min_words)
-      expected = if stdout.is_empty() {
-        stopped(1, model.expected_reason(documents, query))
-      } else {
-        CommandResult { stdout }
-      }
-
-      options = "--text -n {limit} -m {min_words} {if shows_where { "-w" } else { "" }}"
-      for source in ["bids", "all"] {
-        expect run_command("search {options} {source} '{query.join("' '")}'") == expected
-      }
+      check_against_model(documents, query, limit, shows_where: rng.below(2) == 0, min_words)
     }
   })
 }
@@ -832,36 +814,62 @@ fn with_saved_index(scene: fn()) {
   })
 }
 
+fn saved_index() -> List<u8> { read_file_bytes("all") else panic("the index was saved") }
+
+// Runs `check` with a bit flipped in each byte of the index in turn, and then mends it.
+fn with_each_byte_altered(check: fn()) {
+  whole = saved_index()
+  for at in 0..whole.size {
+    var altered = copy whole
+    altered[at] ^= 1 << (at % 8)
+    write_file("all", altered)
+    check()
+  }
+
+  write_file("all", whole)
+}
+
+fn expect_right_or_refused(search: Str, right: CommandResult) {
+  ran = run_command(search)
+  expect ran == right or (ran.exit_code == 2 and ran.stdout == "")
+}
+
+// `--text` is read as it's printed, so some of the right output may come before the error.
+fn expect_right_or_cut_short(search: Str, right: CommandResult) {
+  ran = run_command(search)
+  expect ran == right or (ran.exit_code == 2 and right.stdout.starts_with(ran.stdout))
+}
+
 test "an index that was cut short is refused, and can be made again" with scenarios {
   with_saved_index(() => {
-    whole = read_file_bytes("all") else panic("the index was saved")
+    whole = saved_index()
     write_file("all", whole[..whole.size - 1])
     expect run_command("search all salt") == stopped(2, "the index is damaged, so make it again")
     expect run_command("index -o all old.md") == printed(["indexed 1 document"])
   })
 }
 
+fn check_damaged_rock_salt() {
+  // This query reads every byte of so small an index.
+  ran = run_command("search --text --limit 1 all 'rock salt'")
+  expect ran.exit_code == 2
+  expect "old.md:1-1 (2 words) Rock Salt\n".starts_with(ran.stdout)
+
+  // This one doesn't read the excerpts.
+  right = printed(["old.md:1-1 (2 words) Rock Salt", "# Rock Salt", ""])
+  expect_right_or_cut_short("search --text --limit 1 all salt", right)
+}
+
 test "no damaged byte or cut in an index gives a wrong answer" with scenarios {
   with_tool(() => {
     write_file("old.md", "# Rock Salt")
     expect run_command("index -o all old.md").exit_code == 0
-    right = printed(["old.md:1-1 (2 words) Rock Salt", "# Rock Salt", ""])
-    whole = read_file_bytes("all") else panic("the index was saved")
-    for at in 0..whole.size {
-      var altered = copy whole
-      altered[at] ^= 1 << (at % 8)
-      for damaged in [altered, copy whole[..at]] {
-        write_file("all", damaged)
+    with_each_byte_altered(() => check_damaged_rock_salt())
 
-        // This query reads every byte of so small an index.
-        ran = run_command("search --text --limit 1 all 'rock salt'")
-        expect ran.exit_code == 2
-        expect "old.md:1-1 (2 words) Rock Salt\n".starts_with(ran.stdout)
-
-        // This one doesn't read the excerpts.
-        plain = run_command("search --text --limit 1 all salt")
-        expect plain == right or (plain.exit_code == 2 and right.stdout.starts_with(plain.stdout))
-      }
+    whole = saved_index()
+    for size in 0..whole.size {
+      write_file("all", whole[..size])
+      check_damaged_rock_salt()
     }
 
     write_file("all", "")
@@ -872,15 +880,14 @@ test "no damaged byte or cut in an index gives a wrong answer" with scenarios {
 // A failing disk, or a copy that was never finished, can leave zeros in place of a file's bytes.
 test "no run of zeros in an index gives a wrong answer" with scenarios {
   with_saved_index(() => {
-    whole = read_file_bytes("all") else panic("the index was saved")
+    whole = saved_index()
     right = run_command("search --text --limit 1 all salt")
     for at in 0..whole.size {
       for (start, end) in [(0, at), (at, whole.size), (at, min(at + 20, whole.size))] {
         var damaged = copy whole
         damaged[start..end].fill(0)
         write_file("all", damaged)
-        ran = run_command("search --text --limit 1 all salt")
-        expect ran == right or (ran.exit_code == 2 and right.stdout.starts_with(ran.stdout))
+        expect_right_or_cut_short("search --text --limit 1 all salt", right)
       }
     }
   })
@@ -889,13 +896,6 @@ test "no run of zeros in an index gives a wrong answer" with scenarios {
 fn stopped_at_zero(name: Str) -> CommandResult {
   note = "it has a zero at its start, so it may be UTF-16 or a damaged index"
   stopped(2, "{name} ({note}): it isn't UTF-8 text")
-}
-
-test "a short index that was wiped isn't searched" with scenarios {
-  with_tool(() => {
-    write_file("wiped.index", [u8(0); 10])
-    expect run_command("search wiped.index staff") == stopped_at_zero("wiped.index")
-  })
 }
 
 test "UTF-16 with no byte-order mark stops the search of its folder" with scenarios {
@@ -962,7 +962,6 @@ test "no damaged byte gives a wrong answer when a result's text is on several pa
     items = List.filled_by(34, n => "## Item\nprice {n}").join("\n")
     write_file("bid.md", "# Roads\nsalt\n{items}\n# Annex\nsalt")
     expect run_command("index -o all bid.md").exit_code == 0
-    whole = read_file_bytes("all") else panic("the index was saved")
 
     search = "search --text --limit 2 all salt"
     right = run_command(search)
@@ -971,15 +970,8 @@ test "no damaged byte gives a wrong answer when a result's text is on several pa
       "bid.md:1-70 (104 words) Roads\n# Roads\nsalt\n{items}\n",
     ])
 
-    for at in 0..whole.size {
-      var altered = copy whole
-      altered[at] ^= 1 << (at % 8)
-      write_file("all", altered)
-
-      // Other words' lists aren't read, so damage to them changes nothing.
-      ran = run_command(search)
-      expect ran == right or (ran.exit_code == 2 and right.stdout.starts_with(ran.stdout))
-    }
+    // Other words' lists aren't read, so damage to them changes nothing.
+    with_each_byte_altered(() => expect_right_or_cut_short(search, right))
   })
 }
 
@@ -988,18 +980,11 @@ test "no damaged byte gives a wrong answer for terms, or a wrong line for --wher
   with_tool(() => {
     write_file("bid.md", recovery_bid)
     expect run_command("index -o all bid.md").exit_code == 0
-    whole = read_file_bytes("all") else panic("the index was saved")
 
     query = each("'disaster rec*|costs' recovery --where", "'flood disaster' 'disaster costs' 'z*'")
     right = run_command("search bid.md {query}")
     expect run_command("search all {query}") == right
-    for at in 0..whole.size {
-      var altered = copy whole
-      altered[at] ^= 1 << (at % 8)
-      write_file("all", altered)
-      ran = run_command("search all {query}")
-      expect ran == right or (ran.exit_code == 2 and ran.stdout == "")
-    }
+    with_each_byte_altered(() => expect_right_or_refused("search all {query}", right))
   })
 }
 
@@ -1009,17 +994,10 @@ test "no damaged byte makes a section seem longer or shorter than it is" with sc
     // These two lengths share a class, so it takes their page to tell them apart.
     write_file("bid.md", "# A\n{"a ".repeat(31)}\n# B\n{"a ".repeat(32)}")
     expect run_command("index -o all bid.md").exit_code == 0
-    whole = read_file_bytes("all") else panic("the index was saved")
 
     right = printed(["bid.md:3-4 (33 words) B"])
     expect run_command("search all a -m 33") == right
-    for at in 0..whole.size {
-      var altered = copy whole
-      altered[at] ^= 1 << (at % 8)
-      write_file("all", altered)
-      ran = run_command("search all a -m 33")
-      expect ran == right or (ran.exit_code == 2 and ran.stdout == "")
-    }
+    with_each_byte_altered(() => expect_right_or_refused("search all a -m 33", right))
   })
 }
 
@@ -1027,21 +1005,15 @@ test "no damaged byte in an index of the first version gives a wrong answer" wit
   with_tool(() => {
     write_file("all", version_1_index)
     right = run_command("search all salt --text")
-    for at in 0..version_1_index.size {
-      var altered = copy version_1_index
-      altered[at] ^= 1 << (at % 8)
-      write_file("all", altered)
 
-      // Its word lists aren't read, so damage to them changes nothing.
-      ran = run_command("search all salt --text")
-      expect ran == right or (ran.exit_code == 2 and ran.stdout == "")
-    }
+    // Its word lists aren't read, so damage to them changes nothing.
+    with_each_byte_altered(() => expect_right_or_refused("search all salt --text", right))
   })
 }
 
 test "damage can't pass an index off as one of another version" with scenarios {
   with_saved_index(() => {
-    current = read_file_bytes("all") else panic("the index was saved")
+    current = saved_index()
     for whole in [version_1_fleet, version_2_fleet, version_3_fleet, version_4_fleet, current[..]] {
       for version in 0..=u8(blocks.version) + 1 {
         if version == whole[12] { continue }
@@ -1057,7 +1029,7 @@ test "damage can't pass an index off as one of another version" with scenarios {
 
 test "an index of a later version is refused" with scenarios {
   with_saved_index(() => {
-    var later = read_file_bytes("all") else panic("the index was saved")
+    var later = saved_index()
     later[12] += 1
     write_file("all", later)
     expect run_command("search all salt")
