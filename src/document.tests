@@ -1,3 +1,6 @@
+import random
+import ./model
+
 test "a document with a preamble and a skipped level" {
   text = "Draft plan\n# Plan\n### Staff\nOur plan, our staff.\n\n## Price\n\n# Annex\n\n"
   document = Document.of("a.md", try WordMap.of(text))
@@ -35,4 +38,15 @@ test "a paragraph ends at a blank line, a heading or a list item" {
 test "a paragraph runs on through quotes, code and HTML" {
   text = each("a\n> b\n> c\nd", "    a\n    b\nc", "a\n```sh\nb\n```\nc", "a\n<p>b\n<!-- c -->\nd")
   expect first_lines(text) == [1]
+}
+
+test "no paragraph starts where the model lets a phrase run on" (seed: u64) {
+  var rng = random.new(seed)
+  for _ in 0..20 {
+    root = model.random_node(edit rng)
+    starts = Set.of(first_lines(root.lines.join("\n")))
+    for run in root.runs {
+      expect run.all(word => word.line == run[0].line or not starts.has(word.line))
+    }
+  }
 }

@@ -1,4 +1,5 @@
 import random
+import ./model_items { Context }
 import ./sample_markdown { random_markdown }
 
 fn headings(text: Str) -> Text {
@@ -186,6 +187,27 @@ test "a line without a quote's mark only goes on with its prose" {
 }
 
 expect item_lines("> > a\n> 2027. b\n> > 2028. c") == []
+
+test "the model knows which of its lines start items" {
+  marks = ["", "**", "> ", "| ", "        ", "- ", "> * "]
+  texts = [
+    "a", "2027. a", "2027. <br>", "2027. 2027. a", "<br>", "<br> <br>", "<li>a</li>",
+    "<li>a</li> b",
+  ]
+  earlier = marks.flat_map(mark => texts.map(text => mark + text)) + ["", ">", "***", "..."]
+  for first in earlier {
+    for second in earlier {
+      for last in ["2027. z", "> 2027. z", "        2027. z"] {
+        var context = Context {}, expected = List<Size>()
+        for at, line in [first[..], second, last] {
+          if context.read(line) { expected.push(at + 1) }
+        }
+
+        expect item_lines("{first}\n{second}\n{last}") == expected
+      }
+    }
+  }
+}
 
 test "quotes of any depth or length are read in linear time" {
   expect item_lines("> ".repeat(200_000) + "- a\n" + "> x\n".repeat(200_000)) == [1]

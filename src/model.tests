@@ -2,6 +2,7 @@
 // it out as Markdown, and searches the tree itself. It calls none of the program's code.
 
 import random
+import ./model_items { Context }
 
 // The earlier words are the more common.
 pub const vocabulary: List<Text> = ["the", "salt", "ice", "über", "2027"]
@@ -22,7 +23,8 @@ pub data Word { line: Int, spelling: Text, is_markup: Bool }
 // Words that a phrase can run through.
 pub type Run = List<Word>
 
-// What comes before a line's words. A gap is a line with no words before that.
+// What comes before a line's words. A gap is a line with no words before that. A line that could
+// run on may still be an item, if its text starts `2027. `.
 table Opening | marks: Str | gap: Str? | runs_on: Bool {
   next_line   | ""         | none      | true
   bold        | "**"       | none      | true
@@ -114,13 +116,19 @@ pub fn random_node(edit rng: random.Rng, level: Int = 0, first_line: Int = 1) ->
     runs.push(title.words)
   }
 
+  var context = Context {}
   for number in 0..rng.below(4) {
     opening = Opening.all[rng.below(Opening.all.size)]
-    if opening.gap is some(gap) and not lines.is_empty() { lines.push(gap) }
-    if number == 0 or not opening.runs_on { runs.push([]) }
+    if opening.gap is some(gap) and not lines.is_empty() {
+      lines.push(gap)
+      _ = context.read(gap)
+    }
+
     written = random_line_text(edit rng, first_line + lines.size)
+    line = opening.marks + written.text
+    if context.read(line) or number == 0 or not opening.runs_on { runs.push([]) }
     runs[runs.size - 1].extend(written.words)
-    lines.push(opening.marks + written.text)
+    lines.push(line)
   }
 
   child_level = level + 1 + rng.below(2)
