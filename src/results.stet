@@ -249,6 +249,9 @@ pub fn Results.each_shortest_first<E>(take self, visit: fn(Hit, [u8]) fails E) {
   spec offered = @offered
   Results { limit, hits, outputs, .. } = take self
   var sorted = hits
+
+  // Nothing proves that batches were added in document order, and ties depend on it.
+  // allow(slow-guard): it's one pass over hits that are about to be sorted.
   ranking.shortest_first(edit sorted)
   proof if are_in_order(offered) { ranking.sorted_hits_are_in_place(sorted, unsorted) }
   for hit in sorted.first_items(limit) {
