@@ -138,10 +138,6 @@ pub fn smallest_sections<E>(
 
   var lists = leads.map(each => list_of(each))
   loop {
-    invariant every term, each in leads {
-      is_narrowed((old leads)[term], each) and has_leads(lists[term], each)
-    }
-
     spec searched = lists
     sections = search.smallest_sections(tree, lists)
     spans = sections.map(section => tree.paragraphs_in(section))

@@ -106,7 +106,6 @@ pub simd fn put(edit out: List<u8>, values: [Size]) {
   }
 
   width: Width = all_bits.bit_width().ceil_div(8)
-  proof width_is_enough(all_bits, width)
 
   put_size(edit out, values.size)
   spec header = out

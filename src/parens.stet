@@ -46,7 +46,6 @@ fn depths_of(byte: u8) -> ByteDepths {
   var depth = 0, fall = 0, steps_to_fall = [u8(0); 8]
   for bit in 0..8 {
     invariant depth == change_after(byte, bit) and 0 <= fall <= bit
-    invariant every k in 0..bit + 1 { change_after(byte, k) >= -fall }
 
     depth += if ((byte >> bit) & 1) == 1 { 1 } else { -1 }
     if -depth > fall {

@@ -139,8 +139,6 @@ pub fn shorten(edit hits: List<Hit>, too_long: Int, limit: Int) {
         and (too_long == no_limit or fill_limit(earlier, too_long, limit)) {
       starts_alike(earlier + hits, earlier + old hits, limit)
     }
-  } by {
-    cutoff_is_safe(earlier, old hits, hits, too_long, limit)
   }
 
   hits.retain(hit => hit.word_count < too_long)

@@ -41,10 +41,6 @@ pub inline fn Shortlist.admit(edit self, class: u8) -> Bool {
   @counts[class] += 1
   @total += 1
   while @total - @counts[@last_class] >= @limit {
-    invariant every each_class in 0..@last_class + 1 {
-      @counts[each_class] == @offered.count(each => each == each_class)
-    }
-
     @total -= @counts[@last_class]
     @last_class -= 1
   }

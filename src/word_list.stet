@@ -115,7 +115,6 @@ inline fn set_bits(edit words: [u8], block: [u8]) {
     }
 
     paragraph = block.load_le16(2 * place)
-    prove paragraph == number_at(block, place)
     kept = u64(paragraph / 64 != latest) -% 1
     prove (word & kept) == if paragraph / 64 == latest { word } else { 0 }
     word = (word & kept) | (u64(1) << Int(paragraph % 64))

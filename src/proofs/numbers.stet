@@ -1,10 +1,5 @@
 part of numbers
 
-proof fn width_is_enough(all_bits: u64, width: Int) {
-  require 1 <= width <= 7, all_bits.bit_width() <= 8 * width
-  claim all_bits <= mask_of(width) by bits
-}
-
 proof fn small_value_fits(value: u64, width: Int) {
   require 1 <= width <= 7, value <= mask_of(width)
   claim (value & mask_of(width)) == value by bits

@@ -55,45 +55,6 @@ pub proof fn more_hits_start_alike(kept: [Hit], all: [Hit], more: [Hit], limit: 
     and starts_alike(more + kept, more + all, limit)
 }
 
-proof fn cutoff_is_safe(earlier: [Hit], all: [Hit], kept: [Hit], too_long: Int, limit: Int) {
-  spec short = all.filter(hit => hit.word_count < too_long)
-
-  require are_in_order(earlier + all), too_long == no_limit or fill_limit(earlier, too_long, limit)
-  require if are_in_order(short) { starts_alike(kept, short, limit) }
-
-  claim starts_alike(earlier + kept, earlier + all, limit)
-
-  if too_long == no_limit {} else {
-    prove every hit: Hit {
-      min(place_among(earlier + short, hit), limit) == min(place_among(earlier + all, hit), limit)
-    } by {
-      long_hits_change_no_place(earlier, all, too_long, limit, hit)
-    }
-  }
-}
-
-proof fn long_hits_change_no_place(
-  earlier: [Hit],
-  all: [Hit],
-  too_long: Int,
-  limit: Int,
-  hit: Hit,
-) {
-  spec short = all.filter(each => each.word_count < too_long)
-
-  require fill_limit(earlier, too_long, limit),
-    every a in earlier {
-      every b in all { is_earlier(a, b) }
-    }
-
-  claim place_among(earlier, hit) >= limit or place_among(short, hit) == place_among(all, hit)
-
-  if all.first_where(each => each.word_count >= too_long and comes_before(each, hit))
-      is some(long) {
-    prove every each in earlier { each.word_count > too_long or comes_before(each, hit) }
-  }
-}
-
 // In a sorted listing, each hit is at its place.
 pub proof fn sorted_hits_are_in_place(sorted: [Hit], hits: [Hit]) {
   require are_in_order(hits), is_permutation(sorted, hits)

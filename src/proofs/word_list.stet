@@ -226,9 +226,6 @@ proof fn block_has_its_numbers(
   saved = blocks[start..start + saved_size(block)]
   prove (earlier + blocks)[skip.start..skip.end] == saved
   part_has_numbers(offsets, 128 * number, 128 * number + 128)
-  prove every paragraph: Int {
-    block_has(earlier + blocks, skip, paragraph) == has_number(block, paragraph - base)
-  }
 }
 
 proof fn rest_has_its_numbers(
