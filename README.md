@@ -31,9 +31,9 @@ document", or else says that "no one document has all the words". An error exits
 
 ## Writing terms
 
-Each argument after the document, folder or index is one term. Quote any that has a space, a `*` or a `|`, or the shell
-will act on it. A word is a run of letters and digits. Words match whole and in any case, and `CO₂` is
-the same word as `CO2`.
+Each argument after the document, folder or index is one term. Quote any that has a space, a `*` or a
+`|`, or the shell will act on it. A word is a run of letters and digits. Words match whole and in any
+case, and `CO₂` is the same word as `CO2`.
 
 | Form | As you'd type it | It finds |
 |-|-|-|

@@ -8,9 +8,9 @@
 import ./outline { Outline, Section, is_inside }
 import ./passage { Match }
 import ./search { is_covered, would_do }
+import ./span { Span }
 import ./terms { Pattern, Term }
 import ./word_list { WordList }
-import ./span { Span }
 
 part proofs/leads
 

@@ -3,10 +3,10 @@
 
 import ./markup
 import ./pictures
+import ./span { Span }
 import ./terms { Pattern, Phrase, Term, fits }
 import ./word_map { may_be_in_word }
 import ./words
-import ./span { Span }
 
 // The document's words that matched, spelled out, and the line that they start on. The rank is
 // where they start in the text, and then the number of the alternative that they match.

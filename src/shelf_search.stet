@@ -15,11 +15,11 @@ import ./series { Ahead, Series }
 import ./shelf { Shelf }
 import ./shelf_corpus { ShelfCorpus }
 import ./shortlist { Shortlist }
+import ./span { Span }
 import ./term_finder { Found }
 import ./terms { Term }
 import ./widening
 import ./word_list { WordList }
-import ./span { Span }
 
 // With fewer hits on a shelf than this, not many have the same length.
 const hits_for_joining = 400

@@ -10,9 +10,9 @@ import ./passage { Match }
 import ./report
 import ./results { Query }
 import ./search
+import ./span { Span }
 import ./terms { Pattern, Term }
 import ./word_list { WordList }
-import ./span { Span }
 
 // The paragraphs that are searched, numbered as in their outline.
 pub trait Corpus {
@@ -23,6 +23,8 @@ pub trait Corpus {
 
   // Sets the flag of each paragraph that has a word which the pattern matches.
   mark(edit self, pattern: Pattern, edit has_word: [Bool]) fails Self.Failure
+
+  // Reads the paragraph's text.
   first_match(edit self, term: Term, paragraph: Size) -> Match? fails Self.Failure
 }
 

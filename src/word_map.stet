@@ -8,9 +8,9 @@
 import masks
 import ./bits { block_at, is_in_punctuation, ones_below, prefetch_distance, punctuation_bytes }
 import ./pictures
+import ./span { Span }
 import ./terms { Pattern }
 import ./words
-import ./span { Span }
 
 pub const margin = 16
 
